@@ -1,0 +1,3 @@
+// Finds money amounts in streaming statement text.
+
+pub module
