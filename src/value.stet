@@ -1,0 +1,71 @@
+// Turns digits into an exact number of a currency's smallest unit.
+
+must only panic explicitly
+
+// A quantity of the smallest unit, such as centavos.
+pub type Value =
+  | exact(Int)
+  // It has a fraction of a unit, and lies strictly between this number and the next one up.
+  | between(Int)
+  // It's more than 2^63 - 1 units from zero.
+  | too_large
+
+const max_units = 0x7fff_ffff_ffff_ffff
+
+// Once the leading digits reach this there are 19 of them, which is as many as max_units has.
+const full: u64 = 1_000_000_000_000_000_000
+
+const powers_of_ten: [u64; 19] = [
+  1, 10, 100, 1_000, 10_000, 100_000, 1_000_000, 10_000_000, 100_000_000, 1_000_000_000,
+  10_000_000_000, 100_000_000_000, 1_000_000_000_000, 10_000_000_000_000, 100_000_000_000_000,
+  1_000_000_000_000_000, 10_000_000_000_000_000, 100_000_000_000_000_000, 1_000_000_000_000_000_000,
+]
+
+// A run of digits of any length, in a fixed space. Digits after the first 19 that matter can only
+// make a value too large or give it a fraction, so it's enough to count them and to note whether
+// any wasn't zero.
+pub type Digits { leading: u64 = 0, dropped: Size = 0, dropped_nonzero: Bool = false }
+  where leading < 10 * full and (leading >= full or (dropped == 0 and not dropped_nonzero))
+
+pub type Digit = u8 where it <= 9
+
+pub fn Digits.new() -> Digits { Digits {} }
+
+pub fn Digits.push(edit self, digit: Digit) {
+  if @leading < full {
+    @leading = @leading * 10 + digit
+  } else {
+    @dropped += 1
+    @dropped_nonzero = @dropped_nonzero or digit != 0
+  }
+}
+
+// The power of ten that turns the digits into units. It's at least minus the number of digits.
+pub type Exponent = Int where -(1 << 56) <= it <= 1 << 56
+
+// Returns the digits, read as a whole number, times 10 to the power `exponent`.
+pub fn Digits.value(self, exponent: Exponent, is_negative: Bool) -> Value {
+  shift = exponent + @dropped
+  if @leading == 0 { return :exact(0) }
+  if shift > 18 { return :too_large }
+  if shift < -18 { return signed(0, true, is_negative) }
+
+  if shift >= 0 {
+    signed(i128(@leading) * i128(powers_of_ten[shift]), @dropped_nonzero, is_negative)
+  } else {
+    divisor = powers_of_ten[-shift]
+    signed(i128(@leading / divisor), @dropped_nonzero or @leading % divisor != 0, is_negative)
+  }
+}
+
+fn signed(whole_units: i128, has_fraction: Bool, is_negative: Bool) -> Value {
+  require whole_units >= 0
+
+  if whole_units > max_units or (has_fraction and whole_units == max_units) { return :too_large }
+  units = Int(whole_units)
+  if has_fraction {
+    :between(if is_negative { -units - 1 } else { units })
+  } else {
+    :exact(if is_negative { -units } else { units })
+  }
+}
