@@ -1,0 +1,140 @@
+// Reads one number, by running a small recognizer for each convention side by side.
+
+import ./value { Digit, Digits, Value }
+
+must only panic explicitly
+
+pub type Mark = dot | comma | apostrophe | space
+
+// Whether a comma marks decimals and a dot thousands, or the other way around.
+pub type Style = decimal_comma | decimal_dot
+
+// A way to write numbers. Any group mark but the last may be `millions`, as in 1'234.567.
+pub table Convention | style: Style   | thousands: Mark | millions: Mark {
+  colombian          | :decimal_comma | :dot            | :apostrophe  // 1.234.567,89
+  english            | :decimal_dot   | :comma          | :apostrophe  // 1,234,567.89
+  french             | :decimal_comma | :space          | :space       // 1 234 567,89
+  swiss              | :decimal_dot   | :apostrophe     | :apostrophe  // 1'234'567.89
+}
+
+const convention_count = Convention.all.size
+
+// An ambiguous amount's value in each style.
+pub data Both { decimal_comma: Value, decimal_dot: Value }
+
+// What the conventions make of a number.
+pub type Reading =
+  | one(Value)
+  // It has one value, and shows which style its writer uses.
+  | decisive(Value, Style)
+  | two(Both)
+  | unreadable
+
+// A recognizer's state, which is the part of the number that it's in.
+type Stage = first_digits | after_thousands | after_millions | decimals | rejected
+
+type Role = thousands | millions | decimal | foreign
+
+// The digits between two marks. A `padded` run is empty or starts with 0, so no group may follow.
+// The first run may have more than three digits, since people write 1500.000 for 1.500.000.
+type Run = first | padded | three | other
+
+fn role(convention: Convention, mark: Mark) -> Role {
+  if mark == convention.thousands { return :thousands }
+  if mark == convention.millions { return :millions }
+  if mark == decimal_mark(convention.style) { :decimal } else { :foreign }
+}
+
+table decimal_mark(style: Style) -> Mark {
+  :decimal_comma => :comma
+  :decimal_dot   => :dot
+}
+
+// The recognizer. It takes a run of digits, and the mark that follows it.
+table next_stage(stage: Stage, run: Run, next: Role) -> Stage {
+  :first_digits                       | _      | :decimal   => :decimals
+  :first_digits                       | :first | :thousands => :after_thousands
+  :first_digits                       | :first | :millions  => :after_millions
+  :after_thousands                    | :three | :decimal   => :decimals
+  :after_thousands or :after_millions | :three | :thousands => :after_thousands
+  :after_thousands or :after_millions | :three | :millions  => :after_millions
+  _                                   | _      | _          => :rejected
+}
+
+// The part of a number that has been read so far. A mark is always followed by a digit.
+pub type Number {
+  stages: [Stage; convention_count],
+  digits: Digits = Digits.new(),
+  marks: Size = 0,
+  last_mark: Mark? = none,
+  run_size: Size = 0,
+  starts_with_zero: Bool = false,
+}
+
+pub fn Number.new(conventions: [Convention]) -> Number {
+  var stages = [Stage.rejected; convention_count]
+  for convention in conventions { stages[Int(convention)] = :first_digits }
+  Number { stages }
+}
+
+pub fn Number.push_digit(edit self, digit: Digit) {
+  if @marks == 0 and @run_size == 0 { @starts_with_zero = digit == 0 }
+  @digits.push(digit)
+  @run_size += 1
+}
+
+pub fn Number.push_mark(edit self, mark: Mark) {
+  run = @run()
+  for i, convention in Convention.all {
+    @stages[i] = next_stage(@stages[i], run, role(convention, mark))
+  }
+
+  @marks += 1
+  @last_mark = mark
+  @run_size = 0
+}
+
+fn Number.run(self) -> Run {
+  if @marks > 0 {
+    return if @run_size == 3 { :three } else { :other }
+  }
+
+  if @run_size == 0 or @starts_with_zero { :padded } else { :first }
+}
+
+// Reads the finished number. `zeros` is the power of ten that turns 1 into the smallest unit.
+pub fn Number.reading(self, zeros: u8, is_negative: Bool) -> Reading {
+  comma_places = @places(:decimal_comma)
+  dot_places = @places(:decimal_dot)
+  if comma_places is some(comma) and dot_places is some(dot) and comma != dot {
+    return :two(Both {
+      decimal_comma: @digits.value(zeros - comma, is_negative),
+      decimal_dot: @digits.value(zeros - dot, is_negative),
+    })
+  }
+
+  places = comma_places else dot_places else return :unreadable
+  only = @digits.value(zeros - places, is_negative)
+
+  // Three decimals, as in 0.500, look too much like a group to be trusted with other amounts.
+  if @last_mark is none | some(:apostrophe | :space) or (@marks == 1 and places == 3) {
+    return :one(only)
+  }
+
+  :decisive(only, if comma_places is none { :decimal_dot } else { :decimal_comma })
+}
+
+// Returns how many decimals the number has in a style, if a convention of that style accepts it.
+fn Number.places(self, style: Style) -> Size? {
+  for i, convention in Convention.all {
+    if convention.style != style { continue }
+    match @stages[i] {
+      :first_digits => return 0
+      :after_thousands if @run_size == 3 => return 0
+      :decimals => return @run_size
+      else => {}
+    }
+  }
+
+  none
+}
