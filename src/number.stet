@@ -22,6 +22,13 @@ const convention_count = Convention.all.size
 // An ambiguous amount's value in each style.
 pub data Both { decimal_comma: Value, decimal_dot: Value }
 
+pub fn Both.in_style(self, style: Style) -> Value {
+  match style {
+    :decimal_comma => @decimal_comma
+    :decimal_dot => @decimal_dot
+  }
+}
+
 // What the conventions make of a number.
 pub type Reading =
   | one(Value)

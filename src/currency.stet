@@ -1,0 +1,36 @@
+import ./value { Value }
+
+must only panic explicitly
+
+// How many digits the smallest unit takes after the decimal mark. ISO 4217 has up to 4.
+pub type Decimals = u8 where it <= 4
+
+// An ISO 4217 code, such as COP.
+pub type Code = Text where it.size == 3 and it.is_ascii()
+
+pub type Currency { letters: [u8; 3], pub readonly decimals: Decimals }
+
+pub Currency is Equal
+
+pub fn Currency.new(code: Code, decimals: Decimals) -> Currency {
+  Currency { letters: [code[0], code[1], code[2]], decimals }
+}
+
+pub fn Currency.code(self) -> Text { @letters.utf8_lossy() }
+
+// Writes a value in whole currency, with a decimal point and no groups, as in -1234.50. One that
+// has a fraction of the smallest unit ends in "...".
+pub fn Currency.format(self, value: Value) -> Text {
+  match value {
+    :exact(units) => @format_units(units, units < 0)
+    :between(units) => @format_units(if units < 0 { units + 1 } else { units }, units < 0) + "..."
+    :too_large => "too large"
+  }
+}
+
+fn Currency.format_units(self, units: Int, is_negative: Bool) -> Text {
+  sign = if is_negative { "-" } else { "" }
+  digits = "{units}".trim_prefix("-").pad_start(Int(@decimals) + 1, '0')
+  if @decimals == 0 { return "{sign}{digits}" }
+  "{sign}{digits.first_bytes(digits.size - @decimals)}.{digits.last_bytes(@decimals)}"
+}
