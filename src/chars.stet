@@ -21,3 +21,47 @@ pub inline fn is_word_before(text: [u8], at: Size) -> Bool {
 inline fn is_accented(first: u8, second: u8) -> Bool {
   first == 0xc3 and second != 0x97 and second != 0xb7
 }
+
+// Returns the size of the space that starts here, or 0. It may be either kind of no-break space.
+pub inline fn space_at(text: [u8], at: Size) -> Size {
+  match byte_at(text, at) {
+    ' ' => 1
+    0xc2 if byte_at(text, at + 1) == 0xa0 => 2
+    0xe2 if byte_at(text, at + 1) == 0x80 and byte_at(text, at + 2) == 0xaf => 3
+    else => 0
+  }
+}
+
+// Returns the size of the space that ends here, or 0.
+pub inline fn space_before(text: [u8], at: Size) -> Size {
+  match byte_at(text, at - 1) {
+    ' ' => 1
+    0xa0 if byte_at(text, at - 2) == 0xc2 => 2
+    0xaf if byte_at(text, at - 2) == 0x80 and byte_at(text, at - 3) == 0xe2 => 3
+    else => 0
+  }
+}
+
+// Returns where the spaces and tabs that start here end.
+pub fn skip_blanks(text: [u8], from: Size) -> Size {
+  var at = from
+  while at < text.size {
+    size = if text[at] == '\t' { 1 } else { space_at(text, at) }
+    if size == 0 { break }
+    at += size
+  }
+
+  at
+}
+
+// Returns where the spaces and tabs that end here start.
+pub fn skip_blanks_back(text: [u8], from: Size) -> Size {
+  var at = from
+  while at > 0 {
+    size = if byte_at(text, at - 1) == '\t' { 1 } else { space_before(text, at) }
+    if size == 0 { break }
+    at -= size
+  }
+
+  at
+}

@@ -1,5 +1,6 @@
 // Reads one number, by running a small recognizer for each convention side by side.
 
+import ./chars { byte_at, space_at }
 import ./value { Digit, Digits, Value }
 
 must only panic explicitly
@@ -84,7 +85,56 @@ pub fn Number.new(conventions: [Convention]) -> Number {
   Number { stages }
 }
 
-pub fn Number.push_digit(edit self, digit: Digit) {
+// Reads digits and marks from `from`, and returns where it stopped. If that's before `limit`, the
+// number has ended. Otherwise it may go on in text that hasn't arrived.
+pub fn Number.read(edit self, text: [u8], from: Size, limit: Size) -> Size {
+  require limit <= text.size
+
+  var at = from
+  while at < limit {
+    if text[at].is_digit() {
+      @push_digit(text[at] - '0')
+      at += 1
+    } else {
+      (mark, size) = mark_at(text, at) else break
+      if not byte_at(text, at + size).is_digit() { break }
+      if text[at] == ' ' and not @groups_with_space() { break }
+      @push_mark(mark)
+      at += size
+    }
+  }
+
+  at
+}
+
+// Returns the mark that starts here, and its size. ´ and ’ are apostrophes too.
+fn mark_at(text: [u8], at: Size) -> (Mark, Size)? {
+  match byte_at(text, at) {
+    '.' => (:dot, 1)
+    ',' => (:comma, 1)
+    '\'' => (:apostrophe, 1)
+    0xc2 if byte_at(text, at + 1) == 0xb4 => (:apostrophe, 2)
+    0xe2 if byte_at(text, at + 1) == 0x80 and byte_at(text, at + 2) == 0x99 => (:apostrophe, 3)
+    else => {
+      size = space_at(text, at)
+      if size > 0 and is_group_at(text, at + size) { (:space, size) } else { none }
+    }
+  }
+}
+
+fn is_group_at(text: [u8], at: Size) -> Bool {
+  byte_at(text, at).is_digit()
+    and byte_at(text, at + 1).is_digit()
+    and byte_at(text, at + 2).is_digit()
+    and not byte_at(text, at + 3).is_digit()
+}
+
+// A plain space usually separates two numbers, so it's only a mark where a recognizer expects one.
+fn Number.groups_with_space(self) -> Bool {
+  @run_size <= 3 and next_stage(@stages[Int(Convention.french)], @run(), :thousands) != :rejected
+}
+
+fn Number.push_digit(edit self, digit: Digit) {
   if @marks == 0 and @run_size == 0 { @starts_with_zero = digit == 0 }
   @digits.push(digit)
   @run_size += 1

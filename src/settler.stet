@@ -27,6 +27,19 @@ pub type Outcome =
 
 pub data Amount { span: Span, currency: Currency, outcome: Outcome }
 
+pub Amount is Shown {
+  fn text(self) -> Text {
+    code = @currency.code()
+    match @outcome {
+      :certain(value) => "{code} {@currency.format(value)}"
+      :settled(value, Evidence { span, .. }) =>
+        "{code} {@currency.format(value)} (evidence at {span.start}..{span.end})"
+      :unsettled(Both { decimal_comma, decimal_dot }, reason) => "{code} {@currency.format(decimal_comma)} or {@currency.format(decimal_dot)} ({reason.name})"
+      :unreadable => "{code} unreadable"
+    }
+  }
+}
+
 // An amount that has been found, before any evidence is applied to it.
 pub data Candidate { span: Span, currency: Currency, reading: Reading }
 

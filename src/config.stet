@@ -1,0 +1,61 @@
+// What a scanner looks for, with defaults for statements in Colombia.
+
+import ./currency { Currency }
+import ./number { Convention }
+import ./settler { Capacity }
+
+pub const cop = Currency.new("COP", 2)
+pub const usd = Currency.new("USD", 2)
+pub const eur = Currency.new("EUR", 2)
+
+pub type Conventions = List<Convention> where not it.is_empty()
+
+pub data Config {
+  conventions: Conventions = [:colombian, :english],
+
+  // How many amounts can wait for evidence.
+  queue_capacity: Capacity = 1024,
+
+  // The currency of an amount that doesn't name one.
+  home: Currency = cop,
+
+  // If a word is given twice for the same side of a number, the later one counts.
+  words: List<Word> = default_words(),
+}
+
+// A word, a symbol or a phrase. It matches in any case.
+pub data Word { text: Spelling, meaning: Meaning }
+
+// A word has to fit in the text that the scanner keeps around a number.
+pub type Spelling = Text where 1 <= it.size <= 64 and not it.has('\n')
+
+pub type Meaning =
+  // Goes before or after a number, like USD.
+  | sign(Currency)
+  // Stands for the home currency unless a sign or a name says otherwise, like $.
+  | home_sign
+  // Only goes after a number, like "pesos".
+  | name(Currency)
+
+pub table Meaning.goes_before(self) -> Bool {
+  :sign(_) or :home_sign => true
+  :name(_)               => false
+}
+
+pub fn default_words() -> List<Word> {
+  words("$", :home_sign)
+    + words("COP|COP$|COL$", :sign(cop))
+    + words("peso|pesos|pesos colombianos|m/cte|m.cte|m/l|m.l", :name(cop))
+    + words("USD|US$|U$|U$S|USD$", :sign(usd))
+    + words("dólar|dólares|dolar|dolares|dollar|dollars", :name(usd))
+    + words("EUR|€", :sign(eur))
+    + words("euro|euros", :name(eur))
+    + words("GBP|£", :sign(Currency.new("GBP", 2)))
+    + words("BRL|R$", :sign(Currency.new("BRL", 2)))
+    + words("MXN|MX$", :sign(Currency.new("MXN", 2)))
+    + words("pesos mexicanos", :name(Currency.new("MXN", 2)))
+}
+
+fn words(spellings: Str, meaning: Meaning) -> List<Word> {
+  spellings.split('|').map(text => Word { text, meaning })
+}

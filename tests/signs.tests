@@ -1,0 +1,53 @@
+import spotter { Config, Currency, Word }
+
+import ./helpers { found_with }
+
+fn found(text: Str) -> Text { found_with(text, Config {}) }
+
+test found {
+  ""                   => ""
+  "$500"               => "$500 = COP 500.00"
+  "Total $ 1.234,56."  => "$ 1.234,56 = COP 1234.56"
+  "Total$500, gracias" => "$500 = COP 500.00"
+  "$1´234.567"         => "$1´234.567 = COP 1234567.00"
+  "$1’234,567.89"      => "$1’234,567.89 = COP 1234567.89"
+  "US$1,234.56"        => "US$1,234.56 = USD 1234.56"
+  "Total USD: 12.50"   => "USD: 12.50 = USD 12.50"
+  "usd $12.50"         => "usd $12.50 = USD 12.50"
+  "$12.50 USD"         => "$12.50 USD = USD 12.50"
+  "$.50"               => "$.50 = COP 0.50"
+  "Total....50 pesos"  => "50 pesos = COP 50.00"
+  "12,50\u{a0}€"       => "12,50\u{a0}€ = EUR 12.50"
+  "€\u{202f}\t 7"      => "€\u{202f}\t 7 = EUR 7.00"
+  "20 DÓLARES"         => "20 DÓLARES = USD 20.00"
+  "20 pesos mexicanos" => "20 pesos mexicanos = MXN 20.00"
+  "US$20 pesos"        => "US$20 = USD 20.00"
+  "500$"               => "500$ = COP 500.00"
+  "$\n500\nCOP"        => ""
+  "peso 20, 20 copas"  => ""
+  "A7 EUR, A7EUR12"    => ""
+  "$1.23.456"          => "$1.23.456 = COP unreadable"
+  "$5x HK$5"           => "$5 = COP unreadable; $5 = COP unreadable"
+  "$1\u{a0}234"        => "$1\u{a0}234 = COP unreadable"
+  "$92233720368547758" => "$92233720368547758 = COP 92233720368547758.00"
+  "$92233720368547759" => "$92233720368547759 = COP too large"
+  "$1.234"             => "$1.234 = COP 1234.00 or 1.23... (no_evidence)"
+  "$1.500 $2,50"       => "$1.500 = COP 1500.00 (evidence at 7..12); $2,50 = COP 2.50"
+  "$2.50 $1.500"       => "$2.50 = COP 2.50; $1.500 = COP 1.50 (evidence at 0..5)"
+}
+
+test "a plain space only makes groups if that convention is configured" {
+  config = Config { conventions: [:french, :english] }
+  expect found("$1 234") == "$1 = COP 1.00"
+  expect found_with("1 234 567,89 €", config) == "1 234 567,89 € = EUR 1234567.89"
+  expect found_with("$1 2345 $1234 567", config) == "$1 = COP 1.00; $1234 = COP 1234.00"
+  expect found_with("$1,50 234", config) == "$1,50 = COP 1.50"
+}
+
+test "a caller can choose the home currency, and add or redefine words" {
+  var config = Config { home: Currency.new("CLP", 0), conventions: [:colombian] }
+  config.words.push(Word { text: "pesos", meaning: :name(config.home) })
+  config.words.push(Word { text: "S/", meaning: :sign(Currency.new("PEN", 2)) })
+  expect found_with("$1.500, 9 pesos, S/ 4", config)
+    == "$1.500 = CLP 1500; 9 pesos = CLP 9; S/ 4 = PEN 4.00"
+}
