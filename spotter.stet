@@ -13,25 +13,19 @@ import ./src/scanner
 import ./src/settler
 import ./src/value
 
-pub type Spelling = config.Spelling
-
-pub type Code = currency.Code
-
-pub type Decimals = currency.Decimals
-
-pub type Mark = number.Mark
-
-pub type Capacity = settler.Capacity
-
-pub type Conventions = config.Conventions
-
 pub type Scanner = scanner.Scanner
 
 // What to look for.
 pub type Config = config.Config
 pub type Convention = number.Convention
+pub type Conventions = config.Conventions
+pub type Mark = number.Mark
+pub type Capacity = settler.Capacity
 pub type Currency = currency.Currency
+pub type Code = currency.Code
+pub type Decimals = currency.Decimals
 pub type Word = config.Word
+pub type Spelling = config.Spelling
 pub type Meaning = config.Meaning
 
 pub const cop: Currency = config.cop

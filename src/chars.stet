@@ -65,3 +65,13 @@ pub fn skip_blanks_back(text: [u8], from: Size) -> Size {
 
   at
 }
+
+// Returns the size of the hyphen, minus sign or en dash that ends here, or 0.
+pub inline fn dash_before(text: [u8], at: Size) -> Size {
+  match byte_at(text, at - 1) {
+    '-' => 1
+    0x92 if byte_at(text, at - 2) == 0x88 and byte_at(text, at - 3) == 0xe2 => 3
+    0x93 if byte_at(text, at - 2) == 0x80 and byte_at(text, at - 3) == 0xe2 => 3
+    else => 0
+  }
+}

@@ -2,7 +2,9 @@
 //
 // Nothing here looks past the end of a line, so the scanner needn't wait for the next one.
 
-import ./chars { byte_at, is_word_at, is_word_before, skip_blanks, skip_blanks_back, space_at }
+import ./chars {
+  byte_at, dash_before, is_word_at, is_word_before, skip_blanks, skip_blanks_back, space_at,
+}
 import ./config { Config, Meaning }
 import ./currency { Currency }
 import ./lexicon { Lexicon }
@@ -22,36 +24,71 @@ pub fn Grammar.new(config: Config) -> Grammar {
 
 type Sign = missing | home | named(Currency)
 
-// What comes before a number. `size` counts the bytes that belong to the amount.
-pub type Prefix {
-  size: Size = 0,
-  sign: Sign = :missing,
+// The signs before a number, and how many bytes they take.
+type Lead { size: Size = 0, sign: Sign = :missing, has_minus: Bool = false }
 
-  // It ends in a $ of some currency that isn't known, as in HK$.
-  is_garbled: Bool = false,
+// What comes before a number.
+pub type Prefix {
+  lead: Lead,
+
+  // The longer lead that counts if an opening bracket turns out to be closed.
+  bracketed: Lead?,
+
+  // The lead starts with the $ of some currency that isn't known, as in HK$.
+  is_garbled: Bool,
 
   // The number is part of a word, a date or a code.
-  pub readonly is_joined: Bool = false,
+  pub readonly is_joined: Bool,
 }
 
-// `text` ends where the number starts, and its bytes before `floor` belong to an earlier amount.
-pub fn Grammar.prefix(self, text: [u8], floor: Size) -> Prefix {
-  var prefix = Prefix {}, start = text.size
-  while prefix.sign is not :named(_) {
-    word = @before.ending_at(text, floor, skip_gap_back(text, start)) else break
-    match word.meaning {
-      :sign(currency) => prefix.sign = :named(currency)
-      :home_sign if prefix.sign is :missing => prefix.sign = :home
-      else => break
-    }
-
-    start = word.edge
+// `text` ends where the number starts. The last amount ended at `floor`, which may be before it.
+pub fn Grammar.prefix(self, text: [u8], floor: Int) -> Prefix {
+  lead = @extend_lead(Lead {}, text, floor)
+  gap = skip_blanks_back(text, text.size - lead.size)
+  bracketed = if byte_at(text, gap - 1) == '(' and gap > floor {
+    some(@extend_lead(Lead { ..lead, size: text.size - gap + 1 }, text, floor))
+  } else {
+    none
   }
 
-  prefix.size = text.size - start
-  prefix.is_garbled = prefix.sign is :home and is_country_before(text, start)
-  prefix.is_joined = start == text.size and is_word_before(text, start)
-  prefix
+  longest = bracketed else lead
+  Prefix {
+    lead,
+    bracketed,
+    is_garbled: longest.sign is :home and is_country_before(text, text.size - longest.size),
+    is_joined: longest.size == 0 and is_word_before(text, text.size),
+  }
+}
+
+// Reads backward over a minus and currency signs, in either order.
+fn Grammar.extend_lead(self, inner: Lead, text: [u8], floor: Int) -> Lead {
+  var lead = inner
+  loop {
+    start = text.size - lead.size
+    if not lead.has_minus and @is_minus_before(text, floor, start) {
+      lead.has_minus = true
+      lead.size += dash_before(text, start)
+      continue
+    }
+
+    if lead.sign is :named(_) { return lead }
+    word = @before.ending_at(text, max(floor, 0), skip_gap_back(text, start)) else return lead
+    match word.meaning {
+      :sign(currency) => lead.sign = :named(currency)
+      :home_sign if lead.sign is :missing => lead.sign = :home
+      else => return lead
+    }
+
+    lead.size = text.size - word.edge
+  }
+}
+
+// A dash isn't a minus in a range such as $5-$9, in a row of dashes, or joined to an ordinary word.
+fn Grammar.is_minus_before(self, text: [u8], floor: Int, end: Size) -> Bool {
+  start = end - dash_before(text, end)
+  if start == end or start <= floor or dash_before(text, start) > 0 { return false }
+  not is_word_before(text, start)
+    or @before.ending_at(text, max(floor, 0), start)?.meaning is some(:sign(_))
 }
 
 // A colon may follow a sign, as in "Total USD: 12.50".
@@ -76,10 +113,21 @@ pub fn Grammar.amount(
   text: [u8],
 ) -> Candidate? {
   if prefix.is_joined { return none }
-  var sign = prefix.sign, end: Size = 0
-  if @sign_after(sign, text, end) is some((later_sign, edge)) { (sign, end) = (later_sign, edge) }
+  var end: Size = 0
+  has_trailing_minus = is_trailing_minus(text, end)
+  if has_trailing_minus { end += 1 }
 
-  currency = match sign {
+  // A bracket may close before a sign, as in (5) COP, or after it, as in (5 COP).
+  var lead = prefix.lead, is_bracketed = false
+  if prefix.bracketed is some(longer) and @closing_bracket(longer.sign, text, end) is some(at) {
+    (lead, is_bracketed) = (longer, true)
+    if @sign_after(lead.sign, text, end) is some((sign, _)) { lead.sign = sign }
+    end = at + 1
+  }
+
+  if @sign_after(lead.sign, text, end) is some((sign, edge)) { (lead.sign, end) = (sign, edge) }
+
+  currency = match lead.sign {
     :missing => return none
     :home => @home
     :named(named) => named
@@ -87,11 +135,25 @@ pub fn Grammar.amount(
 
   // Letters that touch the number may change its value, as in $5M.
   is_garbled = prefix.is_garbled or (end == 0 and is_word_at(text, 0))
+  is_negative = lead.has_minus or has_trailing_minus or is_bracketed
   Candidate {
-    span: Span { start: digits.start - prefix.size, end: digits.end + end },
+    span: Span { start: digits.start - lead.size, end: digits.end + end },
     currency,
-    reading: if is_garbled { :unreadable } else { number.reading(currency.decimals, false) },
+    reading: if is_garbled { :unreadable } else { number.reading(currency.decimals, is_negative) },
   }
+}
+
+// Banks write 500,00- at the end of a column. A dash that leads on to something is a range.
+fn is_trailing_minus(text: [u8], at: Size) -> Bool {
+  byte_at(text, at) == '-'
+    and (byte_at(text, at + 1) is '\n' | '\r' | '\t' | ';' | '|' | '"'
+      or space_at(text, at + 1) > 0)
+}
+
+// Returns where a bracket closes, if there's at most a currency sign before it.
+fn Grammar.closing_bracket(self, sign: Sign, text: [u8], from: Size) -> Size? {
+  at = skip_blanks(text, if @sign_after(sign, text, from) is some((_, edge)) { edge } else { from })
+  if byte_at(text, at) == ')' { at } else { none }
 }
 
 // Returns a sign or a name that follows the number and agrees with `sign`, and where it ends.

@@ -28,9 +28,9 @@ pub type Scanner {
 
 // How far the scanner has got in a document.
 type Place {
-  // The document's position of the window's first byte, and of the end of the last amount.
+  // The document's position of the window's first byte, and of the end of the last amount, if any.
   offset: Int = 0,
-  last_end: Int = 0,
+  last_end: Int = -1,
 
   // In the window: how many bytes it has, and the next one to scan.
   filled: Size = 0,
@@ -116,7 +116,7 @@ fn open_number(grammar: Grammar, empty: Number, place: Place, text: [u8], at: Si
   }
 
   first = max(at - reach, 0)
-  floor = max(place.last_end - place.offset - first, 0)
+  floor = place.last_end - place.offset - first
   Open { start: place.offset + start, prefix: grammar.prefix(text[first..start], floor), number }
 }
 

@@ -34,7 +34,10 @@ pub Amount is Shown {
       :certain(value) => "{code} {@currency.format(value)}"
       :settled(value, Evidence { span, .. }) =>
         "{code} {@currency.format(value)} (evidence at {span.start}..{span.end})"
-      :unsettled(Both { decimal_comma, decimal_dot }, reason) => "{code} {@currency.format(decimal_comma)} or {@currency.format(decimal_dot)} ({reason.name})"
+      :unsettled(both, reason) => {
+        (first, second) = (@currency.format(both.decimal_comma), @currency.format(both.decimal_dot))
+        "{code} {first} or {second} ({reason.name})"
+      }
       :unreadable => "{code} unreadable"
     }
   }

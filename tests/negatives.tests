@@ -1,0 +1,29 @@
+import spotter { Config }
+
+import ./helpers { found_with }
+
+fn found(text: Str) -> Text { found_with(text, Config {}) }
+
+test found {
+  "($1.234,56)"          => "($1.234,56) = COP -1234.56"
+  "$ ( 1.234,56 )"       => "$ ( 1.234,56 ) = COP -1234.56"
+  "USD ($12.50)"         => "USD ($12.50) = USD -12.50"
+  "(12,50 €)"            => "(12,50 €) = EUR -12.50"
+  "(12,50) EUR"          => "(12,50) EUR = EUR -12.50"
+  "(-$5)"                => "(-$5) = COP -5.00"
+  "($1.500)"             => "($1.500) = COP -1500.00 or -1.50 (no_evidence)"
+  "-$ 5, $-6, COP-7"     => "-$ 5 = COP -5.00; $-6 = COP -6.00; COP-7 = COP -7.00"
+  "−5 € y –$6"           => "−5 € = EUR -5.00; –$6 = COP -6.00"
+  "$ 500,00-\r\n"        => "$ 500,00- = COP -500.00"
+  "500,00- USD"          => "500,00- USD = USD -500.00"
+  "($92233720368547759)" => "($92233720368547759) = COP too large"
+  "($5 de propina)"      => "$5 = COP 5.00"
+  "(propina de $5)"      => "$5 = COP 5.00"
+  "en USD (3 pedidos)"   => ""
+  "Domicilio - $5"       => "$5 = COP 5.00"
+  "Domicilio-$5"         => "$5 = COP 5.00"
+  "-----$5"              => "$5 = COP 5.00"
+  "$5-$9"                => "$5 = COP 5.00; $9 = COP 9.00"
+  "5€-9€"                => "5€ = EUR 5.00; 9€ = EUR 9.00"
+  "$5.-"                 => "$5 = COP 5.00"
+}
