@@ -27,6 +27,7 @@ pub type Decimals = currency.Decimals
 pub type Word = config.Word
 pub type Spelling = config.Spelling
 pub type Meaning = config.Meaning
+pub type Zeros = config.Zeros
 
 pub const cop: Currency = config.cop
 pub const usd: Currency = config.usd

@@ -36,10 +36,19 @@ pub type Meaning =
   | home_sign
   // Only goes after a number, like "pesos".
   | name(Currency)
+  // Follows a number and multiplies it by a power of ten, like "mil", which has 3 zeros.
+  | scale(Zeros)
+  // Follows a number and has no one meaning, like M, which is a thousand to some writers and a
+  // million to others. The amount is reported as unreadable.
+  | unclear_scale
+  // Joins two other words, like "de" in "2 millones de pesos".
+  | link
+
+pub type Zeros = u8 where it <= 18
 
 pub table Meaning.goes_before(self) -> Bool {
-  :sign(_) or :home_sign => true
-  :name(_)               => false
+  :sign(_) or :home_sign                           => true
+  :name(_) or :scale(_) or :unclear_scale or :link => false
 }
 
 pub fn default_words() -> List<Word> {
@@ -54,6 +63,12 @@ pub fn default_words() -> List<Word> {
     + words("BRL|R$", :sign(Currency.new("BRL", 2)))
     + words("MXN|MX$", :sign(Currency.new("MXN", 2)))
     + words("pesos mexicanos", :name(Currency.new("MXN", 2)))
+    + words("mil|k|thousand", :scale(3))
+    + words("millón|millon|millones|million|millions", :scale(6))
+    + words("billion|billions", :scale(9))
+    + words("billón|billon|billones", :scale(12))
+    + words("m|mm|mill|bn|miles|millón y medio|millones y medio", :unclear_scale)
+    + words("de|del|of", :link)
 }
 
 fn words(spellings: Str, meaning: Meaning) -> List<Word> {

@@ -7,7 +7,7 @@ import ./chars {
 }
 import ./config { Config, Meaning }
 import ./currency { Currency }
-import ./lexicon { Lexicon }
+import ./lexicon { Found, Lexicon }
 import ./number { Number }
 import ./settler { Candidate, Span }
 
@@ -113,7 +113,8 @@ pub fn Grammar.amount(
   text: [u8],
 ) -> Candidate? {
   if prefix.is_joined { return none }
-  var end: Size = 0
+  scale = @scale(text)
+  var end = scale.size
   has_trailing_minus = is_trailing_minus(text, end)
   if has_trailing_minus { end += 1 }
 
@@ -134,13 +135,32 @@ pub fn Grammar.amount(
   }
 
   // Letters that touch the number may change its value, as in $5M.
-  is_garbled = prefix.is_garbled or (end == 0 and is_word_at(text, 0))
+  is_garbled = prefix.is_garbled or scale.is_unclear or (end == 0 and is_word_at(text, 0))
+  zeros = scale.zeros + currency.decimals
   is_negative = lead.has_minus or has_trailing_minus or is_bracketed
   Candidate {
     span: Span { start: digits.start - lead.size, end: digits.end + end },
     currency,
-    reading: if is_garbled { :unreadable } else { number.reading(currency.decimals, is_negative) },
+    reading: if is_garbled { :unreadable } else { number.reading(zeros, is_negative) },
   }
+}
+
+// The words that multiply a number, and how many bytes they take.
+type Scale { size: Size = 0, zeros: u8 = 0, is_unclear: Bool = false }
+
+// There may be two words, as in "mil millones". Each is at most one space away, since a wider gap
+// starts another column.
+fn Grammar.scale(self, text: [u8]) -> Scale {
+  first = @after.starting_at(text, space_at(text, 0)) else return Scale {}
+  if first.meaning is :unclear_scale { return Scale { size: first.edge, is_unclear: true } }
+  :scale(zeros) = first.meaning else return Scale {}
+
+  second = @after.starting_at(text, first.edge + space_at(text, first.edge))
+  if second is some(Found { meaning: :scale(more), edge }) and more > zeros {
+    return Scale { size: edge, zeros: zeros + more }
+  }
+
+  Scale { size: first.edge, zeros }
 }
 
 // Banks write 500,00- at the end of a column. A dash that leads on to something is a range.
@@ -159,7 +179,13 @@ fn Grammar.closing_bracket(self, sign: Sign, text: [u8], from: Size) -> Size? {
 // Returns a sign or a name that follows the number and agrees with `sign`, and where it ends.
 fn Grammar.sign_after(self, sign: Sign, text: [u8], from: Size) -> (Sign, Size)? {
   start = skip_blanks(text, from)
-  word = try @after.starting_at(text, start)
+  var word = try @after.starting_at(text, start)
+
+  // `from` is past 0 when there's a scale, as in "2 millones de pesos".
+  if word.meaning is :link and from > 0 {
+    word = try @after.starting_at(text, skip_blanks(text, word.edge))
+  }
+
   if word.meaning.goes_before() and byte_at(text, word.edge).is_digit() { return none }
   match word.meaning {
     :sign(currency) | :name(currency) => {

@@ -1,0 +1,38 @@
+import spotter { Config, Word }
+
+import ./helpers { found_with }
+
+fn found(text: Str) -> Text { found_with(text, Config {}) }
+
+test found {
+  "$50 mil"                 => "$50 mil = COP 50000.00"
+  "$50K"                    => "$50K = COP 50000.00"
+  "50 mil pesos"            => "50 mil pesos = COP 50000.00"
+  "$1 MILLÓN"               => "$1 MILLÓN = COP 1000000.00"
+  "1,5 millones de dólares" => "1,5 millones de dólares = USD 1500000.00"
+  "$2 mil millones"         => "$2 mil millones = COP 2000000000.00"
+  "$1 billón"               => "$1 billón = COP 1000000000000.00"
+  "US$1 billion"            => "US$1 billion = USD 1000000000.00"
+  "($2,5 mil)"              => "($2,5 mil) = COP -2500.00"
+  "$1.234 mil"              => "$1.234 mil = COP 1234000.00 or 1234.00 (no_evidence)"
+  "$99 mil billones"        => "$99 mil billones = COP too large"
+  "$5 mil de propina"       => "$5 mil = COP 5000.00"
+  "$5 millas"               => "$5 = COP 5.00"
+  "$5  Mil Sabores"         => "$5 = COP 5.00"
+  "$5\tMil Sabores"         => "$5 = COP 5.00"
+  "$5 MM"                   => "$5 MM = COP unreadable"
+  "$5 M/CTE"                => "$5 M/CTE = COP 5.00"
+  "$1 millón y medio"       => "$1 millón y medio = COP unreadable"
+}
+
+test "an amount is too large only in the reading that makes it so" {
+  expect spotter.scan("$100.000 billones").amounts[0].outcome is :unsettled(both, _)
+    and both.decimal_comma == :too_large
+    and both.decimal_dot == :exact(10_000_000_000_000_000)
+}
+
+test "a caller can say what M means" {
+  var config = Config {}
+  config.words.push(Word { text: "M", meaning: :scale(6) })
+  expect found_with("$1,5M", config) == "$1,5M = COP 1500000.00"
+}
