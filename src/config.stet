@@ -43,13 +43,21 @@ pub type Meaning =
   | unclear_scale
   // Joins two other words, like "de" in "2 millones de pesos".
   | link
+  // Says that the next number is a name and not money, like "pedido".
+  | label
+  // Says that a label is followed by money after all, like "total" in "Total pedido 45.000".
+  | total
+  // Makes a date of the numbers beside it.
+  | month
 
 pub type Zeros = u8 where it <= 18
 
 pub table Meaning.goes_before(self) -> Bool {
-  :sign(_) or :home_sign                           => true
-  :name(_) or :scale(_) or :unclear_scale or :link => false
+  :sign(_) or :home_sign or :link or :label or :total or :month => true
+  :name(_) or :scale(_) or :unclear_scale                       => false
 }
+
+pub fn Meaning.goes_after(self) -> Bool { self is not :label | :total }
 
 pub fn default_words() -> List<Word> {
   words("$", :home_sign)
@@ -69,6 +77,14 @@ pub fn default_words() -> List<Word> {
     + words("billón|billon|billones", :scale(12))
     + words("m|mm|mill|bn|miles|millón y medio|millones y medio", :unclear_scale)
     + words("de|del|of", :link)
+    + words("#|no|nro|num|núm|numero|número|n°|nº|number|id|ref|referencia|reference", :label)
+    + words("pedido|orden|order|factura|invoice|guia|guía|recibo|comprobante|cuenta", :label)
+    + words("nit|cc|c.c|cedula|cédula|tel|cel|fecha|date|hora|time|version|versión", :label)
+    + words("total|subtotal|valor|monto|importe|saldo|amount|balance", :total)
+    + words("enero|febrero|marzo|abril|mayo|junio|julio|agosto|septiembre|octubre", :month)
+    + words("noviembre|diciembre|january|february|march|april|june|july|august|september", :month)
+    + words("october|november|december|ene|jan|feb|mar|abr|apr|may|jun|jul|ago|aug|sep", :month)
+    + words("sept|oct|nov|dic|dec", :month)
 }
 
 fn words(spellings: Str, meaning: Meaning) -> List<Word> {

@@ -75,8 +75,13 @@ pub type Number {
   digits: Digits = Digits.new(),
   marks: Size = 0,
   last_mark: Mark? = none,
-  run_size: Size = 0,
   starts_with_zero: Bool = false,
+  may_have_spaces: Bool = true,
+
+  // How many digits there are in the first run, the one before the last mark, and the current one.
+  first_size: Size = 0,
+  previous_size: Size = 0,
+  run_size: Size = 0,
 }
 
 pub fn Number.new(conventions: [Convention]) -> Number {
@@ -84,6 +89,9 @@ pub fn Number.new(conventions: [Convention]) -> Number {
   for convention in conventions { stages[Int(convention)] = :first_digits }
   Number { stages }
 }
+
+// Keeps the end of a date apart from what follows it, as in "07/01/27 450,00".
+pub fn Number.end_at_a_space(edit self) { @may_have_spaces = false }
 
 // Reads digits and marks from `from`, and returns where it stopped. If that's before `limit`, the
 // number has ended. Otherwise it may go on in text that hasn't arrived.
@@ -98,6 +106,7 @@ pub fn Number.read(edit self, text: [u8], from: Size, limit: Size) -> Size {
     } else {
       (mark, size) = mark_at(text, at) else break
       if not byte_at(text, at + size).is_digit() { break }
+      if mark is :space and not @may_have_spaces { break }
       if text[at] == ' ' and not @groups_with_space() { break }
       @push_mark(mark)
       at += size
@@ -146,6 +155,8 @@ pub fn Number.push_mark(edit self, mark: Mark) {
     @stages[i] = next_stage(@stages[i], run, role(convention, mark))
   }
 
+  if @marks == 0 { @first_size = @run_size }
+  @previous_size = @run_size
   @marks += 1
   @last_mark = mark
   @run_size = 0
@@ -157,6 +168,19 @@ fn Number.run(self) -> Run {
   }
 
   if @run_size == 0 or @starts_with_zero { :padded } else { :first }
+}
+
+// How many digits it has, if it has no marks.
+pub fn Number.plain_size(self) -> Size? {
+  if @marks == 0 { @run_size } else { none }
+}
+
+// Whether it's like 7.1.27, 07.01.2027 or 2027.01.07, which no convention accepts.
+pub fn Number.is_dotted_date(self) -> Bool {
+  @marks == 2
+    and @last_mark == :dot
+    and @previous_size <= 2
+    and (@first_size, @run_size) is (1..=2, 2 | 4) | (4, 1..=2)
 }
 
 // Reads the finished number. `zeros` is the power of ten that turns 1 into the smallest unit.

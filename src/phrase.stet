@@ -4,6 +4,7 @@
 
 import ./chars {
   byte_at, dash_before, is_word_at, is_word_before, skip_blanks, skip_blanks_back, space_at,
+  space_before,
 }
 import ./config { Config, Meaning }
 import ./currency { Currency }
@@ -17,7 +18,7 @@ pub fn Grammar.new(config: Config) -> Grammar {
   words = config.words.map(word => ("{word.text}", word.meaning))
   Grammar {
     before: Lexicon.new(words.filter(((_, meaning)) => meaning.goes_before()), :backward),
-    after: Lexicon.new(words, :forward),
+    after: Lexicon.new(words.filter(((_, meaning)) => meaning.goes_after()), :forward),
     home: config.home,
   }
 }
@@ -37,9 +38,21 @@ pub type Prefix {
   // The lead starts with the $ of some currency that isn't known, as in HK$.
   is_garbled: Bool,
 
-  // The number is part of a word, a date or a code.
-  pub readonly is_joined: Bool,
+  // There's a currency sign with nothing between it and the digits.
+  has_touching_sign: Bool,
+  pub readonly role: Role,
 }
+
+// What the text before a number makes of it.
+pub type Role =
+  | free
+  | labeled
+  // It may be a later part of a date or a code.
+  | joined
+  // It follows a day and a month.
+  | after_month
+  // It touches a letter, or is the seconds of a time, which may have decimals.
+  | never_money
 
 // `text` ends where the number starts. The last amount ended at `floor`, which may be before it.
 pub fn Grammar.prefix(self, text: [u8], floor: Int) -> Prefix {
@@ -56,8 +69,72 @@ pub fn Grammar.prefix(self, text: [u8], floor: Int) -> Prefix {
     lead,
     bracketed,
     is_garbled: longest.sign is :home and is_country_before(text, text.size - longest.size),
-    is_joined: longest.size == 0 and is_word_before(text, text.size),
+    has_touching_sign: lead.sign is not :missing
+      and byte_at(text, text.size - 1) is not '-' | ':'
+      and skip_blanks_back(text, text.size) == text.size,
+    role: if longest.size > 0 { :free } else { @role(text, floor) },
   }
+}
+
+fn Grammar.role(self, text: [u8], floor: Int) -> Role {
+  if is_word_before(text, text.size) { return :never_money }
+  if text.last_items(4) is [':', _, _, ':'] and text[text.size - 2].is_digit() {
+    return :never_money
+  }
+
+  if is_joined_before(text, floor) { return :joined }
+
+  // A wider gap than the one in "No.: 123" starts another column.
+  var end = text.size
+  for _ in 0..3 {
+    end -= if byte_at(text, end - 1) is '.' | ':' { 1 } else { space_before(text, end) }
+  }
+
+  word = @before.ending_at(text, 0, end) else return :free
+  if word.meaning is :label {
+    earlier = @before.ending_at(text, 0, @skip_link_back(text, word.edge))
+    return if earlier?.meaning == :total { :free } else { :labeled }
+  }
+
+  month = @before.ending_at(text, 0, @skip_link_back(text, end)) else return :free
+  has_day = byte_at(text, @skip_link_back(text, month.edge) - 1).is_digit()
+  if month.meaning is :month and has_day { :after_month } else { :free }
+}
+
+// Goes back over blanks, and a word such as "de" if there is one.
+fn Grammar.skip_link_back(self, text: [u8], from: Size) -> Size {
+  at = skip_blanks_back(text, from)
+  word = @before.ending_at(text, 0, at) else return at
+  if word.meaning is :link { skip_blanks_back(text, word.edge) } else { at }
+}
+
+// Whether the text ends like "07/", "10:" or "ORD-". A dash straight after an amount is a range.
+fn is_joined_before(text: [u8], floor: Int) -> Bool {
+  at = text.size - 1
+  if at < 0 or at <= floor { return false }
+  match text[at] {
+    '/' | '-' | '_' => is_word_before(text, at)
+    ':' => byte_at(text, at - 1).is_digit()
+    else => false
+  }
+}
+
+// Whether a number is followed by the rest of a date, a time or a code.
+fn Grammar.is_dated(self, number: Number, after: [u8]) -> Bool {
+  size = number.plain_size() else return number.is_dotted_date()
+  if is_joined_after(after) { return true }
+  gap = if byte_at(after, 0) is '/' | '-' { 1 } else { space_at(after, 0) }
+  size <= 2 and @word_after(after, gap)?.meaning == :month
+}
+
+fn is_joined_after(text: [u8]) -> Bool {
+  byte_at(text, 0) is '/' | '-' | '_' | ':' and byte_at(text, 1).is_digit()
+}
+
+// Returns the word that starts here, or the next one if that's a word such as "de".
+fn Grammar.word_after(self, text: [u8], at: Size) -> Found<Meaning>? {
+  word = try @after.starting_at(text, at)
+  if word.meaning is :link { @after.starting_at(text, skip_blanks(text, word.edge)) } else { word }
 }
 
 // Reads backward over a minus and currency signs, in either order.
@@ -112,8 +189,9 @@ pub fn Grammar.amount(
   digits: Span,
   text: [u8],
 ) -> Candidate? {
-  if prefix.is_joined { return none }
   scale = @scale(text)
+  if @is_date_or_code(prefix, number, scale, text) { return none }
+
   var end = scale.size
   has_trailing_minus = is_trailing_minus(text, end)
   if has_trailing_minus { end += 1 }
@@ -143,6 +221,19 @@ pub fn Grammar.amount(
     currency,
     reading: if is_garbled { :unreadable } else { number.reading(zeros, is_negative) },
   }
+}
+
+fn Grammar.is_date_or_code(self, prefix: Prefix, number: Number, scale: Scale, text: [u8]) -> Bool {
+  is_plain = number.plain_size() is not none and scale.size == 0
+  is_claimed = match prefix.role {
+    :free => false
+    :labeled => is_plain and @word_after(text, space_at(text, 0))?.meaning is not some(:name(_))
+    :joined => is_plain
+    :after_month => number.plain_size() == 4
+    :never_money => true
+  }
+
+  is_claimed or (not prefix.has_touching_sign and @is_dated(number, text))
 }
 
 // The words that multiply a number, and how many bytes they take.
@@ -179,13 +270,9 @@ fn Grammar.closing_bracket(self, sign: Sign, text: [u8], from: Size) -> Size? {
 // Returns a sign or a name that follows the number and agrees with `sign`, and where it ends.
 fn Grammar.sign_after(self, sign: Sign, text: [u8], from: Size) -> (Sign, Size)? {
   start = skip_blanks(text, from)
-  var word = try @after.starting_at(text, start)
 
   // `from` is past 0 when there's a scale, as in "2 millones de pesos".
-  if word.meaning is :link and from > 0 {
-    word = try @after.starting_at(text, skip_blanks(text, word.edge))
-  }
-
+  word = try if from > 0 { @word_after(text, start) } else { @after.starting_at(text, start) }
   if word.meaning.goes_before() and byte_at(text, word.edge).is_digit() { return none }
   match word.meaning {
     :sign(currency) | :name(currency) => {

@@ -117,7 +117,9 @@ fn open_number(grammar: Grammar, empty: Number, place: Place, text: [u8], at: Si
 
   first = max(at - reach, 0)
   floor = place.last_end - place.offset - first
-  Open { start: place.offset + start, prefix: grammar.prefix(text[first..start], floor), number }
+  prefix = grammar.prefix(text[first..start], floor)
+  if prefix.role is not :free { number.end_at_a_space() }
+  Open { start: place.offset + start, prefix, number }
 }
 
 // The dot in $.50 is part of the number, and those in "No.50" and "Total....50" aren't.

@@ -1,0 +1,48 @@
+import spotter { Config }
+
+import ./helpers { found_with }
+
+fn found(text: Str) -> Text { found_with(text, Config {}) }
+
+test "a date or a time isn't money, even beside a currency" {
+  date = each(
+    "07/01/2027",
+    "7/1/27",
+    "2027-01-07",
+    "07.01.2027",
+    "7.1.27",
+    "2027.01.07",
+    "10:30",
+    "2027-01-07T10:30:15.250",
+    "7 de enero de 2027",
+    "7 ene 2027",
+    "07-ENE-2027",
+  )
+
+  text = each("{date}", "USD {date}", "$ {date}", "{date} USD", "{date}  pesos")
+  expect found(text) == ""
+}
+
+test "an order number isn't money, even before a currency" {
+  order = each("#4471", "Pedido 4471", "ORDEN No.: 4471", "N° 4471", "ORD-4471", "A4471", "12_4471")
+  expect found("{order} USD") == ""
+}
+
+test found {
+  "07/01/2027 $5"             => "$5 = COP 5.00"
+  "Pedido $4471"              => "$4471 = COP 4471.00"
+  "Pedido 45,50 USD"          => "45,50 USD = USD 45.50"
+  "Pedido: 450 pesos"         => "450 pesos = COP 450.00"
+  "Pedido 45 mil pesos"       => "45 mil pesos = COP 45000.00"
+  "Pedido     450 USD"        => "450 USD = USD 450.00"
+  "Valor del pedido: 450 USD" => "450 USD = USD 450.00"
+  "enero 2000 USD"            => "2000 USD = USD 2000.00"
+  "7 de enero 450 USD"        => "450 USD = USD 450.00"
+  "$500/mes, $10/2"           => "$500 = COP 500.00; $10 = COP 10.00"
+  "$5-9 USD"                  => "$5 = COP 5.00; 9 USD = USD 9.00"
+}
+
+test "a year doesn't become the thousands of the next amount" {
+  expect found_with("07/01/27 450,00 €", Config { conventions: [:french] })
+    == "450,00 € = EUR 450.00"
+}
