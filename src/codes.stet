@@ -1,0 +1,82 @@
+// Recognizes the numbers that aren't money: dates, times, order numbers and other codes.
+
+part of phrase
+
+// What the text before a number makes of it.
+pub type Role =
+  | free
+  | labeled
+  // It may be a later part of a date or a code.
+  | joined
+  // It follows a day and a month.
+  | after_month
+  // It touches a letter, or is the seconds of a time, which may have decimals.
+  | never_money
+
+fn Grammar.role(self, text: [u8], floor: Int) -> Role {
+  if is_word_before(text, text.size) { return :never_money }
+  if text.last_items(4) is [':', _, _, ':'] and text[text.size - 2].is_digit() {
+    return :never_money
+  }
+
+  if is_joined_before(text, floor) { return :joined }
+
+  // A wider gap than the one in "No.: 123" starts another column.
+  var end = text.size
+  for _ in 0..3 {
+    end -= if byte_at(text, end - 1) is '.' | ':' { 1 } else { space_before(text, end) }
+  }
+
+  word = @before.ending_at(text, 0, end) else return :free
+  if word.meaning is :label {
+    earlier = @before.ending_at(text, 0, @skip_link_back(text, word.edge))
+    return if earlier?.meaning == :total { :free } else { :labeled }
+  }
+
+  month = @before.ending_at(text, 0, @skip_link_back(text, end)) else return :free
+  has_day = byte_at(text, @skip_link_back(text, month.edge) - 1).is_digit()
+  if month.meaning is :month and has_day { :after_month } else { :free }
+}
+
+// Goes back over blanks, and a word such as "de" if there is one.
+fn Grammar.skip_link_back(self, text: [u8], from: Size) -> Size {
+  at = skip_blanks_back(text, from)
+  word = @before.ending_at(text, 0, at) else return at
+  if word.meaning is :link { skip_blanks_back(text, word.edge) } else { at }
+}
+
+// Whether the text ends like "07/", "10:" or "ORD-". A dash straight after an amount is a range.
+fn is_joined_before(text: [u8], floor: Int) -> Bool {
+  at = text.size - 1
+  if at < 0 or at <= floor { return false }
+  match text[at] {
+    '/' | '-' | '_' => is_word_before(text, at)
+    ':' => byte_at(text, at - 1).is_digit()
+    else => false
+  }
+}
+
+fn Grammar.is_date_or_code(self, prefix: Prefix, number: Number, scale: Scale, text: [u8]) -> Bool {
+  is_plain = number.plain_size() is not none and scale.size == 0
+  is_claimed = match prefix.role {
+    :free => false
+    :labeled => is_plain and @word_after(text, space_at(text, 0))?.meaning is not some(:name(_))
+    :joined => is_plain
+    :after_month => number.plain_size() == 4
+    :never_money => true
+  }
+
+  is_claimed or (not prefix.has_touching_sign and @is_dated(number, text))
+}
+
+// Whether a number is followed by the rest of a date, a time or a code.
+fn Grammar.is_dated(self, number: Number, after: [u8]) -> Bool {
+  size = number.plain_size() else return number.is_dotted_date()
+  if is_joined_after(after) { return true }
+  gap = if byte_at(after, 0) is '/' | '-' { 1 } else { space_at(after, 0) }
+  size <= 2 and @word_after(after, gap)?.meaning == :month
+}
+
+fn is_joined_after(text: [u8]) -> Bool {
+  byte_at(text, 0) is '/' | '-' | '_' | ':' and byte_at(text, 1).is_digit()
+}

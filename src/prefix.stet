@@ -1,0 +1,86 @@
+// Reads backward from a number, over its signs and an opening bracket.
+
+part of phrase
+
+// The signs before a number, and how many bytes they take.
+type Lead { size: Size = 0, sign: Sign = :missing, has_minus: Bool = false }
+
+// What comes before a number.
+pub type Prefix {
+  lead: Lead,
+
+  // The longer lead that counts if an opening bracket turns out to be closed.
+  bracketed: Lead?,
+
+  // The lead starts with the $ of some currency that isn't known, as in HK$.
+  is_garbled: Bool,
+
+  // There's a currency sign with nothing between it and the digits.
+  has_touching_sign: Bool,
+  pub readonly role: Role,
+}
+
+// `text` ends where the number starts. The last amount ended at `floor`, which may be before it.
+pub fn Grammar.prefix(self, text: [u8], floor: Int) -> Prefix {
+  lead = @extend_lead(Lead {}, text, floor)
+  gap = skip_blanks_back(text, text.size - lead.size)
+  bracketed = if byte_at(text, gap - 1) == '(' and gap > floor {
+    some(@extend_lead(Lead { ..lead, size: text.size - gap + 1 }, text, floor))
+  } else {
+    none
+  }
+
+  longest = bracketed else lead
+  Prefix {
+    lead,
+    bracketed,
+    is_garbled: longest.sign is :home and is_country_before(text, text.size - longest.size),
+    has_touching_sign: lead.sign is not :missing
+      and byte_at(text, text.size - 1) is not '-' | ':'
+      and skip_blanks_back(text, text.size) == text.size,
+    role: if longest.size > 0 { :free } else { @role(text, floor) },
+  }
+}
+
+// Reads backward over a minus and currency signs, in either order.
+fn Grammar.extend_lead(self, inner: Lead, text: [u8], floor: Int) -> Lead {
+  var lead = inner
+  loop {
+    start = text.size - lead.size
+    if not lead.has_minus and @is_minus_before(text, floor, start) {
+      lead.has_minus = true
+      lead.size += dash_before(text, start)
+      continue
+    }
+
+    if lead.sign is :named(_) { return lead }
+    word = @before.ending_at(text, max(floor, 0), skip_gap_back(text, start)) else return lead
+    match word.meaning {
+      :sign(currency) => lead.sign = :named(currency)
+      :home_sign if lead.sign is :missing => lead.sign = :home
+      else => return lead
+    }
+
+    lead.size = text.size - word.edge
+  }
+}
+
+// A dash isn't a minus in a range such as $5-$9, in a row of dashes, or joined to an ordinary word.
+fn Grammar.is_minus_before(self, text: [u8], floor: Int, end: Size) -> Bool {
+  start = end - dash_before(text, end)
+  if start == end or start <= floor or dash_before(text, start) > 0 { return false }
+  not is_word_before(text, start)
+    or @before.ending_at(text, max(floor, 0), start)?.meaning is some(:sign(_))
+}
+
+// A colon may follow a sign, as in "Total USD: 12.50".
+fn skip_gap_back(text: [u8], from: Size) -> Size {
+  at = skip_blanks_back(text, from)
+  if byte_at(text, at - 1) == ':' { at - 1 } else { at }
+}
+
+// Whether a word of one or two capitals ends here.
+fn is_country_before(text: [u8], at: Size) -> Bool {
+  if byte_at(text, at - 1) is not 'A'..='Z' { return false }
+  not is_word_before(text, if byte_at(text, at - 2) is 'A'..='Z' { at - 2 } else { at - 1 })
+}
