@@ -19,6 +19,10 @@ pub data Config {
   // The currency of an amount that doesn't name one.
   home: Currency = cop,
 
+  // Whether to report a number that has no currency sign but is written like money, as it is in a
+  // table's column.
+  finds_unsigned: Bool = true,
+
   // If a word is given twice for the same side of a number, the later one counts.
   words: List<Word> = default_words(),
 }
@@ -49,12 +53,14 @@ pub type Meaning =
   | total
   // Makes a date of the numbers beside it.
   | month
+  // Says that a number with no sign measures something other than money, like "kg".
+  | unit
 
 pub type Zeros = u8 where it <= 18
 
 pub table Meaning.goes_before(self) -> Bool {
   :sign(_) or :home_sign or :link or :label or :total or :month => true
-  :name(_) or :scale(_) or :unclear_scale                       => false
+  :name(_) or :scale(_) or :unclear_scale or :unit              => false
 }
 
 pub fn Meaning.goes_after(self) -> Bool { self is not :label | :total }
@@ -85,6 +91,8 @@ pub fn default_words() -> List<Word> {
     + words("noviembre|diciembre|january|february|march|april|june|july|august|september", :month)
     + words("october|november|december|ene|jan|feb|mar|abr|apr|may|jun|jul|ago|aug|sep", :month)
     + words("sept|oct|nov|dic|dec", :month)
+    + words("%|kg|g|gr|lb|km|l|lt|ml|h|horas|min|am|pm|a.m|p.m|a. m|p. m", :unit)
+    + words("und|unidades|pedidos|ordenes|órdenes|usuarios|puntos|units|orders|users|points", :unit)
 }
 
 fn words(spellings: Str, meaning: Meaning) -> List<Word> {

@@ -183,6 +183,19 @@ pub fn Number.is_dotted_date(self) -> Bool {
     and (@first_size, @run_size) is (1..=2, 2 | 4) | (4, 1..=2)
 }
 
+// Whether it has groups or two decimals. Money isn't padded like the 07.01 of a date.
+pub fn Number.looks_like_money(self) -> Bool {
+  match @marks {
+    0 => false
+    1 if @run_size == 2 => @first_size == 1 or (@first_size > 1 and not @starts_with_zero)
+    1 => @run_size == 3 and 1 <= @first_size <= 3 and not @starts_with_zero
+    else => true
+  }
+}
+
+// Whether it's like 1.234,56, which no time, version or identity number is.
+pub fn Number.has_groups_and_decimals(self) -> Bool { @marks >= 2 and @stages.has(:decimals) }
+
 // Reads the finished number. `zeros` is the power of ten that turns 1 into the smallest unit.
 pub fn Number.reading(self, zeros: u8, is_negative: Bool) -> Reading {
   comma_places = @places(:decimal_comma)

@@ -14,7 +14,12 @@ import ./lexicon { Found, Lexicon }
 import ./number { Number }
 import ./settler { Candidate, Span }
 
-pub type Grammar { before: Lexicon<Meaning>, after: Lexicon<Meaning>, home: Currency }
+pub type Grammar {
+  before: Lexicon<Meaning>,
+  after: Lexicon<Meaning>,
+  home: Currency,
+  finds_unsigned: Bool,
+}
 
 pub fn Grammar.new(config: Config) -> Grammar {
   words = config.words.map(word => ("{word.text}", word.meaning))
@@ -22,6 +27,7 @@ pub fn Grammar.new(config: Config) -> Grammar {
     before: Lexicon.new(words.filter(((_, meaning)) => meaning.goes_before()), :backward),
     after: Lexicon.new(words.filter(((_, meaning)) => meaning.goes_after()), :forward),
     home: config.home,
+    finds_unsigned: config.finds_unsigned,
   }
 }
 
@@ -53,19 +59,47 @@ pub fn Grammar.amount(
 
   if @sign_after(lead.sign, text, end) is some((sign, edge)) { (lead.sign, end) = (sign, edge) }
 
-  currency = match lead.sign {
-    :missing => return none
-    :home => @home
-    :named(named) => named
-  }
+  has_sign = lead.sign is not :missing
+  if not has_sign and not @is_unsigned_money(prefix, number, scale, text) { return none }
+
+  currency = if lead.sign is :named(named) { named } else { @home }
+  is_negative = lead.has_minus or has_trailing_minus or is_bracketed
+  var reading = number.reading(scale.zeros + currency.decimals, is_negative)
 
   // Letters that touch the number may change its value, as in $5M.
-  is_garbled = prefix.is_garbled or scale.is_unclear or (end == 0 and is_word_at(text, 0))
-  zeros = scale.zeros + currency.decimals
-  is_negative = lead.has_minus or has_trailing_minus or is_bracketed
-  Candidate {
-    span: Span { start: digits.start - lead.size, end: digits.end + end },
-    currency,
-    reading: if is_garbled { :unreadable } else { number.reading(zeros, is_negative) },
+  if prefix.is_garbled or scale.is_unclear or (end == 0 and is_word_at(text, 0)) {
+    reading = :unreadable
   }
+
+  if not has_sign {
+    if reading is :unreadable { return none }
+
+    // 10.30 may be a time, and 900.123.456 a tax number, so neither can settle an amount.
+    if reading is :decisive(only, _) and not number.has_groups_and_decimals() {
+      reading = :one(only)
+    }
+  }
+
+  span = Span { start: digits.start - lead.size, end: digits.end + end }
+  Candidate { span, currency, has_sign, reading }
+}
+
+fn Grammar.is_unsigned_money(
+  self,
+  prefix: Prefix,
+  number: Number,
+  scale: Scale,
+  text: [u8],
+) -> Bool {
+  if not @finds_unsigned { return false }
+  is_written_as_money = scale.size > 0
+    or if prefix.role is :labeled | :joined {
+      number.has_groups_and_decimals()
+    } else {
+      number.looks_like_money()
+    }
+
+  is_written_as_money
+    and not is_joined_after(text)
+    and @word_after(text, scale.size + space_at(text, scale.size))?.meaning != :unit
 }

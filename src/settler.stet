@@ -25,11 +25,14 @@ pub type Outcome =
   // It has a currency sign, but no configured convention can read it.
   | unreadable
 
-pub data Amount { span: Span, currency: Currency, outcome: Outcome }
+// `span` covers its signs, brackets and words. If it has no currency sign, it's only written like
+// money, and is taken to be in the home currency.
+pub data Amount { span: Span, currency: Currency, has_sign: Bool, outcome: Outcome }
 
+// A currency that's assumed is shown in square brackets.
 pub Amount is Shown {
   fn text(self) -> Text {
-    code = @currency.code()
+    code = if @has_sign { @currency.code() } else { "[{@currency.code()}]" }
     match @outcome {
       :certain(value) => "{code} {@currency.format(value)}"
       :settled(value, Evidence { span, .. }) =>
@@ -44,7 +47,7 @@ pub Amount is Shown {
 }
 
 // An amount that has been found, before any evidence is applied to it.
-pub data Candidate { span: Span, currency: Currency, reading: Reading }
+pub data Candidate { span: Span, currency: Currency, has_sign: Bool, reading: Reading }
 
 pub type Capacity = Size where it >= 1
 
@@ -61,6 +64,7 @@ pub fn Settler.new(capacity: Capacity) -> Settler {
   unused = Candidate {
     span: Span { start: 0, end: 0 },
     currency: Currency.new("XXX", 0),
+    has_sign: false,
     reading: :unreadable,
   }
 
@@ -132,5 +136,10 @@ fn settle(candidate: Candidate, verdict: Verdict, impatience: Reason) -> Amount 
     }
   }
 
-  Amount { span: candidate.span, currency: candidate.currency, outcome }
+  Amount {
+    span: candidate.span,
+    currency: candidate.currency,
+    has_sign: candidate.has_sign,
+    outcome,
+  }
 }

@@ -13,7 +13,7 @@ fn candidate(kind: Kind, i: Int) -> Candidate {
     :unreadable => :unreadable
   }
 
-  Candidate { span: span_at(i), currency: Currency.new("COP", 2), reading }
+  Candidate { span: span_at(i), currency: Currency.new("COP", 2), has_sign: true, reading }
 }
 
 fn outcomes(edit settler: Settler, kinds: [Kind]) -> List<Outcome> {
