@@ -2,7 +2,7 @@
 //
 // Nothing here looks past the end of a line, so the scanner needn't wait for the next one.
 
-part prefix, suffix, codes
+part prefix, suffix, between, codes
 
 import ./chars {
   byte_at, dash_before, is_word_at, is_word_before, skip_blanks, skip_blanks_back, space_at,
@@ -19,6 +19,9 @@ pub type Grammar {
   after: Lexicon<Meaning>,
   home: Currency,
   finds_unsigned: Bool,
+
+  // The recognizers, before their first digit.
+  pub readonly empty_number: Number,
 }
 
 pub fn Grammar.new(config: Config) -> Grammar {
@@ -28,10 +31,22 @@ pub fn Grammar.new(config: Config) -> Grammar {
     after: Lexicon.new(words.filter(((_, meaning)) => meaning.goes_after()), :forward),
     home: config.home,
     finds_unsigned: config.finds_unsigned,
+    empty_number: Number.new(config.conventions),
   }
 }
 
 type Sign = missing | home | named(Currency)
+
+// What surrounds a number, and how many bytes that takes on each side.
+type Phrase {
+  before: Size,
+  after: Size,
+  sign: Sign,
+  is_negative: Bool,
+
+  // It's written like money, whether or not it has a sign.
+  is_money: Bool,
+}
 
 // Returns the amount that a number is part of, if it is one. `digits` is where the number is in the
 // document, and `text` is what follows it.
@@ -45,29 +60,24 @@ pub fn Grammar.amount(
   scale = @scale(text)
   if @is_date_or_code(prefix, number, scale, text) { return none }
 
-  var end = scale.size
-  has_trailing_minus = is_trailing_minus(text, end)
-  if has_trailing_minus { end += 1 }
+  is_money = scale.size > 0
+    or if prefix.role is :labeled | :joined {
+      number.has_groups_and_decimals()
+    } else {
+      number.looks_like_money()
+    }
 
-  // A bracket may close before a sign, as in (5) COP, or after it, as in (5 COP).
-  var lead = prefix.lead, is_bracketed = false
-  if prefix.bracketed is some(longer) and @closing_bracket(longer.sign, text, end) is some(at) {
-    (lead, is_bracketed) = (longer, true)
-    if @sign_after(lead.sign, text, end) is some((sign, _)) { lead.sign = sign }
-    end = at + 1
+  phrase = @read_suffix(prefix, scale, is_money, text)
+  has_sign = phrase.sign is not :missing
+  if not has_sign and not (@finds_unsigned and is_money and @could_be_money(scale, text)) {
+    return none
   }
 
-  if @sign_after(lead.sign, text, end) is some((sign, edge)) { (lead.sign, end) = (sign, edge) }
-
-  has_sign = lead.sign is not :missing
-  if not has_sign and not @is_unsigned_money(prefix, number, scale, text) { return none }
-
-  currency = if lead.sign is :named(named) { named } else { @home }
-  is_negative = lead.has_minus or has_trailing_minus or is_bracketed
-  var reading = number.reading(scale.zeros + currency.decimals, is_negative)
+  currency = if phrase.sign is :named(named) { named } else { @home }
+  var reading = number.reading(scale.zeros + currency.decimals, phrase.is_negative)
 
   // Letters that touch the number may change its value, as in $5M.
-  if prefix.is_garbled or scale.is_unclear or (end == 0 and is_word_at(text, 0)) {
+  if prefix.is_garbled or scale.is_unclear or (phrase.after == 0 and is_word_at(text, 0)) {
     reading = :unreadable
   }
 
@@ -80,26 +90,12 @@ pub fn Grammar.amount(
     }
   }
 
-  span = Span { start: digits.start - lead.size, end: digits.end + end }
+  span = Span { start: digits.start - phrase.before, end: digits.end + phrase.after }
   Candidate { span, currency, has_sign, reading }
 }
 
-fn Grammar.is_unsigned_money(
-  self,
-  prefix: Prefix,
-  number: Number,
-  scale: Scale,
-  text: [u8],
-) -> Bool {
-  if not @finds_unsigned { return false }
-  is_written_as_money = scale.size > 0
-    or if prefix.role is :labeled | :joined {
-      number.has_groups_and_decimals()
-    } else {
-      number.looks_like_money()
-    }
-
-  is_written_as_money
-    and not is_joined_after(text)
+// A number with no sign isn't money if it goes on like a code, or has a unit.
+fn Grammar.could_be_money(self, scale: Scale, text: [u8]) -> Bool {
+  not is_joined_after(text)
     and @word_after(text, scale.size + space_at(text, scale.size))?.meaning != :unit
 }

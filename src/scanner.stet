@@ -18,13 +18,7 @@ const digits = ascii_set("0123456789")
 type Open { start: Int, prefix: Prefix, number: Number }
 
 // Scans one document after another. It allocates all of its memory when it's made.
-pub type Scanner {
-  grammar: Grammar,
-  empty_number: Number,
-  settler: Settler,
-  window: List<u8>,
-  place: Place = Place {},
-}
+pub type Scanner { grammar: Grammar, settler: Settler, window: List<u8>, place: Place = Place {} }
 
 // How far the scanner has got in a document.
 type Place {
@@ -41,7 +35,6 @@ type Place {
 pub fn Scanner.new(config: Config = Config {}) -> Scanner {
   Scanner {
     grammar: Grammar.new(config),
-    empty_number: Number.new(config.conventions),
     settler: Settler.new(config.queue_capacity),
     window: List.filled(window_size, u8(0)),
   }
@@ -87,7 +80,7 @@ fn Scanner.scan_to(edit self, limit: Size, emit: fn(Amount)) {
     var open = @place.open.take() else {
       at += text[at..limit].find_in_or_end(digits)
       if at == limit { break }
-      open_number(@grammar, @empty_number, @place, text, at)
+      open_number(@grammar, @place, text, at)
     }
 
     at = open.number.read(text, at, limit)
@@ -108,8 +101,8 @@ fn Scanner.scan_to(edit self, limit: Size, emit: fn(Amount)) {
 }
 
 // Starts the number whose first digit is at `at`.
-fn open_number(grammar: Grammar, empty: Number, place: Place, text: [u8], at: Size) -> Open {
-  var number = empty, start = at
+fn open_number(grammar: Grammar, place: Place, text: [u8], at: Size) -> Open {
+  var number = grammar.empty_number, start = at
   if has_leading_dot(text, at) and place.offset + at > place.last_end {
     number.push_mark(:dot)
     start -= 1

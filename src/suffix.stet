@@ -27,27 +27,45 @@ fn is_trailing_minus(text: [u8], at: Size) -> Bool {
       or space_at(text, at + 1) > 0)
 }
 
-// Returns where a bracket closes, if there's at most a currency sign before it.
-fn Grammar.closing_bracket(self, sign: Sign, text: [u8], from: Size) -> Size? {
-  at = skip_blanks(text, if @sign_after(sign, text, from) is some((_, edge)) { edge } else { from })
-  if byte_at(text, at) == ')' { at } else { none }
+// Reads what follows the scale. A bracket may close before a sign, as in (5) COP, or after it.
+fn Grammar.read_suffix(self, prefix: Prefix, scale: Scale, is_money: Bool, text: [u8]) -> Phrase {
+  has_minus = is_trailing_minus(text, scale.size)
+  var phrase = Phrase {
+    before: prefix.lead.size,
+    after: scale.size + Int(has_minus),
+    sign: prefix.lead.sign,
+    is_negative: prefix.lead.has_minus or has_minus,
+    is_money,
+  }
+
+  if prefix.bracketed is some(lead) {
+    inside = @with_sign(Phrase { ..phrase, before: lead.size, sign: lead.sign }, text)
+    at = skip_blanks(text, inside.after)
+    if byte_at(text, at) == ')' {
+      phrase = Phrase { ..inside, after: at + 1, is_negative: true }
+    }
+  }
+
+  @with_sign(phrase, text)
 }
 
-// Returns a sign or a name that follows the number and agrees with `sign`, and where it ends.
-fn Grammar.sign_after(self, sign: Sign, text: [u8], from: Size) -> (Sign, Size)? {
+// Adds the sign or the name that follows a phrase, if it agrees with any that the phrase has.
+fn Grammar.with_sign(self, phrase: Phrase, text: [u8]) -> Phrase {
+  from = phrase.after
   start = skip_blanks(text, from)
 
   // `from` is past 0 when there's a scale, as in "2 millones de pesos".
-  word = try if from > 0 { @word_after(text, start) } else { @after.starting_at(text, start) }
-  if word.meaning.goes_before() and byte_at(text, word.edge).is_digit() { return none }
-  match word.meaning {
-    :sign(currency) | :name(currency) => {
-      if sign is :named(earlier) and earlier != currency { return none }
-      (:named(currency), word.edge)
-    }
-    :home_sign if sign is :missing and start <= from + space_at(text, from) => (:home, word.edge)
-    else => none
+  found = if from > 0 { @word_after(text, start) } else { @after.starting_at(text, start) }
+  word = found else return phrase
+  sign: Sign = match word.meaning {
+    :sign(currency) | :name(currency) => :named(currency)
+    :home_sign if phrase.sign is :missing and start <= from + space_at(text, from) => :home
+    else => return phrase
   }
+
+  if phrase.sign is :named(_) and phrase.sign != sign { return phrase }
+  if word.meaning.goes_before() and @belongs_to_next(word, phrase, text, start) { return phrase }
+  Phrase { ..phrase, after: word.edge, sign }
 }
 
 // Returns the word that starts here, or the next one if that's a word such as "de".

@@ -1,0 +1,64 @@
+// Decides whose a sign is when it stands between two numbers, as in "2 USD 5" and "2 USD 5 USD".
+
+part of phrase
+
+// How many more numbers are looked at to see whether a row of them ends with a sign.
+const row_lookahead = 8
+
+// A number that could take the sign before it. `start` includes a bracket, a minus or a $.
+type Rival { start: Size, end: Size, is_money: Bool }
+
+// Whether the sign at `start` goes with a later number, and not with the phrase before it.
+fn Grammar.belongs_to_next(
+  self,
+  sign: Found<Meaning>,
+  phrase: Phrase,
+  text: [u8],
+  start: Size,
+) -> Bool {
+  if byte_at(text, sign.edge).is_digit() { return true }
+  if start == phrase.after { return false }
+  rival = @rival(text, sign.edge) else return false
+
+  // A $ nearly always leads, and a number that has named its currency doesn't need another sign.
+  if sign.meaning is :home_sign or phrase.sign is :named(_) { return true }
+  if @row_ends_with(sign.meaning, text, rival) { return false }
+
+  is_money = phrase.is_money or phrase.sign is :home
+  if is_money != rival.is_money { return rival.is_money }
+  (gap_before, gap_after) = (start - phrase.after, rival.start - sign.edge)
+  if gap_before != gap_after { return gap_after < gap_before }
+  not is_money or phrase.sign is :home
+}
+
+// Whether each number from `first` on is followed by this sign.
+fn Grammar.row_ends_with(self, sign: Meaning, text: [u8], first: Rival) -> Bool {
+  var rival = first
+  for _ in 0..row_lookahead {
+    word = @after.starting_at(text, skip_blanks(text, rival.end)) else return false
+    if word.meaning != sign { return false }
+    rival = @rival(text, word.edge) else break
+  }
+
+  true
+}
+
+// Returns the number that comes next after blanks, unless it's a date.
+fn Grammar.rival(self, text: [u8], from: Size) -> Rival? {
+  start = skip_blanks(text, from)
+  first_digit = text.skip(start, openers)
+  if not byte_at(text, first_digit).is_digit() { return none }
+
+  var number = @empty_number
+  after = text[number.read(text, first_digit, text.size)..]
+  if @is_dated(number, after) { return none }
+  scale = @scale(after)
+  Rival {
+    start,
+    end: text.size - after.size + after.skip(scale.size, closers),
+    is_money: number.looks_like_money() or scale.size > 0 or text[start..first_digit].has('$'),
+  }
+}
+
+const openers = ascii_set("(-$")
+const closers = ascii_set(")-")

@@ -1,0 +1,36 @@
+import spotter
+
+// Shows only which text each amount took.
+fn taken(text: Str) -> Text {
+  spotter.scan(text).amounts.map(amount => text[amount.span.start..amount.span.end]).join("|")
+}
+
+test taken {
+  "2 $5.000"                   => "$5.000"
+  "2 $        500"             => "$        500"
+  "2 $ 5.000  $   -"           => "$ 5.000"
+  "2 COP 500"                  => "COP 500"
+  "2 USD $200"                 => "USD $200"
+  "2 USD (12.50)"              => "USD (12.50)"
+  "Pedido 1.234 COP 45.000"    => "COP 45.000"
+  "USD 50 USD 120"             => "USD 50|USD 120"
+  "2 USD 50 USD 120"           => "USD 50|USD 120"
+  "50 USD 120 USD"             => "50 USD|120 USD"
+  "50 USD (120) USD 3 mil USD" => "50 USD|(120) USD|3 mil USD"
+  "$100 USD $200 USD"          => "$100 USD|$200 USD"
+  "$45.000 USD 12,50"          => "$45.000|USD 12,50"
+  "12,50 USD 3 items"          => "12,50 USD"
+  "12,50 USD 3.900,50"         => "12,50 USD|3.900,50"
+  "2,50    USD 12,50"          => "2,50|USD 12,50"
+  "50 USD    4471"             => "50 USD"
+  "50€ 2 veces"                => "50€"
+  "500 pesos 2 veces"          => "500 pesos"
+  "50 USD 07/01/2027"          => "50 USD"
+  "50 USD 7 de enero"          => "50 USD"
+}
+
+test "a long row keeps its signs on one side" {
+  for amount in ["50 USD", "USD 50"] {
+    expect taken("{amount} ".repeat(100)) == List.filled(100, amount).join("|")
+  }
+}
