@@ -1,0 +1,46 @@
+import random
+
+// The plain version has the whole document at once, with no window, and takes no shortcuts.
+fn plain_scan(config: Config, text: [u8]) -> List<Amount> {
+  grammar = Grammar.new(config)
+  var settler = Settler.new(config.queue_capacity), amounts = List<Amount>()
+  var at = 0, last_end = -1
+  while at < text.size {
+    if not text[at].is_digit() {
+      at += 1
+      continue
+    }
+
+    var open = open_number(grammar, Place { last_end }, text, at)
+    at = open.number.read(text, at, text.size)
+    span = Span { start: open.start, end: at }
+    if grammar.amount(open.prefix, open.number, span, text[at..].first_items(reach))
+        is some(found) {
+      (at, last_end) = (found.span.end, found.span.end)
+      settler.add(found, amount => amounts.push(amount))
+    }
+  }
+
+  _ = settler.finish(amount => amounts.push(amount))
+  amounts
+}
+
+// Every word that the scanner knows, among plenty of numbers and punctuation.
+test "the scanner matches the plain version" (seed: u64) {
+  config = Config { conventions: each([:colombian, :english], [:colombian, :french, :swiss]) }
+  parts =
+    "1|50|234|2027|1.500|2,50|.|,|'|´| | | | |\u{a0}|\t|\n|$|(|)|-|−|/|:|_|x|ñ".split('|').list()
+  var rng = random.new(seed), text = ""
+  while text.size < 40_000 {
+    if rng.below(8) == 0 {
+      text.add(config.words[rng.below(config.words.size)].text)
+    } else {
+      text.add(parts[rng.below(parts.size)])
+    }
+  }
+
+  var scanner = Scanner.new(config), amounts = List<Amount>()
+  scanner.push(text, amount => amounts.push(amount))
+  _ = scanner.finish(amount => amounts.push(amount))
+  expect amounts == plain_scan(config, text)
+}
