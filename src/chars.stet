@@ -56,7 +56,16 @@ pub fn skip_blanks(text: [u8], from: Size) -> Size {
 
 // Returns where the spaces and tabs that end here start.
 pub fn skip_blanks_back(text: [u8], from: Size) -> Size {
+  require from <= text.size
+
+  // A column is padded with many spaces, so they're counted eight at a time.
   var at = from
+  while at >= 8 {
+    spaces = (text.load_le64(at - 8) ^ 0x2020_2020_2020_2020).leading_zeros() / 8
+    at -= spaces
+    if spaces < 8 { break }
+  }
+
   while at > 0 {
     size = if byte_at(text, at - 1) == '\t' { 1 } else { space_before(text, at) }
     if size == 0 { break }

@@ -65,6 +65,12 @@ pub table Meaning.goes_before(self) -> Bool {
 
 pub fn Meaning.goes_after(self) -> Bool { self is not :label | :total }
 
+// Whether it can make an amount of a whole number.
+pub table Meaning.makes_money(self) -> Bool {
+  :sign(_) or :home_sign or :name(_) or :scale(_) or :unclear_scale => true
+  :link or :label or :total or :month or :unit                      => false
+}
+
 pub fn default_words() -> List<Word> {
   words("$", :home_sign)
     + words("COP|COP$|COL$", :sign(cop))

@@ -3,12 +3,14 @@
 import unicode
 
 import ./chars { is_word_at, is_word_before }
+import ./pairs { Pairs }
 
 pub type Direction = forward | backward
 
 // A trie over bytes. Bytes are first put in classes, to fold ASCII's case and keep the rows short.
 // Node 0 is the root. No edge leads back to it, so an edge of 0 means that there's no such word.
 pub type Lexicon<Meaning: Plain> {
+  pairs: Pairs,
   class_of: [u8; 256],
   row_size: Size,
   edges: List<u32>,
@@ -40,6 +42,7 @@ pub fn Lexicon.new(words: [(Text, Meaning)], direction: Direction) -> Lexicon<Me
   }
 
   var lexicon = Lexicon<Meaning> {
+    pairs: Pairs.new(),
     class_of,
     row_size: classes,
     edges: List.filled(classes, u32(0)),
@@ -51,6 +54,7 @@ pub fn Lexicon.new(words: [(Text, Meaning)], direction: Direction) -> Lexicon<Me
 }
 
 fn Lexicon.insert(edit self, bytes: [u8], meaning: Meaning) {
+  @pairs.add(bytes)
   var node = u32(0)
   for byte in bytes {
     if @step(node, byte) == 0 {
@@ -70,7 +74,11 @@ inline fn Lexicon.step(self, node: u32, byte: u8) -> u32 {
 }
 
 // For a forward lexicon. The word can't be just the start of a longer one, as "mil" is of "milla".
-pub fn Lexicon.starting_at(self, text: [u8], start: Size) -> Found<Meaning>? {
+pub inline fn Lexicon.starting_at(self, text: [u8], start: Size) -> Found<Meaning>? {
+  if @pairs.may_start_at(text, start) { @walk_forward(text, start) } else { none }
+}
+
+fn Lexicon.walk_forward(self, text: [u8], start: Size) -> Found<Meaning>? {
   var node = u32(0), found: Found<Meaning>? = none
   for at in start..text.size {
     node = @step(node, text[at])
@@ -84,7 +92,11 @@ pub fn Lexicon.starting_at(self, text: [u8], start: Size) -> Found<Meaning>? {
 }
 
 // For a backward lexicon. The word starts at `floor` or later.
-pub fn Lexicon.ending_at(self, text: [u8], floor: Size, end: Size) -> Found<Meaning>? {
+pub inline fn Lexicon.ending_at(self, text: [u8], floor: Size, end: Size) -> Found<Meaning>? {
+  if @pairs.may_end_at(text, end) { @walk_backward(text, floor, end) } else { none }
+}
+
+fn Lexicon.walk_backward(self, text: [u8], floor: Size, end: Size) -> Found<Meaning>? {
   require end <= text.size
 
   var node = u32(0), found: Found<Meaning>? = none
@@ -99,6 +111,6 @@ pub fn Lexicon.ending_at(self, text: [u8], floor: Size, end: Size) -> Found<Mean
   found
 }
 
-fn is_inside_word(text: [u8], at: Size) -> Bool {
-  is_word_before(text, at) and is_word_at(text, at)
+inline fn is_inside_word(text: [u8], at: Size) -> Bool {
+  is_word_at(text, at) and is_word_before(text, at)
 }

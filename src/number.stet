@@ -1,7 +1,9 @@
 // Reads one number, by running a small recognizer for each convention side by side.
 
+import arrays
+
 import ./chars { byte_at, space_at }
-import ./value { Digit, Digits, Value }
+import ./value { Digits, Value }
 
 must only panic explicitly
 
@@ -69,6 +71,13 @@ table next_stage(stage: Stage, run: Run, next: Role) -> Stage {
   _                                   | _      | _          => :rejected
 }
 
+// Each recognizer's next stage, by mark, run, convention and stage, so that a step has no branches.
+const transitions: [[[[Stage; 5]; convention_count]; 4]; 4] = arrays.map(Mark.all, mark => {
+  arrays.map(Run.all, run => arrays.map(Convention.all, convention => {
+    arrays.map(Stage.all, stage => next_stage(stage, run, role(convention, mark)))
+  }))
+})
+
 // The part of a number that has been read so far. A mark is always followed by a digit.
 pub type Number {
   stages: [Stage; convention_count],
@@ -100,24 +109,25 @@ pub fn Number.read(edit self, text: [u8], from: Size, limit: Size) -> Size {
 
   var at = from
   while at < limit {
-    if text[at].is_digit() {
-      @push_digit(text[at] - '0')
-      at += 1
-    } else {
-      (mark, size) = mark_at(text, at) else break
-      if not byte_at(text, at + size).is_digit() { break }
-      if mark is :space and not @may_have_spaces { break }
-      if text[at] == ' ' and not @groups_with_space() { break }
-      @push_mark(mark)
-      at += size
-    }
+    if @marks == 0 and @run_size == 0 { @starts_with_zero = text[at] == '0' }
+    size = @digits.read(text[at..limit])
+    @run_size += size
+    at += size
+    if at == limit { break }
+
+    (mark, mark_size) = mark_at(text, at) else break
+    if not byte_at(text, at + mark_size).is_digit() { break }
+    if mark is :space and not @may_have_spaces { break }
+    if text[at] == ' ' and not @groups_with_space() { break }
+    @push_mark(mark)
+    at += mark_size
   }
 
   at
 }
 
 // Returns the mark that starts here, and its size. ´ and ’ are apostrophes too.
-fn mark_at(text: [u8], at: Size) -> (Mark, Size)? {
+inline fn mark_at(text: [u8], at: Size) -> (Mark, Size)? {
   match byte_at(text, at) {
     '.' => (:dot, 1)
     ',' => (:comma, 1)
@@ -143,16 +153,10 @@ fn Number.groups_with_space(self) -> Bool {
   @run_size <= 3 and next_stage(@stages[Int(Convention.french)], @run(), :thousands) != :rejected
 }
 
-fn Number.push_digit(edit self, digit: Digit) {
-  if @marks == 0 and @run_size == 0 { @starts_with_zero = digit == 0 }
-  @digits.push(digit)
-  @run_size += 1
-}
-
 pub fn Number.push_mark(edit self, mark: Mark) {
   run = @run()
-  for i, convention in Convention.all {
-    @stages[i] = next_stage(@stages[i], run, role(convention, mark))
+  for i in 0..convention_count {
+    @stages[i] = transitions[Int(mark)][Int(run)][i][Int(@stages[i])]
   }
 
   if @marks == 0 { @first_size = @run_size }

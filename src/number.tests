@@ -8,7 +8,7 @@ fn number_of(text: Str, conventions: [Convention]) -> Number {
       ',' => number.push_mark(:comma)
       '\'' => number.push_mark(:apostrophe)
       ' ' => number.push_mark(:space)
-      else => number.push_digit(byte - '0')
+      else => _ = number.read([byte], 0, 1)
     }
   }
 

@@ -2,7 +2,7 @@
 //
 // Nothing here looks past the end of a line, so the scanner needn't wait for the next one.
 
-part prefix, suffix, between, codes
+part prefix, suffix, between, codes, skim
 
 import ./chars {
   byte_at, dash_before, is_word_at, is_word_before, skip_blanks, skip_blanks_back, space_at,
@@ -20,17 +20,26 @@ pub type Grammar {
   home: Currency,
   finds_unsigned: Bool,
 
+  // For skimming: the words that can make money of a whole number.
+  money_before: Lexicon<Meaning>,
+  money_after: Lexicon<Meaning>,
+  groups_with_spaces: Bool,
+
   // The recognizers, before their first digit.
   pub readonly empty_number: Number,
 }
 
 pub fn Grammar.new(config: Config) -> Grammar {
   words = config.words.map(word => ("{word.text}", word.meaning))
+  money = words.filter(((_, meaning)) => meaning.makes_money())
   Grammar {
     before: Lexicon.new(words.filter(((_, meaning)) => meaning.goes_before()), :backward),
     after: Lexicon.new(words.filter(((_, meaning)) => meaning.goes_after()), :forward),
     home: config.home,
     finds_unsigned: config.finds_unsigned,
+    money_before: Lexicon.new(money.filter(((_, meaning)) => meaning.goes_before()), :backward),
+    money_after: Lexicon.new(money, :forward),
+    groups_with_spaces: config.conventions.any(convention => convention.thousands is :space),
     empty_number: Number.new(config.conventions),
   }
 }
@@ -43,6 +52,7 @@ type Phrase {
   after: Size,
   sign: Sign,
   is_negative: Bool,
+  has_scale: Bool,
 
   // It's written like money, whether or not it has a sign.
   is_money: Bool,

@@ -12,7 +12,6 @@ import ./settler { Amount, Settler, Span, Verdict }
 
 const reach = 256
 const window_size = 16 * 1024
-const digits = ascii_set("0123456789")
 
 // A number that's being read. `start` is its position in the document.
 type Open { start: Int, prefix: Prefix, number: Number }
@@ -78,7 +77,7 @@ fn Scanner.scan_to(edit self, limit: Size, emit: fn(Amount)) {
   var at = @place.cursor
   while at < limit {
     var open = @place.open.take() else {
-      at += text[at..limit].find_in_or_end(digits)
+      at = @grammar.skim(text, at, limit)
       if at == limit { break }
       open_number(@grammar, @place, text, at)
     }

@@ -7,7 +7,7 @@ type Scale { size: Size = 0, zeros: u8 = 0, is_unclear: Bool = false }
 
 // There may be two words, as in "mil millones". Each is at most one space away, since a wider gap
 // starts another column.
-fn Grammar.scale(self, text: [u8]) -> Scale {
+inline fn Grammar.scale(self, text: [u8]) -> Scale {
   first = @after.starting_at(text, space_at(text, 0)) else return Scale {}
   if first.meaning is :unclear_scale { return Scale { size: first.edge, is_unclear: true } }
   :scale(zeros) = first.meaning else return Scale {}
@@ -35,6 +35,7 @@ fn Grammar.read_suffix(self, prefix: Prefix, scale: Scale, is_money: Bool, text:
     after: scale.size + Int(has_minus),
     sign: prefix.lead.sign,
     is_negative: prefix.lead.has_minus or has_minus,
+    has_scale: scale.size > 0,
     is_money,
   }
 
@@ -54,8 +55,8 @@ fn Grammar.with_sign(self, phrase: Phrase, text: [u8]) -> Phrase {
   from = phrase.after
   start = skip_blanks(text, from)
 
-  // `from` is past 0 when there's a scale, as in "2 millones de pesos".
-  found = if from > 0 { @word_after(text, start) } else { @after.starting_at(text, start) }
+  // A scale may be linked to its currency, as in "2 millones de pesos".
+  found = if phrase.has_scale { @word_after(text, start) } else { @after.starting_at(text, start) }
   word = found else return phrase
   sign: Sign = match word.meaning {
     :sign(currency) | :name(currency) => :named(currency)
@@ -69,7 +70,7 @@ fn Grammar.with_sign(self, phrase: Phrase, text: [u8]) -> Phrase {
 }
 
 // Returns the word that starts here, or the next one if that's a word such as "de".
-fn Grammar.word_after(self, text: [u8], at: Size) -> Found<Meaning>? {
+inline fn Grammar.word_after(self, text: [u8], at: Size) -> Found<Meaning>? {
   word = try @after.starting_at(text, at)
   if word.meaning is :link { @after.starting_at(text, skip_blanks(text, word.edge)) } else { word }
 }

@@ -27,17 +27,27 @@ const powers_of_ten: [u64; 19] = [
 pub type Digits { leading: u64 = 0, dropped: Size = 0, dropped_nonzero: Bool = false }
   where leading < 10 * full and (leading >= full or (dropped == 0 and not dropped_nonzero))
 
-pub type Digit = u8 where it <= 9
-
 pub fn Digits.new() -> Digits { Digits {} }
 
-pub fn Digits.push(edit self, digit: Digit) {
-  if @leading < full {
-    @leading = @leading * 10 + digit
-  } else {
-    @dropped += 1
-    @dropped_nonzero = @dropped_nonzero or digit != 0
+// Adds the digits at the start of the text, and returns how many there were.
+pub inline fn Digits.read(edit self, text: [u8]) -> Size {
+  var leading = @leading, at: Size = 0
+  while at < text.size and text[at].is_digit() {
+    if leading < full {
+      leading = leading * 10 + (text[at] - '0')
+    } else {
+      self = Digits {
+        leading,
+        dropped: @dropped + 1,
+        dropped_nonzero: @dropped_nonzero or text[at] != '0',
+      }
+    }
+
+    at += 1
   }
+
+  @leading = leading
+  at
 }
 
 // The power of ten that turns the digits into units. It's at least minus the number of digits.

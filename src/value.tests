@@ -1,6 +1,6 @@
 fn value_of(text: Str, exponent: Exponent, is_negative: Bool) -> Value {
   var digits = Digits.new()
-  for byte in text.bytes { digits.push(byte - '0') }
+  _ = digits.read(text)
   digits.value(exponent, is_negative)
 }
 

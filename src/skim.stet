@@ -1,0 +1,75 @@
+// Skips the whole numbers that can't be money, which are most of the numbers in a statement.
+//
+// A number with no marks is only money if a sign, a name or a scale is beside it. This is only a
+// shortcut, so when in doubt it stops, and lets the full grammar decide.
+
+part of phrase
+
+// Beyond this, a word might be cut off by the end of the text that the full grammar is given.
+const widest_gap = 32
+
+const digit_set = ascii_set("0123456789")
+
+// Returns where the next number that could be money starts, or `limit` if there's none before it.
+pub fn Grammar.skim(self, text: [u8], from: Size, limit: Size) -> Size {
+  require from <= limit <= text.size
+
+  var at = from
+  loop {
+    start = next_digit(text[..limit], at)
+    at = start
+    while at < limit and text[at].is_digit() { at += 1 }
+    if at == limit or @may_go_on(text, at) or byte_at(text, start - 1) == '.' { return start }
+    if @may_have_sign_after(text, at) or @may_have_sign_before(text, start) { return start }
+  }
+}
+
+// The next digit is often so near that a vector search wouldn't pay for its setup.
+inline fn next_digit(text: [u8], from: Size) -> Size {
+  require from <= text.size
+
+  var at = from
+  while at + 8 <= text.size and at < from + 32 {
+    found = digit_bits(text.load_le64(at))
+    if found != 0 { return at + found.trailing_zeros() / 8 }
+    at += 8
+  }
+
+  at + text[at..].find_in_or_end(digit_set)
+}
+
+// Sets the top bit of each byte that's a digit.
+inline fn digit_bits(bytes: u64) -> u64 {
+  values = bytes ^ 0x3030_3030_3030_3030
+  ~(((values & 0x7f7f_7f7f_7f7f_7f7f) +% 0x7676_7676_7676_7676) | values) & 0x8080_8080_8080_8080
+}
+
+// Whether the digits that end here may be followed by a mark and more digits.
+inline fn Grammar.may_go_on(self, text: [u8], at: Size) -> Bool {
+  match byte_at(text, at) {
+    '.' | ',' | '\'' | 0x80..=0xff => true
+    ' ' => @groups_with_spaces
+    else => false
+  }
+}
+
+// The bytes from 0x80 up are passed over, since no-break spaces and dashes are made of them.
+inline fn Grammar.may_have_sign_after(self, text: [u8], from: Size) -> Bool {
+  for at in from..from + widest_gap {
+    if @money_after.starting_at(text, at) is not none { return true }
+    if byte_at(text, at) is not ' ' | '\t' | ')' | '-' | 0x80..=0xff { return false }
+  }
+
+  true
+}
+
+inline fn Grammar.may_have_sign_before(self, text: [u8], from: Size) -> Bool {
+  for gap in 0..widest_gap {
+    if @money_before.ending_at(text, 0, from - gap) is not none { return true }
+    if byte_at(text, from - gap - 1) is not ' ' | '\t' | '(' | '-' | ':' | 0x80..=0xff {
+      return false
+    }
+  }
+
+  true
+}
