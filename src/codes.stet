@@ -66,7 +66,8 @@ fn Grammar.is_date_or_code(self, prefix: Prefix, number: Number, scale: Scale, t
     :never_money => true
   }
 
-  is_claimed or (not prefix.has_touching_sign and @is_dated(number, text))
+  is_claimed
+    or (not prefix.has_touching_sign and (@is_dated(number, text) or byte_at(text, 0) == '%'))
 }
 
 // Whether a number is followed by the rest of a date, a time or a code.

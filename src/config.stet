@@ -81,6 +81,9 @@ pub fn default_words() -> List<Word> {
     + words("euro|euros", :name(eur))
     + words("GBP|£", :sign(Currency.new("GBP", 2)))
     + words("BRL|R$", :sign(Currency.new("BRL", 2)))
+    + words("CAD|CA$", :sign(Currency.new("CAD", 2)))
+    + words("ARS|AR$|ARS$", :sign(Currency.new("ARS", 2)))
+    + words("CLP|CLP$", :sign(Currency.new("CLP", 0)))
     + words("MXN|MX$", :sign(Currency.new("MXN", 2)))
     + words("pesos mexicanos", :name(Currency.new("MXN", 2)))
     + words("mil|k|thousand", :scale(3))

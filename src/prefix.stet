@@ -47,9 +47,9 @@ fn Grammar.extend_lead(self, inner: Lead, text: [u8], floor: Int) -> Lead {
   var lead = inner
   loop {
     start = text.size - lead.size
-    if not lead.has_minus and @is_minus_before(text, floor, start) {
+    if not lead.has_minus and @minus_before(text, floor, start) is some(at) {
       lead.has_minus = true
-      lead.size += dash_before(text, start)
+      lead.size = text.size - at
       continue
     }
 
@@ -65,12 +65,23 @@ fn Grammar.extend_lead(self, inner: Lead, text: [u8], floor: Int) -> Lead {
   }
 }
 
-// A dash isn't a minus in a range such as $5-$9, in a row of dashes, or joined to an ordinary word.
-fn Grammar.is_minus_before(self, text: [u8], floor: Int, end: Size) -> Bool {
+// Returns where a minus starts. A dash isn't one in a range such as $5-$9, in a row of dashes, or
+// joined to an ordinary word.
+fn Grammar.minus_before(self, text: [u8], floor: Int, from: Size) -> Size? {
+  end = from - space_before(text, from)
   start = end - dash_before(text, end)
-  if start == end or start <= floor or dash_before(text, start) > 0 { return false }
-  not is_word_before(text, start)
+  if start == end or start <= floor or dash_before(text, start) > 0 { return none }
+
+  // With a space after it, as in "Domicilio - 5.000", it's punctuation unless it's − or follows a
+  // $.
+  if end < from and not text[..end].ends_with("−") {
+    return if byte_at(text, start - space_before(text, start) - 1) == '$' { start } else { none }
+  }
+
+  is_minus = not is_word_before(text, start)
     or @before.ending_at(text, max(floor, 0), start)?.meaning is some(:sign(_))
+
+  if is_minus { start } else { none }
 }
 
 // A colon may follow a sign, as in "Total USD: 12.50".

@@ -30,6 +30,7 @@ test "an order number isn't money, even before a currency" {
 
 test found {
   "07/01/2027 $5"             => "$5 = COP 5.00"
+  "IVA en USD 19%"            => ""
   "Pedido $4471"              => "$4471 = COP 4471.00"
   "Pedido 45,50 USD"          => "45,50 USD = USD 45.50"
   "Pedido: 450 pesos"         => "450 pesos = COP 450.00"

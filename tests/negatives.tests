@@ -20,6 +20,8 @@ test found {
   "($5 de propina)"      => "$5 = COP 5.00"
   "(propina de $5)"      => "$5 = COP 5.00"
   "en USD (3 pedidos)"   => ""
+  "$ - 5, − $6"          => "$ - 5 = COP -5.00; − $6 = COP -6.00"
+  "$ -     5,00"         => "5,00 = [COP] 5.00"
   "Domicilio - $5"       => "$5 = COP 5.00"
   "Domicilio-$5"         => "$5 = COP 5.00"
   "-----$5"              => "$5 = COP 5.00"

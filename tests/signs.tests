@@ -22,6 +22,7 @@ test found {
   "20 DÓLARES"         => "20 DÓLARES = USD 20.00"
   "20 pesos mexicanos" => "20 pesos mexicanos = MXN 20.00"
   "US$20 pesos"        => "US$20 = USD 20.00"
+  "$50 CAD, CLP$500"   => "$50 CAD = CAD 50.00; CLP$500 = CLP 500"
   "500$"               => "500$ = COP 500.00"
   "$\n500\nCOP"        => ""
   "peso 20, 20 copas"  => ""
