@@ -141,7 +141,7 @@ inline fn mark_at(text: [u8], at: Size) -> (Mark, Size)? {
   }
 }
 
-fn is_group_at(text: [u8], at: Size) -> Bool {
+pub fn is_group_at(text: [u8], at: Size) -> Bool {
   byte_at(text, at).is_digit()
     and byte_at(text, at + 1).is_digit()
     and byte_at(text, at + 2).is_digit()
@@ -199,6 +199,11 @@ pub fn Number.looks_like_money(self) -> Bool {
 
 // Whether it's like 1.234,56, which no time, version or identity number is.
 pub fn Number.has_groups_and_decimals(self) -> Bool { @marks >= 2 and @stages.has(:decimals) }
+
+// Whether it could be the end of a number that's grouped by spaces, like 500 or 500,25.
+pub fn Number.could_be_last_group(self) -> Bool {
+  if @marks == 0 { @run_size == 3 } else { @marks == 1 and @first_size == 3 and @run_size != 3 }
+}
 
 // Reads the finished number. `zeros` is the power of ten that turns 1 into the smallest unit.
 pub fn Number.reading(self, zeros: u8, is_negative: Bool) -> Reading {

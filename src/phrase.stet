@@ -11,7 +11,7 @@ import ./chars {
 import ./config { Config, Meaning }
 import ./currency { Currency }
 import ./lexicon { Found, Lexicon }
-import ./number { Number }
+import ./number { Number, is_group_at }
 import ./settler { Candidate, Span }
 
 pub type Grammar {
@@ -91,6 +91,10 @@ pub fn Grammar.amount(
     reading = :unreadable
   }
 
+  if has_sign and not @groups_with_spaces and may_be_cut_at_a_space(prefix, number, text) {
+    reading = :unreadable
+  }
+
   if not has_sign {
     if reading is :unreadable { return none }
 
@@ -102,6 +106,16 @@ pub fn Grammar.amount(
 
   span = Span { start: digits.start - phrase.before, end: digits.end + phrase.after }
   Candidate { span, currency, has_sign, reading }
+}
+
+// If no configured convention groups by spaces, "$45 000" still mustn't pass for 45 pesos, or
+// "45 000 COP" for none. In "$45 120.000" the second number plainly stands alone.
+fn may_be_cut_at_a_space(prefix: Prefix, number: Number, text: [u8]) -> Bool {
+  if prefix.follows_group and number.could_be_last_group() { return true }
+  number.plain_size() is some(1..=3)
+    and byte_at(text, 0) == ' '
+    and is_group_at(text, 1)
+    and not (byte_at(text, 4) is '.' | ',' and is_group_at(text, 5))
 }
 
 // A number with no sign isn't money if it goes on like a code, or has a unit.

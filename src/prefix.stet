@@ -17,6 +17,9 @@ pub type Prefix {
 
   // There's a currency sign with nothing between it and the digits.
   has_touching_sign: Bool,
+
+  // It comes one space after a short number, as the 500 does in 45 500.
+  follows_group: Bool,
   pub readonly role: Role,
 }
 
@@ -38,6 +41,7 @@ pub fn Grammar.prefix(self, text: [u8], floor: Int) -> Prefix {
     has_touching_sign: lead.sign is not :missing
       and byte_at(text, text.size - 1) is not '-' | ':'
       and skip_blanks_back(text, text.size) == text.size,
+    follows_group: ends_with_group(text, floor),
     role: if longest.size > 0 { :free } else { @role(text, floor) },
   }
 }
@@ -82,6 +86,17 @@ fn Grammar.minus_before(self, text: [u8], floor: Int, from: Size) -> Size? {
     or @before.ending_at(text, max(floor, 0), start)?.meaning is some(:sign(_))
 
   if is_minus { start } else { none }
+}
+
+fn ends_with_group(text: [u8], floor: Int) -> Bool {
+  if byte_at(text, text.size - 1) != ' ' { return false }
+  var start = text.size - 1
+  while byte_at(text, start - 1).is_digit() { start -= 1 }
+  1 <= text.size - 1 - start <= 3
+    and start > floor
+    and not is_word_before(text, start)
+    and byte_at(text, start - 1) is not '.' | ',' | '#'
+    and not is_joined_before(text[..start], floor)
 }
 
 // A colon may follow a sign, as in "Total USD: 12.50".

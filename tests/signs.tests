@@ -39,7 +39,12 @@ test found {
 
 test "a plain space only makes groups if that convention is configured" {
   config = Config { conventions: [:french, :english] }
-  expect found("$1 234") == "$1 = COP 1.00"
+  expect found("$1 234") == "$1 = COP unreadable"
+  expect found("45 000 COP") == "000 COP = COP unreadable"
+  expect found("1 234 567,89 €") == "567,89 € = EUR unreadable"
+  expect found("$5 120.000,50") == "$5 = COP 5.00; 120.000,50 = [COP] 120000.50"
+  expect found("2 120.000,50 COP") == "120.000,50 COP = COP 120000.50"
+  expect found("{each("07/01/27", "x2", "#12", "2027")} 450 COP") == "450 COP = COP 450.00"
   expect found_with("1 234 567,89 €", config) == "1 234 567,89 € = EUR 1234567.89"
   expect found_with("$1 2345 $1234 567", config) == "$1 = COP 1.00; $1234 = COP 1234.00"
   expect found_with("$1,50 234", config) == "$1,50 = COP 1.50"
