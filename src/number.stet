@@ -111,7 +111,7 @@ pub fn Number.read(edit self, text: [u8], from: Size, limit: Size) -> Size {
   while at < limit {
     if @marks == 0 and @run_size == 0 { @starts_with_zero = text[at] == '0' }
     size = @digits.read(text[at..limit])
-    @run_size += size
+    @run_size = Size.of(@run_size + size) else panic("a number has fewer than 2^56 digits")
     at += size
     if at == limit { break }
 

@@ -60,7 +60,8 @@ pub fn Scanner.push(edit self, chunk: [u8], emit: fn(Amount)) {
 pub fn Scanner.finish(edit self, emit: fn(Amount)) -> Verdict {
   @push("\n", emit)
   @place = Place {}
-  @settler.finish(emit)
+  while @settler.next(has_ended: true) is some(amount) { emit(amount) }
+  @settler.end_document()
 }
 
 // Makes room. The cursor is within `reach` of the end, and needs as much again behind it.
@@ -93,7 +94,8 @@ fn Scanner.scan_to(edit self, limit: Size, emit: fn(Amount)) {
     candidate = @grammar.amount(open.prefix, open.number, span, after) else continue
     @place.last_end = candidate.span.end
     at = candidate.span.end - @place.offset
-    @settler.add(candidate, emit)
+    @settler.add(candidate)
+    while @settler.next(has_ended: false) is some(amount) { emit(amount) }
   }
 
   @place.cursor = at

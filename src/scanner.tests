@@ -17,11 +17,12 @@ fn plain_scan(config: Config, text: [u8]) -> List<Amount> {
     if grammar.amount(open.prefix, open.number, span, text[at..].first_items(reach))
         is some(found) {
       (at, last_end) = (found.span.end, found.span.end)
-      settler.add(found, amount => amounts.push(amount))
+      settler.add(found)
+      while settler.next(false) is some(amount) { amounts.push(amount) }
     }
   }
 
-  _ = settler.finish(amount => amounts.push(amount))
+  while settler.next(true) is some(amount) { amounts.push(amount) }
   amounts
 }
 

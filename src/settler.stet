@@ -49,15 +49,16 @@ pub Amount is Shown {
 // An amount that has been found, before any evidence is applied to it.
 pub data Candidate { span: Span, currency: Currency, has_sign: Bool, reading: Reading }
 
-pub type Capacity = Size where it >= 1
+// No list can be longer than this.
+pub type Capacity = Int where 1 <= it < 1 << 48
 
-// The queue is a ring. It's only in use while the document has no evidence, and the amounts that
-// follow an ambiguous one wait there too, so that they don't overtake it.
+// The queue is a ring, with one slot more than its capacity for the amount that's arriving. Those
+// that follow an ambiguous amount wait there too, so that they don't overtake it.
 pub type Settler {
   slots: List<Candidate>,
   head: Size = 0,
-  size: Size = 0,
-  verdict: Verdict = :no_evidence,
+  pub readonly size: Size = 0,
+  pub readonly verdict: Verdict = :no_evidence,
 } where head < slots.size and size <= slots.size
 
 pub fn Settler.new(capacity: Capacity) -> Settler {
@@ -68,52 +69,49 @@ pub fn Settler.new(capacity: Capacity) -> Settler {
     reading: :unreadable,
   }
 
-  Settler { slots: List.filled(capacity, unused) }
+  Settler { slots: List.filled(capacity + 1, unused) }
 }
 
-// Takes the document's next amount, and emits those that no longer have to wait.
-pub fn Settler.add(edit self, candidate: Candidate, emit: fn(Amount)) {
+pub fn Settler.has_room(self) -> Bool { @size < @slots.size }
+
+// Takes the document's next amount. Call `next` until it returns none before adding another.
+pub fn Settler.add(edit self, candidate: Candidate) {
+  require @has_room()
+
   if candidate.reading is :decisive(_, style) {
     @verdict = weigh(@verdict, Evidence { style, span: candidate.span })
   }
 
-  if @verdict is not :no_evidence {
-    while @size > 0 { emit(settle(@pop(), @verdict, :no_evidence)) }
-  } else if @size == @slots.size {
-    emit(settle(@pop(), @verdict, :queue_full))
-    while @size > 0 and @slots[@head].reading is not :two(_) {
-      emit(settle(@pop(), @verdict, :queue_full))
-    }
-  }
-
-  if @size > 0 or (candidate.reading is :two(_) and @verdict is :no_evidence) {
-    @push(candidate)
-  } else {
-    emit(settle(candidate, @verdict, :no_evidence))
-  }
-}
-
-// Ends the document. It emits all that's waiting, and forgets the evidence.
-pub fn Settler.finish(edit self, emit: fn(Amount)) -> Verdict {
-  while @size > 0 { emit(settle(@pop(), @verdict, :no_evidence)) }
-  replace(edit @verdict, :no_evidence)
-}
-
-fn Settler.push(edit self, candidate: Candidate) {
-  require @size < @slots.size
-
-  at = @head + @size
-  @slots[if at < @slots.size { at } else { at - @slots.size }] = candidate
+  // Starting over keeps the same few slots in the cache while nothing has to wait.
+  if @size == 0 { @head = 0 }
+  @slots[@slot(@size)] = candidate
   @size += 1
 }
 
-fn Settler.pop(edit self) -> Candidate {
-  require @size > 0
-
+// Returns the oldest amount, unless it can still wait for evidence.
+pub fn Settler.next(edit self, has_ended: Bool) -> Amount? {
+  if @size == 0 { return none }
   oldest = @slots[@head]
-  @head = if @head + 1 < @slots.size { @head + 1 } else { 0 }
+  needs_evidence = oldest.reading is :two(_) and @verdict is :no_evidence
+  if needs_evidence and @has_room() and not has_ended { return none }
+
+  @head = @slot(1)
   @size -= 1
-  oldest
+  settle(oldest, @verdict, if has_ended { :no_evidence } else { :queue_full })
+}
+
+// Forgets the evidence, once the document's last amount has come out.
+pub fn Settler.end_document(edit self) -> Verdict {
+  require @size == 0
+
+  replace(edit @verdict, :no_evidence)
+}
+
+// Where the amount with this place in the queue is kept.
+fn Settler.slot(self, place: Size) -> Size {
+  require place <= @slots.size
+
+  if @head + place < @slots.size { @head + place } else { @head + place - @slots.size }
 }
 
 fn weigh(verdict: Verdict, evidence: Evidence) -> Verdict {
@@ -124,15 +122,15 @@ fn weigh(verdict: Verdict, evidence: Evidence) -> Verdict {
   }
 }
 
-// `impatience` is the reason to give if the amount is ambiguous and there's no evidence yet.
-fn settle(candidate: Candidate, verdict: Verdict, impatience: Reason) -> Amount {
+// `without_evidence` is the reason to give if the amount is ambiguous and there's no evidence yet.
+fn settle(candidate: Candidate, verdict: Verdict, without_evidence: Reason) -> Amount {
   outcome: Outcome = match candidate.reading {
     :one(value) | :decisive(value, _) => :certain(value)
     :unreadable => :unreadable
     :two(both) => match verdict {
       :agreed(evidence) => :settled(both.in_style(evidence.style), evidence)
       :conflict(_, _) => :unsettled(both, :conflict)
-      :no_evidence => :unsettled(both, impatience)
+      :no_evidence => :unsettled(both, without_evidence)
     }
   }
 

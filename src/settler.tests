@@ -16,10 +16,20 @@ fn candidate(kind: Kind, i: Int) -> Candidate {
   Candidate { span: span_at(i), currency: Currency.new("COP", 2), has_sign: true, reading }
 }
 
+fn Settler.feed(edit self, found: Candidate, emit: fn(Amount)) {
+  @add(found)
+  while @next(has_ended: false) is some(amount) { emit(amount) }
+}
+
+fn Settler.finish(edit self, emit: fn(Amount)) -> Verdict {
+  while @next(has_ended: true) is some(amount) { emit(amount) }
+  @end_document()
+}
+
 fn outcomes(edit settler: Settler, kinds: [Kind]) -> List<Outcome> {
   var amounts = List<Amount>()
   for i, kind in kinds {
-    settler.add(candidate(kind, i), amount => amounts.push(amount))
+    settler.feed(candidate(kind, i), amount => amounts.push(amount))
   }
 
   _ = settler.finish(amount => amounts.push(amount))
@@ -60,7 +70,7 @@ test "every document of six amounts matches the plain version" {
 test "an amount waits only behind an ambiguous one" {
   var settler = Settler.new(2), emitted = 0, counts = List<Int>()
   for i, kind in [Kind.plain, :ambiguous, :plain, :plain, :ambiguous, :dot_evidence, :ambiguous] {
-    settler.add(candidate(kind, i), _ => { emitted += 1 })
+    settler.feed(candidate(kind, i), _ => { emitted += 1 })
     counts.push(emitted)
   }
 
@@ -70,7 +80,7 @@ test "an amount waits only behind an ambiguous one" {
 test "the verdict has the first evidence for each style" {
   var settler = Settler.new(1)
   for i, kind in [Kind.dot_evidence, :dot_evidence, :comma_evidence, :comma_evidence] {
-    settler.add(candidate(kind, i), _ => {})
+    settler.feed(candidate(kind, i), _ => {})
   }
 
   expect settler.finish(_ => {}) == :conflict(

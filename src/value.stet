@@ -38,7 +38,7 @@ pub inline fn Digits.read(edit self, text: [u8]) -> Size {
     } else {
       self = Digits {
         leading,
-        dropped: @dropped + 1,
+        dropped: Size.of(@dropped + 1) else panic("a number has fewer than 2^56 digits"),
         dropped_nonzero: @dropped_nonzero or text[at] != '0',
       }
     }
