@@ -78,6 +78,20 @@ pub fn Settler.has_room(self) -> Bool { @size < @slots.size }
 pub fn Settler.add(edit self, candidate: Candidate) {
   require @has_room()
 
+  // A decisive amount is always heard, and one that disagrees always makes a lasting conflict.
+  claim if candidate.reading is :decisive(_, style) {
+    @verdict is :conflict(_, _) or (@verdict is :agreed(evidence) and evidence.style == style)
+  } else {
+    @verdict == old @verdict
+  }
+
+  claim match old @verdict {
+    :no_evidence => @verdict is not :conflict(_, _)
+    :agreed(first) => @verdict == old @verdict
+      or (@verdict is :conflict(earlier, later) and earlier == first and later.style != first.style)
+    :conflict(_, _) => @verdict == old @verdict
+  }
+
   if candidate.reading is :decisive(_, style) {
     @verdict = weigh(@verdict, Evidence { style, span: candidate.span })
   }
@@ -90,6 +104,25 @@ pub fn Settler.add(edit self, candidate: Candidate) {
 
 // Returns the oldest amount, unless it can still wait for evidence.
 pub fn Settler.next(edit self, has_ended: Bool) -> Amount? {
+  // Only an ambiguous amount is held back, and only while the document has shown nothing.
+  claim if result is none and @size > 0 {
+    not has_ended and @waiting(0).reading is :two(_) and @verdict is :no_evidence
+  }
+
+  // An amount is left unsettled only for the reason that's given.
+  claim if result is some(amount) and amount.outcome is :unsettled(_, reason) {
+    match reason {
+      :no_evidence => has_ended and @verdict is :no_evidence
+      :queue_full => old @size == @slots.size and @verdict is :no_evidence
+      :conflict => @verdict is :conflict(_, _)
+    }
+  }
+
+  // Once the evidence disagrees, nothing more is settled.
+  claim if result is some(amount) and amount.outcome is :settled(_, evidence) {
+    @verdict == :agreed(evidence)
+  }
+
   if @size == 0 { return none }
   oldest = @slots[@head]
   needs_evidence = oldest.reading is :two(_) and @verdict is :no_evidence
@@ -105,6 +138,14 @@ pub fn Settler.end_document(edit self) -> Verdict {
   require @size == 0
 
   replace(edit @verdict, :no_evidence)
+}
+
+// The amount with this place in the queue, where 0 is the oldest.
+pub spec fn Settler.waiting(self, place: Int) -> Candidate {
+  require 0 <= place < @size
+
+  at = @head + place
+  @slots[if at < @slots.size { at } else { at - @slots.size }]
 }
 
 // Where the amount with this place in the queue is kept.

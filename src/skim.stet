@@ -40,6 +40,10 @@ inline fn next_digit(text: [u8], from: Size) -> Size {
 
 // Sets the top bit of each byte that's a digit.
 inline fn digit_bits(bytes: u64) -> u64 {
+  claim every k in 0..8 {
+    (result >> (8 * k)) & 0xff == if 0x30 <= (bytes >> (8 * k)) & 0xff <= 0x39 { 0x80 } else { 0 }
+  } by bits
+
   values = bytes ^ 0x3030_3030_3030_3030
   ~(((values & 0x7f7f_7f7f_7f7f_7f7f) +% 0x7676_7676_7676_7676) | values) & 0x8080_8080_8080_8080
 }

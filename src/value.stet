@@ -31,8 +31,19 @@ pub fn Digits.new() -> Digits { Digits {} }
 
 // Adds the digits at the start of the text, and returns how many there were.
 pub inline fn Digits.read(edit self, text: [u8]) -> Size {
+  claim result <= text.size and every byte in text[..result] { byte.is_digit() }
+  claim result == text.size or not text[result].is_digit()
+
+  // Each digit is either kept or counted.
+  claim is_after(old self, @leading, @dropped, @dropped_nonzero, text[..result])
+
   var leading = @leading, at: Size = 0
   while at < text.size and text[at].is_digit() {
+    invariant at <= text.size and every byte in text[..at] { byte.is_digit() }
+    invariant is_after(old self, leading, @dropped, @dropped_nonzero, text[..at])
+    invariant leading < 10 * full and (leading >= full or (@dropped == 0 and not @dropped_nonzero))
+    invariant leading >= @leading
+
     if leading < full {
       leading = leading * 10 + (text[at] - '0')
     } else {
@@ -55,6 +66,8 @@ pub type Exponent = Int where -(1 << 56) <= it <= 1 << 56
 
 // Returns the digits, read as a whole number, times 10 to the power `exponent`.
 pub fn Digits.value(self, exponent: Exponent, is_negative: Bool) -> Value {
+  claim is_exactly(result, @leading, @dropped_nonzero, exponent + @dropped, is_negative)
+
   shift = exponent + @dropped
   if @leading == 0 { return :exact(0) }
   if shift > 18 { return :too_large }
@@ -66,6 +79,53 @@ pub fn Digits.value(self, exponent: Exponent, is_negative: Bool) -> Value {
     divisor = powers_of_ten[-shift]
     signed(i128(@leading / divisor), @dropped_nonzero or @leading % divisor != 0, is_negative)
   }
+}
+
+// Whether `value` is right for `leading` times 10 to the power `shift`, in arithmetic with no
+// limit. With `has_more`, the number is a little more than `leading`, and less than `leading` + 1.
+spec fn is_exactly(
+  value: Value,
+  leading: Int,
+  has_more: Bool,
+  shift: Int,
+  is_negative: Bool,
+) -> Bool {
+  scaled = leading * ten_to(shift)
+  whole = scaled / ten_to(-shift)
+  has_fraction = has_more or scaled % ten_to(-shift) != 0
+  is_too_large = whole + Int(has_fraction) > Int.max_value()
+  match value {
+    :too_large => is_too_large
+    :exact(n) => not is_too_large
+      and not has_fraction
+      and n == if is_negative { -whole } else { whole }
+    :between(n) => not is_too_large
+      and has_fraction
+      and shift <= 0
+      and n == if is_negative { -whole - 1 } else { whole }
+  }
+}
+
+// It's 1 for any n below 1.
+spec fn ten_to(n: Int) -> Int {
+  claim result >= 1
+
+  if n <= 0 { 1 } else { 10 * ten_to(n - 1) }
+}
+
+// Whether these are the fields of `before` once it has read `digits`.
+spec fn is_after(before: Digits, leading: Int, dropped: Int, has_more: Bool, digits: [u8]) -> Bool {
+  kept = digits.size - (dropped - before.dropped)
+  0 <= kept <= digits.size
+    and leading == appended(before.leading, digits[..kept])
+    and (kept == 0 or before.dropped == 0)
+    and has_more == (before.dropped_nonzero or any i in kept..digits.size { digits[i] != '0' })
+}
+
+// The number that results from writing these digits after `start`.
+spec fn appended(start: Int, digits: [u8]) -> Int {
+  last = digits.last() else return start
+  10 * appended(start, digits[..digits.size - 1]) + (Int(last) - 48)
 }
 
 fn signed(whole_units: i128, has_fraction: Bool, is_negative: Bool) -> Value {
