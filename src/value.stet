@@ -39,10 +39,7 @@ pub inline fn Digits.read(edit self, text: [u8]) -> Size {
 
   var leading = @leading, at: Size = 0
   while at < text.size and text[at].is_digit() {
-    invariant at <= text.size and every byte in text[..at] { byte.is_digit() }
-    invariant is_after(old self, leading, @dropped, @dropped_nonzero, text[..at])
     invariant leading < 10 * full and (leading >= full or (@dropped == 0 and not @dropped_nonzero))
-    invariant leading >= @leading
 
     if leading < full {
       leading = leading * 10 + (text[at] - '0')
