@@ -76,3 +76,11 @@ test "evidence, digits and signs don't carry into the next document" {
   expect next.amounts.map(amount => "{amount}") == ["COP 1500.00 or 1.50 (no_evidence)"]
   expect next.amounts[0].span == Span { start: 0, end: 11 } and next.verdict == :no_evidence
 }
+
+// These bytes make whole, cut and mixed-up no-break spaces, dashes, apostrophes and letters.
+test "broken UTF-8 beside numbers is scanned the same in any chunks" (seed: u64) {
+  bytes = concat(["0159.,' $(-)k\n\u{a0}\u{202f}−–´’ó€", [u8(0), 0xff]])
+  var rng = random.new(seed), scanner = Scanner.new()
+  text = List.filled_by(5000, _ => bytes[rng.below(bytes.size)])
+  expect scan_in_chunks(edit scanner, text, 3) == spotter.scan(text)
+}
