@@ -1,3 +1,109 @@
 # spotter
-Finds money amounts in streaming statement text, and settles whether dots and commas mark thousands
-or decimals from evidence in the same document.
+Finds money amounts in streaming statement text. `$45.500` is 45,500 pesos to one partner and 45.50
+to another, so it waits for a decisive amount in the same document, such as `$8.190,00`. If there's
+none, you get both values. Amounts come out in order, in the currency's smallest unit, with their
+byte positions and the evidence that was used.
+
+## Using it
+Add it with `stet add PATH/TO/THIS/FOLDER finance/spotter`.
+
+```stet
+import finance/spotter { Amount, Scanner }
+
+fn show(amount: Amount) {
+  at = amount.span.start
+  match amount.outcome {
+    :certain(:exact(units)) => Console.print("{at}: {units} centavos")
+    :settled(:exact(units), evidence) => {
+      Console.print("{at}: {units} centavos, as byte {evidence.span.start} shows")
+    }
+    else => Console.print("{at}: please check {amount}")
+  }
+}
+
+fn main() {
+  var scanner = Scanner.new()
+  for chunk in ["07.01.2027 Pedido 12.345 $45.5", "00\nComisión ($8.190,00)\nBono $5M\n"] {
+    scanner.push(chunk, show)
+  }
+
+  // This ends the document. The next push starts another, with no evidence.
+  if scanner.finish(show) is :conflict(_, _) { Console.print("check the settled amounts too") }
+}
+```
+```text
+25: 4550000 centavos, as byte 43 shows
+43: -819000 centavos
+60: please check COP unreadable
+```
+
+Chunks are UTF-8, and can be cut anywhere. For text that's already in memory, `spotter.scan(text)`
+returns a list. To try it on files, build the demo:
+
+    stet build demo/main.stet -o tmp/demo
+    tmp/demo demo/bogota.txt demo/miami.txt
+
+## What comes out
+An `Amount` has a `span` of bytes, a `currency`, an `outcome` and `has_sign`. That's false for a
+number that's only written like money, such as `1.234,56` in a column. Its currency is assumed, and
+is printed in square brackets.
+
+| Outcome | Meaning |
+|-|-|
+| `:certain(value)` | It can only be read one way. |
+| `:settled(value, evidence)` | It had two values. The evidence has the decisive amount's span and style. |
+| `:unsettled(both, reason)` | It has `both.decimal_comma` and `both.decimal_dot`. The reason is `:no_evidence`, `:queue_full` or `:conflict`. |
+| `:unreadable` | It has a currency sign, but no sure reading, like `$1.23.456` or `$5M`. |
+
+| Value | Meaning |
+|-|-|
+| `:exact(n)` | n of the smallest unit. |
+| `:between(n)` | More than n and less than n + 1. Read as a decimal, `$1.234` is `:between(123)`. |
+| `:too_large` | More than 2^63 - 1 units from zero. |
+
+`finish` returns the document's verdict: `:no_evidence`, `:agreed(evidence)` or
+`:conflict(first, second)`. Check for a conflict, as amounts may have been settled before it showed.
+
+## What it reads
+| | Examples |
+|-|-|
+| Signs | `$500`, `US$12.50`, `COP 500`, `12,50 €`, `500 pesos`, `$500 M/CTE` |
+| Negatives | `($500)`, `$ (500)`, `(500) COP`, `-$500`, `$-500`, `500,00-` |
+| Thousands and more | `$50 mil`, `$50k`, `1,5 millones de pesos`, `$2 mil millones`, `$1'234.567` |
+| Passed over | `07.01.2027`, `2027-01-07`, `10:30`, `Pedido No. 12.345`, `#4471`, `NIT 900.123.456-7`, `19,00 %`, `2,50 kg` |
+
+It doesn't parse CSV. In `4471,45000.50` the comma is read as part of a number, so pass such a file's
+fields with tabs between them. NOTES.md has the finer rules.
+
+`Scanner.new` and `scan` take a `Config`, as in `Config { home: spotter.usd, queue_capacity: 64 }`.
+
+| Field | Default | |
+|-|-|-|
+| `conventions` | `[:colombian, :english]` | 1.234,56 and 1,234.56. There are also `:french` (1 234,56) and `:swiss` (1'234.56). |
+| `queue_capacity` | 1024 | How many amounts can wait. |
+| `home` | `spotter.cop` | The currency of `$`, and of an amount with no sign. |
+| `finds_unsigned` | true | Whether to report amounts with no sign. |
+| `words` | Spanish and English, in src/config.stet | Signs, scales, labels and units. Add or redefine one with `config.words.push(Word { text: "M", meaning: :scale(6) })`. |
+
+## What's proved
+- Every amount that's found comes out once and in order, whatever the queue's size.
+- An ambiguous amount comes out with both values, or with the one that a decisive amount in the same
+  document shows. It's only left unsettled for the reason that it gives. Once the evidence has
+  disagreed, nothing more is settled. No evidence and no waiting amount outlasts the document.
+- Given a number's digits and a power of ten, its value is exact, or is flagged as too large or as
+  having a fraction exactly when it is.
+- `push` and `finish` never allocate.
+
+The first two are proved of the queue, driven by a copy of the scanner's calls (src/proved.stet).
+
+## What's only tested
+Finding amounts and their positions, passing over dates and order numbers, telling ambiguous numbers
+from decisive ones, choosing the sign, the currency and the power of ten, and getting the same
+answers wherever chunks are cut. The tests use examples, plain versions, made-up statements with
+known amounts, random text, and one document of over 4 GiB. The text-scanning code's indexes and sums
+are checked at run time, and not all proved.
+
+## Speed
+On one core, bench/main.stet scans a dense statement at about 100 MB/s, or 1.5 million lines a
+second, and prose at over 10 GB/s. The slowest text that it tries, `5 USD 5 USD …` with no line
+breaks, goes at 4 MB/s.
