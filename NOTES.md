@@ -26,7 +26,8 @@
 - A number with no sign is an amount only if it has groups, two decimals or a word such as "mil". A
   bare `4471` never is. `15.03` is, unless a label such as "Fecha" comes before it.
 - An amount with no sign is only evidence if it has both groups and decimals, since `10.30` may be a
-  time and `900.123.456` a tax number.
+  time and `900.123.456` a tax number. The same goes for one that follows a label, or whose sign
+  might be the next number's.
 - A lone mark with three decimals, as in `$0.500`, is never evidence.
 - An amount with one possible value keeps it, even if it goes against the document's evidence.
 - The first group may be long, so `$1500.000` is ambiguous. An apostrophe may mark millions, but
@@ -38,7 +39,7 @@
   sign after it. "Total" or "Valor" before the label cancels it, as in "Total pedido 45.000".
 - A sign between two numbers goes with the one that it touches. Otherwise `$` goes with the later
   one. Another sign goes with the earlier one if the row ends in that sign, and else with the number
-  that looks like money, or the nearer.
+  that looks like money, or the nearer, or the later.
 - Brackets only make a negative if they hold nothing but the amount. A hyphen with a space after it
   is punctuation, unless it follows a `$`. So is one that's joined to a word, or that makes a range.
 - A scale has to be at most one space from its number. A "billón" is 10^12, and a "billion" 10^9.

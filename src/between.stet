@@ -8,27 +8,22 @@ const row_lookahead = 8
 // A number that could take the sign before it. `start` includes a bracket, a minus or a $.
 type Rival { start: Size, end: Size, is_money: Bool }
 
-// Whether the sign at `start` goes with a later number, and not with the phrase before it.
-fn Grammar.belongs_to_next(
-  self,
-  sign: Found<Meaning>,
-  phrase: Phrase,
-  text: [u8],
-  start: Size,
-) -> Bool {
-  if byte_at(text, sign.edge).is_digit() { return true }
-  if start == phrase.after { return false }
-  rival = @rival(text, sign.edge) else return false
+type Owner = earlier | probably_earlier | later
+
+// Which number the sign at `start` goes with. `phrase` is the earlier one.
+fn Grammar.owner(self, sign: Found<Meaning>, phrase: Phrase, text: [u8], start: Size) -> Owner {
+  if byte_at(text, sign.edge).is_digit() { return :later }
+  if start == phrase.after { return :earlier }
+  rival = @rival(text, sign.edge) else return :earlier
 
   // A $ nearly always leads, and a number that has named its currency doesn't need another sign.
-  if sign.meaning is :home_sign or phrase.sign is :named(_) { return true }
-  if @row_ends_with(sign.meaning, text, rival) { return false }
+  if sign.meaning is :home_sign or phrase.sign is :named(_) { return :later }
+  if @row_ends_with(sign.meaning, text, rival) { return :earlier }
 
   is_money = phrase.is_money or phrase.sign is :home
-  if is_money != rival.is_money { return rival.is_money }
-  (gap_before, gap_after) = (start - phrase.after, rival.start - sign.edge)
-  if gap_before != gap_after { return gap_after < gap_before }
-  not is_money or phrase.sign is :home
+  is_nearer = start - phrase.after < rival.start - sign.edge
+  wins = if is_money == rival.is_money { is_nearer } else { is_money }
+  if wins { :probably_earlier } else { :later }
 }
 
 // Whether each number from `first` on is followed by this sign.

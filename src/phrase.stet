@@ -56,6 +56,9 @@ type Phrase {
 
   // It's written like money, whether or not it has a sign.
   is_money: Bool,
+
+  // Its only sign might belong to the next number.
+  is_in_doubt: Bool = false,
 }
 
 // Returns the amount that a number is part of, if it is one. `digits` is where the number is in the
@@ -95,14 +98,13 @@ pub fn Grammar.amount(
     reading = :unreadable
   }
 
-  if not has_sign {
-    if reading is :unreadable { return none }
+  if not has_sign and reading is :unreadable { return none }
 
-    // 10.30 may be a time, and 900.123.456 a tax number, so neither can settle an amount.
-    if reading is :decisive(only, _) and not number.has_groups_and_decimals() {
-      reading = :one(only)
-    }
-  }
+  // 10.30 may be a time, and 900.123.456 a tax number, so they need a sure sign to be evidence.
+  is_surely_money = number.has_groups_and_decimals()
+    or (has_sign and not phrase.is_in_doubt and prefix.role is not :labeled | :joined)
+
+  if reading is :decisive(only, _) and not is_surely_money { reading = :one(only) }
 
   span = Span { start: digits.start - phrase.before, end: digits.end + phrase.after }
   Candidate { span, currency, has_sign, reading }

@@ -76,8 +76,8 @@ fn Grammar.minus_before(self, text: [u8], floor: Int, from: Size) -> Size? {
   start = end - dash_before(text, end)
   if start == end or start <= floor or dash_before(text, start) > 0 { return none }
 
-  // With a space after it, as in "Domicilio - 5.000", it's punctuation unless it's − or follows a
-  // $.
+  // With a space after it, as in "Domicilio - 5.000", a hyphen is punctuation unless it
+  // follows a $.
   if end < from and not text[..end].ends_with("−") {
     return if byte_at(text, start - space_before(text, start) - 1) == '$' { start } else { none }
   }

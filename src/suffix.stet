@@ -65,8 +65,15 @@ fn Grammar.with_sign(self, phrase: Phrase, text: [u8]) -> Phrase {
   }
 
   if phrase.sign is :named(_) and phrase.sign != sign { return phrase }
-  if word.meaning.goes_before() and @belongs_to_next(word, phrase, text, start) { return phrase }
-  Phrase { ..phrase, after: word.edge, sign }
+  owner: Owner = if word.meaning.goes_before() {
+    @owner(word, phrase, text, start)
+  } else {
+    :earlier
+  }
+
+  if owner is :later { return phrase }
+  is_in_doubt = phrase.sign is :missing and owner is :probably_earlier
+  Phrase { ..phrase, after: word.edge, sign, is_in_doubt }
 }
 
 // Returns the word that starts here, or the next one if that's a word such as "de".

@@ -20,7 +20,8 @@ test taken {
   "$100 USD $200 USD"          => "$100 USD|$200 USD"
   "$45.000 USD 12,50"          => "$45.000|USD 12,50"
   "12,50 USD 3 items"          => "12,50 USD"
-  "12,50 USD 3.900,50"         => "12,50 USD|3.900,50"
+  "12,50 USD  3.900,50"        => "12,50 USD|3.900,50"
+  "15.03 COP 45.000"           => "15.03|COP 45.000"
   "2,50    USD 12,50"          => "2,50|USD 12,50"
   "50 USD    4471"             => "50 USD"
   "50€ 2 veces"                => "50€"
@@ -33,4 +34,9 @@ test "a long row keeps its signs on one side" {
   for amount in ["50 USD", "USD 50"] {
     expect taken("{amount} ".repeat(100)) == List.filled(100, amount).join("|")
   }
+}
+
+test "a date can't settle an amount by taking its sign" {
+  text = each("15.03 COP 45.000", "15.03 COP     45.000", "15.03 COP 500 $1.500", "Fecha 15.03 COP")
+  expect spotter.scan(text).verdict == :no_evidence
 }
