@@ -47,7 +47,9 @@ fn Grammar.read_suffix(self, prefix: Prefix, scale: Scale, is_money: Bool, text:
     }
   }
 
-  @with_sign(phrase, text)
+  signed = @with_sign(phrase, text)
+  if signed.after == phrase.after or not is_trailing_minus(text, signed.after) { return signed }
+  Phrase { ..signed, after: signed.after + 1, is_negative: true }
 }
 
 // Adds the sign or the name that follows a phrase, if it agrees with any that the phrase has.

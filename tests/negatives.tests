@@ -15,6 +15,7 @@ test found {
   "-$ 5, $-6, COP-7"     => "-$ 5 = COP -5.00; $-6 = COP -6.00; COP-7 = COP -7.00"
   "−5 € y –$6"           => "−5 € = EUR -5.00; –$6 = COP -6.00"
   "$ 500,00-\r\n"        => "$ 500,00- = COP -500.00"
+  "500,00 USD-"          => "500,00 USD- = USD -500.00"
   "500,00- USD"          => "500,00- USD = USD -500.00"
   "($92233720368547759)" => "($92233720368547759) = COP too large"
   "($5 de propina)"      => "$5 = COP 5.00"
