@@ -1,7 +1,5 @@
 // Reads one number, by running a small recognizer for each convention side by side.
 
-import arrays
-
 import ./chars { byte_at, space_at }
 import ./value { Digits, Value }
 
@@ -72,11 +70,24 @@ table next_stage(stage: Stage, run: Run, next: Role) -> Stage {
 }
 
 // Each recognizer's next stage, by mark, run, convention and stage, so that a step has no branches.
-const transitions: [[[[Stage; 5]; convention_count]; 4]; 4] = arrays.map(Mark.all, mark => {
-  arrays.map(Run.all, run => arrays.map(Convention.all, convention => {
-    arrays.map(Stage.all, stage => next_stage(stage, run, role(convention, mark)))
-  }))
-})
+type Transitions = [[[[Stage; 5]; convention_count]; 4]; 4]
+
+const transitions: Transitions = tabulate()
+
+fn tabulate() -> Transitions {
+  var steps = [[[[Stage.rejected; 5]; convention_count]; 4]; 4]
+  for mark in Mark.all {
+    for run in Run.all {
+      for i, convention in Convention.all {
+        for stage in Stage.all {
+          steps[Int(mark)][Int(run)][i][Int(stage)] = next_stage(stage, run, role(convention, mark))
+        }
+      }
+    }
+  }
+
+  steps
+}
 
 // The part of a number that has been read so far. A mark is always followed by a digit.
 pub type Number {
