@@ -18,6 +18,9 @@ pub fn Currency.new(code: Code, decimals: Decimals) -> Currency {
 
 pub fn Currency.code(self) -> Text { @letters.utf8_lossy() }
 
+// Pesos are pesos, even if a caller counts the home currency with fewer decimals than COP has.
+internal fn Currency.has_code_of(self, other: Currency) -> Bool { @letters == other.letters }
+
 // Writes a value in whole currency, with a decimal point and no groups, as in -1234.50. One that
 // has a fraction of the smallest unit ends in "...".
 pub fn Currency.format(self, value: Value) -> Text {

@@ -1,5 +1,6 @@
 // This file is only here for its proofs.
 
+import ./currency { Currency }
 import ./scanner { Scanner }
 import ./settler { Amount, Candidate, Evidence, Settler }
 
@@ -45,7 +46,8 @@ pub fn settle_document(edit settler: Settler, found: [Candidate]) -> List<Amount
   amounts
 }
 
-// An amount with two values has either both, or the one that a decisive amount in `document` shows.
+// An amount with two values has either both, or the one that a decisive amount of its currency in
+// `document` shows.
 spec fn is_honest(amount: Amount, source: Candidate, document: [Candidate]) -> Bool {
   amount.span == source.span
     and amount.currency == source.currency
@@ -53,7 +55,7 @@ spec fn is_honest(amount: Amount, source: Candidate, document: [Candidate]) -> B
     and match amount.outcome {
       :certain(value) => source.reading is :one(only) | :decisive(only, _) and only == value
       :settled(value, evidence) => source.reading is :two(both)
-        and is_in(evidence, document)
+        and is_in(evidence, source.currency, document)
         and value
           == if evidence.style is :decimal_comma { both.decimal_comma } else { both.decimal_dot }
       :unsettled(reported, _) => source.reading is :two(both) and reported == both
@@ -61,9 +63,10 @@ spec fn is_honest(amount: Amount, source: Candidate, document: [Candidate]) -> B
     }
 }
 
-spec fn is_in(evidence: Evidence, document: [Candidate]) -> Bool {
+spec fn is_in(evidence: Evidence, currency: Currency, document: [Candidate]) -> Bool {
   any candidate in document {
     candidate.span == evidence.span
+      and candidate.currency.has_code_of(currency)
       and candidate.reading is :decisive(_, style)
       and style == evidence.style
   }
@@ -75,5 +78,7 @@ spec fn is_midway(settler: Settler, amounts: [Amount], found: [Candidate], done:
     and done <= found.size
     and (every i, amount in amounts { is_honest(amount, found[i], found) })
     and (every place in 0..settler.size { settler.waiting(place) == found[amounts.size + place] })
-    and if settler.verdict is :agreed(evidence) { is_in(evidence, found) }
+    and if settler.verdict is :agreed(evidence) {
+      any source in found { is_in(evidence, source.currency, found) }
+    }
 }

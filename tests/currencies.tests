@@ -1,4 +1,7 @@
-import spotter { Config, Evidence, Span, Style }
+import random
+import spotter { Both, Config, Evidence, Outcome, Scanner, Span, Style, Verdict }
+
+import ./helpers { scan_in_chunks }
 
 fn read(text: Str, config: Config = Config {}) -> List<Text> {
   spotter.scan(text, config).amounts.map(amount => "{amount}")
@@ -51,4 +54,73 @@ test "amounts keep their order across currencies" {
   config = Config { queue_capacity }
   expect read(text, config) == [first, "COP 45000.00 (evidence at 17..22)", "COP 2.50", "USD 9.99"]
   expect spotter.scan(text, config).verdict == :agreed(evidence(:decimal_comma, 17, 22))
+}
+
+table Money | sign: Str {
+  pesos     | "COP$"
+  dollars   | "US$"
+  euros     | "€"
+}
+
+table Form  | digits: Str | shows: Style? {
+  plain     | "7"         | none
+  ambiguous | "1.500"     | none
+  comma     | "7,00"      | :decimal_comma
+  dot       | "7.00"      | :decimal_dot
+}
+
+type Line { money: Money, form: Form, span: Span }
+
+fn shown_by(line: Line) -> Evidence? { Evidence { style: try line.form.shows, span: line.span } }
+
+fn evidence_in(lines: [Line], money: Money) -> List<Evidence> {
+  lines.filter(line => line.money == money).filter_map(shown_by)
+}
+
+// The plain version has no queue. It looks at the whole document from each amount.
+fn plain_outcome(lines: [Line], i: Size, capacity: Size) -> Outcome {
+  if lines[i].form != :ambiguous { return :certain(:exact(700)) }
+  both = Both { decimal_comma: :exact(150_000), decimal_dot: :exact(150) }
+  earlier = evidence_in(lines[..i], lines[i].money)
+  if earlier.any(other => other.style != earlier[0].style) { return :unsettled(both, :conflict) }
+
+  first = evidence_in(lines.first_items(i + capacity + 1), lines[i].money).first()
+    else return :unsettled(both, if lines.size > i + capacity { :queue_full } else { :no_evidence })
+
+  :settled(:exact(if first.style is :decimal_comma { 150_000 } else { 150 }), first)
+}
+
+fn plain_verdict(lines: [Line], home: Money) -> Verdict {
+  for i, line in lines {
+    later = shown_by(line) else continue
+    first = evidence_in(lines[..i], line.money).first() else continue
+    if first.style != later.style { return :conflict(first, later) }
+  }
+
+  in_order = evidence_in(lines, home) + lines.filter_map(shown_by)
+  :agreed(in_order.first() else return :no_evidence)
+}
+
+// One scanner reads them all, so anything that it kept from the last document would show.
+test "documents in several currencies match the plain version" (seed: u64) {
+  queue_capacity = each(1, 2, 4, 1024)
+  (home, home_money) = each((spotter.cop, Money.pesos), (spotter.eur, Money.euros))
+  var rng = random.new(seed), scanner = Scanner.new(Config { queue_capacity, home })
+  for _ in 0..20 {
+    var text = "", lines = List<Line>()
+    for _ in 0..rng.below(12) {
+      (money, form) = (Money.all[rng.below(3)], Form.all[rng.below(4)])
+      start = text.size
+      text.add(if money == home_money and rng.below(2) == 0 { "$" } else { money.sign })
+      text.add("{form.digits}\n")
+      lines.push(Line { money, form, span: Span { start, end: text.size - 1 } })
+    }
+
+    document = scan_in_chunks(edit scanner, text, 5)
+    expect document.amounts.map(amount => amount.span) == lines.map(line => line.span)
+    expect document.amounts.map(amount => amount.outcome)
+      == List.filled_by(lines.size, i => plain_outcome(lines, i, queue_capacity))
+
+    expect document.verdict == plain_verdict(lines, home_money)
+  }
 }
