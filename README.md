@@ -1,8 +1,8 @@
 # spotter
 Finds money amounts in streaming statement text. `$45.500` is 45,500 pesos to one partner and 45.50
-to another, so it waits for a decisive amount in the same document, such as `$8.190,00`. If there's
-none, you get both values. Amounts come out in order, in the currency's smallest unit, with their
-byte positions and the evidence that was used.
+to another, so it waits for a decisive amount of the same currency in the same document, such as
+`$8.190,00`. If there's none, you get both values. Amounts come out in order, in the currency's
+smallest unit, with their byte positions and the evidence that was used.
 
 ## Using it
 Add it with `stet add PATH/TO/THIS/FOLDER finance/spotter`.
@@ -61,8 +61,20 @@ is printed in square brackets.
 | `:between(n)` | More than n and less than n + 1. Read as a decimal, `$1.234` is `:between(123)`. |
 | `:too_large` | More than 2^63 - 1 units from zero. |
 
-`finish` returns the document's verdict: `:no_evidence`, `:agreed(evidence)` or
-`:conflict(first, second)`. Check for a conflict, as amounts may have been settled before it showed.
+Each currency has its own evidence, so `US$12.50` says nothing about `$45.000`, and a reason speaks
+of the amount's own currency. Once a currency's evidence disagrees, its later ambiguous amounts get
+both values, and earlier ones aren't recalled. All currencies share one queue, and when it's full
+the oldest amount comes out with both values.
+
+`finish` returns the document's verdict.
+
+| Verdict | Meaning |
+|-|-|
+| `:conflict(first, second)` | The first conflict to arise in any currency. There may be more in others. |
+| `:agreed(evidence)` | There's no conflict. It has the home currency's first evidence, or failing that the document's first. |
+| `:no_evidence` | No currency has any. |
+
+Check for a conflict, as amounts may have been settled before it showed.
 
 ## What it reads
 | | Examples |
@@ -87,9 +99,10 @@ fields with tabs between them. NOTES.md has the finer rules.
 
 ## What's proved
 - Every amount that's found comes out once and in order, whatever the queue's size.
-- An ambiguous amount comes out with both values, or with the one that a decisive amount in the same
-  document shows. It's only left unsettled for the reason that it gives. Once the evidence has
-  disagreed, nothing more is settled. No evidence and no waiting amount outlasts the document.
+- An ambiguous amount comes out with both values, or with the one that a decisive amount of the same
+  currency in the same document shows. It's only left unsettled for the reason that it gives.
+  Nothing that's written after its currency's evidence has disagreed is settled, and an amount never
+  changes another currency's evidence. No evidence and no waiting amount outlasts the document.
 - Given a number's digits and a power of ten, its value is exact, or is flagged as too large or as
   having a fraction exactly when it is.
 - `push` and `finish` never allocate.
@@ -98,10 +111,10 @@ The first two are proved of the queue, driven by a copy of the scanner's calls (
 
 ## What's only tested
 Finding amounts and their positions, passing over dates and order numbers, telling ambiguous numbers
-from decisive ones, choosing the sign, the currency and the power of ten, and getting the same
-answers wherever chunks are cut. The tests use examples, plain versions, made-up statements with
-known amounts, random text, and one document of over 4 GiB. The text-scanning code's indexes and sums
-are checked at run time, and not all proved.
+from decisive ones, choosing the sign, the currency and the power of ten, choosing the document's
+verdict, and getting the same answers wherever chunks are cut. The tests use examples, plain
+versions, made-up statements with known amounts, random text, and one document of over 4 GiB. The
+text-scanning code's indexes and sums are checked at run time, and not all proved.
 
 ## Speed
 On one core, bench/main.stet scans a dense statement at about 100 MB/s, or 1.5 million lines a

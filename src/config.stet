@@ -27,6 +27,17 @@ pub data Config {
   words: List<Word> = default_words(),
 }
 
+// Each currency that an amount can have, once, starting with the home currency.
+internal fn Config.currencies(self) -> List<Currency> {
+  var currencies: List<Currency> = [@home]
+  for word in @words {
+    :sign(currency) | :name(currency) = word.meaning else continue
+    if not currencies.any(known => known.has_code_of(currency)) { currencies.push(currency) }
+  }
+
+  currencies
+}
+
 // A word, a symbol or a phrase. It matches in any case.
 pub data Word { text: Spelling, meaning: Meaning }
 

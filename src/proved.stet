@@ -14,14 +14,17 @@ pub fn scan_without_heap(edit scanner: Scanner, chunk: [u8]) {
 
 // Drives a settler through a whole document, with the same calls as the scanner makes.
 pub fn settle_document(edit settler: Settler, found: [Candidate]) -> List<Amount> {
-  require settler.size == 0, settler.verdict is :no_evidence
+  require settler.is_fresh()
+  require found.all(
+    candidate => settler.currencies.any(known => known.has_code_of(candidate.currency))
+  )
 
   // Every amount comes out once, in its order, and none is guessed.
   claim result.size == found.size
   claim every i, amount in result { is_honest(amount, found[i], found) }
 
   // The settler is left as it was required to be, so nothing carries into the next document.
-  claim settler.size == 0 and settler.verdict is :no_evidence
+  claim settler.is_fresh()
   claim never panics
 
   var amounts = List<Amount>()
@@ -78,7 +81,9 @@ spec fn is_midway(settler: Settler, amounts: [Amount], found: [Candidate], done:
     and done <= found.size
     and (every i, amount in amounts { is_honest(amount, found[i], found) })
     and (every place in 0..settler.size { settler.waiting(place) == found[amounts.size + place] })
-    and if settler.verdict is :agreed(evidence) {
-      any source in found { is_in(evidence, source.currency, found) }
+    and every i, verdict in settler.verdicts {
+      if verdict is :agreed(first) | :conflict(first, _) {
+        is_in(first, settler.currencies[i], found)
+      }
     }
 }

@@ -34,7 +34,7 @@ type Place {
 pub fn Scanner.new(config: Config = Config {}) -> Scanner {
   Scanner {
     grammar: Grammar.new(config),
-    settler: Settler.new(config.queue_capacity),
+    settler: Settler.new(config.queue_capacity, config.currencies()),
     window: List.filled(window_size, u8(0)),
   }
 }

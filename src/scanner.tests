@@ -3,7 +3,7 @@ import random
 // The plain version has the whole document at once, with no window, and takes no shortcuts.
 fn plain_scan(config: Config, text: [u8]) -> List<Amount> {
   grammar = Grammar.new(config)
-  var settler = Settler.new(config.queue_capacity), amounts = List<Amount>()
+  var settler = Settler.new(config.queue_capacity, config.currencies()), amounts = List<Amount>()
   var at = 0, last_end = -1
   while at < text.size {
     if not text[at].is_digit() {

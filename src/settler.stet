@@ -1,4 +1,4 @@
-// Holds ambiguous amounts in a fixed queue until the document shows what its marks mean.
+// Holds ambiguous amounts in a fixed queue until their currency shows what its marks mean.
 
 import ./currency { Currency }
 import ./number { Both, Reading, Style }
@@ -12,10 +12,10 @@ pub data Span { start: Int, end: Int }
 // A decisive amount, and the style that it shows.
 pub data Evidence { style: Style, span: Span }
 
-// What a document has shown so far. A conflict has the first evidence for each style.
+// What a document has shown so far. A conflict has one currency's first evidence for each style.
 pub type Verdict = no_evidence | agreed(Evidence) | conflict(Evidence, Evidence)
 
-// Why an amount wasn't settled. With `no_evidence`, the whole document has none.
+// Why an amount wasn't settled. With `no_evidence`, the whole document has none in its currency.
 pub type Reason = no_evidence | queue_full | conflict
 
 pub type Outcome =
@@ -53,15 +53,24 @@ pub data Candidate { span: Span, currency: Currency, has_sign: Bool, reading: Re
 pub type Capacity = Int where 1 <= it < 1 << 48
 
 // The queue is a ring, with one slot more than its capacity for the amount that's arriving. Those
-// that follow an ambiguous amount wait there too, so that they don't overtake it.
+// that follow an ambiguous amount wait there too, in any currency, so that they don't overtake it.
 pub type Settler {
   slots: List<Candidate>,
   head: Size = 0,
   pub readonly size: Size = 0,
-  pub readonly verdict: Verdict = :no_evidence,
-} where head < slots.size and size <= slots.size
 
-pub fn Settler.new(capacity: Capacity) -> Settler {
+  // Each currency that an amount can have, and what the document has shown of it.
+  pub readonly currencies: List<Currency>,
+  pub readonly verdicts: List<Verdict>,
+
+  // The whole document's verdict, which settles nothing.
+  pub readonly overall: Verdict = :no_evidence,
+} where head < slots.size and size <= slots.size and verdicts.size == currencies.size
+
+// The home currency is the first of `currencies`.
+pub fn Settler.new(capacity: Capacity, take currencies: List<Currency>) -> Settler {
+  claim result.is_fresh()
+
   unused = Candidate {
     span: Span { start: 0, end: 0 },
     currency: Currency.new("XXX", 0),
@@ -69,7 +78,8 @@ pub fn Settler.new(capacity: Capacity) -> Settler {
     reading: :unreadable,
   }
 
-  Settler { slots: List.filled(capacity + 1, unused) }
+  verdicts = List.filled(currencies.size, Verdict.no_evidence)
+  Settler { slots: List.filled(capacity + 1, unused), currencies, verdicts }
 }
 
 pub fn Settler.has_room(self) -> Bool { @size < @slots.size }
@@ -78,22 +88,30 @@ pub fn Settler.has_room(self) -> Bool { @size < @slots.size }
 pub fn Settler.add(edit self, candidate: Candidate) {
   require @has_room()
 
-  // A decisive amount is always heard, and one that disagrees always makes a lasting conflict.
-  claim if candidate.reading is :decisive(_, style) {
-    @verdict is :conflict(_, _) or (@verdict is :agreed(evidence) and evidence.style == style)
-  } else {
-    @verdict == old @verdict
+  // An amount shows nothing about any other currency.
+  claim every i, verdict in @verdicts {
+    @currencies[i].has_code_of(candidate.currency) or verdict == (old @verdicts)[i]
   }
 
-  claim match old @verdict {
-    :no_evidence => @verdict is not :conflict(_, _)
-    :agreed(first) => @verdict == old @verdict
-      or (@verdict is :conflict(earlier, later) and earlier == first and later.style != first.style)
-    :conflict(_, _) => @verdict == old @verdict
+  // A decisive amount is always heard, and one that disagrees always makes a lasting conflict.
+  claim if candidate.reading is :decisive(_, style) {
+    before = (old self).verdict_on(candidate.currency)
+    after = @verdict_on(candidate.currency)
+    heard = Evidence { style, span: candidate.span }
+    match before {
+      :no_evidence => after == :agreed(heard)
+      :agreed(first) => after == if first.style == style { before } else { :conflict(first, heard) }
+      :conflict(_, _) => after == before
+    }
+  } else {
+    @verdicts == old @verdicts
   }
 
   if candidate.reading is :decisive(_, style) {
-    @verdict = weigh(@verdict, Evidence { style, span: candidate.span })
+    index = @index_of(candidate.currency)
+    verdict = weigh(@verdicts[index], Evidence { style, span: candidate.span })
+    @verdicts[index] = verdict
+    if outranks(verdict, @overall, is_home: index == 0) { @overall = verdict }
   }
 
   // Starting over keeps the same few slots in the cache while nothing has to wait.
@@ -104,40 +122,61 @@ pub fn Settler.add(edit self, candidate: Candidate) {
 
 // Returns the oldest amount, unless it can still wait for evidence.
 pub fn Settler.next(edit self, has_ended: Bool) -> Amount? {
-  // Only an ambiguous amount is held back, and only while the document has shown nothing.
+  // Only an ambiguous amount is held back, and only while its currency has shown nothing.
   claim if result is none and @size > 0 {
-    not has_ended and @waiting(0).reading is :two(_) and @verdict is :no_evidence
+    not has_ended
+      and @waiting(0).reading is :two(_)
+      and @verdict_on(@waiting(0).currency) is :no_evidence
   }
 
   // An amount is left unsettled only for the reason that's given.
   claim if result is some(amount) and amount.outcome is :unsettled(_, reason) {
+    shown = @verdict_on(amount.currency)
     match reason {
-      :no_evidence => has_ended and @verdict is :no_evidence
-      :queue_full => old @size == @slots.size and @verdict is :no_evidence
-      :conflict => @verdict is :conflict(_, _)
+      :no_evidence => has_ended and shown is :no_evidence
+      :queue_full => old @size == @slots.size and shown is :no_evidence
+      :conflict => shown is :conflict(_, later) and later.span.start <= amount.span.start
     }
   }
 
-  // Once the evidence disagrees, nothing more is settled.
+  // Nothing that's written after its currency's evidence disagrees is settled.
   claim if result is some(amount) and amount.outcome is :settled(_, evidence) {
-    @verdict == :agreed(evidence)
+    match @verdict_on(amount.currency) {
+      :no_evidence => false
+      :agreed(first) => evidence == first
+      :conflict(first, later) => evidence == first and amount.span.start < later.span.start
+    }
   }
 
   if @size == 0 { return none }
   oldest = @slots[@head]
-  needs_evidence = oldest.reading is :two(_) and @verdict is :no_evidence
+  verdict = @verdict_on(oldest.currency)
+  needs_evidence = oldest.reading is :two(_) and verdict is :no_evidence
   if needs_evidence and @has_room() and not has_ended { return none }
 
   @head = @slot(1)
   @size -= 1
-  settle(oldest, @verdict, if has_ended { :no_evidence } else { :queue_full })
+  settle(oldest, verdict, if has_ended { :no_evidence } else { :queue_full })
 }
 
 // Forgets the evidence, once the document's last amount has come out.
 pub fn Settler.end_document(edit self) -> Verdict {
   require @size == 0
 
-  replace(edit @verdict, :no_evidence)
+  @verdicts.fill(:no_evidence)
+  replace(edit @overall, :no_evidence)
+}
+
+fn Settler.verdict_on(self, currency: Currency) -> Verdict { @verdicts[@index_of(currency)] }
+
+fn Settler.index_of(self, currency: Currency) -> Size {
+  @currencies.find_where(known => known.has_code_of(currency))
+    else panic("every amount is in one of the configured currencies")
+}
+
+// Whether it holds no amount and no evidence.
+pub fn Settler.is_fresh(self) -> Bool {
+  @size == 0 and @overall is :no_evidence and @verdicts.all(verdict => verdict is :no_evidence)
 }
 
 // The amount with this place in the queue, where 0 is the oldest.
@@ -163,6 +202,15 @@ fn weigh(verdict: Verdict, evidence: Evidence) -> Verdict {
   }
 }
 
+// Whether a currency's verdict becomes the document's. The first conflict comes before all else,
+// then the home currency's evidence, and then whichever came first.
+table outranks(verdict: Verdict, overall: Verdict, is_home: Bool) -> Bool {
+  _               | :conflict(_, _) | _ => false
+  :conflict(_, _) | _               | _ => true
+  _               | :no_evidence    | _ => true
+  _               | :agreed(_)      | _ => is_home
+}
+
 // `without_evidence` is the reason to give if the amount is ambiguous and there's no evidence yet.
 fn settle(candidate: Candidate, verdict: Verdict, without_evidence: Reason) -> Amount {
   outcome: Outcome = match candidate.reading {
@@ -170,6 +218,9 @@ fn settle(candidate: Candidate, verdict: Verdict, without_evidence: Reason) -> A
     :unreadable => :unreadable
     :two(both) => match verdict {
       :agreed(evidence) => :settled(both.in_style(evidence.style), evidence)
+      // It came before the conflict, and was only waiting behind an amount in another currency.
+      :conflict(first, second) if candidate.span.start < second.span.start =>
+        :settled(both.in_style(first.style), first)
       :conflict(_, _) => :unsettled(both, :conflict)
       :no_evidence => :unsettled(both, without_evidence)
     }

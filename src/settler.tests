@@ -1,5 +1,6 @@
 type Kind = plain | ambiguous | comma_evidence | dot_evidence | unreadable
 
+const cop = Currency.new("COP", 2)
 const both = Both { decimal_comma: :exact(150_000), decimal_dot: :exact(150) }
 
 fn span_at(i: Int) -> Span { Span { start: i, end: i + 1 } }
@@ -13,7 +14,7 @@ fn candidate(kind: Kind, i: Int) -> Candidate {
     :unreadable => :unreadable
   }
 
-  Candidate { span: span_at(i), currency: Currency.new("COP", 2), has_sign: true, reading }
+  Candidate { span: span_at(i), currency: cop, has_sign: true, reading }
 }
 
 fn Settler.feed(edit self, found: Candidate, emit: fn(Amount)) {
@@ -59,7 +60,7 @@ fn plain_outcome(kinds: [Kind], i: Size, capacity: Size) -> Outcome {
 // One settler reads them all, so anything that it kept from the last document would show.
 test "every document of six amounts matches the plain version" {
   capacity = each(1, 2, 3, 6)
-  var settler = Settler.new(capacity)
+  var settler = Settler.new(capacity, [cop])
   for code in 0..5.pow(6) {
     kinds = List.filled_by(6, i => Kind.all[code / 5.pow(i) % 5])
     expect outcomes(edit settler, kinds)
@@ -68,7 +69,7 @@ test "every document of six amounts matches the plain version" {
 }
 
 test "an amount waits only behind an ambiguous one" {
-  var settler = Settler.new(2), emitted = 0, counts = List<Int>()
+  var settler = Settler.new(2, [cop]), emitted = 0, counts = List<Int>()
   for i, kind in [Kind.plain, :ambiguous, :plain, :plain, :ambiguous, :dot_evidence, :ambiguous] {
     settler.feed(candidate(kind, i), _ => { emitted += 1 })
     counts.push(emitted)
@@ -78,7 +79,7 @@ test "an amount waits only behind an ambiguous one" {
 }
 
 test "the verdict has the first evidence for each style" {
-  var settler = Settler.new(1)
+  var settler = Settler.new(1, [cop])
   for i, kind in [Kind.dot_evidence, :dot_evidence, :comma_evidence, :comma_evidence] {
     settler.feed(candidate(kind, i), _ => {})
   }

@@ -1,5 +1,5 @@
 import random
-import spotter { Both, Config, Evidence, Outcome, Scanner, Span, Style, Verdict }
+import spotter { Both, Config, Currency, Evidence, Outcome, Scanner, Span, Style, Verdict }
 
 import ./helpers { scan_in_chunks }
 
@@ -54,6 +54,25 @@ test "amounts keep their order across currencies" {
   config = Config { queue_capacity }
   expect read(text, config) == [first, "COP 45000.00 (evidence at 17..22)", "COP 2.50", "USD 9.99"]
   expect spotter.scan(text, config).verdict == :agreed(evidence(:decimal_comma, 17, 22))
+}
+
+test "an amount that came before its currency's conflict is settled, however long it waited" {
+  expect read("US$1,250\n$45.000\n$2,50\n$2.50\n$6.500\n") == [
+    "USD 1.25 or 1250.00 (no_evidence)",
+    "COP 45000.00 (evidence at 17..22)",
+    "COP 2.50",
+    "COP 2.50",
+    "COP 6500.00 or 6.50 (conflict)",
+  ]
+}
+
+test "a currency is known by its code, however it's written or counted" {
+  expect read("1.500\n2,50 pesos")[0] == "[COP] 1500.00 (evidence at 6..16)"
+  expect read("$1.500\nCOP 2,50", Config { home: Currency.new("COP", 0) })[0]
+    == "COP 1500 (evidence at 7..15)"
+
+  expect read("$1.500\nCOP 2,50\n$2.50", Config { home: Currency.new("PEN", 2) })[0]
+    == "PEN 1.50 (evidence at 16..21)"
 }
 
 table Money | sign: Str {
