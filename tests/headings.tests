@@ -1,6 +1,7 @@
-import spotter { Config }
+import random { Rng }
+import spotter { Config, Meaning, Scanner }
 
-import ./helpers { found_with }
+import ./helpers { found_with, scan_in_chunks }
 
 fn found(text: Str) -> Text { found_with(text, Config {}) }
 
@@ -30,4 +31,98 @@ test "lined-up money is still money" {
     "COP 12500.00 (evidence at 94..102)",
     "[COP] 1234.56",
   ]
+}
+
+fn spellings(meaning: Meaning) -> List<Text> {
+  Config {}.words.filter(word => word.meaning == meaning).map(word => "{word.text}")
+}
+
+const labels = spellings(:label)
+const links = spellings(:link)
+
+fn pick(edit rng: Rng, choices: [Text]) -> Text { choices[rng.below(choices.size)] }
+
+// One to three labels, without the colon.
+fn some_labels(edit rng: Rng) -> Text {
+  var text = pick(edit rng, labels)
+  for _ in 0..rng.below(3) {
+    link = pick(edit rng, links)
+    text.add(pick(edit rng, [" ", ".", ". ", " {link} "]))
+    text.add(pick(edit rng, labels))
+  }
+
+  if rng.below(2) == 0 { text.upper_ascii() } else { text }
+}
+
+fn some_blanks(edit rng: Rng) -> Text {
+  List.filled_by(1 + rng.below(20), _ => pick(edit rng, [" ", " ", "\t", "\u{a0}"])).join("")
+}
+
+// What a heading can follow.
+const starts: List<Text> = ["", " ", "\u{feff}", "x\n", "x\r", "x\n\u{c}", "x\t", "x  ", "x\t "]
+
+test "no heading's number is money, however it's lined up" (seed: u64) {
+  var rng = random.new(seed), scanner = Scanner.new()
+  for _ in 0..50 {
+    heading = pick(edit rng, starts) + some_labels(edit rng) + pick(edit rng, [":", ".:", " :"])
+    number = pick(edit rng, ["88.213", "15.03", "900.123.456", "1,020,304", "4471 USD"])
+    text = heading + some_blanks(edit rng) + number
+    expect scan_in_chunks(edit scanner, text, 7).amounts.is_empty()
+  }
+}
+
+// Everything but byte positions. An amount's text stands in for its span.
+fn without_positions(edit scanner: Scanner, text: Str) -> List<Text> {
+  document = scan_in_chunks(edit scanner, text, 7)
+  amounts = document.amounts.map(amount => {
+    shown = "{amount}"
+    "{text[amount.span.start..amount.span.end]} = {shown.cut_text(" at ").0}"
+  })
+
+  amounts + ["has evidence: {document.verdict is not :no_evidence}"]
+}
+
+const pieces: List<Text> = (
+  "5|5:|30|450|2027|88.213|15.03|1.234,56|.50|.|:| | |$|US$|USD|pesos|mil|(|)|-|/|#|%|de|enero|"
+    + "total|No.|Hora:    10.30"
+).split('|').map(piece => "{piece}")
+
+test "padding after a heading changes nothing but byte positions" (seed: u64) {
+  config = Config { conventions: each([:colombian, :english], [:french, :english]) }
+  var rng = random.new(seed), scanner = Scanner.new(config)
+  for _ in 0..200 {
+    heading = pick(edit rng, starts + ["Total  ", "7 de enero\t", "$5  "])
+      + some_labels(edit rng)
+      + pick(edit rng, [":", ".:", " :", ". :", "....:", " de:"])
+
+    parts = List.filled_by(1 + rng.below(4), _ => pick(edit rng, pieces)).join("")
+    rest = parts.trim_start()
+    padded = heading + some_blanks(edit rng) + rest
+    expect without_positions(edit scanner, padded)
+      == without_positions(edit scanner, "{heading} {rest}")
+  }
+}
+
+test "labels that aren't a heading leave the next column alone" (seed: u64) {
+  var rng = random.new(seed), scanner = Scanner.new()
+  for _ in 0..50 {
+    words = some_labels(edit rng)
+    other = pick(edit rng, [
+      "Comisión por {words}:",
+      "Total {words}:",
+      "de {words}:",
+      "x-{words}:",
+      ".{words}:",
+      "{words} especial:",
+      "{words}  :",
+      "{words}\t:",
+      "{words}::",
+      "{words}.",
+      "de:",
+      ":",
+    ])
+
+    text = pick(edit rng, starts) + other + "    " + some_blanks(edit rng) + "4.500"
+    expect scan_in_chunks(edit scanner, text, 7).amounts.size == 1
+  }
 }
