@@ -4,6 +4,10 @@
 - **What about an amount that's still waiting when its currency's evidence conflicts?** It can be
   held up behind an amount in another currency. It's settled by its currency's first evidence, as it
   would have been alone, since only amounts written after a conflict get both values.
+- **Should every heading cover its number?** Padding counts as one space, and a label reaches three
+  characters. So `Factura No. : 88.213` and `NIT.....: 900.123.456` are still money, padded or not.
+- **Is `Hora:` a heading in `Fecha: Hora:     10.30`?** It follows only one space, but it would be one
+  if `Fecha:` were padded. Padding must change nothing, so it counts as one.
 
 ## Rules that must always hold
 1. An amount with two possible values is never guessed. It's settled by a decisive amount of the
@@ -14,7 +18,9 @@
 4. A value is exact. One that's too large is flagged and never wraps around, and a fraction of the
    smallest unit is never rounded away.
 5. Where the chunks are cut changes nothing, and no input crashes the scanner or makes it grow.
-6. Dates and order numbers aren't reported as money, and never settle an amount.
+6. Dates and order numbers aren't reported as money, and never settle an amount. README.md gives
+   the limit.
+7. Padding after a heading changes nothing but byte positions.
 
 ## Other rules
 - Currencies with the same code share their evidence, even if they're given different decimals.
@@ -34,6 +40,9 @@
 - A label such as "Pedido" covers a number up to three characters away. That number is still money if
   it has a sign before it, a scale, a name such as "pesos", both groups and decimals, or marks and a
   sign after it. "Total" or "Valor" before the label cancels it, as in "Total pedido 45.000".
+- A heading starts with a label, within 256 bytes of the digits. An indent, a form feed or a byte
+  order mark may come before it on its line. A no-break space counts as a space, and a tab with a
+  space after it is as good as a tab.
 - A sign between two numbers goes with the one that it touches. Otherwise `$` goes with the later
   one. Another sign goes with the earlier one if the row ends in that sign, and else with the number
   that looks like money, or the nearer, or the later.

@@ -84,6 +84,12 @@ Check for a conflict, as amounts may have been settled before it showed.
 | Thousands and more | `$50 mil`, `$50k`, `1,5 millones de pesos`, `$2 mil millones`, `$1'234.567` |
 | Passed over | `07.01.2027`, `2027-01-07`, `10:30`, `Pedido No. 12.345`, `#4471`, `NIT 900.123.456-7`, `19,00 %`, `2,50 kg` |
 
+A heading is one or more labels and a colon, with only linking words, dots and single spaces among
+them, like `NIT:`, `Factura No.:` or `Número de pedido:`. It's first on its line, or follows a tab or
+two spaces. However many spaces or tabs follow it, within 256 bytes, the number is read as if there
+were one space. An unsigned date or order number that no label covers, as in a table's column, can
+still be taken for money.
+
 It doesn't parse CSV. In `4471,45000.50` the comma is read as part of a number, so pass such a file's
 fields with tabs between them. NOTES.md has the finer rules.
 

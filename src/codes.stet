@@ -13,20 +13,29 @@ pub type Role =
   // It touches a letter, or is the seconds of a time, which may have decimals.
   | never_money
 
-fn Grammar.role(self, text: [u8], floor: Int) -> Role {
-  if is_word_before(text, text.size) { return :never_money }
-  if text.last_items(4) is [':', _, _, ':'] and text[text.size - 2].is_digit() {
-    return :never_money
-  }
+fn Grammar.role(self, history: [u8], first: Size, last_end: Int) -> Role {
+  if is_word_before(history, history.size) { return :never_money }
+  if @ends_with_minutes(history, first) { return :never_money }
+  if is_joined_before(history, last_end) { return :joined }
 
-  if is_joined_before(text, floor) { return :joined }
-
-  // A wider gap than the one in "No.: 123" starts another column.
-  var end = text.size
+  // A wider gap than the one in "No.: 123" starts another column, unless it's a heading's padding.
+  var start = first, end = history.size
   for _ in 0..3 {
-    end -= if byte_at(text, end - 1) is '.' | ':' { 1 } else { space_before(text, end) }
+    padding = @padding_before(history, first, end)
+    if padding > 0 {
+      // As it counts as one space, the words that one space would leave in reach still are.
+      start = max(start - (padding - 1), 0)
+      end -= padding
+    } else {
+      end -= if byte_at(history, end - 1) is '.' | ':' { 1 } else { space_before(history, end) }
+    }
   }
 
+  @role_after_word(history[start..], end - start)
+}
+
+// What the word that ends here makes of the next number.
+fn Grammar.role_after_word(self, text: [u8], end: Size) -> Role {
   word = @before.ending_at(text, 0, end) else return :free
   if word.meaning is :label {
     earlier = @before.ending_at(text, 0, @skip_link_back(text, word.edge))
@@ -36,6 +45,14 @@ fn Grammar.role(self, text: [u8], floor: Int) -> Role {
   month = @before.ending_at(text, 0, @skip_link_back(text, end)) else return :free
   has_day = byte_at(text, @skip_link_back(text, month.edge) - 1).is_digit()
   if month.meaning is :month and has_day { :after_month } else { :free }
+}
+
+// Whether the text ends like "10:30:", or like "Hora: 5:".
+fn Grammar.ends_with_minutes(self, text: [u8], first: Size) -> Bool {
+  digit = text.size - 2
+  byte_at(text, digit + 1) == ':'
+    and byte_at(text, digit).is_digit()
+    and (byte_at(text, digit - 2) == ':' or @padding_before(text, first, digit) > 0)
 }
 
 // Goes back over blanks, and a word such as "de" if there is one.

@@ -2,7 +2,7 @@
 //
 // Nothing here looks past the end of a line, so the scanner needn't wait for the next one.
 
-part prefix, suffix, between, codes, skim
+part prefix, suffix, between, codes, heading, skim
 
 import ./chars {
   byte_at, dash_before, is_word_at, is_word_before, skip_blanks, skip_blanks_back, space_at,

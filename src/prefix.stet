@@ -23,8 +23,11 @@ pub type Prefix {
   pub readonly role: Role,
 }
 
-// `text` ends where the number starts. The last amount ended at `floor`, which may be before it.
-pub fn Grammar.prefix(self, text: [u8], floor: Int) -> Prefix {
+// `history` ends where the number starts, and is within its reach from `first` on. The last amount
+// ended at `last_end`, which may be before either.
+pub fn Grammar.prefix(self, history: [u8], first: Size, last_end: Int) -> Prefix {
+  text = history[first..]
+  floor = last_end - first
   lead = @extend_lead(Lead {}, text, floor)
   gap = skip_blanks_back(text, text.size - lead.size)
   bracketed = if byte_at(text, gap - 1) == '(' and gap > floor {
@@ -42,7 +45,7 @@ pub fn Grammar.prefix(self, text: [u8], floor: Int) -> Prefix {
       and byte_at(text, text.size - 1) is not '-' | ':'
       and skip_blanks_back(text, text.size) == text.size,
     follows_group: ends_with_group(text, floor),
-    role: if longest.size > 0 { :free } else { @role(text, floor) },
+    role: if longest.size > 0 { :free } else { @role(history, first, last_end) },
   }
 }
 

@@ -2,7 +2,7 @@
 //
 // It jumps from one number to the next, and only looks at the words that are beside them. A number
 // can be of any length, since it's read as it passes. What surrounds it is read from the same
-// `reach` bytes on each side wherever the chunks were cut, so the cuts can't change an answer.
+// bytes on each side wherever the chunks were cut, so the cuts can't change an answer.
 
 import ./chars { byte_at, is_word_before }
 import ./config { Config }
@@ -10,7 +10,11 @@ import ./number { Number }
 import ./phrase { Grammar, Prefix }
 import ./settler { Amount, Settler, Span, Verdict }
 
+// How far a number's signs and words can be from its digits.
 const reach = 256
+
+// A heading may start at the edge of the reach, and what it follows matters too.
+const lookbehind = 2 * reach
 const window_size = 16 * 1024
 
 // A number that's being read. `start` is its position in the document.
@@ -64,10 +68,11 @@ pub fn Scanner.finish(edit self, emit: fn(Amount)) -> Verdict {
   @settler.end_document()
 }
 
-// Makes room. The cursor is within `reach` of the end, and needs as much again behind it.
+// Makes room. The cursor is within `reach` of the end, and needs `lookbehind` behind it.
 fn Scanner.slide(edit self) {
-  dropped = window_size - 2 * reach
-  @window.copy_items(dropped, 0, 2 * reach)
+  kept = lookbehind + reach
+  dropped = window_size - kept
+  @window.copy_items(dropped, 0, kept)
   @place.offset += dropped
   @place.filled -= dropped
   @place.cursor -= dropped
@@ -109,9 +114,9 @@ fn open_number(grammar: Grammar, place: Place, text: [u8], at: Size) -> Open {
     start -= 1
   }
 
-  first = max(at - reach, 0)
-  floor = place.last_end - place.offset - first
-  prefix = grammar.prefix(text[first..start], floor)
+  from = max(at - lookbehind, 0)
+  first = max(at - reach, 0) - from
+  prefix = grammar.prefix(text[from..start], first, place.last_end - place.offset - from)
   if prefix.role is not :free { number.end_at_a_space() }
   Open { start: place.offset + start, prefix, number }
 }

@@ -33,6 +33,40 @@ test "lined-up money is still money" {
   ]
 }
 
+test "a heading counts if it's within 256 bytes of the digits" {
+  start = each("", "x\n", "x  ", "x\u{202f}\u{202f}")
+  for size in 7..300 {
+    text = start + "Pedido:".pad_end(size) + "88.213"
+    expect spotter.scan(text).amounts.size == if size <= 256 { 0 } else { 1 }
+  }
+}
+
+test "the edge of those 256 bytes doesn't start a line, or hide a total" {
+  start = each("Comisión por ", "Sub", "Total  ", "Valor del\t")
+  for size in 11..300 {
+    expect spotter.scan(start + "pedido:".pad_end(size) + "4.500").amounts.size == 1
+  }
+}
+
+test "a padded heading is read the same at every position around the window's edge" {
+  (start, count) = each(("\n", 0), (" por ", 1), (" total  ", 1))
+  row = start + "pedido:".pad_end(256) + "4.500" + " x".repeat(200)
+  var scanner = Scanner.new()
+  for size in 15_600..16_400 {
+    text = "x".repeat(size) + row
+    expect scan_in_chunks(edit scanner, text, text.size).amounts.size == count
+  }
+}
+
+test "what follows a heading needn't be a plain number" {
+  gap = each(" ", "\t", "    ")
+  expect found("Hora:{gap}5:30,25 USD") == ""
+  expect found("Pedido:{gap}:88.213") == ""
+  expect found("Fecha:{gap}Hora:    10.30") == ""
+  expect found("Pedido:{gap}450 pesos") == "450 pesos = COP 450.00"
+  expect found("Pedido:{gap}(4.500,00)") == "(4.500,00) = [COP] -4500.00"
+}
+
 fn spellings(meaning: Meaning) -> List<Text> {
   Config {}.words.filter(word => word.meaning == meaning).map(word => "{word.text}")
 }

@@ -1,0 +1,47 @@
+// Recognizes a heading, such as "Factura No.:", whose padding counts as one space.
+//
+// A heading has to start at `first` or later. The text before that shows what the heading follows.
+
+part of phrase
+
+// Returns the size of the blanks that end here if they follow a heading, and otherwise 0.
+inline fn Grammar.padding_before(self, text: [u8], first: Size, end: Size) -> Size {
+  start = skip_blanks_back(text, end)
+  has_colon = start < end and byte_at(text, start - 1) == ':'
+  if has_colon and @is_heading(text, first, start - 1) { end - start } else { 0 }
+}
+
+// Reads backward from a colon over labels, linking words, dots and single spaces, until a label
+// starts a line or a column.
+fn Grammar.is_heading(self, text: [u8], first: Size, colon: Size) -> Bool {
+  var at = colon
+  while at > first {
+    word = @before.ending_at(text, first, at)
+    if word is some(Found { meaning: :label, edge }) {
+      if starts_column(text, edge) { return true }
+
+      // One space after another heading has to do as well as two would, as in "Fecha: Hora:".
+      gap = edge - space_before(text, edge)
+      at = if gap < edge and byte_at(text, gap - 1) == ':' { gap - 1 } else { edge }
+    } else if word is some(Found { meaning: :link, edge }) {
+      at = edge
+    } else if text[at - 1] == '.' {
+      at -= 1
+    } else {
+      start = at - space_before(text, at)
+      if start == at or space_before(text, start) > 0 { return false }
+      at = start
+    }
+  }
+
+  false
+}
+
+// Whether this is the first thing on its line, or follows a gap that's more than one space. A form
+// feed starts a page, and a byte order mark a file.
+fn starts_column(text: [u8], at: Size) -> Bool {
+  start = skip_blanks_back(text, at)
+  start < at - space_before(text, at)
+    or byte_at(text, start - 1) is '\n' | '\r' | 0x0c
+    or text[..start].ends_with("\u{feff}")
+}
