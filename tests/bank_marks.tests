@@ -1,6 +1,7 @@
-import spotter { Config, Span }
+import random
+import spotter { Config, Scanner, Span }
 
-import ./helpers { found_with }
+import ./helpers { found_with, scan_in_chunks }
 
 fn found(text: Str) -> Text { found_with(text, Config {}) }
 
@@ -15,4 +16,33 @@ test found {
   "$45.000,00CR"  => "$45.000,00 = COP 45000.00"
   "45.000,00DR"   => "45.000,00 = [COP] 45000.00"
   "-45.000,00Cr." => "-45.000,00 = [COP] -45000.00"
+}
+
+const pieces: List<Text> = ("1|50|234|1.500|2,50|8.190,00|07/01|.|,| | | |\t|\n|$|US$|COP|pesos|mil|(|)|-|:|#|%|Pedido|x").split(
+  '|'
+).map(piece => "{piece}")
+
+// The two texts are the same size, so even the positions and the evidence have to match.
+test "a number that a mark touches is read as if a space came between" (seed: u64) {
+  config = Config { conventions: each([:colombian, :english], [:french, :swiss]) }
+  var rng = random.new(seed), scanner = Scanner.new(config), touching = "", spaced = ""
+  for _ in 0..2000 {
+    piece = pieces[rng.below(pieces.size)]
+    touching.add(piece)
+    spaced.add(piece)
+    if piece[piece.size - 1].is_digit() and rng.below(2) == 0 {
+      mark = ["CR", "DB", "DR", "cr", "db", "dr", "Cr", "dB"][rng.below(8)]
+      ending = ["", "\r\n", ";", ")", ".", "-", "\t"][rng.below(7)]
+      touching.add("{mark}{ending}  ")
+      spaced.add(" {mark}{ending} ")
+    }
+  }
+
+  expect scan_in_chunks(edit scanner, touching, 3) == spotter.scan(spaced, config)
+}
+
+test "other letters that touch a number may change its value" {
+  letters = each("C", "D", "CB", "RC", "CRX", "CRédito", "DB2", "DRCR", "xCR")
+  expect found("1.234,56{letters}") == ""
+  expect found("$1.234,56{letters}") == "$1.234,56 = COP unreadable"
 }
