@@ -81,8 +81,13 @@ Check for a conflict, as amounts may have been settled before it showed.
 |-|-|
 | Signs | `$500`, `US$12.50`, `COP 500`, `12,50 €`, `500 pesos`, `$500 M/CTE` |
 | Negatives | `($500)`, `$ (500)`, `(500) COP`, `-$500`, `$-500`, `500,00-` |
+| Bank marks | `45.000,00CR`, `$12.000db`, `500,00 DR` |
 | Thousands and more | `$50 mil`, `$50k`, `1,5 millones de pesos`, `$2 mil millones`, `$1'234.567` |
 | Passed over | `07.01.2027`, `2027-01-07`, `10:30`, `Pedido No. 12.345`, `#4471`, `NIT 900.123.456-7`, `19,00 %`, `2,50 kg` |
+
+When the whole word CR, DB or DR, in any case, touches a number's last digit, the number is read as
+it would be with a space there. The letters stay outside its byte positions. They never change its
+sign, since that depends on whose account it is.
 
 A heading is one or more labels and a colon, with only linking words, dots and single spaces among
 them, like `NIT:`, `Factura No.:` or `Número de pedido:`. It's first on its line, or follows a tab or

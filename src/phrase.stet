@@ -90,9 +90,8 @@ pub fn Grammar.amount(
   var reading = number.reading(scale.zeros + currency.decimals, phrase.is_negative)
 
   // Letters that touch the number may change its value, as in $5M.
-  if prefix.is_garbled or scale.is_unclear or (phrase.after == 0 and is_word_at(text, 0)) {
-    reading = :unreadable
-  }
+  has_touching_letters = phrase.after == 0 and is_word_at(text, 0) and not has_bank_mark(text)
+  if prefix.is_garbled or scale.is_unclear or has_touching_letters { reading = :unreadable }
 
   if has_sign and not @groups_with_spaces and may_be_cut_at_a_space(prefix, number, text) {
     reading = :unreadable

@@ -27,6 +27,13 @@ fn is_trailing_minus(text: [u8], at: Size) -> Bool {
       or space_at(text, at + 1) > 0)
 }
 
+// Banks write 500,00CR for a credit, and DB or DR for a debit. That leaves the sign alone, since it
+// depends on whose account it is.
+fn has_bank_mark(text: [u8]) -> Bool {
+  letters = (byte_at(text, 0).upper_ascii(), byte_at(text, 1).upper_ascii())
+  letters is ('C', 'R') | ('D', 'B' | 'R') and not is_word_at(text, 2)
+}
+
 // Reads what follows the scale. A bracket may close before a sign, as in (5) COP, or after it.
 fn Grammar.read_suffix(self, prefix: Prefix, scale: Scale, is_money: Bool, text: [u8]) -> Phrase {
   has_minus = is_trailing_minus(text, scale.size)

@@ -33,8 +33,10 @@ test "a number that a mark touches is read as if a space came between" (seed: u6
     if piece[piece.size - 1].is_digit() and rng.below(2) == 0 {
       mark = ["CR", "DB", "DR", "cr", "db", "dr", "Cr", "dB"][rng.below(8)]
       ending = ["", "\r\n", ";", ")", ".", "-", "\t"][rng.below(7)]
-      touching.add("{mark}{ending}  ")
-      spaced.add(" {mark}{ending} ")
+
+      // Both gaps are wider than one space, so that a heading may follow in either text.
+      touching.add("{mark}{ending}   ")
+      spaced.add(" {mark}{ending}  ")
     }
   }
 
