@@ -19,18 +19,21 @@ fn Grammar.role(self, history: [u8], first: Size, last_end: Int) -> Role {
   if is_joined_before(history, last_end) { return :joined }
 
   // A wider gap than the one in "No.: 123" starts another column, unless it's a heading's padding.
-  var start = first, end = history.size
+  gap_end = history.size - Int(byte_at(history, history.size - 1) is '.' | ':')
+  padding = @padding_before(history, first, gap_end)
+  var end = history.size
   for _ in 0..3 {
-    padding = @padding_before(history, first, end)
-    if padding > 0 {
-      // As it counts as one space, the words that one space would leave in reach still are.
-      start = max(start - (padding - 1), 0)
-      end -= padding
+    end -= if padding > 0 and end == gap_end {
+      padding
+    } else if byte_at(history, end - 1) is '.' | ':' {
+      1
     } else {
-      end -= if byte_at(history, end - 1) is '.' | ':' { 1 } else { space_before(history, end) }
+      space_before(history, end)
     }
   }
 
+  // Padding counts as one space, so the words that one space would leave in reach still are.
+  start = if padding > 0 { max(first - (padding - 1), 0) } else { first }
   @role_after_word(history[start..], end - start)
 }
 
