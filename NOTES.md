@@ -37,9 +37,10 @@
   `$1'500` is unreadable unless the Swiss convention is on.
 - With the French convention on, one space before three digits joins them to the number. With it off,
   `$45 000` is unreadable.
-- A label such as "Pedido" covers a number up to three characters away. That number is still money if
-  it has a sign before it, a scale, a name such as "pesos", both groups and decimals, or marks and a
-  sign after it. "Total" or "Valor" before the label cancels it, as in "Total pedido 45.000".
+- A label such as "Pedido" covers a number up to three characters away, and a heading's padding
+  counts as one. That number is still money if it has a sign before it, a scale, a name such as
+  "pesos", both groups and decimals, or marks and a sign after it. "Total" or "Valor" before the
+  label cancels it, as in "Total pedido 45.000".
 - A heading starts with a label, within 256 bytes of the digits. An indent, a form feed or a byte
   order mark may come before it on its line. A no-break space counts as a space, and a tab with a
   space after it is as good as a tab.

@@ -90,10 +90,10 @@ it would be with a space there. The letters stay outside its byte positions. The
 sign, since that depends on whose account it is.
 
 A heading is one or more labels and a colon, with only linking words, dots and single spaces among
-them, like `NIT:`, `Factura No.:` or `Número de pedido:`. It's first on its line, or follows a tab or
-two spaces. However many spaces or tabs follow it, within 256 bytes, the number is read as if there
-were one space. An unsigned date or order number that no label covers, as in a table's column, can
-still be taken for money.
+them, like `NIT:`, `Factura No.:` or `Número de pedido:`. It's first on its line, or follows a tab
+or two spaces. However many spaces or tabs follow it, within 256 bytes, the number is read as if
+there were one space. An unsigned date or order number that no label covers, as in a table's column,
+can still be taken for money.
 
 It doesn't parse CSV. In `4471,45000.50` the comma is read as part of a number, so pass such a file's
 fields with tabs between them. NOTES.md has the finer rules.
@@ -119,13 +119,15 @@ fields with tabs between them. NOTES.md has the finer rules.
 - `push` and `finish` never allocate.
 
 The first two are proved of the queue, driven by a copy of the scanner's calls (src/proved.stet).
+They take each amount's currency and position as given, and comparing two currencies is only tested.
 
 ## What's only tested
-Finding amounts and their positions, passing over dates and order numbers, telling ambiguous numbers
-from decisive ones, choosing the sign, the currency and the power of ten, choosing the document's
-verdict, and getting the same answers wherever chunks are cut. The tests use examples, plain
-versions, made-up statements with known amounts, random text, and one document of over 4 GiB. The
-text-scanning code's indexes and sums are checked at run time, and not all proved.
+Finding amounts and their positions, passing over dates and order numbers, reading headings and bank
+marks, telling ambiguous numbers from decisive ones, choosing the sign, the currency and the power
+of ten, choosing the document's verdict, and getting the same answers wherever chunks are cut. The
+tests use examples, plain versions, made-up statements with known amounts, random text, and one
+document of over 4 GiB. The text-scanning code's indexes and sums are checked at run time, and not
+all proved.
 
 ## Speed
 On one core, bench/main.stet scans a dense statement at about 100 MB/s, or 1.5 million lines a
