@@ -1,5 +1,7 @@
 // Reads one number, by running a small recognizer for each convention side by side.
 
+part written
+
 import ./chars { byte_at, space_at }
 import ./value { Digits, Value }
 
@@ -102,27 +104,59 @@ pub type Number {
   first_size: Size = 0,
   previous_size: Size = 0,
   run_size: Size = 0,
+
+  // All that has been read, which the other fields sum up.
+  pub readonly written: ProofOnly<Written>,
 }
+  claim every convention: Convention { @stages[Int(convention)] == @written.stage(convention) }
+  claim @marks == @written.marks.size and @last_mark == @written.marks.last()?.mark
+  claim @digits == Digits.new().after(@written.digits)
+  claim @first_size == if @marks == 0 { 0 } else { @written.run_size(0) }
+  claim @previous_size == @written.run_size(@marks - 1)
+  claim @run_size == @written.run_size(@marks) and @run_size <= @written.digits.size
+  claim @first_size <= @written.digits.size
+  claim @starts_with_zero == (@written.run_size(0) > 0 and @written.digits.first() == '0')
+  claim @may_have_spaces == @written.may_have_spaces
 
 pub fn Number.new(conventions: [Convention]) -> Number {
+  claim result.written == Written { conventions }
+
   var stages = [Stage.rejected; convention_count]
-  for convention in conventions { stages[Int(convention)] = :first_digits }
-  Number { stages }
+  for i, convention in conventions {
+    invariant every each: Convention {
+      stages[Int(each)] == if conventions[..i].has(each) { :first_digits } else { :rejected }
+    }
+
+    stages[Int(convention)] = :first_digits
+  }
+
+  Number { stages, written: proof_only(Written { conventions }) }
 }
 
 // Keeps the end of a date apart from what follows it, as in "07/01/27 450,00".
-pub fn Number.end_at_a_space(edit self) { @may_have_spaces = false }
+pub fn Number.end_at_a_space(edit self) {
+  @may_have_spaces = false
+  @written = proof_only(Written { ..@written, may_have_spaces: false })
+}
 
 // Reads digits and marks from `from`, and returns where it stopped. If that's before `limit`, the
 // number has ended. Otherwise it may go on in text that hasn't arrived.
 pub fn Number.read(edit self, text: [u8], from: Size, limit: Size) -> Size {
-  require limit <= text.size
+  require from <= limit <= text.size
+  claim from <= result <= text.size
+  claim (@written, Int(result)) == (old @written).after(text, from, limit)
 
   var at = from
   while at < limit {
+    invariant at <= text.size
+    invariant @written.after(text, at, limit) == (old @written).after(text, from, limit)
+
     if @marks == 0 and @run_size == 0 { @starts_with_zero = text[at] == '0' }
     size = @digits.read(text[at..limit])
     @run_size = Size.of(@run_size + size) else panic("a number has fewer than 2^56 digits")
+    proof reads_digits(@written, text, at, at + size, limit)
+    proof value.reads_in_parts(Digits.new(), @written.digits, text[at..at + size])
+    @written = proof_only(Written { ..@written, digits: @written.digits + text[at..at + size] })
     at += size
     if at == limit { break }
 
@@ -175,6 +209,9 @@ pub fn Number.push_mark(edit self, mark: Mark) {
   @marks += 1
   @last_mark = mark
   @run_size = 0
+  @written = proof_only(
+    Written { ..@written, marks: @written.marks + [Placed { mark, at: @written.digits.size }] }
+  )
 }
 
 fn Number.run(self) -> Run {
@@ -218,6 +255,14 @@ pub fn Number.could_be_last_group(self) -> Bool {
 
 // Reads the finished number. `zeros` is the power of ten that turns 1 into the smallest unit.
 pub fn Number.reading(self, zeros: u8, is_negative: Bool) -> Reading {
+  claim (result is :unreadable) == not @written.is_readable()
+  claim (result is :two(_)) == @written.is_ambiguous()
+  claim every style: Style {
+    (result is :decisive(_, shown) and shown == style) == @written.shows(style)
+  }
+
+  claim result is :unreadable or @has_every_value(result, zeros, is_negative)
+
   comma_places = @places(:decimal_comma)
   dot_places = @places(:decimal_dot)
   if comma_places is some(comma) and dot_places is some(dot) and comma != dot {
@@ -236,6 +281,21 @@ pub fn Number.reading(self, zeros: u8, is_negative: Bool) -> Reading {
   }
 
   :decisive(only, if comma_places is none { :decimal_dot } else { :decimal_comma })
+}
+
+// Whether the reading has the value that the number's writer meant, whichever convention that was.
+pub spec fn Number.has_every_value(self, reading: Reading, zeros: u8, is_negative: Bool) -> Bool {
+  every convention: Convention {
+    if @written.places(convention) is some(places) {
+      meant = @digits.value(zeros - places, is_negative)
+      match reading {
+        :one(only) | :decisive(only, _) => only == meant
+        :two(both) if style_of(convention) is :decimal_comma => both.decimal_comma == meant
+        :two(both) => both.decimal_dot == meant
+        :unreadable => false
+      }
+    }
+  }
 }
 
 // Returns how many decimals the number has in a style, if a convention of that style accepts it.

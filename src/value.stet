@@ -36,10 +36,12 @@ pub inline fn Digits.read(edit self, text: [u8]) -> Size {
 
   // Each digit is either kept or counted.
   claim is_after(old self, @leading, @dropped, @dropped_nonzero, text[..result])
+  claim self == (old self).after(text[..result])
 
   var leading = @leading, at: Size = 0
   while at < text.size and text[at].is_digit() {
     invariant leading < 10 * full and (leading >= full or (@dropped == 0 and not @dropped_nonzero))
+    invariant Digits { ..self, leading } == (old self).after(text[..at])
 
     if leading < full {
       leading = leading * 10 + (text[at] - '0')
@@ -56,6 +58,30 @@ pub inline fn Digits.read(edit self, text: [u8]) -> Size {
 
   @leading = leading
   at
+}
+
+// What it holds once it has read these digits, one at a time.
+pub spec fn Digits.after(self, digits: [u8]) -> Digits {
+  claim result.dropped <= @dropped + digits.size
+
+  last = digits.last() else return self
+  before = @after(digits[..digits.size - 1])
+  if not last.is_digit() { return before }
+  if before.leading < full {
+    return Digits { leading: before.leading * 10 + (last - '0') }
+  }
+
+  Digits {
+    leading: before.leading,
+    dropped: min(before.dropped + 1, 1 << 56),
+    dropped_nonzero: before.dropped_nonzero or last != '0',
+  }
+}
+
+pub proof fn reads_in_parts(start: Digits, first: [u8], second: [u8]) {
+  claim start.after(first).after(second) == start.after(first + second)
+
+  if second.size > 0 { reads_in_parts(start, first, second[..second.size - 1]) }
 }
 
 // The power of ten that turns the digits into units. It's at least minus the number of digits.
