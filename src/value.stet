@@ -1,5 +1,7 @@
 // Turns digits into an exact number of a currency's smallest unit.
 
+part proofs/value
+
 must only panic explicitly
 
 // A quantity of the smallest unit, such as centavos.
@@ -78,12 +80,6 @@ pub spec fn Digits.after(self, digits: [u8]) -> Digits {
   }
 }
 
-pub proof fn reads_in_parts(start: Digits, first: [u8], second: [u8]) {
-  claim start.after(first).after(second) == start.after(first + second)
-
-  if second.size > 0 { reads_in_parts(start, first, second[..second.size - 1]) }
-}
-
 // The power of ten that turns the digits into units. It's at least minus the number of digits.
 pub type Exponent = Int where -(1 << 56) <= it <= 1 << 56
 
@@ -102,6 +98,32 @@ pub fn Digits.value(self, exponent: Exponent, is_negative: Bool) -> Value {
     divisor = powers_of_ten[-shift]
     signed(i128(@leading / divisor), @dropped_nonzero or @leading % divisor != 0, is_negative)
   }
+}
+
+// However many digits a number has, keeping only 19 of them gives the value that all of them would.
+pub proof fn value_is_exact(digits: [u8], exponent: Exponent, is_negative: Bool) {
+  require digits.size <= 1 << 56, every byte in digits { byte.is_digit() }
+
+  spec held = Digits.new().after(digits)
+  claim is_exactly(
+    held.value(exponent, is_negative),
+    appended(0, digits),
+    false,
+    exponent,
+    is_negative,
+  )
+
+  kept = Digits.new().after(digits)
+  drops_little(digits)
+  rest = appended(0, digits) - kept.leading * ten_to(kept.dropped)
+  dropping_is_harmless(
+    kept.value(exponent, is_negative),
+    kept.leading,
+    kept.dropped,
+    rest,
+    exponent,
+    is_negative,
+  )
 }
 
 // Whether `value` is right for `leading` times 10 to the power `shift`, in arithmetic with no
