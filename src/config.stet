@@ -4,6 +4,8 @@ import ./currency { Currency }
 import ./number { Convention }
 import ./settler { Capacity }
 
+must only panic explicitly
+
 pub const cop = Currency.new("COP", 2)
 pub const usd = Currency.new("USD", 2)
 pub const eur = Currency.new("EUR", 2)
@@ -24,7 +26,7 @@ pub data Config {
   finds_unsigned: Bool = true,
 
   // If a word is given twice for the same side of a number, the later one counts.
-  words: List<Word> = default_words(),
+  words: List<Word> = default_words,
 }
 
 // Each currency that an amount can have, once, starting with the home currency.
@@ -82,7 +84,9 @@ pub table Meaning.makes_money(self) -> Bool {
   :link or :label or :total or :month or :unit                      => false
 }
 
-pub fn default_words() -> List<Word> {
+const default_words: List<Word> = list_default_words()
+
+fn list_default_words() -> List<Word> {
   words("$", :home_sign)
     + words("COP|COP$|COL$", :sign(cop))
     + words("peso|pesos|pesos colombianos|m/cte|m.cte|m/l|m.l", :name(cop))

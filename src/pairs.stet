@@ -2,6 +2,8 @@
 
 import ./chars { byte_at }
 
+must only panic explicitly
+
 // Has a bit for each pair of bytes. The near byte is the one at which a search starts.
 pub type Pairs { bits: [u64; 1024] = [0; 1024] }
 
@@ -9,6 +11,8 @@ pub fn Pairs.new() -> Pairs { Pairs {} }
 
 // Adds a word, in any ASCII case. Its bytes are in the order in which they're searched.
 pub fn Pairs.add(edit self, word: [u8]) {
+  // No search finds an empty word.
+  if word.is_empty() { return }
   for near in [word[0].lower_ascii(), word[0].upper_ascii()] {
     if word.size == 1 {
       @bits[Int(near) * 4..Int(near) * 4 + 4].fill(~u64(0))
