@@ -12,6 +12,8 @@ type Owner = earlier | probably_earlier | later
 
 // Which number the sign at `start` goes with. `phrase` is the earlier one.
 fn Grammar.owner(self, sign: Found<Meaning>, phrase: Phrase, text: [u8], start: Size) -> Owner {
+  require sign.edge <= text.size
+
   if byte_at(text, sign.edge).is_digit() { return :later }
   if start == phrase.after { return :earlier }
   rival = @rival(text, sign.edge) else return :earlier
@@ -40,6 +42,8 @@ fn Grammar.row_ends_with(self, sign: Meaning, text: [u8], first: Rival) -> Bool 
 
 // Returns the number that comes next after blanks, unless it's a date.
 fn Grammar.rival(self, text: [u8], from: Size) -> Rival? {
+  require from <= text.size
+
   start = skip_blanks(text, from)
   first_digit = text.skip(start, openers)
   if not byte_at(text, first_digit).is_digit() { return none }

@@ -44,6 +44,8 @@ pub inline fn space_before(text: [u8], at: Size) -> Size {
 
 // Returns where the spaces and tabs that start here end.
 pub fn skip_blanks(text: [u8], from: Size) -> Size {
+  claim from <= result <= max(from, text.size)
+
   var at = from
   while at < text.size {
     size = if text[at] == '\t' { 1 } else { space_at(text, at) }
@@ -57,6 +59,7 @@ pub fn skip_blanks(text: [u8], from: Size) -> Size {
 // Returns where the spaces and tabs that end here start.
 pub fn skip_blanks_back(text: [u8], from: Size) -> Size {
   require from <= text.size
+  claim result <= from
 
   // A column is padded with many spaces, so they're counted eight at a time.
   var at = from

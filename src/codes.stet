@@ -13,7 +13,12 @@ pub type Role =
   // It touches a letter, or is the seconds of a time, which may have decimals.
   | never_money
 
+// A label reaches over three characters, of up to three bytes each.
+const widest_label_gap = 9
+
 fn Grammar.role(self, history: [u8], first: Size, last_end: Int) -> Role {
+  require first == 0 or first + widest_label_gap <= history.size
+
   if is_word_before(history, history.size) { return :never_money }
   if @ends_with_minutes(history, first) { return :never_money }
   if is_joined_before(history, last_end) { return :joined }
@@ -39,6 +44,8 @@ fn Grammar.role(self, history: [u8], first: Size, last_end: Int) -> Role {
 
 // What the word that ends here makes of the next number.
 fn Grammar.role_after_word(self, text: [u8], end: Size) -> Role {
+  require end <= text.size
+
   word = @before.ending_at(text, 0, end) else return :free
   if word.meaning is :label {
     earlier = @before.ending_at(text, 0, @skip_link_back(text, word.edge))
@@ -60,6 +67,9 @@ fn Grammar.ends_with_minutes(self, text: [u8], first: Size) -> Bool {
 
 // Goes back over blanks, and a word such as "de" if there is one.
 fn Grammar.skip_link_back(self, text: [u8], from: Size) -> Size {
+  require from <= text.size
+  claim result <= from
+
   at = skip_blanks_back(text, from)
   word = @before.ending_at(text, 0, at) else return at
   if word.meaning is :link { skip_blanks_back(text, word.edge) } else { at }

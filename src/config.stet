@@ -120,5 +120,7 @@ fn list_default_words() -> List<Word> {
 }
 
 fn words(spellings: Str, meaning: Meaning) -> List<Word> {
-  spellings.split('|').map(text => Word { text, meaning })
+  spellings.split('|').map(text => {
+    Word { text: Spelling.of(text) else panic("the build checks each default word"), meaning }
+  })
 }

@@ -14,6 +14,8 @@ inline fn Grammar.padding_before(self, text: [u8], first: Size, end: Size) -> Si
 // Reads backward from a colon over labels, linking words, dots and single spaces, until a label
 // starts a line or a column.
 fn Grammar.is_heading(self, text: [u8], first: Size, colon: Size) -> Bool {
+  require colon <= text.size
+
   var at = colon
   while at > first {
     word = @before.ending_at(text, first, at)
@@ -40,6 +42,8 @@ fn Grammar.is_heading(self, text: [u8], first: Size, colon: Size) -> Bool {
 // Whether this is the first thing on its line, or follows a gap that's more than one space. A form
 // feed starts a page, and a byte order mark a file.
 fn starts_column(text: [u8], at: Size) -> Bool {
+  require at <= text.size
+
   start = skip_blanks_back(text, at)
   start < at - space_before(text, at)
     or byte_at(text, start - 1) is '\n' | '\r' | 0x0c

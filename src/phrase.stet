@@ -11,8 +11,10 @@ import ./chars {
 import ./config { Config, Meaning }
 import ./currency { Currency }
 import ./lexicon { Found, Lexicon }
-import ./number { Number, is_group_at }
+import ./number { Number, Written, is_group_at }
 import ./settler { Candidate, Span }
+
+must only panic explicitly
 
 pub type Grammar {
   before: Lexicon<Meaning>,
@@ -27,9 +29,13 @@ pub type Grammar {
 
   // The recognizers, before their first digit.
   pub readonly empty_number: Number,
+  pub readonly config: ProofOnly<Config>,
 }
+  claim @empty_number.written == Written { conventions: @config.conventions }
 
 pub fn Grammar.new(config: Config) -> Grammar {
+  claim result.config == config
+
   words = config.words.map(word => ("{word.text}", word.meaning))
   money = words.filter(((_, meaning)) => meaning.makes_money())
   Grammar {
@@ -41,6 +47,7 @@ pub fn Grammar.new(config: Config) -> Grammar {
     money_after: Lexicon.new(money, :forward),
     groups_with_spaces: config.conventions.any(convention => convention.thousands is :space),
     empty_number: Number.new(config.conventions),
+    config: proof_only(config),
   }
 }
 
@@ -70,6 +77,15 @@ pub fn Grammar.amount(
   digits: Span,
   text: [u8],
 ) -> Candidate? {
+  require 0 <= digits.start <= digits.end <= 1 << 56
+  claim terminates
+
+  // It covers the digits, and takes nothing but the prefix and the text.
+  claim if result is some(Candidate { span, .. }) {
+    digits.start - prefix.size() <= span.start <= digits.start
+      and digits.end <= span.end <= digits.end + text.size
+  }
+
   scale = @scale(text)
   if @is_date_or_code(prefix, number, scale, text) { return none }
 

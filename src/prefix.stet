@@ -23,9 +23,22 @@ pub type Prefix {
   pub readonly role: Role,
 }
 
+// The most bytes that an amount can take of it.
+pub spec fn Prefix.size(self) -> Int { max(@lead.size, @bracketed?.size else 0) }
+
+// Whether a lead is within the text, and leaves alone the amount that ends at `floor`.
+spec fn Lead.fits(self, text: [u8], floor: Int) -> Bool {
+  @size == 0 or @size <= text.size - max(floor, 0)
+}
+
 // `history` ends where the number starts, and is within its reach from `first` on. The last amount
 // ended at `last_end`, which may be before either.
 pub fn Grammar.prefix(self, history: [u8], first: Size, last_end: Int) -> Prefix {
+  require first == 0 or first + widest_label_gap <= history.size
+  require -(1 << 57) <= last_end <= history.size
+  claim terminates
+  claim result.size() == 0 or result.size() <= history.size - max(first, last_end)
+
   text = history[first..]
   floor = last_end - first
   lead = @extend_lead(Lead {}, text, floor)
@@ -51,8 +64,14 @@ pub fn Grammar.prefix(self, history: [u8], first: Size, last_end: Int) -> Prefix
 
 // Reads backward over a minus and currency signs, in either order.
 fn Grammar.extend_lead(self, inner: Lead, text: [u8], floor: Int) -> Lead {
+  proved require inner.fits(text, floor) and floor <= text.size
+  claim result.fits(text, floor)
+
   var lead = inner
   loop {
+    invariant lead.fits(text, floor)
+    decreases text.size - lead.size
+
     start = text.size - lead.size
     if not lead.has_minus and @minus_before(text, floor, start) is some(at) {
       lead.has_minus = true
@@ -75,6 +94,9 @@ fn Grammar.extend_lead(self, inner: Lead, text: [u8], floor: Int) -> Lead {
 // Returns where a minus starts. A dash isn't one in a range such as $5-$9, in a row of dashes, or
 // joined to an ordinary word.
 fn Grammar.minus_before(self, text: [u8], floor: Int, from: Size) -> Size? {
+  require from <= text.size
+  claim if result is some(at) { floor < at < from }
+
   end = from - space_before(text, from)
   start = end - dash_before(text, end)
   if start == end or start <= floor or dash_before(text, start) > 0 { return none }
@@ -104,6 +126,9 @@ fn ends_with_group(text: [u8], floor: Int) -> Bool {
 
 // A colon may follow a sign, as in "Total USD: 12.50".
 fn skip_gap_back(text: [u8], from: Size) -> Size {
+  require from <= text.size
+  claim result <= from
+
   at = skip_blanks_back(text, from)
   if byte_at(text, at - 1) == ':' { at - 1 } else { at }
 }

@@ -13,9 +13,13 @@ const digit_set = ascii_set("0123456789")
 // Returns where the next number that could be money starts, or `limit` if there's none before it.
 pub fn Grammar.skim(self, text: [u8], from: Size, limit: Size) -> Size {
   require from <= limit <= text.size
+  claim from <= result <= limit and (result == limit or text[result].is_digit())
+  claim terminates
 
   var at = from
   loop {
+    decreases limit - at
+
     start = next_digit(text[..limit], at)
     at = start
     while at < limit and text[at].is_digit() { at += 1 }
@@ -27,15 +31,32 @@ pub fn Grammar.skim(self, text: [u8], from: Size, limit: Size) -> Size {
 // The next digit is often so near that a vector search wouldn't pay for its setup.
 inline fn next_digit(text: [u8], from: Size) -> Size {
   require from <= text.size
+  claim from <= result <= text.size and (result == text.size or text[result].is_digit())
+  claim every i in from..result { not text[i].is_digit() }
 
   var at = from
   while at + 8 <= text.size and at < from + 32 {
+    invariant from <= at <= text.size and every i in from..at { not text[i].is_digit() }
+
     found = digit_bits(text.load_le64(at))
+    prove every k in 0..8 { ((found >> (8 * k)) & 0xff != 0) == text[at + k].is_digit() } by {
+      cases k
+    }
+
+    proof finds_first_byte(found)
     if found != 0 { return at + found.trailing_zeros() / 8 }
     at += 8
   }
 
   at + text[at..].find_in_or_end(digit_set)
+}
+
+proof fn finds_first_byte(word: u64) {
+  claim every k in 0..8 {
+    if k <= word.trailing_zeros() / 8 {
+      ((word >> (8 * k)) & 0xff != 0) == (k == word.trailing_zeros() / 8)
+    }
+  } by bits
 }
 
 // Sets the top bit of each byte that's a digit.

@@ -8,6 +8,8 @@ type Scale { size: Size = 0, zeros: u8 = 0, is_unclear: Bool = false }
 // There may be two words, as in "mil millones". Each is at most one space away, since a wider gap
 // starts another column.
 inline fn Grammar.scale(self, text: [u8]) -> Scale {
+  claim result.size <= text.size and result.zeros <= 36
+
   first = @after.starting_at(text, space_at(text, 0)) else return Scale {}
   if first.meaning is :unclear_scale { return Scale { size: first.edge, is_unclear: true } }
   :scale(zeros) = first.meaning else return Scale {}
@@ -36,6 +38,9 @@ fn has_bank_mark(text: [u8]) -> Bool {
 
 // Reads what follows the scale. A bracket may close before a sign, as in (5) COP, or after it.
 fn Grammar.read_suffix(self, prefix: Prefix, scale: Scale, is_money: Bool, text: [u8]) -> Phrase {
+  proved require scale.size <= text.size
+  claim result.before <= prefix.size() and result.after <= text.size
+
   has_minus = is_trailing_minus(text, scale.size)
   var phrase = Phrase {
     before: prefix.lead.size,
@@ -61,6 +66,8 @@ fn Grammar.read_suffix(self, prefix: Prefix, scale: Scale, is_money: Bool, text:
 
 // Adds the sign or the name that follows a phrase, if it agrees with any that the phrase has.
 fn Grammar.with_sign(self, phrase: Phrase, text: [u8]) -> Phrase {
+  claim result.before == phrase.before and result.after <= max(phrase.after, text.size)
+
   from = phrase.after
   start = skip_blanks(text, from)
 
