@@ -31,13 +31,35 @@ pub data Config {
 
 // Each currency that an amount can have, once, starting with the home currency.
 internal fn Config.currencies(self) -> List<Currency> {
+  claim result.first() == @home
+  claim every currency: Currency {
+    if @has_currency(currency) {
+      any known in result { known.has_code_of(currency) }
+    }
+  }
+
   var currencies: List<Currency> = [@home]
-  for word in @words {
+  for i, word in @words {
+    invariant currencies.first() == @home
+    invariant every earlier in @words[..i] {
+      if earlier.meaning is :sign(named) | :name(named) {
+        any known in currencies { known.has_code_of(named) }
+      }
+    }
+
     :sign(currency) | :name(currency) = word.meaning else continue
     if not currencies.any(known => known.has_code_of(currency)) { currencies.push(currency) }
   }
 
   currencies
+}
+
+internal spec fn Config.has_currency(self, currency: Currency) -> Bool {
+  currency == @home or @has_meaning(:sign(currency)) or @has_meaning(:name(currency))
+}
+
+internal spec fn Config.has_meaning(self, meaning: Meaning) -> Bool {
+  any word in @words { word.meaning == meaning }
 }
 
 // A word, a symbol or a phrase. It matches in any case.

@@ -21,6 +21,11 @@ pub fn Currency.code(self) -> Text { @letters.utf8_lossy() }
 // Pesos are pesos, even if a caller counts the home currency with fewer decimals than COP has.
 internal fn Currency.has_code_of(self, other: Currency) -> Bool { @letters == other.letters }
 
+pub proof fn is_known_by_its_code(one: Code, other: Code, decimals: Decimals, others: Decimals) {
+  claim Currency.new(one, decimals).has_code_of(Currency.new(other, others)) == (one == other)
+  claim Currency.new(one, decimals).decimals == decimals
+}
+
 // Writes a value in whole currency, with a decimal point and no groups, as in -1234.50. One that
 // has a fraction of the smallest unit ends in "...".
 pub fn Currency.format(self, value: Value) -> Text {

@@ -246,7 +246,11 @@ pub fn Number.looks_like_money(self) -> Bool {
 }
 
 // Whether it's like 1.234,56, which no time, version or identity number is.
-pub fn Number.has_groups_and_decimals(self) -> Bool { @marks >= 2 and @stages.has(:decimals) }
+pub fn Number.has_groups_and_decimals(self) -> Bool {
+  claim result == @written.has_groups_and_decimals()
+
+  @marks >= 2 and @stages.has(:decimals)
+}
 
 // Whether it could be the end of a number that's grouped by spaces, like 500 or 500,25.
 pub fn Number.could_be_last_group(self) -> Bool {

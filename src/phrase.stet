@@ -8,10 +8,10 @@ import ./chars {
   byte_at, dash_before, is_word_at, is_word_before, skip_blanks, skip_blanks_back, space_at,
   space_before,
 }
-import ./config { Config, Meaning }
+import ./config { Config, Meaning, Zeros }
 import ./currency { Currency }
 import ./lexicon { Found, Lexicon }
-import ./number { Number, Written, is_group_at }
+import ./number { Number, Style, Written, is_group_at }
 import ./settler { Candidate, Span }
 
 must only panic explicitly
@@ -31,7 +31,11 @@ pub type Grammar {
   pub readonly empty_number: Number,
   pub readonly config: ProofOnly<Config>,
 }
+  claim @home == @config.home
   claim @empty_number.written == Written { conventions: @config.conventions }
+  claim every meaning: Meaning {
+    if @before.knows(meaning) or @after.knows(meaning) { @config.has_meaning(meaning) }
+  }
 
 pub fn Grammar.new(config: Config) -> Grammar {
   claim result.config == config
@@ -52,6 +56,10 @@ pub fn Grammar.new(config: Config) -> Grammar {
 }
 
 type Sign = missing | home | named(Currency)
+
+spec fn Sign.is_in(self, config: Config) -> Bool {
+  if self is :named(currency) { config.has_currency(currency) } else { true }
+}
 
 // What surrounds a number, and how many bytes that takes on each side.
 type Phrase {
@@ -84,6 +92,45 @@ pub fn Grammar.amount(
   claim if result is some(Candidate { span, .. }) {
     digits.start - prefix.size() <= span.start <= digits.start
       and digits.end <= span.end <= digits.end + text.size
+  }
+
+  // Its currency is a configured one, and with no sign it's the home currency.
+  claim if result is some(found) and prefix.is_in(@config) {
+    @config.has_currency(found.currency) and (found.has_sign or found.currency == @config.home)
+  }
+
+  // An ambiguous number keeps both values. Each is scaled by the words that follow the number, and
+  // is in the smallest unit of the currency that's reported.
+  claim if result is some(found) and found.reading is not :unreadable {
+    zeros = @scale_zeros(text) + found.currency.decimals
+    (found.reading is :two(_)) == number.written.is_ambiguous()
+      and (number.has_every_value(found.reading, zeros, is_negative: false)
+        or number.has_every_value(found.reading, zeros, is_negative: true))
+  }
+
+  // It's only evidence for a style that its number shows. A number that could be a time or a tax
+  // number also needs a sign, and no label.
+  claim if result is some(found) and found.reading is :decisive(_, style) {
+    number.written.shows(style)
+      and (number.written.has_groups_and_decimals()
+        or (found.has_sign and prefix.role is :free | :after_month))
+  }
+
+  // Plain evidence isn't passed over.
+  claim every style: Style {
+    is_sure = number.written.has_groups_and_decimals() or prefix.has_sure_sign()
+    if result is some(found) and is_sure and number.written.shows(style) {
+      found.reading is :decisive(_, _) | :unreadable
+    }
+  }
+
+  // It's only unreadable for one of these reasons.
+  claim if result is some(found) and found.reading is :unreadable {
+    not number.written.is_readable()
+      or prefix.is_garbled
+      or @scale(text).is_unclear
+      or is_word_at(text, 0)
+      or may_be_cut_at_a_space(prefix, number, text)
   }
 
   scale = @scale(text)

@@ -26,6 +26,15 @@ pub type Prefix {
 // The most bytes that an amount can take of it.
 pub spec fn Prefix.size(self) -> Int { max(@lead.size, @bracketed?.size else 0) }
 
+// Whether its signs are all of configured currencies.
+pub spec fn Prefix.is_in(self, config: Config) -> Bool {
+  @lead.sign.is_in(config) and (@bracketed else @lead).sign.is_in(config)
+}
+
+spec fn Prefix.has_sure_sign(self) -> Bool {
+  @role is :free and @lead.sign is not :missing and (@bracketed else @lead).sign is not :missing
+}
+
 // Whether a lead is within the text, and leaves alone the amount that ends at `floor`.
 spec fn Lead.fits(self, text: [u8], floor: Int) -> Bool {
   @size == 0 or @size <= text.size - max(floor, 0)
@@ -38,6 +47,8 @@ pub fn Grammar.prefix(self, history: [u8], first: Size, last_end: Int) -> Prefix
   require -(1 << 57) <= last_end <= history.size
   claim terminates
   claim result.size() == 0 or result.size() <= history.size - max(first, last_end)
+  claim result.is_in(@config)
+  claim if result.lead.sign is not :missing { result.has_sure_sign() }
 
   text = history[first..]
   floor = last_end - first
@@ -65,11 +76,13 @@ pub fn Grammar.prefix(self, history: [u8], first: Size, last_end: Int) -> Prefix
 // Reads backward over a minus and currency signs, in either order.
 fn Grammar.extend_lead(self, inner: Lead, text: [u8], floor: Int) -> Lead {
   proved require inner.fits(text, floor) and floor <= text.size
-  claim result.fits(text, floor)
+  claim result.fits(text, floor) and (result == inner or result.size > inner.size)
+  claim result.sign == inner.sign or (result.sign is not :missing and result.sign.is_in(@config))
 
   var lead = inner
   loop {
-    invariant lead.fits(text, floor)
+    invariant lead.fits(text, floor) and (lead == inner or lead.size > inner.size)
+    invariant lead.sign == inner.sign or (lead.sign is not :missing and lead.sign.is_in(@config))
     decreases text.size - lead.size
 
     start = text.size - lead.size

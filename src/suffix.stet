@@ -8,7 +8,7 @@ type Scale { size: Size = 0, zeros: u8 = 0, is_unclear: Bool = false }
 // There may be two words, as in "mil millones". Each is at most one space away, since a wider gap
 // starts another column.
 inline fn Grammar.scale(self, text: [u8]) -> Scale {
-  claim result.size <= text.size and result.zeros <= 36
+  claim result.size <= text.size and result.zeros == @scale_zeros(text)
 
   first = @after.starting_at(text, space_at(text, 0)) else return Scale {}
   if first.meaning is :unclear_scale { return Scale { size: first.edge, is_unclear: true } }
@@ -20,6 +20,21 @@ inline fn Grammar.scale(self, text: [u8]) -> Scale {
   }
 
   Scale { size: first.edge, zeros }
+}
+
+// The zeros of the scale that follows a number, and of a larger one straight after that.
+spec fn Grammar.scale_zeros(self, text: [u8]) -> u8 {
+  claim result <= 36
+
+  (first, end) = @scale_word(text, 0) else return 0
+  (second, _) = @scale_word(text, end) else return first
+  if second > first { first + second } else { first }
+}
+
+spec fn Grammar.scale_word(self, text: [u8], from: Size) -> (Zeros, Size)? {
+  if from > text.size { return none }
+  word = try @after.starting_at(text, from + space_at(text, from))
+  if word.meaning is :scale(zeros) { (zeros, word.edge) } else { none }
 }
 
 // Banks write 500,00- at the end of a column. A dash that leads on to something is a range.
@@ -40,6 +55,8 @@ fn has_bank_mark(text: [u8]) -> Bool {
 fn Grammar.read_suffix(self, prefix: Prefix, scale: Scale, is_money: Bool, text: [u8]) -> Phrase {
   proved require scale.size <= text.size
   claim result.before <= prefix.size() and result.after <= text.size
+  claim if prefix.is_in(@config) { result.sign.is_in(@config) }
+  claim if prefix.has_sure_sign() { result.sign is not :missing and not result.is_in_doubt }
 
   has_minus = is_trailing_minus(text, scale.size)
   var phrase = Phrase {
@@ -67,6 +84,8 @@ fn Grammar.read_suffix(self, prefix: Prefix, scale: Scale, is_money: Bool, text:
 // Adds the sign or the name that follows a phrase, if it agrees with any that the phrase has.
 fn Grammar.with_sign(self, phrase: Phrase, text: [u8]) -> Phrase {
   claim result.before == phrase.before and result.after <= max(phrase.after, text.size)
+  claim result == phrase or (result.sign is not :missing and result.sign.is_in(@config))
+  claim if result.is_in_doubt { phrase.is_in_doubt or phrase.sign is :missing }
 
   from = phrase.after
   start = skip_blanks(text, from)

@@ -154,6 +154,13 @@ pub spec fn Written.shows(self, style: Style) -> Bool {
     and not (@marks.size == 1 and last.mark == decimal and @digits.size - last.at == 3)
 }
 
+// Whether it's like 1.234,56.
+pub spec fn Written.has_groups_and_decimals(self) -> Bool {
+  @marks.size >= 2 and any convention: Convention {
+    @places(convention) is not none and @marks[@marks.size - 1].mark == marks_of(convention).decimal
+  }
+}
+
 // The stage that a convention's recognizer has to be in.
 spec fn Written.stage(self, convention: Convention) -> Stage {
   if not @conventions.has(convention) { return :rejected }
