@@ -1,6 +1,6 @@
 // What a scanner looks for, with defaults for statements in Colombia.
 
-import ./currency { Currency }
+import ./currency { Currency, are_distinct, is_listed }
 import ./number { Convention }
 import ./settler { Capacity }
 
@@ -31,20 +31,16 @@ pub data Config {
 
 // Each currency that an amount can have, once, starting with the home currency.
 internal fn Config.currencies(self) -> List<Currency> {
-  claim result.first() == @home
+  claim result.first() == @home and are_distinct(result)
   claim every currency: Currency {
-    if @has_currency(currency) {
-      any known in result { known.has_code_of(currency) }
-    }
+    if @has_currency(currency) { is_listed(currency, result) }
   }
 
   var currencies: List<Currency> = [@home]
   for i, word in @words {
-    invariant currencies.first() == @home
+    invariant currencies.first() == @home and are_distinct(currencies)
     invariant every earlier in @words[..i] {
-      if earlier.meaning is :sign(named) | :name(named) {
-        any known in currencies { known.has_code_of(named) }
-      }
+      if earlier.meaning is :sign(named) | :name(named) { is_listed(named, currencies) }
     }
 
     :sign(currency) | :name(currency) = word.meaning else continue

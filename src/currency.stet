@@ -26,6 +26,16 @@ pub proof fn is_known_by_its_code(one: Code, other: Code, decimals: Decimals, ot
   claim Currency.new(one, decimals).decimals == decimals
 }
 
+internal spec fn is_listed(currency: Currency, currencies: [Currency]) -> Bool {
+  any known in currencies { known.has_code_of(currency) }
+}
+
+internal spec fn are_distinct(currencies: [Currency]) -> Bool {
+  every j in 0..currencies.size {
+    every i in 0..j { not currencies[i].has_code_of(currencies[j]) }
+  }
+}
+
 // Writes a value in whole currency, with a decimal point and no groups, as in -1234.50. One that
 // has a fraction of the smallest unit ends in "...".
 pub fn Currency.format(self, value: Value) -> Text {

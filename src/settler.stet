@@ -1,6 +1,8 @@
 // Holds ambiguous amounts in a fixed queue until their currency shows what its marks mean.
 
-import ./currency { Currency }
+part evidence, proofs/settler
+
+import ./currency { Currency, are_distinct, is_listed }
 import ./number { Both, Reading, Style }
 import ./value { Value }
 
@@ -65,11 +67,27 @@ pub type Settler {
 
   // The whole document's verdict, which settles nothing.
   pub readonly overall: Verdict = :no_evidence,
+
+  // Every amount that the document has had so far.
+  pub readonly found: ProofOnly<List<Candidate>> = proof_only([]),
 } where head < slots.size and size <= slots.size and verdicts.size == currencies.size
+  claim @currencies.size > 0 and are_distinct(@currencies)
+  claim every each in @found { is_listed(each.currency, @currencies) }
+  // The queue has the last of them, and the verdicts sum up all of them.
+  claim @size <= @found.size
+  claim every place in 0..@size {
+    at = @head + place
+    @slots[if at < @slots.size { at } else { at - @slots.size }]
+      == @found[@found.size - @size + place]
+  }
+  claim every i, verdict in @verdicts { verdict == currency_verdict(@found, @currencies[i]) }
+  claim @overall == document_verdict(@found, @currencies[0])
 
 // The home currency is the first of `currencies`.
 pub fn Settler.new(capacity: Capacity, take currencies: List<Currency>) -> Settler {
-  claim result.is_fresh()
+  proved require currencies.size > 0 and are_distinct(currencies)
+  claim result.is_fresh() and result.found.is_empty()
+  claim result.capacity() == capacity and result.currencies == currencies
 
   unused = Candidate {
     span: Span { start: 0, end: 0 },
@@ -82,11 +100,15 @@ pub fn Settler.new(capacity: Capacity, take currencies: List<Currency>) -> Settl
   Settler { slots: List.filled(capacity + 1, unused), currencies, verdicts }
 }
 
+pub spec fn Settler.capacity(self) -> Int { @slots.size - 1 }
+
 pub fn Settler.has_room(self) -> Bool { @size < @slots.size }
 
 // Takes the document's next amount. Call `next` until it returns none before adding another.
 pub fn Settler.add(edit self, candidate: Candidate) {
   require @has_room()
+  proved require is_listed(candidate.currency, @currencies)
+  claim @found == old @found + [candidate] and @size == old @size + 1
 
   // An amount shows nothing about any other currency.
   claim every i, verdict in @verdicts {
@@ -107,21 +129,48 @@ pub fn Settler.add(edit self, candidate: Candidate) {
     @verdicts == old @verdicts
   }
 
+  prove every known in @currencies {
+    before = currency_verdict(@found, known)
+    currency_verdict(@found + [candidate], known)
+      == if candidate.evidence_on(known) is some(evidence) {
+        weigh(before, evidence)
+      } else {
+        before
+      }
+  } by {
+    weighs_as_described(@found, candidate, known)
+  }
+
+  proof ranks_as_described(@found, candidate, @currencies[0])
+
+  // Starting over keeps the same few slots in the cache while nothing has to wait.
+  if @size == 0 { @head = 0 }
+  free = @slot(@size)
+
   if candidate.reading is :decisive(_, style) {
     index = @index_of(candidate.currency)
+    proof only_the_code_matters(@found + [candidate], @currencies[index], candidate.currency)
     verdict = weigh(@verdicts[index], Evidence { style, span: candidate.span })
     @verdicts[index] = verdict
     if outranks(verdict, @overall, is_home: index == 0) { @overall = verdict }
   }
 
-  // Starting over keeps the same few slots in the cache while nothing has to wait.
-  if @size == 0 { @head = 0 }
-  @slots[@slot(@size)] = candidate
+  @slots[free] = candidate
   @size += 1
+  @found = proof_only(@found + [candidate])
 }
 
 // Returns the oldest amount, unless it can still wait for evidence.
 pub fn Settler.next(edit self, has_ended: Bool) -> Amount? {
+  proved require @has_room() or not has_ended
+
+  // The amounts come out one after another, each as the whole document so far says that it should.
+  spec i = old (@found.size - @size)
+  claim @size == old @size - Int(result is not none) and @has_room()
+  claim if result is some(amount) and is_in_order(@found) {
+    amount == amount_at(@found, i, @capacity()) and (has_ended or is_final(@found, i, @capacity()))
+  }
+
   // Only an ambiguous amount is held back, and only while its currency has shown nothing.
   claim if result is none and @size > 0 {
     not has_ended
@@ -154,24 +203,41 @@ pub fn Settler.next(edit self, has_ended: Bool) -> Amount? {
   needs_evidence = oldest.reading is :two(_) and verdict is :no_evidence
   if needs_evidence and @has_room() and not has_ended { return none }
 
+  reason: Reason = if has_ended { :no_evidence } else { :queue_full }
+  proof if is_in_order(@found) {
+    settles_as_described(@found, @found.size - @size, @capacity(), reason)
+  }
+
+  proof describes_a_conflict(@found, oldest.currency)
   @head = @slot(1)
   @size -= 1
-  settle(oldest, verdict, if has_ended { :no_evidence } else { :queue_full })
+  settle(oldest, verdict, reason)
 }
 
 // Forgets the evidence, once the document's last amount has come out.
 pub fn Settler.end_document(edit self) -> Verdict {
   require @size == 0
+  claim result == document_verdict(old @found, @currencies[0])
+  claim @is_fresh() and @found.is_empty()
 
+  @found = proof_only([])
   @verdicts.fill(:no_evidence)
   replace(edit @overall, :no_evidence)
 }
 
-fn Settler.verdict_on(self, currency: Currency) -> Verdict { @verdicts[@index_of(currency)] }
+fn Settler.verdict_on(self, currency: Currency) -> Verdict {
+  proved require is_listed(currency, @currencies)
+  claim result == currency_verdict(@found, currency)
+
+  index = @index_of(currency)
+  proof only_the_code_matters(@found, @currencies[index], currency)
+  @verdicts[index]
+}
 
 fn Settler.index_of(self, currency: Currency) -> Size {
-  @currencies.find_where(known => known.has_code_of(currency))
-    else panic("every amount is in one of the configured currencies")
+  proved require is_listed(currency, @currencies)
+
+  @currencies.find_where(known => known.has_code_of(currency)) else never
 }
 
 // Whether it holds no amount and no evidence.
