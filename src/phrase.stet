@@ -1,6 +1,7 @@
 // Reads the words and signs around a number, and decides whether it's an amount of money.
 //
-// Nothing here looks past the end of a line, so the scanner needn't wait for the next one.
+// The text after a number stops at the end of its line, so the scanner needn't wait for the next
+// one.
 
 part prefix, suffix, between, codes, heading, skim
 

@@ -5,31 +5,26 @@
 
 part of phrase
 
-// Beyond this, a word might be cut off by the end of the text that the full grammar is given.
+// Beyond this many digits or blanks, a word might be cut off by the end of the text.
 const widest_gap = 32
 
 const digit_set = ascii_set("0123456789")
 
-// Returns where the next number that could be money starts, or `limit` if there's none before it.
-pub fn Grammar.skim(self, text: [u8], from: Size, limit: Size) -> Size {
-  require from <= limit <= text.size
-  claim from <= result <= limit and (result == limit or text[result].is_digit())
+// Returns the size of the number that `ahead` starts with, if it can't be money.
+pub inline fn Grammar.digits_to_skip(self, behind: [u8], ahead: [u8]) -> Size? {
+  claim if result is some(size) { 0 < size <= ahead.size }
   claim terminates
 
-  var at = from
-  loop {
-    decreases limit - at
-
-    start = next_digit(text[..limit], at)
-    at = start
-    while at < limit and text[at].is_digit() { at += 1 }
-    if at == limit or @may_go_on(text, at) or byte_at(text, start - 1) == '.' { return start }
-    if @may_have_sign_after(text, at) or @may_have_sign_before(text, start) { return start }
-  }
+  var size: Size = 0
+  while size < ahead.size and ahead[size].is_digit() { size += 1 }
+  if size == 0 or size > widest_gap { return none }
+  if @may_go_on(ahead, size) or byte_at(behind, behind.size - 1) == '.' { return none }
+  if @may_have_sign_after(ahead, size) or @may_have_sign_before(behind, behind.size) { return none }
+  size
 }
 
 // The next digit is often so near that a vector search wouldn't pay for its setup.
-inline fn next_digit(text: [u8], from: Size) -> Size {
+pub inline fn next_digit(text: [u8], from: Size) -> Size {
   require from <= text.size
   claim from <= result <= text.size and (result == text.size or text[result].is_digit())
   claim every i in from..result { not text[i].is_digit() }

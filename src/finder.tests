@@ -1,5 +1,8 @@
 import random
 
+import ./scanner { Scanner }
+import ./settler { Amount, Settler }
+
 // The plain version has the whole document at once, with no window, and takes no shortcuts.
 fn plain_scan(config: Config, text: [u8]) -> List<Amount> {
   grammar = Grammar.new(config)
@@ -11,7 +14,7 @@ fn plain_scan(config: Config, text: [u8]) -> List<Amount> {
       continue
     }
 
-    var open = open_number(grammar, Place { last_end }, text, at)
+    var open = open_number(grammar, text[..at].last_items(lookbehind), at, last_end)
     at = open.number.read(text, at, text.size)
     span = Span { start: open.start, end: at }
     if grammar.amount(open.prefix, open.number, span, text[at..].first_items(reach))

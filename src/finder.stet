@@ -1,0 +1,141 @@
+// Moves a fixed window over a stream of text, and finds each amount in it.
+//
+// It jumps from one number to the next, and only looks at the words that are beside them. A number
+// can be of any length, since it's read as it passes. The grammar is only ever given the bytes
+// `behind` a position and those `ahead` of it, which are the same wherever the chunks were cut.
+
+import ./chars { byte_at, is_word_before }
+import ./config { Config }
+import ./number { Number }
+import ./phrase { Grammar, Prefix, next_digit }
+import ./settler { Candidate, Span }
+
+// How far a number's signs and words can be from its digits.
+const reach = 256
+
+// A heading may start at the edge of the reach, and what it follows matters too.
+const lookbehind = 2 * reach
+
+// The most that can be added at once. The window also keeps what the last piece left it needing.
+pub const piece_size = 16 * 1024
+const kept = lookbehind + reach
+const window_size = kept + piece_size
+
+// A number that's being read. `start` is its position in the document.
+type Open { start: Int, prefix: Prefix, number: Number }
+
+pub type Finder { grammar: Grammar, window: List<u8>, place: Place = Place {} }
+
+// How far it has got in a document.
+type Place {
+  // The document's position of the window's first byte, and of the end of the last amount, if any.
+  offset: Int = 0,
+  last_end: Int = -1,
+
+  // In the window: how many bytes it has, how many of them can be scanned, and the next to scan.
+  filled: Size = 0,
+  ready: Size = 0,
+  cursor: Size = 0,
+
+  // No line ends between the cursor and here, which saves searching a line for each of its numbers.
+  line_end: Size = 0,
+  open: Open? = none,
+}
+
+pub fn Finder.new(config: Config) -> Finder {
+  Finder { grammar: Grammar.new(config), window: List.filled(window_size, u8(0)) }
+}
+
+// Takes the document's next bytes. Call `next` until it returns none before adding more.
+pub fn Finder.add(edit self, piece: [u8]) {
+  if @place.filled + piece.size > window_size { @slide() }
+  filled = @place.filled + piece.size
+  @window[@place.filled..filled].copy_from(piece)
+  @place.filled = filled
+
+  // A position can be scanned once all that could affect it has arrived.
+  recent = piece.last_items(reach)
+  unready = if recent.find_last('\n') is some(at) { recent.size - at - 1 } else { reach }
+  @place.ready = max(@place.ready, filled - unready)
+}
+
+// Makes room. The cursor is within `reach` of the end, and needs `lookbehind` behind it.
+fn Finder.slide(edit self) {
+  dropped = @place.filled - kept
+  @window.copy_items(dropped, 0, kept)
+  @place.offset += dropped
+  @place.filled = kept
+  @place.ready -= dropped
+  @place.cursor -= dropped
+  @place.line_end = 0
+}
+
+// Returns the next amount, or none if that will take more text.
+pub fn Finder.next(edit self) -> Candidate? {
+  text = @window[..@place.filled]
+  while @place.cursor < @place.ready {
+    var open = @place.open.take() else {
+      @place.skim(@grammar, text)
+      if @place.cursor >= @place.ready { break }
+      position = @place.offset + @place.cursor
+      open_number(@grammar, behind(text, @place.cursor), position, @place.last_end)
+    }
+
+    @place.cursor = open.number.read(text, @place.cursor, @place.ready)
+    if @place.cursor >= @place.ready {
+      @place.open = open
+      break
+    }
+
+    span = Span { start: open.start, end: @place.offset + @place.cursor }
+    after = ahead(text, @place.cursor, edit @place.line_end)
+    candidate = @grammar.amount(open.prefix, open.number, span, after) else continue
+    @place.last_end = candidate.span.end
+    @place.cursor = candidate.span.end - @place.offset
+    return candidate
+  }
+
+  none
+}
+
+pub fn Finder.end_document(edit self) { @place = Place {} }
+
+// Moves on to the next number that could be money, or past all that's ready if there's none.
+fn Place.skim(edit self, grammar: Grammar, text: [u8]) {
+  var at = @cursor, line_end = @line_end
+  while at < @ready {
+    at = next_digit(text[..@ready], at)
+    if at == @ready { break }
+    at += grammar.digits_to_skip(behind(text, at), ahead(text, at, edit line_end)) else break
+  }
+
+  (@cursor, @line_end) = (at, line_end)
+}
+
+inline fn behind(text: [u8], at: Size) -> [u8] { text[max(at - lookbehind, 0)..at] }
+
+// The rest of the line, as far as the reach.
+inline fn ahead(text: [u8], at: Size, edit line_end: Size) -> [u8] {
+  line_end = max(line_end, at)
+  if byte_at(text, line_end) != '\n' { line_end += text[line_end..].find_or_end('\n') }
+  text[at..min(line_end, at + reach)]
+}
+
+// Starts the number whose first digit is at `position` in the document, just after `history`.
+fn open_number(grammar: Grammar, history: [u8], position: Int, last_end: Int) -> Open {
+  var number = grammar.empty_number
+  dots = Int(ends_with_leading_dot(history) and position > last_end)
+  if dots > 0 { number.push_mark(:dot) }
+
+  first = max(history.size - reach, 0)
+  prefix =
+    grammar.prefix(history[..history.size - dots], first, last_end - (position - history.size))
+  if prefix.role is not :free { number.end_at_a_space() }
+  Open { start: position - dots, prefix, number }
+}
+
+// The dot in $.50 is part of the number, and those in "No.50" and "Total....50" aren't.
+fn ends_with_leading_dot(text: [u8]) -> Bool {
+  dot = text.size - 1
+  byte_at(text, dot) == '.' and byte_at(text, dot - 1) != '.' and not is_word_before(text, dot)
+}
