@@ -6,6 +6,9 @@
 
 pub module
 
+must only panic explicitly
+must terminate
+
 import ./src/config
 import ./src/currency
 import ./src/number

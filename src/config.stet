@@ -26,7 +26,7 @@ pub data Config {
   finds_unsigned: Bool = true,
 
   // If a word is given twice for the same side of a number, the later one counts.
-  words: List<Word> = default_words,
+  words: List<Word> = default_words(),
 }
 
 // Each currency that an amount can have, once, starting with the home currency.
@@ -102,43 +102,45 @@ pub table Meaning.makes_money(self) -> Bool {
   :link or :label or :total or :month or :unit                      => false
 }
 
-const default_words: List<Word> = list_default_words()
-
-fn list_default_words() -> List<Word> {
-  words("$", :home_sign)
-    + words("COP|COP$|COL$", :sign(cop))
-    + words("peso|pesos|pesos colombianos|m/cte|m.cte|m/l|m.l", :name(cop))
-    + words("USD|US$|U$|U$S|USD$", :sign(usd))
-    + words("dólar|dólares|dolar|dolares|dollar|dollars", :name(usd))
-    + words("EUR|€", :sign(eur))
-    + words("euro|euros", :name(eur))
-    + words("GBP|£", :sign(Currency.new("GBP", 2)))
-    + words("BRL|R$", :sign(Currency.new("BRL", 2)))
-    + words("CAD|CA$", :sign(Currency.new("CAD", 2)))
-    + words("ARS|AR$|ARS$", :sign(Currency.new("ARS", 2)))
-    + words("CLP|CLP$", :sign(Currency.new("CLP", 0)))
-    + words("MXN|MX$", :sign(Currency.new("MXN", 2)))
-    + words("pesos mexicanos", :name(Currency.new("MXN", 2)))
-    + words("mil|k|thousand", :scale(3))
-    + words("millón|millon|millones|million|millions", :scale(6))
-    + words("billion|billions", :scale(9))
-    + words("billón|billon|billones", :scale(12))
-    + words("m|mm|mill|bn|miles|millón y medio|millones y medio", :unclear_scale)
-    + words("de|del|of", :link)
-    + words("#|no|nro|num|núm|numero|número|n°|nº|number|id|ref|referencia|reference", :label)
-    + words("pedido|orden|order|factura|invoice|guia|guía|recibo|comprobante|cuenta", :label)
-    + words("nit|cc|c.c|cedula|cédula|tel|cel|fecha|date|hora|time|version|versión", :label)
-    + words("total|subtotal|valor|monto|importe|saldo|amount|balance", :total)
-    + words("enero|febrero|marzo|abril|mayo|junio|julio|agosto|septiembre|octubre", :month)
-    + words("noviembre|diciembre|january|february|march|april|june|july|august|september", :month)
-    + words("october|november|december|ene|jan|feb|mar|abr|apr|may|jun|jul|ago|aug|sep", :month)
-    + words("sept|oct|nov|dic|dec", :month)
-    + words("%|kg|g|gr|lb|km|l|lt|ml|h|horas|min|am|pm|a.m|p.m|a. m|p. m", :unit)
-    + words("und|unidades|pedidos|ordenes|órdenes|usuarios|puntos|units|orders|users|points", :unit)
+pub fn default_words() -> List<Word> {
+  words(["$"], :home_sign)
+    + words(["COP", "COP$", "COL$"], :sign(cop))
+    + words(["peso", "pesos", "pesos colombianos", "m/cte", "m.cte", "m/l", "m.l"], :name(cop))
+    + words(["USD", "US$", "U$", "U$S", "USD$"], :sign(usd))
+    + words(["dólar", "dólares", "dolar", "dolares", "dollar", "dollars"], :name(usd))
+    + words(["EUR", "€"], :sign(eur))
+    + words(["euro", "euros"], :name(eur))
+    + words(["GBP", "£"], :sign(Currency.new("GBP", 2)))
+    + words(["BRL", "R$"], :sign(Currency.new("BRL", 2)))
+    + words(["CAD", "CA$"], :sign(Currency.new("CAD", 2)))
+    + words(["ARS", "AR$", "ARS$"], :sign(Currency.new("ARS", 2)))
+    + words(["CLP", "CLP$"], :sign(Currency.new("CLP", 0)))
+    + words(["MXN", "MX$"], :sign(Currency.new("MXN", 2)))
+    + words(["pesos mexicanos"], :name(Currency.new("MXN", 2)))
+    + words(["mil", "k", "thousand"], :scale(3))
+    + words(["millón", "millon", "millones", "million", "millions"], :scale(6))
+    + words(["billion", "billions"], :scale(9))
+    + words(["billón", "billon", "billones"], :scale(12))
+    + words(["m", "mm", "mill", "bn", "miles", "millón y medio"], :unclear_scale)
+    + words(["millones y medio"], :unclear_scale)
+    + words(["de", "del", "of"], :link)
+    + words(["#", "no", "nro", "num", "núm", "numero", "número", "n°", "nº", "number"], :label)
+    + words(["id", "ref", "referencia", "reference", "pedido", "orden", "order", "factura"], :label)
+    + words(["invoice", "guia", "guía", "recibo", "comprobante", "cuenta", "nit", "cc"], :label)
+    + words(["c.c", "cedula", "cédula", "tel", "cel", "fecha", "date", "hora", "time"], :label)
+    + words(["version", "versión"], :label)
+    + words(["total", "subtotal", "valor", "monto", "importe", "saldo", "amount"], :total)
+    + words(["balance"], :total)
+    + words(["enero", "febrero", "marzo", "abril", "mayo", "junio", "julio", "agosto"], :month)
+    + words(["septiembre", "octubre", "noviembre", "diciembre", "january", "february"], :month)
+    + words(["march", "april", "june", "july", "august", "september", "october"], :month)
+    + words(["november", "december", "ene", "jan", "feb", "mar", "abr", "apr", "may"], :month)
+    + words(["jun", "jul", "ago", "aug", "sep", "sept", "oct", "nov", "dic", "dec"], :month)
+    + words(["%", "kg", "g", "gr", "lb", "km", "l", "lt", "ml", "h", "horas", "min", "am"], :unit)
+    + words(["pm", "a.m", "p.m", "a. m", "p. m", "und", "unidades", "pedidos", "ordenes"], :unit)
+    + words(["órdenes", "usuarios", "puntos", "units", "orders", "users", "points"], :unit)
 }
 
-fn words(spellings: Str, meaning: Meaning) -> List<Word> {
-  spellings.split('|').map(text => {
-    Word { text: Spelling.of(text) else panic("the build checks each default word"), meaning }
-  })
+fn words(spellings: [Spelling], meaning: Meaning) -> List<Word> {
+  spellings.map(text => Word { text, meaning })
 }

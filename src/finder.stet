@@ -21,10 +21,14 @@ pub const piece_size = 16 * 1024
 const kept = lookbehind + reach
 const window_size = kept + piece_size
 
+// A count of digits is a Size.
+const longest_document = 1 << 56
+
 // A number that's being read. `start` is its position in the document.
 type Open { start: Int, prefix: Prefix, number: Number }
 
-pub type Finder { grammar: Grammar, window: List<u8>, place: Place = Place {} }
+pub type Finder { pub readonly grammar: Grammar, window: List<u8>, place: Place = Place {} }
+  claim @window.size == window_size and @place.is_valid(@grammar)
 
 // How far it has got in a document.
 type Place {
@@ -42,12 +46,45 @@ type Place {
   open: Open? = none,
 }
 
+spec fn Place.is_valid(self, grammar: Grammar) -> Bool {
+  @cursor <= @filled <= window_size
+    and @filled - reach <= @ready <= @filled
+    and @line_end <= @filled
+    and 0 <= @offset <= longest_document - @filled
+    and can_be_at(grammar, @offset + @cursor, @last_end, @open)
+}
+
+// Whether the last amount, the open number and the cursor come in that order.
+spec fn can_be_at(grammar: Grammar, cursor: Int, last_end: Int, open: Open?) -> Bool {
+  -1 <= last_end <= cursor
+    and if open is some(Open { start, prefix, number }) {
+      max(last_end, 0) <= start - prefix.size()
+        and start + max(number.written.size(), 1) <= cursor
+        and prefix.is_in(grammar.config)
+    }
+}
+
+pub spec fn Finder.last_end(self) -> Int { @place.last_end }
+
+// Whether it has scanned all that it can.
+pub spec fn Finder.is_idle(self) -> Bool { @place.cursor >= @place.ready }
+
+// Each amount takes a byte, or ends the open number.
+pub spec fn Finder.work_left(self) -> Int {
+  2 * max(@place.filled - @place.cursor, 0) + Int(@place.open is not none)
+}
+
 pub fn Finder.new(config: Config) -> Finder {
   Finder { grammar: Grammar.new(config), window: List.filled(window_size, u8(0)) }
 }
 
 // Takes the document's next bytes. Call `next` until it returns none before adding more.
 pub fn Finder.add(edit self, piece: [u8]) {
+  proved require @is_idle() and piece.size <= piece_size
+  claim @last_end() == (old self).last_end()
+  claim @work_left() <= old @work_left() + 2 * piece.size
+
+  if @place.offset + @place.filled + piece.size > longest_document { document_is_too_long() }
   if @place.filled + piece.size > window_size { @slide() }
   filled = @place.filled + piece.size
   @window[@place.filled..filled].copy_from(piece)
@@ -59,8 +96,12 @@ pub fn Finder.add(edit self, piece: [u8]) {
   @place.ready = max(@place.ready, filled - unready)
 }
 
+internal fn document_is_too_long() -> never { panic("a document has at most 2^56 bytes") }
+
 // Makes room. The cursor is within `reach` of the end, and needs `lookbehind` behind it.
 fn Finder.slide(edit self) {
+  proved require @is_idle() and @place.filled >= kept
+
   dropped = @place.filled - kept
   @window.copy_items(dropped, 0, kept)
   @place.offset += dropped
@@ -72,8 +113,22 @@ fn Finder.slide(edit self) {
 
 // Returns the next amount, or none if that will take more text.
 pub fn Finder.next(edit self) -> Candidate? {
+  claim terminates
+  claim @work_left() <= old @work_left() - Int(result is not none)
+  claim if result is some(found) {
+    max((old self).last_end(), 0) <= found.span.start < found.span.end
+      and @last_end() == found.span.end
+      and @grammar.config.has_currency(found.currency)
+  } else {
+    @is_idle() and @last_end() == (old self).last_end()
+  }
+
   text = @window[..@place.filled]
   while @place.cursor < @place.ready {
+    invariant @place.is_valid(@grammar)
+    invariant @work_left() <= old @work_left()
+    decreases @work_left()
+
     var open = @place.open.take() else {
       @place.skim(@grammar, text)
       if @place.cursor >= @place.ready { break }
@@ -102,8 +157,15 @@ pub fn Finder.end_document(edit self) { @place = Place {} }
 
 // Moves on to the next number that could be money, or past all that's ready if there's none.
 fn Place.skim(edit self, grammar: Grammar, text: [u8]) {
+  proved require max(@cursor, max(@ready, @line_end)) <= text.size
+  claim old @cursor <= @cursor <= text.size and @line_end <= text.size
+  claim @cursor >= @ready or text[@cursor].is_digit()
+  claim terminates
+
   var at = @cursor, line_end = @line_end
   while at < @ready {
+    invariant @cursor <= at <= text.size and line_end <= text.size
+
     at = next_digit(text[..@ready], at)
     if at == @ready { break }
     at += grammar.digits_to_skip(behind(text, at), ahead(text, at, edit line_end)) else break
@@ -123,6 +185,14 @@ inline fn ahead(text: [u8], at: Size, edit line_end: Size) -> [u8] {
 
 // Starts the number whose first digit is at `position` in the document, just after `history`.
 fn open_number(grammar: Grammar, history: [u8], position: Int, last_end: Int) -> Open {
+  proved require history.size <= position < longest_document and -1 <= last_end <= position
+  claim max(last_end, 0) <= result.start - result.prefix.size()
+  claim result.start + result.number.written.size() == position
+  claim result.prefix.is_in(grammar.config)
+  claim result.number.written.conventions == grammar.config.conventions
+  claim never panics
+  claim terminates
+
   var number = grammar.empty_number
   dots = Int(ends_with_leading_dot(history) and position > last_end)
   if dots > 0 { number.push_mark(:dot) }

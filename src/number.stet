@@ -143,17 +143,20 @@ pub fn Number.end_at_a_space(edit self) {
 // number has ended. Otherwise it may go on in text that hasn't arrived.
 pub fn Number.read(edit self, text: [u8], from: Size, limit: Size) -> Size {
   require from <= limit <= text.size
+  proved require @written.size() + (limit - from) <= 1 << 56
   claim from <= result <= text.size
+  claim if from < limit and text[from].is_digit() { result > from }
+  claim @written.size() <= (old @written).size() + (result - from)
   claim (@written, Int(result)) == (old @written).after(text, from, limit)
 
   var at = from
   while at < limit {
-    invariant at <= text.size
+    invariant at <= text.size and @written.size() <= (old @written).size() + (at - from)
     invariant @written.after(text, at, limit) == (old @written).after(text, from, limit)
 
     if @marks == 0 and @run_size == 0 { @starts_with_zero = text[at] == '0' }
     size = @digits.read(text[at..limit])
-    @run_size = Size.of(@run_size + size) else panic("a number has fewer than 2^56 digits")
+    @run_size += size
     proof reads_digits(@written, text, at, at + size, limit)
     proof value.reads_in_parts(Digits.new(), @written.digits, text[at..at + size])
     @written = proof_only(Written { ..@written, digits: @written.digits + text[at..at + size] })
@@ -199,6 +202,8 @@ fn Number.groups_with_space(self) -> Bool {
 }
 
 pub fn Number.push_mark(edit self, mark: Mark) {
+  require @marks < 1 << 56
+
   run = @run()
   for i in 0..convention_count {
     @stages[i] = transitions[Int(mark)][Int(run)][i][Int(@stages[i])]

@@ -87,6 +87,7 @@ pub fn Grammar.amount(
   text: [u8],
 ) -> Candidate? {
   require 0 <= digits.start <= digits.end <= 1 << 56
+  claim never panics
   claim terminates
 
   // It covers the digits, and takes nothing but the prefix and the text.

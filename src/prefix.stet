@@ -45,6 +45,7 @@ spec fn Lead.fits(self, text: [u8], floor: Int) -> Bool {
 pub fn Grammar.prefix(self, history: [u8], first: Size, last_end: Int) -> Prefix {
   require first == 0 or first + widest_label_gap <= history.size
   require -(1 << 57) <= last_end <= history.size
+  claim never panics
   claim terminates
   claim result.size() == 0 or result.size() <= history.size - max(first, last_end)
   claim result.is_in(@config)

@@ -1,12 +1,15 @@
 // This file is only here for its proofs.
 
 import ./currency { Currency }
+import ./finder { document_is_too_long }
 import ./scanner { Scanner }
 import ./settler { Amount, Candidate, Evidence, Settler }
 
-// A scanner never allocates, though the closure that it's given may.
+// A scanner never allocates, crashes or hangs, though the closure that it's given may.
 pub fn scan_without_heap(edit scanner: Scanner, chunk: [u8]) {
   claim never allocates
+  claim never panics except [document_is_too_long]
+  claim terminates
 
   scanner.push(chunk, _ => {})
   _ = scanner.finish(_ => {})

@@ -162,12 +162,11 @@ pub fn Settler.add(edit self, candidate: Candidate) {
 
 // Returns the oldest amount, unless it can still wait for evidence.
 pub fn Settler.next(edit self, has_ended: Bool) -> Amount? {
-  proved require @has_room() or not has_ended
-
   // The amounts come out one after another, each as the whole document so far says that it should.
   spec i = old (@found.size - @size)
   claim @size == old @size - Int(result is not none) and @has_room()
-  claim if result is some(amount) and is_in_order(@found) {
+  claim if has_ended and result is none { @size == 0 }
+  claim if result is some(amount) and is_in_order(@found) and (old @has_room() or not has_ended) {
     amount == amount_at(@found, i, @capacity()) and (has_ended or is_final(@found, i, @capacity()))
   }
 
@@ -204,7 +203,7 @@ pub fn Settler.next(edit self, has_ended: Bool) -> Amount? {
   if needs_evidence and @has_room() and not has_ended { return none }
 
   reason: Reason = if has_ended { :no_evidence } else { :queue_full }
-  proof if is_in_order(@found) {
+  proof if is_in_order(@found) and (@has_room() or not has_ended) {
     settles_as_described(@found, @found.size - @size, @capacity(), reason)
   }
 

@@ -13,6 +13,7 @@ const digit_set = ascii_set("0123456789")
 // Returns the size of the number that `ahead` starts with, if it can't be money.
 pub inline fn Grammar.digits_to_skip(self, behind: [u8], ahead: [u8]) -> Size? {
   claim if result is some(size) { 0 < size <= ahead.size }
+  claim never panics
   claim terminates
 
   var size: Size = 0

@@ -33,6 +33,7 @@ pub fn Digits.new() -> Digits { Digits {} }
 
 // Adds the digits at the start of the text, and returns how many there were.
 pub inline fn Digits.read(edit self, text: [u8]) -> Size {
+  proved require @dropped + text.size <= 1 << 56
   claim result <= text.size and every byte in text[..result] { byte.is_digit() }
   claim result == text.size or not text[result].is_digit()
 
@@ -50,7 +51,7 @@ pub inline fn Digits.read(edit self, text: [u8]) -> Size {
     } else {
       self = Digits {
         leading,
-        dropped: Size.of(@dropped + 1) else panic("a number has fewer than 2^56 digits"),
+        dropped: @dropped + 1,
         dropped_nonzero: @dropped_nonzero or text[at] != '0',
       }
     }

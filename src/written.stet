@@ -13,6 +13,8 @@ pub spec data Written {
   marks: List<Placed> = [],
 }
 
+pub spec fn Written.size(self) -> Int { @digits.size + @marks.size }
+
 // How many digits come after its first `count` marks, and before the next.
 spec fn Written.run_size(self, count: Int) -> Int {
   if count < 0 { return 0 }
