@@ -4,9 +4,11 @@
 // can be of any length, since it's read as it passes. The grammar is only ever given the bytes
 // `behind` a position and those `ahead` of it, which are the same wherever the chunks were cut.
 
+part progress, proofs/finder
+
 import ./chars { byte_at, is_word_before }
 import ./config { Config }
-import ./number { Number }
+import ./number { Number, Written }
 import ./phrase { Grammar, Prefix, next_digit }
 import ./settler { Candidate, Span }
 
@@ -27,8 +29,20 @@ const longest_document = 1 << 56
 // A number that's being read. `start` is its position in the document.
 type Open { start: Int, prefix: Prefix, number: Number }
 
-pub type Finder { pub readonly grammar: Grammar, window: List<u8>, place: Place = Place {} }
-  claim @window.size == window_size and @place.is_valid(@grammar)
+pub type Finder {
+  pub readonly grammar: Grammar,
+  window: List<u8>,
+  place: Place = Place {},
+
+  // The whole document so far, and the amounts that `next` has returned from it.
+  pub readonly document: ProofOnly<List<u8>> = proof_only([]),
+  pub readonly found: ProofOnly<List<Candidate>> = proof_only([]),
+}
+  claim @window.size == window_size and @place.is_valid(@grammar, @document)
+  claim @window[..@place.filled] == @document[@place.offset..]
+  // Going on from here finds just what starting again would, with all of the text at once.
+  claim @place.outlook(@grammar, @document, @found)
+    == Progress {}.run(@grammar, @document, @place.offset + @place.ready)
 
 // How far it has got in a document.
 type Place {
@@ -46,12 +60,28 @@ type Place {
   open: Open? = none,
 }
 
-spec fn Place.is_valid(self, grammar: Grammar) -> Bool {
+spec fn Place.is_valid(self, grammar: Grammar, document: [u8]) -> Bool {
   @cursor <= @filled <= window_size
     and @filled - reach <= @ready <= @filled
     and @line_end <= @filled
     and 0 <= @offset <= longest_document - @filled
     and can_be_at(grammar, @offset + @cursor, @last_end, @open)
+    and document.size == @offset + @filled
+    and (@offset == 0 or @cursor >= lookbehind)
+    and is_ready(document, @offset + @ready)
+    and (@ready == @filled or document[document.size - 1] != '\n')
+    and every i in @offset + @cursor..@offset + @line_end { document[i] != '\n' }
+}
+
+spec fn Place.progress(self, found: [Candidate]) -> Progress {
+  Progress { cursor: @offset + @cursor, last_end: @last_end, open: @open, found }
+}
+
+// Where it will be once it has scanned all that's ready.
+spec fn Place.outlook(self, grammar: Grammar, document: [u8], found: [Candidate]) -> Progress {
+  require @is_valid(grammar, document)
+
+  @progress(found).run(grammar, document, @offset + @ready)
 }
 
 // Whether the last amount, the open number and the cursor come in that order.
@@ -81,19 +111,26 @@ pub fn Finder.new(config: Config) -> Finder {
 // Takes the document's next bytes. Call `next` until it returns none before adding more.
 pub fn Finder.add(edit self, piece: [u8]) {
   proved require @is_idle() and piece.size <= piece_size
-  claim @last_end() == (old self).last_end()
+  claim @document == old @document + piece and @last_end() == (old self).last_end()
   claim @work_left() <= old @work_left() + 2 * piece.size
 
   if @place.offset + @place.filled + piece.size > longest_document { document_is_too_long() }
   if @place.filled + piece.size > window_size { @slide() }
   filled = @place.filled + piece.size
   @window[@place.filled..filled].copy_from(piece)
-  @place.filled = filled
 
   // A position can be scanned once all that could affect it has arrived.
   recent = piece.last_items(reach)
   unready = if recent.find_last('\n') is some(at) { recent.size - at - 1 } else { reach }
-  @place.ready = max(@place.ready, filled - unready)
+  ready: Size = max(@place.ready, filled - unready)
+
+  proof {
+    (limit, later) = (@place.offset + @place.ready, @place.offset + ready)
+    resumes(Progress {}, @grammar, @document, limit, piece, later)
+  }
+
+  (@place.filled, @place.ready) = (filled, ready)
+  @document = proof_only(@document + piece)
 }
 
 internal fn document_is_too_long() -> never { panic("a document has at most 2^56 bytes") }
@@ -101,6 +138,7 @@ internal fn document_is_too_long() -> never { panic("a document has at most 2^56
 // Makes room. The cursor is within `reach` of the end, and needs `lookbehind` behind it.
 fn Finder.slide(edit self) {
   proved require @is_idle() and @place.filled >= kept
+  claim @is_idle() and @place.filled == kept and @work_left() == old @work_left()
 
   dropped = @place.filled - kept
   @window.copy_items(dropped, 0, kept)
@@ -114,6 +152,7 @@ fn Finder.slide(edit self) {
 // Returns the next amount, or none if that will take more text.
 pub fn Finder.next(edit self) -> Candidate? {
   claim terminates
+  claim @found == if result is some(found) { old @found + [found] } else { old @found }
   claim @work_left() <= old @work_left() - Int(result is not none)
   claim if result is some(found) {
     max((old self).last_end(), 0) <= found.span.start < found.span.end
@@ -125,18 +164,34 @@ pub fn Finder.next(edit self) -> Candidate? {
 
   text = @window[..@place.filled]
   while @place.cursor < @place.ready {
-    invariant @place.is_valid(@grammar)
+    invariant @place.is_valid(@grammar, @document)
+    invariant @place.outlook(@grammar, @document, @found)
+      == (old @place).outlook(@grammar, @document, @found)
     invariant @work_left() <= old @work_left()
     decreases @work_left()
 
+    spec was_open = @place.open
     var open = @place.open.take() else {
-      @place.skim(@grammar, text)
+      @place.skim(@grammar, text, @document, @found)
       if @place.cursor >= @place.ready { break }
+      proof window_shows_the_same(@document, @place.offset, @place.cursor)
       position = @place.offset + @place.cursor
       open_number(@grammar, behind(text, @place.cursor), position, @place.last_end)
     }
 
+    spec begun = open
+    spec from = Progress { ..@place.progress(@found), open: was_open }
     @place.cursor = open.number.read(text, @place.cursor, @place.ready)
+    proof reads_in_steps(
+      from,
+      @grammar,
+      @document,
+      @place.offset,
+      @place.offset + @place.ready,
+      begun,
+      open.number,
+      @place.offset + @place.cursor,
+    )
     if @place.cursor >= @place.ready {
       @place.open = open
       break
@@ -144,30 +199,65 @@ pub fn Finder.next(edit self) -> Candidate? {
 
     span = Span { start: open.start, end: @place.offset + @place.cursor }
     after = ahead(text, @place.cursor, edit @place.line_end)
+    proof window_shows_the_same(@document, @place.offset, @place.cursor)
+    prove after == bytes_ahead(@document, span.end)
+    proof takes_a_step(
+      Progress { ..@place.progress(@found), open },
+      @grammar,
+      @document,
+      @place.offset + @place.ready,
+      open,
+    )
     candidate = @grammar.amount(open.prefix, open.number, span, after) else continue
     @place.last_end = candidate.span.end
     @place.cursor = candidate.span.end - @place.offset
+    @found = proof_only(@found + [candidate])
     return candidate
   }
 
   none
 }
 
-pub fn Finder.end_document(edit self) { @place = Place {} }
+pub fn Finder.end_document(edit self) {
+  claim @document.is_empty() and @found.is_empty()
+
+  (@place, @document, @found) = (Place {}, proof_only([]), proof_only([]))
+}
+
+// Once the last line has ended, it has found the same amounts however the text was cut.
+pub proof fn finds_them_all(finder: Finder) {
+  require finder.is_idle(), finder.document.last() == '\n'
+  claim finder.found == candidates_in(finder.grammar, finder.document)
+}
 
 // Moves on to the next number that could be money, or past all that's ready if there's none.
-fn Place.skim(edit self, grammar: Grammar, text: [u8]) {
-  proved require max(@cursor, max(@ready, @line_end)) <= text.size
-  claim old @cursor <= @cursor <= text.size and @line_end <= text.size
-  claim @cursor >= @ready or text[@cursor].is_digit()
+fn Place.skim(
+  edit self,
+  grammar: Grammar,
+  text: [u8],
+  document: ProofOnly<List<u8>>,
+  found: ProofOnly<List<Candidate>>,
+) {
+  proved require @is_valid(grammar, document) and text == document[@offset..] and @open is none
+  claim @is_valid(grammar, document) and @cursor >= old @cursor
+  claim @outlook(grammar, document, found) == old @outlook(grammar, document, found)
+  claim @cursor >= @ready or starts_number(grammar, document, @offset + @cursor)
   claim terminates
 
   var at = @cursor, line_end = @line_end
   while at < @ready {
-    invariant @cursor <= at <= text.size and line_end <= text.size
+    spec here = Place { ..self, cursor: at, line_end }
 
+    invariant at >= @cursor and here.is_valid(grammar, document)
+    invariant here.outlook(grammar, document, found) == @outlook(grammar, document, found)
+
+    spec from = Progress { ..@progress(found), cursor: @offset + at }
     at = next_digit(text[..@ready], at)
+    proof passes_over(from, grammar, document, @offset + at, @offset + @ready)
     if at == @ready { break }
+
+    proof window_shows_the_same(document, @offset, at)
+    proof skips(Progress { ..from, cursor: @offset + at }, grammar, document, @offset + @ready)
     at += grammar.digits_to_skip(behind(text, at), ahead(text, at, edit line_end)) else break
   }
 
@@ -178,6 +268,10 @@ inline fn behind(text: [u8], at: Size) -> [u8] { text[max(at - lookbehind, 0)..a
 
 // The rest of the line, as far as the reach.
 inline fn ahead(text: [u8], at: Size, edit line_end: Size) -> [u8] {
+  proved require max(at, line_end) <= text.size and every i in at..line_end { text[i] != '\n' }
+  claim line_end <= text.size and every i in at..line_end { text[i] != '\n' }
+  claim result == bytes_ahead(text, at)
+
   line_end = max(line_end, at)
   if byte_at(text, line_end) != '\n' { line_end += text[line_end..].find_or_end('\n') }
   text[at..min(line_end, at + reach)]

@@ -174,6 +174,30 @@ spec fn Written.stage(self, convention: Convention) -> Stage {
   if last.mark == marks_of(convention).millions { :after_millions } else { :rejected }
 }
 
+// The number once it has read one more digit or mark. Only claims use this.
+pub fn Number.with_first_of(self, text: [u8]) -> Number {
+  proved require text.size > 0 and @written.size() < 1 << 56
+  claim result.written == @written.after(text, 0, 1).0
+  claim never panics
+  claim terminates
+
+  var longer = copy self
+  _ = longer.read(text, 0, 1)
+  longer
+}
+
+// A number holds nothing that depends on how many calls it took to read it.
+pub proof fn is_what_was_written(one: Number, other: Number) {
+  require one.written == other.written
+  claim one == other
+
+  prove every convention: Convention {
+    one.stages[Int(convention)] == other.stages[Int(convention)]
+  }
+
+  prove every i in 0..convention_count { Int(Convention.all[i]) == i }
+}
+
 proof fn reads_digits(written: Written, text: [u8], from: Int, to: Int, limit: Int) {
   require 0 <= from <= to <= limit <= text.size, every i in from..to { text[i].is_digit() }
   decreases to - from
