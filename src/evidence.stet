@@ -21,6 +21,14 @@ pub spec fn amount_at(found: [Candidate], i: Int, capacity: Int) -> Amount {
   Amount { span, currency, has_sign, outcome }
 }
 
+pub spec fn first_amounts(found: [Candidate], count: Int, capacity: Int) -> [Amount] {
+  require 0 <= count <= found.size, capacity >= 0
+  claim result.size == count and every i in 0..count { result[i] == amount_at(found, i, capacity) }
+
+  if count == 0 { return [] }
+  first_amounts(found, count - 1, capacity) + [amount_at(found, count - 1, capacity)]
+}
+
 // The first conflict, or else the home currency's first evidence, or else the document's.
 pub spec fn document_verdict(found: [Candidate], home: Currency) -> Verdict {
   if first_conflict(found, none) is some((first, later)) { return :conflict(first, later) }

@@ -105,6 +105,8 @@ pub spec fn Finder.work_left(self) -> Int {
 }
 
 pub fn Finder.new(config: Config) -> Finder {
+  claim result.grammar.config == config and result.document.is_empty() and result.found.is_empty()
+
   Finder { grammar: Grammar.new(config), window: List.filled(window_size, u8(0)) }
 }
 

@@ -102,6 +102,11 @@ pub fn Settler.new(capacity: Capacity, take currencies: List<Currency>) -> Settl
 
 pub spec fn Settler.capacity(self) -> Int { @slots.size - 1 }
 
+// The amounts that have left the queue.
+pub spec fn Settler.released(self) -> [Amount] {
+  first_amounts(@found, @found.size - @size, @capacity())
+}
+
 pub fn Settler.has_room(self) -> Bool { @size < @slots.size }
 
 // Takes the document's next amount. Call `next` until it returns none before adding another.
@@ -167,7 +172,9 @@ pub fn Settler.next(edit self, has_ended: Bool) -> Amount? {
   claim @size == old @size - Int(result is not none) and @has_room()
   claim if has_ended and result is none { @size == 0 }
   claim if result is some(amount) and is_in_order(@found) and (old @has_room() or not has_ended) {
-    amount == amount_at(@found, i, @capacity()) and (has_ended or is_final(@found, i, @capacity()))
+    amount == amount_at(@found, i, @capacity())
+      and @released() == old @released() + [amount]
+      and (has_ended or is_final(@found, i, @capacity()))
   }
 
   // Only an ambiguous amount is held back, and only while its currency has shown nothing.

@@ -96,3 +96,30 @@ proof fn conflict_is_not_missed(found: [Candidate], one: Candidate) {
 
   if found[found.size - 1] != one { conflict_is_not_missed(found[..found.size - 1], one) }
 }
+
+proof fn first_evidence_lasts(found: [Candidate], size: Int, currency: Currency?) {
+  require 0 <= size <= found.size
+
+  spec early = first_evidence(found[..size], currency)
+  claim early is none or early == first_evidence(found, currency)
+
+  if size < found.size {
+    first_evidence_lasts(found[..found.size - 1], size, currency)
+  }
+}
+
+pub proof fn final_amounts_stay(found: [Candidate], next: Candidate, count: Int, capacity: Int) {
+  require 0 <= count <= found.size,
+    capacity >= 0,
+    every i in 0..count { is_final(found, i, capacity) }
+  claim every i in 0..count { is_final(found + [next], i, capacity) }
+  claim first_amounts(found + [next], count, capacity) == first_amounts(found, count, capacity)
+
+  if count > 0 {
+    final_amounts_stay(found, next, count - 1, capacity)
+    prove (found + [next])[..found.size] == found
+    prove (found + [next])[..count - 1] == found[..count - 1]
+    first_evidence_lasts(found + [next], found.size, found[count - 1].currency)
+    prove amount_at(found + [next], count - 1, capacity) == amount_at(found, count - 1, capacity)
+  }
+}
