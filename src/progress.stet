@@ -8,6 +8,16 @@ pub spec fn candidates_in(grammar: Grammar, text: [u8]) -> [Candidate] {
   Progress {}.run(grammar, text, text.size).found
 }
 
+// No number is lost by still being open when the document ends.
+pub proof fn last_number_is_ended(grammar: Grammar, text: [u8]) {
+  require text.last() == '\n', text.size <= longest_document
+
+  spec last = Progress {}.run(grammar, text, text.size)
+  claim last.cursor == text.size and last.open is none
+
+  runs_to_the_end(Progress {}, grammar, text)
+}
+
 spec data Progress {
   cursor: Int = 0,
   last_end: Int = -1,

@@ -125,3 +125,20 @@ proof fn reads_in_steps(
     number.is_what_was_written(open.number, read)
   }
 }
+
+proof fn runs_to_the_end(from: Progress, grammar: Grammar, text: [u8]) {
+  require from.is_valid(grammar), text.last() == '\n', text.size <= longest_document
+  require from.cursor + Int(from.open is not none) <= text.size
+  decreases (text.size - from.cursor, Int(from.open is not none))
+
+  spec last = from.run(grammar, text, text.size)
+  claim last.cursor == text.size and last.open is none
+
+  if from.cursor < text.size {
+    before = bytes_behind(text, from.cursor)
+    after = bytes_ahead(text, from.cursor)
+    prove from.cursor + after.size < text.size
+    unfold from.step(grammar, before, after)
+    runs_to_the_end(from.step(grammar, before, after), grammar, text)
+  }
+}
