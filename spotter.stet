@@ -7,7 +7,6 @@
 pub module
 
 must only panic explicitly
-must terminate
 
 import ./src/config
 import ./src/currency

@@ -27,7 +27,7 @@ const window_size = kept + piece_size
 const longest_document = 1 << 56
 
 // A number that's being read. `start` is its position in the document.
-type Open { start: Int, prefix: Prefix, number: Number }
+type Open { start: Size, prefix: Prefix, number: Number }
 
 pub type Finder {
   pub readonly grammar: Grammar,
@@ -37,8 +37,8 @@ pub type Finder {
   // The whole document so far, and the amounts that `next` has returned from it.
   pub readonly document: ProofOnly<List<u8>> = proof_only([]),
   pub readonly found: ProofOnly<List<Candidate>> = proof_only([]),
-}
-  claim @window.size == window_size and @place.is_valid(@grammar, @document)
+} where window.size == window_size
+  claim @place.is_valid(@grammar, @document)
   claim @window[..@place.filled] == @document[@place.offset..]
   // Going on from here finds just what starting again would, with all of the text at once.
   claim @place.outlook(@grammar, @document, @found)
@@ -47,7 +47,7 @@ pub type Finder {
 // How far it has got in a document.
 type Place {
   // The document's position of the window's first byte, and of the end of the last amount, if any.
-  offset: Int = 0,
+  offset: Size = 0,
   last_end: Int = -1,
 
   // In the window: how many bytes it has, how many of them can be scanned, and the next to scan.
@@ -59,13 +59,16 @@ type Place {
   line_end: Size = 0,
   open: Open? = none,
 }
+  where filled <= window_size
+    and cursor <= filled
+    and line_end <= filled
+    and filled - reach <= ready <= filled
+    and offset + filled <= longest_document
+    and -1 <= last_end <= offset + cursor
+    and if open is some(held) { held.start + held.number.largest_count() <= offset + cursor }
 
 spec fn Place.is_valid(self, grammar: Grammar, document: [u8]) -> Bool {
-  @cursor <= @filled <= window_size
-    and @filled - reach <= @ready <= @filled
-    and @line_end <= @filled
-    and 0 <= @offset <= longest_document - @filled
-    and can_be_at(grammar, @offset + @cursor, @last_end, @open)
+  can_be_at(grammar, @offset + @cursor, @last_end, @open)
     and document.size == @offset + @filled
     and (@offset == 0 or @cursor >= lookbehind)
     and is_ready(document, @offset + @ready)
@@ -97,11 +100,11 @@ spec fn can_be_at(grammar: Grammar, cursor: Int, last_end: Int, open: Open?) -> 
 pub spec fn Finder.last_end(self) -> Int { @place.last_end }
 
 // Whether it has scanned all that it can.
-pub spec fn Finder.is_idle(self) -> Bool { @place.cursor >= @place.ready }
+pub fn Finder.is_idle(self) -> Bool { @place.cursor >= @place.ready }
 
 // Each amount takes a byte, or ends the open number.
-pub spec fn Finder.work_left(self) -> Int {
-  2 * max(@place.filled - @place.cursor, 0) + Int(@place.open is not none)
+pub fn Finder.work_left(self) -> Int {
+  2 * (@place.filled - @place.cursor) + Int(@place.open is not none)
 }
 
 pub fn Finder.new(config: Config) -> Finder {
@@ -112,7 +115,7 @@ pub fn Finder.new(config: Config) -> Finder {
 
 // Takes the document's next bytes. Call `next` until it returns none before adding more.
 pub fn Finder.add(edit self, piece: [u8]) {
-  proved require @is_idle() and piece.size <= piece_size
+  require @is_idle() and piece.size <= piece_size
   claim @document == old @document + piece and @last_end() == (old self).last_end()
   claim @work_left() <= old @work_left() + 2 * piece.size
 
@@ -139,21 +142,26 @@ internal fn document_is_too_long() -> never { panic("a document has at most 2^56
 
 // Makes room. The cursor is within `reach` of the end, and needs `lookbehind` behind it.
 fn Finder.slide(edit self) {
-  proved require @is_idle() and @place.filled >= kept
-  claim @is_idle() and @place.filled == kept and @work_left() == old @work_left()
+  require @is_idle() and @place.filled >= kept
+  claim @place.filled == kept and @place.offset + kept == old (@place.offset + @place.filled)
+  claim @is_idle() and @work_left() == old @work_left()
 
   dropped = @place.filled - kept
   @window.copy_items(dropped, 0, kept)
-  @place.offset += dropped
-  @place.filled = kept
-  @place.ready -= dropped
-  @place.cursor -= dropped
-  @place.line_end = 0
+  @place = Place {
+    ..@place,
+    offset: @place.offset + dropped,
+    filled: kept,
+    ready: @place.ready - dropped,
+    cursor: @place.cursor - dropped,
+    line_end: 0,
+  }
 }
 
 // Returns the next amount, or none if that will take more text.
 pub fn Finder.next(edit self) -> Candidate? {
   claim terminates
+  claim result is not none or @is_idle()
   claim @found == if result is some(found) { old @found + [found] } else { old @found }
   claim @work_left() <= old @work_left() - Int(result is not none)
   claim if result is some(found) {
@@ -161,7 +169,7 @@ pub fn Finder.next(edit self) -> Candidate? {
       and @last_end() == found.span.end
       and @grammar.config.has_currency(found.currency)
   } else {
-    @is_idle() and @last_end() == (old self).last_end()
+    @last_end() == (old self).last_end()
   }
 
   text = @window[..@place.filled]
@@ -211,8 +219,8 @@ pub fn Finder.next(edit self) -> Candidate? {
       open,
     )
     candidate = @grammar.amount(open.prefix, open.number, span, after) else continue
-    @place.last_end = candidate.span.end
     @place.cursor = candidate.span.end - @place.offset
+    @place.last_end = candidate.span.end
     @found = proof_only(@found + [candidate])
     return candidate
   }
@@ -240,7 +248,8 @@ fn Place.skim(
   document: ProofOnly<List<u8>>,
   found: ProofOnly<List<Candidate>>,
 ) {
-  proved require @is_valid(grammar, document) and text == document[@offset..] and @open is none
+  require text.size == @filled and @open is none
+  proved require @is_valid(grammar, document) and text == document[@offset..]
   claim @is_valid(grammar, document) and @cursor >= old @cursor
   claim @outlook(grammar, document, found) == old @outlook(grammar, document, found)
   claim @cursor >= @ready or starts_number(grammar, document, @offset + @cursor)
@@ -250,7 +259,8 @@ fn Place.skim(
   while at < @ready {
     spec here = Place { ..self, cursor: at, line_end }
 
-    invariant at >= @cursor and here.is_valid(grammar, document)
+    invariant @cursor <= at <= text.size and line_end <= text.size
+    invariant here.is_valid(grammar, document)
     invariant here.outlook(grammar, document, found) == @outlook(grammar, document, found)
 
     spec from = Progress { ..@progress(found), cursor: @offset + at }
@@ -270,7 +280,8 @@ inline fn behind(text: [u8], at: Size) -> [u8] { text[max(at - lookbehind, 0)..a
 
 // The rest of the line, as far as the reach.
 inline fn ahead(text: [u8], at: Size, edit line_end: Size) -> [u8] {
-  proved require max(at, line_end) <= text.size and every i in at..line_end { text[i] != '\n' }
+  require at <= text.size and line_end <= text.size
+  proved require every i in at..line_end { text[i] != '\n' }
   claim line_end <= text.size and every i in at..line_end { text[i] != '\n' }
   claim result == bytes_ahead(text, at)
 
@@ -281,7 +292,8 @@ inline fn ahead(text: [u8], at: Size, edit line_end: Size) -> [u8] {
 
 // Starts the number whose first digit is at `position` in the document, just after `history`.
 fn open_number(grammar: Grammar, history: [u8], position: Int, last_end: Int) -> Open {
-  proved require history.size <= position < longest_document and -1 <= last_end <= position
+  require history.size <= position < longest_document and -1 <= last_end <= position
+  claim result.start + result.number.largest_count() <= position
   claim max(last_end, 0) <= result.start - result.prefix.size()
   claim result.start + result.number.written.size() == position
   claim result.prefix.is_in(grammar.config)

@@ -120,6 +120,7 @@ pub type Number {
 
 pub fn Number.new(conventions: [Convention]) -> Number {
   claim result.written == Written { conventions }
+  claim result.largest_count() == 0
 
   var stages = [Stage.rejected; convention_count]
   for i, convention in conventions {
@@ -133,6 +134,9 @@ pub fn Number.new(conventions: [Convention]) -> Number {
   Number { stages, written: proof_only(Written { conventions }) }
 }
 
+// No count grows by more than one for each byte that's read.
+pub fn Number.largest_count(self) -> Size { max(@marks, max(@run_size, @digits.dropped)) }
+
 // Keeps the end of a date apart from what follows it, as in "07/01/27 450,00".
 pub fn Number.end_at_a_space(edit self) {
   @may_have_spaces = false
@@ -143,15 +147,16 @@ pub fn Number.end_at_a_space(edit self) {
 // number has ended. Otherwise it may go on in text that hasn't arrived.
 pub fn Number.read(edit self, text: [u8], from: Size, limit: Size) -> Size {
   require from <= limit <= text.size
-  proved require @written.size() + (limit - from) <= 1 << 56
-  claim from <= result <= text.size
+  require @largest_count() + (limit - from) <= 1 << 56
+  claim from <= result <= text.size and @largest_count() <= old @largest_count() + (result - from)
   claim if from < limit and text[from].is_digit() { result > from }
   claim @written.size() <= (old @written).size() + (result - from)
   claim (@written, Int(result)) == (old @written).after(text, from, limit)
 
   var at = from
   while at < limit {
-    invariant at <= text.size and @written.size() <= (old @written).size() + (at - from)
+    invariant at <= text.size and @largest_count() <= old @largest_count() + (at - from)
+    invariant @written.size() <= (old @written).size() + (at - from)
     invariant @written.after(text, at, limit) == (old @written).after(text, from, limit)
 
     if @marks == 0 and @run_size == 0 { @starts_with_zero = text[at] == '0' }
@@ -203,6 +208,7 @@ fn Number.groups_with_space(self) -> Bool {
 
 pub fn Number.push_mark(edit self, mark: Mark) {
   require @marks < 1 << 56
+  claim @marks == old @marks + 1 and @run_size == 0
 
   run = @run()
   for i in 0..convention_count {

@@ -31,7 +31,7 @@ pub type Grammar {
   // The recognizers, before their first digit.
   pub readonly empty_number: Number,
   pub readonly config: ProofOnly<Config>,
-}
+} where empty_number.largest_count() == 0
   claim @home == @config.home
   claim @empty_number.written == Written { conventions: @config.conventions }
   claim every meaning: Meaning {
@@ -91,10 +91,8 @@ pub fn Grammar.amount(
   claim terminates
 
   // It covers the digits, and takes nothing but the prefix and the text.
-  claim if result is some(Candidate { span, .. }) {
-    digits.start - prefix.size() <= span.start <= digits.start
-      and digits.end <= span.end <= digits.end + text.size
-  }
+  claim if result is some(found) { 0 <= digits.start - found.span.start <= prefix.size() }
+  claim if result is some(found) { digits.end <= found.span.end <= digits.end + text.size }
 
   // Its currency is a configured one, and with no sign it's the home currency.
   claim if result is some(found) and prefix.is_in(@config) {

@@ -36,7 +36,7 @@ spec fn Prefix.has_sure_sign(self) -> Bool {
 }
 
 // Whether a lead is within the text, and leaves alone the amount that ends at `floor`.
-spec fn Lead.fits(self, text: [u8], floor: Int) -> Bool {
+fn Lead.fits(self, text: [u8], floor: Int) -> Bool {
   @size == 0 or @size <= text.size - max(floor, 0)
 }
 
@@ -76,13 +76,15 @@ pub fn Grammar.prefix(self, history: [u8], first: Size, last_end: Int) -> Prefix
 
 // Reads backward over a minus and currency signs, in either order.
 fn Grammar.extend_lead(self, inner: Lead, text: [u8], floor: Int) -> Lead {
-  proved require inner.fits(text, floor) and floor <= text.size
-  claim result.fits(text, floor) and (result == inner or result.size > inner.size)
+  require inner.fits(text, floor) and floor <= text.size
+  claim result.fits(text, floor)
+  claim result == inner or result.size > inner.size
   claim result.sign == inner.sign or (result.sign is not :missing and result.sign.is_in(@config))
 
   var lead = inner
   loop {
-    invariant lead.fits(text, floor) and (lead == inner or lead.size > inner.size)
+    invariant lead.fits(text, floor)
+    invariant lead == inner or lead.size > inner.size
     invariant lead.sign == inner.sign or (lead.sign is not :missing and lead.sign.is_in(@config))
     decreases text.size - lead.size
 

@@ -79,7 +79,7 @@ pub fn Scanner.finish(edit self, emit: fn(Amount)) -> Verdict {
 
 // Reads on from `done` bytes into the chunk, until an amount is ready or the chunk is used up.
 fn Scanner.next(edit self, chunk: [u8], edit done: Size) -> Amount? {
-  require done <= chunk.size
+  proved require done <= chunk.size
   claim old done <= done <= chunk.size and @pushed() == old @pushed() + chunk[old done..done]
   claim @emitted()
     == if result is some(amount) { old @emitted() + [amount] } else { old @emitted() }
@@ -88,6 +88,7 @@ fn Scanner.next(edit self, chunk: [u8], edit done: Size) -> Amount? {
   }
 
   claim result is none or 0 <= @work_left(chunk, done) < old @work_left(chunk, done)
+  claim terminates
 
   loop {
     invariant are_in_step(@finder, @settler) and has_no_regrets(@settler)
@@ -116,6 +117,6 @@ fn Scanner.next(edit self, chunk: [u8], edit done: Size) -> Amount? {
 }
 
 // This falls as bytes move into the finder, and as amounts move into the settler and out of it.
-spec fn Scanner.work_left(self, chunk: [u8], done: Size) -> Int {
+fn Scanner.work_left(self, chunk: [u8], done: Size) -> Int {
   5 * max(chunk.size - done, 0) + 2 * @finder.work_left() + @settler.size
 }

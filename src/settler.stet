@@ -84,7 +84,7 @@ pub type Settler {
   claim @overall == document_verdict(@found, @currencies[0])
 
 // The home currency is the first of `currencies`.
-pub fn Settler.new(capacity: Capacity, take currencies: List<Currency>) -> Settler {
+internal fn Settler.new(capacity: Capacity, take currencies: List<Currency>) -> Settler {
   proved require currencies.size > 0 and are_distinct(currencies)
   claim result.is_fresh() and result.found.is_empty()
   claim result.capacity() == capacity and result.currencies == currencies
@@ -110,7 +110,7 @@ pub spec fn Settler.released(self) -> [Amount] {
 pub fn Settler.has_room(self) -> Bool { @size < @slots.size }
 
 // Takes the document's next amount. Call `next` until it returns none before adding another.
-pub fn Settler.add(edit self, candidate: Candidate) {
+internal fn Settler.add(edit self, candidate: Candidate) {
   require @has_room()
   proved require is_listed(candidate.currency, @currencies)
   claim @found == old @found + [candidate] and @size == old @size + 1
@@ -242,8 +242,10 @@ fn Settler.verdict_on(self, currency: Currency) -> Verdict {
 
 fn Settler.index_of(self, currency: Currency) -> Size {
   proved require is_listed(currency, @currencies)
+  claim result < @currencies.size and @currencies[result].has_code_of(currency)
 
-  @currencies.find_where(known => known.has_code_of(currency)) else never
+  @currencies.find_where(known => known.has_code_of(currency))
+    else panic("every amount is in one of the configured currencies")
 }
 
 // Whether it holds no amount and no evidence.

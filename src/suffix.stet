@@ -53,8 +53,9 @@ fn has_bank_mark(text: [u8]) -> Bool {
 
 // Reads what follows the scale. A bracket may close before a sign, as in (5) COP, or after it.
 fn Grammar.read_suffix(self, prefix: Prefix, scale: Scale, is_money: Bool, text: [u8]) -> Phrase {
-  proved require scale.size <= text.size
-  claim result.before <= prefix.size() and result.after <= text.size
+  require scale.size <= text.size
+  claim result.before <= prefix.size()
+  claim result.after <= text.size
   claim if prefix.is_in(@config) { result.sign.is_in(@config) }
   claim if prefix.has_sure_sign() { result.sign is not :missing and not result.is_in_doubt }
 

@@ -26,14 +26,15 @@ const powers_of_ten: [u64; 19] = [
 // A run of digits of any length, in a fixed space. Digits after the first 19 that matter can only
 // make a value too large or give it a fraction, so it's enough to count them and to note whether
 // any wasn't zero.
-pub type Digits { leading: u64 = 0, dropped: Size = 0, dropped_nonzero: Bool = false }
+pub type Digits { leading: u64 = 0, pub readonly dropped: Size = 0, dropped_nonzero: Bool = false }
   where leading < 10 * full and (leading >= full or (dropped == 0 and not dropped_nonzero))
 
 pub fn Digits.new() -> Digits { Digits {} }
 
 // Adds the digits at the start of the text, and returns how many there were.
 pub inline fn Digits.read(edit self, text: [u8]) -> Size {
-  proved require @dropped + text.size <= 1 << 56
+  require @dropped + text.size <= 1 << 56
+  claim @dropped <= old @dropped + result
   claim result <= text.size and every byte in text[..result] { byte.is_digit() }
   claim result == text.size or not text[result].is_digit()
 
@@ -43,6 +44,7 @@ pub inline fn Digits.read(edit self, text: [u8]) -> Size {
 
   var leading = @leading, at: Size = 0
   while at < text.size and text[at].is_digit() {
+    invariant @dropped <= old @dropped + at
     invariant leading < 10 * full and (leading >= full or (@dropped == 0 and not @dropped_nonzero))
     invariant Digits { ..self, leading } == (old self).after(text[..at])
 

@@ -176,7 +176,7 @@ spec fn Written.stage(self, convention: Convention) -> Stage {
 
 // The number once it has read one more digit or mark. Only claims use this.
 pub fn Number.with_first_of(self, text: [u8]) -> Number {
-  proved require text.size > 0 and @written.size() < 1 << 56
+  require text.size > 0 and @largest_count() < 1 << 56
   claim result.written == @written.after(text, 0, 1).0
   claim never panics
   claim terminates
