@@ -7,6 +7,7 @@
 pub module
 
 must only panic explicitly
+must terminate
 
 import ./src/config
 import ./src/currency

@@ -160,7 +160,6 @@ fn Finder.slide(edit self) {
 
 // Returns the next amount, or none if that will take more text.
 pub fn Finder.next(edit self) -> Candidate? {
-  claim terminates
   claim result is not none or @is_idle()
   claim @found == if result is some(found) { old @found + [found] } else { old @found }
   claim @work_left() <= old @work_left() - Int(result is not none)
@@ -250,7 +249,8 @@ fn Place.skim(
 ) {
   require text.size == @filled and @open is none
   proved require @is_valid(grammar, document) and text == document[@offset..]
-  claim @is_valid(grammar, document) and @cursor >= old @cursor
+  claim @cursor >= old @cursor and (@cursor >= @ready or text[@cursor].is_digit())
+  claim @is_valid(grammar, document)
   claim @outlook(grammar, document, found) == old @outlook(grammar, document, found)
   claim @cursor >= @ready or starts_number(grammar, document, @offset + @cursor)
   claim terminates
@@ -264,12 +264,14 @@ fn Place.skim(
     invariant here.outlook(grammar, document, found) == @outlook(grammar, document, found)
 
     spec from = Progress { ..@progress(found), cursor: @offset + at }
-    at = next_digit(text[..@ready], at)
-    proof passes_over(from, grammar, document, @offset + at, @offset + @ready)
-    if at == @ready { break }
+    if not text[at].is_digit() {
+      at = next_digit(text[..@ready], at + 1)
+      proof passes_over(from, grammar, document, @offset + at, @offset + @ready)
+      continue
+    }
 
     proof window_shows_the_same(document, @offset, at)
-    proof skips(Progress { ..from, cursor: @offset + at }, grammar, document, @offset + @ready)
+    proof skips(from, grammar, document, @offset + @ready)
     at += grammar.digits_to_skip(behind(text, at), ahead(text, at, edit line_end)) else break
   }
 

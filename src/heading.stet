@@ -18,6 +18,8 @@ fn Grammar.is_heading(self, text: [u8], first: Size, colon: Size) -> Bool {
 
   var at = colon
   while at > first {
+    decreases at
+
     word = @before.ending_at(text, first, at)
     if word is some(Found { meaning: :label, edge }) {
       if starts_column(text, edge) { return true }

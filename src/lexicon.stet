@@ -134,12 +134,14 @@ pub inline fn Lexicon.starting_at(self, text: [u8], start: Size) -> Found<Meanin
 }
 
 fn Lexicon.walk_forward(self, text: [u8], start: Size) -> Found<Meaning>? {
-  claim if result is some(word) { start < word.edge <= text.size and @knows(word.meaning) }
+  claim if result is some(word) { start < word.edge <= text.size }
+  claim if result is some(word) { @knows(word.meaning) }
 
   var node = u32(0), found: Found<Meaning>? = none
   for at in start..text.size {
     invariant node < @meanings.size
-    invariant if found is some(word) { start < word.edge <= text.size and @knows(word.meaning) }
+    invariant if found is some(word) { start < word.edge <= text.size }
+    invariant if found is some(word) { @knows(word.meaning) }
 
     node = @step(node, text[at])
     if node == 0 { break }
@@ -160,12 +162,14 @@ pub inline fn Lexicon.ending_at(self, text: [u8], floor: Size, end: Size) -> Fou
 
 fn Lexicon.walk_backward(self, text: [u8], floor: Size, end: Size) -> Found<Meaning>? {
   require end <= text.size
-  claim if result is some(word) { floor <= word.edge < end and @knows(word.meaning) }
+  claim if result is some(word) { floor <= word.edge < end }
+  claim if result is some(word) { @knows(word.meaning) }
 
   var node = u32(0), found: Found<Meaning>? = none
   for at in reverse floor..end {
     invariant node < @meanings.size
-    invariant if found is some(word) { floor <= word.edge < end and @knows(word.meaning) }
+    invariant if found is some(word) { floor <= word.edge < end }
+    invariant if found is some(word) { @knows(word.meaning) }
 
     node = @step(node, text[at])
     if node == 0 { break }

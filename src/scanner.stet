@@ -88,7 +88,6 @@ fn Scanner.next(edit self, chunk: [u8], edit done: Size) -> Amount? {
   }
 
   claim result is none or 0 <= @work_left(chunk, done) < old @work_left(chunk, done)
-  claim terminates
 
   loop {
     invariant are_in_step(@finder, @settler) and has_no_regrets(@settler)

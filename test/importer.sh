@@ -15,7 +15,7 @@ readme_block() { sed -n "/^\`\`\`$1\$/,/^\`\`\`\$/p" "$package/README.md" | sed 
 
 stet new . tool empty
 stet add "$package" finance/spotter > added 2>&1 || { cat added; exit 1; }
-if grep "unproved guard" added; then exit 1; fi
+if grep -E "unproved guard|may not terminate" added; then exit 1; fi
 
 readme_block stet > src/main.stet
 stet prove --thorough
