@@ -40,3 +40,8 @@ test "a date can't settle an amount by taking its sign" {
   text = each("15.03 COP 45.000", "15.03 COP     45.000", "15.03 COP 500 $1.500", "Fecha 15.03 COP")
   expect spotter.scan(text).verdict == :no_evidence
 }
+
+test "a $ or a scale makes a number look like money to the sign beside it" {
+  expect taken("$50 USD 3 items") == "$50 USD"
+  expect taken("2 USD   50 mil") == "USD   50 mil"
+}

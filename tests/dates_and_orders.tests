@@ -47,3 +47,16 @@ test "a year doesn't become the thousands of the next amount" {
   expect found_with("07/01/27 450,00 €", Config { conventions: [:french] })
     == "450,00 € = EUR 450.00"
 }
+
+test "the end of a code settles nothing, even before a currency" {
+  expect spotter.scan("$1.500 {each("ORD-", "07/", "12_")}12.34 COP").verdict == :no_evidence
+}
+
+test "a sign and a colon don't make money of a date or a code" {
+  expect found("USD:{each("07/01/2027", "12_4471")}") == ""
+}
+
+test "money that's only a little like a date or a time is still found" {
+  expect found("Local 5:1.234,56") == "1.234,56 = [COP] 1234.56"
+  expect found("USD 1,23,45") == "USD 1,23,45 = USD unreadable"
+}

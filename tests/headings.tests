@@ -160,3 +160,7 @@ test "labels that aren't a heading leave the next column alone" (seed: u64) {
     expect scan_in_chunks(edit scanner, text, 7).amounts.size == 1
   }
 }
+
+test "a heading doesn't reach over a wide gap, or a colon with no space" {
+  expect spotter.scan("{each("Factura  de ", "Factura:")}pedido:     4.500").amounts.size == 1
+}

@@ -30,3 +30,8 @@ test found {
   "5€-9€"                => "5€ = EUR 5.00; 9€ = EUR 9.00"
   "$5.-"                 => "$5 = COP 5.00"
 }
+
+test "a trailing minus may end any kind of column" {
+  end = each("", "\n", "\r", "\t", ";", "|", "\"", " ", "\u{a0}")
+  expect found("$500,00-{end}") == "$500,00- = COP -500.00"
+}

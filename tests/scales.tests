@@ -36,3 +36,20 @@ test "a caller can say what M means" {
   config.words.push(Word { text: "M", meaning: :scale(6) })
   expect found_with("$1,5M", config) == "$1,5M = COP 1500000.00"
 }
+
+// The proofs take the words' meanings as given, so this repeats them.
+test "each default scale has its power of ten" {
+  (spellings, value) = each(
+    ("mil|k|thousand", "7000.00"),
+    ("millón|millon|millones|million|millions", "7000000.00"),
+    ("billion|billions", "7000000000.00"),
+    ("billón|billon|billones", "7000000000000.00"),
+    ("m|mm|mill|bn|miles|millón y medio|millones y medio", "unreadable"),
+  )
+
+  for word in spellings.split('|') { expect found("$7 {word}") == "$7 {word} = COP {value}" }
+}
+
+test "a second scale only counts if it's larger" {
+  expect found("$2 millones {each("mil", "millones")}") == "$2 millones = COP 2000000.00"
+}

@@ -57,3 +57,33 @@ test "a caller can choose the home currency, and add or redefine words" {
   expect found_with("$1.500, 9 pesos, S/ 4", config)
     == "$1.500 = CLP 1500; 9 pesos = CLP 9; S/ 4 = PEN 4.00"
 }
+
+test "a number is only unreadable beside a space if it could be grouped by it" {
+  expect found("5 000 COP") == "000 COP = COP unreadable"
+  expect found("$45 000,5") == "$45 = COP unreadable"
+  expect found("$5 120,000.50") == "$5 = COP 5.00; 120,000.50 = [COP] 120000.50"
+  expect found("2 12,50 COP") == "12,50 COP = COP 12.50"
+  expect found("4,5 450 COP") == "450 COP = COP 450.00"
+  expect found_with("$07 450", Config { conventions: [:french] }) == "$07 = COP 7.00"
+}
+
+// The proofs take the words' meanings as given, so this repeats them.
+test "each default sign and name has its currency, and that currency's smallest unit" {
+  (spellings, code, units) = each(
+    ("$|COP|COP$|COL$|peso|pesos|pesos colombianos|m/cte|m.cte|m/l|m.l", "COP", 700),
+    ("USD|US$|U$|U$S|USD$|dólar|dólares|dolar|dolares|dollar|dollars", "USD", 700),
+    ("EUR|€|euro|euros", "EUR", 700),
+    ("GBP|£", "GBP", 700),
+    ("BRL|R$", "BRL", 700),
+    ("CAD|CA$", "CAD", 700),
+    ("ARS|AR$|ARS$", "ARS", 700),
+    ("MXN|MX$|pesos mexicanos", "MXN", 700),
+    ("CLP|CLP$", "CLP", 7),
+  )
+
+  for word in spellings.split('|') {
+    expect spotter.scan("7 {word}").amounts is [amount]
+      and amount.currency.code() == code
+      and amount.outcome == :certain(:exact(units))
+  }
+}

@@ -9,6 +9,7 @@ test found {
   "Ajuste;-0,50;"       => "-0,50 = [COP] -0.50"
   "Comisión (1.500)"    => "(1.500) = [COP] -1500.00 or -1.50 (no_evidence)"
   "unos 50 mil"         => "50 mil = [COP] 50000.00"
+  "Ventas 450.000"      => "450.000 = [COP] 450000.00 or 450.00 (no_evidence)"
   "Factura: 1.234,56"   => "1.234,56 = [COP] 1234.56"
   "Total pedido 45.000" => "45.000 = [COP] 45000.00 or 45.00 (no_evidence)"
   "$10,50-20,50"        => "$10,50 = COP 10.50; 20,50 = [COP] 20.50"
@@ -20,6 +21,7 @@ test "other numbers are passed over, and settle nothing" {
     "4471",
     "(601) 555 0101",
     "4,5",
+    "0.500",
     "07.01",
     "07.01.2027",
     "Fecha 15.03",
