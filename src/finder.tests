@@ -1,5 +1,7 @@
 import random
+import unicode
 
+import ./config { Word }
 import ./scanner { Scanner }
 import ./settler { Amount, Settler }
 
@@ -29,6 +31,13 @@ fn plain_scan(config: Config, text: [u8]) -> List<Amount> {
   amounts
 }
 
+fn scan(config: Config, text: [u8]) -> List<Amount> {
+  var scanner = Scanner.new(config), amounts = List<Amount>()
+  scanner.push(text, amount => amounts.push(amount))
+  _ = scanner.finish(amount => amounts.push(amount))
+  amounts
+}
+
 // Every word that the scanner knows, among plenty of numbers and punctuation.
 test "the scanner matches the plain version" (seed: u64) {
   config = Config { conventions: each([:colombian, :english], [:colombian, :french, :swiss]) }
@@ -43,8 +52,21 @@ test "the scanner matches the plain version" (seed: u64) {
     }
   }
 
-  var scanner = Scanner.new(config), amounts = List<Amount>()
-  scanner.push(text, amount => amounts.push(amount))
-  _ = scanner.finish(amount => amounts.push(amount))
-  expect amounts == plain_scan(config, text)
+  expect scan(config, text) == plain_scan(config, text)
+}
+
+// No claim says that skimming loses nothing. In capitals, this word is as long as any can be.
+test "skimming loses no amount, however long its number, its gap and its sign" {
+  var config = Config {}
+  config.words.push(Word { text: "ΐ".repeat(32), meaning: :sign(config.home) })
+  sign = each("USD", unicode.upper("ΐ".repeat(32)))
+  digits = "0".repeat(each(0, 31, 32, 33, 64, 250, 300)) + "7"
+  var text = ""
+  for size in 0..260 {
+    gap = " ".repeat(size)
+    text.add("{digits}{gap}{sign}\n{sign}{gap}{digits}\n")
+  }
+
+  amounts = scan(config, text)
+  expect amounts.size > 100 and amounts == plain_scan(config, text)
 }
