@@ -32,21 +32,24 @@ pub fn Lexicon.new(words: [(Text, Meaning)], direction: Direction) -> Lexicon<Me
     if held is some(meaning) { is_among(meaning, words) }
   }
 
-  var spellings = List<(List<u8>, Meaning)>()
+  var spellings = List<(Text, Meaning)>()
   for (text, meaning) in words {
     invariant every spelling in spellings { is_among(spelling.1, words) }
 
     for cased in [unicode.lower(text), unicode.upper(text)] {
       invariant every spelling in spellings { is_among(spelling.1, words) }
 
-      bytes = cased.bytes.lower_ascii()
-      spellings.push((if direction is :backward { bytes.reversed() } else { bytes }, meaning))
+      spellings.push((cased, meaning))
     }
   }
 
   var is_used = [false; 256]
-  for (bytes, _) in spellings {
-    for byte in bytes { is_used[byte] = true }
+  for (text, _) in spellings {
+    for byte in text.bytes { is_used[byte.lower_ascii()] = true }
+    if text.is_ascii() { continue }
+    for char in text.chars {
+      for byte in "{other_case(char)}".bytes { is_used[byte] = true }
+    }
   }
 
   (class_of, classes) = byte_classes(is_used)
@@ -58,12 +61,12 @@ pub fn Lexicon.new(words: [(Text, Meaning)], direction: Direction) -> Lexicon<Me
     meanings: [none],
   }
 
-  for (bytes, meaning) in spellings {
+  for (text, meaning) in spellings {
     invariant every held in lexicon.meanings {
       if held is some(known) { is_among(known, words) }
     }
 
-    lexicon.insert(bytes, meaning)
+    lexicon.insert(text, direction, meaning)
   }
 
   lexicon
@@ -92,29 +95,83 @@ fn byte_classes(is_used: [Bool; 256]) -> ([u8; 256], Size) {
   (class_of, Int(last) + 1)
 }
 
-fn Lexicon.insert(edit self, bytes: [u8], meaning: Meaning) {
+fn Lexicon.insert(edit self, text: Str, direction: Direction, meaning: Meaning) {
   claim every i, held in @meanings {
     held is none
       or identical(held, some(meaning))
       or (i < old @meanings.size and identical(held, (old @meanings)[i]))
   }
 
+  bytes = direction.bytes_of(text)
   @pairs.add(bytes)
-  var node = u32(0)
-  for byte in bytes {
-    invariant node < @meanings.size
+  node = if text.is_ascii() { @add_path(0, bytes, none) } else { @add_letters(text, direction) }
+  @meanings[node] = meaning
+}
+
+// Both cases of a letter lead to the same node, so a word may mix them. Returns the last node.
+fn Lexicon.add_letters(edit self, text: Str, direction: Direction) -> u32 {
+  claim result < @meanings.size and only_adds_nodes(old @meanings, @meanings)
+
+  var node = u32(0), chars = text.char_list()
+  if direction is :backward { chars.reverse() }
+  for char in chars {
+    invariant node < @meanings.size and only_adds_nodes(old @meanings, @meanings)
+
+    next = @add_path(node, direction.bytes_of("{char}"), none)
+    _ = @add_path(node, direction.bytes_of("{other_case(char)}"), next)
+    node = next
+  }
+
+  node
+}
+
+// Adds any edges that these bytes lack, and returns where they lead. A new last edge goes to `end`.
+fn Lexicon.add_path(edit self, start: u32, bytes: [u8], end: u32?) -> u32 {
+  proved require start < @meanings.size and (end else 0) < @meanings.size
+  claim result < @meanings.size and only_adds_nodes(old @meanings, @meanings)
+
+  var node = start
+  for i, byte in bytes {
+    invariant node < @meanings.size and only_adds_nodes(old @meanings, @meanings)
 
     if @step(node, byte) == 0 {
-      added = u32.of(@meanings.size) else panic("the words have fewer than 2^32 bytes in all")
-      @edges[Int(node) * @row_size + @class_of[byte]] = added
-      @edges.grow_by(@row_size, 0)
-      @meanings.push(none)
+      next = if i == bytes.size - 1 and end is some(shared) { shared } else { @add_node() }
+      @edges[Int(node) * @row_size + @class_of[byte]] = next
     }
 
     node = @step(node, byte)
   }
 
-  @meanings[node] = meaning
+  node
+}
+
+fn Lexicon.add_node(edit self) -> u32 {
+  claim result == old @meanings.size and identical(@meanings, old @meanings + [none])
+
+  added = u32.of(@meanings.size) else panic("the words need fewer than 2^32 nodes")
+  @edges.grow_by(@row_size, 0)
+  @meanings.push(none)
+  added
+}
+
+spec fn only_adds_nodes<Meaning: Plain>(before: [Meaning?], after: [Meaning?]) -> Bool {
+  before.size <= after.size and every i, held in after {
+    if i < before.size { identical(held, before[i]) } else { held is none }
+  }
+}
+
+// The letter itself, unless it's one of a pair like ñ and Ñ.
+fn other_case(char: Char) -> Char {
+  (lower, upper) = (unicode.lower_char(char), unicode.upper_char(char))
+  if unicode.upper_char(lower) != upper or unicode.lower_char(upper) != lower { return char }
+  if char == lower { upper } else if char == upper { lower } else { char }
+}
+
+// A word's bytes, in the order in which they're searched.
+fn Direction.bytes_of(self, text: Str) -> List<u8> {
+  var bytes = text.bytes.lower_ascii()
+  if self is :backward { bytes.reverse() }
+  bytes
 }
 
 inline fn Lexicon.step(self, node: u32, byte: u8) -> u32 {

@@ -1,3 +1,5 @@
+import random { Rng }
+
 const words: List<(Text, Int)> = [
   ("mil", 0),
   ("millón", 1),
@@ -36,4 +38,41 @@ test last_word {
   "2×mil", 0  => (6, 3)
   "símil", 0  => none
   "7mil", 0   => none
+}
+
+fn is_word_char(char: Char?) -> Bool { char is some('a'..='z' | '0'..='9' | 'ñ') }
+
+// The plain version tries every word against the start of a text that's in lower case.
+fn plain_word(known: [List<Char>], text: [Char]) -> (Int, Int)? {
+  var best: (Int, Int)? = none
+  for meaning, word in known {
+    if text.first_items(word.size) != word { continue }
+    if is_word_char(word.last()) and is_word_char(text.get(word.size)) { continue }
+    size = word.sum(char => Int(char.utf8_size()))
+    if size >= (best?.1 else 0) { best = (meaning, size) }
+  }
+
+  best
+}
+
+// With so few characters, words often repeat or start one another.
+fn some_text(edit rng: Rng, longest: Size) -> Text {
+  chars = ["a", "A", "z", "ñ", "Ñ", "ы", "Ы", "7", "$", " ", "€"]
+  List.filled_by(1 + rng.below(longest), _ => chars[rng.below(chars.size)]).join("")
+}
+
+test "any words are found as the plain version finds them" (seed: u64) {
+  var rng = random.new(seed)
+  given = List.filled_by(20, i => (some_text(edit rng, 3), Int(i)))
+  known = given.map(((text, _)) => unicode.lower(text).char_list())
+  reversed = known.map(word => word.reversed())
+  (forward, backward) = (Lexicon<Int>.new(given, :forward), Lexicon<Int>.new(given, :backward))
+  for _ in 0..100 {
+    text = some_text(edit rng, 5)
+    chars = unicode.lower(text).char_list()
+    expect forward.starting_at(text, 0).map(word => (word.meaning, Int(word.edge)))
+      == plain_word(known, chars)
+    expect backward.ending_at(text, 0, text.size).map(word => (word.meaning, text.size - word.edge))
+      == plain_word(reversed, chars.reversed())
+  }
 }

@@ -53,3 +53,10 @@ test "each default scale has its power of ten" {
 test "a second scale only counts if it's larger" {
   expect found("$2 millones {each("mil", "millones")}") == "$2 millones = COP 2000000.00"
 }
+
+test "a caller's word is known with a capital, though its letters aren't ASCII" {
+  var config = Config {}
+  config.words.push(Word { text: "þúsund", meaning: :scale(3) })
+  word = each("þúsund", "ÞÚSUND", "Þúsund")
+  expect found_with("€5 {word}", config) == "€5 {word} = EUR 5000.00"
+}
