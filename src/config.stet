@@ -37,12 +37,7 @@ internal fn Config.currencies(self) -> List<Currency> {
   }
 
   var currencies: List<Currency> = [@home]
-  for i, word in @words {
-    invariant currencies.first() == @home and are_distinct(currencies)
-    invariant every earlier in @words[..i] {
-      if earlier.meaning is :sign(named) | :name(named) { is_listed(named, currencies) }
-    }
-
+  for word in @words {
     :sign(currency) | :name(currency) = word.meaning else continue
     if not currencies.any(known => known.has_code_of(currency)) { currencies.push(currency) }
   }

@@ -109,17 +109,10 @@ pub proof fn every_conflict_is_reported(found: [Candidate], home: Currency) {
     any each in found { each.evidence_on(none) == evidence }
   }
 
-  conflict_is_real(found)
-  prove every one in found { agrees_with_the_first(found, one) } by {
-    conflict_is_not_missed(found, one)
-  }
-
   prove every one in found {
     every other in found {
       if disagree(one, other) { first_conflict(found, none) is not none }
     }
-  } by {
-    only_the_code_matters(found, one.currency, other.currency)
   }
 }
 

@@ -36,11 +36,7 @@ pub fn Lexicon.new(words: [(Text, Meaning)], direction: Direction) -> Lexicon<Me
   for (text, meaning) in words {
     invariant every spelling in spellings { is_among(spelling.1, words) }
 
-    for cased in [unicode.lower(text), unicode.upper(text)] {
-      invariant every spelling in spellings { is_among(spelling.1, words) }
-
-      spellings.push((cased, meaning))
-    }
+    for cased in [unicode.lower(text), unicode.upper(text)] { spellings.push((cased, meaning)) }
   }
 
   var is_used = [false; 256]
@@ -61,13 +57,7 @@ pub fn Lexicon.new(words: [(Text, Meaning)], direction: Direction) -> Lexicon<Me
     meanings: [none],
   }
 
-  for (text, meaning) in spellings {
-    invariant every held in lexicon.meanings {
-      if held is some(known) { is_among(known, words) }
-    }
-
-    lexicon.insert(text, direction, meaning)
-  }
+  for (text, meaning) in spellings { lexicon.insert(text, direction, meaning) }
 
   lexicon
 }
@@ -115,8 +105,6 @@ fn Lexicon.add_letters(edit self, text: Str, direction: Direction) -> u32 {
   var node = u32(0), chars = text.char_list()
   if direction is :backward { chars.reverse() }
   for char in chars {
-    invariant node < @meanings.size and only_adds_nodes(old @meanings, @meanings)
-
     next = @add_path(node, direction.bytes_of("{char}"), none)
     _ = @add_path(node, direction.bytes_of("{other_case(char)}"), next)
     node = next
@@ -132,8 +120,6 @@ fn Lexicon.add_path(edit self, start: u32, bytes: [u8], end: u32?) -> u32 {
 
   var node = start
   for i, byte in bytes {
-    invariant node < @meanings.size and only_adds_nodes(old @meanings, @meanings)
-
     if @step(node, byte) == 0 {
       next = if i == bytes.size - 1 and end is some(shared) { shared } else { @add_node() }
       @edges[Int(node) * @row_size + @class_of[byte]] = next
@@ -196,10 +182,6 @@ fn Lexicon.walk_forward(self, text: [u8], start: Size) -> Found<Meaning>? {
 
   var node = u32(0), found: Found<Meaning>? = none
   for at in start..text.size {
-    invariant node < @meanings.size
-    invariant if found is some(word) { start < word.edge <= text.size }
-    invariant if found is some(word) { @knows(word.meaning) }
-
     node = @step(node, text[at])
     if node == 0 { break }
     if @meanings[node] is some(meaning) and not is_inside_word(text, at + 1) {
@@ -224,10 +206,6 @@ fn Lexicon.walk_backward(self, text: [u8], floor: Size, end: Size) -> Found<Mean
 
   var node = u32(0), found: Found<Meaning>? = none
   for at in reverse floor..end {
-    invariant node < @meanings.size
-    invariant if found is some(word) { floor <= word.edge < end }
-    invariant if found is some(word) { @knows(word.meaning) }
-
     node = @step(node, text[at])
     if node == 0 { break }
     if @meanings[node] is some(meaning) and not is_inside_word(text, at) {

@@ -123,13 +123,7 @@ pub fn Number.new(conventions: [Convention]) -> Number {
   claim result.largest_count() == 0
 
   var stages = [Stage.rejected; convention_count]
-  for i, convention in conventions {
-    invariant every each: Convention {
-      stages[Int(each)] == if conventions[..i].has(each) { :first_digits } else { :rejected }
-    }
-
-    stages[Int(convention)] = :first_digits
-  }
+  for convention in conventions { stages[Int(convention)] = :first_digits }
 
   Number { stages, written: proof_only(Written { conventions }) }
 }

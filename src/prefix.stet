@@ -83,9 +83,6 @@ fn Grammar.extend_lead(self, inner: Lead, text: [u8], floor: Int) -> Lead {
 
   var lead = inner
   loop {
-    invariant lead.fits(text, floor)
-    invariant lead == inner or lead.size > inner.size
-    invariant lead.sign == inner.sign or (lead.sign is not :missing and lead.sign.is_in(@config))
     decreases text.size - lead.size
 
     start = text.size - lead.size

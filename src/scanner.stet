@@ -90,6 +90,7 @@ fn Scanner.next(edit self, chunk: [u8], edit done: Size) -> Amount? {
   claim result is none or 0 <= @work_left(chunk, done) < old @work_left(chunk, done)
 
   loop {
+    // Reading on changes nothing that has been emitted.
     invariant are_in_step(@finder, @settler) and has_no_regrets(@settler)
     invariant old done <= done <= chunk.size and @pushed() == old @pushed() + chunk[old done..done]
     invariant @emitted() == old @emitted()

@@ -249,7 +249,7 @@ fn Settler.index_of(self, currency: Currency) -> Size {
 }
 
 // Whether it holds no amount and no evidence.
-pub fn Settler.is_fresh(self) -> Bool {
+pub spec fn Settler.is_fresh(self) -> Bool {
   @size == 0 and @overall is :no_evidence and @verdicts.all(verdict => verdict is :no_evidence)
 }
 

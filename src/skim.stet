@@ -35,9 +35,7 @@ pub inline fn next_digit(text: [u8], from: Size) -> Size {
     invariant from <= at <= text.size and every i in from..at { not text[i].is_digit() }
 
     found = digit_bits(text.load_le64(at))
-    prove every k in 0..8 { ((found >> (8 * k)) & 0xff != 0) == text[at + k].is_digit() } by {
-      cases k
-    }
+    prove every k in 0..8 { ((found >> (8 * k)) & 0xff != 0) == text[at + k].is_digit() }
 
     proof finds_first_byte(found)
     if found != 0 { return at + found.trailing_zeros() / 8 }

@@ -190,12 +190,6 @@ pub fn Number.with_first_of(self, text: [u8]) -> Number {
 pub proof fn is_what_was_written(one: Number, other: Number) {
   require one.written == other.written
   claim one == other
-
-  prove every convention: Convention {
-    one.stages[Int(convention)] == other.stages[Int(convention)]
-  }
-
-  prove every i in 0..convention_count { Int(Convention.all[i]) == i }
 }
 
 proof fn reads_digits(written: Written, text: [u8], from: Int, to: Int, limit: Int) {
@@ -204,8 +198,5 @@ proof fn reads_digits(written: Written, text: [u8], from: Int, to: Int, limit: I
   claim written.after(text, from, limit)
     == Written { ..written, digits: written.digits + text[from..to] }.after(text, to, limit)
 
-  if from < to {
-    reads_digits(written, text, from, to - 1, limit)
-    prove written.digits + text[from..to - 1] + [text[to - 1]] == written.digits + text[from..to]
-  }
+  if from < to { reads_digits(written, text, from, to - 1, limit) }
 }

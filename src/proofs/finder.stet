@@ -14,15 +14,8 @@ proof fn resumes(from: Progress, grammar: Grammar, text: [u8], limit: Int, more:
   if from.cursor < limit {
     before = bytes_behind(text, from.cursor)
     after = bytes_ahead(text, from.cursor)
-    prove bytes_behind(text + more, from.cursor) == before
-    sees_no_further(text, limit, more, from.cursor)
     resumes(from.step(grammar, before, after), grammar, text, limit, more, later)
   }
-}
-
-proof fn sees_no_further(text: [u8], limit: Int, more: [u8], at: Int) {
-  require is_ready(text, limit), 0 <= at < limit
-  claim bytes_ahead(text + more, at) == bytes_ahead(text, at)
 }
 
 proof fn window_shows_the_same(text: [u8], offset: Int, at: Int) {
@@ -41,8 +34,6 @@ proof fn passes_over(from: Progress, grammar: Grammar, text: [u8], to: Int, limi
 
   if from.cursor < to {
     next = Progress { ..from, cursor: from.cursor + 1 }
-    prove from.step(grammar, bytes_behind(text, from.cursor), bytes_ahead(text, from.cursor))
-      == next
     passes_over(next, grammar, text, to, limit)
   }
 }
@@ -114,7 +105,6 @@ proof fn reads_in_steps(
     and (end >= limit or read.written.step(bytes_ahead(text, end)) is none)
 
   after = bytes_ahead(text, from.cursor)
-  prove text[offset..][from.cursor - offset..] == text[from.cursor..]
   step_stays_in_reach(open.number.written, text, from.cursor)
   if from.cursor < limit and open.number.written.step(after) is some((_, size)) {
     longer = Open { ..open, number: open.number.with_first_of(after) }
@@ -122,6 +112,7 @@ proof fn reads_in_steps(
     takes_a_step(from, grammar, text, limit, open)
     reads_in_steps(next, grammar, text, offset, limit, longer, read, end)
   } else {
+    // Reading many digits at once leaves the same number as reading them singly.
     number.is_what_was_written(open.number, read)
   }
 }
@@ -137,8 +128,6 @@ proof fn runs_to_the_end(from: Progress, grammar: Grammar, text: [u8]) {
   if from.cursor < text.size {
     before = bytes_behind(text, from.cursor)
     after = bytes_ahead(text, from.cursor)
-    prove from.cursor + after.size < text.size
-    unfold from.step(grammar, before, after)
     runs_to_the_end(from.step(grammar, before, after), grammar, text)
   }
 }

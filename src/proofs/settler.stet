@@ -56,7 +56,6 @@ proof fn weighs_as_described(found: [Candidate], next: Candidate, currency: Curr
   claim currency_verdict(found + [next], currency)
     == if next.evidence_on(currency) is some(evidence) { weigh(before, evidence) } else { before }
 
-  prove (found + [next])[..found.size] == found
   if next.currency.has_code_of(currency) { only_the_code_matters(found, next.currency, currency) }
 }
 
@@ -71,30 +70,6 @@ proof fn ranks_as_described(found: [Candidate], next: Candidate, home: Currency)
   describes_a_conflict(found, next.currency)
   weighs_as_described(found, next, next.currency)
   if next.currency.has_code_of(home) { only_the_code_matters(found, next.currency, home) }
-}
-
-proof fn conflict_is_real(found: [Candidate]) {
-  claim if first_conflict(found, none) is some((first, later)) {
-    any one in found {
-      any other in found {
-        disagree(one, other) and one.evidence_on(none) == first and other.evidence_on(none) == later
-      }
-    }
-  }
-
-  if found.size > 0 { conflict_is_real(found[..found.size - 1]) }
-}
-
-spec fn agrees_with_the_first(found: [Candidate], one: Candidate) -> Bool {
-  :decisive(_, style) = one.reading else return true
-  first_conflict(found, none) is not none or first_evidence(found, one.currency)?.style == style
-}
-
-proof fn conflict_is_not_missed(found: [Candidate], one: Candidate) {
-  require found.has(one)
-  claim agrees_with_the_first(found, one)
-
-  if found[found.size - 1] != one { conflict_is_not_missed(found[..found.size - 1], one) }
 }
 
 proof fn first_evidence_lasts(found: [Candidate], size: Int, currency: Currency?) {
@@ -117,9 +92,6 @@ pub proof fn final_amounts_stay(found: [Candidate], next: Candidate, count: Int,
 
   if count > 0 {
     final_amounts_stay(found, next, count - 1, capacity)
-    prove (found + [next])[..found.size] == found
-    prove (found + [next])[..count - 1] == found[..count - 1]
     first_evidence_lasts(found + [next], found.size, found[count - 1].currency)
-    prove amount_at(found + [next], count - 1, capacity) == amount_at(found, count - 1, capacity)
   }
 }

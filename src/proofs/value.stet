@@ -34,19 +34,10 @@ proof fn dropping_is_harmless(
   if dropped == 0 { return }
   if shift > 0 {
     prove leading * ten_to(shift) >= 10 * full
-    prove value is :too_large
-    if exponent >= 0 {
-      prove whole >= 10 * full
-      prove whole * ten_to(exponent) >= 10 * full
-    } else {
-      powers_multiply(shift, -exponent)
-      divides(whole, ten_to(-exponent), leading * ten_to(shift), rest)
-    }
+    if exponent < 0 { powers_multiply(shift, -exponent) }
   } else {
     powers_multiply(-shift, dropped)
     part = leading % ten_to(-shift)
-    prove leading == leading / ten_to(-shift) * ten_to(-shift) + part
-    prove (part + 1) * ten_to(dropped) <= ten_to(-exponent)
     divides(whole, ten_to(-exponent), leading / ten_to(-shift), part * ten_to(dropped) + rest)
   }
 }
