@@ -8,6 +8,8 @@
   characters. So `Factura No. : 88.213` and `NIT.....: 900.123.456` are still money, padded or not.
 - **Is `Hora:` a heading in `Fecha: Hora:     10.30`?** It follows only one space, but it would be one
   if `Fecha:` were padded. Padding must change nothing, so it counts as one.
+- **Should `$45 500 COP` be one unreadable amount?** With the French convention off, `$45` is
+  unreadable, but `500 COP` comes out after it as a certain 500 pesos.
 
 ## Rules that must always hold
 1. An amount with two possible values is never guessed. It's settled by a decisive amount of the
@@ -17,7 +19,8 @@
    queue is full.
 4. A value is exact. One that's too large is flagged and never wraps around, and a fraction of the
    smallest unit is never rounded away.
-5. Where the chunks are cut changes nothing, and no input crashes the scanner or makes it grow.
+5. Where the chunks are cut changes nothing, and no input crashes the scanner, hangs it or makes it
+   grow. README.md gives the limit on a document's size.
 6. Dates and order numbers aren't reported as money, and never settle an amount. README.md gives
    the limit.
 7. Padding after a heading changes nothing but byte positions.

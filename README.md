@@ -109,25 +109,47 @@ fields with tabs between them. NOTES.md has the finer rules.
 | `words` | Spanish and English, in src/config.stet | Signs, scales, labels and units. Add or redefine one with `config.words.push(Word { text: "M", meaning: :scale(6) })`. |
 
 ## What's proved
-- Every amount that's found comes out once and in order, whatever the queue's size.
+These hold of the real `push` and `finish`, for any bytes and any `Config` (src/proved.stet).
+- Where the chunks are cut changes no amount and no verdict, and nor does an earlier document.
+- Every amount that's found comes out once, in the order of its bytes, whatever the queue's size.
+  No two overlap.
 - An ambiguous amount comes out with both values, or with the one that a decisive amount of the same
-  currency in the same document shows. It's only left unsettled for the reason that it gives.
-  Nothing that's written after its currency's evidence has disagreed is settled, and an amount never
-  changes another currency's evidence. No evidence and no waiting amount outlasts the document.
-- Given a number's digits and a power of ten, its value is exact, or is flagged as too large or as
-  having a fraction exactly when it is.
-- `push` and `finish` never allocate.
+  currency in the same document shows. It's only left unsettled for the reason that it gives, and
+  nothing that's written after its currency's evidence has disagreed is settled. Two currencies are
+  the same exactly when their codes are.
+- The verdict is the one in the table above. It's a conflict exactly when two decisive amounts of
+  one currency disagree.
+- They never allocate, hang or crash, though your closure may. The one exception is a panic when a
+  document passes 2^56 bytes (72 petabytes).
 
-The first two are proved of the queue, driven by a copy of the scanner's calls (src/proved.stet).
-They take each amount's currency and position as given, and comparing two currencies is only tested.
+These hold of each number that's found to be an amount (src/written.stet and `Grammar.amount`).
+- Unless it's reported as unreadable, it has two values exactly when two configured conventions put
+  its decimal point in different places, and it has the value of each convention that accepts it.
+- It's only evidence for a style if the other style can't read it, and it either has both groups and
+  decimals, or has a sign and no label. If it shows a style, and has groups and decimals or a sign
+  just before it, it's either evidence or unreadable.
+- Its power of ten is that of the scale words that were found after it, plus its currency's
+  decimals, less its own.
+- However many digits it has, its value is exact, or is flagged as too large or as having a fraction
+  exactly when it is.
+
+`stet add` lists three calls of `panic`. One is that limit on a document, one is in `Scanner.new`
+for gigabytes of `words`, and one is for an unknown currency, which is proved not to happen.
 
 ## What's only tested
-Finding amounts and their positions, passing over dates and order numbers, reading headings and bank
-marks, telling ambiguous numbers from decisive ones, choosing the sign, the currency and the power
-of ten, choosing the document's verdict, and getting the same answers wherever chunks are cut. The
-tests use examples, plain versions, made-up statements with known amounts, random text, and one
-document of over 4 GiB. The text-scanning code's indexes and sums are checked at run time, and not
-all proved.
+The proofs stop at recognizing the text around a number. A scanner that took no number for money
+would pass them all. So these are only tested:
+- Which numbers are amounts, and how much of the text beside them their positions cover. That
+  includes passing over dates and order numbers, headings and their padding, bank marks, and the
+  shortcut that skips whole numbers with no sign nearby.
+- Finding a word, what each default word means, which currency an amount is in, and whether it's
+  negative.
+- Whether the text beside a number makes it unreadable, and whether a sign after it makes it
+  evidence.
+- How soon an amount comes out, printing one, and the short wrapper `spotter.scan`.
+
+The tests use examples, plain versions, made-up statements with known amounts, random text, one
+document of over 4 GiB, and a new program that adds the package and runs the example above.
 
 ## Speed
 On one core, bench/main.stet scans a dense statement at about 100 MB/s, or 1.5 million lines a
