@@ -60,3 +60,7 @@ test "money that's only a little like a date or a time is still found" {
   expect found("Local 5:1.234,56") == "1.234,56 = [COP] 1234.56"
   expect found("USD 1,23,45") == "USD 1,23,45 = USD unreadable"
 }
+
+test "a rate after a currency's code doesn't settle the pesos" {
+  expect found("Comisión en COP 2.5 %\n$45.000") == "$45.000 = COP 45000.00 or 45.00 (no_evidence)"
+}
