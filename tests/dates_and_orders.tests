@@ -64,3 +64,8 @@ test "money that's only a little like a date or a time is still found" {
 test "a rate after a currency's code doesn't settle the pesos" {
   expect found("Comisión en COP 2.5 %\n$45.000") == "$45.000 = COP 45000.00 or 45.00 (no_evidence)"
 }
+
+test "no rate is money, however it's written" {
+  rate = each("19", "2.5", "19,00", "1.500", "1.234,56") + each("", " ", "\u{a0}", "\u{202f}") + "%"
+  expect found(each("", "COP ", "USD: ", "$ ", "€\t", "COP -") + rate + each("", " USD")) == ""
+}
