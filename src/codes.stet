@@ -96,9 +96,10 @@ fn Grammar.is_date_or_code(self, prefix: Prefix, number: Number, scale: Scale, t
     :never_money => true
   }
 
-  is_claimed
-    or (not prefix.has_touching_sign and (@is_dated(number, text) or byte_at(text, 0) == '%'))
+  is_claimed or (not prefix.has_touching_sign and (@is_dated(number, text) or is_rate(text)))
 }
+
+fn is_rate(after: [u8]) -> Bool { byte_at(after, space_at(after, 0)) == '%' }
 
 // Whether a number is followed by the rest of a date, a time or a code.
 fn Grammar.is_dated(self, number: Number, after: [u8]) -> Bool {
