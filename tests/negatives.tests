@@ -35,3 +35,10 @@ test "a trailing minus may end any kind of column" {
   end = each("", "\n", "\r", "\t", ";", "|", "\"", " ", "\u{a0}")
   expect found("$500,00-{end}") == "$500,00- = COP -500.00"
 }
+
+test "a debit isn't read as a credit" {
+  expect found("($500,00-)") == "($500,00-) = COP -500.00"
+  expect found("($500 pesos m/cte)") == "($500 pesos m/cte) = COP -500.00"
+  expect found("$500−") == "$500− = COP -500.00"
+  expect found("Su saldo es $500,00-.") == "$500,00- = COP -500.00"
+}
