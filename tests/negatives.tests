@@ -42,3 +42,21 @@ test "a debit isn't read as a credit" {
   expect found("$500−") == "$500− = COP -500.00"
   expect found("Su saldo es $500,00-.") == "$500,00- = COP -500.00"
 }
+
+test "each way to write a negative works with each kind of sign, wherever it ends" {
+  amounts = ["$5", "COP 5,00", "5,00", "5 pesos", "$5 pesos COP", "$5 pesos m/cte", "$0,005 mil"]
+  forms = ["(A)", "( A )", "-A", "A-", "(-A)", "(A-)"]
+  (dash, end) = (each("-", "−", "–"), each("", " y", ".", ", y", ")", "\t", ";"))
+  for amount in amounts {
+    for form in forms {
+      text = form.replace("-", dash).replace("A", amount)
+      code = if amount == "5,00" { "[COP]" } else { "COP" }
+      expect found(text + end) == "{text} = {code} -5.00"
+    }
+  }
+}
+
+test "a dash that leads on to something isn't a minus" {
+  text = "$5" + each("-", "−", "–") + each("9", "$9", ".50", ",50", "x", "-")
+  expect spotter.scan(text).amounts[0].outcome == :certain(:exact(500))
+}
