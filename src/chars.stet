@@ -78,6 +78,16 @@ pub fn skip_blanks_back(text: [u8], from: Size) -> Size {
   at
 }
 
+// Returns the size of the hyphen, minus sign or en dash that starts here, or 0.
+pub inline fn dash_at(text: [u8], at: Size) -> Size {
+  match byte_at(text, at) {
+    '-' => 1
+    0xe2 if byte_at(text, at + 1) == 0x88 and byte_at(text, at + 2) == 0x92 => 3
+    0xe2 if byte_at(text, at + 1) == 0x80 and byte_at(text, at + 2) == 0x93 => 3
+    else => 0
+  }
+}
+
 // Returns the size of the hyphen, minus sign or en dash that ends here, or 0.
 pub inline fn dash_before(text: [u8], at: Size) -> Size {
   match byte_at(text, at - 1) {

@@ -6,8 +6,8 @@
 part prefix, suffix, between, codes, heading, skim
 
 import ./chars {
-  byte_at, dash_before, is_word_at, is_word_before, skip_blanks, skip_blanks_back, space_at,
-  space_before,
+  byte_at, dash_at, dash_before, is_word_at, is_word_before, skip_blanks, skip_blanks_back,
+  space_at, space_before,
 }
 import ./config { Config, Meaning, Zeros }
 import ./currency { Currency }

@@ -37,11 +37,25 @@ spec fn Grammar.scale_word(self, text: [u8], from: Size) -> (Zeros, Size)? {
   if word.meaning is :scale(zeros) { (zeros, word.edge) } else { none }
 }
 
-// Banks write 500,00- at the end of a column. A dash that leads on to something is a range.
-fn is_trailing_minus(text: [u8], at: Size) -> Bool {
-  byte_at(text, at) == '-'
-    and (byte_at(text, at + 1) is '\n' | '\r' | '\t' | ';' | '|' | '"'
-      or space_at(text, at + 1) > 0)
+// Returns the size of the minus that banks write after an amount, as in 500,00-, or 0. A dash that
+// leads on to something is a range.
+inline fn trailing_minus_at(text: [u8], at: Size) -> Size {
+  size = dash_at(text, at)
+  if size > 0 and is_break_at(text, at + size) { size } else { 0 }
+}
+
+// Whether a word, a column or a clause ends here.
+fn is_break_at(text: [u8], at: Size) -> Bool {
+  match byte_at(text, at) {
+    '\n' | '\r' | '\t' | ';' | '|' | '"' | ')' => true
+    '.' | ',' => not byte_at(text, at + 1).is_digit()
+    else => space_at(text, at) > 0
+  }
+}
+
+inline fn Phrase.with_minus(self, text: [u8]) -> Phrase {
+  size = trailing_minus_at(text, @after)
+  Phrase { ..self, after: @after + size, is_negative: @is_negative or size > 0 }
 }
 
 // Banks write 500,00CR for a credit, and DB or DR for a debit. That leaves the sign alone, since it
@@ -59,16 +73,16 @@ fn Grammar.read_suffix(self, prefix: Prefix, scale: Scale, is_money: Bool, text:
   claim if prefix.is_in(@config) { result.sign.is_in(@config) }
   claim if prefix.has_sure_sign() { result.sign is not :missing and not result.is_in_doubt }
 
-  has_minus = is_trailing_minus(text, scale.size)
-  var phrase = Phrase {
+  bare = Phrase {
     before: prefix.lead.size,
-    after: scale.size + Int(has_minus),
+    after: scale.size,
     sign: prefix.lead.sign,
-    is_negative: prefix.lead.has_minus or has_minus,
+    is_negative: prefix.lead.has_minus,
     has_scale: scale.size > 0,
     is_money,
   }
 
+  var phrase = bare.with_minus(text)
   if prefix.bracketed is some(lead) {
     inside = @with_sign(Phrase { ..phrase, before: lead.size, sign: lead.sign }, text)
     at = skip_blanks(text, inside.after)
@@ -77,12 +91,11 @@ fn Grammar.read_suffix(self, prefix: Prefix, scale: Scale, is_money: Bool, text:
     }
   }
 
-  signed = @with_sign(phrase, text)
-  if signed.after == phrase.after or not is_trailing_minus(text, signed.after) { return signed }
-  Phrase { ..signed, after: signed.after + 1, is_negative: true }
+  @with_sign(phrase, text)
 }
 
-// Adds the sign or the name that follows a phrase, if it agrees with any that the phrase has.
+// Adds the sign or the name that follows a phrase, if it agrees with any that the phrase has, and a
+// minus after that.
 fn Grammar.with_sign(self, phrase: Phrase, text: [u8]) -> Phrase {
   claim result.before == phrase.before and result.after <= max(phrase.after, text.size)
   claim result == phrase or (result.sign is not :missing and result.sign.is_in(@config))
@@ -109,7 +122,19 @@ fn Grammar.with_sign(self, phrase: Phrase, text: [u8]) -> Phrase {
 
   if owner is :later { return phrase }
   is_in_doubt = phrase.sign is :missing and owner is :probably_earlier
-  Phrase { ..phrase, after: word.edge, sign, is_in_doubt }
+  after = @skip_second_name(sign, text, word.edge)
+  Phrase { ..phrase, after, sign, is_in_doubt }.with_minus(text)
+}
+
+// A currency may be named again, as in "500 pesos M/CTE".
+fn Grammar.skip_second_name(self, sign: Sign, text: [u8], from: Size) -> Size {
+  require from <= text.size
+  claim result <= text.size
+
+  word = @after.starting_at(text, from + space_at(text, from)) else return from
+  :sign(currency) | :name(currency) = word.meaning else return from
+  if sign != :named(currency) { return from }
+  if word.meaning.goes_before() and @rival(text, word.edge) is not none { from } else { word.edge }
 }
 
 // Returns the word that starts here, or the next one if that's a word such as "de".
