@@ -60,3 +60,8 @@ test "a caller's word is known with a capital, though its letters aren't ASCII" 
   word = each("þúsund", "ÞÚSUND", "Þúsund")
   expect found_with("€5 {word}", config) == "€5 {word} = EUR 5000.00"
 }
+
+test "half of a scale isn't taken for all of it" {
+  text = each("$2 mil MM", "$2 mil millones y medio", "$1 millon y medio")
+  expect found(text) == "{text} = COP unreadable"
+}
