@@ -65,3 +65,18 @@ test "half of a scale isn't taken for all of it" {
   text = each("$2 mil MM", "$2 mil millones y medio", "$1 millon y medio")
   expect found(text) == "{text} = COP unreadable"
 }
+
+test "an unclear scale is unreadable after any other" {
+  words = Config {}.words
+  for first in words.filter(word => word.meaning is :scale(_)) {
+    for second in words.filter(word => word.meaning is :unclear_scale) {
+      text = "$2 {first.text} {second.text} de pesos"
+      expect found(text) == "{text} = COP unreadable"
+    }
+  }
+}
+
+test "no Spanish scale loses its half" {
+  word = each("m", "b") + each("illón", "illon", "illones")
+  expect found("$2 {word} y medio") == "$2 {word} y medio = COP unreadable"
+}
