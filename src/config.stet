@@ -117,7 +117,8 @@ pub fn default_words() -> List<Word> {
     + words(["billion", "billions"], :scale(9))
     + words(["billón", "billon", "billones"], :scale(12))
     + words(["m", "mm", "mill", "bn", "miles", "millón y medio"], :unclear_scale)
-    + words(["millones y medio"], :unclear_scale)
+    + words(["millon y medio", "millones y medio", "billón y medio"], :unclear_scale)
+    + words(["billon y medio", "billones y medio"], :unclear_scale)
     + words(["de", "del", "of"], :link)
     + words(["#", "no", "nro", "num", "núm", "numero", "número", "n°", "nº", "number"], :label)
     + words(["id", "ref", "referencia", "reference", "pedido", "orden", "order", "factura"], :label)

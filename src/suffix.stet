@@ -19,6 +19,10 @@ inline fn Grammar.scale(self, text: [u8]) -> Scale {
     return Scale { size: edge, zeros: zeros + more }
   }
 
+  if second is some(Found { meaning: :unclear_scale, edge }) {
+    return Scale { size: edge, zeros, is_unclear: true }
+  }
+
   Scale { size: first.edge, zeros }
 }
 
