@@ -87,3 +87,9 @@ test "each default sign and name has its currency, and that currency's smallest 
       and amount.outcome == :certain(:exact(units))
   }
 }
+
+test "a plus doesn't cut an amount off from its sign" {
+  expect found("$+500") == "$+500 = COP 500.00"
+  expect found("USD +1,212.50\n$45.000")
+    == "USD +1,212.50 = USD 1212.50; $45.000 = COP 45000.00 or 45.00 (no_evidence)"
+}
