@@ -93,3 +93,10 @@ test "a plus doesn't cut an amount off from its sign" {
   expect found("USD +1,212.50\n$45.000")
     == "USD +1,212.50 = USD 1212.50; $45.000 = COP 45000.00 or 45.00 (no_evidence)"
 }
+
+test "a credit with a plus is read like a debit with a minus, after any sign" {
+  (gap, digits) = (each("", " ", "\t", ": ", "\u{a0}"), each("5", "12.50", ".50", "1.500", "5 mil"))
+  signs = Config {}.words.filter(word => word.meaning is :sign(_) | :home_sign)
+  debits = signs.map(sign => "{sign.text}{gap}-{digits}\n").join("")
+  expect found(debits.replace("-", "+")).replace("+", "") == found(debits).replace("-", "")
+}
