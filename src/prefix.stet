@@ -67,7 +67,7 @@ pub fn Grammar.prefix(self, history: [u8], first: Size, last_end: Int) -> Prefix
     bracketed,
     is_garbled: longest.sign is :home and is_country_before(text, text.size - longest.size),
     has_touching_sign: lead.sign is not :missing
-      and byte_at(text, text.size - 1) is not '-' | ':'
+      and byte_at(text, text.size - 1) is not '-' | '+' | ':'
       and skip_blanks_back(text, text.size) == text.size,
     follows_group: ends_with_group(text, floor),
     role: if longest.size > 0 { :free } else { @role(history, first, last_end) },
@@ -137,12 +137,12 @@ fn ends_with_group(text: [u8], floor: Int) -> Bool {
     and not is_joined_before(text[..start], floor)
 }
 
-// A colon may follow a sign, as in "Total USD: 12.50".
+// A colon or a plus may follow a sign, as in "Total USD: +12.50".
 fn skip_gap_back(text: [u8], from: Size) -> Size {
   require from <= text.size
   claim result <= from
 
-  at = skip_blanks_back(text, from)
+  at = skip_blanks_back(text, from - Int(from == text.size and byte_at(text, from - 1) == '+'))
   if byte_at(text, at - 1) == ':' { at - 1 } else { at }
 }
 
