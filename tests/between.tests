@@ -45,3 +45,11 @@ test "a $ or a scale makes a number look like money to the sign beside it" {
   expect taken("$50 USD 3 items") == "$50 USD"
   expect taken("2 USD   50 mil") == "USD   50 mil"
 }
+
+test "a sign isn't left for a number that won't take it, or taken from one that would" {
+  expect taken("45000 COP 19%") == "45000 COP"
+  expect taken("500 USD (3 pedidos)") == "500 USD"
+  expect taken("1,250.00 USD 19.00%") == "1,250.00 USD"
+  expect taken("2 $−5.000") == "$−5.000"
+  expect taken("4471\tUSD\t( 12.50 )") == "USD\t( 12.50 )"
+}
