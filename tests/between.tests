@@ -1,4 +1,7 @@
-import spotter
+import random
+import spotter { Scanner }
+
+import ./helpers { scan_in_chunks }
 
 // Shows only which text each amount took.
 fn taken(text: Str) -> Text {
@@ -52,4 +55,22 @@ test "a sign isn't left for a number that won't take it, or taken from one that 
   expect taken("1,250.00 USD 19.00%") == "1,250.00 USD"
   expect taken("2 $−5.000") == "$−5.000"
   expect taken("4471\tUSD\t( 12.50 )") == "USD\t( 12.50 )"
+}
+
+const pieces: List<Text> =
+  "3|2,50|1.500| | | |\t|(|)|-|−|+|.|:|/|$|%|mil|kg|enero|x".split('|').map(piece => "{piece}")
+
+test "a sign after a number is part of some amount, whatever follows it" (seed: u64) {
+  var rng = random.new(seed), scanner = Scanner.new()
+  for _ in 0..500 {
+    text = "50 USD " + List.filled_by(rng.below(7), _ => pieces[rng.below(pieces.size)]).join("")
+    amounts = scan_in_chunks(edit scanner, text, 64).amounts
+    expect (text, amounts.any(amount => amount.span.start <= 3 < amount.span.end)) == (text, true)
+  }
+}
+
+test "a count before a price takes nothing from it" {
+  form = each("A", "-A", "−A", "–A", "− A", "+A", "(A)", "( A )", "(−A)", "(A-)", "-(A)", "(A mil)")
+  price = each("$", "USD") + each(" ", "\t", ": ") + form.replace("A", each("5.000", "0.50", ".50"))
+  expect taken("2{each("  ", "\t")}{price}") == price
 }
