@@ -22,6 +22,10 @@ fn Grammar.owner(self, sign: Found<Meaning>, phrase: Phrase, text: [u8], start: 
   if sign.meaning is :home_sign or phrase.sign is :named(_) { return :later }
   if @row_ends_with(sign.meaning, text, rival) { return :earlier }
 
+  // A colon or a plus ends the amount in "100 USD: 400.000" and "100 USD +12.50".
+  is_adjacent = start == phrase.after + space_at(text, phrase.after)
+  if is_adjacent and byte_at(text, rival.start) is ':' | '+' { return :earlier }
+
   is_money = phrase.is_money or phrase.sign is :home
   is_nearer = start - phrase.after < rival.start - sign.edge
   wins = if is_money == rival.is_money { is_nearer } else { is_money }
@@ -40,24 +44,38 @@ fn Grammar.row_ends_with(self, sign: Meaning, text: [u8], first: Rival) -> Bool 
   true
 }
 
-// Returns the number that comes next after blanks, unless it's a date.
+// Returns the next number, if it would take the sign that ends at `from`.
 fn Grammar.rival(self, text: [u8], from: Size) -> Rival? {
   require from <= text.size
 
   start = skip_blanks(text, from)
-  first_digit = text.skip(start, openers)
-  if not byte_at(text, first_digit).is_digit() { return none }
+  first_digit = next_digit(text, start)
+  if first_digit == text.size { return none }
 
   var number = @empty_number
   after = text[number.read(text, first_digit, text.size)..]
-  if @is_dated(number, after) { return none }
+  if @is_dated(number, after) or is_rate(after) { return none }
   scale = @scale(after)
+  var size = scale.size + trailing_minus_at(after, scale.size)
+
+  // In "100 USD $ 400.000" each number has a sign of its own.
+  home_sign = text[start..first_digit].find('$')
+  if home_sign is some(at) and skip_blanks(text, start + at + 1) > start + at + 1 { return none }
+
+  if first_digit > start {
+    before = text[..first_digit - Int(ends_with_leading_dot(text[..first_digit]))]
+    prefix = @prefix(before, 0, -1)
+    var lead = prefix.lead
+    if prefix.bracketed is some(longer) and byte_at(after, skip_blanks(after, size)) == ')' {
+      (lead, size) = (longer, skip_blanks(after, size) + 1)
+    }
+
+    if before.size - lead.size >= from { return none }
+  }
+
   Rival {
     start,
-    end: text.size - after.size + after.skip(scale.size, closers),
-    is_money: number.looks_like_money() or scale.size > 0 or text[start..first_digit].has('$'),
+    end: text.size - after.size + size,
+    is_money: number.looks_like_money() or scale.size > 0 or home_sign is not none,
   }
 }
-
-const openers = ascii_set("(-$")
-const closers = ascii_set(")-")

@@ -9,7 +9,7 @@ part progress, proofs/finder
 import ./chars { byte_at, is_word_before }
 import ./config { Config }
 import ./number { Number, Written }
-import ./phrase { Grammar, Prefix, next_digit }
+import ./phrase { Grammar, Prefix, ends_with_leading_dot, next_digit }
 import ./settler { Candidate, Span }
 
 // How far a number's signs and words can be from its digits.
@@ -312,10 +312,4 @@ fn open_number(grammar: Grammar, history: [u8], position: Int, last_end: Int) ->
     grammar.prefix(history[..history.size - dots], first, last_end - (position - history.size))
   if prefix.role is not :free { number.end_at_a_space() }
   Open { start: position - dots, prefix, number }
-}
-
-// The dot in $.50 is part of the number, and those in "No.50" and "Total....50" aren't.
-fn ends_with_leading_dot(text: [u8]) -> Bool {
-  dot = text.size - 1
-  byte_at(text, dot) == '.' and byte_at(text, dot - 1) != '.' and not is_word_before(text, dot)
 }
