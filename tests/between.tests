@@ -74,3 +74,9 @@ test "a count before a price takes nothing from it" {
   price = each("$", "USD") + each(" ", "\t", ": ") + form.replace("A", each("5.000", "0.50", ".50"))
   expect taken("2{each("  ", "\t")}{price}") == price
 }
+
+test "a row's signs don't all slip along by one" {
+  expect taken("100 USD 400.000 COP") == "100 USD|400.000 COP"
+  expect taken("$12.50 USD ($45.000 COP)") == "$12.50 USD|($45.000 COP)"
+  expect taken("2027 " + "COP 1.000 ".repeat(12)) == List.filled(12, "COP 1.000").join("|")
+}
