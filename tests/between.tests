@@ -80,3 +80,23 @@ test "a row's signs don't all slip along by one" {
   expect taken("$12.50 USD ($45.000 COP)") == "$12.50 USD|($45.000 COP)"
   expect taken("2027 " + "COP 1.000 ".repeat(12)) == List.filled(12, "COP 1.000").join("|")
 }
+
+test "a row whose signs are all on one side keeps them there, in any currencies" (seed: u64) {
+  var rng = random.new(seed)
+  amounts = List.filled_by(1 + rng.below(12), _ => {
+    (["50", "4000", "12.50", "45.000", "3 mil"][rng.below(5)], ["USD", "COP", "€"][rng.below(3)])
+  })
+
+  gap = each(" ", "   ", "\t")
+  leading = amounts.map(((digits, sign)) => "{sign} {digits}")
+  trailing = amounts.map(((digits, sign)) => "{digits} {sign}")
+  expect taken("2027{gap}{leading.join(gap)}") == leading.join("|")
+  expect taken(trailing.join(gap)) == trailing.join("|")
+}
+
+test "a number that names another currency doesn't take the sign before it" {
+  expect taken("100 USD 400.000 pesos") == "100 USD|400.000 pesos"
+  expect taken("US$100 USD 2 millones de pesos") == "US$100 USD|2 millones de pesos"
+  expect taken("2 COP 45.000 pesos") == "COP 45.000 pesos"
+  expect taken("4471\tCOP\t45.000\tEuro Supermercado") == "COP\t45.000"
+}
