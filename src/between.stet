@@ -2,13 +2,16 @@
 
 part of phrase
 
-// How many more numbers are looked at to see whether a row of them ends with a sign.
+// How many more numbers stand for the rest of a row whose end is out of reach.
 const row_lookahead = 8
 
 // A number that could take the sign before it. `start` includes a bracket, a minus or a $.
 type Rival { start: Size, end: Size, is_money: Bool }
 
 type Owner = earlier | probably_earlier | later
+
+// What a row of numbers and signs ends with. With `mixed_signs` it has more than one currency.
+type RowEnd = number | same_sign | mixed_signs
 
 // Which number the sign at `start` goes with. `phrase` is the earlier one.
 fn Grammar.owner(self, sign: Found<Meaning>, phrase: Phrase, text: [u8], start: Size) -> Owner {
@@ -18,13 +21,19 @@ fn Grammar.owner(self, sign: Found<Meaning>, phrase: Phrase, text: [u8], start: 
   if start == phrase.after { return :earlier }
   rival = @rival(text, sign.edge) else return :earlier
 
-  // A $ nearly always leads, and a number that has named its currency doesn't need another sign.
-  if sign.meaning is :home_sign or phrase.sign is :named(_) { return :later }
-  if @row_ends_with(sign.meaning, text, rival) { return :earlier }
+  // A $ nearly always leads.
+  :sign(currency) = sign.meaning else return :later
+  row_end = @row_end(currency, text, rival)
+  if row_end is :mixed_signs { return :earlier }
+
+  // A number that has named its currency doesn't need another sign.
+  if phrase.sign is :named(_) { return :later }
+  if row_end is :same_sign { return :earlier }
 
   // A colon or a plus ends the amount in "100 USD: 400.000" and "100 USD +12.50".
-  is_adjacent = start == phrase.after + space_at(text, phrase.after)
-  if is_adjacent and byte_at(text, rival.start) is ':' | '+' { return :earlier }
+  if is_adjacent(text, phrase.after, start) and byte_at(text, rival.start) is ':' | '+' {
+    return :earlier
+  }
 
   is_money = phrase.is_money or phrase.sign is :home
   is_nearer = start - phrase.after < rival.start - sign.edge
@@ -32,17 +41,27 @@ fn Grammar.owner(self, sign: Found<Meaning>, phrase: Phrase, text: [u8], start: 
   if wins { :probably_earlier } else { :later }
 }
 
-// Whether each number from `first` on is followed by this sign.
-fn Grammar.row_ends_with(self, sign: Meaning, text: [u8], first: Rival) -> Bool {
-  var rival = first
-  for _ in 0..row_lookahead {
-    word = @after.starting_at(text, skip_blanks(text, rival.end)) else return false
-    if word.meaning != sign { return false }
-    rival = @rival(text, word.edge) else break
+// Follows a row from `first`, which comes after a sign of this currency.
+fn Grammar.row_end(self, currency: Currency, text: [u8], first: Rival) -> RowEnd {
+  var rival = first, last = currency, end = RowEnd.same_sign
+  lookahead = if text.size < reach { text.size } else { row_lookahead }
+  for _ in 0..lookahead {
+    start = skip_blanks(text, rival.end)
+    word = @word_after(text, start) else return :number
+    if word.meaning is :name(named) and named != last and is_adjacent(text, rival.end, start) {
+      return :mixed_signs
+    }
+
+    :sign(next) = word.meaning else return :number
+    if next != last { (last, end) = (next, :mixed_signs) }
+    rival = @rival(text, word.edge) else return end
   }
 
-  true
+  if end is :same_sign { end } else { :number }
 }
+
+// Whether at most one space lies between two positions that have only blanks between them.
+fn is_adjacent(text: [u8], from: Size, to: Size) -> Bool { to <= from + space_at(text, from) }
 
 // Returns the next number, if it would take the sign that ends at `from`.
 fn Grammar.rival(self, text: [u8], from: Size) -> Rival? {

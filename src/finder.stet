@@ -9,11 +9,8 @@ part progress, proofs/finder
 import ./chars { byte_at, is_word_before }
 import ./config { Config }
 import ./number { Number, Written }
-import ./phrase { Grammar, Prefix, ends_with_leading_dot, next_digit }
+import ./phrase { Grammar, Prefix, ends_with_leading_dot, next_digit, reach }
 import ./settler { Candidate, Span }
-
-// How far a number's signs and words can be from its digits.
-const reach = 256
 
 // A heading may start at the edge of the reach, and what it follows matters too.
 const lookbehind = 2 * reach

@@ -17,6 +17,9 @@ import ./settler { Candidate, Span }
 
 must only panic explicitly
 
+// How far a number's signs and words can be from its digits.
+pub const reach = 256
+
 pub type Grammar {
   before: Lexicon<Meaning>,
   after: Lexicon<Meaning>,

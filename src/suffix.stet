@@ -113,7 +113,7 @@ fn Grammar.with_sign(self, phrase: Phrase, text: [u8]) -> Phrase {
   word = found else return phrase
   sign: Sign = match word.meaning {
     :sign(currency) | :name(currency) => :named(currency)
-    :home_sign if phrase.sign is :missing and start <= from + space_at(text, from) => :home
+    :home_sign if phrase.sign is :missing and is_adjacent(text, from, start) => :home
     else => return phrase
   }
 
