@@ -100,3 +100,9 @@ test "a number that names another currency doesn't take the sign before it" {
   expect taken("2 COP 45.000 pesos") == "COP 45.000 pesos"
   expect taken("4471\tCOP\t45.000\tEuro Supermercado") == "COP\t45.000"
 }
+
+test "the next field or a count doesn't take an amount's sign" {
+  expect taken("$45.000\tUSD 12") == "$45.000|USD 12"
+  expect taken("500 USD\t4471") == "500 USD"
+  expect taken("500 USD 3 pedidos") == "500 USD"
+}
