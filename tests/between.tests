@@ -106,3 +106,20 @@ test "the next field or a count doesn't take an amount's sign" {
   expect taken("500 USD\t4471") == "500 USD"
   expect taken("500 USD 3 pedidos") == "500 USD"
 }
+
+test "a field with its own sign is read as it would be alone, whatever the fields beside it" {
+  signed = ["USD 12", "USD (12.50)", "$ 500", "500 USD", "12,50 €", "$45.000 COP", "US$5 USD"]
+  others = ["4471", "45.000", "$45.000", "(1.234,56)", "3 mil", "19 %", "07/01/2027"]
+  for field in signed {
+    for other in signed[..] + others[..] {
+      expect taken("{field}\t{other}") == taken("{field}\n{other}")
+      expect taken("{other}\t{field}") == taken("{other}\n{field}")
+    }
+  }
+}
+
+test "a count of any unit leaves a sign to the amount before it" {
+  for word in spotter.Config {}.words.filter(word => word.meaning is :unit) {
+    expect taken("500 USD 3 {word.text}") == "500 USD"
+  }
+}
