@@ -6,7 +6,7 @@ part of phrase
 const row_lookahead = 8
 
 // A number that could take the sign before it. `start` includes a bracket, a minus or a $.
-type Rival { start: Size, end: Size, is_money: Bool }
+type Rival { start: Size, end: Size, is_money: Bool, is_count: Bool }
 
 type Owner = earlier | probably_earlier | later
 
@@ -15,7 +15,7 @@ type RowEnd = number | same_sign | mixed_signs
 
 // Which number the sign at `start` goes with. `phrase` is the earlier one.
 fn Grammar.owner(self, sign: Found<Meaning>, phrase: Phrase, text: [u8], start: Size) -> Owner {
-  require sign.edge <= text.size
+  require phrase.after <= start <= sign.edge <= text.size
 
   if byte_at(text, sign.edge).is_digit() { return :later }
   if start == phrase.after { return :earlier }
@@ -23,17 +23,23 @@ fn Grammar.owner(self, sign: Found<Meaning>, phrase: Phrase, text: [u8], start: 
 
   // A $ nearly always leads.
   :sign(currency) = sign.meaning else return :later
+
+  // A sign that's beside one number, with a tab on its other side, is in that number's field.
+  is_beside = is_adjacent(text, phrase.after, start)
+  starts_field = text[phrase.after..start].has('\t') and is_adjacent(text, sign.edge, rival.start)
+  ends_field = is_beside and text[sign.edge..rival.start].has('\t')
+  if starts_field { return :later }
+
   row_end = @row_end(currency, text, rival)
   if row_end is :mixed_signs { return :earlier }
 
   // A number that has named its currency doesn't need another sign.
-  if phrase.sign is :named(_) { return :later }
+  if phrase.sign is :named(_) and not ends_field { return :later }
   if row_end is :same_sign { return :earlier }
 
   // A colon or a plus ends the amount in "100 USD: 400.000" and "100 USD +12.50".
-  if is_adjacent(text, phrase.after, start) and byte_at(text, rival.start) is ':' | '+' {
-    return :earlier
-  }
+  if is_beside and byte_at(text, rival.start) is ':' | '+' { return :earlier }
+  if ends_field or (is_beside and rival.is_count) { return :probably_earlier }
 
   is_money = phrase.is_money or phrase.sign is :home
   is_nearer = start - phrase.after < rival.start - sign.edge
@@ -66,6 +72,7 @@ fn is_adjacent(text: [u8], from: Size, to: Size) -> Bool { to <= from + space_at
 // Returns the next number, if it would take the sign that ends at `from`.
 fn Grammar.rival(self, text: [u8], from: Size) -> Rival? {
   require from <= text.size
+  claim if result is some(rival) { from <= rival.start <= text.size }
 
   start = skip_blanks(text, from)
   first_digit = next_digit(text, start)
@@ -92,9 +99,7 @@ fn Grammar.rival(self, text: [u8], from: Size) -> Rival? {
     if before.size - lead.size >= from { return none }
   }
 
-  Rival {
-    start,
-    end: text.size - after.size + size,
-    is_money: number.looks_like_money() or scale.size > 0 or home_sign is not none,
-  }
+  is_money = number.looks_like_money() or scale.size > 0 or home_sign is not none
+  is_count = not is_money and @has_unit(scale, after)
+  Rival { start, end: text.size - after.size + size, is_money, is_count }
 }

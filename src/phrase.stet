@@ -187,6 +187,9 @@ fn may_be_cut_at_a_space(prefix: Prefix, number: Number, text: [u8]) -> Bool {
 
 // A number with no sign isn't money if it goes on like a code, or has a unit.
 fn Grammar.could_be_money(self, scale: Scale, text: [u8]) -> Bool {
-  not is_joined_after(text)
-    and @word_after(text, scale.size + space_at(text, scale.size))?.meaning != :unit
+  not is_joined_after(text) and not @has_unit(scale, text)
+}
+
+fn Grammar.has_unit(self, scale: Scale, text: [u8]) -> Bool {
+  @word_after(text, scale.size + space_at(text, scale.size))?.meaning == :unit
 }
