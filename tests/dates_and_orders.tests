@@ -69,3 +69,9 @@ test "no rate is money, however it's written" {
   rate = each("19", "2.5", "19,00", "1.500", "1.234,56") + each("", " ", "\u{a0}", "\u{202f}") + "%"
   expect found(each("", "COP ", "USD: ", "$ ", "€\t", "COP -") + rate + each("", " USD")) == ""
 }
+
+test "a date's last part isn't money, and money after a day isn't a year" {
+  expect found("07/01/2027 Mil Sabores $500") == "$500 = COP 500.00"
+  expect found("Enero 7 de 2027 COP    45000") == "COP    45000 = COP 45000.00"
+  expect found("7 de enero 4500 pesos") == "4500 pesos = COP 4500.00"
+}
