@@ -17,9 +17,19 @@ test "a date or a time isn't money, even beside a currency" {
     "7 de enero de 2027",
     "7 ene 2027",
     "07-ENE-2027",
+    "07/ENE/27",
+    "01/2027",
   )
 
-  text = each("{date}", "USD {date}", "$ {date}", "{date} USD", "{date}  pesos")
+  text = each(
+    "{date}",
+    "USD {date}",
+    "$ {date}",
+    "{date} USD",
+    "{date}  pesos",
+    "{date} Mil Sabores",
+    "{date} K",
+  )
   expect found(text) == ""
 }
 
@@ -74,4 +84,15 @@ test "a date's last part isn't money, and money after a day isn't a year" {
   expect found("07/01/2027 Mil Sabores $500") == "$500 = COP 500.00"
   expect found("Enero 7 de 2027 COP    45000") == "COP    45000 = COP 45000.00"
   expect found("7 de enero 4500 pesos") == "4500 pesos = COP 4500.00"
+}
+
+test "a year, and no other number, is passed over after a day and a month" {
+  day = each("7 de enero", "07 ENE", "Enero 7 de", "January 7,", "Ene. 17,")
+  text = List.filled_by(9000, i => "{day} {1000 + i} COP\n").join("")
+  kept = spotter.scan(text).amounts.map(amount => text[amount.span.start..amount.span.end])
+  expect kept.size == 8800 and kept[899] == "1899 COP" and kept[900] == "2100 COP"
+}
+
+test "the end of a range isn't the end of a date" {
+  expect found("5-10 millones") == "10 millones = [COP] 10000000.00"
 }
