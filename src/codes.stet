@@ -8,10 +8,15 @@ pub type Role =
   | labeled
   // It may be a later part of a date or a code.
   | joined
-  // It follows a day and a month.
+  // It's joined as only a later part of a date or a time is, so no scale word makes it money.
+  | in_date
+  // It follows a day and a month, in either order.
   | after_month
   // It touches a letter, or is the seconds of a time, which may have decimals.
   | never_money
+
+// Whether it takes both groups and decimals to show that the number is money.
+fn Role.suggests_code(self) -> Bool { self is :labeled | :joined | :in_date }
 
 // A label reaches over three characters, of up to three bytes each.
 const widest_label_gap = 9
@@ -21,7 +26,11 @@ fn Grammar.role(self, history: [u8], first: Size, last_end: Int) -> Role {
 
   if is_word_before(history, history.size) { return :never_money }
   if @ends_with_minutes(history, first) { return :never_money }
-  if is_joined_before(history, last_end) { return :joined }
+  if is_joined_before(history, last_end) {
+    return if ends_like_date(history) { :in_date } else { :joined }
+  }
+
+  if @ends_with_month_and_day(history) { return :after_month }
 
   // A wider gap than the one in "No.: 123" starts another column, unless it's a heading's padding.
   gap_end = history.size - Int(byte_at(history, history.size - 1) is '.' | ':')
@@ -57,6 +66,18 @@ fn Grammar.role_after_word(self, text: [u8], end: Size) -> Role {
   if month.meaning is :month and has_day { :after_month } else { :free }
 }
 
+// Whether the text ends like "January 7, " or "enero 7 de ".
+fn Grammar.ends_with_month_and_day(self, text: [u8]) -> Bool {
+  gap = text.size - space_before(text, text.size)
+  if byte_at(text, gap - 1) is '0'..='9' | ' ' | '\t' { return false }
+  end = if byte_at(text, gap - 1) == ',' { gap - 1 } else { @skip_link_back(text, gap) }
+  if not byte_at(text, end - 1).is_digit() { return false }
+
+  day = end - 1 - Int(byte_at(text, end - 2).is_digit())
+  at = day - space_before(text, day)
+  @before.ending_at(text, 0, at - Int(byte_at(text, at - 1) == '.'))?.meaning == :month
+}
+
 // Whether the text ends like "10:30:", or like "Hora: 5:".
 fn Grammar.ends_with_minutes(self, text: [u8], first: Size) -> Bool {
   digit = text.size - 2
@@ -86,13 +107,27 @@ fn is_joined_before(text: [u8], floor: Int) -> Bool {
   }
 }
 
+// Whether a text that ends with a joining mark ends like "01/", "10:" or "07-ENE-", and not like
+// the "5-" of a range.
+fn ends_like_date(text: [u8]) -> Bool {
+  end = text.size - 1
+  mark = byte_at(text, end)
+  if mark != '-' and byte_at(text, end - 1).is_digit() { return true }
+
+  // A month takes one to three characters.
+  [end - 2, end - 3, end - 4].any(
+    at => byte_at(text, at) == mark and byte_at(text, at - 1).is_digit()
+  )
+}
+
 fn Grammar.is_date_or_code(self, prefix: Prefix, number: Number, scale: Scale, text: [u8]) -> Bool {
   is_plain = number.plain_size() is not none and scale.size == 0
   is_claimed = match prefix.role {
     :free => false
     :labeled => is_plain and @word_after(text, space_at(text, 0))?.meaning is not some(:name(_))
     :joined => is_plain
-    :after_month => number.plain_size() == 4
+    :in_date => number.plain_size() is not none
+    :after_month => number.could_be_year()
     :never_money => true
   }
 

@@ -232,6 +232,10 @@ pub fn Number.plain_size(self) -> Size? {
   if @marks == 0 { @run_size } else { none }
 }
 
+pub fn Number.could_be_year(self) -> Bool {
+  @plain_size() == 4 and @digits.value(0, is_negative: false) is :exact(1900..=2099)
+}
+
 // Whether it's like 7.1.27, 07.01.2027 or 2027.01.07, which no convention accepts.
 pub fn Number.is_dotted_date(self) -> Bool {
   @marks == 2

@@ -140,7 +140,7 @@ pub fn Grammar.amount(
   if @is_date_or_code(prefix, number, scale, text) { return none }
 
   is_money = scale.size > 0
-    or if prefix.role is :labeled | :joined {
+    or if prefix.role.suggests_code() {
       number.has_groups_and_decimals()
     } else {
       number.looks_like_money()
@@ -167,7 +167,7 @@ pub fn Grammar.amount(
 
   // 10.30 may be a time, and 900.123.456 a tax number, so they need a sure sign to be evidence.
   is_surely_money = number.has_groups_and_decimals()
-    or (has_sign and not phrase.is_in_doubt and prefix.role is not :labeled | :joined)
+    or (has_sign and not phrase.is_in_doubt and not prefix.role.suggests_code())
 
   if reading is :decisive(only, _) and not is_surely_money { reading = :one(only) }
 
