@@ -12,3 +12,26 @@ test "part of a number doesn't pass for an amount" {
   expect found_with("Factura: 1 234 567,89 €", Config { conventions: [:french] })
     == "234 567,89 € = EUR unreadable"
 }
+
+test "a signed number in groups is read whole or is unreadable, whatever marks them" {
+  config = Config { conventions: each([:colombian, :english], [:french]) }
+  space = each(" ", "\u{a0}", "\u{202f}", "\u{2009}", "\u{2007}")
+  numbers = [
+    ("45_500", 4_550_000),
+    ("45_500,25", 4_550_025),
+    ("1_234_567,89", 123_456_789),
+    ("045_500", 4_550_000),
+  ]
+  for form in ["$N", "$N COP", "N €", "Factura: N pesos", "7 de enero N €", "US$ N USD"] {
+    for (digits, cents) in numbers {
+      text = form.replace("N", digits.replace("_", space))
+      expect spotter.scan(text, config).amounts is [amount]
+        and (amount.outcome is :unreadable or amount.outcome == :certain(:exact(cents)))
+    }
+  }
+}
+
+test "anything that's typed for an apostrophe marks millions" {
+  text = "$1{each("'", "´", "`", "’", "‘", "′")}500.000"
+  expect found(text) == "{text} = COP 1500000.00"
+}
