@@ -22,12 +22,12 @@ inline fn is_accented(first: u8, second: u8) -> Bool {
   first == 0xc3 and second != 0x97 and second != 0xb7
 }
 
-// Returns the size of the space that starts here, or 0. It may be either kind of no-break space.
+// Returns the size of the space that starts here, or 0. It may be a no-break or a narrow one.
 pub inline fn space_at(text: [u8], at: Size) -> Size {
   match byte_at(text, at) {
     ' ' => 1
     0xc2 if byte_at(text, at + 1) == 0xa0 => 2
-    0xe2 if byte_at(text, at + 1) == 0x80 and byte_at(text, at + 2) == 0xaf => 3
+    0xe2 if byte_at(text, at + 1) == 0x80 and byte_at(text, at + 2) is 0x87 | 0x89 | 0xaf => 3
     else => 0
   }
 }
@@ -37,7 +37,7 @@ pub inline fn space_before(text: [u8], at: Size) -> Size {
   match byte_at(text, at - 1) {
     ' ' => 1
     0xa0 if byte_at(text, at - 2) == 0xc2 => 2
-    0xaf if byte_at(text, at - 2) == 0x80 and byte_at(text, at - 3) == 0xe2 => 3
+    0x87 | 0x89 | 0xaf if byte_at(text, at - 2) == 0x80 and byte_at(text, at - 3) == 0xe2 => 3
     else => 0
   }
 }

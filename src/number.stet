@@ -173,14 +173,15 @@ pub fn Number.read(edit self, text: [u8], from: Size, limit: Size) -> Size {
   at
 }
 
-// Returns the mark that starts here, and its size. ´ and ’ are apostrophes too.
+// Returns the mark that starts here, and its size. People type `, ´, ‘, ’ and ′ for an apostrophe.
 inline fn mark_at(text: [u8], at: Size) -> (Mark, Size)? {
   match byte_at(text, at) {
     '.' => (:dot, 1)
     ',' => (:comma, 1)
-    '\'' => (:apostrophe, 1)
+    '\'' | '`' => (:apostrophe, 1)
     0xc2 if byte_at(text, at + 1) == 0xb4 => (:apostrophe, 2)
-    0xe2 if byte_at(text, at + 1) == 0x80 and byte_at(text, at + 2) == 0x99 => (:apostrophe, 3)
+    0xe2 if byte_at(text, at + 1) == 0x80 and byte_at(text, at + 2) is 0x98 | 0x99 | 0xb2 =>
+      (:apostrophe, 3)
     else => {
       size = space_at(text, at)
       if size > 0 and is_group_at(text, at + size) { (:space, size) } else { none }
@@ -261,9 +262,11 @@ pub fn Number.has_groups_and_decimals(self) -> Bool {
   @marks >= 2 and @stages.has(:decimals)
 }
 
-// Whether it could be the end of a number that's grouped by spaces, like 500 or 500,25.
-pub fn Number.could_be_last_group(self) -> Bool {
-  if @marks == 0 { @run_size == 3 } else { @marks == 1 and @first_size == 3 and @run_size != 3 }
+// Whether it could be the end of a number that's grouped by spaces, like 500, 500,25 or 234 567.
+pub fn Number.could_be_last_groups(self) -> Bool {
+  if @marks == 0 { return @run_size == 3 }
+  is_french = @stages[Int(Convention.french)] != :rejected
+  @first_size == 3 and (is_french or (@marks == 1 and @run_size != 3))
 }
 
 // Reads the finished number. `zeros` is the power of ten that turns 1 into the smallest unit.

@@ -136,7 +136,9 @@ pub fn Grammar.amount(
       or may_be_cut_at_a_space(prefix, number, text)
   }
 
-  scale = @scale(text)
+  has_sign_before = (prefix.bracketed else prefix.lead).sign is not :missing
+  is_cut = has_sign_before and could_be_first_group(number, text)
+  scale = if is_cut { @rest_of_number(text) } else { @scale(text) }
   if @is_date_or_code(prefix, number, scale, text) { return none }
 
   is_money = scale.size > 0
@@ -159,9 +161,7 @@ pub fn Grammar.amount(
   has_touching_letters = phrase.after == 0 and is_word_at(text, 0) and not has_bank_mark(text)
   if prefix.is_garbled or scale.is_unclear or has_touching_letters { reading = :unreadable }
 
-  if has_sign and not @groups_with_spaces and may_be_cut_at_a_space(prefix, number, text) {
-    reading = :unreadable
-  }
+  if has_sign and may_be_cut_at_a_space(prefix, number, text) { reading = :unreadable }
 
   if not has_sign and reading is :unreadable { return none }
 
@@ -175,14 +175,34 @@ pub fn Grammar.amount(
   Candidate { span, currency, has_sign, reading }
 }
 
-// If no configured convention groups by spaces, "$45 000" still mustn't pass for 45 pesos, or
-// "45 000 COP" for none. In "$45 120.000" the second number plainly stands alone.
+// Where a space isn't read as a mark, "$45 000" still mustn't pass for 45 pesos, or "45 000 COP"
+// for none.
 fn may_be_cut_at_a_space(prefix: Prefix, number: Number, text: [u8]) -> Bool {
-  if prefix.follows_group and number.could_be_last_group() { return true }
-  number.plain_size() is some(1..=3)
-    and byte_at(text, 0) == ' '
-    and is_group_at(text, 1)
-    and not (byte_at(text, 4) is '.' | ',' and is_group_at(text, 5))
+  (prefix.follows_group and number.could_be_last_groups()) or could_be_first_group(number, text)
+}
+
+fn could_be_first_group(number: Number, text: [u8]) -> Bool {
+  number.plain_size() is some(1..=3) and is_spaced_group_at(text, 0)
+}
+
+// In "$45 120.000" the second number plainly stands alone.
+fn is_spaced_group_at(text: [u8], at: Size) -> Bool {
+  claim if result { at + 4 <= text.size }
+
+  byte_at(text, at) == ' '
+    and is_group_at(text, at + 1)
+    and not (byte_at(text, at + 4) is '.' | ',' and is_group_at(text, at + 5))
+}
+
+// The groups that follow a first one, with their decimals and scale. They count as an unclear
+// scale, so that they're part of the same unreadable amount.
+fn Grammar.rest_of_number(self, text: [u8]) -> Scale {
+  claim result.size <= text.size and result.is_unclear and result.zeros == 0
+
+  var end: Size = 0, last_group = @empty_number
+  while is_spaced_group_at(text, end) { end += 4 }
+  end = last_group.read(text, max(end - 3, 0), text.size)
+  Scale { size: end + @scale(text[end..]).size, is_unclear: true }
 }
 
 // A number with no sign isn't money if it goes on like a code, or has a unit.

@@ -127,10 +127,11 @@ fn Grammar.minus_before(self, text: [u8], floor: Int, from: Size) -> Size? {
 }
 
 fn ends_with_group(text: [u8], floor: Int) -> Bool {
-  if byte_at(text, text.size - 1) != ' ' { return false }
-  var start = text.size - 1
+  end = text.size - space_before(text, text.size)
+  if end == text.size { return false }
+  var start = end
   while byte_at(text, start - 1).is_digit() { start -= 1 }
-  1 <= text.size - 1 - start <= 3
+  1 <= end - start <= 3
     and start > floor
     and not is_word_before(text, start)
     and byte_at(text, start - 1) is not '.' | ',' | '#'

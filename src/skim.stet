@@ -66,7 +66,7 @@ inline fn digit_bits(bytes: u64) -> u64 {
 // Whether the digits that end here may be followed by a mark and more digits.
 inline fn Grammar.may_go_on(self, text: [u8], at: Size) -> Bool {
   match byte_at(text, at) {
-    '.' | ',' | '\'' | 0x80..=0xff => true
+    '.' | ',' | '\'' | '`' | 0x80..=0xff => true
     ' ' => @groups_with_spaces
     else => false
   }

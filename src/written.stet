@@ -46,12 +46,12 @@ spec fn first_mark(text: [u8]) -> (Mark, Int)? {
   match text {
     ['.', ..] => (:dot, 1)
     [',', ..] => (:comma, 1)
-    ['\'', ..] => (:apostrophe, 1)
+    ['\'' | '`', ..] => (:apostrophe, 1)
     [0xc2, 0xb4, ..] => (:apostrophe, 2)
-    [0xe2, 0x80, 0x99, ..] => (:apostrophe, 3)
+    [0xe2, 0x80, 0x98 | 0x99 | 0xb2, ..] => (:apostrophe, 3)
     [' ', ..] => (:space, 1)
     [0xc2, 0xa0, ..] => (:space, 2)
-    [0xe2, 0x80, 0xaf, ..] => (:space, 3)
+    [0xe2, 0x80, 0x87 | 0x89 | 0xaf, ..] => (:space, 3)
     else => none
   }
 }

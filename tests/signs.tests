@@ -39,7 +39,7 @@ test found {
 
 test "a plain space only makes groups if that convention is configured" {
   config = Config { conventions: [:french, :english] }
-  expect found("$1 234") == "$1 = COP unreadable"
+  expect found("$1 234") == "$1 234 = COP unreadable"
   expect found("45 000 COP") == "000 COP = COP unreadable"
   expect found("1 234 567,89 €") == "567,89 € = EUR unreadable"
   expect found("$5 120.000,50") == "$5 = COP 5.00; 120.000,50 = [COP] 120000.50"
@@ -60,11 +60,11 @@ test "a caller can choose the home currency, and add or redefine words" {
 
 test "a number is only unreadable beside a space if it could be grouped by it" {
   expect found("5 000 COP") == "000 COP = COP unreadable"
-  expect found("$45 000,5") == "$45 = COP unreadable"
+  expect found("$45 000,5") == "$45 000,5 = COP unreadable"
   expect found("$5 120,000.50") == "$5 = COP 5.00; 120,000.50 = [COP] 120000.50"
   expect found("2 12,50 COP") == "12,50 COP = COP 12.50"
   expect found("4,5 450 COP") == "450 COP = COP 450.00"
-  expect found_with("$07 450", Config { conventions: [:french] }) == "$07 = COP 7.00"
+  expect found_with("$07 450", Config { conventions: [:french] }) == "$07 450 = COP unreadable"
 }
 
 // The proofs take the words' meanings as given, so this repeats them.
