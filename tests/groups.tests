@@ -35,3 +35,7 @@ test "anything that's typed for an apostrophe marks millions" {
   text = "$1{each("'", "´", "`", "’", "‘", "′")}500.000"
   expect found(text) == "{text} = COP 1500000.00"
 }
+
+test "a zero before an amount doesn't settle it" {
+  expect found("$045.000") == "$045.000 = COP 45000.00 or 45.00 (no_evidence)"
+}
