@@ -39,3 +39,16 @@ test "anything that's typed for an apostrophe marks millions" {
 test "a zero before an amount doesn't settle it" {
   expect found("$045.000") == "$045.000 = COP 45000.00 or 45.00 (no_evidence)"
 }
+
+test "zeros that pad an amount change none of its values" {
+  digits = each("5", "45", "450", "1500")
+    + each("", ".000", ",000", ",50", ".234.567", ",234.56", "'234.567")
+  outcomes =
+    ["", "0", "00", "0000"].map(zeros => spotter.scan("${zeros}{digits}").amounts[0].outcome)
+  expect outcomes == List.filled(4, outcomes[0])
+}
+
+test "a lone zero has no groups, and a padded account number isn't money" {
+  expect found("$0.500") == "$0.500 = COP 0.50"
+  expect found("001.234.567") == ""
+}
