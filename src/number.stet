@@ -45,9 +45,9 @@ type Stage = first_digits | after_thousands | after_millions | decimals | reject
 
 type Role = thousands | millions | decimal | foreign
 
-// The digits between two marks. A `padded` run is empty or starts with 0, so no group may follow.
+// The digits between two marks. No group follows a `zero`, which is a first run of 0 or nothing.
 // The first run may have more than three digits, since people write 1500.000 for 1.500.000.
-type Run = first | padded | three | other
+type Run = first | zero | three | other
 
 fn role(convention: Convention, mark: Mark) -> Role {
   if mark == convention.thousands { return :thousands }
@@ -197,7 +197,9 @@ pub fn is_group_at(text: [u8], at: Size) -> Bool {
 }
 
 // A plain space usually separates two numbers, so it's only a mark where a recognizer expects one.
+// It isn't one after a padded number, which may be a day.
 fn Number.groups_with_space(self) -> Bool {
+  if @marks == 0 and @starts_with_zero { return false }
   @run_size <= 3 and next_stage(@stages[Int(Convention.french)], @run(), :thousands) != :rejected
 }
 
@@ -225,7 +227,7 @@ fn Number.run(self) -> Run {
     return if @run_size == 3 { :three } else { :other }
   }
 
-  if @run_size == 0 or @starts_with_zero { :padded } else { :first }
+  if @run_size == 0 or (@run_size == 1 and @starts_with_zero) { :zero } else { :first }
 }
 
 // How many digits it has, if it has no marks.
@@ -251,7 +253,7 @@ pub fn Number.looks_like_money(self) -> Bool {
     0 => false
     1 if @run_size == 2 => @first_size == 1 or (@first_size > 1 and not @starts_with_zero)
     1 => @run_size == 3 and 1 <= @first_size <= 3 and not @starts_with_zero
-    else => true
+    else => not @starts_with_zero or @has_groups_and_decimals()
   }
 }
 

@@ -56,7 +56,7 @@ fn plain_value(text: Str, convention: Convention) -> Int? {
   (whole, fraction) = text.cut(decimal)
   groups = whole.replace(millions, thousands).split_text(thousands)
   if groups.size > 1 {
-    if whole.starts_with("0") or groups[1..].any(group => group.size != 3) { return none }
+    if groups[0] == "0" or groups[1..].any(group => group.size != 3) { return none }
     if not whole[..whole.size - 3].ends_with(thousands) { return none }
   }
 
@@ -65,7 +65,7 @@ fn plain_value(text: Str, convention: Convention) -> Int? {
 
 // Every number with up to three marks, whose runs are of these kinds.
 fn sample_numbers() -> List<Text> {
-  runs = ["7", "05", "120", "045", "1234"]
+  runs = ["7", "05", "120", "045", "1234", "0"]
   var all = runs.map(run => "{run}"), longest = copy all
   for _ in 0..3 {
     longest = longest.flat_map(start => {

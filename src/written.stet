@@ -107,7 +107,10 @@ spec fn Written.has_groups_before_last_mark(self, convention: Convention) -> Boo
 
 // .500 and 0.500 have none.
 spec fn Written.may_have_groups(self) -> Bool {
-  @marks.size > 0 and @marks[0].at > 0 and @digits.size > 0 and @digits[0] != '0'
+  @marks.size > 0
+    and @marks[0].at > 0
+    and @digits.size > 0
+    and (@marks[0].at > 1 or @digits[0] != '0')
 }
 
 spec data Marks { decimal: Mark, thousands: Mark, millions: Mark }
