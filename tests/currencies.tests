@@ -143,3 +143,10 @@ test "documents in several currencies match the plain version" (seed: u64) {
     expect document.verdict == plain_verdict(lines, home_money)
   }
 }
+
+test "another country's pesos or dollars aren't taken for the usual ones" {
+  expect read("50.25 pesos argentinos\n$45.000")
+    == ["ARS 50.25", "COP 45000.00 or 45.00 (no_evidence)"]
+  expect read("500 pesos chilenos, 50 dólares canadienses") == ["CLP 500", "CAD 50.00"]
+  expect read("$50.25 US dollars") == ["USD 50.25"]
+}
