@@ -150,3 +150,14 @@ test "another country's pesos or dollars aren't taken for the usual ones" {
   expect read("500 pesos chilenos, 50 dólares canadienses") == ["CLP 500", "CAD 50.00"]
   expect read("$50.25 US dollars") == ["USD 50.25"]
 }
+
+test "each default currency that shares its name with another has a full name" {
+  words = Config {}.words
+  for word in words {
+    :sign(currency) = word.meaning else continue
+
+    // No default name means pounds or reais, so they can't be mistaken.
+    if currency.code() is "GBP" | "BRL" { continue }
+    expect words.any(other => other.meaning == :name(currency))
+  }
+}
