@@ -103,13 +103,18 @@ pub fn default_words() -> List<Word> {
     + words(["peso", "pesos", "pesos colombianos", "m/cte", "m.cte", "m/l", "m.l"], :name(cop))
     + words(["USD", "US$", "U$", "U$S", "USD$"], :sign(usd))
     + words(["dólar", "dólares", "dolar", "dolares", "dollar", "dollars"], :name(usd))
+    + words(["US dollar", "US dollars"], :name(usd))
     + words(["EUR", "€"], :sign(eur))
     + words(["euro", "euros"], :name(eur))
     + words(["GBP", "£"], :sign(Currency.new("GBP", 2)))
     + words(["BRL", "R$"], :sign(Currency.new("BRL", 2)))
     + words(["CAD", "CA$"], :sign(Currency.new("CAD", 2)))
+    + words(["dólares canadienses", "dolares canadienses"], :name(Currency.new("CAD", 2)))
+    + words(["Canadian dollars"], :name(Currency.new("CAD", 2)))
     + words(["ARS", "AR$", "ARS$"], :sign(Currency.new("ARS", 2)))
+    + words(["pesos argentinos"], :name(Currency.new("ARS", 2)))
     + words(["CLP", "CLP$"], :sign(Currency.new("CLP", 0)))
+    + words(["pesos chilenos"], :name(Currency.new("CLP", 0)))
     + words(["MXN", "MX$"], :sign(Currency.new("MXN", 2)))
     + words(["pesos mexicanos"], :name(Currency.new("MXN", 2)))
     + words(["mil", "k", "thousand"], :scale(3))

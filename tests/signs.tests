@@ -72,13 +72,14 @@ test "each default sign and name has its currency, and that currency's smallest 
   (spellings, code, units) = each(
     ("$|COP|COP$|COL$|peso|pesos|pesos colombianos|m/cte|m.cte|m/l|m.l", "COP", 700),
     ("USD|US$|U$|U$S|USD$|dólar|dólares|dolar|dolares|dollar|dollars", "USD", 700),
+    ("US dollar|US dollars", "USD", 700),
     ("EUR|€|euro|euros", "EUR", 700),
     ("GBP|£", "GBP", 700),
     ("BRL|R$", "BRL", 700),
-    ("CAD|CA$", "CAD", 700),
-    ("ARS|AR$|ARS$", "ARS", 700),
+    ("CAD|CA$|dólares canadienses|dolares canadienses|Canadian dollars", "CAD", 700),
+    ("ARS|AR$|ARS$|pesos argentinos", "ARS", 700),
     ("MXN|MX$|pesos mexicanos", "MXN", 700),
-    ("CLP|CLP$", "CLP", 7),
+    ("CLP|CLP$|pesos chilenos", "CLP", 7),
   )
 
   for word in spellings.split('|') {
