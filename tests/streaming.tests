@@ -84,3 +84,7 @@ test "broken UTF-8 beside numbers is scanned the same in any chunks" (seed: u64)
   text = List.filled_by(5000, _ => bytes[rng.below(bytes.size)])
   expect scan_in_chunks(edit scanner, text, 3) == spotter.scan(text)
 }
+
+test "the start of a word at the edge of the reach isn't a sign" {
+  expect spotter.scan("4471" + " ".repeat(253) + "Copacabana").amounts.is_empty()
+}
