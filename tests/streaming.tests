@@ -88,3 +88,12 @@ test "broken UTF-8 beside numbers is scanned the same in any chunks" (seed: u64)
 test "the start of a word at the edge of the reach isn't a sign" {
   expect spotter.scan("4471" + " ".repeat(253) + "Copacabana").amounts.is_empty()
 }
+
+test "no part of a word is a sign, at any distance on either side" {
+  var scanner = Scanner.new()
+  for size in 1..300 {
+    gap = " ".repeat(size)
+    text = "7{gap}Copacabana\n7{gap}Europa\nBancop{gap}7\nchauffeur{gap}.5"
+    expect scan_in_chunks(edit scanner, text, text.size).amounts.size == 0
+  }
+}
