@@ -20,6 +20,9 @@ must only panic explicitly
 // How far a number's signs and words can be from its digits.
 pub const reach = 256
 
+// A sign has to leave room to see that its word doesn't go on, even before a leading dot.
+const sign_reach = reach - 3
+
 pub type Grammar {
   before: Lexicon<Meaning>,
   after: Lexicon<Meaning>,

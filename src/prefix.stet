@@ -94,6 +94,7 @@ fn Grammar.extend_lead(self, inner: Lead, text: [u8], floor: Int) -> Lead {
 
     if lead.sign is :named(_) { return lead }
     word = @before.ending_at(text, max(floor, 0), skip_gap_back(text, start)) else return lead
+    if text.size - word.edge > sign_reach { return lead }
     match word.meaning {
       :sign(currency) => lead.sign = :named(currency)
       :home_sign if lead.sign is :missing => lead.sign = :home

@@ -111,6 +111,7 @@ fn Grammar.with_sign(self, phrase: Phrase, text: [u8]) -> Phrase {
   // A scale may be linked to its currency, as in "2 millones de pesos".
   found = if phrase.has_scale { @word_after(text, start) } else { @after.starting_at(text, start) }
   word = found else return phrase
+  if word.edge > sign_reach { return phrase }
   sign: Sign = match word.meaning {
     :sign(currency) | :name(currency) => :named(currency)
     :home_sign if phrase.sign is :missing and is_adjacent(text, from, start) => :home
