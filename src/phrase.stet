@@ -114,6 +114,17 @@ pub fn Grammar.amount(
         or number.has_every_value(found.reading, zeros, is_negative: true))
   }
 
+  // A number that a sign touches is never passed over.
+  claim if prefix.has_touching_sign and prefix.has_sure_sign() { result is not none }
+
+  // A minus before it is never lost, and it isn't negative without a dash or a bracket.
+  claim if result is some(found) and found.reading is not :unreadable {
+    zeros = @scale_zeros(text) + found.currency.decimals
+    if prefix.lead.has_minus or (prefix.bracketed is none and not has_dash(text)) {
+      number.has_every_value(found.reading, zeros, prefix.lead.has_minus)
+    }
+  }
+
   // It's only evidence for a style that its number shows. A number that could be a time or a tax
   // number also needs a sign, and no label.
   claim if result is some(found) and found.reading is :decisive(_, style) {

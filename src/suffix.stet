@@ -48,6 +48,10 @@ inline fn trailing_minus_at(text: [u8], at: Size) -> Size {
   if size > 0 and is_break_at(text, at + size) { size } else { 0 }
 }
 
+spec fn has_dash(text: [u8]) -> Bool {
+  any at in 0..text.size { dash_at(text, at) > 0 }
+}
+
 // Whether a word, a column or a clause ends here.
 fn is_break_at(text: [u8], at: Size) -> Bool {
   match byte_at(text, at) {
@@ -76,6 +80,10 @@ fn Grammar.read_suffix(self, prefix: Prefix, scale: Scale, is_money: Bool, text:
   claim result.after <= text.size
   claim if prefix.is_in(@config) { result.sign.is_in(@config) }
   claim if prefix.has_sure_sign() { result.sign is not :missing and not result.is_in_doubt }
+  claim if prefix.lead.has_minus { result.is_negative }
+  claim if result.is_negative {
+    prefix.lead.has_minus or prefix.bracketed is not none or has_dash(text)
+  }
 
   bare = Phrase {
     before: prefix.lead.size,
@@ -104,6 +112,7 @@ fn Grammar.with_sign(self, phrase: Phrase, text: [u8]) -> Phrase {
   claim result.before == phrase.before and result.after <= max(phrase.after, text.size)
   claim result == phrase or (result.sign is not :missing and result.sign.is_in(@config))
   claim if result.is_in_doubt { phrase.is_in_doubt or phrase.sign is :missing }
+  claim result.is_negative == phrase.is_negative or (result.is_negative and has_dash(text))
 
   from = phrase.after
   start = skip_blanks(text, from)
