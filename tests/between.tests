@@ -123,3 +123,10 @@ test "a count of any unit leaves a sign to the amount before it" {
     expect taken("500 USD 3 {word.text}") == "500 USD"
   }
 }
+
+test "a sign that starts a column stays in it" {
+  expect taken("$45.000    USD 12") == "$45.000|USD 12"
+  expect taken("4471\tUSD $ 12.50") == "USD $ 12.50"
+  expect taken("2   COP 45000   USD $ 12") == "COP 45000|USD $ 12"
+  expect taken("500 USD USD $ 12") == "500 USD|USD $ 12"
+}
