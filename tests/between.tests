@@ -130,3 +130,12 @@ test "a sign that starts a column stays in it" {
   expect taken("2   COP 45000   USD $ 12") == "COP 45000|USD $ 12"
   expect taken("500 USD USD $ 12") == "500 USD|USD $ 12"
 }
+
+test "columns whose signs lead are read as they would be alone" (seed: u64) {
+  fields = [
+    "4471", "45.000", "3 mil", "$45.000", "$ 500", "USD 12", "€ (1,50)", "USD $12", "COP $ 500",
+  ]
+  var rng = random.new(seed)
+  row = List.filled_by(2 + rng.below(10), _ => fields[rng.below(fields.size)])
+  expect taken(row.join(each("  ", "      ", "\t"))) == taken(row.join("\n"))
+}
