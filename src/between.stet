@@ -6,7 +6,15 @@ part of phrase
 const row_lookahead = 8
 
 // A number that could take the sign before it. `start` includes a bracket, a minus or a $.
-type Rival { start: Size, end: Size, is_money: Bool, is_count: Bool }
+type Rival {
+  start: Size,
+  end: Size,
+  is_money: Bool,
+  is_count: Bool,
+
+  // It has a $ and then a space, as the second number does in "100 USD $ 400.000".
+  has_own_sign: Bool,
+}
 
 type Owner = earlier | probably_earlier | later
 
@@ -15,7 +23,7 @@ type RowEnd = number | same_sign | mixed_signs
 
 // Which number the sign at `start` goes with. `phrase` is the earlier one.
 fn Grammar.owner(self, sign: Found<Meaning>, phrase: Phrase, text: [u8], start: Size) -> Owner {
-  require phrase.after <= start <= sign.edge <= text.size
+  require sign.edge <= text.size
 
   if byte_at(text, sign.edge).is_digit() { return :later }
   if start == phrase.after { return :earlier }
@@ -23,15 +31,14 @@ fn Grammar.owner(self, sign: Found<Meaning>, phrase: Phrase, text: [u8], start: 
 
   // A $ nearly always leads.
   :sign(currency) = sign.meaning else return :later
-
-  // A sign that's beside one number, with a tab on its other side, is in that number's field.
-  is_beside = is_adjacent(text, phrase.after, start)
-  starts_field = text[phrase.after..start].has('\t') and is_adjacent(text, sign.edge, rival.start)
-  ends_field = is_beside and text[sign.edge..rival.start].has('\t')
-  if starts_field { return :later }
+  if leads_column(text, phrase.after, start, sign.edge, rival) { return :later }
+  if rival.has_own_sign { return :earlier }
 
   row_end = @row_end(currency, text, rival)
   if row_end is :mixed_signs { return :earlier }
+
+  is_beside = is_adjacent(text, phrase.after, start)
+  ends_field = is_beside and text[sign.edge..rival.start].has('\t')
 
   // A number that has named its currency doesn't need another sign.
   if phrase.sign is :named(_) and not ends_field { return :later }
@@ -60,10 +67,20 @@ fn Grammar.row_end(self, currency: Currency, text: [u8], first: Rival) -> RowEnd
 
     :sign(next) = word.meaning else return :number
     if next != last { (last, end) = (next, :mixed_signs) }
-    rival = @rival(text, word.edge) else return end
+    later = @rival(text, word.edge) else return end
+    if leads_column(text, rival.end, start, word.edge, later) { return :number }
+    if later.has_own_sign { break }
+    rival = later
   }
 
+  // The row's end wasn't seen, so it only counts if its signs are all alike.
   if end is :same_sign { end } else { :number }
+}
+
+// Whether the sign from `start` to `end` is beside the next number, with a wider gap back to
+// `from`.
+fn leads_column(text: [u8], from: Size, start: Size, end: Size, next: Rival) -> Bool {
+  not is_adjacent(text, from, start) and is_adjacent(text, end, next.start)
 }
 
 // Whether at most one space lies between two positions that have only blanks between them.
@@ -84,10 +101,6 @@ fn Grammar.rival(self, text: [u8], from: Size) -> Rival? {
   scale = @scale(after)
   var size = scale.size + trailing_minus_at(after, scale.size)
 
-  // In "100 USD $ 400.000" each number has a sign of its own.
-  home_sign = text[start..first_digit].find('$')
-  if home_sign is some(at) and skip_blanks(text, start + at + 1) > start + at + 1 { return none }
-
   if first_digit > start {
     before = text[..first_digit - Int(ends_with_leading_dot(text[..first_digit]))]
     prefix = @prefix(before, 0, -1)
@@ -99,7 +112,9 @@ fn Grammar.rival(self, text: [u8], from: Size) -> Rival? {
     if before.size - lead.size >= from { return none }
   }
 
+  home_sign = text[start..first_digit].find('$')
+  has_own_sign = home_sign is some(at) and skip_blanks(text, start + at + 1) > start + at + 1
   is_money = number.looks_like_money() or scale.size > 0 or home_sign is not none
   is_count = not is_money and @has_unit(scale, after)
-  Rival { start, end: text.size - after.size + size, is_money, is_count }
+  Rival { start, end: text.size - after.size + size, is_money, is_count, has_own_sign }
 }
