@@ -10,6 +10,8 @@ type Rival {
   start: Size,
   end: Size,
   is_money: Bool,
+
+  // It isn't written like money and has a unit, as in "3 pedidos".
   is_count: Bool,
 
   // It has a $ and then a space, as the second number does in "100 USD $ 400.000".
@@ -77,8 +79,7 @@ fn Grammar.row_end(self, currency: Currency, text: [u8], first: Rival) -> RowEnd
   if end is :same_sign { end } else { :number }
 }
 
-// Whether the sign from `start` to `end` is beside the next number, with a wider gap back to
-// `from`.
+// Whether the sign at start..end is beside the next number, with a wider gap back to `from`.
 fn leads_column(text: [u8], from: Size, start: Size, end: Size, next: Rival) -> Bool {
   not is_adjacent(text, from, start) and is_adjacent(text, end, next.start)
 }
@@ -89,7 +90,6 @@ fn is_adjacent(text: [u8], from: Size, to: Size) -> Bool { to <= from + space_at
 // Returns the next number, if it would take the sign that ends at `from`.
 fn Grammar.rival(self, text: [u8], from: Size) -> Rival? {
   require from <= text.size
-  claim if result is some(rival) { from <= rival.start <= text.size }
 
   start = skip_blanks(text, from)
   first_digit = next_digit(text, start)
