@@ -53,7 +53,7 @@ is printed in square brackets.
 | `:certain(value)` | It can only be read one way. |
 | `:settled(value, evidence)` | It had two values. The evidence has the decisive amount's span and style. |
 | `:unsettled(both, reason)` | It has `both.decimal_comma` and `both.decimal_dot`. The reason is `:no_evidence`, `:queue_full` or `:conflict`. |
-| `:unreadable` | It has a currency sign, but no sure reading, like `$1.23.456` or `$5M`. |
+| `:unreadable` | It has a currency sign, but no sure reading, like `$1.23.456`, `$45 500` or `$5M`. |
 
 | Value | Meaning |
 |-|-|
@@ -79,7 +79,7 @@ Check for a conflict, as amounts may have been settled before it showed.
 ## What it reads
 | | Examples |
 |-|-|
-| Signs | `$500`, `US$12.50`, `COP 500`, `12,50 €`, `500 pesos`, `$500 M/CTE` |
+| Signs | `$500`, `US$12.50`, `COP 500`, `12,50 €`, `500 pesos`, `$500 pesos M/CTE`, `USD +12.50` |
 | Negatives | `($500)`, `$ (500)`, `(500) COP`, `-$500`, `$-500`, `500,00-` |
 | Bank marks | `45.000,00CR`, `$12.000db`, `500,00 DR` |
 | Thousands and more | `$50 mil`, `$50k`, `1,5 millones de pesos`, `$2 mil millones`, `$1'234.567` |
@@ -132,18 +132,22 @@ These hold of each number that's found to be an amount (src/written.stet and `Gr
   decimals, less its own.
 - However many digits it has, its value is exact, or is flagged as too large or as having a fraction
   exactly when it is.
+- It's negative if a minus was found before it. It isn't if there's no such minus, no opening bracket
+  and no dash later on its line.
+
+A number is also proved to be reported once a sign has been found touching its first digit.
 
 `stet add` lists three calls of `panic`. One is that limit on a document, one is in `Scanner.new`
 for gigabytes of `words`, and one is for an unknown currency, which is proved not to happen.
 
 ## What's only tested
-The proofs stop at recognizing the text around a number. A scanner that took no number for money
-would pass them all. So these are only tested:
+The proofs stop at recognizing the text around a number. A scanner that saw no sign, and took no
+number for money, would pass them all. So these are only tested:
 - Which numbers are amounts, and how much of the text beside them their positions cover. That
   includes passing over dates and order numbers, headings and their padding, bank marks, and the
   shortcut that skips whole numbers with no sign nearby.
-- Finding a word, what each default word means, which currency an amount is in, and whether it's
-  negative.
+- Finding a word, what each default word means, which currency an amount is in, and which dashes
+  and brackets make it negative.
 - Whether the text beside a number makes it unreadable, and whether a sign after it makes it
   evidence.
 - How soon an amount comes out, printing one, and the short wrapper `spotter.scan`.
@@ -154,4 +158,4 @@ document of over 4 GiB, and a new program that adds the package and runs the exa
 ## Speed
 On one core, bench/main.stet scans a dense statement at about 100 MB/s, or 1.5 million lines a
 second, and prose at over 10 GB/s. The slowest text that it tries, `5 USD 5 USD …` with no line
-breaks, goes at 4 MB/s.
+breaks, goes at 4 MB/s. Cut into lines of some 40 amounts, that text goes at 2 MB/s.
