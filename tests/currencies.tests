@@ -161,3 +161,14 @@ test "each default currency that shares its name with another has a full name" {
     expect words.any(other => other.meaning == :name(currency))
   }
 }
+
+test "foreign money doesn't shrink the pesos" {
+  expect read("$50.25 AUD\nCHF 1,234.50\nS/. 1,234.50\nJPY 5000\nUS $50.25\nVentas $45.000") == [
+    "AUD 50.25",
+    "CHF 1234.50",
+    "PEN 1234.50",
+    "JPY 5000",
+    "USD 50.25",
+    "COP 45000.00 or 45.00 (no_evidence)",
+  ]
+}
