@@ -172,3 +172,29 @@ test "foreign money doesn't shrink the pesos" {
     "COP 45000.00 or 45.00 (no_evidence)",
   ]
 }
+
+test "each foreign sign that partners use keeps its amount from the pesos, wherever it stands" {
+  (spellings, code, units) = each(
+    ("AUD|aud", "AUD", 100),
+    ("CHF|chf", "CHF", 100),
+    ("CNY|cny", "CNY", 100),
+    ("CRC|crc", "CRC", 100),
+    ("UYU|uyu", "UYU", 100),
+    ("JPY|jpy", "JPY", 1),
+    ("PEN|S/|S/.", "PEN", 100),
+    ("US$|US $|us $|U.S. $|U.S.$|US\u{a0}$|U.S.\u{202f}$", "USD", 100),
+  )
+
+  var scanner = Scanner.new()
+  for sign in spellings.split('|') {
+    for form in ["@#", "@ #", "@: #", "@ $#", "#@", "# @", "$# @", "2 @#", "2  @ #"] {
+      for (digits, value) in [("50", 50), ("50.00", 50), ("1,234.00", 1234), ("1.234,00", 1234)] {
+        text = form.replace("#", digits).replace("@", sign) + "\n$45.000"
+        expect scan_in_chunks(edit scanner, text, 5).amounts is [foreign, pesos]
+          and foreign.currency.code() == code
+          and foreign.outcome == :certain(:exact(value * units))
+          and pesos.outcome is :unsettled(_, :no_evidence)
+      }
+    }
+  }
+}
