@@ -102,7 +102,7 @@ fn Grammar.rival(self, text: [u8], from: Size) -> Rival? {
   var size = scale.size + trailing_minus_at(after, scale.size)
 
   if first_digit > start {
-    before = text[..first_digit - Int(ends_with_leading_dot(text[..first_digit]))]
+    before = text[..first_digit - Int(@ends_with_leading_dot(text[..first_digit]))]
     prefix = @prefix(before, 0, -1)
     var lead = prefix.lead
     if prefix.bracketed is some(longer) and byte_at(after, skip_blanks(after, size)) == ')' {

@@ -53,8 +53,9 @@ internal spec fn Config.has_meaning(self, meaning: Meaning) -> Bool {
   any word in @words { word.meaning == meaning }
 }
 
-// A word, a symbol or a phrase. It matches in any case.
-pub data Word { text: Spelling, meaning: Meaning }
+// A word, a symbol or a phrase. It matches in any case. With `needs_capitals` it doesn't where it's
+// written with any of a to z, so PEN can be a sign though "pen" isn't.
+pub data Word { text: Spelling, meaning: Meaning, needs_capitals: Bool = false }
 
 // A word has to fit in the text that the scanner keeps around a number.
 pub type Spelling = Text where 1 <= it.size <= 64 and not it.has('\n')
@@ -101,7 +102,10 @@ pub fn default_words() -> List<Word> {
   words(["$"], :home_sign)
     + words(["COP", "COP$", "COL$"], :sign(cop))
     + words(["peso", "pesos", "pesos colombianos", "m/cte", "m.cte", "m/l", "m.l"], :name(cop))
-    + words(["USD", "US$", "U$", "U$S", "USD$"], :sign(usd))
+    + words(["USD", "US$", "U$", "U$S", "USD$", "U.S.$"], :sign(usd))
+    + words(["US $", "US\u{a0}$", "US\u{2007}$", "US\u{2009}$", "US\u{202f}$"], :sign(usd))
+    + words(["U.S. $", "U.S.\u{a0}$", "U.S.\u{2007}$", "U.S.\u{2009}$"], :sign(usd))
+    + words(["U.S.\u{202f}$"], :sign(usd))
     + words(["dólar", "dólares", "dolar", "dolares", "dollar", "dollars"], :name(usd))
     + words(["US dollar", "US dollars"], :name(usd))
     + words(["EUR", "€"], :sign(eur))
@@ -117,6 +121,16 @@ pub fn default_words() -> List<Word> {
     + words(["pesos chilenos"], :name(Currency.new("CLP", 0)))
     + words(["MXN", "MX$"], :sign(Currency.new("MXN", 2)))
     + words(["pesos mexicanos"], :name(Currency.new("MXN", 2)))
+    + words(["AUD"], :sign(Currency.new("AUD", 2)))
+    + words(["dólares australianos", "dolares australianos"], :name(Currency.new("AUD", 2)))
+    + words(["Australian dollars"], :name(Currency.new("AUD", 2)))
+    + words(["UYU"], :sign(Currency.new("UYU", 2)))
+    + words(["pesos uruguayos"], :name(Currency.new("UYU", 2)))
+    + words(["CHF"], :sign(Currency.new("CHF", 2)))
+    + words(["CNY"], :sign(Currency.new("CNY", 2)))
+    + words(["CRC"], :sign(Currency.new("CRC", 2)))
+    + words(["JPY"], :sign(Currency.new("JPY", 0)))
+    + words(["PEN", "S/", "S/."], :sign(Currency.new("PEN", 2)), needs_capitals: true)
     + words(["mil", "k", "thousand"], :scale(3))
     + words(["millón", "millon", "millones", "million", "millions"], :scale(6))
     + words(["billion", "billions"], :scale(9))
@@ -142,6 +156,6 @@ pub fn default_words() -> List<Word> {
     + words(["órdenes", "usuarios", "puntos", "units", "orders", "users", "points"], :unit)
 }
 
-fn words(spellings: [Spelling], meaning: Meaning) -> List<Word> {
-  spellings.map(text => Word { text, meaning })
+fn words(spellings: [Spelling], meaning: Meaning, needs_capitals: Bool = false) -> List<Word> {
+  spellings.map(text => Word { text, meaning, needs_capitals })
 }

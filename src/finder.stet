@@ -9,7 +9,7 @@ part progress, proofs/finder
 import ./chars { byte_at, is_word_before }
 import ./config { Config }
 import ./number { Number, Written }
-import ./phrase { Grammar, Prefix, ends_with_leading_dot, next_digit, reach }
+import ./phrase { Grammar, Prefix, next_digit, reach }
 import ./settler { Candidate, Span }
 
 // A heading may start at the edge of the reach, and what it follows matters too.
@@ -301,7 +301,7 @@ fn open_number(grammar: Grammar, history: [u8], position: Int, last_end: Int) ->
   claim terminates
 
   var number = grammar.empty_number
-  dots = Int(ends_with_leading_dot(history) and position > last_end)
+  dots = Int(grammar.ends_with_leading_dot(history) and position > last_end)
   if dots > 0 { number.push_mark(:dot) }
 
   first = max(history.size - reach, 0)

@@ -1,8 +1,8 @@
-// Finds the longest known word that starts or ends at a position, whatever its case.
+// Finds the longest known word that starts or ends at a position.
 
 import unicode
 
-import ./chars { is_word_at, is_word_before }
+import ./chars { byte_at, is_word_at, is_word_before }
 import ./pairs { Pairs }
 
 must only panic explicitly
@@ -17,30 +17,37 @@ pub type Lexicon<Meaning: Plain> {
   row_size: Size,
   edges: List<u32>,
   pub readonly meanings: List<Meaning?>,
+  needs_capitals: List<Bool>,
 }
   // Each node has a whole row, and each edge leads to a node.
   claim @meanings.size > 0 and @row_size <= 256 and @edges.size == @meanings.size * @row_size
   claim every class in @class_of { class < @row_size }
   claim every node in @edges { node < @meanings.size }
+  claim @needs_capitals.size == @meanings.size
+
+// A word to look for. It matches in any case, unless it needs capitals.
+pub data Entry<Meaning: Plain> { text: Text, meaning: Meaning, needs_capitals: Bool = false }
 
 // A word that was found. `edge` is its far end, seen from where the search began.
 pub data Found<Meaning: Plain> { meaning: Meaning, edge: Size }
 
-// If a word is given twice, its last meaning counts.
-pub fn Lexicon.new(words: [(Text, Meaning)], direction: Direction) -> Lexicon<Meaning> {
+// If a word is given twice, its last entry counts.
+pub fn Lexicon.new(words: [Entry<Meaning>], direction: Direction) -> Lexicon<Meaning> {
   claim every held in result.meanings {
     if held is some(meaning) { is_among(meaning, words) }
   }
 
-  var spellings = List<(Text, Meaning)>()
-  for (text, meaning) in words {
-    invariant every spelling in spellings { is_among(spelling.1, words) }
+  var spellings = List<Entry<Meaning>>()
+  for word in words {
+    invariant every spelling in spellings { is_among(spelling.meaning, words) }
 
-    for cased in [unicode.lower(text), unicode.upper(text)] { spellings.push((cased, meaning)) }
+    for text in [unicode.lower(word.text), unicode.upper(word.text)] {
+      spellings.push(Entry { ..word, text })
+    }
   }
 
   var is_used = [false; 256]
-  for (text, _) in spellings {
+  for Entry { text, .. } in spellings {
     for byte in text.bytes { is_used[byte.lower_ascii()] = true }
     if text.is_ascii() { continue }
     for char in text.chars {
@@ -55,15 +62,16 @@ pub fn Lexicon.new(words: [(Text, Meaning)], direction: Direction) -> Lexicon<Me
     row_size: classes,
     edges: List.filled(classes, u32(0)),
     meanings: [none],
+    needs_capitals: [false],
   }
 
-  for (text, meaning) in spellings { lexicon.insert(text, direction, meaning) }
+  for spelling in spellings { lexicon.insert(spelling, direction) }
 
   lexicon
 }
 
-spec fn is_among<Meaning: Plain>(meaning: Meaning, words: [(Text, Meaning)]) -> Bool {
-  any word in words { identical(word.1, meaning) }
+spec fn is_among<Meaning: Plain>(meaning: Meaning, words: [Entry<Meaning>]) -> Bool {
+  any word in words { identical(word.meaning, meaning) }
 }
 
 // Returns each byte's class, and how many classes there are. Class 0 has the bytes that are in no
@@ -85,17 +93,19 @@ fn byte_classes(is_used: [Bool; 256]) -> ([u8; 256], Size) {
   (class_of, Int(last) + 1)
 }
 
-fn Lexicon.insert(edit self, text: Str, direction: Direction, meaning: Meaning) {
+fn Lexicon.insert(edit self, word: Entry<Meaning>, direction: Direction) {
   claim every i, held in @meanings {
     held is none
-      or identical(held, some(meaning))
+      or identical(held, some(word.meaning))
       or (i < old @meanings.size and identical(held, (old @meanings)[i]))
   }
 
+  text = word.text
   bytes = direction.bytes_of(text)
   @pairs.add(bytes)
   node = if text.is_ascii() { @add_path(0, bytes, none) } else { @add_letters(text, direction) }
-  @meanings[node] = meaning
+  @meanings[node] = word.meaning
+  @needs_capitals[node] = word.needs_capitals
 }
 
 // Both cases of a letter lead to the same node, so a word may mix them. Returns the last node.
@@ -137,6 +147,7 @@ fn Lexicon.add_node(edit self) -> u32 {
   added = u32.of(@meanings.size) else panic("the words need fewer than 2^32 nodes")
   @edges.grow_by(@row_size, 0)
   @meanings.push(none)
+  @needs_capitals.push(false)
   added
 }
 
@@ -184,7 +195,8 @@ fn Lexicon.walk_forward(self, text: [u8], start: Size) -> Found<Meaning>? {
   for at in start..text.size {
     node = @step(node, text[at])
     if node == 0 { break }
-    if @meanings[node] is some(meaning) and not is_inside_word(text, at + 1) {
+    if @meanings[node] is some(meaning) and not goes_on(text, at + 1) {
+      if @needs_capitals[node] and has_small_letter(text[start..at + 1]) { continue }
       found = Found { meaning, edge: at + 1 }
     }
   }
@@ -209,11 +221,19 @@ fn Lexicon.walk_backward(self, text: [u8], floor: Size, end: Size) -> Found<Mean
     node = @step(node, text[at])
     if node == 0 { break }
     if @meanings[node] is some(meaning) and not is_inside_word(text, at) {
+      if @needs_capitals[node] and has_small_letter(text[at..end]) { continue }
       found = Found { meaning, edge: at }
     }
   }
 
   found
+}
+
+fn has_small_letter(word: [u8]) -> Bool { word.any(byte => byte is 'a'..='z') }
+
+// A slash before a letter is the middle of an abbreviation, as in "S/N" and "S/IVA".
+inline fn goes_on(text: [u8], at: Size) -> Bool {
+  is_inside_word(text, at) or (byte_at(text, at - 1) == '/' and byte_at(text, at).is_letter())
 }
 
 inline fn is_inside_word(text: [u8], at: Size) -> Bool {

@@ -1,14 +1,11 @@
 import random { Rng }
 
-const words: List<(Text, Int)> = [
-  ("mil", 0),
-  ("millón", 1),
-  ("mil millones", 2),
-  ("$", 3),
-  ("US$", 4),
-  ("€", 5),
-  ("MIL", 6),
-]
+// Each word's meaning is its position.
+fn numbered(texts: [Text]) -> List<Entry<Int>> {
+  List.filled_by(texts.size, i => Entry { text: texts[i], meaning: Int(i) })
+}
+
+const words = numbered(["mil", "millón", "mil millones", "$", "US$", "€", "MIL"])
 
 fn first_word(text: Str) -> (Int, Int)? {
   found = try Lexicon<Int>.new(words, :forward).starting_at(text, 0)
@@ -63,8 +60,8 @@ fn some_text(edit rng: Rng, longest: Size) -> Text {
 
 test "any words are found as the plain version finds them" (seed: u64) {
   var rng = random.new(seed)
-  given = List.filled_by(20, i => (some_text(edit rng, 3), Int(i)))
-  known = given.map(((text, _)) => unicode.lower(text).char_list())
+  given = numbered(List.filled_by(20, _ => some_text(edit rng, 3)))
+  known = given.map(word => unicode.lower(word.text).char_list())
   reversed = known.map(word => word.reversed())
   (forward, backward) = (Lexicon<Int>.new(given, :forward), Lexicon<Int>.new(given, :backward))
   for _ in 0..100 {

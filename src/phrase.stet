@@ -11,7 +11,7 @@ import ./chars {
 }
 import ./config { Config, Meaning, Zeros }
 import ./currency { Currency }
-import ./lexicon { Found, Lexicon }
+import ./lexicon { Entry, Found, Lexicon }
 import ./number { Number, Style, Written, is_group_at }
 import ./settler { Candidate, Span }
 
@@ -47,14 +47,17 @@ pub type Grammar {
 pub fn Grammar.new(config: Config) -> Grammar {
   claim result.config == config
 
-  words = config.words.map(word => ("{word.text}", word.meaning))
-  money = words.filter(((_, meaning)) => meaning.makes_money())
+  words = config.words.map(word => {
+    Entry { text: "{word.text}", meaning: word.meaning, needs_capitals: word.needs_capitals }
+  })
+
+  money = words.filter(word => word.meaning.makes_money())
   Grammar {
-    before: Lexicon.new(words.filter(((_, meaning)) => meaning.goes_before()), :backward),
-    after: Lexicon.new(words.filter(((_, meaning)) => meaning.goes_after()), :forward),
+    before: Lexicon.new(words.filter(word => word.meaning.goes_before()), :backward),
+    after: Lexicon.new(words.filter(word => word.meaning.goes_after()), :forward),
     home: config.home,
     finds_unsigned: config.finds_unsigned,
-    money_before: Lexicon.new(money.filter(((_, meaning)) => meaning.goes_before()), :backward),
+    money_before: Lexicon.new(money.filter(word => word.meaning.goes_before()), :backward),
     money_after: Lexicon.new(money, :forward),
     groups_with_spaces: config.conventions.any(convention => convention.thousands is :space),
     empty_number: Number.new(config.conventions),

@@ -154,8 +154,11 @@ fn is_country_before(text: [u8], at: Size) -> Bool {
   not is_word_before(text, if byte_at(text, at - 2) is 'A'..='Z' { at - 2 } else { at - 1 })
 }
 
-// The dot in $.50 is part of the number, and those in "No.50" and "Total....50" aren't.
-pub fn ends_with_leading_dot(text: [u8]) -> Bool {
+// The dot in $.50 is part of the number, and those in "No.50", "Total....50" and "S/.50" aren't.
+pub inline fn Grammar.ends_with_leading_dot(self, text: [u8]) -> Bool {
   dot = text.size - 1
-  byte_at(text, dot) == '.' and byte_at(text, dot - 1) != '.' and not is_word_before(text, dot)
+  byte_at(text, dot) == '.'
+    and byte_at(text, dot - 1) != '.'
+    and not is_word_before(text, dot)
+    and @before.ending_at(text, 0, text.size)?.meaning is not some(:sign(_))
 }

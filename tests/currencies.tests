@@ -156,8 +156,9 @@ test "each default currency that shares its name with another has a full name" {
   for word in words {
     :sign(currency) = word.meaning else continue
 
-    // No default name means pounds or reais, so they can't be mistaken.
-    if currency.code() is "GBP" | "BRL" { continue }
+    // No default name means pounds, reais, francs, yuan, colones, yen or soles, so they can't be
+    // mistaken.
+    if currency.code() is "GBP" | "BRL" | "CHF" | "CNY" | "CRC" | "JPY" | "PEN" { continue }
     expect words.any(other => other.meaning == :name(currency))
   }
 }

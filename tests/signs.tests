@@ -79,6 +79,8 @@ test "each default sign and name has its currency, and that currency's smallest 
     ("CAD|CA$|dólares canadienses|dolares canadienses|Canadian dollars", "CAD", 700),
     ("ARS|AR$|ARS$|pesos argentinos", "ARS", 700),
     ("MXN|MX$|pesos mexicanos", "MXN", 700),
+    ("AUD|dólares australianos|dolares australianos|Australian dollars", "AUD", 700),
+    ("UYU|pesos uruguayos", "UYU", 700),
     ("CLP|CLP$|pesos chilenos", "CLP", 7),
   )
 
@@ -100,4 +102,19 @@ test "a credit with a plus is read like a debit with a minus, after any sign" {
   signs = Config {}.words.filter(word => word.meaning is :sign(_) | :home_sign)
   debits = signs.map(sign => "{sign.text}{gap}-{digits}\n").join("")
   expect found(debits.replace("-", "+")).replace("+", "") == found(debits).replace("-", "")
+}
+
+test "ordinary words aren't taken for soles" {
+  word = each("pen", "Pen", "PEn", "s/", "s/.", "OPEN", "S/N", "S/IVA", "RON")
+  expect found("{word} 4.500") == "4.500 = [COP] 4500.00 or 4.50 (no_evidence)"
+  expect found("$45 {word}") == "$45 = COP 45.00"
+  expect found("{word} 45 {word}") == ""
+}
+
+test "a caller who gives a word again decides whether it needs capitals" {
+  var config = Config {}
+  config.words.push(Word { text: "PEN", meaning: :sign(Currency.new("PEN", 2)) })
+  config.words.push(Word { text: "COP", meaning: :sign(spotter.cop), needs_capitals: true })
+  expect found_with("pen 4\n5 Pen\ncop 6\n7 Cop\nCOP 8", config)
+    == "pen 4 = PEN 4.00; 5 Pen = PEN 5.00; COP 8 = COP 8.00"
 }
