@@ -60,3 +60,16 @@ test "a dash that leads on to something isn't a minus" {
   text = "$5" + each("-", "−", "–") + each("9", "$9", ".50", ",50", "x", "-")
   expect spotter.scan(text).amounts[0].outcome == :certain(:exact(500))
 }
+
+test "a closing mark or a bank's mark doesn't turn a debit into a credit" {
+  text = "($45.000=)\n($12.000.-)\n($8.190,00CR)\n($500 DB)\n($7.000 IVA incluido)\n$3.000.-"
+  expect found(text)
+    == [
+      "($45.000=) = COP -45000.00 (evidence at 23..36)",
+      "($12.000.-) = COP -12000.00 (evidence at 23..36)",
+      "($8.190,00CR) = COP -8190.00",
+      "($500 DB) = COP -500.00",
+      "$7.000 = COP 7000.00 (evidence at 23..36)",
+      "$3.000 = COP 3000.00 (evidence at 23..36)",
+    ].join("; ")
+}
