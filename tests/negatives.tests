@@ -73,3 +73,35 @@ test "a closing mark or a bank's mark doesn't turn a debit into a credit" {
       "$3.000 = COP 3000.00 (evidence at 23..36)",
     ].join("; ")
 }
+
+test "an amount in brackets is read the same with any mark that closes it" {
+  closer = each("", "=", ".-", ",-", ".–")
+  mark = each("", "CR", " CR", "db", " DB", "\u{a0}Dr", " DR  ")
+  var plain = "", marked = ""
+  for form in ["($#@)", "$ ( #@ )", "(#@)", "(#@) USD", "(#€@)", "2 USD (#@)"] {
+    for digits in ["500", "45.000", "12.50", "8.190,00"] {
+      plain.add(form.replace("#", digits).replace("@", "") + "\n")
+      marked.add(form.replace("#", digits + closer).replace("@", mark) + "\n")
+    }
+  }
+
+  expect without_positions(marked, [closer, mark]) == without_positions(plain, [])
+}
+
+// Each amount as it was written, less the marks, and as it was read.
+fn without_positions(text: Str, marks: [Str]) -> List<Text> {
+  spotter.scan(text).amounts.map(amount => {
+    var shown = "{text[amount.span.start..amount.span.end]}: {amount}"
+    for mark in marks {
+      if not mark.is_empty() { shown = shown.replace(mark, "") }
+    }
+
+    "{shown.cut_text(" at ").0}"
+  })
+}
+
+test "brackets that hold anything else make no negative" {
+  rest = each(" =", "==", ".", " .-", "  CR", "\tDB", " CRX", " CR abono", " CR DB", "=5")
+  expect found("($500{rest})") == "$500 = COP 500.00"
+  expect found("($5 mil=)") == "$5 mil = COP 5000.00"
+}
