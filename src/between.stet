@@ -105,8 +105,9 @@ fn Grammar.rival(self, text: [u8], from: Size) -> Rival? {
     before = text[..first_digit - Int(@ends_with_leading_dot(text[..first_digit]))]
     prefix = @prefix(before, 0, -1)
     var lead = prefix.lead
-    if prefix.bracketed is some(longer) and byte_at(after, skip_blanks(after, size)) == ')' {
-      (lead, size) = (longer, skip_blanks(after, size) + 1)
+    if prefix.bracketed is some(longer)
+        and closing_bracket(after, max(size, skip_closing_mark(after, 0))) is some(end) {
+      (lead, size) = (longer, end)
     }
 
     if before.size - lead.size >= from { return none }

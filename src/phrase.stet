@@ -175,7 +175,7 @@ pub fn Grammar.amount(
   var reading = number.reading(scale.zeros + currency.decimals, phrase.is_negative)
 
   // Letters that touch the number may change its value, as in $5M.
-  has_touching_letters = phrase.after == 0 and is_word_at(text, 0) and not has_bank_mark(text)
+  has_touching_letters = phrase.after == 0 and is_word_at(text, 0) and not is_bank_mark_at(text, 0)
   if prefix.is_garbled or scale.is_unclear or has_touching_letters { reading = :unreadable }
 
   if has_sign and may_be_cut_at_a_space(prefix, number, text) { reading = :unreadable }

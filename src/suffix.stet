@@ -68,9 +68,27 @@ inline fn Phrase.with_minus(self, text: [u8]) -> Phrase {
 
 // Banks write 500,00CR for a credit, and DB or DR for a debit. That leaves the sign alone, since it
 // depends on whose account it is.
-fn has_bank_mark(text: [u8]) -> Bool {
-  letters = (byte_at(text, 0).upper_ascii(), byte_at(text, 1).upper_ascii())
-  letters is ('C', 'R') | ('D', 'B' | 'R') and not is_word_at(text, 2)
+fn is_bank_mark_at(text: [u8], at: Size) -> Bool {
+  letters = (byte_at(text, at).upper_ascii(), byte_at(text, at + 1).upper_ascii())
+  letters is ('C', 'R') | ('D', 'B' | 'R') and not is_word_at(text, at + 2)
+}
+
+// People write "=", ".-" or ",-" straight after the digits, so that nobody can add more.
+fn skip_closing_mark(text: [u8], at: Size) -> Size {
+  match byte_at(text, at) {
+    '=' => at + 1
+    '.' | ',' if dash_at(text, at + 1) > 0 => at + 1 + dash_at(text, at + 1)
+    else => at
+  }
+}
+
+// Returns the end of the bracket that closes an amount, which a bank's mark may come before.
+fn closing_bracket(text: [u8], from: Size) -> Size? {
+  claim if result is some(end) { end <= text.size }
+
+  mark = from + space_at(text, from)
+  at = skip_blanks(text, if is_bank_mark_at(text, mark) { mark + 2 } else { from })
+  if byte_at(text, at) == ')' { at + 1 } else { none }
 }
 
 // Reads what follows the scale. A bracket may close before a sign, as in (5) COP, or after it.
@@ -96,10 +114,10 @@ fn Grammar.read_suffix(self, prefix: Prefix, scale: Scale, is_money: Bool, text:
 
   var phrase = bare.with_minus(text)
   if prefix.bracketed is some(lead) {
-    inside = @with_sign(Phrase { ..phrase, before: lead.size, sign: lead.sign }, text)
-    at = skip_blanks(text, inside.after)
-    if byte_at(text, at) == ')' {
-      phrase = Phrase { ..inside, after: at + 1, is_negative: true }
+    after = max(phrase.after, skip_closing_mark(text, 0))
+    inside = @with_sign(Phrase { ..phrase, before: lead.size, after, sign: lead.sign }, text)
+    if closing_bracket(text, inside.after) is some(end) {
+      phrase = Phrase { ..inside, after: end, is_negative: true }
     }
   }
 

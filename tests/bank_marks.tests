@@ -35,7 +35,8 @@ test "a number that a mark touches is read as if a space came between" (seed: u6
       ending = ["", "\r\n", ";", ")", ".", "-", "\t"][rng.below(7)]
 
       // Both gaps are wider than one space, so that a heading may follow in either text.
-      touching.add("{mark}{ending}   ")
+      // A bracket may end an amount, so it has to be at the same position in both.
+      touching.add(if ending == ")" { "{mark} )  " } else { "{mark}{ending}   " })
       spaced.add(" {mark}{ending}  ")
     }
   }

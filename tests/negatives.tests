@@ -105,3 +105,8 @@ test "brackets that hold anything else make no negative" {
   expect found("($500{rest})") == "$500 = COP 500.00"
   expect found("($5 mil=)") == "$5 mil = COP 5000.00"
 }
+
+test "a closing mark follows the digits, and a bank's mark the whole amount" {
+  text = each("($5000= M/CTE)", "(5000 pesos CR)", "($5 mil DB)", "($5000- DR)")
+  expect found(text) == "{text} = COP -5000.00"
+}
