@@ -1,6 +1,7 @@
-import spotter { Config }
+import random
+import spotter { Amount, Config, Convention, Evidence, Scanner, Span }
 
-import ./helpers { found_with }
+import ./helpers { found_with, scan_in_chunks }
 
 fn found(text: Str) -> Text { found_with(text, Config {}) }
 
@@ -14,4 +15,49 @@ test "oo for zero cents hides no bracket, currency or evidence" {
       "45000,OO pesos = COP 45000.00",
       "($6.500.oo) = COP -6500.00 (evidence at 25..37)",
     ].join("; ")
+}
+
+const numbers: List<Text> = ["5", "450", "45000", "45.000", "1,500", "1'234.567", "12,50"]
+const before: List<Text> = ["", "$", "US$ ", "(", "($", "-$", "Pedido ", "2 USD ", "2 USD ("]
+
+const after: List<Text> = [
+  "", ")", "=)", " CR)", "-", ".", " USD", " pesos", " mil", " %", " kg", ") USD", " USD 12.50",
+]
+
+test "oo is read as 00 where a convention reads that, and otherwise isn't there" (seed: u64) {
+  var rng = random.new(seed)
+  choice = 1 + rng.below(15)
+  config = Config { conventions: Convention.all.filter(one => (choice >> Int(one)) & 1 == 1) }
+  var scanner = Scanner.new(config)
+  for _ in 0..200 {
+    (start, end) = (before[rng.below(before.size)], after[rng.below(after.size)])
+    (digits, mark) = (numbers[rng.below(numbers.size)], [",", "."][rng.below(2)])
+    text = "{start}{digits}{mark}{["oo", "OO", "Oo", "oO"][rng.below(4)]}{end}"
+    document = scan_in_chunks(edit scanner, text, 2)
+
+    alone = scan_in_chunks(edit scanner, "${digits}{mark}00", 64).amounts[0]
+    is_read = alone.outcome is not :unreadable
+    zeros = if is_read { "{mark}00" } else { "" }
+    plain = scan_in_chunks(edit scanner, "{start}{digits}{zeros}{end}", 64)
+    expected = plain.amounts.map(amount => moved(amount, start.size, 3 - zeros.size))
+    expect (text, document.amounts) == (text, expected)
+    expect (document.verdict is :no_evidence) == (plain.verdict is :no_evidence)
+  }
+}
+
+// The amount once some bytes have been put in after a position.
+fn moved(amount: Amount, at: Int, size: Int) -> Amount {
+  var later = Amount { ..amount, span: moved_span(amount.span, at, size) }
+  if amount.outcome is :settled(value, Evidence { style, span }) {
+    later.outcome = :settled(value, Evidence { style, span: moved_span(span, at, size) })
+  }
+
+  later
+}
+
+fn moved_span(span: Span, at: Int, size: Int) -> Span {
+  Span {
+    start: span.start + size * Int(span.start > at),
+    end: span.end + size * Int(span.end > at),
+  }
 }
