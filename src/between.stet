@@ -95,8 +95,9 @@ fn Grammar.rival(self, text: [u8], from: Size) -> Rival? {
   first_digit = next_digit(text, start)
   if first_digit == text.size { return none }
 
-  var number = @empty_number
-  after = text[number.read(text, first_digit, text.size)..]
+  var bare = @empty_number
+  rest = text[bare.read(text, first_digit, text.size)..]
+  (number, after) = (bare.with_zero_cents(rest), rest[zero_cents_size(rest)..])
   if @is_dated(number, after) or is_rate(after) { return none }
   scale = @scale(after)
   var size = scale.size + trailing_minus_at(after, scale.size)

@@ -2,7 +2,7 @@
 
 part written
 
-import ./chars { byte_at, space_at }
+import ./chars { byte_at, is_word_at, space_at }
 import ./value { Digits, Value }
 
 must only panic explicitly
@@ -171,6 +171,34 @@ pub fn Number.read(edit self, text: [u8], from: Size, limit: Size) -> Size {
   }
 
   at
+}
+
+// Colombians write ",oo" or ".oo" for zero cents. Returns the size of that ending, or 0.
+pub inline fn zero_cents_size(after: [u8]) -> Size {
+  claim result <= after.size
+
+  is_ending = after is ['.' | ',', 'o' | 'O', 'o' | 'O', ..]
+    and not is_word_at(after, 3)
+    and not (byte_at(after, 3) is '.' | ',' and byte_at(after, 4).is_digit())
+
+  if is_ending { 3 } else { 0 }
+}
+
+// The finished number with any such ending read as two zeros, if a convention accepts that.
+pub inline fn Number.with_zero_cents(self, after: [u8]) -> Number {
+  require @largest_count() + after.size <= 1 << 56
+  claim result.written
+    == if zero_cents_size(after) > 0 {
+      @written.with_zeros_after(if after[0] == '.' { :dot } else { :comma })
+    } else {
+      @written
+    }
+
+  if zero_cents_size(after) == 0 { return self }
+  var longer = copy self
+  longer.push_mark(if after[0] == '.' { :dot } else { :comma })
+  _ = longer.read("00", 0, 2)
+  if longer.reading(0, is_negative: false) is :unreadable { self } else { longer }
 }
 
 // Returns the mark that starts here, and its size. People type `, ´, ‘, ’ and ′ for an apostrophe.

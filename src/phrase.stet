@@ -12,7 +12,7 @@ import ./chars {
 import ./config { Config, Meaning, Zeros }
 import ./currency { Currency }
 import ./lexicon { Entry, Found, Lexicon }
-import ./number { Number, Style, Written, is_group_at }
+import ./number { Number, Style, Written, is_group_at, zero_cents_size }
 import ./settler { Candidate, Span }
 
 must only panic explicitly
@@ -88,14 +88,14 @@ type Phrase {
 
 // Returns the amount that a number is part of, if it is one. `digits` is where the number is in the
 // document, and `text` is what follows it.
-pub fn Grammar.amount(
-  self,
-  prefix: Prefix,
-  number: Number,
-  digits: Span,
-  text: [u8],
-) -> Candidate? {
+pub fn Grammar.amount(self, prefix: Prefix, bare: Number, digits: Span, text: [u8]) -> Candidate? {
   require 0 <= digits.start <= digits.end <= 1 << 56
+  require bare.largest_count() + text.size <= 1 << 56
+
+  // The number with any ",oo", and the text after that.
+  spec meant = bare.with_zero_cents(text)
+  spec beyond = text[zero_cents_size(text)..]
+
   claim never panics
   claim terminates
 
@@ -111,10 +111,10 @@ pub fn Grammar.amount(
   // An ambiguous number keeps both values. Each is scaled by the words that follow the number, and
   // is in the smallest unit of the currency that's reported.
   claim if result is some(found) and found.reading is not :unreadable {
-    zeros = @scale_zeros(text) + found.currency.decimals
-    (found.reading is :two(_)) == number.written.is_ambiguous()
-      and (number.has_every_value(found.reading, zeros, is_negative: false)
-        or number.has_every_value(found.reading, zeros, is_negative: true))
+    zeros = @scale_zeros(beyond) + found.currency.decimals
+    (found.reading is :two(_)) == meant.written.is_ambiguous()
+      and (meant.has_every_value(found.reading, zeros, is_negative: false)
+        or meant.has_every_value(found.reading, zeros, is_negative: true))
   }
 
   // A number that a sign touches is never passed over.
@@ -122,41 +122,42 @@ pub fn Grammar.amount(
 
   // A minus before it is never lost, and it isn't negative without a dash or a bracket.
   claim if result is some(found) and found.reading is not :unreadable {
-    zeros = @scale_zeros(text) + found.currency.decimals
+    zeros = @scale_zeros(beyond) + found.currency.decimals
     if prefix.lead.has_minus or (prefix.bracketed is none and not has_dash(text)) {
-      number.has_every_value(found.reading, zeros, prefix.lead.has_minus)
+      meant.has_every_value(found.reading, zeros, prefix.lead.has_minus)
     }
   }
 
   // It's only evidence for a style that its number shows. A number that could be a time or a tax
   // number also needs a sign, and no label.
   claim if result is some(found) and found.reading is :decisive(_, style) {
-    number.written.shows(style)
-      and (number.written.has_groups_and_decimals()
+    meant.written.shows(style)
+      and (meant.written.has_groups_and_decimals()
         or (found.has_sign and prefix.role is :free | :after_month))
   }
 
   // Plain evidence isn't passed over.
   claim every style: Style {
-    is_sure = number.written.has_groups_and_decimals() or prefix.has_sure_sign()
-    if result is some(found) and is_sure and number.written.shows(style) {
+    is_sure = meant.written.has_groups_and_decimals() or prefix.has_sure_sign()
+    if result is some(found) and is_sure and meant.written.shows(style) {
       found.reading is :decisive(_, _) | :unreadable
     }
   }
 
   // It's only unreadable for one of these reasons.
   claim if result is some(found) and found.reading is :unreadable {
-    not number.written.is_readable()
+    not meant.written.is_readable()
       or prefix.is_garbled
-      or @scale(text).is_unclear
-      or is_word_at(text, 0)
-      or may_be_cut_at_a_space(prefix, number, text)
+      or @scale(beyond).is_unclear
+      or is_word_at(beyond, 0)
+      or may_be_cut_at_a_space(prefix, meant, beyond)
   }
 
+  (number, rest) = (bare.with_zero_cents(text), text[zero_cents_size(text)..])
   has_sign_before = (prefix.bracketed else prefix.lead).sign is not :missing
-  is_cut = has_sign_before and could_be_first_group(number, text)
-  scale = if is_cut { @rest_of_number(text) } else { @scale(text) }
-  if @is_date_or_code(prefix, number, scale, text) { return none }
+  is_cut = has_sign_before and could_be_first_group(number, rest)
+  scale = if is_cut { @rest_of_number(rest) } else { @scale(rest) }
+  if @is_date_or_code(prefix, number, scale, rest) { return none }
 
   is_money = scale.size > 0
     or if prefix.role.suggests_code() {
@@ -167,7 +168,7 @@ pub fn Grammar.amount(
 
   phrase = @read_suffix(prefix, scale, is_money, text)
   has_sign = phrase.sign is not :missing
-  if not has_sign and not (@finds_unsigned and is_money and @could_be_money(scale, text)) {
+  if not has_sign and not (@finds_unsigned and is_money and @could_be_money(scale, rest)) {
     return none
   }
 
@@ -175,10 +176,10 @@ pub fn Grammar.amount(
   var reading = number.reading(scale.zeros + currency.decimals, phrase.is_negative)
 
   // Letters that touch the number may change its value, as in $5M.
-  has_touching_letters = phrase.after == 0 and is_word_at(text, 0) and not is_bank_mark_at(text, 0)
+  has_touching_letters = phrase.after == 0 and is_word_at(rest, 0) and not is_bank_mark_at(rest, 0)
   if prefix.is_garbled or scale.is_unclear or has_touching_letters { reading = :unreadable }
 
-  if has_sign and may_be_cut_at_a_space(prefix, number, text) { reading = :unreadable }
+  if has_sign and may_be_cut_at_a_space(prefix, number, rest) { reading = :unreadable }
 
   if not has_sign and reading is :unreadable { return none }
 
@@ -219,6 +220,7 @@ fn Grammar.rest_of_number(self, text: [u8]) -> Scale {
   var end: Size = 0, last_group = @empty_number
   while is_spaced_group_at(text, end) { end += 4 }
   end = last_group.read(text, max(end - 3, 0), text.size)
+  end += zero_cents_size(text[end..])
   Scale { size: end + @scale(text[end..]).size, is_unclear: true }
 }
 

@@ -1,4 +1,5 @@
-// Reads forward from a number. In each function, `text` starts just after the last digit.
+// Reads forward from a number. In each function, `text` starts just after the last digit, or
+// after the ",oo" that stands for two more.
 
 part of phrase
 
@@ -92,8 +93,9 @@ fn closing_bracket(text: [u8], from: Size) -> Size? {
 }
 
 // Reads what follows the scale. A bracket may close before a sign, as in (5) COP, or after it.
+// The text includes any ",oo", since the reach is measured from the last digit.
 fn Grammar.read_suffix(self, prefix: Prefix, scale: Scale, is_money: Bool, text: [u8]) -> Phrase {
-  require scale.size <= text.size
+  require zero_cents_size(text) + scale.size <= text.size
   claim result.before <= prefix.size()
   claim result.after <= text.size
   claim if prefix.is_in(@config) { result.sign.is_in(@config) }
@@ -103,9 +105,10 @@ fn Grammar.read_suffix(self, prefix: Prefix, scale: Scale, is_money: Bool, text:
     prefix.lead.has_minus or prefix.bracketed is not none or has_dash(text)
   }
 
+  ending = zero_cents_size(text)
   bare = Phrase {
     before: prefix.lead.size,
-    after: scale.size,
+    after: ending + scale.size,
     sign: prefix.lead.sign,
     is_negative: prefix.lead.has_minus,
     has_scale: scale.size > 0,
@@ -114,7 +117,7 @@ fn Grammar.read_suffix(self, prefix: Prefix, scale: Scale, is_money: Bool, text:
 
   var phrase = bare.with_minus(text)
   if prefix.bracketed is some(lead) {
-    after = max(phrase.after, skip_closing_mark(text, 0))
+    after = max(phrase.after, skip_closing_mark(text, ending))
     inside = @with_sign(Phrase { ..phrase, before: lead.size, after, sign: lead.sign }, text)
     if closing_bracket(text, inside.after) is some(end) {
       phrase = Phrase { ..inside, after: end, is_negative: true }

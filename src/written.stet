@@ -77,6 +77,13 @@ pub spec fn Written.after(self, text: [u8], at: Int, limit: Int) -> (Written, In
   longer.after(text, at + size, limit)
 }
 
+// The number with a mark and two zeros, unless that leaves it unreadable.
+pub spec fn Written.with_zeros_after(self, mark: Mark) -> Written {
+  marks = @marks + [Placed { mark, at: @digits.size }]
+  longer = Written { ..self, digits: @digits + ['0', '0'], marks }
+  if longer.is_readable() { longer } else { self }
+}
+
 // How many decimals it has in a convention, if that's configured and accepts it.
 pub spec fn Written.places(self, convention: Convention) -> Int? {
   if not @conventions.has(convention) { return none }

@@ -61,3 +61,17 @@ fn moved_span(span: Span, at: Int, size: Int) -> Span {
     end: span.end + size * Int(span.end > at),
   }
 }
+
+test found {
+  "$5,ooo"       => "$5 = COP 5.00"
+  "$5.oops"      => "$5 = COP 5.00"
+  "$5,o"         => "$5 = COP 5.00"
+  "$5,oo,500"    => "$5 = COP 5.00"
+  "$45 000,oo"   => "$45 000,oo = COP unreadable"
+  "$1.23.456,oo" => "$1.23.456,oo = COP unreadable"
+}
+
+test "no part of a word is a sign, at any distance after oo" {
+  text = List.filled_by(300, size => "7,oo {" ".repeat(size)}Copacabana\n").join("")
+  expect spotter.scan(text).amounts.count(amount => not amount.has_sign) == 300
+}
