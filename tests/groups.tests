@@ -52,3 +52,14 @@ test "a lone zero has no groups, and a padded account number isn't money" {
   expect found("$0.500") == "$0.500 = COP 0.50"
   expect found("001.234.567") == ""
 }
+
+test "most of an unsigned amount doesn't vanish" {
+  text = "Total 1 234 567,89\nTotal 45 000,00\n2 450,00\n2  450,00\n07/01/2027 450,00"
+  whole = "450,00 = [COP] 450.00; 450,00 = [COP] 450.00"
+  expect found(text)
+    == "567,89 = [COP] unreadable; 000,00 = [COP] unreadable; 450,00 = [COP] unreadable; {whole}"
+
+  expect found_with(text, Config { conventions: [:colombian, :english, :french] })
+    == "1 234 567,89 = [COP] 1234567.89; 45 000,00 = [COP] 45000.00; 2 450,00 = [COP] 2450.00; "
+      + whole
+}
