@@ -63,3 +63,28 @@ test "most of an unsigned amount doesn't vanish" {
     == "1 234 567,89 = [COP] 1234567.89; 45 000,00 = [COP] 45000.00; 2 450,00 = [COP] 2450.00; "
       + whole
 }
+
+test "a number with spaces and two decimals is read the same with no sign as with COP" {
+  config = Config {
+    conventions: each([:colombian, :english], [:colombian, :english, :french], [:french, :swiss]),
+  }
+
+  space = each(" ", "\u{a0}", "\u{202f}", "\u{2009}", "\u{2007}")
+  wholes = ["2_450", "45_000", "045_050", "1_234_567", "1 234_567", "1_234 567"]
+  var rows = ""
+  for form in ["N@", "Total N@", "-N@", "(N@)", "Factura: N@", "7 de enero N@", "N mil@"] {
+    for digits in wholes {
+      for cents in [",00", ",89", ".89"] {
+        rows.add(form.replace("N", digits.replace("_", space) + cents) + "\n")
+      }
+    }
+  }
+
+  (signed, unsigned) = (rows.replace("@", " COP"), rows.replace("@", ""))
+  amounts = spotter.scan(unsigned, config).amounts
+  expect amounts.size == rows.count("\n") and amounts.all(amount => not amount.has_sign)
+  expect amounts.map(amount => amount.outcome)
+    == spotter.scan(signed, config).amounts.map(amount => amount.outcome)
+
+  expect found_with(unsigned, Config { ..config, finds_unsigned: false }) == ""
+}
