@@ -99,6 +99,7 @@ pub type Number {
   last_mark: Mark? = none,
   starts_with_zero: Bool = false,
   may_have_spaces: Bool = true,
+  pub readonly has_space: Bool = false,
 
   // How many digits there are in the first run, the one before the last mark, and the current one.
   first_size: Size = 0,
@@ -117,6 +118,7 @@ pub type Number {
   claim @first_size <= @written.digits.size
   claim @starts_with_zero == (@written.run_size(0) > 0 and @written.digits.first() == '0')
   claim @may_have_spaces == @written.may_have_spaces
+  claim @has_space == any placed in @written.marks { placed.mark is :space }
 
 pub fn Number.new(conventions: [Convention]) -> Number {
   claim result.written == Written { conventions }
@@ -244,6 +246,7 @@ pub fn Number.push_mark(edit self, mark: Mark) {
   @previous_size = @run_size
   @marks += 1
   @last_mark = mark
+  if mark is :space { @has_space = true }
   @run_size = 0
   @written = proof_only(
     Written { ..@written, marks: @written.marks + [Placed { mark, at: @written.digits.size }] }
@@ -290,6 +293,11 @@ pub fn Number.has_groups_and_decimals(self) -> Bool {
   claim result == @written.has_groups_and_decimals()
 
   @marks >= 2 and @stages.has(:decimals)
+}
+
+// Whether it ends like 0,50 or 0.50, whether or not a convention accepts it.
+pub fn Number.has_two_decimals(self) -> Bool {
+  @last_mark is some(:dot | :comma) and @run_size == 2
 }
 
 // Whether it could be the end of a number that's grouped by spaces, like 500, 500,25 or 234 567.

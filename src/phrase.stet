@@ -168,20 +168,23 @@ pub fn Grammar.amount(self, prefix: Prefix, bare: Number, digits: Span, text: [u
 
   phrase = @read_suffix(prefix, scale, is_money, text)
   has_sign = phrase.sign is not :missing
-  if not has_sign and not (@finds_unsigned and is_money and @could_be_money(scale, rest)) {
-    return none
-  }
+  is_spaced = is_money_with_spaces(prefix, number)
+  is_amount =
+    has_sign or (@finds_unsigned and (is_money or is_spaced) and @could_be_money(scale, rest))
+  if not is_amount { return none }
 
   currency = if phrase.sign is :named(named) { named } else { @home }
   var reading = number.reading(scale.zeros + currency.decimals, phrase.is_negative)
 
   // Letters that touch the number may change its value, as in $5M.
   has_touching_letters = phrase.after == 0 and is_word_at(rest, 0) and not is_bank_mark_at(rest, 0)
-  if prefix.is_garbled or scale.is_unclear or has_touching_letters { reading = :unreadable }
+  is_unclear = prefix.is_garbled or scale.is_unclear or has_touching_letters
+  if is_unclear or ((has_sign or is_spaced) and may_be_cut_at_a_space(prefix, number, rest)) {
+    reading = :unreadable
+  }
 
-  if has_sign and may_be_cut_at_a_space(prefix, number, rest) { reading = :unreadable }
-
-  if not has_sign and reading is :unreadable { return none }
+  // With no sign, it's only reported as unreadable for its spaces.
+  if not has_sign and reading is :unreadable and (is_unclear or not is_spaced) { return none }
 
   // 10.30 may be a time, and 900.123.456 a tax number, so they need a sure sign to be evidence.
   is_surely_money = number.has_groups_and_decimals()
@@ -197,6 +200,12 @@ pub fn Grammar.amount(self, prefix: Prefix, bare: Number, digits: Span, text: [u
 // for none.
 fn may_be_cut_at_a_space(prefix: Prefix, number: Number, text: [u8]) -> Bool {
   (prefix.follows_group and number.could_be_last_groups()) or could_be_first_group(number, text)
+}
+
+// Whether it's all or the end of a number like 45 000,00, which looks like money with no sign.
+fn is_money_with_spaces(prefix: Prefix, number: Number) -> Bool {
+  number.has_two_decimals()
+    and (number.has_space or (prefix.follows_group and number.could_be_last_groups()))
 }
 
 fn could_be_first_group(number: Number, text: [u8]) -> Bool {

@@ -24,7 +24,7 @@ pub type Outcome =
   | certain(Value)  // It has only one value, so it needs no evidence.
   | settled(Value, Evidence)
   | unsettled(Both, Reason)
-  // It has a currency sign, but no configured convention can read it.
+  // It has a currency sign, or spaces and two decimals, but no sure reading.
   | unreadable
 
 // `span` covers its signs, brackets and words. If it has no currency sign, it's only written like

@@ -88,3 +88,8 @@ test "a number with spaces and two decimals is read the same with no sign as wit
 
   expect found_with(unsigned, Config { ..config, finds_unsigned: false }) == ""
 }
+
+test "spaces make no money of a phone number, a rate or a measure" {
+  other = each("300_123_456", "45_000", "1_234,5", "1_234,56 %", "1_234,56 kg", "1_234,56 m")
+  expect found(other.replace("_", each(" ", "\u{a0}"))) == ""
+}
