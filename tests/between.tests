@@ -139,3 +139,14 @@ test "columns whose signs lead are read as they would be alone" (seed: u64) {
   row = List.filled_by(2 + rng.below(10), _ => fields[rng.below(fields.size)])
   expect taken(row.join(each("  ", "      ", "\t"))) == taken(row.join("\n"))
 }
+
+test "a sign doesn't jump to the next column" {
+  text = "500 USD    45.000\nPedido 4471 USD    45.00\n2  USD    12.50\n2 $    500"
+  expect spotter.scan(text).amounts.map(amount => "{amount}") == [
+    "USD 500.00",
+    "[COP] 45000.00 or 45.00 (no_evidence)",
+    "USD 45.00",
+    "USD 12.50",
+    "COP 500.00",
+  ]
+}
