@@ -150,3 +150,23 @@ test "a sign doesn't jump to the next column" {
     "COP 500.00",
   ]
 }
+
+test "a column that ends in its sign is read as it would be alone, whatever column follows" {
+  gap = each("  ", "      ", " \u{a0}")
+  var rows = ""
+  for amount in ["500", "$500", "4,5", "07,50", "1500.000", "12.50", "(500)", "500-", "3 mil"] {
+    for sign in ["USD", "€", "US$", "US $", "S/."] {
+      for next in ["4471", "45.000", "$45.000", "(1.234,56)", "-0,50", "3 mil", "9,oo", "COP 5"] {
+        rows.add("{amount} {sign}_{next}\n")
+      }
+    }
+  }
+
+  expect taken(rows.replace("_", gap)) == taken(rows.replace("_", "\n"))
+}
+
+test "a date, an order number or an amount that has its currency leaves a sign to the next column" {
+  code = each("Pedido 4471", "Pedido 1.234", "Fecha 15.03", "ORD-12.34", "07/01/2027", "07.01")
+  expect taken("{code} USD    45.000") == "USD    45.000"
+  expect taken("US$5 USD    45.000") == "US$5|USD    45.000"
+}
