@@ -50,7 +50,12 @@ fn Grammar.owner(self, sign: Found<Meaning>, phrase: Phrase, text: [u8], start: 
   if is_beside and byte_at(text, rival.start) is ':' | '+' { return :earlier }
   if ends_field or (is_beside and rival.is_count) { return :probably_earlier }
 
-  is_money = phrase.is_money or phrase.sign is :home
+  // A wide gap ends the column in "500 USD    45.000".
+  if is_beside and phrase.look is not :code and not is_adjacent(text, sign.edge, rival.start) {
+    return :probably_earlier
+  }
+
+  is_money = phrase.look is :money or phrase.sign is :home
   is_nearer = start - phrase.after < rival.start - sign.edge
   wins = if is_money == rival.is_money { is_nearer } else { is_money }
   if wins { :probably_earlier } else { :later }

@@ -278,6 +278,15 @@ pub fn Number.is_dotted_date(self) -> Bool {
     and (@first_size, @run_size) is (1..=2, 2 | 4) | (4, 1..=2)
 }
 
+// Whether it's like 07.01, a day and a month in either order.
+pub fn Number.is_padded_date(self) -> Bool {
+  @starts_with_zero
+    and (@marks, @first_size, @run_size) is (1, 2, 2)
+    and @last_mark == :dot
+    and @digits.value(0, is_negative: false) is :exact(digits)
+    and 1 <= digits % 100 <= 31
+}
+
 // Whether it has groups or two decimals. Money isn't padded like the 07.01 of a date.
 pub fn Number.looks_like_money(self) -> Bool {
   match @marks {

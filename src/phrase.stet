@@ -71,6 +71,9 @@ spec fn Sign.is_in(self, config: Config) -> Bool {
   if self is :named(currency) { config.has_currency(currency) } else { true }
 }
 
+// What a number would be taken for if it had no sign. A code is a date or an order number.
+type Look = money | code | other
+
 // What surrounds a number, and how many bytes that takes on each side.
 type Phrase {
   before: Size,
@@ -78,9 +81,7 @@ type Phrase {
   sign: Sign,
   is_negative: Bool,
   has_scale: Bool,
-
-  // It's written like money, whether or not it has a sign.
-  is_money: Bool,
+  look: Look,
 
   // Its only sign might belong to the next number.
   is_in_doubt: Bool = false,
@@ -159,18 +160,12 @@ pub fn Grammar.amount(self, prefix: Prefix, bare: Number, digits: Span, text: [u
   scale = if is_cut { @rest_of_number(rest) } else { @scale(rest) }
   if @is_date_or_code(prefix, number, scale, rest) { return none }
 
-  is_money = scale.size > 0
-    or if prefix.role.suggests_code() {
-      number.has_groups_and_decimals()
-    } else {
-      number.looks_like_money()
-    }
-
-  phrase = @read_suffix(prefix, scale, is_money, text)
+  look = look_of(number, prefix.role, scale)
+  phrase = @read_suffix(prefix, scale, look, text)
   has_sign = phrase.sign is not :missing
   is_spaced = is_money_with_spaces(prefix, number)
   is_amount =
-    has_sign or (@finds_unsigned and (is_money or is_spaced) and @could_be_money(scale, rest))
+    has_sign or (@finds_unsigned and (look is :money or is_spaced) and @could_be_money(scale, rest))
   if not is_amount { return none }
 
   currency = if phrase.sign is :named(named) { named } else { @home }
@@ -194,6 +189,15 @@ pub fn Grammar.amount(self, prefix: Prefix, bare: Number, digits: Span, text: [u
 
   span = Span { start: digits.start - phrase.before, end: digits.end + phrase.after }
   Candidate { span, currency, has_sign, reading }
+}
+
+inline fn look_of(number: Number, role: Role, scale: Scale) -> Look {
+  if scale.size > 0 { return :money }
+  if role.suggests_code() {
+    return if number.has_groups_and_decimals() { :money } else { :code }
+  }
+
+  if number.looks_like_money() { :money } else if number.is_padded_date() { :code } else { :other }
 }
 
 // Where a space isn't read as a mark, "$45 000" still mustn't pass for 45 pesos, or "45 000 COP"

@@ -94,7 +94,7 @@ fn closing_bracket(text: [u8], from: Size) -> Size? {
 
 // Reads what follows the scale. A bracket may close before a sign, as in (5) COP, or after it.
 // The text includes any ",oo", since the reach is measured from the last digit.
-fn Grammar.read_suffix(self, prefix: Prefix, scale: Scale, is_money: Bool, text: [u8]) -> Phrase {
+fn Grammar.read_suffix(self, prefix: Prefix, scale: Scale, look: Look, text: [u8]) -> Phrase {
   require zero_cents_size(text) + scale.size <= text.size
   claim result.before <= prefix.size()
   claim result.after <= text.size
@@ -112,7 +112,7 @@ fn Grammar.read_suffix(self, prefix: Prefix, scale: Scale, is_money: Bool, text:
     sign: prefix.lead.sign,
     is_negative: prefix.lead.has_minus,
     has_scale: scale.size > 0,
-    is_money,
+    look,
   }
 
   var phrase = bare.with_minus(text)

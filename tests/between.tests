@@ -46,7 +46,8 @@ test "a date can't settle an amount by taking its sign" {
 
 test "a $ or a scale makes a number look like money to the sign beside it" {
   expect taken("$50 USD 3 items") == "$50 USD"
-  expect taken("2 USD   50 mil") == "USD   50 mil"
+  expect taken("2  USD   50 mil") == "USD   50 mil"
+  expect taken("2 USD   50 mil") == "2 USD|50 mil"
 }
 
 test "a sign isn't left for a number that won't take it, or taken from one that would" {
