@@ -164,3 +164,18 @@ test "labels that aren't a heading leave the next column alone" (seed: u64) {
 test "a heading doesn't reach over a wide gap, or a colon with no space" {
   expect spotter.scan("{each("Factura  de ", "Factura:")}pedido:     4.500").amounts.size == 1
 }
+
+test "lined-up colons don't make money of a header" {
+  header = """
+    NIT      : 900.123.456
+    C.C.........:     1.020.304.050
+    Factura No. : 88.213
+    Fecha    :  15.03
+    Factura  : $12.500
+    Total....: 45.000
+    """
+
+  expect found(header)
+    == "$12.500 = COP 12500.00 or 12.50 (no_evidence); "
+      + "45.000 = [COP] 45000.00 or 45.00 (no_evidence)"
+}
