@@ -179,3 +179,35 @@ test "lined-up colons don't make money of a header" {
     == "$12.500 = COP 12500.00 or 12.50 (no_evidence); "
       + "45.000 = [COP] 45000.00 or 45.00 (no_evidence)"
 }
+
+fn some_leader(edit rng: Rng) -> Text {
+  List.filled_by(rng.below(20), _ => pick(edit rng, [" ", " ", ".", ".", "\t", "\u{a0}"])).join("")
+}
+
+test "padding before a heading's colon changes nothing but byte positions" (seed: u64) {
+  config = Config { conventions: each([:colombian, :english], [:french, :english]) }
+  var rng = random.new(seed), scanner = Scanner.new(config)
+  for _ in 0..200 {
+    var plain = pick(edit rng, starts + ["Total  ", "7 de enero\t", "$5  "]), padded = copy plain
+    for i in 0..1 + rng.below(2) {
+      words = " ".repeat(i) + some_labels(edit rng)
+      plain.add("{words}:")
+      padded.add("{words}{some_leader(edit rng)}:")
+    }
+
+    gap = pick(edit rng, ["", " ", "\t", "      "])
+    rest = gap + List.filled_by(1 + rng.below(4), _ => pick(edit rng, pieces)).join("")
+    expect without_positions(edit scanner, padded + rest)
+      == without_positions(edit scanner, plain + rest)
+  }
+}
+
+test "a heading counts within 256 bytes of the digits, wherever its colon is" {
+  (start, is_heading) = each(("", true), ("x  ", true), ("por ", false), ("Total  ", false))
+  (fill, end) = (each(" ", ".", "\t"), each(":", ": ", ":        "))
+  var scanner = Scanner.new()
+  for size in 20..300 {
+    text = "{start}Pedido{fill.repeat(size - 6 - end.size)}{end}88.213"
+    expect scan_in_chunks(edit scanner, text, 64).amounts.is_empty() == (is_heading and size <= 256)
+  }
+}
