@@ -32,23 +32,32 @@ fn Grammar.role(self, history: [u8], first: Size, last_end: Int) -> Role {
 
   if @ends_with_month_and_day(history) { return :after_month }
 
-  // A wider gap than the one in "No.: 123" starts another column, unless it's a heading's padding.
+  (start, end) = @before_label_gap(history, first)
+  @role_after_word(history[start..], end - start)
+}
+
+// Returns the part of the history that would end with the number's label. A wider gap than the one
+// in "No.: 123" starts another column, unless it's a heading's padding or leader.
+fn Grammar.before_label_gap(self, history: [u8], first: Size) -> (Size, Size) {
+  require first == 0 or first + widest_label_gap <= history.size
+  claim result.0 <= result.1 <= history.size
+
   gap_end = history.size - Int(byte_at(history, history.size - 1) is '.' | ':')
   padding = @padding_before(history, first, gap_end)
-  var end = history.size
+  var end = history.size, start = first
   for _ in 0..3 {
-    end -= if padding > 0 and end == gap_end {
-      padding
-    } else if byte_at(history, end - 1) is '.' | ':' {
-      1
+    // The words that would be in reach if a heading weren't lined up still are.
+    if padding > 0 and end == gap_end {
+      (start, end) = (max(start - (padding - 1), 0), end - padding)
+    } else if byte_at(history, end - 1) == ':' {
+      leader = @leader_before(history, first, end - 1)
+      (start, end) = (max(start - leader, 0), end - 1 - leader)
     } else {
-      space_before(history, end)
+      end -= if byte_at(history, end - 1) == '.' { 1 } else { space_before(history, end) }
     }
   }
 
-  // Padding counts as one space, so the words that one space would leave in reach still are.
-  start = if padding > 0 { max(first - (padding - 1), 0) } else { first }
-  @role_after_word(history[start..], end - start)
+  (start, end)
 }
 
 // What the word that ends here makes of the next number.

@@ -1,4 +1,5 @@
-// Recognizes a heading, such as "Factura No.:", whose padding counts as one space.
+// Recognizes a heading, such as "Factura No.:", whose padding counts as one space. Its leader, the
+// dots and blanks before its colon, counts as nothing.
 //
 // A heading has to start at `first` or later. The text before that shows what the heading follows.
 
@@ -11,12 +12,34 @@ inline fn Grammar.padding_before(self, text: [u8], first: Size, end: Size) -> Si
   if has_colon and @is_heading(text, first, start - 1) { end - start } else { 0 }
 }
 
-// Reads backward from a colon over labels, linking words, dots and single spaces, until a label
-// starts a line or a column.
+// Returns the size of the leader before this colon if it's a heading's, and otherwise 0.
+fn Grammar.leader_before(self, text: [u8], first: Size, colon: Size) -> Size {
+  require colon <= text.size
+  claim result <= colon
+
+  start = @skip_leader_back(text, first, colon)
+  if start < colon and @is_heading(text, first, colon) { colon - start } else { 0 }
+}
+
+// Goes back over dots and blanks, but not over a dot that ends a word.
+fn Grammar.skip_leader_back(self, text: [u8], first: Size, colon: Size) -> Size {
+  require colon <= text.size
+  claim result <= colon
+
+  var at = skip_blanks_back(text, colon)
+  while byte_at(text, at - 1) == '.' and @before.ending_at(text, first, at) is none {
+    at = skip_blanks_back(text, at - 1)
+  }
+
+  at
+}
+
+// Reads backward from a colon over its leader, and then over labels, linking words, dots and single
+// spaces, until a label starts a line or a column.
 fn Grammar.is_heading(self, text: [u8], first: Size, colon: Size) -> Bool {
   require colon <= text.size
 
-  var at = colon
+  var at = @skip_leader_back(text, first, colon)
   while at > first {
     decreases at
 
@@ -26,7 +49,8 @@ fn Grammar.is_heading(self, text: [u8], first: Size, colon: Size) -> Bool {
 
       // One space after another heading has to do as well as two would, as in "Fecha: Hora:".
       gap = edge - space_before(text, edge)
-      at = if gap < edge and byte_at(text, gap - 1) == ':' { gap - 1 } else { edge }
+      follows_colon = gap < edge and byte_at(text, gap - 1) == ':'
+      at = if follows_colon { @skip_leader_back(text, first, gap - 1) } else { edge }
     } else if word is some(Found { meaning: :link, edge }) {
       at = edge
     } else if text[at - 1] == '.' {

@@ -98,7 +98,9 @@ const starts: List<Text> = ["", " ", "\u{feff}", "x\n", "x\r", "x\n\u{c}", "x\t"
 test "no heading's number is money, however it's lined up" (seed: u64) {
   var rng = random.new(seed), scanner = Scanner.new()
   for _ in 0..50 {
-    heading = pick(edit rng, starts) + some_labels(edit rng) + pick(edit rng, [":", ".:", " :"])
+    heading = pick(edit rng, starts)
+      + some_labels(edit rng)
+      + pick(edit rng, [":", ".:", " :", "  :", "\t:", ".....:"])
     number = pick(edit rng, ["88.213", "15.03", "900.123.456", "1,020,304", "4471 USD"])
     text = heading + some_blanks(edit rng) + number
     expect scan_in_chunks(edit scanner, text, 7).amounts.is_empty()
@@ -148,8 +150,8 @@ test "labels that aren't a heading leave the next column alone" (seed: u64) {
       "x-{words}:",
       ".{words}:",
       "{words} especial:",
-      "{words}  :",
-      "{words}\t:",
+      "Comisión por {words}  :",
+      "{words} especial\t:",
       "{words}::",
       "{words}.",
       "de:",
