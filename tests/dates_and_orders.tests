@@ -96,3 +96,16 @@ test "a year, and no other number, is passed over after a day and a month" {
 test "the end of a range isn't the end of a date" {
   expect found("5-10 millones") == "10 millones = [COP] 10000000.00"
 }
+
+test "a fee for each hour or order doesn't vanish" {
+  text = """
+    Tarifa por hora 25000 COP
+    Fee per order 3 USD
+    Reembolso por pedido 88.213
+    Reembolso por pedido 4471 COP 45.000
+    Pedido 4471 USD
+    """
+
+  expect found(text)
+    == "25000 COP = COP 25000.00; 3 USD = USD 3.00; COP 45.000 = COP 45000.00 or 45.00 (no_evidence)"
+}
