@@ -109,3 +109,51 @@ test "a fee for each hour or order doesn't vanish" {
   expect found(text)
     == "25000 COP = COP 25000.00; 3 USD = USD 3.00; COP 45.000 = COP 45000.00 or 45.00 (no_evidence)"
 }
+
+// A line for each default label, or for an ordinary word of its size.
+fn with_each_label(form: Str, is_hidden: Bool = false) -> Text {
+  labels = Config {}.words.filter(word => word.meaning is :label)
+  labels
+    .map(label => {
+      form.replace("@", if is_hidden { "x".repeat(label.text.size) } else { "{label.text}" })
+    })
+    .join("\n")
+}
+
+test "after por or per, a label is an ordinary word to a number that has its own sign" {
+  config = Config { conventions: each([:colombian, :english], [:french, :english]) }
+  start = each("por @ ", "Fee PER @: ", "x Por\u{a0}@ ")
+  fees = [
+    "25000 COP",
+    "3€",
+    "3 $",
+    "12.50 USD",
+    "25,000 COP 3 turnos",
+    "25 000 COP",
+    "3 USD    45.000",
+  ]
+  for fee in fees {
+    expect found_with(with_each_label(start + fee), config)
+      == found_with(with_each_label(start + fee, is_hidden: true), config)
+  }
+}
+
+test "por or per changes nothing for any other number" {
+  config = Config { conventions: each([:colombian, :english], [:french, :english]) }
+  rest = each(
+    "4471",
+    "88.213",
+    "15.03",
+    "1,234.56",
+    "123 450,00",
+    "4471\u{a0}450.000",
+    "88.213 COP 45.000",
+  )
+  expect found_with(with_each_label("por @ {rest}"), config)
+    == found_with(with_each_label("con @ {rest}"), config)
+}
+
+test "a label that isn't one space after por or per still covers a signed number" {
+  start = each("por  @", "por\t@", "vapor @", "super @", "por el @", "por pedido @", "por\n@")
+  expect found(with_each_label("{start} 4471 USD")) == ""
+}
