@@ -6,6 +6,8 @@ part of phrase
 pub type Role =
   | free
   | labeled
+  // Its label follows "por", so it's free if it has its own sign, and otherwise labeled.
+  | fee_or_labeled
   // It may be a later part of a date or a code.
   | joined
   // It's joined as only a later part of a date or a time is, so no scale word makes it money.
@@ -67,12 +69,38 @@ fn Grammar.role_after_word(self, text: [u8], end: Size) -> Role {
   word = @before.ending_at(text, 0, end) else return :free
   if word.meaning is :label {
     earlier = @before.ending_at(text, 0, @skip_link_back(text, word.edge))
-    return if earlier?.meaning == :total { :free } else { :labeled }
+    if earlier?.meaning == :total { return :free }
+    may_be_fee = earlier?.meaning == :per and @follows_per(text, word.edge)
+    return if may_be_fee { :fee_or_labeled } else { :labeled }
   }
 
   month = @before.ending_at(text, 0, @skip_link_back(text, end)) else return :free
   has_day = byte_at(text, @skip_link_back(text, month.edge) - 1).is_digit()
   if month.meaning is :month and has_day { :after_month } else { :free }
+}
+
+// Whether this is one space after a word such as "por".
+fn Grammar.follows_per(self, text: [u8], at: Size) -> Bool {
+  require at <= text.size
+
+  end = at - space_before(text, at)
+  end < at and @before.ending_at(text, 0, end)?.meaning == :per
+}
+
+// Whether spaces may group the number that `ahead` starts with, as they can't a date or a code.
+pub inline fn Grammar.may_have_spaces(self, prefix: Prefix, ahead: [u8]) -> Bool {
+  prefix.role is :free or (prefix.role is :fee_or_labeled and @has_own_sign(prefix, ahead))
+}
+
+fn Grammar.has_own_sign(self, prefix: Prefix, ahead: [u8]) -> Bool {
+  claim never panics
+  claim terminates
+
+  var bare = @empty_number
+  text = ahead[bare.read(ahead, 0, ahead.size)..]
+  scale = @scale(text[zero_cents_size(text)..])
+  look = look_of(bare.with_zero_cents(text), prefix.role, scale)
+  @read_suffix(prefix, scale, look, text).sign is not :missing
 }
 
 // Whether the text ends like "January 7, " or "enero 7 de ".
@@ -132,7 +160,7 @@ fn ends_like_date(text: [u8]) -> Bool {
 fn Grammar.is_date_or_code(self, prefix: Prefix, number: Number, scale: Scale, text: [u8]) -> Bool {
   is_plain = number.plain_size() is not none and scale.size == 0
   is_claimed = match prefix.role {
-    :free => false
+    :free | :fee_or_labeled => false
     :labeled => is_plain and @word_after(text, space_at(text, 0))?.meaning is not some(:name(_))
     :joined => is_plain
     :in_date => number.plain_size() is not none

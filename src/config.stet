@@ -78,6 +78,8 @@ pub type Meaning =
   | label
   // Says that a label is followed by money after all, like "total" in "Total pedido 45.000".
   | total
+  // Says that a label may be followed by a fee, like "por" in "Tarifa por hora 25000 COP".
+  | per
   // Makes a date of the numbers beside it.
   | month
   // Says that a number with no sign measures something other than money, like "kg".
@@ -86,16 +88,16 @@ pub type Meaning =
 pub type Zeros = u8 where it <= 18
 
 pub table Meaning.goes_before(self) -> Bool {
-  :sign(_) or :home_sign or :link or :label or :total or :month => true
-  :name(_) or :scale(_) or :unclear_scale or :unit              => false
+  :sign(_) or :home_sign or :link or :label or :total or :per or :month => true
+  :name(_) or :scale(_) or :unclear_scale or :unit                      => false
 }
 
-pub fn Meaning.goes_after(self) -> Bool { self is not :label | :total }
+pub fn Meaning.goes_after(self) -> Bool { self is not :label | :total | :per }
 
 // Whether it can make an amount of a whole number.
 pub table Meaning.makes_money(self) -> Bool {
   :sign(_) or :home_sign or :name(_) or :scale(_) or :unclear_scale => true
-  :link or :label or :total or :month or :unit                      => false
+  :link or :label or :total or :per or :month or :unit              => false
 }
 
 pub fn default_words() -> List<Word> {
@@ -146,6 +148,7 @@ pub fn default_words() -> List<Word> {
     + words(["version", "versión"], :label)
     + words(["total", "subtotal", "valor", "monto", "importe", "saldo", "amount"], :total)
     + words(["balance"], :total)
+    + words(["por", "per"], :per)
     + words(["enero", "febrero", "marzo", "abril", "mayo", "junio", "julio", "agosto"], :month)
     + words(["septiembre", "octubre", "noviembre", "diciembre", "january", "february"], :month)
     + words(["march", "april", "june", "july", "august", "september", "october"], :month)

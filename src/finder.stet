@@ -182,7 +182,8 @@ pub fn Finder.next(edit self) -> Candidate? {
       if @place.cursor >= @place.ready { break }
       proof window_shows_the_same(@document, @place.offset, @place.cursor)
       position = @place.offset + @place.cursor
-      open_number(@grammar, behind(text, @place.cursor), position, @place.last_end)
+      rest = ahead(text, @place.cursor, edit @place.line_end)
+      open_number(@grammar, behind(text, @place.cursor), rest, position, @place.last_end)
     }
 
     spec begun = open
@@ -289,8 +290,9 @@ inline fn ahead(text: [u8], at: Size, edit line_end: Size) -> [u8] {
   text[at..min(line_end, at + reach)]
 }
 
-// Starts the number whose first digit is at `position` in the document, just after `history`.
-fn open_number(grammar: Grammar, history: [u8], position: Int, last_end: Int) -> Open {
+// Starts the number whose first digit is at `position` in the document, between `history` and
+// `rest`.
+fn open_number(grammar: Grammar, history: [u8], rest: [u8], position: Int, last_end: Int) -> Open {
   require history.size <= position < longest_document and -1 <= last_end <= position
   claim result.start + result.number.largest_count() <= position
   claim max(last_end, 0) <= result.start - result.prefix.size()
@@ -307,6 +309,6 @@ fn open_number(grammar: Grammar, history: [u8], position: Int, last_end: Int) ->
   first = max(history.size - reach, 0)
   prefix =
     grammar.prefix(history[..history.size - dots], first, last_end - (position - history.size))
-  if prefix.role is not :free { number.end_at_a_space() }
+  if not grammar.may_have_spaces(prefix, rest) { number.end_at_a_space() }
   Open { start: position - dots, prefix, number }
 }

@@ -16,7 +16,8 @@ fn plain_scan(config: Config, text: [u8]) -> List<Amount> {
       continue
     }
 
-    var open = open_number(grammar, text[..at].last_items(lookbehind), at, last_end)
+    (history, rest) = (text[..at].last_items(lookbehind), text[at..].first_items(reach))
+    var open = open_number(grammar, history, rest, at, last_end)
     at = open.number.read(text, at, text.size)
     span = Span { start: open.start, end: at }
     if grammar.amount(open.prefix, open.number, span, text[at..].first_items(reach))

@@ -130,11 +130,11 @@ pub fn Grammar.amount(self, prefix: Prefix, bare: Number, digits: Span, text: [u
   }
 
   // It's only evidence for a style that its number shows. A number that could be a time or a tax
-  // number also needs a sign, and no label.
+  // number also needs a sign, and no label but one like "por hora".
   claim if result is some(found) and found.reading is :decisive(_, style) {
     meant.written.shows(style)
       and (meant.written.has_groups_and_decimals()
-        or (found.has_sign and prefix.role is :free | :after_month))
+        or (found.has_sign and prefix.role is :free | :fee_or_labeled | :after_month))
   }
 
   // Plain evidence isn't passed over.
@@ -163,6 +163,10 @@ pub fn Grammar.amount(self, prefix: Prefix, bare: Number, digits: Span, text: [u
   look = look_of(number, prefix.role, scale)
   phrase = @read_suffix(prefix, scale, look, text)
   has_sign = phrase.sign is not :missing
+  if not has_sign and prefix.role is :fee_or_labeled and look_of(number, :labeled, scale) is :code {
+    return none
+  }
+
   is_spaced = is_money_with_spaces(prefix, number)
   is_amount =
     has_sign or (@finds_unsigned and (look is :money or is_spaced) and @could_be_money(scale, rest))

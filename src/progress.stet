@@ -53,7 +53,7 @@ spec fn Progress.step(self, grammar: Grammar, before: [u8], after: [u8]) -> Prog
     return Progress { ..self, cursor: @cursor + size }
   }
 
-  @read_on(grammar, open_number(grammar, before, @cursor, @last_end), after)
+  @read_on(grammar, open_number(grammar, before, after, @cursor, @last_end), after)
 }
 
 // Adds one digit or mark to a number, or else ends it.

@@ -57,7 +57,13 @@ spec fn is_reading(from: Progress, grammar: Grammar, text: [u8], open: Open) -> 
   if from.open is not none { return from.open == open }
   text.size <= longest_document
     and starts_number(grammar, text, from.cursor)
-    and open == open_number(grammar, bytes_behind(text, from.cursor), from.cursor, from.last_end)
+    and open == open_number(
+      grammar,
+      bytes_behind(text, from.cursor),
+      bytes_ahead(text, from.cursor),
+      from.cursor,
+      from.last_end,
+    )
 }
 
 proof fn takes_a_step(from: Progress, grammar: Grammar, text: [u8], limit: Int, open: Open) {
