@@ -1,6 +1,6 @@
-import spotter { Config }
+import spotter { Config, Scanner }
 
-import ./helpers { found_with }
+import ./helpers { found_with, scan_in_chunks }
 
 fn found(text: Str) -> Text { found_with(text, Config {}) }
 
@@ -22,4 +22,48 @@ test "it makes no money of a year, and no evidence of a date" {
       "45.000 = [COP] 45000.00 or 45.00 (no_evidence)",
       "15.03 (COP) = COP 15.03",
     ].join("; ")
+}
+
+test "any sign names an amount in brackets as it does without them" {
+  (open, close) = each(("(", ")"), ("( ", " )"))
+  forms = [
+    "@#", "@ #", "Total @:\t#", "@ -#", "-@ #", "@ +#", "@ [#]", "[@ #]", "@ $#", "US$ @ #", "#@",
+    "# @", "$# @", "# @-", "[#] @", "[$# @]", "[# @ CR]", "# mil @", "# pesos @", "EUR # @",
+    "@ # EUR", "# @ # @", "@ # @ #", "# EUR # @", "# @    #", "#    @ #", "# @\t#", "# EUR @ #",
+    "@ 1 234,56",
+  ]
+
+  for word in Config {}.words.filter(word => word.meaning is :sign(_) | :name(_)) {
+    text = forms.join("\n").replace("#", "1,212.50").replace("[", "(").replace("]", ")")
+    tag = "{open}{word.text}{close}"
+
+    // A name only follows a number, and can't touch the one after it.
+    rows = if word.meaning is :name(_) { text.replace("@1", "@ 1") } else { text }
+    expect found(rows.replace("@", tag)).replace(tag, word.text)
+      == found(rows.replace("@", word.text))
+  }
+}
+
+test "a sign in brackets makes no amount and no evidence of any number" {
+  var scanner = Scanner.new(Config { finds_unsigned: each(true, false) })
+  tag = each(" (USD)", " (COP)", " ($)", " (pesos)")
+  numbers = [
+    "2027", "15.03", "4,5", "07.01", "88.213", "900.123.456", "1.234,56", "1.23.456", "07/01/2027",
+    "19,00 %", "2,50 kg", "3 mil", "45 000", "45 000,00", "5,oo", "$2,50", "500 EUR", "2,50 EUR",
+  ]
+
+  forms = [
+    "x@ #", "x@: #", "x@ (#)", "x@ -#", "#@", "(#)@", "Pedido #@", "Pedido@ #", "NIT@   :    #",
+    "NIT:    @    #", "por hora #@", "por hora@ #", "por pedido@:     #", "Total pedido@: #",
+  ]
+
+  for form in forms {
+    for number in numbers {
+      text = form.replace("#", number)
+      tagged = scan_in_chunks(edit scanner, text.replace("@", tag), 3)
+      plain = scan_in_chunks(edit scanner, text.replace("@", ""), 64)
+      expect (text, tagged.amounts.size, tagged.verdict is :no_evidence)
+        == (text, plain.amounts.size, plain.verdict is :no_evidence)
+    }
+  }
 }
