@@ -67,7 +67,8 @@ fn Grammar.row_end(self, currency: Currency, text: [u8], first: Rival) -> RowEnd
   lookahead = if text.size < reach { text.size } else { row_lookahead }
   for _ in 0..lookahead {
     start = skip_blanks(text, rival.end)
-    word = @word_after(text, start) else return :number
+    tag = if rival.is_money { @tag_at(text, start) } else { none }
+    word = tag else @word_after(text, start) else return :number
     if word.meaning is :name(named) and named != last and is_adjacent(text, rival.end, start) {
       return :mixed_signs
     }
@@ -91,6 +92,12 @@ fn leads_column(text: [u8], from: Size, start: Size, end: Size, next: Rival) -> 
 
 // Whether at most one space lies between two positions that have only blanks between them.
 fn is_adjacent(text: [u8], from: Size, to: Size) -> Bool { to <= from + space_at(text, from) }
+
+// Whether blanks follow the sign that ends here, or its bracket.
+fn is_gap_after_sign(text: [u8], end: Size) -> Bool {
+  at = if byte_at(text, end) == ')' { end + 1 } else { end }
+  skip_blanks(text, at) > at
+}
 
 // Returns the next number, if it would take the sign that ends at `from`.
 fn Grammar.rival(self, text: [u8], from: Size) -> Rival? {
@@ -120,7 +127,7 @@ fn Grammar.rival(self, text: [u8], from: Size) -> Rival? {
   }
 
   home_sign = text[start..first_digit].find('$')
-  has_own_sign = home_sign is some(at) and skip_blanks(text, start + at + 1) > start + at + 1
+  has_own_sign = home_sign is some(at) and is_gap_after_sign(text, start + at + 1)
   is_money = number.looks_like_money() or scale.size > 0 or home_sign is not none
   is_count = not is_money and @has_unit(scale, after)
   Rival { start, end: text.size - after.size + size, is_money, is_count, has_own_sign }

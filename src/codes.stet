@@ -100,7 +100,7 @@ fn Grammar.has_own_sign(self, prefix: Prefix, ahead: [u8]) -> Bool {
   text = ahead[bare.read(ahead, 0, ahead.size)..]
   scale = @scale(text[zero_cents_size(text)..])
   look = look_of(bare.with_zero_cents(text), prefix.role, scale)
-  @read_suffix(prefix, scale, look, text).sign is not :missing
+  @read_suffix(prefix, scale, look, text).has_own_sign
 }
 
 // Whether the text ends like "January 7, " or "enero 7 de ".

@@ -3,7 +3,7 @@
 // The text after a number stops at the end of its line, so the scanner needn't wait for the next
 // one.
 
-part prefix, suffix, between, codes, heading, skim
+part prefix, suffix, between, codes, heading, tags, skim
 
 import ./chars {
   byte_at, dash_at, dash_before, is_word_at, is_word_before, skip_blanks, skip_blanks_back,
@@ -79,6 +79,9 @@ type Phrase {
   before: Size,
   after: Size,
   sign: Sign,
+
+  // It has a sign that isn't just a tag.
+  has_own_sign: Bool,
   is_negative: Bool,
   has_scale: Bool,
   look: Look,
@@ -161,16 +164,14 @@ pub fn Grammar.amount(self, prefix: Prefix, bare: Number, digits: Span, text: [u
   if @is_date_or_code(prefix, number, scale, rest) { return none }
 
   look = look_of(number, prefix.role, scale)
-  phrase = @read_suffix(prefix, scale, look, text)
-  has_sign = phrase.sign is not :missing
-  if not has_sign and prefix.role is :fee_or_labeled and look_of(number, :labeled, scale) is :code {
-    return none
+  phrase = if prefix.lead.size_after_tag is none and prefix.bracketed?.size_after_tag is none {
+    @read_suffix(prefix, scale, look, text)
+  } else {
+    @read_after_tag(prefix, scale, look, text)
   }
 
-  is_spaced = is_money_with_spaces(prefix, number)
-  is_amount =
-    has_sign or (@finds_unsigned and (look is :money or is_spaced) and @could_be_money(scale, rest))
-  if not is_amount { return none }
+  has_own_sign = phrase.has_own_sign
+  if not has_own_sign and not @is_unsigned_money(prefix, number, scale, rest) { return none }
 
   currency = if phrase.sign is :named(named) { named } else { @home }
   var reading = number.reading(scale.zeros + currency.decimals, phrase.is_negative)
@@ -178,21 +179,23 @@ pub fn Grammar.amount(self, prefix: Prefix, bare: Number, digits: Span, text: [u
   // Letters that touch the number may change its value, as in $5M.
   has_touching_letters = phrase.after == 0 and is_word_at(rest, 0) and not is_bank_mark_at(rest, 0)
   is_unclear = prefix.is_garbled or scale.is_unclear or has_touching_letters
-  if is_unclear or ((has_sign or is_spaced) and may_be_cut_at_a_space(prefix, number, rest)) {
+  is_spaced = is_money_with_spaces(prefix, number)
+  if is_unclear or ((has_own_sign or is_spaced) and may_be_cut_at_a_space(prefix, number, rest)) {
     reading = :unreadable
   }
 
   // With no sign, it's only reported as unreadable for its spaces.
-  if not has_sign and reading is :unreadable and (is_unclear or not is_spaced) { return none }
+  is_only_split = scale.has_two_decimals or (is_spaced and not is_unclear)
+  if not has_own_sign and reading is :unreadable and not is_only_split { return none }
 
   // 10.30 may be a time, and 900.123.456 a tax number, so they need a sure sign to be evidence.
   is_surely_money = number.has_groups_and_decimals()
-    or (has_sign and not phrase.is_in_doubt and not prefix.role.suggests_code())
+    or (has_own_sign and not phrase.is_in_doubt and not prefix.role.suggests_code())
 
   if reading is :decisive(only, _) and not is_surely_money { reading = :one(only) }
 
   span = Span { start: digits.start - phrase.before, end: digits.end + phrase.after }
-  Candidate { span, currency, has_sign, reading }
+  Candidate { span, currency, has_sign: phrase.sign is not :missing, reading }
 }
 
 inline fn look_of(number: Number, role: Role, scale: Scale) -> Look {
@@ -237,13 +240,24 @@ fn Grammar.rest_of_number(self, text: [u8]) -> Scale {
   var end: Size = 0, last_group = @empty_number
   while is_spaced_group_at(text, end) { end += 4 }
   end = last_group.read(text, max(end - 3, 0), text.size)
+  has_two_decimals = last_group.with_zero_cents(text[end..]).has_two_decimals()
   end += zero_cents_size(text[end..])
-  Scale { size: end + @scale(text[end..]).size, is_unclear: true }
+  Scale { size: end + @scale(text[end..]).size, is_unclear: true, has_two_decimals }
 }
 
-// A number with no sign isn't money if it goes on like a code, or has a unit.
-fn Grammar.could_be_money(self, scale: Scale, text: [u8]) -> Bool {
-  not is_joined_after(text) and not @has_unit(scale, text)
+// A number with no sign has to be written like money, and can't go on like a code or have a unit.
+fn Grammar.is_unsigned_money(
+  self,
+  prefix: Prefix,
+  number: Number,
+  scale: Scale,
+  text: [u8],
+) -> Bool {
+  role: Role = if prefix.role is :fee_or_labeled { :labeled } else { prefix.role }
+  @finds_unsigned
+    and (look_of(number, role, scale) is :money or is_money_with_spaces(prefix, number))
+    and not is_joined_after(text)
+    and not @has_unit(scale, text)
 }
 
 fn Grammar.has_unit(self, scale: Scale, text: [u8]) -> Bool {

@@ -3,7 +3,14 @@
 part of phrase
 
 // The signs before a number, and how many bytes they take.
-type Lead { size: Size = 0, sign: Sign = :missing, has_minus: Bool = false }
+type Lead {
+  size: Size = 0,
+  sign: Sign = :missing,
+  has_minus: Bool = false,
+
+  // If it has no sign but a tag, how many of its bytes follow that.
+  size_after_tag: Size? = none,
+} where (size_after_tag else 0) <= size
 
 // What comes before a number.
 pub type Prefix {
@@ -20,7 +27,10 @@ pub type Prefix {
 
   // It comes one space after a short number, as the 500 does in 45 500.
   follows_group: Bool,
-  pub readonly role: Role,
+
+  // Its only sign is a tag, which comes after a number that's no amount.
+  tag_follows_number: Bool,
+  role: Role,
 }
 
 // The most bytes that an amount can take of it.
@@ -32,7 +42,7 @@ pub spec fn Prefix.is_in(self, config: Config) -> Bool {
 }
 
 spec fn Prefix.has_sure_sign(self) -> Bool {
-  @role is :free and @lead.sign is not :missing and (@bracketed else @lead).sign is not :missing
+  @role is :free and @lead.has_own_sign() and (@bracketed else @lead).has_own_sign()
 }
 
 // Whether a lead is within the text, and leaves alone the amount that ends at `floor`.
@@ -49,7 +59,7 @@ pub fn Grammar.prefix(self, history: [u8], first: Size, last_end: Int) -> Prefix
   claim terminates
   claim result.size() == 0 or result.size() <= history.size - max(first, last_end)
   claim result.is_in(@config)
-  claim if result.lead.sign is not :missing { result.has_sure_sign() }
+  claim if result.lead.has_own_sign() { result.has_sure_sign() }
 
   text = history[first..]
   floor = last_end - first
@@ -62,15 +72,28 @@ pub fn Grammar.prefix(self, history: [u8], first: Size, last_end: Int) -> Prefix
   }
 
   longest = bracketed else lead
+  role: Role = if longest.size == 0 {
+    @role(history, first, last_end)
+  } else if lead.size_after_tag == 0 and not lead.has_minus and bracketed is none {
+    @role_without_tag(history, history.size - lead.size, skip_gap_back(history, history.size))
+  } else {
+    :free
+  }
+
   Prefix {
     lead,
     bracketed,
-    is_garbled: longest.sign is :home and is_country_before(text, text.size - longest.size),
-    has_touching_sign: lead.sign is not :missing
+    is_garbled: longest.sign is :home
+      and longest.has_own_sign()
+      and is_country_before(text, text.size - longest.size),
+    has_touching_sign: lead.has_own_sign()
+      and @tag_before(text, 0, text.size) is none
       and byte_at(text, text.size - 1) is not '-' | '+' | ':'
       and skip_blanks_back(text, text.size) == text.size,
     follows_group: ends_with_group(text, floor),
-    role: if longest.size > 0 { :free } else { @role(history, first, last_end) },
+    tag_follows_number: longest.size_after_tag is not none
+      and follows_number(text, floor, text.size - longest.size),
+    role,
   }
 }
 
@@ -79,6 +102,7 @@ fn Grammar.extend_lead(self, inner: Lead, text: [u8], floor: Int) -> Lead {
   require inner.fits(text, floor) and floor <= text.size
   claim result.fits(text, floor)
   claim result == inner or result.size > inner.size
+  claim if inner.has_own_sign() { result.has_own_sign() }
   claim result.sign == inner.sign or (result.sign is not :missing and result.sign.is_in(@config))
 
   var lead = inner
@@ -93,15 +117,19 @@ fn Grammar.extend_lead(self, inner: Lead, text: [u8], floor: Int) -> Lead {
     }
 
     if lead.sign is :named(_) { return lead }
-    word = @before.ending_at(text, max(floor, 0), skip_gap_back(text, start)) else return lead
+    end = skip_gap_back(text, start)
+    tag = @tag_before(text, max(floor, 0), end)
+    word = tag else @before.ending_at(text, max(floor, 0), end) else return lead
     if text.size - word.edge > sign_reach { return lead }
-    match word.meaning {
-      :sign(currency) => lead.sign = :named(currency)
-      :home_sign if lead.sign is :missing => lead.sign = :home
+    sign: Sign = match word.meaning {
+      :sign(currency) => :named(currency)
+      :home_sign if lead.sign is :missing => :home
       else => return lead
     }
 
-    lead.size = text.size - word.edge
+    is_own = tag is none or lead.has_own_sign()
+    size_after_tag = if is_own { none } else { some(lead.size_after_tag else lead.size) }
+    lead = Lead { ..lead, size: text.size - word.edge, sign, size_after_tag }
   }
 }
 
@@ -137,6 +165,14 @@ fn ends_with_group(text: [u8], floor: Int) -> Bool {
     and not is_word_before(text, start)
     and byte_at(text, start - 1) is not '.' | ',' | '#'
     and not is_joined_before(text[..start], floor)
+}
+
+// Whether only blanks lie between here and an earlier digit that's in no amount.
+fn follows_number(text: [u8], floor: Int, at: Size) -> Bool {
+  require at <= text.size
+
+  end = skip_blanks_back(text, at)
+  end > floor and byte_at(text, end - 1).is_digit()
 }
 
 // A colon or a plus may follow a sign, as in "Total USD: +12.50".

@@ -4,7 +4,14 @@
 part of phrase
 
 // The words that multiply a number, and how many bytes they take.
-type Scale { size: Size = 0, zeros: u8 = 0, is_unclear: Bool = false }
+type Scale {
+  size: Size = 0,
+  zeros: u8 = 0,
+  is_unclear: Bool = false,
+
+  // It stands for the rest of a number that spaces split, which ends in two decimals.
+  has_two_decimals: Bool = false,
+}
 
 // There may be two words, as in "mil millones". Each is at most one space away, since a wider gap
 // starts another column.
@@ -99,7 +106,8 @@ fn Grammar.read_suffix(self, prefix: Prefix, scale: Scale, look: Look, text: [u8
   claim result.before <= prefix.size()
   claim result.after <= text.size
   claim if prefix.is_in(@config) { result.sign.is_in(@config) }
-  claim if prefix.has_sure_sign() { result.sign is not :missing and not result.is_in_doubt }
+  claim if prefix.has_sure_sign() { result.has_own_sign and not result.is_in_doubt }
+  claim if result.has_own_sign { result.sign is not :missing }
   claim if prefix.lead.has_minus { result.is_negative }
   claim if result.is_negative {
     prefix.lead.has_minus or prefix.bracketed is not none or has_dash(text)
@@ -110,6 +118,7 @@ fn Grammar.read_suffix(self, prefix: Prefix, scale: Scale, look: Look, text: [u8
     before: prefix.lead.size,
     after: ending + scale.size,
     sign: prefix.lead.sign,
+    has_own_sign: prefix.lead.has_own_sign(),
     is_negative: prefix.lead.has_minus,
     has_scale: scale.size > 0,
     look,
@@ -118,7 +127,8 @@ fn Grammar.read_suffix(self, prefix: Prefix, scale: Scale, look: Look, text: [u8
   var phrase = bare.with_minus(text)
   if prefix.bracketed is some(lead) {
     after = max(phrase.after, skip_closing_mark(text, ending))
-    inside = @with_sign(Phrase { ..phrase, before: lead.size, after, sign: lead.sign }, text)
+    (before, sign, has_own_sign) = (lead.size, lead.sign, lead.has_own_sign())
+    inside = @with_sign(Phrase { ..phrase, before, after, sign, has_own_sign }, text)
     if closing_bracket(text, inside.after) is some(end) {
       phrase = Phrase { ..inside, after: end, is_negative: true }
     }
@@ -132,7 +142,8 @@ fn Grammar.read_suffix(self, prefix: Prefix, scale: Scale, look: Look, text: [u8
 fn Grammar.with_sign(self, phrase: Phrase, text: [u8]) -> Phrase {
   claim result.before == phrase.before and result.after <= max(phrase.after, text.size)
   claim result == phrase or (result.sign is not :missing and result.sign.is_in(@config))
-  claim if result.is_in_doubt { phrase.is_in_doubt or phrase.sign is :missing }
+  claim if result.is_in_doubt { phrase.is_in_doubt or not phrase.has_own_sign }
+  claim if phrase.has_own_sign { result.has_own_sign }
   claim result.is_negative == phrase.is_negative or (result.is_negative and has_dash(text))
 
   from = phrase.after
@@ -140,7 +151,8 @@ fn Grammar.with_sign(self, phrase: Phrase, text: [u8]) -> Phrase {
 
   // A scale may be linked to its currency, as in "2 millones de pesos".
   found = if phrase.has_scale { @word_after(text, start) } else { @after.starting_at(text, start) }
-  word = found else return phrase
+  tag = @tag_at(text, start)
+  word = tag else found else return phrase
   if word.edge > sign_reach { return phrase }
   sign: Sign = match word.meaning {
     :sign(currency) | :name(currency) => :named(currency)
@@ -156,9 +168,10 @@ fn Grammar.with_sign(self, phrase: Phrase, text: [u8]) -> Phrase {
   }
 
   if owner is :later { return phrase }
-  is_in_doubt = phrase.sign is :missing and owner is :probably_earlier
+  has_own_sign = phrase.has_own_sign or tag is none
+  is_in_doubt = not phrase.has_own_sign and owner is :probably_earlier
   after = @skip_second_name(sign, text, word.edge)
-  Phrase { ..phrase, after, sign, is_in_doubt }.with_minus(text)
+  Phrase { ..phrase, after, sign, has_own_sign, is_in_doubt }.with_minus(text)
 }
 
 // A currency may be named again, as in "500 pesos M/CTE".
@@ -166,7 +179,8 @@ fn Grammar.skip_second_name(self, sign: Sign, text: [u8], from: Size) -> Size {
   require from <= text.size
   claim result <= text.size
 
-  word = @after.starting_at(text, from + space_at(text, from)) else return from
+  start = from + space_at(text, from)
+  word = @tag_at(text, start) else @after.starting_at(text, start) else return from
   :sign(currency) | :name(currency) = word.meaning else return from
   if sign != :named(currency) { return from }
   if word.meaning.goes_before() and @rival(text, word.edge) is not none { from } else { word.edge }

@@ -58,6 +58,8 @@ test "a sign in brackets makes no amount and no evidence of any number" {
   ]
 
   for form in forms {
+    // A name is only a sign after a number.
+    if tag == " (pesos)" and not form.ends_with("@") { continue }
     for number in numbers {
       text = form.replace("#", number)
       tagged = scan_in_chunks(edit scanner, text.replace("@", tag), 3)
@@ -66,4 +68,22 @@ test "a sign in brackets makes no amount and no evidence of any number" {
         == (text, plain.amounts.size, plain.verdict is :no_evidence)
     }
   }
+}
+
+test found {
+  "Total ($): 1.234,56"           => "($): 1.234,56 = COP 1234.56"
+  "Total USD ($): 500"            => "USD ($): 500 = USD 500.00"
+  "50 USD ($) 12.50"              => "50 USD = USD 50.00; ($) 12.50 = COP 12.50"
+  "Total (USD)  : 1,212.50"       => "(USD)  : 1,212.50 = USD 1212.50"
+  "(USD) (12.50 EUR)"             => "(12.50 EUR) = EUR -12.50"
+  "(USD) 45 000,oo"               => "(USD) 45 000,oo = USD unreadable"
+  "TC($) 12.50"                   => "($) 12.50 = COP 12.50"
+  "Total(USD)12.50"               => "(USD)12.50 = USD 12.50"
+  "(USD)07/01/2027 (USD)19%"      => ""
+  "Ventas 2027 (USD)    1,212.50" => "(USD)    1,212.50 = USD 1212.50"
+  "100 (USD) 4.000,00 (COP)"      => "4.000,00 (COP) = COP 4000.00"
+  "$5 (pen), $6 (RON)"            => "$5 = COP 5.00; $6 = COP 6.00"
+  "$5 (en USD), $6 (USD hoy)"     => "$5 = COP 5.00; $6 = COP 6.00"
+  "(en USD) 12.50"                => "12.50 = [COP] 12.50"
+  "$5 (USD 2)"                    => "$5 = COP 5.00; (USD 2) = USD -2.00"
 }

@@ -1,0 +1,72 @@
+// Recognizes a tag, which is a sign that's alone in brackets, as in "Total (USD): 12.50".
+//
+// A tag names an amount's currency. It may also stand beside a year or a date, so whether a number
+// is an amount, or evidence, is decided without it.
+
+part of phrase
+
+inline fn Grammar.tag_at(self, text: [u8], at: Size) -> Found<Meaning>? {
+  if byte_at(text, at) != '(' { return none }
+  word = try @after.starting_at(text, skip_blanks(text, at + 1))
+  end = skip_blanks(text, word.edge)
+  is_tag = byte_at(text, end) == ')' and word.meaning is :sign(_) | :home_sign | :name(_)
+  if is_tag { Found { meaning: word.meaning, edge: end + 1 } } else { none }
+}
+
+// The tag starts at `floor` or later. Blanks may follow it, to line up a colon.
+inline fn Grammar.tag_before(self, text: [u8], floor: Size, at: Size) -> Found<Meaning>? {
+  require at <= text.size
+
+  end = skip_blanks_back(text, at)
+  if byte_at(text, end - 1) != ')' { return none }
+  word = try @before.ending_at(text, floor, skip_blanks_back(text, end - 1))
+  start = skip_blanks_back(text, word.edge)
+  is_tag = start > floor and text[start - 1] == '(' and word.meaning is :sign(_) | :home_sign
+  if is_tag { Found { meaning: word.meaning, edge: start - 1 } } else { none }
+}
+
+fn Lead.has_own_sign(self) -> Bool { @sign is not :missing and @size_after_tag is none }
+
+fn Lead.without_tag(self) -> Lead {
+  if @size_after_tag is some(size) { Lead { size, has_minus: @has_minus } } else { self }
+}
+
+// Reads the phrase of a number that has no sign before it but a tag.
+fn Grammar.read_after_tag(self, prefix: Prefix, scale: Scale, look: Look, text: [u8]) -> Phrase {
+  require zero_cents_size(text) + scale.size <= text.size
+  claim if result.has_own_sign { result.sign is not :missing }
+
+  untagged = Prefix {
+    ..prefix,
+    lead: prefix.lead.without_tag(),
+    bracketed: prefix.bracketed.map(lead => lead.without_tag()),
+  }
+
+  own = @read_suffix(untagged, scale, look, text)
+  tagged = @read_suffix(prefix, scale, look, text)
+
+  // The first tag in "100 (USD) 400.000 (COP)" is the 100's, though that's no amount.
+  if prefix.tag_follows_number and own.sign is :named(_) and own.sign != tagged.sign { return own }
+
+  // The one in "(USD) (5 EUR)" would cut the amount off from its closing bracket.
+  if tagged.sign is :missing or (own.is_negative and not tagged.is_negative) { return own }
+  Phrase { ..tagged, has_own_sign: own.has_own_sign, is_in_doubt: own.is_in_doubt }
+}
+
+// A label covers a number as it would without the tag at start..end, and a space before that.
+fn Grammar.role_without_tag(self, history: [u8], start: Size, end: Size) -> Role {
+  require start <= history.size and end <= history.size
+  claim never panics
+  claim terminates
+
+  var text = [u8(0); 2 * reach]
+  after = history[end..].last_items(reach)
+  cut = if after.is_empty() { start } else { start - space_before(history, start) }
+  before = history[..cut].last_items(text.size - after.size)
+  size = before.size + after.size
+  text[..before.size].copy_from(before)
+  text[before.size..size].copy_from(after)
+
+  role = @role(text[..size], max(size - reach, 0), -1)
+  if role is :labeled | :fee_or_labeled | :after_month { role } else { :free }
+}
