@@ -57,9 +57,12 @@ pub fn skip_blanks(text: [u8], from: Size) -> Size {
 }
 
 // Returns where the spaces and tabs that end here start.
-pub fn skip_blanks_back(text: [u8], from: Size) -> Size {
+pub inline fn skip_blanks_back(text: [u8], from: Size) -> Size {
   require from <= text.size
   claim result <= from
+
+  // Most calls find none.
+  if byte_at(text, from - 1) is '!'..='~' { return from }
 
   // A column is padded with many spaces, so they're counted eight at a time.
   var at = from

@@ -23,7 +23,7 @@ fn Role.suggests_code(self) -> Bool { self is :labeled | :joined | :in_date }
 // A label reaches over three characters, of up to three bytes each.
 const widest_label_gap = 9
 
-fn Grammar.role(self, history: [u8], first: Size, last_end: Int) -> Role {
+inline fn Grammar.role(self, history: [u8], first: Size, last_end: Int) -> Role {
   require first == 0 or first + widest_label_gap <= history.size
 
   if is_word_before(history, history.size) { return :never_money }
@@ -40,7 +40,7 @@ fn Grammar.role(self, history: [u8], first: Size, last_end: Int) -> Role {
 
 // Returns the part of the history that would end with the number's label. A wider gap than the one
 // in "No.: 123" starts another column, unless it's a heading's padding or leader.
-fn Grammar.before_label_gap(self, history: [u8], first: Size) -> (Size, Size) {
+inline fn Grammar.before_label_gap(self, history: [u8], first: Size) -> (Size, Size) {
   require first == 0 or first + widest_label_gap <= history.size
   claim result.0 <= result.1 <= history.size
 
@@ -63,7 +63,7 @@ fn Grammar.before_label_gap(self, history: [u8], first: Size) -> (Size, Size) {
 }
 
 // What the word that ends here makes of the next number.
-fn Grammar.role_after_word(self, text: [u8], end: Size) -> Role {
+inline fn Grammar.role_after_word(self, text: [u8], end: Size) -> Role {
   require end <= text.size
 
   word = @before.ending_at(text, 0, end) else return :free
@@ -104,7 +104,7 @@ fn Grammar.has_own_sign(self, prefix: Prefix, ahead: [u8]) -> Bool {
 }
 
 // Whether the text ends like "January 7, " or "enero 7 de ".
-fn Grammar.ends_with_month_and_day(self, text: [u8]) -> Bool {
+inline fn Grammar.ends_with_month_and_day(self, text: [u8]) -> Bool {
   gap = text.size - space_before(text, text.size)
   if byte_at(text, gap - 1) is '0'..='9' | ' ' | '\t' { return false }
   end = if byte_at(text, gap - 1) == ',' { gap - 1 } else { @skip_link_back(text, gap) }
@@ -116,7 +116,7 @@ fn Grammar.ends_with_month_and_day(self, text: [u8]) -> Bool {
 }
 
 // Whether the text ends like "10:30:", or like "Hora: 5:".
-fn Grammar.ends_with_minutes(self, text: [u8], first: Size) -> Bool {
+inline fn Grammar.ends_with_minutes(self, text: [u8], first: Size) -> Bool {
   digit = text.size - 2
   byte_at(text, digit + 1) == ':'
     and byte_at(text, digit).is_digit()
@@ -157,7 +157,13 @@ fn ends_like_date(text: [u8]) -> Bool {
   )
 }
 
-fn Grammar.is_date_or_code(self, prefix: Prefix, number: Number, scale: Scale, text: [u8]) -> Bool {
+inline fn Grammar.is_date_or_code(
+  self,
+  prefix: Prefix,
+  number: Number,
+  scale: Scale,
+  text: [u8],
+) -> Bool {
   is_plain = number.plain_size() is not none and scale.size == 0
   is_claimed = match prefix.role {
     :free | :fee_or_labeled => false

@@ -209,17 +209,17 @@ inline fn look_of(number: Number, role: Role, scale: Scale) -> Look {
 
 // Where a space isn't read as a mark, "$45 000" still mustn't pass for 45 pesos, or "45 000 COP"
 // for none.
-fn may_be_cut_at_a_space(prefix: Prefix, number: Number, text: [u8]) -> Bool {
+inline fn may_be_cut_at_a_space(prefix: Prefix, number: Number, text: [u8]) -> Bool {
   (prefix.follows_group and number.could_be_last_groups()) or could_be_first_group(number, text)
 }
 
 // Whether it's all or the end of a number like 45 000,00, which looks like money with no sign.
-fn is_money_with_spaces(prefix: Prefix, number: Number) -> Bool {
+inline fn is_money_with_spaces(prefix: Prefix, number: Number) -> Bool {
   number.has_two_decimals()
     and (number.has_space or (prefix.follows_group and number.could_be_last_groups()))
 }
 
-fn could_be_first_group(number: Number, text: [u8]) -> Bool {
+inline fn could_be_first_group(number: Number, text: [u8]) -> Bool {
   number.plain_size() is some(1..=3) and is_spaced_group_at(text, 0)
 }
 

@@ -9,7 +9,7 @@ type Lead {
   has_minus: Bool = false,
 
   // If it has no sign but a tag, how many of its bytes follow that.
-  size_after_tag: Size? = none,
+  size_after_tag: u8? = none,
 } where (size_after_tag else 0) <= size
 
 // What comes before a number.
@@ -98,7 +98,7 @@ pub fn Grammar.prefix(self, history: [u8], first: Size, last_end: Int) -> Prefix
 }
 
 // Reads backward over a minus and currency signs, in either order.
-fn Grammar.extend_lead(self, inner: Lead, text: [u8], floor: Int) -> Lead {
+inline fn Grammar.extend_lead(self, inner: Lead, text: [u8], floor: Int) -> Lead {
   require inner.fits(text, floor) and floor <= text.size
   claim result.fits(text, floor)
   claim result == inner or result.size > inner.size
@@ -128,7 +128,7 @@ fn Grammar.extend_lead(self, inner: Lead, text: [u8], floor: Int) -> Lead {
     }
 
     is_own = tag is none or lead.has_own_sign()
-    size_after_tag = if is_own { none } else { some(lead.size_after_tag else lead.size) }
+    size_after_tag = if is_own { none } else { some(lead.size_after_tag else u8(lead.size)) }
     lead = Lead { ..lead, size: text.size - word.edge, sign, size_after_tag }
   }
 }

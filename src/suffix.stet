@@ -101,7 +101,13 @@ fn closing_bracket(text: [u8], from: Size) -> Size? {
 
 // Reads what follows the scale. A bracket may close before a sign, as in (5) COP, or after it.
 // The text includes any ",oo", since the reach is measured from the last digit.
-fn Grammar.read_suffix(self, prefix: Prefix, scale: Scale, look: Look, text: [u8]) -> Phrase {
+inline fn Grammar.read_suffix(
+  self,
+  prefix: Prefix,
+  scale: Scale,
+  look: Look,
+  text: [u8],
+) -> Phrase {
   require zero_cents_size(text) + scale.size <= text.size
   claim result.before <= prefix.size()
   claim result.after <= text.size
@@ -139,7 +145,7 @@ fn Grammar.read_suffix(self, prefix: Prefix, scale: Scale, look: Look, text: [u8
 
 // Adds the sign or the name that follows a phrase, if it agrees with any that the phrase has, and a
 // minus after that.
-fn Grammar.with_sign(self, phrase: Phrase, text: [u8]) -> Phrase {
+inline fn Grammar.with_sign(self, phrase: Phrase, text: [u8]) -> Phrase {
   claim result.before == phrase.before and result.after <= max(phrase.after, text.size)
   claim result == phrase or (result.sign is not :missing and result.sign.is_in(@config))
   claim if result.is_in_doubt { phrase.is_in_doubt or not phrase.has_own_sign }

@@ -17,7 +17,7 @@ inline fn Grammar.tag_at(self, text: [u8], at: Size) -> Found<Meaning>? {
 inline fn Grammar.tag_before(self, text: [u8], floor: Size, at: Size) -> Found<Meaning>? {
   require at <= text.size
 
-  end = skip_blanks_back(text, at)
+  end = if byte_at(text, at) == ':' { skip_blanks_back(text, at) } else { at }
   if byte_at(text, end - 1) != ')' { return none }
   word = try @before.ending_at(text, floor, skip_blanks_back(text, end - 1))
   start = skip_blanks_back(text, word.edge)
