@@ -42,8 +42,10 @@ fn scan(config: Config, text: [u8]) -> List<Amount> {
 // Every word that the scanner knows, among plenty of numbers and punctuation.
 test "the scanner matches the plain version" (seed: u64) {
   config = Config { conventions: each([:colombian, :english], [:colombian, :french, :swiss]) }
-  parts =
-    "1|50|234|2027|1.500|2,50|.|,|'|´| | | | |\u{a0}|\t|\n|$|(|)|-|−|/|:|_|x|ñ".split('|').list()
+  pieces = "1|50|234|2027|1.500|2,50|.|,|'|´| | | | |\u{a0}|\t|\n|$|(|)|-|−|/|:|_|x|ñ|"
+    + ",oo|=|CR|(USD)|($)|por hora "
+
+  parts = pieces.split('|').list()
   var rng = random.new(seed), text = ""
   while text.size < 40_000 {
     if rng.below(8) == 0 {

@@ -5,7 +5,7 @@ import ./helpers { scan_in_chunks }
 
 const pieces: List<Text> = (
   "1|50|234|0|1.500|2,50|.|,|'|´| | | |\u{a0}|\u{202f}|\t|$|US$|COP|€|"
-    + "pesos|(|)|-|−|/|:|#|%|mil|millón|de|pedido|total|kg|x|ñ"
+    + "pesos|(|)|-|−|/|:|#|%|mil|millón|de|pedido|total|kg|x|ñ|,oo|=|CR|(USD)|S/.|por hora "
 ).split('|').map(piece => "{piece}")
 
 // Has lines and runs of blanks that are longer than the scanner's reach.
