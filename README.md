@@ -53,7 +53,7 @@ is printed in square brackets.
 | `:certain(value)` | It can only be read one way. |
 | `:settled(value, evidence)` | It had two values. The evidence has the decisive amount's span and style. |
 | `:unsettled(both, reason)` | It has `both.decimal_comma` and `both.decimal_dot`. The reason is `:no_evidence`, `:queue_full` or `:conflict`. |
-| `:unreadable` | It has a currency sign, but no sure reading, like `$1.23.456`, `$45 500` or `$5M`. |
+| `:unreadable` | It has a currency sign, but no sure reading, like `$1.23.456`, `$45 500` or `$5M`. Or it has no sign, but two decimals and spaces that no configured convention reads, like `1 234 567,89` or `2 450,00`. |
 
 | Value | Meaning |
 |-|-|
@@ -79,24 +79,34 @@ Check for a conflict, as amounts may have been settled before it showed.
 ## What it reads
 | | Examples |
 |-|-|
-| Signs | `$500`, `US$12.50`, `COP 500`, `12,50 €`, `500 pesos`, `$500 pesos M/CTE`, `USD +12.50` |
-| Negatives | `($500)`, `$ (500)`, `(500) COP`, `-$500`, `$-500`, `500,00-` |
+| Signs | `$500`, `US$12.50`, `COP 500`, `12,50 €`, `500 pesos`, `$500 pesos M/CTE`, `USD +12.50`, `US $5`, `S/. 50` |
+| Signs in brackets | `Total (USD): 1,212.50`, `$9.99 (USD)` |
+| Negatives | `($500)`, `$ (500)`, `(500) COP`, `-$500`, `$-500`, `500,00-`, `($500=)`, `($500.-)`, `($500 DB)` |
+| Zero cents | `$45.000,oo`, `$1,500.oo USD` |
 | Bank marks | `45.000,00CR`, `$12.000db`, `500,00 DR` |
 | Thousands and more | `$50 mil`, `$50k`, `1,5 millones de pesos`, `$2 mil millones`, `$1'234.567` |
 | Passed over | `07.01.2027`, `2027-01-07`, `10:30`, `Pedido No. 12.345`, `#4471`, `NIT 900.123.456-7`, `19,00 %`, `2,50 kg` |
 
+The default currencies are COP, USD, EUR, ARS, AUD, BRL, CAD, CHF, CLP, CNY, CRC, GBP, JPY, MXN, PEN
+and UYU. `PEN`, `S/` and `S/.` count only in capitals. A sign that's alone in brackets names the
+amount beside it, which then `has_sign`. It never makes an amount, or evidence, of a number that
+wouldn't be one without it, so `Ventas 2027 (COP)` gives nothing. A sign other than `$` that ends a
+column stays in it, as in `500 USD    45.000`.
+
+`,oo` and `.oo` are read as `,00` and `.00`. If no configured convention reads that, as with
+`$45.000.oo`, the number is read without them. Its byte positions include them either way.
+
 When the whole word CR, DB or DR, in any case, touches a number's last digit, the number is read as
-it would be with a space there. The letters stay outside its byte positions. They never change its
-sign, since that depends on whose account it is.
+it would be with a space there. The letters never change its sign, since that depends on whose
+account it is. Brackets still make a negative if such a word is at most one space after the amount,
+or if `=`, `.-` or `,-` touches its digits. Only then do its byte positions include those marks.
 
 A heading is one or more labels and a colon, with only linking words, dots and single spaces among
 them, like `NIT:`, `Factura No.:` or `Número de pedido:`. It's first on its line, or follows a tab
-or two spaces. However many spaces or tabs follow it, within 256 bytes, the number is read as if
-there were one space. An unsigned date or order number that no label covers, as in a table's column,
-can still be taken for money.
-
-It doesn't parse CSV. In `4471,45000.50` the comma is read as part of a number, so pass such a file's
-fields with tabs between them. NOTES.md has the finer rules.
+or two spaces. Within 256 bytes, any dots, spaces or tabs may come before its colon, and however
+many spaces or tabs follow it, the number is read as if there were one space. A label one space
+after "por" or "per" doesn't cover a number that has its own sign after it, so
+`Tarifa por hora 25000 COP` is money. NOTES.md has the finer rules.
 
 `Scanner.new` and `scan` take a `Config`, as in `Config { home: spotter.usd, queue_capacity: 64 }`.
 
@@ -106,7 +116,19 @@ fields with tabs between them. NOTES.md has the finer rules.
 | `queue_capacity` | 1024 | How many amounts can wait. |
 | `home` | `spotter.cop` | The currency of `$`, and of an amount with no sign. |
 | `finds_unsigned` | true | Whether to report amounts with no sign. |
-| `words` | Spanish and English, in src/config.stet | Signs, scales, labels and units. Add or redefine one with `config.words.push(Word { text: "M", meaning: :scale(6) })`. |
+| `words` | Spanish and English, in src/config.stet | Signs, scales, labels and units. Add or redefine one with `config.words.push(Word { text: "M", meaning: :scale(6) })`. A word matches in any case, unless it has `needs_capitals: true`. |
+
+## Limits
+- An unknown or distant currency counts as the home currency, and can settle it. `$50.25 NZD`, or
+  `1,212.50` in a column that's titled USD, settles `$45.000` as 45.
+- `12.50 USD $45.000` gives USD to the later number.
+- A label in a sentence can hide an unsigned amount, as in `Comisión por pedido 4.500`, or miss an
+  account number, as in `Saldo cuenta 123.456.789`.
+- A date or an order number that no label covers, as in a table's column, can still be taken for
+  money.
+- `2 millones 500 mil` is two amounts.
+- It doesn't parse CSV. In `4471,45000.50` the comma is read as part of a number, so pass such a
+  file's fields with tabs between them.
 
 ## What's proved
 These hold of the real `push` and `finish`, for any bytes and any `Config` (src/proved.stet).
@@ -122,12 +144,13 @@ These hold of the real `push` and `finish`, for any bytes and any `Config` (src/
 - They never allocate, hang or crash, though your closure may. The one exception is a panic when a
   document passes 2^56 bytes (72 petabytes).
 
-These hold of each number that's found to be an amount (src/written.stet and `Grammar.amount`).
+These hold of each number that's found to be an amount (src/written.stet and `Grammar.amount`). An
+`oo` that was found after it counts as two zeros exactly when a configured convention reads that.
 - Unless it's reported as unreadable, it has two values exactly when two configured conventions put
   its decimal point in different places, and it has the value of each convention that accepts it.
 - It's only evidence for a style if the other style can't read it, and it either has both groups and
   decimals, or has a sign and no label. If it shows a style, and has groups and decimals or a sign
-  just before it, it's either evidence or unreadable.
+  just before it that isn't alone in brackets, it's either evidence or unreadable.
 - Its power of ten is that of the scale words that were found after it, plus its currency's
   decimals, less its own.
 - However many digits it has, its value is exact, or is flagged as too large or as having a fraction
@@ -135,7 +158,8 @@ These hold of each number that's found to be an amount (src/written.stet and `Gr
 - It's negative if a minus was found before it. It isn't if there's no such minus, no opening bracket
   and no dash later on its line.
 
-A number is also proved to be reported once a sign has been found touching its first digit.
+A number is also proved to be reported once a sign has been found touching its first digit, unless
+that sign is alone in brackets.
 
 `stet add` lists three calls of `panic`. One is that limit on a document, one is in `Scanner.new`
 for gigabytes of `words`, and one is for an unknown currency, which is proved not to happen.
@@ -144,8 +168,9 @@ for gigabytes of `words`, and one is for an unknown currency, which is proved no
 The proofs stop at recognizing the text around a number. A scanner that saw no sign, and took no
 number for money, would pass them all. So these are only tested:
 - Which numbers are amounts, and how much of the text beside them their positions cover. That
-  includes passing over dates and order numbers, headings and their padding, bank marks, and the
-  shortcut that skips whole numbers with no sign nearby.
+  includes passing over dates and order numbers, headings and their padding, labels after "por",
+  bank marks, finding `oo`, and the shortcut that skips whole numbers with no sign nearby.
+- That a sign in brackets makes no amount and no evidence.
 - Finding a word, what each default word means, which currency an amount is in, and which dashes
   and brackets make it negative.
 - Whether the text beside a number makes it unreadable, and whether a sign after it makes it
