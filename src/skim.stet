@@ -76,7 +76,7 @@ inline fn Grammar.may_go_on(self, text: [u8], at: Size) -> Bool {
 inline fn Grammar.may_have_sign_after(self, text: [u8], from: Size) -> Bool {
   for at in from..from + widest_gap {
     if @money_after.starting_at(text, at) is not none { return true }
-    if byte_at(text, at) is not ' ' | '\t' | ')' | '-' | '=' | 0x80..=0xff {
+    if byte_at(text, at) is not ' ' | '\t' | '(' | ')' | '-' | '=' | 0x80..=0xff {
       return is_bank_mark_at(text, at)
     }
   }

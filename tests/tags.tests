@@ -77,6 +77,7 @@ test found {
   "Total (USD)  : 1,212.50"       => "(USD)  : 1,212.50 = USD 1212.50"
   "(USD) (12.50 EUR)"             => "(12.50 EUR) = EUR -12.50"
   "(USD) 45 000,oo"               => "(USD) 45 000,oo = USD unreadable"
+  "(2027 ($))PEN"                 => "(2027 ($))PEN = PEN -2027.00"
   "TC($) 12.50"                   => "($) 12.50 = COP 12.50"
   "Total(USD)12.50"               => "(USD)12.50 = USD 12.50"
   "(USD)07/01/2027 (USD)19%"      => ""
