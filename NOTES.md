@@ -1,15 +1,17 @@
 # Notes
 
 ## Open questions about the spec
-- **Should a label reach over a sign in brackets?** It does, since such a sign must never make an
-  amount. So `Invoice (USD): 250.00` and `Fee per order (USD): 3.50` give nothing, just as they do
-  without the `(USD)`. Otherwise `Pedido (COP) 88.213` would be money.
-- **Should `US $` need capitals?** Like `US$` it doesn't, so `pay us $45.000` is dollars.
-- **Whose is the sign in `por pedido 4471 COP    45.000`?** It's the 4471's, as in
-  `por hora 25000 COP    45.000`, so an order number that's written that way is money.
-- **Should a sign that ends a column make evidence?** The dollars in `12.50 USD    45.000` settle
-  nothing, since the date in `15.03 COP    45.000` mustn't.
-- **Is `($45.000,ooCR)` negative?** Its `oo` doesn't end a word, so it's a positive `$45.000`.
+- **What is a table's line of over 65,536 bytes that has no separator?** A broken row. It should
+  read as plain text, but a separator at its very end would make all of it one unreadable amount,
+  and fixed memory can't hold every line until that's known.
+- **Does a row's currency reach its text and code cells?** It does, and so does a title's, so
+  `propina $2` is dollars in a row that says USD. It makes no amount or evidence there that a line
+  by itself wouldn't have, so that the date `15.03` settles nothing.
+- **Is a line of only tabs blank where tabs are the separator?** It is, so it ends the table, though
+  `,,` and `;;` are empty rows.
+- **Is `"Bono, $5"` a line without the separator?** No, it's a row of one cell and so is broken.
+  Otherwise `"4471,45000"` would vanish.
+- **Should a title's scale count?** It doesn't, so `45` under `Ventas (millones)` is 45 pesos.
 
 ## Rules that must always hold
 1. An amount with two possible values is never guessed. It's settled by a decisive amount of the
@@ -24,16 +26,18 @@
 6. Dates and order numbers aren't reported as money, and never settle an amount. README.md gives
    the limit.
 7. Padding on either side of a heading's colon changes nothing but byte positions.
+8. Each money cell with a digit gives exactly one amount, within that cell, unless its whole row is
+   reported unreadable.
 
 ## Other rules
 - Currencies with the same code share their evidence, even if they're given different decimals.
 - `$1.234` is ambiguous, though as a decimal it isn't whole centavos, since prices such as
   `US$3.459` a gallon are real.
-- A number with no sign is an amount only if it has groups, two decimals or a word such as "mil". A
-  bare `4471` never is. `15.03` is, unless a label such as "Fecha" comes before it.
-- An amount with no sign is only evidence if it has both groups and decimals, since `10.30` may be a
-  time and `900.123.456` a tax number. The same goes for one that a label covers, or whose only
-  sign is in brackets or might be the next number's.
+- Outside a money cell, a number with no sign is an amount only if it has groups, two decimals or a
+  word such as "mil". A bare `4471` isn't. `15.03` is, unless a label such as "Fecha" comes before it.
+- Such an amount is only evidence if it has both groups and decimals, since `10.30` may be a time
+  and `900.123.456` a tax number. The same goes for one that a label covers, or whose only sign is
+  in brackets or might be the next number's, as in `12.50 USD    45.000`.
 - A lone mark with three decimals, as in `$0.500`, is never evidence.
 - An amount with one possible value keeps it, even if it goes against its currency's evidence.
 - The first group may be long, or padded with zeros, so `$1500.000` and `$045.000` are ambiguous.
@@ -44,7 +48,8 @@
   thin and figure spaces count as spaces.
 - If plain spaces make an amount unreadable and it has no sign before it, its bytes start at its
   last group. With no sign at all, a unit or an unclear scale after it makes it no amount.
-- `,oo` and `.oo` don't end a number if a dot or a comma and more digits follow.
+- `,oo` and `.oo` don't end a number if a dot or a comma and more digits follow, or a letter does, so
+  `($45.000,ooCR)` is a positive `$45.000`.
 - A number from 1900 to 2099 is a year after `7 de enero`, `enero 7 de` or `January 7,`, even with a
   sign after it. No scale makes money of the end of a date, a time or a fraction, as in `1/2 millón`.
 - A label such as "Pedido" covers a number up to three characters away, and a heading's padding
@@ -63,7 +68,8 @@
      if the row ends in a sign. Where that end is over 256 bytes away, eight of the same sign will do.
   4. One space after a number, it stays there if a tab, a colon, a plus or a count such as
      "3 pedidos" follows. So it does before two spaces, unless that number would be passed over as
-     a date or an order number with no sign, like `07.01` and `Pedido 1.234`.
+     a date or an order number with no sign, like `07.01` and `Pedido 1.234`. The 4471 in
+     `por pedido 4471 COP    45.000` keeps its sign, and is money.
   5. It goes with the number that looks like money, or the nearer, or the later.
 - Brackets only make a negative if they hold nothing but the amount and the marks that README.md
   gives. A sign may follow a closing mark, as in `($5.000= M/CTE)`, but not a bank's mark.
@@ -74,10 +80,26 @@
   be inside the brackets, or between them and a colon. Such a sign gives way to another after the
   amount if it follows a number that's no amount, as in `100 (USD) 400.000 (COP)`, or if a negative
   would be lost, as in `(USD) (5 EUR)`.
+- A sign in brackets between a label and its colon cancels the label, so `Invoice (USD): 250.00`
+  reads like `Total (USD): 250.00`. `Pedido (COP) 88.213` and `Pedido: (COP) 88.213` give nothing.
+- `US $` and `U.S. $` need capitals, with any kind of space. `us$` doesn't.
 - `S/` isn't a sign before a letter, as in `S/N` and `S/IVA`. `S/.50` is fifty soles.
 - A scale has to be at most one space from its number. A "billón" is 10^12, and a "billion" 10^9.
   `M`, `MM` and "miles" make an amount unreadable, as writers don't agree on them.
 - Numbers that are spelled out aren't found.
 - An unknown sign of one or two capitals and a `$`, as in `HK$50`, makes an amount unreadable.
 - An amount never spans lines, and its signs are within 253 bytes of its digits. It's scanned once
-  its line has ended or 256 more bytes have arrived.
+  its line has ended or 256 more bytes have arrived. With tables on, a line also waits until it has
+  ended or is too long to be titles, or inside a table until it passes 65,536 bytes.
+- A row's 4,096 bytes, and a broken row's positions, leave out its line end and a byte order mark.
+  A broken row has no sign.
+- A quote only opens at the start of a cell, and blanks just inside the quotes are dropped too. If
+  more follows the closing quote, as in `"45"000`, the quotes are part of the cell.
+- A separator doesn't split titles from inside another's quoted cell, so `id,"valor; neto"` has
+  commas.
+- A word that needs capitals needs them in a title too, so `valor_pen` names no currency. A `$`
+  makes a money title. Punctuation doesn't count against "just", so `Moneda:` is a currency column.
+- A money cell's marks are `,oo`, a plus before the amount, and `=`, `.-`, `,-`, CR, DB or DR after
+  it. Its amount has the positions that it would have in plain text. `.50` reads as `$.50`. A dash
+  or a bracket that makes no negative, as in `- 500` and `(500`, makes the cell unreadable.
+- An unreadable money cell still has a currency, and any sign or name in it counts as its own.
