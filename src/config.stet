@@ -105,9 +105,9 @@ pub fn default_words() -> List<Word> {
     + words(["COP", "COP$", "COL$"], :sign(cop))
     + words(["peso", "pesos", "pesos colombianos", "m/cte", "m.cte", "m/l", "m.l"], :name(cop))
     + words(["USD", "US$", "U$", "U$S", "USD$", "U.S.$"], :sign(usd))
-    + words(["US $", "US\u{a0}$", "US\u{2007}$", "US\u{2009}$", "US\u{202f}$"], :sign(usd))
-    + words(["U.S. $", "U.S.\u{a0}$", "U.S.\u{2007}$", "U.S.\u{2009}$"], :sign(usd))
-    + words(["U.S.\u{202f}$"], :sign(usd))
+    + words(["US $", "US\u{a0}$", "US\u{2007}$", "US\u{2009}$"], :sign(usd), needs_capitals: true)
+    + words(["US\u{202f}$", "U.S. $", "U.S.\u{a0}$"], :sign(usd), needs_capitals: true)
+    + words(["U.S.\u{2007}$", "U.S.\u{2009}$", "U.S.\u{202f}$"], :sign(usd), needs_capitals: true)
     + words(["dólar", "dólares", "dolar", "dolares", "dollar", "dollars"], :name(usd))
     + words(["US dollar", "US dollars"], :name(usd))
     + words(["EUR", "€"], :sign(eur))

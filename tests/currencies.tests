@@ -183,7 +183,7 @@ test "each foreign sign that partners use keeps its amount from the pesos, where
     ("UYU|uyu", "UYU", 100),
     ("JPY|jpy", "JPY", 1),
     ("PEN|S/|S/.", "PEN", 100),
-    ("US$|US $|us $|U.S. $|U.S.$|US\u{a0}$|U.S.\u{202f}$", "USD", 100),
+    ("US$|US $|us$|U.S. $|U.S.$|US\u{a0}$|U.S.\u{202f}$", "USD", 100),
   )
 
   var scanner = Scanner.new()

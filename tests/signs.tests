@@ -118,3 +118,15 @@ test "a caller who gives a word again decides whether it needs capitals" {
   expect found_with("pen 4\n5 Pen\ncop 6\n7 Cop\nCOP 8", config)
     == "pen 4 = PEN 4.00; 5 Pen = PEN 5.00; COP 8 = COP 8.00"
 }
+
+test "US needs capitals if a space parts it from its $" {
+  space = each(" ", "\u{a0}", "\u{2007}", "\u{2009}", "\u{202f}")
+  for word in ["US", "U.S."] {
+    expect found("{word}{space}$5") == "{word}{space}$5 = USD 5.00"
+  }
+
+  for word in ["us", "Us", "u.s."] {
+    expect found("pay {word}{space}$5") == "$5 = COP 5.00"
+    expect found("pay {word}$5") == "{word}$5 = USD 5.00"
+  }
+}
