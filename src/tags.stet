@@ -1,7 +1,8 @@
 // Recognizes a tag, which is a sign that's alone in brackets, as in "Total (USD): 12.50".
 //
 // A tag names an amount's currency. It may also stand beside a year or a date, so whether a number
-// is an amount, or evidence, is decided without it.
+// is an amount, or evidence, is decided without it. But one before a label's colon cancels the
+// label.
 
 part of phrase
 
@@ -53,7 +54,8 @@ fn Grammar.read_after_tag(self, prefix: Prefix, scale: Scale, look: Look, text: 
   Phrase { ..tagged, has_own_sign: own.has_own_sign, is_in_doubt: own.is_in_doubt }
 }
 
-// A label covers a number as it would without the tag at start..end, and a space before that.
+// A label covers a number as it would without the tag at start..end, and a space before that,
+// unless the label's colon comes after the tag.
 fn Grammar.role_without_tag(self, history: [u8], start: Size, end: Size) -> Role {
   require start <= history.size and end <= history.size
   claim never panics
@@ -68,5 +70,12 @@ fn Grammar.role_without_tag(self, history: [u8], start: Size, end: Size) -> Role
   text[before.size..size].copy_from(after)
 
   role = @role(text[..size], max(size - reach, 0), -1)
-  if role is :labeled | :fee_or_labeled | :after_month { role } else { :free }
+  is_before_colon =
+    history[start..].has(':') and byte_at(history, skip_blanks_back(history, start) - 1) != ':'
+
+  match role {
+    :labeled | :fee_or_labeled if not is_before_colon => role
+    :after_month => role
+    else => :free
+  }
 }

@@ -44,17 +44,17 @@ test "any sign names an amount in brackets as it does without them" {
   }
 }
 
+const numbers: List<Text> = [
+  "2027", "15.03", "4,5", "07.01", "88.213", "900.123.456", "1.234,56", "1.23.456", "07/01/2027",
+  "19,00 %", "2,50 kg", "3 mil", "45 000", "45 000,00", "5,oo", "$2,50", "500 EUR", "2,50 EUR",
+]
+
 test "a sign in brackets makes no amount and no evidence of any number" {
   var scanner = Scanner.new(Config { finds_unsigned: each(true, false) })
   tag = each(" (USD)", " (COP)", " ($)", " (pesos)")
-  numbers = [
-    "2027", "15.03", "4,5", "07.01", "88.213", "900.123.456", "1.234,56", "1.23.456", "07/01/2027",
-    "19,00 %", "2,50 kg", "3 mil", "45 000", "45 000,00", "5,oo", "$2,50", "500 EUR", "2,50 EUR",
-  ]
-
   forms = [
-    "x@ #", "x@: #", "x@ (#)", "x@ -#", "#@", "(#)@", "Pedido #@", "Pedido@ #", "NIT@   :    #",
-    "NIT:    @    #", "por hora #@", "por hora@ #", "por pedido@:     #", "Total pedido@: #",
+    "x@ #", "x@: #", "x@ (#)", "x@ -#", "#@", "(#)@", "Pedido #@", "Pedido@ #", "Pedido:@: #",
+    "NIT:    @    #", "por hora #@", "por hora@ #", "7 de enero@: #", "Total pedido@: #",
   ]
 
   for form in forms {
@@ -70,7 +70,23 @@ test "a sign in brackets makes no amount and no evidence of any number" {
   }
 }
 
+test "a sign in brackets before a label's colon cancels the label" {
+  var scanner = Scanner.new(Config { finds_unsigned: each(true, false) })
+  label = each("Invoice", "NIT", "Factura No.", "Número de pedido", "Fee per order", "por pedido")
+  for tag in [" (USD): ", "(COP):", " ($)   :    ", " ( € ):\t"] {
+    for number in numbers {
+      // Both texts are the same size, so even the positions have to match.
+      expect scan_in_chunks(edit scanner, "{label}{tag}{number}", 3)
+        == scan_in_chunks(edit scanner, "{"x".repeat(label.size)}{tag}{number}", 64)
+    }
+  }
+}
+
 test found {
+  "Invoice (USD): 250.00"         => "(USD): 250.00 = USD 250.00"
+  "Fee per order (USD): 3.50"     => "(USD): 3.50 = USD 3.50"
+  "Invoice (USD): 4471"           => ""
+  "Pedido (COP) 88.213"           => ""
   "Total ($): 1.234,56"           => "($): 1.234,56 = COP 1234.56"
   "Total USD ($): 500"            => "USD ($): 500 = USD 500.00"
   "50 USD ($) 12.50"              => "50 USD = USD 50.00; ($) 12.50 = COP 12.50"
