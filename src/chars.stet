@@ -17,6 +17,15 @@ pub inline fn is_word_before(text: [u8], at: Size) -> Bool {
   byte.is_digit() or byte.is_letter() or is_accented(byte_at(text, at - 2), byte)
 }
 
+// Returns where the digits and letters that start here end.
+pub fn skip_word(text: [u8], from: Size) -> Size {
+  claim from <= result <= max(from, text.size)
+
+  var at = from
+  while at < text.size and (is_word_at(text, at) or is_word_before(text, at + 1)) { at += 1 }
+  at
+}
+
 // The two exceptions are × and ÷.
 inline fn is_accented(first: u8, second: u8) -> Bool {
   first == 0xc3 and second != 0x97 and second != 0xb7

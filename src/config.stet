@@ -27,6 +27,19 @@ pub data Config {
 
   // If a word is given twice for the same side of a number, the later one counts.
   words: List<Word> = default_words(),
+
+  // Whether to read a spreadsheet's export by its column titles.
+  reads_tables: Bool = false,
+
+  // A title with one of these words is over codes, even if it has a sign or a word like "total".
+  code_titles: List<Spelling> = ["cantidad", "quantity", "fecha", "date", "ID"],
+
+  // A title with one of these is over money, unless it has a unit, a label or one of those above.
+  money_titles: List<Spelling> = [
+    "precio", "tarifa", "comisión", "comision", "propina", "descuento", "ventas", "IVA", "neto",
+    "débito", "debito", "crédito", "credito", "price", "fee", "tip", "tax", "gross", "net", "debit",
+    "credit",
+  ],
 }
 
 // Each currency that an amount can have, once, starting with the home currency.

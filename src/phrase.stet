@@ -3,16 +3,17 @@
 // The text after a number stops at the end of its line, so the scanner needn't wait for the next
 // one.
 
-part prefix, suffix, between, codes, heading, tags, skim
+part prefix, suffix, between, codes, heading, tags, skim, naming, title
 
 import ./chars {
   byte_at, dash_at, dash_before, is_word_at, is_word_before, skip_blanks, skip_blanks_back,
-  space_at, space_before,
+  skip_word, space_at, space_before,
 }
-import ./config { Config, Meaning, Zeros }
+import ./config { Config, Meaning, Spelling, Zeros }
 import ./currency { Currency }
 import ./lexicon { Entry, Found, Lexicon }
 import ./number { Number, Style, Written, is_group_at, zero_cents_size }
+import ./row { longest_row }
 import ./settler { Candidate, Span }
 
 must only panic explicitly
@@ -28,6 +29,7 @@ pub type Grammar {
   after: Lexicon<Meaning>,
   home: Currency,
   finds_unsigned: Bool,
+  titles: TitleWords,
 
   // For skimming: the words that can make money of a whole number.
   money_before: Lexicon<Meaning>,
@@ -57,6 +59,7 @@ pub fn Grammar.new(config: Config) -> Grammar {
     after: Lexicon.new(words.filter(word => word.meaning.goes_after()), :forward),
     home: config.home,
     finds_unsigned: config.finds_unsigned,
+    titles: TitleWords.new(config, words),
     money_before: Lexicon.new(money.filter(word => word.meaning.goes_before()), :backward),
     money_after: Lexicon.new(money, :forward),
     groups_with_spaces: config.conventions.any(convention => convention.thousands is :space),
