@@ -9,11 +9,8 @@ part progress, proofs/finder
 import ./chars { byte_at, is_word_before }
 import ./config { Config }
 import ./number { Number, Written }
-import ./phrase { Grammar, Prefix, next_digit, reach }
+import ./phrase { Grammar, Open, lookbehind, next_digit, open_number, reach }
 import ./settler { Candidate, Span }
-
-// A heading may start at the edge of the reach, and what it follows matters too.
-const lookbehind = 2 * reach
 
 // The most that can be added at once. The window also keeps what the last piece left it needing.
 pub const piece_size = 16 * 1024
@@ -22,9 +19,6 @@ const window_size = kept + piece_size
 
 // A count of digits is a Size.
 const longest_document = 1 << 56
-
-// A number that's being read. `start` is its position in the document.
-type Open { start: Size, prefix: Prefix, number: Number }
 
 pub type Finder {
   pub readonly grammar: Grammar,
@@ -288,27 +282,4 @@ inline fn ahead(text: [u8], at: Size, edit line_end: Size) -> [u8] {
   line_end = max(line_end, at)
   if byte_at(text, line_end) != '\n' { line_end += text[line_end..].find_or_end('\n') }
   text[at..min(line_end, at + reach)]
-}
-
-// Starts the number whose first digit is at `position` in the document, between `history` and
-// `rest`.
-fn open_number(grammar: Grammar, history: [u8], rest: [u8], position: Int, last_end: Int) -> Open {
-  require history.size <= position < longest_document and -1 <= last_end <= position
-  claim result.start + result.number.largest_count() <= position
-  claim max(last_end, 0) <= result.start - result.prefix.size()
-  claim result.start + result.number.written.size() == position
-  claim result.prefix.is_in(grammar.config)
-  claim result.number.written.conventions == grammar.config.conventions
-  claim never panics
-  claim terminates
-
-  var number = grammar.empty_number
-  dots = Int(grammar.ends_with_leading_dot(history) and position > last_end)
-  if dots > 0 { number.push_mark(:dot) }
-
-  first = max(history.size - reach, 0)
-  prefix =
-    grammar.prefix(history[..history.size - dots], first, last_end - (position - history.size))
-  if not grammar.may_have_spaces(prefix, rest) { number.end_at_a_space() }
-  Open { start: position - dots, prefix, number }
 }

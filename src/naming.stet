@@ -24,6 +24,10 @@ pub fn Naming.or_else(self, later: Naming) -> Naming {
   if self is :missing | :home { later } else { self }
 }
 
+inline fn Grammar.currency_of(self, naming: Naming) -> Currency {
+  if naming is :named(currency) { currency } else { @home }
+}
+
 fn naming_of(meaning: Meaning) -> Naming {
   match meaning {
     :sign(currency) | :name(currency) => :named(currency)

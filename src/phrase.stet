@@ -3,7 +3,7 @@
 // The text after a number stops at the end of its line, so the scanner needn't wait for the next
 // one.
 
-part prefix, suffix, between, codes, heading, tags, skim, naming, title
+part prefix, suffix, between, codes, heading, tags, skim, naming, title, cell
 
 import ./chars {
   byte_at, dash_at, dash_before, is_word_at, is_word_before, skip_blanks, skip_blanks_back,
@@ -20,6 +20,9 @@ must only panic explicitly
 
 // How far a number's signs and words can be from its digits.
 pub const reach = 256
+
+// A heading may start at the edge of the reach, and what it follows matters too.
+pub const lookbehind = 2 * reach
 
 // A sign has to leave room to see that its word doesn't go on, even before a leading dot.
 const sign_reach = reach - 3
@@ -93,9 +96,48 @@ type Phrase {
   is_in_doubt: Bool = false,
 }
 
+// A number that's being read. `start` is its position in the document.
+pub data Open { start: Size, prefix: Prefix, number: Number }
+
+// Starts the number whose first digit is at `position` in the document, between `history` and
+// `rest`.
+pub fn open_number(
+  grammar: Grammar,
+  history: [u8],
+  rest: [u8],
+  position: Int,
+  last_end: Int,
+) -> Open {
+  require history.size <= position < 1 << 56 and -1 <= last_end <= position
+  claim result.start + result.number.largest_count() <= position
+  claim max(last_end, 0) <= result.start - result.prefix.size()
+  claim result.start + result.number.written.size() == position
+  claim result.prefix.is_in(grammar.config)
+  claim result.number.written.conventions == grammar.config.conventions
+  claim never panics
+  claim terminates
+
+  var number = grammar.empty_number
+  dots = Int(grammar.ends_with_leading_dot(history) and position > last_end)
+  if dots > 0 { number.push_mark(:dot) }
+
+  first = max(history.size - reach, 0)
+  prefix =
+    grammar.prefix(history[..history.size - dots], first, last_end - (position - history.size))
+  if not grammar.may_have_spaces(prefix, rest) { number.end_at_a_space() }
+  Open { start: position - dots, prefix, number }
+}
+
 // Returns the amount that a number is part of, if it is one. `digits` is where the number is in the
 // document, and `text` is what follows it.
-pub fn Grammar.amount(self, prefix: Prefix, bare: Number, digits: Span, text: [u8]) -> Candidate? {
+pub fn Grammar.amount(
+  self,
+  prefix: Prefix,
+  bare: Number,
+  digits: Span,
+  text: [u8],
+  context: Context = Context {},
+) -> Candidate? {
   require 0 <= digits.start <= digits.end <= 1 << 56
   require bare.largest_count() + text.size <= 1 << 56
 
@@ -111,7 +153,7 @@ pub fn Grammar.amount(self, prefix: Prefix, bare: Number, digits: Span, text: [u
   claim if result is some(found) { digits.end <= found.span.end <= digits.end + text.size }
 
   // Its currency is a configured one, and with no sign it's the home currency.
-  claim if result is some(found) and prefix.is_in(@config) {
+  claim if result is some(found) and prefix.is_in(@config) and context.naming.is_in(@config) {
     @config.has_currency(found.currency) and (found.has_sign or found.currency == @config.home)
   }
 
@@ -136,11 +178,12 @@ pub fn Grammar.amount(self, prefix: Prefix, bare: Number, digits: Span, text: [u
   }
 
   // It's only evidence for a style that its number shows. A number that could be a time or a tax
-  // number also needs a sign, and no label but one like "por hora".
+  // number also needs a sign or a money cell, and no label but one like "por hora".
   claim if result is some(found) and found.reading is :decisive(_, style) {
     meant.written.shows(style)
       and (meant.written.has_groups_and_decimals()
-        or (found.has_sign and prefix.role is :free | :fee_or_labeled | :after_month))
+        or ((found.has_sign or context.kind is :money)
+          and prefix.role is :free | :fee_or_labeled | :after_month))
   }
 
   // Plain evidence isn't passed over.
@@ -158,10 +201,12 @@ pub fn Grammar.amount(self, prefix: Prefix, bare: Number, digits: Span, text: [u
       or @scale(beyond).is_unclear
       or is_word_at(beyond, 0)
       or may_be_cut_at_a_space(prefix, meant, beyond)
+      or context.naming is :unclear
   }
 
   (number, rest) = (bare.with_zero_cents(text), text[zero_cents_size(text)..])
-  has_sign_before = (prefix.bracketed else prefix.lead).sign is not :missing
+  has_sign_before =
+    (prefix.bracketed else prefix.lead).sign is not :missing or context.kind is :money
   is_cut = has_sign_before and could_be_first_group(number, rest)
   scale = if is_cut { @rest_of_number(rest) } else { @scale(rest) }
   if @is_date_or_code(prefix, number, scale, rest) { return none }
@@ -173,10 +218,14 @@ pub fn Grammar.amount(self, prefix: Prefix, bare: Number, digits: Span, text: [u
     @read_after_tag(prefix, scale, look, text)
   }
 
-  has_own_sign = phrase.has_own_sign
-  if not has_own_sign and not @is_unsigned_money(prefix, number, scale, rest) { return none }
+  has_own_sign = phrase.has_own_sign or context.kind is :money
+  if not has_own_sign
+      and (context.kind is :codes or not @is_unsigned_money(prefix, number, scale, rest)) {
+    return none
+  }
 
-  currency = if phrase.sign is :named(named) { named } else { @home }
+  naming: Naming = if phrase.sign is :named(named) { :named(named) } else { context.naming }
+  currency = @currency_of(naming)
   var reading = number.reading(scale.zeros + currency.decimals, phrase.is_negative)
 
   // Letters that touch the number may change its value, as in $5M.
@@ -190,6 +239,7 @@ pub fn Grammar.amount(self, prefix: Prefix, bare: Number, digits: Span, text: [u
   // With no sign, it's only reported as unreadable for its spaces.
   is_only_split = scale.has_two_decimals or (is_spaced and not is_unclear)
   if not has_own_sign and reading is :unreadable and not is_only_split { return none }
+  if naming is :unclear { reading = :unreadable }
 
   // 10.30 may be a time, and 900.123.456 a tax number, so they need a sure sign to be evidence.
   is_surely_money = number.has_groups_and_decimals()
@@ -198,7 +248,8 @@ pub fn Grammar.amount(self, prefix: Prefix, bare: Number, digits: Span, text: [u
   if reading is :decisive(only, _) and not is_surely_money { reading = :one(only) }
 
   span = Span { start: digits.start - phrase.before, end: digits.end + phrase.after }
-  Candidate { span, currency, has_sign: phrase.sign is not :missing, reading }
+  has_sign = phrase.sign is not :missing or naming is :named(_)
+  Candidate { span, currency, has_sign, reading }
 }
 
 inline fn look_of(number: Number, role: Role, scale: Scale) -> Look {
