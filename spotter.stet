@@ -39,6 +39,7 @@ pub const eur: Currency = config.eur
 // What's found.
 pub type Amount = settler.Amount
 pub type Span = settler.Span
+pub type Column = settler.Column
 pub type Outcome = settler.Outcome
 pub type Value = value.Value
 pub type Both = number.Both

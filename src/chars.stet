@@ -17,6 +17,16 @@ pub inline fn is_word_before(text: [u8], at: Size) -> Bool {
   byte.is_digit() or byte.is_letter() or is_accented(byte_at(text, at - 2), byte)
 }
 
+pub fn has_digit(text: [u8]) -> Bool { text.any(byte => byte.is_digit()) }
+
+pub fn has_letter(text: [u8]) -> Bool {
+  for at, byte in text {
+    if is_word_at(text, at) and not byte.is_digit() { return true }
+  }
+
+  false
+}
+
 // Returns where the digits and letters that start here end.
 pub fn skip_word(text: [u8], from: Size) -> Size {
   claim from <= result <= max(from, text.size)

@@ -7,7 +7,7 @@ part of settler
 pub spec fn amount_at(found: [Candidate], i: Int, capacity: Int) -> Amount {
   require 0 <= i < found.size, capacity >= 0
 
-  Candidate { span, currency, has_sign, reading } = found[i]
+  Candidate { span, currency, has_sign, column, reading } = found[i]
   outcome: Outcome = match reading {
     :one(value) | :decisive(value, _) => :certain(value)
     :unreadable => :unreadable
@@ -18,7 +18,7 @@ pub spec fn amount_at(found: [Candidate], i: Int, capacity: Int) -> Amount {
     }
   }
 
-  Amount { span, currency, has_sign, outcome }
+  Amount { span, currency, has_sign, column, outcome }
 }
 
 pub spec fn first_amounts(found: [Candidate], count: Int, capacity: Int) -> [Amount] {

@@ -30,7 +30,7 @@ const sign_reach = reach - 3
 pub type Grammar {
   before: Lexicon<Meaning>,
   after: Lexicon<Meaning>,
-  home: Currency,
+  pub readonly home: Currency,
   finds_unsigned: Bool,
   titles: TitleWords,
 

@@ -94,6 +94,7 @@ spec fn is_honest(amount: Amount, source: Candidate, document: [Candidate]) -> B
   amount.span == source.span
     and amount.currency == source.currency
     and amount.has_sign == source.has_sign
+    and amount.column == source.column
     and match amount.outcome {
       :certain(value) => source.reading is :one(only) | :decisive(only, _) and only == value
       :settled(value, evidence) => source.reading is :two(both)

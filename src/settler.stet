@@ -27,9 +27,20 @@ pub type Outcome =
   // It has a currency sign, or spaces and two decimals, but no sure reading.
   | unreadable
 
-// `span` covers its signs, brackets and words. If it has no currency sign, it's only written like
-// money, and is taken to be in the home currency.
-pub data Amount { span: Span, currency: Currency, has_sign: Bool, outcome: Outcome }
+pub const most_columns = 64
+
+// A table's columns are counted from 1.
+pub type Column = u8 where 1 <= it <= most_columns
+
+// `span` covers its signs, brackets and words. If it has no currency sign, and no title or row
+// names one, it's taken to be in the home currency. It has a `column` if it's from a table's cell.
+pub data Amount {
+  span: Span,
+  currency: Currency,
+  has_sign: Bool,
+  column: Column? = none,
+  outcome: Outcome,
+}
 
 // A currency that's assumed is shown in square brackets.
 pub Amount is Shown {
@@ -49,7 +60,13 @@ pub Amount is Shown {
 }
 
 // An amount that has been found, before any evidence is applied to it.
-pub data Candidate { span: Span, currency: Currency, has_sign: Bool, reading: Reading }
+pub data Candidate {
+  span: Span,
+  currency: Currency,
+  has_sign: Bool,
+  column: Column? = none,
+  reading: Reading,
+}
 
 // No list can be longer than this.
 pub type Capacity = Int where 1 <= it < 1 << 48
@@ -304,6 +321,7 @@ fn settle(candidate: Candidate, verdict: Verdict, without_evidence: Reason) -> A
     span: candidate.span,
     currency: candidate.currency,
     has_sign: candidate.has_sign,
+    column: candidate.column,
     outcome,
   }
 }

@@ -1,0 +1,229 @@
+// Follows a document's lines into and out of tables, and finds the amounts in their rows. Any other
+// line is left for the finder to read as plain text.
+
+import ./chars { has_digit, has_letter, skip_blanks }
+import ./config { Config }
+import ./phrase { Context, Grammar, Naming, Title }
+import ./row { Cell, cell_at, longest_row, separator_of }
+import ./settler { Candidate, Column, Span, most_columns }
+
+must only panic explicitly
+
+// A line in a table waits to show whether it has the separator. Memory is fixed, so one that's
+// longer than this is taken to have it.
+const longest_wait = 64 * 1024
+
+// A line's size leaves out a byte order mark and a CR. One more byte shows that it's too long.
+const margin = 5
+pub const longest_lookahead = longest_wait + margin
+
+type Layout { separator: u8, titles: [Title; most_columns], columns: Size }
+  where columns <= most_columns
+
+// Returns the table that a line starts, if it starts one.
+fn layout_of(grammar: Grammar, line: [u8]) -> Layout? {
+  claim if result is some(layout) { layout.is_in(grammar.config) }
+
+  if line.size > longest_row { return none }
+  separator = try separator_of(line)
+  var titles = [Title {}; most_columns], columns: Size = 0, from: Size = 0
+  while from <= line.size {
+    invariant columns <= most_columns
+    invariant every title in titles { title.naming.is_in(grammar.config) }
+    decreases most_columns - columns
+
+    cell = try cell_at(line, from, separator)
+    text = line[cell.start..cell.end]
+    if columns == most_columns or (has_digit(text) and not has_letter(text)) { return none }
+    titles[columns] = grammar.title(text)
+    (columns, from) = (columns + 1, cell.stop + 1)
+  }
+
+  starts_table = columns >= 2
+    and titles[..columns].any(title => title.kind is :money)
+    and grammar.next_amount(line, -1, Context {}) is none
+
+  if starts_table { Layout { separator, titles, columns } } else { none }
+}
+
+spec fn Layout.is_in(self, config: Config) -> Bool {
+  every title in @titles { title.naming.is_in(config) }
+}
+
+// How far a row of `size` bytes has been read.
+type Row {
+  size: Size,
+
+  // What its currency cells name.
+  naming: Naming,
+  column: Column,
+  cell: Cell,
+
+  // Where the cell's last amount ended, counted from its start.
+  last_end: Int = -1,
+} where cell.stop <= size <= longest_row and -1 <= last_end <= cell.end - cell.start
+
+// Starts a row at its first cell, or returns none if it's broken.
+fn Layout.open_row(self, grammar: Grammar, line: [u8]) -> Row? {
+  claim if result is some(row) { row.size == line.size }
+  claim if result is some(row) { row.naming.is_in(grammar.config) }
+
+  if line.size > longest_row { return none }
+  var naming = Naming.missing, from: Size = 0
+  for title in @titles[..@columns] {
+    invariant naming.is_in(grammar.config)
+
+    if from > line.size { return none }
+    cell = try cell_at(line, from, @separator)
+    if title.kind is :currency {
+      naming = naming.together_with(grammar.currency_cell(line[cell.start..cell.end]))
+    }
+
+    from = cell.stop + 1
+  }
+
+  if from <= line.size { return none }
+  Row { size: line.size, naming, column: 1, cell: try cell_at(line, 0, @separator) }
+}
+
+// Returns the cell's next amount, if it has one, and what's then left of the row, if anything.
+// `start` is the line's position in the document.
+fn Row.read(self, grammar: Grammar, layout: Layout, line: [u8], start: Int) -> (Candidate?, Row?) {
+  require line.size == @size and -longest_row <= start <= 1 << 56
+
+  title = layout.titles[@column - 1]
+  text = line[@cell.start..@cell.end]
+  naming = title.naming.or_else(@naming)
+  found: Candidate? = match title.kind {
+    :currency => none
+    :money => grammar.money_cell(text, naming)
+    :codes | :text => grammar.next_amount(text, @last_end, Context { kind: title.kind, naming })
+  }
+
+  amount = found else return (none, @next_cell(layout, line))
+  offset = start + @cell.start
+  span = Span { start: offset + amount.span.start, end: offset + amount.span.end }
+  rest: Row? = if title.kind is :money {
+    @next_cell(layout, line)
+  } else {
+    Row { ..self, last_end: amount.span.end }
+  }
+
+  (Candidate { ..amount, span, column: @column }, rest)
+}
+
+fn Row.next_cell(self, layout: Layout, line: [u8]) -> Row? {
+  require line.size == @size
+
+  if @cell.stop == @size or @column == most_columns { return none }
+  cell = try cell_at(line, @cell.stop + 1, layout.separator)
+  Row { ..self, column: @column + 1, cell, last_end: -1 }
+}
+
+// How many of its last bytes may still be in an amount.
+fn Row.unread(self) -> Int { @size - @cell.start - max(@last_end, 0) }
+
+type Stage =
+  | off
+  | line_start
+  // The finder reads the rest of the line.
+  | text
+  // The row has been copied, and the finder is at its end.
+  | row(Row)
+  // This many bytes of a broken row have passed.
+  | broken(size: Size, has_digit: Bool)
+
+pub type Tables { stage: Stage, layout: Layout, line: [u8; longest_row] }
+
+const no_table = Layout { separator: 0, titles: [Title {}; most_columns], columns: 0 }
+
+pub fn Tables.new(is_on: Bool) -> Tables {
+  Tables { stage: if is_on { :line_start } else { :off }, layout: no_table, line: [0; longest_row] }
+}
+
+pub fn Tables.is_on(self) -> Bool { @stage is not :off }
+pub fn Tables.is_in_text(self) -> Bool { @stage is :off | :text }
+
+// How much of the line the next step has to see, unless the line ends sooner.
+pub fn Tables.lookahead(self) -> Size {
+  if @stage is :off | :text | :row(_) { return 0 }
+  if @layout.columns == 0 { longest_row + margin } else { longest_lookahead }
+}
+
+// How many of the bytes that it has taken may still be in an amount.
+pub fn Tables.held(self) -> Int {
+  match @stage {
+    :off | :line_start | :text => 0
+    :row(row) => row.unread()
+    :broken(size, _) => size
+  }
+}
+
+// This falls at each step that takes no bytes.
+pub fn Tables.work_left(self) -> Int {
+  match @stage {
+    :off | :text | :broken(_, _) => 0
+    :line_start => 1
+    :row(row) => row.unread() + 1
+  }
+}
+
+// Whether it only names configured currencies.
+pub spec fn Tables.is_in(self, config: Config) -> Bool {
+  @layout.is_in(config) and if @stage is :row(row) { row.naming.is_in(config) }
+}
+
+// Returns how many bytes it takes, and any amount that it finds. `ahead` is the line from
+// `position` on, as far as the lookahead. In plain text, only call this at the end of a line.
+pub fn Tables.step(edit self, grammar: Grammar, ahead: [u8], position: Int) -> (Size, Candidate?) {
+  require ahead.size <= @lookahead() and @held() <= position <= (1 << 56) - ahead.size
+
+  match @stage {
+    :off | :text => {
+      @stage = :line_start
+      (1, none)
+    }
+    :line_start => (@start_line(grammar, ahead), none)
+    :row(row) => {
+      (found, rest) = row.read(grammar, @layout, @line[..row.size], position - row.size)
+      @stage = if rest is some(later) { :row(later) } else { :text }
+      (0, found)
+    }
+    // The last byte is left, as it may be the CR of a line end.
+    :broken(size, had_digit) if ahead.size == @lookahead() => {
+      @stage = :broken(size + ahead.size - 1, had_digit or has_digit(ahead))
+      (ahead.size - 1, none)
+    }
+    :broken(size, had_digit) => {
+      @stage = :line_start
+      span = Span { start: position - size, end: position + without_cr(ahead).size }
+      whole = Candidate { span, currency: grammar.home, has_sign: false, reading: :unreadable }
+      (ahead.size + 1, if had_digit or has_digit(ahead) { some(whole) } else { none })
+    }
+  }
+}
+
+// Decides what a line is, and returns how many of its bytes that takes.
+fn Tables.start_line(edit self, grammar: Grammar, ahead: [u8]) -> Size {
+  start = if ahead.starts_with("\u{feff}") { 3 } else { 0 }
+  line = without_cr(ahead[start..])
+  if @layout.columns == 0 {
+    if layout_of(grammar, line) is some(layout) { @layout = layout }
+  } else if line.size <= longest_wait and skip_blanks(line, 0) == line.size {
+    @layout = no_table
+  } else if line.size > longest_wait or line.has(@layout.separator) {
+    row = @layout.open_row(grammar, line) else {
+      @stage = :broken(0, false)
+      return start
+    }
+
+    @line[..line.size].copy_from(line)
+    @stage = :row(row)
+    return start + line.size
+  }
+
+  @stage = :text
+  0
+}
+
+fn without_cr(line: [u8]) -> [u8] { line[..line.size - Int(line.last() == '\r')] }
