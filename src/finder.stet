@@ -3,6 +3,8 @@
 // It jumps from one number to the next, and only looks at the words that are beside them. A number
 // can be of any length, since it's read as it passes. The grammar is only ever given the bytes
 // `behind` a position and those `ahead` of it, which are the same wherever the chunks were cut.
+//
+// With tables on, each line is first offered to `Tables`, which takes those that are rows.
 
 part progress, proofs/finder
 
@@ -11,11 +13,16 @@ import ./config { Config }
 import ./number { Number, Written }
 import ./phrase { Grammar, Open, lookbehind, next_digit, open_number, reach }
 import ./settler { Candidate, Span }
+import ./table { Tables, longest_lookahead }
 
 // The most that can be added at once. The window also keeps what the last piece left it needing.
 pub const piece_size = 16 * 1024
-const kept = lookbehind + reach
+const kept = lookbehind + longest_lookahead
 const window_size = kept + piece_size
+
+// Unless a long line is waiting, only this much of the window is used, so that it stays in the
+// cache.
+const usual_size = lookbehind + reach + piece_size
 
 // A count of digits is a Size.
 const longest_document = 1 << 56
@@ -23,7 +30,7 @@ const longest_document = 1 << 56
 pub type Finder {
   pub readonly grammar: Grammar,
   window: List<u8>,
-  place: Place = Place {},
+  place: Place,
 
   // The whole document so far, and the amounts that `next` has returned from it.
   pub readonly document: ProofOnly<List<u8>> = proof_only([]),
@@ -33,7 +40,7 @@ pub type Finder {
   claim @window[..@place.filled] == @document[@place.offset..]
   // Going on from here finds just what starting again would, with all of the text at once.
   claim @place.outlook(@grammar, @document, @found)
-    == Progress {}.run(@grammar, @document, @place.offset + @place.ready)
+    == Progress.new(@grammar).run(@grammar, @document, @place.offset + @place.ready)
 
 // How far it has got in a document.
 type Place {
@@ -49,6 +56,7 @@ type Place {
   // No line ends between the cursor and here, which saves searching a line for each of its numbers.
   line_end: Size = 0,
   open: Open? = none,
+  tables: Tables,
 }
   where filled <= window_size
     and cursor <= filled
@@ -68,7 +76,7 @@ spec fn Place.is_valid(self, grammar: Grammar, document: [u8]) -> Bool {
 }
 
 spec fn Place.progress(self, found: [Candidate]) -> Progress {
-  Progress { cursor: @offset + @cursor, last_end: @last_end, open: @open, found }
+  Progress { cursor: @offset + @cursor, last_end: @last_end, open: @open, tables: @tables, found }
 }
 
 // Where it will be once it has scanned all that's ready.
@@ -90,18 +98,23 @@ spec fn can_be_at(grammar: Grammar, cursor: Int, last_end: Int, open: Open?) -> 
 
 pub spec fn Finder.last_end(self) -> Int { @place.last_end }
 
-// Whether it has scanned all that it can.
-pub fn Finder.is_idle(self) -> Bool { @place.cursor >= @place.ready }
+// Whether it has scanned all that it can. A line that may be in a table waits for its end.
+pub fn Finder.is_idle(self) -> Bool {
+  @place.cursor >= @place.ready
+    or (@place.line_end == @place.filled
+      and @place.filled < @place.cursor + @place.tables.lookahead())
+}
 
-// Each amount takes a byte, or ends the open number.
+// Each amount takes a byte, or ends the open number, or is in the row that has been taken.
 pub fn Finder.work_left(self) -> Int {
-  2 * (@place.filled - @place.cursor) + Int(@place.open is not none)
+  2 * (@place.filled - @place.cursor) + Int(@place.open is not none) + @place.tables.work_left()
 }
 
 pub fn Finder.new(config: Config) -> Finder {
   claim result.grammar.config == config and result.document.is_empty() and result.found.is_empty()
 
-  Finder { grammar: Grammar.new(config), window: List.filled(window_size, u8(0)) }
+  place = Place { tables: Tables.new(config.reads_tables) }
+  Finder { grammar: Grammar.new(config), window: List.filled(window_size, u8(0)), place }
 }
 
 // Takes the document's next bytes. Call `next` until it returns none before adding more.
@@ -111,7 +124,7 @@ pub fn Finder.add(edit self, piece: [u8]) {
   claim @work_left() <= old @work_left() + 2 * piece.size
 
   if @place.offset + @place.filled + piece.size > longest_document { document_is_too_long() }
-  if @place.filled + piece.size > window_size { @slide() }
+  if @place.filled + piece.size > usual_size and @place.cursor > lookbehind { @slide() }
   filled = @place.filled + piece.size
   @window[@place.filled..filled].copy_from(piece)
 
@@ -122,7 +135,7 @@ pub fn Finder.add(edit self, piece: [u8]) {
 
   proof {
     (limit, later) = (@place.offset + @place.ready, @place.offset + ready)
-    resumes(Progress {}, @grammar, @document, limit, piece, later)
+    resumes(Progress.new(@grammar), @grammar, @document, limit, piece, later)
   }
 
   (@place.filled, @place.ready) = (filled, ready)
@@ -131,27 +144,64 @@ pub fn Finder.add(edit self, piece: [u8]) {
 
 internal fn document_is_too_long() -> never { panic("a document has at most 2^56 bytes") }
 
-// Makes room. The cursor is within `reach` of the end, and needs `lookbehind` behind it.
+// Makes room. The cursor needs `lookbehind` behind it.
 fn Finder.slide(edit self) {
-  require @is_idle() and @place.filled >= kept
-  claim @place.filled == kept and @place.offset + kept == old (@place.offset + @place.filled)
+  require @is_idle() and @place.cursor >= lookbehind
+  claim @place.filled <= kept
+    and @place.offset + @place.filled == old (@place.offset + @place.filled)
   claim @is_idle() and @work_left() == old @work_left()
 
-  dropped = @place.filled - kept
-  @window.copy_items(dropped, 0, kept)
-  @place = Place {
-    ..@place,
-    offset: @place.offset + dropped,
-    filled: kept,
-    ready: @place.ready - dropped,
-    cursor: @place.cursor - dropped,
-    line_end: 0,
-  }
+  dropped = @place.cursor - lookbehind
+  @window.copy_items(dropped, 0, @place.filled - dropped)
+  (@place.offset, @place.filled, @place.ready, @place.cursor, @place.line_end) = (
+    @place.offset + dropped,
+    @place.filled - dropped,
+    @place.ready - dropped,
+    lookbehind,
+    max(@place.line_end - dropped, 0),
+  )
 }
 
 // Returns the next amount, or none if that will take more text.
 pub fn Finder.next(edit self) -> Candidate? {
   claim result is not none or @is_idle()
+  claim @found == if result is some(found) { old @found + [found] } else { old @found }
+  claim @work_left() <= old @work_left() - Int(result is not none)
+  claim if result is some(found) {
+    max((old self).last_end(), 0) <= found.span.start < found.span.end
+      and @last_end() == found.span.end
+      and @grammar.config.has_currency(found.currency)
+  } else {
+    @last_end() == (old self).last_end()
+  }
+
+  loop {
+    decreases @work_left()
+
+    if @place.tables.is_in_text() and @next_in_text() is some(found) { return found }
+    if @place.cursor >= @place.ready { return none }
+    @place.line_end = find_line_end(@window[..@place.filled], @place.cursor, @place.line_end)
+    if @is_idle() { return none }
+    if @step_in_tables() is some(found) { return found }
+  }
+}
+
+fn Finder.step_in_tables(edit self) -> Candidate? {
+  require not @is_idle() and @place.cursor <= @place.line_end and @place.open is none
+
+  end = min(@place.line_end, @place.cursor + @place.tables.lookahead())
+  position = @place.offset + @place.cursor
+  (size, candidate) = @place.tables.step(@grammar, @window[@place.cursor..end], position)
+  @place.cursor += size
+  found = try candidate
+  @place.last_end = found.span.end
+  @found = proof_only(@found + [found])
+  found
+}
+
+// Returns the next amount in plain text. With tables on, it stops at the end of the line.
+fn Finder.next_in_text(edit self) -> Candidate? {
+  require @place.tables.is_in_text()
   claim @found == if result is some(found) { old @found + [found] } else { old @found }
   claim @work_left() <= old @work_left() - Int(result is not none)
   claim if result is some(found) {
@@ -173,7 +223,7 @@ pub fn Finder.next(edit self) -> Candidate? {
     spec was_open = @place.open
     var open = @place.open.take() else {
       @place.skim(@grammar, text, @document, @found)
-      if @place.cursor >= @place.ready { break }
+      if @place.cursor >= @place.ready or text[@place.cursor] == '\n' { break }
       proof window_shows_the_same(@document, @place.offset, @place.cursor)
       position = @place.offset + @place.cursor
       rest = ahead(text, @place.cursor, edit @place.line_end)
@@ -222,7 +272,8 @@ pub fn Finder.next(edit self) -> Candidate? {
 pub fn Finder.end_document(edit self) {
   claim @document.is_empty() and @found.is_empty()
 
-  (@place, @document, @found) = (Place {}, proof_only([]), proof_only([]))
+  tables = Tables.new(@grammar.reads_tables)
+  (@place, @document, @found) = (Place { tables }, proof_only([]), proof_only([]))
 }
 
 // Once the last line has ended, it has found the same amounts however the text was cut.
@@ -231,7 +282,8 @@ pub proof fn finds_them_all(finder: Finder) {
   claim finder.found == candidates_in(finder.grammar, finder.document)
 }
 
-// Moves on to the next number that could be money, or past all that's ready if there's none.
+// Moves on to the next number that could be money, or past all that's ready if there's none. With
+// tables on, it stops at the end of the line.
 fn Place.skim(
   edit self,
   grammar: Grammar,
@@ -248,7 +300,9 @@ fn Place.skim(
   claim terminates
 
   var at = @cursor, line_end = @line_end
-  while at < @ready {
+  if @tables.is_on() { line_end = find_line_end(text, at, line_end) }
+  limit = if @tables.is_on() { min(line_end, @ready) } else { @ready }
+  while at < limit {
     spec here = Place { ..self, cursor: at, line_end }
 
     invariant @cursor <= at <= text.size and line_end <= text.size
@@ -257,7 +311,7 @@ fn Place.skim(
 
     spec from = Progress { ..@progress(found), cursor: @offset + at }
     if not text[at].is_digit() {
-      at = next_digit(text[..@ready], at + 1)
+      at = next_digit(text[..limit], at + 1)
       proof passes_over(from, grammar, document, @offset + at, @offset + @ready)
       continue
     }
@@ -279,7 +333,14 @@ inline fn ahead(text: [u8], at: Size, edit line_end: Size) -> [u8] {
   claim line_end <= text.size and every i in at..line_end { text[i] != '\n' }
   claim result == bytes_ahead(text, at)
 
-  line_end = max(line_end, at)
-  if byte_at(text, line_end) != '\n' { line_end += text[line_end..].find_or_end('\n') }
+  line_end = find_line_end(text, at, line_end)
   text[at..min(line_end, at + reach)]
+}
+
+// Where the line ends, or else the text. No line ends between `at` and `searched`.
+inline fn find_line_end(text: [u8], at: Size, searched: Size) -> Size {
+  require at <= text.size and searched <= text.size
+
+  from = max(searched, at)
+  if byte_at(text, from) == '\n' { from } else { from + text[from..].find_or_end('\n') }
 }

@@ -32,6 +32,7 @@ pub type Grammar {
   after: Lexicon<Meaning>,
   pub readonly home: Currency,
   finds_unsigned: Bool,
+  pub readonly reads_tables: Bool,
   titles: TitleWords,
 
   // For skimming: the words that can make money of a whole number.
@@ -62,6 +63,7 @@ pub fn Grammar.new(config: Config) -> Grammar {
     after: Lexicon.new(words.filter(word => word.meaning.goes_after()), :forward),
     home: config.home,
     finds_unsigned: config.finds_unsigned,
+    reads_tables: config.reads_tables,
     titles: TitleWords.new(config, words),
     money_before: Lexicon.new(money.filter(word => word.meaning.goes_before()), :backward),
     money_after: Lexicon.new(money, :forward),

@@ -5,24 +5,29 @@ part of finder
 
 // The amounts in a document, whose last line has been ended.
 pub spec fn candidates_in(grammar: Grammar, text: [u8]) -> [Candidate] {
-  Progress {}.run(grammar, text, text.size).found
+  Progress.new(grammar).run(grammar, text, text.size).found
 }
 
 // No number is lost by still being open when the document ends.
 pub proof fn last_number_is_ended(grammar: Grammar, text: [u8]) {
   require text.last() == '\n', text.size <= longest_document
 
-  spec last = Progress {}.run(grammar, text, text.size)
+  spec last = Progress.new(grammar).run(grammar, text, text.size)
   claim last.cursor == text.size and last.open is none
 
-  runs_to_the_end(Progress {}, grammar, text)
+  runs_to_the_end(Progress.new(grammar), grammar, text)
 }
 
 spec data Progress {
   cursor: Int = 0,
   last_end: Int = -1,
   open: Open? = none,
+  tables: Tables,
   found: List<Candidate> = [],
+}
+
+spec fn Progress.new(grammar: Grammar) -> Progress {
+  Progress { tables: Tables.new(grammar.reads_tables) }
 }
 
 spec fn Progress.is_valid(self, grammar: Grammar) -> Bool {
@@ -69,7 +74,12 @@ spec fn Progress.read_on(self, grammar: Grammar, open: Open, after: [u8]) -> Pro
   digits = Span { start: open.start, end: @cursor }
   found = grammar.amount(open.prefix, open.number, digits, after)
     else return Progress { ..self, open: none }
-  Progress { cursor: found.span.end, last_end: found.span.end, found: @found + [found] }
+  Progress {
+    cursor: found.span.end,
+    last_end: found.span.end,
+    tables: @tables,
+    found: @found + [found],
+  }
 }
 
 // Whether a number that the grammar has to read starts here.
