@@ -42,7 +42,7 @@ pub fn statement(seed: u64, style: Style, lines: Size) -> Statement {
 }
 
 // Most are a few thousand whole pesos, which makes them ambiguous.
-fn random_cents(edit rng: Rng) -> Int {
+pub fn random_cents(edit rng: Rng) -> Int {
   match rng.below(16) {
     0 => rng.below(1_000_000_000_000)
     1 | 2 => 100 * rng.below(1000)
@@ -50,7 +50,7 @@ fn random_cents(edit rng: Rng) -> Int {
   }
 }
 
-fn digits(cents: Int, style: Style) -> Text {
+pub fn digits(cents: Int, style: Style) -> Text {
   whole = (cents / 100).with_commas()
   fraction = (cents % 100).zero_pad(2)
   match style {

@@ -1,3 +1,4 @@
+import random
 import spotter { Amount, Config, Document, Scanner }
 
 // Each amount as it was written, and as it was read.
@@ -11,4 +12,23 @@ pub fn scan_in_chunks(edit scanner: Scanner, text: [u8], size: Size) -> Document
   for chunk in text.chunks(size) { scanner.push(chunk, amount => amounts.push(amount)) }
   verdict = scanner.finish(amount => amounts.push(amount))
   Document { amounts, verdict }
+}
+
+const pieces: List<Text> = (
+  "1|50|234|0|1.500|2,50|.|,|'|´| | | |\u{a0}|\u{202f}|\t|$|US$|COP|€|"
+    + "pesos|(|)|-|−|/|:|#|%|mil|millón|de|pedido|total|kg|x|ñ|,oo|=|CR|(USD)|S/.|por hora "
+).split('|').map(piece => "{piece}")
+
+// Has lines and runs of blanks that are longer than the scanner's reach.
+pub fn jumble(seed: u64, size: Size) -> Text {
+  var rng = random.new(seed), text = ""
+  while text.size < size {
+    match rng.below(400) {
+      0 => text.add(" ".repeat(240 + rng.below(32)))
+      1..=3 => text.add("\n")
+      else => text.add(pieces[rng.below(pieces.size)])
+    }
+  }
+
+  text
 }

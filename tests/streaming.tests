@@ -1,26 +1,7 @@
 import random
 import spotter { Amount, Config, Scanner, Span }
 
-import ./helpers { scan_in_chunks }
-
-const pieces: List<Text> = (
-  "1|50|234|0|1.500|2,50|.|,|'|´| | | |\u{a0}|\u{202f}|\t|$|US$|COP|€|"
-    + "pesos|(|)|-|−|/|:|#|%|mil|millón|de|pedido|total|kg|x|ñ|,oo|=|CR|(USD)|S/.|por hora "
-).split('|').map(piece => "{piece}")
-
-// Has lines and runs of blanks that are longer than the scanner's reach.
-fn jumble(seed: u64, size: Size) -> Text {
-  var rng = random.new(seed), text = ""
-  while text.size < size {
-    match rng.below(400) {
-      0 => text.add(" ".repeat(240 + rng.below(32)))
-      1..=3 => text.add("\n")
-      else => text.add(pieces[rng.below(pieces.size)])
-    }
-  }
-
-  text
-}
+import ./helpers { jumble, scan_in_chunks }
 
 test "where the chunks are cut changes nothing, and nor does an earlier document" (seed: u64) {
   config = Config { conventions: [:colombian, :english, :french], queue_capacity: 2 }
