@@ -1,12 +1,13 @@
 // Times the scanner on a typical statement, and on the kinds of text that are hardest for it.
-import spotter { Scanner }
+import spotter { Config, Scanner }
 
+import ./exports { spreadsheet }
 import ./statements { statement }
 
 const total_bytes = 256 * 1024 * 1024
 
-fn time(name: Str, text: Str) {
-  var scanner = Scanner.new(), amounts = 0
+fn time(name: Str, text: Str, config: Config = Config {}) {
+  var scanner = Scanner.new(config), amounts = 0
   rounds = total_bytes / text.size
   start = Clock.monotonic()
   for _ in 0..rounds {
@@ -27,4 +28,8 @@ fn main() {
   time("contested signs", "5 USD ".repeat(150_000))
   time("single digits", "1 ".repeat(500_000))
   time("one endless number", "1.1".repeat(300_000))
+
+  tables = Config { reads_tables: true }
+  time("export", spreadsheet(1, ",", 50_000).text, tables)
+  time("statement, tables on", statement(1, :decimal_comma, 50_000).text, tables)
 }

@@ -1,16 +1,18 @@
 // Prints the amounts in each file that it's given. Each file is one document.
 import io
-import spotter { Amount, Scanner }
+import spotter { Amount, Config, Scanner }
 
 fn print(amount: Amount) {
-  Console.print("  {amount.span.start}..{amount.span.end}  {amount}")
+  column = if amount.column is some(number) { "  column {number}" } else { "" }
+  Console.print("  {amount.span.start}..{amount.span.end}  {amount}{column}")
 }
 
 fn main() -> u8 {
-  files = Env.args()
-  if files.is_empty() { return io.report(2, "usage: demo FILE...") }
+  args = Env.args()
+  files = args.filter(arg => "{arg}" != "--tables")
+  if files.is_empty() { return io.report(2, "usage: demo [--tables] FILE...") }
 
-  var scanner = Scanner.new()
+  var scanner = Scanner.new(Config { reads_tables: files.size < args.size })
   for file in files {
     Console.print(file)
     var input = io.reader("{file}")
