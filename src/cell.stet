@@ -9,9 +9,10 @@ pub data Context { kind: Kind = :text, naming: Naming = :missing }
 // `last_end`, which is -1 if there was none.
 pub fn Grammar.next_amount(self, text: [u8], last_end: Int, context: Context) -> Candidate? {
   require -1 <= last_end <= text.size <= longest_row
-  claim if result is some(found) {
-    max(last_end, 0) <= found.span.start < found.span.end <= text.size
-      and (@config.has_currency(found.currency) or not context.naming.is_in(@config))
+  claim if result is some(found) { max(last_end, 0) < found.span.end <= text.size }
+  claim if result is some(found) { max(last_end, 0) <= found.span.start < found.span.end }
+  claim if result is some(found) and context.naming.is_in(@config) {
+    @config.has_currency(found.currency)
   }
 
   claim never panics
@@ -40,10 +41,8 @@ fn Grammar.read_number(
 ) -> (Candidate?, Size) {
   require -1 <= last_end <= at < text.size <= longest_row and text[at].is_digit()
   claim at < result.1 <= text.size
-  claim if result.0 is some(found) {
-    max(last_end, 0) <= found.span.start < found.span.end <= text.size
-  }
-
+  claim if result.0 is some(found) { at < found.span.end <= text.size }
+  claim if result.0 is some(found) { max(last_end, 0) <= found.span.start < found.span.end }
   claim if result.0 is some(found) and context.naming.is_in(@config) {
     @config.has_currency(found.currency)
   }
@@ -59,7 +58,8 @@ fn Grammar.read_number(
 pub fn Grammar.money_cell(self, cell: [u8], given: Naming) -> Candidate? {
   require cell.size <= longest_row
   claim (result is not none) == any byte in cell { byte.is_digit() }
-  claim if result is some(found) { 0 <= found.span.start < found.span.end <= cell.size }
+  claim if result is some(found) { 0 < found.span.end <= cell.size }
+  claim if result is some(found) { 0 <= found.span.start < found.span.end }
   claim if result is some(found) and given.is_in(@config) { @config.has_currency(found.currency) }
   claim never panics
   claim terminates

@@ -63,11 +63,13 @@ type Place {
     and line_end <= filled
     and filled - reach <= ready <= filled
     and offset + filled <= longest_document
-    and -1 <= last_end <= offset + cursor
+    and last_end >= -1
+    and max(last_end, 0) + tables.held() <= offset + cursor
+    and (open is none or tables.is_in_text())
     and if open is some(held) { held.start + held.number.largest_count() <= offset + cursor }
 
 spec fn Place.is_valid(self, grammar: Grammar, document: [u8]) -> Bool {
-  can_be_at(grammar, @offset + @cursor, @last_end, @open)
+  can_be_at(grammar, @offset + @cursor, @last_end, @open, @tables)
     and document.size == @offset + @filled
     and (@offset == 0 or @cursor >= lookbehind)
     and is_ready(document, @offset + @ready)
@@ -86,9 +88,18 @@ spec fn Place.outlook(self, grammar: Grammar, document: [u8], found: [Candidate]
   @progress(found).run(grammar, document, @offset + @ready)
 }
 
-// Whether the last amount, the open number and the cursor come in that order.
-spec fn can_be_at(grammar: Grammar, cursor: Int, last_end: Int, open: Open?) -> Bool {
-  -1 <= last_end <= cursor
+// Whether the last amount, the open number or row, and the cursor come in that order.
+spec fn can_be_at(
+  grammar: Grammar,
+  cursor: Int,
+  last_end: Int,
+  open: Open?,
+  tables: Tables,
+) -> Bool {
+  last_end >= -1
+    and max(last_end, 0) + tables.held() <= cursor
+    and tables.is_in(grammar.config)
+    and (open is none or tables.is_in_text())
     and if open is some(Open { start, prefix, number }) {
       max(last_end, 0) <= start - prefix.size()
         and start + max(number.written.size(), 1) <= cursor
@@ -97,6 +108,14 @@ spec fn can_be_at(grammar: Grammar, cursor: Int, last_end: Int, open: Open?) -> 
 }
 
 pub spec fn Finder.last_end(self) -> Int { @place.last_end }
+
+// Whether any new amount is in a configured currency, and follows the one that ended at `earlier`.
+spec fn Finder.has_reported(self, candidate: Candidate?, earlier: Int) -> Bool {
+  found = candidate else return @last_end() == earlier
+  max(earlier, 0) <= found.span.start < found.span.end
+    and @last_end() == found.span.end
+    and @grammar.config.has_currency(found.currency)
+}
 
 // Whether it has scanned all that it can. A line that may be in a table waits for its end.
 pub fn Finder.is_idle(self) -> Bool {
@@ -167,15 +186,11 @@ pub fn Finder.next(edit self) -> Candidate? {
   claim result is not none or @is_idle()
   claim @found == if result is some(found) { old @found + [found] } else { old @found }
   claim @work_left() <= old @work_left() - Int(result is not none)
-  claim if result is some(found) {
-    max((old self).last_end(), 0) <= found.span.start < found.span.end
-      and @last_end() == found.span.end
-      and @grammar.config.has_currency(found.currency)
-  } else {
-    @last_end() == (old self).last_end()
-  }
+  claim @has_reported(result, (old self).last_end())
 
   loop {
+    invariant @found == old @found and @last_end() == (old self).last_end()
+    invariant @work_left() <= old @work_left()
     decreases @work_left()
 
     if @place.tables.is_in_text() and @next_in_text() is some(found) { return found }
@@ -186,31 +201,43 @@ pub fn Finder.next(edit self) -> Candidate? {
   }
 }
 
+// Shows `Tables` the rest of the line, whose end has been looked for.
 fn Finder.step_in_tables(edit self) -> Candidate? {
   require not @is_idle() and @place.cursor <= @place.line_end and @place.open is none
+  proved require @place.progress(@found).is_for_tables(@document)
+  proved require @place.line_end == @place.filled or @window[@place.line_end] == '\n'
+  claim @found == if result is some(found) { old @found + [found] } else { old @found }
+  claim @work_left() < old @work_left()
+  claim @has_reported(result, (old self).last_end())
 
-  end = min(@place.line_end, @place.cursor + @place.tables.lookahead())
-  position = @place.offset + @place.cursor
-  (size, candidate) = @place.tables.step(@grammar, @window[@place.cursor..end], position)
-  @place.cursor += size
-  found = try candidate
-  @place.last_end = found.span.end
+  line = @window[@place.cursor..min(@place.line_end, @place.cursor + @place.tables.lookahead())]
+  prove line_ahead(@document, @place.offset + @place.cursor, @place.tables.lookahead()) == line
+  found = try @place.step_in_tables(@grammar, line)
   @found = proof_only(@found + [found])
+  found
+}
+
+fn Place.step_in_tables(edit self, grammar: Grammar, line: [u8]) -> Candidate? {
+  require @open is none and line.size <= @tables.lookahead()
+  require @cursor + min(line.size + 1, max(@tables.lookahead(), 1)) <= @filled
+  claim @tables.work_left() < old @tables.work_left() + 2 * (@cursor - old @cursor)
+
+  (size, found) = @tables.step(grammar, line, @offset + @cursor)
+  @cursor += size
+  if found is some(amount) { @last_end = amount.span.end }
   found
 }
 
 // Returns the next amount in plain text. With tables on, it stops at the end of the line.
 fn Finder.next_in_text(edit self) -> Candidate? {
   require @place.tables.is_in_text()
+  claim if result is none and @place.cursor < @place.ready {
+    @place.open is none and @place.progress(@found).is_for_tables(@document)
+  }
+
   claim @found == if result is some(found) { old @found + [found] } else { old @found }
   claim @work_left() <= old @work_left() - Int(result is not none)
-  claim if result is some(found) {
-    max((old self).last_end(), 0) <= found.span.start < found.span.end
-      and @last_end() == found.span.end
-      and @grammar.config.has_currency(found.currency)
-  } else {
-    @last_end() == (old self).last_end()
-  }
+  claim @has_reported(result, (old self).last_end())
 
   text = @window[..@place.filled]
   while @place.cursor < @place.ready {
@@ -223,7 +250,7 @@ fn Finder.next_in_text(edit self) -> Candidate? {
     spec was_open = @place.open
     var open = @place.open.take() else {
       @place.skim(@grammar, text, @document, @found)
-      if @place.cursor >= @place.ready or text[@place.cursor] == '\n' { break }
+      if @place.cursor >= @place.ready or not text[@place.cursor].is_digit() { break }
       proof window_shows_the_same(@document, @place.offset, @place.cursor)
       position = @place.offset + @place.cursor
       rest = ahead(text, @place.cursor, edit @place.line_end)
@@ -291,12 +318,17 @@ fn Place.skim(
   document: ProofOnly<List<u8>>,
   found: ProofOnly<List<Candidate>>,
 ) {
-  require text.size == @filled and @open is none
+  require text.size == @filled and @open is none and @tables.is_in_text()
   proved require @is_valid(grammar, document) and text == document[@offset..]
-  claim @cursor >= old @cursor and (@cursor >= @ready or text[@cursor].is_digit())
+  claim @cursor >= old @cursor
+    and (@cursor >= @ready
+      or text[@cursor].is_digit()
+      or (@tables.is_on() and text[@cursor] == '\n'))
   claim @is_valid(grammar, document)
   claim @outlook(grammar, document, found) == old @outlook(grammar, document, found)
-  claim @cursor >= @ready or starts_number(grammar, document, @offset + @cursor)
+  claim @cursor >= @ready
+    or text[@cursor] == '\n'
+    or starts_number(grammar, document, @offset + @cursor)
   claim terminates
 
   var at = @cursor, line_end = @line_end
@@ -307,6 +339,7 @@ fn Place.skim(
 
     invariant @cursor <= at <= text.size and line_end <= text.size
     invariant here.is_valid(grammar, document)
+    invariant limit == @ready or (@tables.is_on() and at <= limit and text[limit] == '\n')
     invariant here.outlook(grammar, document, found) == @outlook(grammar, document, found)
 
     spec from = Progress { ..@progress(found), cursor: @offset + at }

@@ -8,12 +8,12 @@ pub spec fn candidates_in(grammar: Grammar, text: [u8]) -> [Candidate] {
   Progress.new(grammar).run(grammar, text, text.size).found
 }
 
-// No number is lost by still being open when the document ends.
+// No number or row is lost by still being open when the document ends.
 pub proof fn last_number_is_ended(grammar: Grammar, text: [u8]) {
   require text.last() == '\n', text.size <= longest_document
 
   spec last = Progress.new(grammar).run(grammar, text, text.size)
-  claim last.cursor == text.size and last.open is none
+  claim last.cursor == text.size and last.open is none and not last.tables.is_in_row()
 
   runs_to_the_end(Progress.new(grammar), grammar, text)
 }
@@ -31,24 +31,53 @@ spec fn Progress.new(grammar: Grammar) -> Progress {
 }
 
 spec fn Progress.is_valid(self, grammar: Grammar) -> Bool {
-  @cursor >= 0 and can_be_at(grammar, @cursor, @last_end, @open)
+  @cursor >= 0 and can_be_at(grammar, @cursor, @last_end, @open, @tables)
 }
 
 // Takes each step that starts before `limit`.
 spec fn Progress.run(self, grammar: Grammar, text: [u8], limit: Int) -> Progress {
   require @is_valid(grammar), limit <= text.size
-  decreases (max(limit - @cursor, 0), Int(@open is not none))
+  decreases (max(limit - @cursor, 0), Int(@open is not none) + @tables.work_left())
 
   if @cursor >= limit or text.size > longest_document { return self }
+  if @is_for_tables(text) {
+    line = line_ahead(text, @cursor, @tables.lookahead()) else return self
+    return @step_in_tables(grammar, line).run(grammar, text, limit)
+  }
+
   @step(grammar, bytes_behind(text, @cursor), bytes_ahead(text, @cursor)).run(grammar, text, limit)
+}
+
+// Tables take over at the end of each line of plain text.
+spec fn Progress.is_for_tables(self, text: [u8]) -> Bool {
+  require 0 <= @cursor < text.size
+
+  not @tables.is_in_text() or (@tables.is_on() and @open is none and text[@cursor] == '\n')
+}
+
+spec fn Progress.step_in_tables(self, grammar: Grammar, line: [u8]) -> Progress {
+  opaque
+
+  require @is_valid(grammar), @open is none, line.size <= @tables.lookahead()
+  require @cursor + line.size <= longest_document
+  claim result.is_valid(grammar) and result.open is none
+  claim result.cursor > @cursor
+    or (result.cursor == @cursor and result.tables.work_left() < @tables.work_left())
+  claim result.cursor <= @cursor + line.size + Int(not result.tables.is_in_row())
+
+  var tables = @tables
+  (size, candidate) = tables.step(grammar, line, @cursor)
+  later = Progress { ..self, cursor: @cursor + size, tables }
+  found = candidate else return later
+  Progress { ..later, last_end: found.span.end, found: @found + [found] }
 }
 
 spec fn Progress.step(self, grammar: Grammar, before: [u8], after: [u8]) -> Progress {
   opaque
 
   require @is_valid(grammar), before.size <= min(@cursor, lookbehind), after.size <= reach
-  require @cursor + max(after.size, 1) <= longest_document
-  claim result.is_valid(grammar)
+  require @cursor + max(after.size, 1) <= longest_document, @tables.is_in_text()
+  claim result.is_valid(grammar) and result.tables == @tables
   claim result.cursor > @cursor
     or (result.cursor == @cursor and @open is not none and result.open is none)
 
@@ -99,6 +128,14 @@ spec fn bytes_ahead(text: [u8], at: Int) -> [u8] {
   require 0 <= at <= text.size
 
   text[at..end_of_line(text, at, min(at + reach, text.size))]
+}
+
+// The rest of the line, as far as the lookahead. It's none if more text could add to that.
+spec fn line_ahead(text: [u8], at: Int, lookahead: Int) -> [u8]? {
+  require 0 <= at <= text.size, lookahead >= 0
+
+  end = end_of_line(text, at, min(at + lookahead, text.size))
+  if end == text.size and end < at + lookahead { none } else { text[at..end] }
 }
 
 spec fn end_of_line(text: [u8], at: Int, limit: Int) -> Int {

@@ -1,6 +1,8 @@
 // Follows a document's lines into and out of tables, and finds the amounts in their rows. Any other
 // line is left for the finder to read as plain text.
 
+part proofs/table
+
 import ./chars { has_digit, has_letter, skip_blanks }
 import ./config { Config }
 import ./phrase { Context, Grammar, Naming, Title }
@@ -91,29 +93,40 @@ fn Layout.open_row(self, grammar: Grammar, line: [u8]) -> Row? {
 fn Row.read(self, grammar: Grammar, layout: Layout, line: [u8], start: Int) -> (Candidate?, Row?) {
   require line.size == @size and -longest_row <= start <= 1 << 56
 
+  // An amount is within its cell, has that cell's column, and comes before all that's left.
+  claim if result.0 is some(found) {
+    start + @size - @unread() <= found.span.start < found.span.end <= start + @cell.end
+      and found.column == @column
+      and if result.1 is some(rest) { found.span.end <= start + @size - rest.unread() }
+  }
+
+  claim if result.1 is some(rest) { rest.unread() < @unread() }
+  claim if result.1 is some(rest) { rest.size == @size and rest.naming == @naming }
+
+  claim if result.0 is some(found)
+      and layout.is_in(grammar.config)
+      and @naming.is_in(grammar.config) {
+    grammar.config.has_currency(found.currency)
+  }
+
   title = layout.titles[@column - 1]
   text = line[@cell.start..@cell.end]
   naming = title.naming.or_else(@naming)
   found: Candidate? = match title.kind {
-    :currency => none
-    :money => grammar.money_cell(text, naming)
+    :money if @last_end < 0 => grammar.money_cell(text, naming)
+    :money | :currency => none
     :codes | :text => grammar.next_amount(text, @last_end, Context { kind: title.kind, naming })
   }
 
   amount = found else return (none, @next_cell(layout, line))
   offset = start + @cell.start
   span = Span { start: offset + amount.span.start, end: offset + amount.span.end }
-  rest: Row? = if title.kind is :money {
-    @next_cell(layout, line)
-  } else {
-    Row { ..self, last_end: amount.span.end }
-  }
-
-  (Candidate { ..amount, span, column: @column }, rest)
+  (Candidate { ..amount, span, column: @column }, Row { ..self, last_end: amount.span.end })
 }
 
 fn Row.next_cell(self, layout: Layout, line: [u8]) -> Row? {
   require line.size == @size
+  claim if result is some(later) { later.unread() < @unread() }
 
   if @cell.stop == @size or @column == most_columns { return none }
   cell = try cell_at(line, @cell.stop + 1, layout.separator)
@@ -123,6 +136,15 @@ fn Row.next_cell(self, layout: Layout, line: [u8]) -> Row? {
 // How many of its last bytes may still be in an amount.
 fn Row.unread(self) -> Int { @size - @cell.start - max(@last_end, 0) }
 
+// The part of a broken row that has passed.
+type Passed { size: Size = 0, has_digit: Bool = false } where size > 0 or not has_digit
+
+fn Passed.plus(self, bytes: [u8]) -> Passed {
+  require @size + bytes.size <= 1 << 56
+
+  Passed { size: @size + bytes.size, has_digit: @has_digit or has_digit(bytes) }
+}
+
 type Stage =
   | off
   | line_start
@@ -130,8 +152,7 @@ type Stage =
   | text
   // The row has been copied, and the finder is at its end.
   | row(Row)
-  // This many bytes of a broken row have passed.
-  | broken(size: Size, has_digit: Bool)
+  | broken(Passed)
 
 pub type Tables { stage: Stage, layout: Layout, line: [u8; longest_row] }
 
@@ -143,6 +164,7 @@ pub fn Tables.new(is_on: Bool) -> Tables {
 
 pub fn Tables.is_on(self) -> Bool { @stage is not :off }
 pub fn Tables.is_in_text(self) -> Bool { @stage is :off | :text }
+pub spec fn Tables.is_in_row(self) -> Bool { @stage is :row(_) | :broken(_) }
 
 // How much of the line the next step has to see, unless the line ends sooner.
 pub fn Tables.lookahead(self) -> Size {
@@ -155,14 +177,14 @@ pub fn Tables.held(self) -> Int {
   match @stage {
     :off | :line_start | :text => 0
     :row(row) => row.unread()
-    :broken(size, _) => size
+    :broken(passed) => passed.size
   }
 }
 
 // This falls at each step that takes no bytes.
 pub fn Tables.work_left(self) -> Int {
   match @stage {
-    :off | :text | :broken(_, _) => 0
+    :off | :text | :broken(_) => 0
     :line_start => 1
     :row(row) => row.unread() + 1
   }
@@ -177,6 +199,23 @@ pub spec fn Tables.is_in(self, config: Config) -> Bool {
 // `position` on, as far as the lookahead. In plain text, only call this at the end of a line.
 pub fn Tables.step(edit self, grammar: Grammar, ahead: [u8], position: Int) -> (Size, Candidate?) {
   require ahead.size <= @lookahead() and @held() <= position <= (1 << 56) - ahead.size
+  claim never panics
+  claim terminates
+
+  // It only takes a line's end once it has seen that, and has finished any row.
+  claim result.0 <= ahead.size + 1 and result.0 <= max(old @lookahead(), 1)
+  claim result.0 <= ahead.size or not @is_in_row()
+
+  claim @work_left() < old @work_left() + 2 * result.0
+  claim @held() <= old @held() + result.0
+  claim if result.1 is some(found) {
+    position - old @held() <= found.span.start < found.span.end <= position + result.0 - @held()
+  }
+
+  claim if (old self).is_in(grammar.config) {
+    @is_in(grammar.config)
+      and if result.1 is some(found) { grammar.config.has_currency(found.currency) }
+  }
 
   match @stage {
     :off | :text => {
@@ -190,21 +229,25 @@ pub fn Tables.step(edit self, grammar: Grammar, ahead: [u8], position: Int) -> (
       (0, found)
     }
     // The last byte is left, as it may be the CR of a line end.
-    :broken(size, had_digit) if ahead.size == @lookahead() => {
-      @stage = :broken(size + ahead.size - 1, had_digit or has_digit(ahead))
+    :broken(passed) if ahead.size == @lookahead() => {
+      @stage = :broken(passed.plus(ahead[..ahead.size - 1]))
       (ahead.size - 1, none)
     }
-    :broken(size, had_digit) => {
+    :broken(passed) => {
       @stage = :line_start
-      span = Span { start: position - size, end: position + without_cr(ahead).size }
+      rest = without_cr(ahead)
+      span = Span { start: position - passed.size, end: position + rest.size }
       whole = Candidate { span, currency: grammar.home, has_sign: false, reading: :unreadable }
-      (ahead.size + 1, if had_digit or has_digit(ahead) { some(whole) } else { none })
+      (ahead.size + 1, if passed.plus(rest).has_digit { some(whole) } else { none })
     }
   }
 }
 
 // Decides what a line is, and returns how many of its bytes that takes.
 fn Tables.start_line(edit self, grammar: Grammar, ahead: [u8]) -> Size {
+  claim @held() <= result <= ahead.size and @work_left() <= 2 * result
+  claim if (old self).is_in(grammar.config) { @is_in(grammar.config) }
+
   start = if ahead.starts_with("\u{feff}") { 3 } else { 0 }
   line = without_cr(ahead[start..])
   if @layout.columns == 0 {
@@ -213,7 +256,7 @@ fn Tables.start_line(edit self, grammar: Grammar, ahead: [u8]) -> Size {
     @layout = no_table
   } else if line.size > longest_wait or line.has(@layout.separator) {
     row = @layout.open_row(grammar, line) else {
-      @stage = :broken(0, false)
+      @stage = :broken(Passed {})
       return start
     }
 

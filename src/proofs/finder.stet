@@ -5,13 +5,18 @@ proof fn resumes(from: Progress, grammar: Grammar, text: [u8], limit: Int, more:
   require from.is_valid(grammar),
     is_ready(text, limit),
     limit <= later <= text.size + more.size <= longest_document
-  decreases (max(limit - from.cursor, 0), Int(from.open is not none))
+  decreases (max(limit - from.cursor, 0), Int(from.open is not none) + from.tables.work_left())
 
   spec paused = from.run(grammar, text, limit)
   claim paused.is_valid(grammar)
     and paused.run(grammar, text + more, later) == from.run(grammar, text + more, later)
 
-  if from.cursor < limit {
+  if from.cursor < limit and from.is_for_tables(text) {
+    if line_ahead(text, from.cursor, from.tables.lookahead()) is some(line) {
+      prove line_ahead(text + more, from.cursor, from.tables.lookahead()) == line
+      resumes(from.step_in_tables(grammar, line), grammar, text, limit, more, later)
+    }
+  } else if from.cursor < limit {
     before = bytes_behind(text, from.cursor)
     after = bytes_ahead(text, from.cursor)
     resumes(from.step(grammar, before, after), grammar, text, limit, more, later)
@@ -29,6 +34,8 @@ proof fn passes_over(from: Progress, grammar: Grammar, text: [u8], to: Int, limi
     from.open is none,
     from.cursor <= to <= limit <= text.size <= longest_document
   require every i in from.cursor..to { not text[i].is_digit() }
+  require from.tables.is_in_text()
+  require not from.tables.is_on() or every i in from.cursor..to { text[i] != '\n' }
   decreases to - from.cursor
   claim Progress { ..from, cursor: to }.run(grammar, text, limit) == from.run(grammar, text, limit)
 
@@ -39,7 +46,7 @@ proof fn passes_over(from: Progress, grammar: Grammar, text: [u8], to: Int, limi
 }
 
 proof fn skips(from: Progress, grammar: Grammar, text: [u8], limit: Int) {
-  require from.is_valid(grammar), from.open is none
+  require from.is_valid(grammar), from.open is none, from.tables.is_in_text()
   require from.cursor < limit <= text.size <= longest_document, text[from.cursor].is_digit()
 
   spec before = bytes_behind(text, from.cursor)
@@ -56,6 +63,7 @@ spec fn is_reading(from: Progress, grammar: Grammar, text: [u8], open: Open) -> 
 
   if from.open is not none { return from.open == open }
   text.size <= longest_document
+    and from.tables.is_in_text()
     and starts_number(grammar, text, from.cursor)
     and open == open_number(
       grammar,
@@ -125,13 +133,17 @@ proof fn reads_in_steps(
 
 proof fn runs_to_the_end(from: Progress, grammar: Grammar, text: [u8]) {
   require from.is_valid(grammar), text.last() == '\n', text.size <= longest_document
-  require from.cursor + Int(from.open is not none) <= text.size
-  decreases (text.size - from.cursor, Int(from.open is not none))
+  require from.cursor + Int(from.open is not none or from.tables.is_in_row()) <= text.size
+  decreases (text.size - from.cursor, Int(from.open is not none) + from.tables.work_left())
 
   spec last = from.run(grammar, text, text.size)
-  claim last.cursor == text.size and last.open is none
+  claim last.cursor == text.size and last.open is none and not last.tables.is_in_row()
 
-  if from.cursor < text.size {
+  if from.cursor < text.size and from.is_for_tables(text) {
+    if line_ahead(text, from.cursor, from.tables.lookahead()) is some(line) {
+      runs_to_the_end(from.step_in_tables(grammar, line), grammar, text)
+    }
+  } else if from.cursor < text.size {
     before = bytes_behind(text, from.cursor)
     after = bytes_ahead(text, from.cursor)
     runs_to_the_end(from.step(grammar, before, after), grammar, text)
