@@ -28,6 +28,12 @@ test "a row may have 4,096 bytes" {
   expect read_line(";5".pad_start(4096, 'x')) == ["2 1 [COP] 5.00"]
 }
 
+test "a row may have 64 cells" {
+  (titles, row) = ("valor" + ",iva".repeat(63), "5" + ",5".repeat(63))
+  expect read("{titles}\n{row}") == List.filled_by(64, i => "{i + 1} 1 [COP] 5.00")
+  expect read("{titles}\n{row},") == ["0 128 [COP] unreadable"]
+}
+
 test "a longer row is one unreadable amount, wherever its digit and its separator are" {
   size = each(4097, 20_000, 65_536, 65_537, 65_540, 65_541, 131_080)
   line = each("5;".pad_end(size, 'x'), ";5".pad_start(size), "$5" + ";".pad_start(size - 2))
