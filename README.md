@@ -46,14 +46,14 @@ returns a list. To try it on files, build the demo:
 ## What comes out
 An `Amount` has a `span` of bytes, a `currency`, an `outcome` and `has_sign`. That's false for a
 number that's only written like money, such as `1.234,56` in a column. Its currency is assumed, and
-is printed in square brackets.
+is printed in square brackets. An amount from a table's cell also has a `column`, counted from 1.
 
 | Outcome | Meaning |
 |-|-|
 | `:certain(value)` | It can only be read one way. |
 | `:settled(value, evidence)` | It had two values. The evidence has the decisive amount's span and style. |
 | `:unsettled(both, reason)` | It has `both.decimal_comma` and `both.decimal_dot`. The reason is `:no_evidence`, `:queue_full` or `:conflict`. |
-| `:unreadable` | It has a currency sign, but no sure reading, like `$1.23.456`, `$45 500` or `$5M`. Or it has no sign, but two decimals and spaces that no configured convention reads, like `1 234 567,89` or `2 450,00`. |
+| `:unreadable` | It has a currency sign, but no sure reading, like `$1.23.456`, `$45 500` or `$5M`. Or it has no sign, but two decimals and spaces that no configured convention reads, like `1 234 567,89` or `2 450,00`. A table has more reasons, given below. |
 
 | Value | Meaning |
 |-|-|
@@ -88,10 +88,11 @@ Check for a conflict, as amounts may have been settled before it showed.
 | Passed over | `07.01.2027`, `2027-01-07`, `10:30`, `Pedido No. 12.345`, `#4471`, `NIT 900.123.456-7`, `19,00 %`, `2,50 kg` |
 
 The default currencies are COP, USD, EUR, ARS, AUD, BRL, CAD, CHF, CLP, CNY, CRC, GBP, JPY, MXN, PEN
-and UYU. `PEN`, `S/` and `S/.` count only in capitals. A sign that's alone in brackets names the
-amount beside it, which then `has_sign`. It never makes an amount, or evidence, of a number that
-wouldn't be one without it, so `Ventas 2027 (COP)` gives nothing. A sign other than `$` that ends a
-column stays in it, as in `500 USD    45.000`.
+and UYU. `PEN`, `S/`, `S/.`, `US $` and `U.S. $` count only in capitals. A sign that's alone in
+brackets names the amount beside it, which then `has_sign`. Between a label and its colon it cancels
+the label, as in `Invoice (USD): 250.00`. Otherwise it never makes an amount, or evidence, of a
+number that wouldn't be one without it, so `Ventas 2027 (COP)` gives nothing. A sign other than `$`
+that ends a column stays in it, as in `500 USD    45.000`.
 
 `,oo` and `.oo` are read as `,00` and `.00`. If no configured convention reads that, as with
 `$45.000.oo`, the number is read without them. Its byte positions include them either way.
@@ -117,21 +118,72 @@ after "por" or "per" doesn't cover a number that has its own sign after it, so
 | `home` | `spotter.cop` | The currency of `$`, and of an amount with no sign. |
 | `finds_unsigned` | true | Whether to report amounts with no sign. |
 | `words` | Spanish and English, in src/config.stet | Signs, scales, labels and units. Add or redefine one with `config.words.push(Word { text: "M", meaning: :scale(6) })`. A word matches in any case, unless it has `needs_capitals: true`. |
+| `reads_tables` | false | Whether to read spreadsheet exports by their column titles. |
+| `code_titles`, `money_titles` | The words of rules 2 and 5 below | Add one with `config.money_titles.push("flete")`. |
+
+## Tables
+With `Config { reads_tables: true }`, or the demo's `--tables`, an export is read by its titles.
+
+    $ cat demo/pedidos.csv
+    fecha,order_id,valor,fee_usd
+    2027-01-07,4471,45000.00,1.50
+    2027-01-08,4472,"12,500",
+    $ tmp/demo --tables demo/pedidos.csv
+    demo/pedidos.csv
+      45..53  [COP] 45000.00  column 3
+      54..58  USD 1.50  column 4
+      76..82  [COP] 12500.00 (evidence at 45..53)  column 3
+      It's written with a decimal_dot.
+
+A line's separator is the first of tab, `;`, `|` and comma that splits it. It starts a table if it
+has 2 to 64 cells, a money title, no amount as plain text, and a letter in each cell that has a
+digit. Cells may be quoted as in CSV. A blank line ends the table, and a line without the separator
+is plain text. A row with the wrong number of cells, an unclosed quote or over 4,096 bytes is broken.
+If it has a digit, it's one unreadable amount with no column, and the table goes on.
+
+A title's whole words match in any case, unless they need capitals, and `_` parts words. The word
+after "por" or "per" is ignored. The first rule that applies decides.
+
+| | The title has | Its cells hold |
+|-|-|-|
+| 1 | Just "moneda", "divisa" or "currency" | A currency |
+| 2 | A unit such as `%`, or cantidad, quantity, fecha, date or ID | Codes |
+| 3 | A currency's sign or name, or a word like "total" or "valor" | Money |
+| 4 | A label, like "pedido" | Codes |
+| 5 | Precio, tarifa, comisión, propina, descuento, ventas, IVA, neto, débito, crédito, price, fee, tip, tax, gross, net, debit or credit, accents optional | Money |
+| 6 | Anything else | Text |
+
+A money cell that holds one number, with nothing but its signs, scale, brackets and marks, is an
+amount, even with `finds_unsigned` off. With no sign it's read as if it had a `$`, so it can be
+evidence. Any other money cell with a digit is one unreadable amount. A text cell reads as a line by
+itself would, and so does a code cell, but without unsigned amounts. A currency cell gives no amount.
+
+An amount's currency is its own, else its title's, else that of its row's currency cells, else the
+home currency. A bare `$` or an empty cell names none. One that a title or a row names `has_sign`. If
+the source that decides names two currencies, or is a currency cell with anything but a configured
+sign or name, the amount is unreadable, in the home currency.
 
 ## Limits
 - An unknown or distant currency counts as the home currency, and can settle it. `$50.25 NZD`, or
-  `1,212.50` in a column that's titled USD, settles `$45.000` as 45.
+  `1,212.50` under a title of USD that isn't a table's, settles `$45.000` as 45.
 - `12.50 USD $45.000` gives USD to the later number.
 - A label in a sentence can hide an unsigned amount, as in `Comisión por pedido 4.500`, or miss an
   account number, as in `Saldo cuenta 123.456.789`.
-- A date or an order number that no label covers, as in a table's column, can still be taken for
-  money.
+- A date or an order number that no label covers, as in a column of plain text, can still be taken
+  for money. So can one in a text cell, or under a money title.
 - `2 millones 500 mil` is two amounts.
-- It doesn't parse CSV. In `4471,45000.50` the comma is read as part of a number, so pass such a
-  file's fields with tabs between them.
+- Outside a table, the comma in `4471,45000.50` is read as part of a number.
+- Columns that are lined up with spaces aren't tables.
+- Cells can't span lines.
+- Rows after a blank line need new titles.
+- A title's words can mislead. `Peso` is money, `Total pedidos` is codes, and `Ventas (millones)`
+  scales nothing. So can prose that looks like titles: `Hola, este es el total` starts a table, and
+  the lines with a comma that follow it are then rows.
+- In a table, a line of over 65,536 bytes is a broken row even without the separator.
 
 ## What's proved
-These hold of the real `push` and `finish`, for any bytes and any `Config` (src/proved.stet).
+These hold of the real `push` and `finish`, for any bytes and any `Config`, with tables on or off
+(src/proved.stet).
 - Where the chunks are cut changes no amount and no verdict, and nor does an earlier document.
 - Every amount that's found comes out once, in the order of its bytes, whatever the queue's size.
   No two overlap.
@@ -149,8 +201,9 @@ These hold of each number that's found to be an amount (src/written.stet and `Gr
 - Unless it's reported as unreadable, it has two values exactly when two configured conventions put
   its decimal point in different places, and it has the value of each convention that accepts it.
 - It's only evidence for a style if the other style can't read it, and it either has both groups and
-  decimals, or has a sign and no label. If it shows a style, and has groups and decimals or a sign
-  just before it that isn't alone in brackets, it's either evidence or unreadable.
+  decimals, or has no label and either `has_sign` or is in a money cell. If it shows a style, and has
+  groups and decimals or a sign just before it that isn't alone in brackets, it's either evidence or
+  unreadable.
 - Its power of ten is that of the scale words that were found after it, plus its currency's
   decimals, less its own.
 - However many digits it has, its value is exact, or is flagged as too large or as having a fraction
@@ -158,8 +211,12 @@ These hold of each number that's found to be an amount (src/written.stet and `Gr
 - It's negative if a minus was found before it. It isn't if there's no such minus, no opening bracket
   and no dash later on its line.
 
-A number is also proved to be reported once a sign has been found touching its first digit, unless
-that sign is alone in brackets.
+In plain text, a number is also proved to be reported once a sign has been found touching its first
+digit, unless that sign is alone in brackets.
+
+Reading a row that wasn't found to be broken gives exactly one amount for each money cell with a
+digit, within that cell and with its column's number, and none for a money cell without
+(src/proofs/table.stet). Finding the rows, their cells and their titles is only tested.
 
 `stet add` lists three calls of `panic`. One is that limit on a document, one is in `Scanner.new`
 for gigabytes of `words`, and one is for an unknown currency, which is proved not to happen.
@@ -170,17 +227,23 @@ number for money, would pass them all. So these are only tested:
 - Which numbers are amounts, and how much of the text beside them their positions cover. That
   includes passing over dates and order numbers, headings and their padding, labels after "por",
   bank marks, finding `oo`, and the shortcut that skips whole numbers with no sign nearby.
-- That a sign in brackets makes no amount and no evidence.
+- When a sign in brackets cancels a label, and that it otherwise makes no amount and no evidence.
+- Which lines are titles, rows or broken rows, how they're split, and what a title means. Also which
+  money cells are readable, and that a title's or a row's currency makes no amount and no evidence
+  in a text or a code cell.
 - Finding a word, what each default word means, which currency an amount is in, and which dashes
   and brackets make it negative.
 - Whether the text beside a number makes it unreadable, and whether a sign after it makes it
   evidence.
 - How soon an amount comes out, printing one, and the short wrapper `spotter.scan`.
 
-The tests use examples, plain versions, made-up statements with known amounts, random text, one
-document of over 4 GiB, and a new program that adds the package and runs the example above.
+The tests use examples, plain versions, made-up statements and exports with known amounts, random
+text, two documents of over 4 GiB, and a new program that adds the package and runs the first example.
 
 ## Speed
 On one core, bench/main.stet scans a dense statement at about 100 MB/s, or 1.5 million lines a
 second, and prose at over 10 GB/s. The slowest text that it tries, `5 USD 5 USD …` with no line
 breaks, goes at 4 MB/s. Cut into lines of some 40 amounts, that text goes at 2 MB/s.
+
+With tables on, an export goes at about 50 MB/s. Each line outside a table is tried as titles, so the
+dense statement, or prose with a comma on each line, goes at about 75 MB/s.
