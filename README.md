@@ -229,8 +229,8 @@ number for money, would pass them all. So these are only tested:
   bank marks, finding `oo`, and the shortcut that skips whole numbers with no sign nearby.
 - When a sign in brackets cancels a label, and that it otherwise makes no amount and no evidence.
 - Which lines are titles, rows or broken rows, how they're split, and what a title means. Also which
-  money cells are readable, and that a title's or a row's currency makes no amount and no evidence
-  in a text or a code cell.
+  money cells are readable, that a cell's amount keeps the value that its number was read to have,
+  and that a title's or a row's currency makes no amount and no evidence in a text or a code cell.
 - Finding a word, what each default word means, which currency an amount is in, and which dashes
   and brackets make it negative.
 - Whether the text beside a number makes it unreadable, and whether a sign after it makes it
