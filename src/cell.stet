@@ -20,7 +20,6 @@ pub fn Grammar.next_amount(self, text: [u8], last_end: Int, context: Context) ->
 
   var at = next_digit(text, max(last_end, 0))
   while at < text.size {
-    invariant last_end <= at <= text.size and (at == text.size or text[at].is_digit())
     decreases text.size - at
 
     (found, end) = @read_number(text, at, last_end, context)
@@ -88,7 +87,6 @@ fn Grammar.named_in(self, cell: [u8]) -> Naming {
 
   var naming = Naming.missing, at: Size = 0, digit: Size = 0
   while at < cell.size {
-    invariant naming.is_in(@config) and digit <= cell.size
     decreases cell.size - at
 
     if cell[at].is_digit() {

@@ -340,6 +340,8 @@ fn Place.skim(
     invariant @cursor <= at <= text.size and line_end <= text.size
     invariant here.is_valid(grammar, document)
     invariant limit == @ready or (@tables.is_on() and at <= limit and text[limit] == '\n')
+
+    // What it skips changes nothing that will be found.
     invariant here.outlook(grammar, document, found) == @outlook(grammar, document, found)
 
     spec from = Progress { ..@progress(found), cursor: @offset + at }

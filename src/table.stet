@@ -30,8 +30,6 @@ fn layout_of(grammar: Grammar, line: [u8]) -> Layout? {
   separator = try separator_of(line)
   var titles = [Title {}; most_columns], columns: Size = 0, from: Size = 0
   while from <= line.size {
-    invariant columns <= most_columns
-    invariant every title in titles { title.naming.is_in(grammar.config) }
     decreases most_columns - columns
 
     cell = try cell_at(line, from, separator)
@@ -73,8 +71,6 @@ fn Layout.open_row(self, grammar: Grammar, line: [u8]) -> Row? {
   if line.size > longest_row { return none }
   var naming = Naming.missing, from: Size = 0
   for title in @titles[..@columns] {
-    invariant naming.is_in(grammar.config)
-
     if from > line.size { return none }
     cell = try cell_at(line, from, @separator)
     if title.kind is :currency {

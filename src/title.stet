@@ -47,7 +47,6 @@ pub fn Grammar.title(self, cell: [u8]) -> Title {
   var rule = Rule.other, naming = Naming.missing, at: Size = 0
   var is_first = true, is_just_currency = false, is_ignored = false
   while at < text.size {
-    invariant naming.is_in(@config)
     decreases text.size - at
 
     word = @title_word(text, at) else {

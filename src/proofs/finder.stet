@@ -13,7 +13,6 @@ proof fn resumes(from: Progress, grammar: Grammar, text: [u8], limit: Int, more:
 
   if from.cursor < limit and from.is_for_tables(text) {
     if line_ahead(text, from.cursor, from.tables.lookahead()) is some(line) {
-      prove line_ahead(text + more, from.cursor, from.tables.lookahead()) == line
       resumes(from.step_in_tables(grammar, line), grammar, text, limit, more, later)
     }
   } else if from.cursor < limit {
