@@ -131,3 +131,10 @@ test between_currencies {
   "USD;5;$6;EUR"     => "2: 5 = [COP] unreadable; 3: $6 = COP unreadable"
   "USD;5;;US$9"      => "2: 5 = [COP] unreadable"
 }
+
+test "a report's name starts no table, though it's padded with separators" {
+  name = each("Liquidación de ventas enero 2027;;", ";Liquidación de ventas;")
+  text = "{name}\nNIT 900.123.456-7;;\nPedido;Cliente;Valor\n4471;Ana;45000\n4472;Luis;12000\n"
+  expect read(text.replace(";", each(";", ",", "\t")))
+    == ["3: 45000 = [COP] 45000.00", "3: 12000 = [COP] 12000.00"]
+}
