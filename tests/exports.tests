@@ -1,9 +1,11 @@
-import spotter { Config }
+import random { Rng }
+import spotter { Config, Span }
 
-import ../bench/exports { spreadsheet }
+import ../bench/exports { Export, spreadsheet }
 
-test "each money cell of an export gives one amount, as its writer meant it" (seed: u64) {
-  made = spreadsheet(seed, each("\t", ";", "|", ","), 40)
+const separators: List<Text> = ["\t", ";", "|", ","]
+
+fn expect_as_meant(made: Export) {
   found = spotter.scan(made.text, Config { reads_tables: true }).amounts
   expect found.map(amount => amount.span) == made.amounts.map(written => written.cell)
   for i, amount in found {
@@ -24,4 +26,47 @@ test "each money cell of an export gives one amount, as its writer meant it" (se
       :unreadable => panic("{amount.span} is unreadable")
     }
   }
+}
+
+fn pick(edit rng: Rng, choices: [Text]) -> Text { choices[rng.below(choices.size)] }
+
+// Adds text, and moves the amounts that follow it.
+fn insert(edit made: Export, at: Size, text: Str) {
+  made.text.insert(at, text)
+  for edit written in made.amounts {
+    Span { start, end } = written.cell
+    if start >= at {
+      written.cell = Span { start: start + text.size, end: end + text.size }
+    }
+  }
+}
+
+const captions: List<Text> = [
+  "Liquidación de ventas enero 2027",
+  "Total USD",
+  `"Propinas; norte, sur"`,
+  "Devoluciones",
+  "€",
+]
+
+// A line as a spreadsheet writes it, with this text in any cell but the last.
+fn padded(edit rng: Rng, text: Str, width: Size, separator: Str) -> Text {
+  var cells = List.filled_by(width, _ => pick(edit rng, ["", "", "", " ", "\u{a0}", `""`, `" "`]))
+  cells[rng.below(width - 1)] = text
+  cells.join(separator)
+}
+
+test "each money cell of an export gives one amount, as its writer meant it" (seed: u64) {
+  expect_as_meant(spreadsheet(seed, each(separators), 40))
+}
+
+test "the captions above an export change none of its amounts" (seed: u64) {
+  separator = each(separators)
+  var rng = random.new(seed), made = spreadsheet(seed, separator, 3)
+  for _ in 0..=rng.below(3) {
+    (caption, width) = (pick(edit rng, captions), 2 + rng.below(8))
+    insert(edit made, 0, "{padded(edit rng, caption, width, separator)}\r\n")
+  }
+
+  expect_as_meant(made)
 }
