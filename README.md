@@ -137,8 +137,11 @@ With `Config { reads_tables: true }`, or the demo's `--tables`, an export is rea
 
 A line's separator is the first of tab, `;`, `|` and comma that splits it. It starts a table if it
 has 2 to 64 cells, a money title, no amount as plain text, and a letter in each cell that has a
-digit. Cells may be quoted as in CSV. A blank line ends the table, and a line without the separator
-is plain text. A row with the wrong number of cells, an unclosed quote or over 4,096 bytes is broken.
+digit. It doesn't if its last cell is empty and only one cell has text, like the report's name in
+`Liquidación de ventas;;`.
+
+Cells may be quoted as in CSV. A blank line ends the table, and a line without the separator is
+plain text. A row with the wrong number of cells, an unclosed quote or over 4,096 bytes is broken.
 If it has a digit, it's one unreadable amount with no column, and the table goes on.
 
 A title's whole words match in any case, unless they need capitals, and `_` parts words. The word
@@ -179,6 +182,8 @@ sign or name, the amount is unreadable, in the home currency.
 - A title's words can mislead. `Peso` is money, `Total pedidos` is codes, and `Ventas (millones)`
   scales nothing. So can prose that looks like titles: `Hola, este es el total` starts a table, and
   the lines with a comma that follow it are then rows.
+- A report's name can still start a table if it's in the last cell, or if a second cell has text, as
+  in `Ventas;enero;`. So can `Ventas | enero,,`, whose separator is `|`.
 - In a table, a line of over 65,536 bytes is a broken row even without the separator.
 
 ## What's proved

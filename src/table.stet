@@ -29,6 +29,7 @@ fn layout_of(grammar: Grammar, line: [u8]) -> Layout? {
   if line.size > longest_row { return none }
   separator = try separator_of(line)
   var titles = [Title {}; most_columns], columns: Size = 0, from: Size = 0
+  var filled: Size = 0, ends_in_text = false
   while from <= line.size {
     decreases most_columns - columns
 
@@ -36,10 +37,14 @@ fn layout_of(grammar: Grammar, line: [u8]) -> Layout? {
     text = line[cell.start..cell.end]
     if columns == most_columns or (has_digit(text) and not has_letter(text)) { return none }
     titles[columns] = grammar.title(text)
+    (filled, ends_in_text) = (filled + Int(not text.is_empty()), not text.is_empty())
     (columns, from) = (columns + 1, cell.stop + 1)
   }
 
+  // A spreadsheet pads a report's name with empty cells.
+  is_caption = filled == 1 and not ends_in_text
   starts_table = columns >= 2
+    and not is_caption
     and titles[..columns].any(title => title.kind is :money)
     and grammar.next_amount(line, -1, Context {}) is none
 

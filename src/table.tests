@@ -40,7 +40,10 @@ fn starts_table(line: Str) -> Bool {
 }
 
 test starts_table {
-  "valor,"                 => true
+  ",valor"                 => true
+  "valor,nota,"            => true
+  "valor,"                 => false
+  `,valor," "`             => false
   "Local 2,Ventas 2027,ñ1" => true
   "valor"                  => false
   "id,nota,moneda"         => false
@@ -51,6 +54,6 @@ test starts_table {
 }
 
 test "titles have at most 64 cells and 4,096 bytes" {
-  expect starts_table("valor" + ",".repeat(63)) and not starts_table("valor" + ",".repeat(64))
-  expect starts_table("valor,".pad_end(4096)) and not starts_table("valor,".pad_end(4097))
+  expect starts_table(",".repeat(63) + "valor") and not starts_table(",".repeat(64) + "valor")
+  expect starts_table(",valor".pad_end(4096)) and not starts_table(",valor".pad_end(4097))
 }
