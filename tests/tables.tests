@@ -138,3 +138,8 @@ test "a report's name starts no table, though it's padded with separators" {
   expect read(text.replace(";", each(";", ",", "\t")))
     == ["3: 45000 = [COP] 45000.00", "3: 12000 = [COP] 12000.00"]
 }
+
+test "a line of tabs is an empty row, and a line with nothing on it ends the table" {
+  expect read("Pedido\tValor\n4471\t45000\n\t\n4472\t12000\n\n4473\t8000\n")
+    == ["2: 45000 = [COP] 45000.00", "2: 12000 = [COP] 12000.00"]
+}
