@@ -70,3 +70,16 @@ test "the captions above an export change none of its amounts" (seed: u64) {
 
   expect_as_meant(made)
 }
+
+test "empty rows change none of an export's amounts, whatever its separator" (seed: u64) {
+  separator = each(separators)
+  var rng = random.new(seed), made = spreadsheet(seed, separator, 6)
+  for _ in 0..=rng.below(6) {
+    from = rng.below(made.text.size)
+    next_line = from + made.text.bytes[from..].find_or_end('\n') + 1
+    width = 2 + rng.below(8)
+    insert(edit made, next_line, "{padded(edit rng, "", width, separator)}\r\n")
+  }
+
+  expect_as_meant(made)
+}
