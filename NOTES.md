@@ -7,8 +7,6 @@
 - **Does a row's currency reach its text and code cells?** It does, and so does a title's, so
   `propina $2` is dollars in a row that says USD. It makes no amount or evidence there that a line
   by itself wouldn't have, so that the date `15.03` settles nothing.
-- **Is a line of only tabs blank where tabs are the separator?** It is, so it ends the table, though
-  `,,` and `;;` are empty rows.
 - **Is `"Bono, $5"` a line without the separator?** No, it's a row of one cell and so is broken.
   Otherwise `"4471,45000"` would vanish.
 - **Should a title's scale count?** It doesn't, so `45` under `Ventas (millones)` is 45 pesos.

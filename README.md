@@ -140,9 +140,10 @@ has 2 to 64 cells, a money title, no amount as plain text, and a letter in each 
 digit. It doesn't if its last cell is empty and only one cell has text, like the report's name in
 `Liquidación de ventas;;`.
 
-Cells may be quoted as in CSV. A blank line ends the table, and a line without the separator is
-plain text. A row with the wrong number of cells, an unclosed quote or over 4,096 bytes is broken.
-If it has a digit, it's one unreadable amount with no column, and the table goes on.
+Cells may be quoted as in CSV. A blank line ends the table, but where tabs are the separator, one
+that has a tab is an empty row. A line without the separator is plain text. A row with the wrong
+number of cells, an unclosed quote or over 4,096 bytes is broken. If it has a digit, it's one
+unreadable amount with no column, and the table goes on.
 
 A title's whole words match in any case, unless they need capitals, and `_` parts words. The word
 after "por" or "per" is ignored. The first rule that applies decides.

@@ -254,7 +254,8 @@ fn Tables.start_line(edit self, grammar: Grammar, ahead: [u8]) -> Size {
   if @layout.columns == 0 {
     if layout_of(grammar, line) is some(layout) { @layout = layout }
   } else if line.size <= longest_wait and skip_blanks(line, 0) == line.size {
-    @layout = no_table
+    // Where tabs are the separator, a blank line that has one is an empty row.
+    if not line.has(@layout.separator) { @layout = no_table }
   } else if line.size > longest_wait or line.has(@layout.separator) {
     row = @layout.open_row(grammar, line) else {
       @stage = :broken(Passed {})

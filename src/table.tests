@@ -28,7 +28,8 @@ test follow {
   "id,valor\n1;2\n1,2"                => "text / text / 2"
   "id,valor\n,\n1,2"                  => "text /  / 2"
   "id,valor\n \t\r\n1,2"              => "text / text / text"
-  "id\tvalor\n\t\n1\t2"               => "text / text / text"
+  "id\tvalor\n\t\n1\t2"               => "text / text / 2"
+  "id\tvalor\n \n1\t2"                => "text / text / text"
   "id,valor\nvalor,id\n1,2"           => "text /  / 2"
   "id,valor\n 1,2,3 \r\na,b,c\n1,2"   => "text /  1,2,3  /  / 2"
   "id,valor\n\"1,2\"\n\"1,2\n\"1"     => `text / "1,2" / "1,2 / text`
