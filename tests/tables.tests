@@ -143,3 +143,28 @@ test "a line of tabs is an empty row, and a line with nothing on it ends the tab
   expect read("Pedido\tValor\n4471\t45000\n\t\n4472\t12000\n\n4473\t8000\n")
     == ["2: 45000 = [COP] 45000.00", "2: 12000 = [COP] 12000.00"]
 }
+
+test "titles after an empty row give the rows below their own currency" {
+  text = "Pedido;Valor COP\n4471;45.000\n;\nPedido;Valor USD\n4472;12.50\n"
+  expect read(text.replace(";", each(";", "\t")))
+    == ["2: 45.000 = COP 45000.00 or 45.00 (no_evidence)", "2: 12.50 = USD 12.50"]
+}
+
+test "titles after any gap replace the old ones" {
+  gap = "{each("", ";\n")}{each(";", `"";""`, "Devoluciones;", "Devoluciones")}"
+  expect read("Pedido;Valor COP\n4471;45.000\n{gap}\nValor USD;Pedido\n12.50;4472\n")
+    == ["2: 45.000 = COP 45000.00 or 45.00 (no_evidence)", "1: 12.50 = USD 12.50"]
+}
+
+test "a row with a figure in a money cell stays a row after a gap" {
+  text = "Concepto;Valor USD\nVentas;900\n;\nDescuento;$ -\nComisión;N/A\nDeducciones;\n"
+    + "Propina;45 aprox\n;\nTotal;855\n"
+
+  expect read(text)
+    == ["2: 900 = USD 900.00", "2: 45 aprox = USD unreadable", "2: 855 = USD 855.00"]
+}
+
+test "new titles bring their own separator, and the document's evidence is kept" {
+  expect read("Pedido;Valor\n4471;45.000\nPropinas del mes\norder,city,tip\n4472,Cali,\"3,50\"\n")
+    == ["2: 45.000 = [COP] 45000.00 (evidence at 68..72)", "3: 3,50 = [COP] 3.50"]
+}
