@@ -18,6 +18,8 @@ table Field | title: Str {
   fee       | "Tarifa por hora (USD)"
 }
 
+pub const export_width = Field.all.size
+
 // What goes before and after the digits, what that multiplies them by, and what it names.
 const forms: List<(Text, Text, Int, Currency?)> = [
   ("", "", 1, none),

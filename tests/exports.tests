@@ -1,7 +1,7 @@
 import random { Rng }
 import spotter { Config, Span }
 
-import ../bench/exports { Export, spreadsheet }
+import ../bench/exports { Export, export_width, spreadsheet }
 
 const separators: List<Text> = ["\t", ";", "|", ","]
 
@@ -79,6 +79,27 @@ test "empty rows change none of an export's amounts, whatever its separator" (se
     next_line = from + made.text.bytes[from..].find_or_end('\n') + 1
     width = 2 + rng.below(8)
     insert(edit made, next_line, "{padded(edit rng, "", width, separator)}\r\n")
+  }
+
+  expect_as_meant(made)
+}
+
+test "each section of an export is read by its own titles, whatever came before" (seed: u64) {
+  var rng = random.new(seed), made = Export {}
+  for section in 0..4 {
+    separator = pick(edit rng, separators)
+    var next = spreadsheet(seed +% u64(section), separator, rng.below(3))
+    insert(edit next, 0, made.text)
+    made = Export { text: next.text, amounts: made.amounts + next.amounts }
+    for _ in 0..=rng.below(2) {
+      gap = match rng.below(3) {
+        0 => "Propinas del mes"
+        1 => padded(edit rng, "", export_width, separator)
+        else => padded(edit rng, pick(edit rng, captions), export_width, separator)
+      }
+
+      made.text.add("{gap}\r\n")
+    }
   }
 
   expect_as_meant(made)
