@@ -1,15 +1,12 @@
 # Notes
 
 ## Open questions about the spec
-- **What is a table's line of over 65,536 bytes that has no separator?** A broken row. It should
-  read as plain text, but a separator at its very end would make all of it one unreadable amount,
-  and fixed memory can't hold every line until that's known.
-- **Does a row's currency reach its text and code cells?** It does, and so does a title's, so
-  `propina $2` is dollars in a row that says USD. It makes no amount or evidence there that a line
-  by itself wouldn't have, so that the date `15.03` settles nothing.
-- **Is `"Bono, $5"` a line without the separator?** No, it's a row of one cell and so is broken.
-  Otherwise `"4471,45000"` would vanish.
-- **Should a title's scale count?** It doesn't, so `45` under `Ventas (millones)` is 45 pesos.
+- **Is an empty row with the wrong number of cells a gap?** `;` under three titles isn't, as it's
+  broken, so titles after it are a row. But in a table of tabs, any blank line with a tab is an
+  empty row and a gap, so that the titles after it aren't missed.
+- **Should `Pedido;Ventas 2027 USD` replace `Pedido;Ventas 2026 COP` after a gap?** It doesn't, as
+  it has a digit in a money cell. That cell is unreadable, and the dollars below are read as pesos.
+  `Pedido;€` stays a row too, with no warning.
 
 ## Rules that must always hold
 1. An amount with two possible values is never guessed. It's settled by a decisive amount of the
@@ -26,6 +23,7 @@
 7. Padding on either side of a heading's colon changes nothing but byte positions.
 8. Each money cell with a digit gives exactly one amount, within that cell, unless its whole row is
    reported unreadable.
+9. Titles that have been replaced say nothing about any later cell.
 
 ## Other rules
 - Currencies with the same code share their evidence, even if they're given different decimals.
@@ -91,6 +89,11 @@
   ended or is too long to be titles, or inside a table until it passes 65,536 bytes.
 - A row's 4,096 bytes, and a broken row's positions, leave out its line end and a byte order mark.
   A broken row has no sign.
+- A separator inside quotes is still in its line, so `"Bono, $5"` in a table of commas is a broken
+  row, and no gap. A line without the separator is a gap even if it's long enough to be broken.
+- A cell with only blanks, quoted or not, is empty. A line of titles is never a gap, even `,valor`.
+- A title's or a row's currency reaches text and code cells, so `propina $2` is dollars in a row that
+  says USD. It makes no amount or evidence there that a line by itself wouldn't have.
 - A quote only opens at the start of a cell, and blanks just inside the quotes are dropped too. If
   more follows the closing quote, as in `"45"000`, the quotes are part of the cell.
 - A separator doesn't split titles from inside another's quoted cell, so `id,"valor; neto"` has

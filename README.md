@@ -145,6 +145,12 @@ that has a tab is an empty row. A line without the separator is plain text. A ro
 number of cells, an unclosed quote or over 4,096 bytes is broken. If it has a digit, it's one
 unreadable amount with no column, and the table goes on.
 
+A line in a table is a gap if it lacks the separator, or is an unbroken row with text in at most one
+cell, like `;` or `Devoluciones;`. If the line just after a gap would start a table, it does. Its
+separator and titles replace the old ones, and the document's evidence is kept. But that line stays
+a row if, by the old titles, it's unbroken and has a money cell with a digit, or with text but no
+letter, like `$ -`.
+
 A title's whole words match in any case, unless they need capitals, and `_` parts words. The word
 after "por" or "per" is ignored. The first rule that applies decides.
 
@@ -179,7 +185,12 @@ sign or name, the amount is unreadable, in the home currency.
 - Outside a table, the comma in `4471,45000.50` is read as part of a number.
 - Columns that are lined up with spaces aren't tables.
 - Cells can't span lines.
-- Rows after a blank line need new titles.
+- Rows after a blank line that ends a table need new titles.
+- Titles with no gap before them are a row, or plain text if they lack the separator. A broken row
+  that has the separator is no gap, even `;` under three titles.
+- A row such as `Descuento;N/A` just after a gap is taken for titles.
+- Titles after a gap are taken for a row if one like `Ventas 2027` or `€` falls in an old money
+  column, and the number of columns is the same.
 - A title's words can mislead. `Peso` is money, `Total pedidos` is codes, and `Ventas (millones)`
   scales nothing. So can prose that looks like titles: `Hola, este es el total` starts a table, and
   the lines with a comma that follow it are then rows.

@@ -1,5 +1,8 @@
 // Follows a document's lines into and out of tables, and finds the amounts in their rows. Any other
 // line is left for the finder to read as plain text.
+//
+// A line in a table is a gap if it lacks the separator, or is an unbroken row with text in at most
+// one cell. New titles may follow a gap.
 
 part proofs/table
 
@@ -58,6 +61,7 @@ spec fn Layout.is_in(self, config: Config) -> Bool {
 // How far a row of `size` bytes has been read.
 type Row {
   size: Size,
+  is_gap: Bool,
 
   // What its currency cells name.
   naming: Naming,
@@ -74,7 +78,7 @@ fn Layout.open_row(self, grammar: Grammar, line: [u8]) -> Row? {
   claim if result is some(row) { row.naming.is_in(grammar.config) }
 
   if line.size > longest_row { return none }
-  var naming = Naming.missing, from: Size = 0
+  var naming = Naming.missing, filled: Size = 0, from: Size = 0
   for title in @titles[..@columns] {
     if from > line.size { return none }
     cell = try cell_at(line, from, @separator)
@@ -82,11 +86,26 @@ fn Layout.open_row(self, grammar: Grammar, line: [u8]) -> Row? {
       naming = naming.together_with(grammar.currency_cell(line[cell.start..cell.end]))
     }
 
-    from = cell.stop + 1
+    (filled, from) = (filled + Int(cell.start < cell.end), cell.stop + 1)
   }
 
   if from <= line.size { return none }
-  Row { size: line.size, naming, column: 1, cell: try cell_at(line, 0, @separator) }
+  first = try cell_at(line, 0, @separator)
+  Row { size: line.size, is_gap: filled <= 1, naming, column: 1, cell: first }
+}
+
+// Whether a line is a row even if it looks like titles. It has to be unbroken, and have a money
+// cell with a digit, or with text but no letter, like "$ -".
+fn Layout.keeps_as_row(self, grammar: Grammar, line: [u8]) -> Bool {
+  var row = @open_row(grammar, line) else return false
+  loop {
+    decreases row.unread()
+
+    text = line[row.cell.start..row.cell.end]
+    is_figure = has_digit(text) or not (text.is_empty() or has_letter(text))
+    if is_figure and @titles[row.column - 1].kind is :money { return true }
+    row = row.next_cell(self, line) else return false
+  }
 }
 
 // Returns the cell's next amount, if it has one, and what's then left of the row, if anything.
@@ -138,12 +157,17 @@ fn Row.next_cell(self, layout: Layout, line: [u8]) -> Row? {
 fn Row.unread(self) -> Int { @size - @cell.start - max(@last_end, 0) }
 
 // The part of a broken row that has passed.
-type Passed { size: Size = 0, has_digit: Bool = false } where size > 0 or not has_digit
+type Passed { size: Size = 0, has_digit: Bool = false, has_separator: Bool = false }
+  where size > 0 or not has_digit
 
-fn Passed.plus(self, bytes: [u8]) -> Passed {
+fn Passed.plus(self, bytes: [u8], separator: u8) -> Passed {
   require @size + bytes.size <= 1 << 56
 
-  Passed { size: @size + bytes.size, has_digit: @has_digit or has_digit(bytes) }
+  Passed {
+    size: @size + bytes.size,
+    has_digit: @has_digit or has_digit(bytes),
+    has_separator: @has_separator or bytes.has(separator),
+  }
 }
 
 type Stage =
@@ -155,7 +179,7 @@ type Stage =
   | row(Row)
   | broken(Passed)
 
-pub type Tables { stage: Stage, layout: Layout, line: [u8; longest_row] }
+pub type Tables { stage: Stage, layout: Layout, follows_gap: Bool = false, line: [u8; longest_row] }
 
 const no_table = Layout { separator: 0, titles: [Title {}; most_columns], columns: 0 }
 
@@ -231,15 +255,16 @@ pub fn Tables.step(edit self, grammar: Grammar, ahead: [u8], position: Int) -> (
     }
     // The last byte is left, as it may be the CR of a line end.
     :broken(passed) if ahead.size == @lookahead() => {
-      @stage = :broken(passed.plus(ahead[..ahead.size - 1]))
+      @stage = :broken(passed.plus(ahead[..ahead.size - 1], @layout.separator))
       (ahead.size - 1, none)
     }
     :broken(passed) => {
-      @stage = :line_start
       rest = without_cr(ahead)
+      line = passed.plus(rest, @layout.separator)
+      (@stage, @follows_gap) = (:line_start, not line.has_separator)
       span = Span { start: position - passed.size, end: position + rest.size }
       whole = Candidate { span, currency: grammar.home, has_sign: false, reading: :unreadable }
-      (ahead.size + 1, if passed.plus(rest).has_digit { some(whole) } else { none })
+      (ahead.size + 1, if line.has_digit { some(whole) } else { none })
     }
   }
 }
@@ -251,23 +276,29 @@ fn Tables.start_line(edit self, grammar: Grammar, ahead: [u8]) -> Size {
 
   start = if ahead.starts_with("\u{feff}") { 3 } else { 0 }
   line = without_cr(ahead[start..])
-  if @layout.columns == 0 {
-    if layout_of(grammar, line) is some(layout) { @layout = layout }
-  } else if line.size <= longest_wait and skip_blanks(line, 0) == line.size {
+  is_in_table = @layout.columns > 0
+  if (@follows_gap or not is_in_table)
+      and layout_of(grammar, line) is some(layout)
+      and not @layout.keeps_as_row(grammar, line) {
+    (@stage, @layout, @follows_gap) = (:text, layout, false)
+    return 0
+  }
+
+  if is_in_table and line.size <= longest_wait and skip_blanks(line, 0) == line.size {
     // Where tabs are the separator, a blank line that has one is an empty row.
     if not line.has(@layout.separator) { @layout = no_table }
-  } else if line.size > longest_wait or line.has(@layout.separator) {
+  } else if is_in_table and (line.size > longest_wait or line.has(@layout.separator)) {
     row = @layout.open_row(grammar, line) else {
       @stage = :broken(Passed {})
       return start
     }
 
     @line[..line.size].copy_from(line)
-    @stage = :row(row)
+    (@stage, @follows_gap) = (:row(row), row.is_gap)
     return start + line.size
   }
 
-  @stage = :text
+  (@stage, @follows_gap) = (:text, true)
   0
 }
 

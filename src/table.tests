@@ -36,6 +36,37 @@ test follow {
   "\u{feff}\"valor\",id\n\u{feff}1,2" => "text / 1"
 }
 
+// Whether titles would replace those of a table with three columns, just after this line.
+fn is_gap(separator: Str, line: Str) -> Bool {
+  follow("id{separator}nota{separator}valor\n{line}\nvalor|id\n7|8").ends_with(" / text / 7")
+}
+
+test is_gap {
+  ",", "Bono $5"       => true
+  ",", `"", ,`         => true
+  ",", ",,900"         => true
+  ",", "Total,,900"    => false
+  ",", ","             => false
+  ",", "Bono,,,"       => false
+  ",", `"Bono, enero"` => false
+  "\t", "\t\t"         => true
+  "\t", " \t"          => true
+}
+
+// What becomes of a line that follows a gap, and of a row after that.
+fn after_gap(line: Str) -> Text { follow("id,valor\n,\n{line}\n7,8").trim_prefix("text /  / ") }
+
+test after_gap {
+  "Descuento,N/A"    => "text / 7"
+  "Ventas 2027,id"   => "text / 7"
+  "$,id"             => "text / 7"
+  ",valor\nvalor,id" => "text /  / 8"
+  "valor,local 2,id" => "text / 7,8"
+  "valor,local 2"    => "local 2 / 8"
+  "Descuento,$ -"    => " / 8"
+  "Nombre,Ciudad"    => " / 8"
+}
+
 fn starts_table(line: Str) -> Bool {
   layout_of(Grammar.new(Config { reads_tables: true }), line) is not none
 }

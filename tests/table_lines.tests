@@ -49,6 +49,14 @@ test "a long line without the separator is plain text, as far as it can be held"
   expect read("nota;valor\n" + "$5 ".pad_end(65_537, 'x')) == ["0 65537 [COP] unreadable"]
 }
 
+test "titles may follow a line of any length, so long as it lacks the separator" {
+  size = each(4097, 65_537, 140_000)
+  (line, column) =
+    each(("x".repeat(size), 1), (";".pad_start(size, 'x'), 2), (";".pad_end(size, 'x'), 2))
+
+  expect read("nota;valor\n;\n{line}\nvalor;nota\n9;9") == ["{column} 1 [COP] 9.00"]
+}
+
 test "a long blank line ends a table" {
   expect read("nota;valor\n{" ".repeat(5000)}\nx;9").is_empty()
 }
@@ -75,8 +83,11 @@ test "a row's amounts come out when it ends, and a long line of prose doesn't wa
 test "lines that aren't rows read as they do with tables off" (seed: u64) {
   lines = jumble(seed, 10_000)
 
-  // A cell with a bare number keeps each line from being titles. None of them has a semicolon.
-  text = each(lines.replace("\n", "\t7\n") + "\t7", "nota;valor\nx{lines.replace("\n", "x\n")}")
+  // A cell with a bare number keeps a line from being titles, and so does a full row before it.
+  // None of the lines has a semicolon.
+  numbered = lines.replace("\n", "\t7\n") + "\t7"
+  between_rows = "nota;valor\nx{lines.replace("\n", "x\nx;x\n")}"
+  text = each(numbered, "nota;valor\n{numbered}", between_rows)
   expect spotter.scan(text, tables) == spotter.scan(text)
 }
 

@@ -168,3 +168,14 @@ test "new titles bring their own separator, and the document's evidence is kept"
   expect read("Pedido;Valor\n4471;45.000\nPropinas del mes\norder,city,tip\n4472,Cali,\"3,50\"\n")
     == ["2: 45.000 = [COP] 45000.00 (evidence at 68..72)", "3: 3,50 = [COP] 3.50"]
 }
+
+test "a gap is read by the old titles" {
+  (gap, amount) = each(
+    (";900;", "2: 900 = USD 900.00"),
+    (";Ventas 2027;", "2: Ventas 2027 = USD unreadable"),
+    ("Bono $5", "$5 = COP 5.00"),
+  )
+
+  expect read("Pedido;Valor USD;Nota\n{gap}\nValor EUR;Pedido\n7;4472\n")
+    == [amount, "1: 7 = EUR 7.00"]
+}
