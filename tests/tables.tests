@@ -179,3 +179,14 @@ test "a gap is read by the old titles" {
   expect read("Pedido;Valor USD;Nota\n{gap}\nValor EUR;Pedido\n7;4472\n")
     == [amount, "1: 7 = EUR 7.00"]
 }
+
+test "a currency column's title may say that it's a code or a type" {
+  title = each("currency_code", "Tipo de moneda", "CÓDIGO DIVISA")
+  expect read("order_id,amount,{title}\n1,12.50,USD\n2,45.000,COP\n")
+    == ["2: 12.50 = USD 12.50", "2: 45.000 = COP 45000.00 or 45.00 (no_evidence)"]
+}
+
+test "other titles that speak of a currency make no currency column" {
+  expect read("Valor moneda local;Currency rate;Tipo\n900;4150;USD\n\n,valor\n0,700\n")
+    == ["1: 900 = [COP] 900.00", "2: 700 = [COP] 700.00"]
+}
