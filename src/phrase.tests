@@ -1,3 +1,5 @@
+import random
+
 import ./config { Word, cop, usd }
 import ./number { Convention }
 
@@ -17,6 +19,29 @@ test "the first rule that applies to a title decides" {
   )
 
   for text in titles.split('|') { expect (text, grammar.title(text).kind) == (text, kind) }
+}
+
+test "words for a currency and its code make a currency column, until any other joins them" (
+  seed: u64,
+) {
+  grammar = Grammar.new(tables)
+  nouns = "moneda Moneda divisa DIVISA currency Currency".words().list()
+  qualifiers = "tipo Tipo de DE código CÓDIGO CóDIGO codigo code Code ISO iso".words().list()
+  others = "local rate tipos del monedas isoñ 4217 por valor fee pedido ID % # $ € USD"
+  var rng = random.new(seed)
+  between = [" ", "_", " - ", "/", "\u{a0}", ": "][rng.below(6)]
+  var words = List.filled_by(rng.below(4), _ => qualifiers[rng.below(qualifiers.size)])
+  expect grammar.title(words.join(between)) == Title { kind: :text }
+
+  for _ in 0..=rng.below(2) { words.push(nouns[rng.below(nouns.size)]) }
+  rng.shuffle(edit words)
+  expect grammar.title(words.join(between)) == Title { kind: :currency }
+
+  for other in others.words() {
+    var longer = copy words
+    longer.insert(rng.below(words.size + 1), other)
+    expect grammar.title(longer.join(between)) == grammar.title(other)
+  }
 }
 
 fn title_names(text: Str) -> Naming { Grammar.new(tables).title(text).naming }
