@@ -99,7 +99,8 @@
 - A separator doesn't split titles from inside another's quoted cell, so `id,"valor; neto"` has
   commas.
 - A word that needs capitals needs them in a title too, so `valor_pen` names no currency. A `$`
-  makes a money title. Punctuation doesn't count against "just", so `Moneda:` is a currency column.
+  makes a money title. Punctuation is no word, so `Moneda (ISO):` and `Moneda / Currency` are
+  currency columns, but `Moneda ($)` is money. "ISO" doesn't need capitals.
 - A money cell's marks are `,oo`, a plus before the amount, and `=`, `.-`, `,-`, CR, DB or DR after
   it. Its amount has the positions that it would have in plain text. `.50` reads as `$.50`. A dash
   or a bracket that makes no negative, as in `- 500` and `(500`, makes the cell unreadable.

@@ -156,7 +156,7 @@ after "por" or "per" is ignored. The first rule that applies decides.
 
 | | The title has | Its cells hold |
 |-|-|-|
-| 1 | Just "moneda", "divisa" or "currency" | A currency |
+| 1 | "Moneda", "divisa" or "currency", and no other words but tipo, de, código, codigo, code and ISO | A currency |
 | 2 | A unit such as `%`, or cantidad, quantity, fecha, date or ID | Codes |
 | 3 | A currency's sign or name, or a word like "total" or "valor" | Money |
 | 4 | A label, like "pedido" | Codes |

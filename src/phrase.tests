@@ -8,14 +8,14 @@ const tables = Config { reads_tables: true }
 test "the first rule that applies to a title decides" {
   grammar = Grammar.new(tables)
   (kind, titles) = each(
-    (Kind.currency, "moneda|DIVISA|Currency|Moneda:|_currency"),
+    (Kind.currency, "moneda|DIVISA|Currency|Moneda:|_currency|currency_code|Tipo moneda"),
     (Kind.codes, "Comisión %|IVA 19%|Peso (kg)|Total pedidos|Cantidad USD|total_quantity"),
     (Kind.codes, "Fecha valor|balance date|amount_id|Pedido|N°|#|Factura IVA|order_fee"),
     (Kind.money, "$|USD|dólares|Valor M/L|Total pedido|Factura (COP)|Valor moneda|Moneda €"),
     (Kind.money, "Precio|tarifa|COMISIÓN|comision|propina|descuento|ventas|iva|neto|Débito|debito"),
     (Kind.money, "crédito|CREDITO|unit_price|fee|tip|tax|gross|net|debit|credit"),
     (Kind.money, "Tarifa por hora|fee_per_order|Precio POR  kg|Ventas por fecha|Por pagar total"),
-    (Kind.text, "|Nota|tipo|internet|valores|valor2|añonet|currency_code|Tipo moneda|por valor"),
+    (Kind.text, "|Nota|tipo|internet|valores|valor2|añonet|por valor"),
   )
 
   for text in titles.split('|') { expect (text, grammar.title(text).kind) == (text, kind) }

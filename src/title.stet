@@ -44,8 +44,9 @@ pub fn Grammar.title(self, cell: [u8]) -> Title {
   }
 
   text = spaced[..cell.size]
-  var rule = Rule.other, naming = Naming.missing, at: Size = 0
-  var is_first = true, is_just_currency = false, is_ignored = false
+  if @is_currency_title(text) { return Title { kind: :currency } }
+
+  var rule = Rule.other, naming = Naming.missing, at: Size = 0, is_ignored = false
   while at < text.size {
     decreases text.size - at
 
@@ -59,17 +60,38 @@ pub fn Grammar.title(self, cell: [u8]) -> Title {
       naming = naming.together_with(word.naming)
     }
 
-    is_just_currency = is_first and means_currency(text[at..word.end])
-    (at, is_first, is_ignored) = (word.end, false, word.is_per)
+    (at, is_ignored) = (word.end, word.is_per)
   }
 
-  Title { kind: if is_just_currency { :currency } else { rule.kind }, naming }
+  Title { kind: rule.kind, naming }
 }
 
-fn means_currency(word: [u8]) -> Bool {
-  word.equals_no_case_ascii("moneda")
-    or word.equals_no_case_ascii("divisa")
-    or word.equals_no_case_ascii("currency")
+// Only ASCII's case is ignored in these, so "código" is given with both cases of its accent.
+const currency_words: List<Text> = ["moneda", "divisa", "currency"]
+const qualifiers: List<Text> = ["tipo", "de", "código", "CÓDIGO", "codigo", "code", "ISO"]
+
+// Whether it has a word for currency, and no other words but qualifiers.
+fn Grammar.is_currency_title(self, text: [u8]) -> Bool {
+  var has_currency_word = false, at: Size = 0
+  while at < text.size {
+    decreases text.size - at
+
+    word = text[at..skip_word(text, at)]
+    if is_one_of(currency_words, word) {
+      has_currency_word = true
+    } else if not is_one_of(qualifiers, word) {
+      // A sign such as $ or % is a word too.
+      if not word.is_empty() or @title_word(text, at) is not none { return false }
+    }
+
+    at += max(word.size, 1)
+  }
+
+  has_currency_word
+}
+
+fn is_one_of(spellings: [Text], word: [u8]) -> Bool {
+  spellings.any(spelling => word.equals_no_case_ascii(spelling))
 }
 
 type TitleWord { end: Size, rule: Rule, naming: Naming, is_per: Bool }
