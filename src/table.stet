@@ -31,27 +31,42 @@ fn layout_of(grammar: Grammar, line: [u8]) -> Layout? {
 
   if line.size > longest_row { return none }
   separator = try separator_of(line)
+  if not has_shape_of_titles(line, separator) { return none }
+
   var titles = [Title {}; most_columns], columns: Size = 0, from: Size = 0
-  var filled: Size = 0, ends_in_text = false
   while from <= line.size {
     decreases most_columns - columns
 
+    if columns == most_columns { return none }
     cell = try cell_at(line, from, separator)
-    text = line[cell.start..cell.end]
-    if columns == most_columns or (has_digit(text) and not has_letter(text)) { return none }
-    titles[columns] = grammar.title(text)
-    (filled, ends_in_text) = (filled + Int(not text.is_empty()), not text.is_empty())
+    titles[columns] = grammar.title(line[cell.start..cell.end])
     (columns, from) = (columns + 1, cell.stop + 1)
   }
 
-  // A spreadsheet pads a report's name with empty cells.
-  is_caption = filled == 1 and not ends_in_text
   starts_table = columns >= 2
-    and not is_caption
     and titles[..columns].any(title => title.kind is :money)
     and grammar.next_amount(line, -1, Context {}) is none
 
   if starts_table { Layout { separator, titles, columns } } else { none }
+}
+
+// What can be told without looking up any words, which is much slower.
+fn has_shape_of_titles(line: [u8], separator: u8) -> Bool {
+  require line.size <= longest_row
+
+  var filled: Size = 0, ends_in_text = false, from: Size = 0
+  while from <= line.size {
+    decreases line.size + 1 - from
+
+    cell = cell_at(line, from, separator) else return false
+    text = line[cell.start..cell.end]
+    if not has_letter(text) and has_digit(text) { return false }
+    ends_in_text = not text.is_empty()
+    (filled, from) = (filled + Int(ends_in_text), cell.stop + 1)
+  }
+
+  // A spreadsheet pads a report's name with empty cells.
+  filled >= 2 or ends_in_text
 }
 
 spec fn Layout.is_in(self, config: Config) -> Bool {

@@ -91,7 +91,7 @@ fn Grammar.is_currency_title(self, text: [u8]) -> Bool {
 }
 
 fn is_one_of(spellings: [Text], word: [u8]) -> Bool {
-  spellings.any(spelling => word.equals_no_case_ascii(spelling))
+  spellings.any(spelling => word.size == spelling.size and word.equals_no_case_ascii(spelling))
 }
 
 type TitleWord { end: Size, rule: Rule, naming: Naming, is_per: Bool }
