@@ -233,7 +233,10 @@ digit, unless that sign is alone in brackets.
 
 Reading a row that wasn't found to be broken gives exactly one amount for each money cell with a
 digit, within that cell and with its column's number, and none for a money cell without
-(src/proofs/table.stet). Finding the rows, their cells and their titles is only tested.
+(src/proofs/table.stet). A table's line that has the separator, isn't found to be broken and has a
+money cell with a digit is always read as a row, even after a gap. Starting a line keeps the titles,
+drops them, or replaces all of them and the separator with what that line alone gives. Splitting
+lines into cells, and finding the broken rows, the gaps and the titles, is only tested.
 
 `stet add` lists three calls of `panic`. One is that limit on a document, one is in `Scanner.new`
 for gigabytes of `words`, and one is for an unknown currency, which is proved not to happen.
@@ -245,9 +248,10 @@ number for money, would pass them all. So these are only tested:
   includes passing over dates and order numbers, headings and their padding, labels after "por",
   bank marks, finding `oo`, and the shortcut that skips whole numbers with no sign nearby.
 - When a sign in brackets cancels a label, and that it otherwise makes no amount and no evidence.
-- Which lines are titles, rows or broken rows, how they're split, and what a title means. Also which
-  money cells are readable, that a cell's amount keeps the value that its number was read to have,
-  and that a title's or a row's currency makes no amount and no evidence in a text or a code cell.
+- Which lines are titles, gaps or broken rows, how they're split, and what a title means. That
+  includes when titles are replaced. Also which money cells are readable, that a cell's amount keeps
+  the value that its number was read to have, and that a title's or a row's currency makes no amount
+  and no evidence in a text or a code cell.
 - Finding a word, what each default word means, which currency an amount is in, and which dashes
   and brackets make it negative.
 - Whether the text beside a number makes it unreadable, and whether a sign after it makes it

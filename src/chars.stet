@@ -64,6 +64,7 @@ pub inline fn space_before(text: [u8], at: Size) -> Size {
 // Returns where the spaces and tabs that start here end.
 pub fn skip_blanks(text: [u8], from: Size) -> Size {
   claim from <= result <= max(from, text.size)
+  claim every i in from..result { not text[i].is_digit() }
 
   var at = from
   while at < text.size {

@@ -112,13 +112,20 @@ fn Layout.open_row(self, grammar: Grammar, line: [u8]) -> Row? {
 // Whether a line is a row even if it looks like titles. It has to be unbroken, and have a money
 // cell with a digit, or with text but no letter, like "$ -".
 fn Layout.keeps_as_row(self, grammar: Grammar, line: [u8]) -> Bool {
+  claim if not result and @open_row(grammar, line) is not none {
+    every column: Column { not @has_money_digit(line, column) }
+  }
+
   var row = @open_row(grammar, line) else return false
   loop {
+    invariant row.size == line.size and nth_cell(line, @separator, row.column) == row.cell
+    invariant every column: Column { column >= row.column or not @has_money_digit(line, column) }
     decreases row.unread()
 
     text = line[row.cell.start..row.cell.end]
     is_figure = has_digit(text) or not (text.is_empty() or has_letter(text))
     if is_figure and @titles[row.column - 1].kind is :money { return true }
+    proof cells_end_once(line, @separator, row.column)
     row = row.next_cell(self, line) else return false
   }
 }
@@ -289,8 +296,7 @@ fn Tables.start_line(edit self, grammar: Grammar, ahead: [u8]) -> Size {
   claim @held() <= result <= ahead.size and @work_left() <= 2 * result
   claim if (old self).is_in(grammar.config) { @is_in(grammar.config) }
 
-  start = if ahead.starts_with("\u{feff}") { 3 } else { 0 }
-  line = without_cr(ahead[start..])
+  (start, line) = line_in(ahead)
   is_in_table = @layout.columns > 0
   if (@follows_gap or not is_in_table)
       and layout_of(grammar, line) is some(layout)
@@ -315,6 +321,12 @@ fn Tables.start_line(edit self, grammar: Grammar, ahead: [u8]) -> Size {
 
   (@stage, @follows_gap) = (:text, true)
   0
+}
+
+// Where a line starts after any byte order mark, and its bytes from there.
+fn line_in(ahead: [u8]) -> (Size, [u8]) {
+  start: Size = if ahead.starts_with("\u{feff}") { 3 } else { 0 }
+  (start, without_cr(ahead[start..]))
 }
 
 fn without_cr(line: [u8]) -> [u8] { line[..line.size - Int(line.last() == '\r')] }

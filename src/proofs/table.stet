@@ -46,6 +46,41 @@ spec fn is_all_that_it_gives(amounts: [Candidate], line: [u8], cell: Cell) -> Bo
     }
 }
 
+// An unbroken row with a digit in a money cell is never taken for titles, whatever came before it.
+pub proof fn keeps_money_rows(grammar: Grammar, tables: Tables, ahead: [u8], column: Column) {
+  spec line = line_in(ahead).1
+  spec later = tables.after_starting(grammar, ahead)
+
+  require tables.layout.columns > 0 and line.has(tables.layout.separator)
+  require tables.layout.has_money_digit(line, column)
+
+  claim if tables.layout.open_row(grammar, line) is some(row) {
+    later.stage == :row(row) and later.layout == tables.layout
+  }
+}
+
+// Titles are kept, dropped or replaced as a whole. New ones are just what their line would give
+// outside a table, and no row of the old ones is left to read.
+pub proof fn replaces_titles_entirely(grammar: Grammar, tables: Tables, ahead: [u8]) {
+  spec later = tables.after_starting(grammar, ahead)
+
+  claim later.layout == tables.layout
+    or later.layout == no_table
+    or (layout_of(grammar, line_in(ahead).1) == later.layout and later.stage is :text)
+}
+
+spec fn Tables.after_starting(self, grammar: Grammar, ahead: [u8]) -> Tables {
+  var later = self
+  _ = later.start_line(grammar, ahead)
+  later
+}
+
+spec fn Layout.has_money_digit(self, line: [u8], column: Column) -> Bool {
+  @titles[column - 1].kind is :money
+    and nth_cell(line, @separator, column) is some(cell)
+    and any byte in line[cell.start..cell.end] { '0' <= byte <= '9' }
+}
+
 spec fn nth_cell(line: [u8], separator: u8, column: Int) -> Cell? {
   claim if result is some(cell) { cell.stop <= line.size }
 
@@ -60,4 +95,16 @@ proof fn cells_have_no_gaps(line: [u8], separator: u8, earlier: Int, later: Int)
   claim nth_cell(line, separator, later) is none or nth_cell(line, separator, earlier) is not none
 
   if earlier < later { cells_have_no_gaps(line, separator, earlier, later - 1) }
+}
+
+proof fn cells_end_once(line: [u8], separator: u8, column: Column) {
+  claim if nth_cell(line, separator, column + 1) is none {
+    every later in column + 1..=most_columns { nth_cell(line, separator, later) is none }
+  }
+
+  prove every later in column + 1..=most_columns {
+    nth_cell(line, separator, later) is none or nth_cell(line, separator, column + 1) is not none
+  } by {
+    cells_have_no_gaps(line, separator, column + 1, later)
+  }
 }
