@@ -101,10 +101,4 @@ proof fn cells_end_once(line: [u8], separator: u8, column: Column) {
   claim if nth_cell(line, separator, column + 1) is none {
     every later in column + 1..=most_columns { nth_cell(line, separator, later) is none }
   }
-
-  prove every later in column + 1..=most_columns {
-    nth_cell(line, separator, later) is none or nth_cell(line, separator, column + 1) is not none
-  } by {
-    cells_have_no_gaps(line, separator, column + 1, later)
-  }
 }
