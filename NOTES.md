@@ -4,8 +4,8 @@
 - **Is an empty row with the wrong number of cells a gap?** `;` under three titles isn't, as it's
   broken, so titles after it are a row. But in a table of tabs, any blank line with a tab is an
   empty row and a gap, so that the titles after it aren't missed.
-- **Should `Pedido;Ventas 2027 USD` replace `Pedido;Ventas 2026 COP` after a gap?** It doesn't, as
-  it has a digit in a money cell. That cell is unreadable, and the dollars below are read as pesos.
+- **Should `Pedido;Ventas 2027 (USD)` replace `Pedido;Valor COP` after a gap?** It doesn't, as it
+  has a digit in a money cell. That cell is unreadable, and the dollars below are read as pesos.
   `Pedido;€` stays a row too, with no warning.
 
 ## Rules that must always hold

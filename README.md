@@ -188,7 +188,8 @@ sign or name, the amount is unreadable, in the home currency.
 - Rows after a blank line that ends a table need new titles.
 - Titles with no gap before them are a row, or plain text if they lack the separator. A broken row
   that has the separator is no gap, even `;` under three titles.
-- A row such as `Descuento;N/A` just after a gap is taken for titles.
+- A row such as `Descuento;N/A` just after a gap is taken for titles. So is prose that looks like
+  titles, and the old table's rows after it are then plain text if they lack its separator.
 - Titles after a gap are taken for a row if one like `Ventas 2027` or `€` falls in an old money
   column, and the number of columns is the same.
 - A title's words can mislead. `Peso` is money, `Total pedidos` is codes, and `Ventas (millones)`
@@ -266,5 +267,5 @@ On one core, bench/main.stet scans a dense statement at about 100 MB/s, or 1.5 m
 second, and prose at over 10 GB/s. The slowest text that it tries, `5 USD 5 USD …` with no line
 breaks, goes at 4 MB/s. Cut into lines of some 40 amounts, that text goes at 2 MB/s.
 
-With tables on, an export goes at about 50 MB/s. Each line outside a table is tried as titles, so the
-dense statement, or prose with a comma on each line, goes at about 75 MB/s.
+With tables on, an export goes at about 50 MB/s. Each line outside a table or after a gap is tried as
+titles, so the dense statement, or prose with a comma on each line, goes at about 75 MB/s.
