@@ -1,12 +1,11 @@
 # Notes
 
 ## Open questions about the spec
-- **Is an empty row with the wrong number of cells a gap?** `;` under three titles isn't, as it's
-  broken, so titles after it are a row. But in a table of tabs, any blank line with a tab is an
-  empty row and a gap, so that the titles after it aren't missed.
-- **Should `Pedido;Ventas 2027 (USD)` replace `Pedido;Valor COP` after a gap?** It doesn't, as it
-  has a digit in a money cell. That cell is unreadable, and the dollars below are read as pesos.
-  `Pedido;€` stays a row too, with no warning.
+- **Should `45 miles` under `Ventas (miles)` be 45,000?** It's unreadable, as "miles" after a number
+  is everywhere else. The word is only a scale in a title.
+- **Should `mil millones` in a title allow two spaces, a no-break space or a hyphen?** Like any
+  title's phrase, it takes one plain space or `_`. Otherwise only "millones" counts, and the column
+  is a thousand times too small, with no warning. `miles de millones` is then two scales.
 
 ## Rules that must always hold
 1. An amount with two possible values is never guessed. It's settled by a decisive amount of the
@@ -24,6 +23,7 @@
 8. Each money cell with a digit gives exactly one amount, within that cell, unless its whole row is
    reported unreadable.
 9. Titles that have been replaced say nothing about any later cell.
+10. A title's scale multiplies no amount outside its own column, and none in it twice.
 
 ## Other rules
 - Currencies with the same code share their evidence, even if they're given different decimals.
@@ -105,3 +105,9 @@
   it. Its amount has the positions that it would have in plain text. `.50` reads as `$.50`. A dash
   or a bracket that makes no negative, as in `- 500` and `(500`, makes the cell unreadable.
 - An unreadable money cell still has a currency, and any sign or name in it counts as its own.
+- A money title's scale multiplies both values of an ambiguous amount, before either is flagged as
+  too large or as having a fraction. A scaled amount is evidence just as it would be unscaled.
+- A cell is unreadable if its own scale isn't its title's, or if its title has two different scales
+  or "MM", in any case. It keeps the positions, currency and sign that it would have had, and is no
+  evidence.
+- A scale that a title repeats counts once, and all of `por miles de millones` is ignored.
