@@ -3,7 +3,7 @@
 // The text after a number stops at the end of its line, so the scanner needn't wait for the next
 // one.
 
-part prefix, suffix, between, codes, heading, tags, skim, naming, title, cell
+part prefix, suffix, between, codes, heading, tags, skim, naming, scaling, title, cell
 
 import ./chars {
   byte_at, dash_at, dash_before, is_word_at, is_word_before, skip_blanks, skip_blanks_back,

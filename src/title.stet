@@ -3,7 +3,7 @@
 part of phrase
 
 pub type Kind = currency | codes | money | text
-pub data Title { kind: Kind = :text, naming: Naming = :missing }
+pub data Title { kind: Kind = :text, naming: Naming = :missing, scaling: Scaling = :missing }
 
 // The first rule that applies to any of a title's words decides.
 table Rule      | kind: Kind {
@@ -15,7 +15,12 @@ table Rule      | kind: Kind {
 }
 
 // A title is read forward, even for the words that go before a number.
-type TitleWords { leading: Lexicon<Meaning>, codes: Lexicon<Rule>, money: Lexicon<Rule> }
+type TitleWords {
+  leading: Lexicon<Meaning>,
+  codes: Lexicon<Rule>,
+  money: Lexicon<Rule>,
+  scales: Lexicon<Scaling>,
+}
 
 // With tables off they're left empty, so that a scanner is as quick to make as it can be.
 fn TitleWords.new(config: Config, words: [Entry<Meaning>]) -> TitleWords {
@@ -24,6 +29,7 @@ fn TitleWords.new(config: Config, words: [Entry<Meaning>]) -> TitleWords {
     leading: Lexicon.new(words.filter(word => is_on and word.meaning.goes_before()), :forward),
     codes: lexicon_for(:unit_or_code, config.code_titles.filter(_ => is_on)),
     money: lexicon_for(:money_word, config.money_titles.filter(_ => is_on)),
+    scales: Lexicon.new(title_scales.filter(_ => is_on), :forward),
   }
 }
 
@@ -35,6 +41,7 @@ fn lexicon_for(rule: Rule, spellings: [Spelling]) -> Lexicon<Rule> {
 pub fn Grammar.title(self, cell: [u8]) -> Title {
   require cell.size <= longest_row
   claim result.naming.is_in(@config)
+  claim result.kind is :money or result.scaling is :missing
   claim never panics
   claim terminates
 
@@ -47,6 +54,7 @@ pub fn Grammar.title(self, cell: [u8]) -> Title {
   if @is_currency_title(text) { return Title { kind: :currency } }
 
   var rule = Rule.other, naming = Naming.missing, at: Size = 0, is_ignored = false
+  var scaling = Scaling.missing, scale_end: Size = 0
   while at < text.size {
     decreases text.size - at
 
@@ -60,10 +68,16 @@ pub fn Grammar.title(self, cell: [u8]) -> Title {
       naming = naming.together_with(word.naming)
     }
 
+    // A scale's phrase is one word here, but not above, so that it can't change the column's kind.
+    if at >= scale_end and @titles.scales.starting_at(text, at) is some(scale) {
+      if not is_ignored { scaling = scaling.followed_by(scale.meaning) }
+      scale_end = scale.edge
+    }
+
     (at, is_ignored) = (word.end, word.is_per)
   }
 
-  Title { kind: rule.kind, naming }
+  Title { kind: rule.kind, naming, scaling: if rule.kind is :money { scaling } else { :missing } }
 }
 
 // Only ASCII's case is ignored in these, so "código" is given with both cases of its accent.
