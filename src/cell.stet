@@ -3,7 +3,7 @@
 part of phrase
 
 // What a table says of a cell. The default is as for plain text.
-pub data Context { kind: Kind = :text, naming: Naming = :missing }
+pub data Context { kind: Kind = :text, naming: Naming = :missing, scaling: Scaling = :missing }
 
 // Reads a short text as a line by itself, and returns its first amount after the one that ended at
 // `last_end`, which is -1 if there was none.
@@ -54,7 +54,7 @@ fn Grammar.read_number(
 }
 
 // Returns a money cell's one amount. `given` is what its title or its row names.
-pub fn Grammar.money_cell(self, cell: [u8], given: Naming) -> Candidate? {
+pub fn Grammar.money_cell(self, cell: [u8], given: Naming, scaling: Scaling) -> Candidate? {
   require cell.size <= longest_row
   claim (result is not none) == any byte in cell { byte.is_digit() }
   claim if result is some(found) { 0 < found.span.end <= cell.size }
@@ -69,7 +69,7 @@ pub fn Grammar.money_cell(self, cell: [u8], given: Naming) -> Candidate? {
   own = @named_in(cell)
   naming = own.or_else(given)
   has_sign = own is not :missing or naming is :named(_)
-  (found, _) = @read_number(cell, first_digit, -1, Context { kind: :money, naming })
+  (found, _) = @read_number(cell, first_digit, -1, Context { kind: :money, naming, scaling })
   if found is some(amount)
       and own is not :unclear
       and @may_come_before(cell[..amount.span.start])

@@ -159,13 +159,18 @@ pub fn Grammar.amount(
     @config.has_currency(found.currency) and (found.has_sign or found.currency == @config.home)
   }
 
-  // An ambiguous number keeps both values. Each is scaled by the words that follow the number, and
-  // is in the smallest unit of the currency that's reported.
+  // An ambiguous number keeps both values. Each is scaled once, by its title or else the words that
+  // follow the number, and is in the smallest unit of the currency that's reported.
   claim if result is some(found) and found.reading is not :unreadable {
-    zeros = @scale_zeros(beyond) + found.currency.decimals
+    zeros = @zeros_under(context.scaling, beyond) + found.currency.decimals
     (found.reading is :two(_)) == meant.written.is_ambiguous()
       and (meant.has_every_value(found.reading, zeros, is_negative: false)
         or meant.has_every_value(found.reading, zeros, is_negative: true))
+  }
+
+  // No value is given that its own scale or its title's goes against.
+  claim if result is some(found) and @has_doubtful_scale(context.scaling, beyond) {
+    found.reading is :unreadable
   }
 
   // A number that a sign touches is never passed over.
@@ -173,7 +178,7 @@ pub fn Grammar.amount(
 
   // A minus before it is never lost, and it isn't negative without a dash or a bracket.
   claim if result is some(found) and found.reading is not :unreadable {
-    zeros = @scale_zeros(beyond) + found.currency.decimals
+    zeros = @zeros_under(context.scaling, beyond) + found.currency.decimals
     if prefix.lead.has_minus or (prefix.bracketed is none and not has_dash(text)) {
       meant.has_every_value(found.reading, zeros, prefix.lead.has_minus)
     }
@@ -204,6 +209,7 @@ pub fn Grammar.amount(
       or is_word_at(beyond, 0)
       or may_be_cut_at_a_space(prefix, meant, beyond)
       or context.naming is :unclear
+      or @has_doubtful_scale(context.scaling, beyond)
   }
 
   (number, rest) = (bare.with_zero_cents(text), text[zero_cents_size(text)..])
@@ -228,7 +234,11 @@ pub fn Grammar.amount(
 
   naming: Naming = if phrase.sign is :named(named) { :named(named) } else { context.naming }
   currency = @currency_of(naming)
-  var reading = number.reading(scale.zeros + currency.decimals, phrase.is_negative)
+  var reading = if context.scaling.zeros_with(scale) is some(zeros) {
+    number.reading(zeros + currency.decimals, phrase.is_negative)
+  } else {
+    :unreadable
+  }
 
   // Letters that touch the number may change its value, as in $5M.
   has_touching_letters = phrase.after == 0 and is_word_at(rest, 0) and not is_bank_mark_at(rest, 0)

@@ -129,7 +129,7 @@ fn shown(cell: Str, found: Candidate) -> Text {
 
 fn money_under(title: Str, cell: Str) -> Text? {
   grammar = Grammar.new(tables)
-  shown(cell, try grammar.money_cell(cell, grammar.title(title).naming))
+  shown(cell, try grammar.money_cell(cell, grammar.title(title).naming, scaling: :missing))
 }
 
 test money_under {
@@ -158,7 +158,7 @@ test "a money cell that holds anything else is unreadable from end to end" {
     + "2027-01-07|07.01.2027|7 de enero|10:30|5 de|5 mil 500"
 
   for cell in cells.split('|') {
-    expect grammar.money_cell(cell, :missing).map(found => shown(cell, found))
+    expect grammar.money_cell(cell, :missing, scaling: :missing).map(found => shown(cell, found))
       == "{cell} = [COP] unreadable"
   }
 }
@@ -187,7 +187,7 @@ test "a money cell is read as plain text is when a $ touches its first digit" {
       }
 
       span = Span { start, end }
-      found = grammar.money_cell(cell, :named(cop))
+      found = grammar.money_cell(cell, :named(cop), scaling: :missing)
       expect (cell, found) == (cell, some(Candidate { ..signed, span }))
     }
   }

@@ -22,3 +22,23 @@ const title_scales: List<Entry<Scaling>> = [
 fn Scaling.followed_by(self, word: Scaling) -> Scaling {
   if self is :missing or self == word { word } else { :unclear }
 }
+
+// The power of ten of a number with this scale of its own, or none if its title leaves that unsure.
+inline fn Scaling.zeros_with(self, own: Scale) -> u8? {
+  match self {
+    :missing => own.zeros
+    :zeros(zeros) if own.size == 0 or own.zeros == zeros => zeros
+    :zeros(_) | :unclear => none
+  }
+}
+
+// The power of ten of the number that `text` follows. It's the title's if there is one.
+spec fn Grammar.zeros_under(self, title: Scaling, text: [u8]) -> u8 {
+  if title is :zeros(zeros) { zeros } else { @scale_zeros(text) }
+}
+
+// Whether the title's scale is unclear, or the number that `text` follows has another.
+spec fn Grammar.has_doubtful_scale(self, title: Scaling, text: [u8]) -> Bool {
+  title is :unclear
+    or (title is :zeros(zeros) and @scale_word(text, 0) is not none and @scale_zeros(text) != zeros)
+}

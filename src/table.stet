@@ -155,7 +155,7 @@ fn Row.read(self, grammar: Grammar, layout: Layout, line: [u8], start: Int) -> (
   text = line[@cell.start..@cell.end]
   naming = title.naming.or_else(@naming)
   found: Candidate? = match title.kind {
-    :money if @last_end < 0 => grammar.money_cell(text, naming)
+    :money if @last_end < 0 => grammar.money_cell(text, naming, title.scaling)
     :money | :currency => none
     :codes | :text => grammar.next_amount(text, @last_end, Context { kind: title.kind, naming })
   }

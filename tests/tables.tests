@@ -190,3 +190,86 @@ test "other titles that speak of a currency make no currency column" {
   expect read("Valor moneda local;Currency rate;Tipo\n900;4150;USD\n\n,valor\n0,700\n")
     == ["1: 900 = [COP] 900.00", "2: 700 = [COP] 700.00"]
 }
+
+test "a title's scale multiplies its own column" {
+  expect read("Ciudad;Ventas (millones);Comisión en miles;Propina\nCali;45;8100;3000\n")
+    == ["2: 45 = [COP] 45000000.00", "3: 8100 = [COP] 8100000.00", "4: 3000 = [COP] 3000.00"]
+}
+
+test "a title's scale multiplies any currency" {
+  expect read("city,net_usd_thousands\nMiami,12.5\nTampa,(3)\nMadrid,EUR 2\n")
+    == ["2: 12.5 = USD 12500.00", "2: (3) = USD -3000.00", "2: EUR 2 = EUR 2000.00"]
+}
+
+test "a title's phrase is one scale" {
+  title =
+    each("Valor en MILES DE MILLONES de pesos", "Valor (mil millones)", "valor_miles_de_millones")
+  expect read("Rubro;{title}\nVentas;$1,5\n") == ["2: $1,5 = COP 1500000000.00"]
+}
+
+test "a cell's own scale has to be its title's, and counts once" {
+  expect read("Ciudad;Ventas (miles)\nCali;45 mil\nPasto;45k\nNeiva;2 millones\nTunja;N/A\n")
+    == ["2: 45 mil = [COP] 45000.00", "2: 45k = [COP] 45000.00", "2: 2 millones = [COP] unreadable"]
+}
+
+test "a title with MM or two scales makes its cells unreadable" {
+  expect read("Ciudad;Ventas USD MM;Valor (miles o millones)\nCali;45;7\n")
+    == ["2: 45 = USD unreadable", "3: 7 = [COP] unreadable"]
+}
+
+test "no other word scales a column, and nor does a scale outside a money title" {
+  text = "Nota (miles);Ventas Mil Sabores;Valor GMF (4 x mil);Valor M/CTE;Millones\n"
+    + "bono $5;900;36;864;7\n"
+
+  expect read(text)
+    == ["1: $5 = COP 5.00", "2: 900 = [COP] 900.00", "3: 36 = [COP] 36.00", "4: 864 = COP 864.00"]
+}
+
+test "a caption scales nothing" {
+  caption = each("Cifras en miles", "Cifras en miles de pesos;")
+  expect read("{caption}\nCiudad;Ventas\nCali;45\n") == ["2: 45 = [COP] 45.00"]
+}
+
+test "a title's scale reaches no note, later section or later text" {
+  text = "Ciudad;Ventas (miles)\nBono $5\nCali;6\n;\nCiudad;Ventas\nCali;7\n;\n"
+    + "Ciudad;Ventas (millones)\nCali;8\n\nCali;$9\n"
+
+  expect read(text) == [
+    "$5 = COP 5.00",
+    "2: 6 = [COP] 6000.00",
+    "2: 7 = [COP] 7.00",
+    "2: 8 = [COP] 8000000.00",
+    "$9 = COP 9.00",
+  ]
+}
+
+fn scaled(scale: Str, cell: Str) -> Text {
+  read("Ciudad;Ventas ({scale})\nCali;{cell}").join("; ").trim_prefix("2: ")
+}
+
+test scaled {
+  "miles", "1.234"                 => "1.234 = [COP] 1234000.00 or 1234.00 (no_evidence)"
+  "miles", "0,12345"               => "0,12345 = [COP] 123.45"
+  "miles", "-0,123456"             => "-0,123456 = [COP] -123.45..."
+  "miles", "JPY 1.5"               => "JPY 1.5 = JPY 1500"
+  "miles", "45CR"                  => "45 = [COP] 45000.00"
+  "miles", "45 miles"              => "45 miles = [COP] unreadable"
+  "miles", "2 mil millones"        => "2 mil millones = [COP] unreadable"
+  "billions", "2 mil millones"     => "2 mil millones = [COP] 2000000000.00"
+  "billions", "2 billones"         => "2 billones = [COP] unreadable"
+  "millones", "2 millones y medio" => "2 millones y medio = [COP] unreadable"
+  "billones", "0"                  => "0 = [COP] 0.00"
+  "billones", "92233"              => "92233 = [COP] 92233000000000000.00"
+  "billones", "-92234"             => "-92234 = [COP] too large"
+  "MM", "€2 millones CR"           => "€2 millones = EUR unreadable"
+  "MM", "N/A"                      => ""
+}
+
+test "a scaled amount is evidence, unless its scale makes it unreadable" {
+  expect read("Ventas (miles);Valor MM;Propina\n2.5 millones;2.5;3.000\n1,5;;\n") == [
+    "1: 2.5 millones = [COP] unreadable",
+    "2: 2.5 = [COP] unreadable",
+    "3: 3.000 = [COP] 3000.00 (evidence at 55..58)",
+    "1: 1,5 = [COP] 1500.00",
+  ]
+}
