@@ -1,0 +1,91 @@
+// Compares tables whose titles have scales with the same tables written without them.
+import random { Rng }
+import spotter { Amount, Config }
+
+// A title's words, and what a cell would say to mean the same. A cell with "MM" is unreadable.
+const scales: List<(Text, Text)> = [
+  ("", ""),
+  ("mil", ""),
+  ("por millones", ""),
+  ("(miles)", " mil"),
+  ("in_thousands", " mil"),
+  ("MILLONES", " millones"),
+  ("millions", " millones"),
+  ("en miles de millones", " mil millones"),
+  ("mil_millones", " mil millones"),
+  ("billions", " mil millones"),
+  ("billones", " billones"),
+  ("mm", " MM"),
+  ("miles o millones", " MM"),
+]
+
+const money_titles: List<Text> = ["Valor", "Fee USD", "JPY"]
+const other_titles: List<Text> = ["Nota", "Pedido", "Cantidad USD"]
+const forms: List<Text> = ["#", "#", "-#", "(#)", "$#", "EUR #", "# pesos", "# CR", "# aprox", ""]
+const own_scales: List<Text> = ["", "", "", "", " mil", " millones", " mil millones", " billones"]
+
+const numbers: List<Text> = [
+  "0", "45", "1.500", "1,500", "2,5", "0,123456", "1.23.4", "92233720369",
+]
+
+// Titles and cells are padded to this, so that they start at the same byte in each version.
+const width = 40
+
+// One column's lines: with the scale in its title, in each of its cells, and left out.
+data Versions { in_title: List<Text>, in_cells: List<Text>, unscaled: List<Text> }
+
+fn pick(edit rng: Rng, choices: [Text]) -> Text { choices[rng.below(choices.size)] }
+
+fn column_under(edit rng: Rng, title: Str) -> Versions {
+  (words, meant) = scales[rng.below(scales.size)]
+  is_scaled = money_titles.has(title) and meant != ""
+  var column = Versions { in_title: ["{title} {words}"], in_cells: [title], unscaled: [title] }
+  for _ in 0..8 {
+    (form, number) = (pick(edit rng, forms), pick(edit rng, numbers))
+    own = pick(edit rng, own_scales)
+    spelled_out = if not is_scaled {
+      own
+    } else if own == "" or own == meant {
+      meant
+    } else {
+      " MM"
+    }
+
+    column.in_title.push(form.replace("#", number + own))
+    column.in_cells.push(form.replace("#", number + spelled_out))
+    column.unscaled.push(form.replace("#", number + own))
+  }
+
+  column
+}
+
+fn random_columns(seed: u64) -> List<Versions> {
+  var rng = random.new(seed), titles = money_titles + other_titles
+  rng.shuffle(edit titles)
+  titles.map(title => column_under(edit rng, title))
+}
+
+fn amounts_in(columns: [List<Text>]) -> List<Amount> {
+  lines =
+    List.filled_by(columns[0].size, i => columns.map(cells => cells[i].pad_end(width)).join(";"))
+  spotter.scan(lines.join("\n"), Config { reads_tables: true }).amounts
+}
+
+// How it was read. That leaves out where its evidence ends, since a scale in a cell moves that.
+fn reading_of(amount: Amount) -> Text { "{amount}".cut_text("..").0 }
+
+test "a scale in a money title reads as it would in each cell of that column alone" (seed: u64) {
+  columns = random_columns(seed)
+  expect amounts_in(columns.map(column => column.in_title)).map(reading_of)
+    == amounts_in(columns.map(column => column.in_cells)).map(reading_of)
+}
+
+test "a scale in a title changes nothing about an amount but its outcome" (seed: u64) {
+  columns = random_columns(seed)
+  scaled = amounts_in(columns.map(column => column.in_title))
+  unscaled = amounts_in(columns.map(column => column.unscaled))
+  expect scaled.size == unscaled.size
+  for i, amount in scaled {
+    expect amount == Amount { ..unscaled[i], outcome: amount.outcome }
+  }
+}
