@@ -168,7 +168,7 @@ pub fn Grammar.amount(
         or meant.has_every_value(found.reading, zeros, is_negative: true))
   }
 
-  // No value is given that its own scale or its title's goes against.
+  // It has no value if its title's scale is unclear, or differs from its own.
   claim if result is some(found) and @has_doubtful_scale(context.scaling, beyond) {
     found.reading is :unreadable
   }

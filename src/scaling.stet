@@ -42,3 +42,18 @@ spec fn Grammar.has_doubtful_scale(self, title: Scaling, text: [u8]) -> Bool {
   title is :unclear
     or (title is :zeros(zeros) and @scale_word(text, 0) is not none and @scale_zeros(text) != zeros)
 }
+
+// A title's scale leaves an amount's positions and currency alone, and whether it has a sign.
+pub proof fn scales_only_the_reading(
+  grammar: Grammar,
+  cell: [u8],
+  given: Naming,
+  scaling: Scaling,
+) {
+  require cell.size <= longest_row
+
+  claim if grammar.money_cell(cell, given, :missing) is some(plain) {
+    grammar.money_cell(cell, given, scaling) is some(scaled)
+      and scaled == Candidate { ..plain, reading: scaled.reading }
+  }
+}

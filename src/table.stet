@@ -8,7 +8,7 @@ part proofs/table
 
 import ./chars { has_digit, has_letter, skip_blanks }
 import ./config { Config }
-import ./phrase { Context, Grammar, Naming, Title }
+import ./phrase { Context, Grammar, Naming, Scaling, Title }
 import ./row { Cell, cell_at, longest_row, separator_of }
 import ./settler { Candidate, Column, Span, most_columns }
 

@@ -69,6 +69,31 @@ pub proof fn replaces_titles_entirely(grammar: Grammar, tables: Tables, ahead: [
     or (layout_of(grammar, line_in(ahead).1) == later.layout and later.stage is :text)
 }
 
+// Giving a title another scale changes no step through a row, but for those in its own money cell.
+pub proof fn scales_only_its_column(
+  grammar: Grammar,
+  tables: Tables,
+  line: [u8],
+  start: Size,
+  column: Column,
+  scaling: Scaling,
+) {
+  spec layout = tables.layout
+
+  claim if tables.stage is :row(row)
+      and row.size == line.size
+      and (row.column != column or layout.titles[column - 1].kind is not :money) {
+    row.read(grammar, layout.with_scaling(column, scaling), line, start)
+      == row.read(grammar, layout, line, start)
+  }
+}
+
+spec fn Layout.with_scaling(self, column: Column, scaling: Scaling) -> Layout {
+  var changed = self
+  changed.titles[column - 1].scaling = scaling
+  changed
+}
+
 spec fn Tables.after_starting(self, grammar: Grammar, ahead: [u8]) -> Tables {
   var later = self
   _ = later.start_line(grammar, ahead)
