@@ -173,6 +173,20 @@ home currency. A bare `$` or an empty cell names none. One that a title or a row
 the source that decides names two currencies, or is a currency cell with anything but a configured
 sign or name, the amount is unreadable, in the home currency.
 
+A money title with one of these words has a scale, so `45` under `Ventas (millones)` is 45 million.
+A phrase counts as one word. They don't change a column's kind, and `Config` doesn't change them.
+
+| Words | Scale |
+|-|-|
+| miles, thousands | 1,000 |
+| millones, millions | 1,000,000 |
+| miles de millones, mil millones, billions | 1,000,000,000 |
+| billones | 1,000,000,000,000 |
+
+Each amount in that column is multiplied, whatever its currency. A cell's own scale counts once if
+it's the title's, like `45 mil` under `Ventas (miles)`, and any other makes the cell unreadable. If
+a money title has two different scales, or "MM", each of its cells with a digit is unreadable.
+
 ## Limits
 - An unknown or distant currency counts as the home currency, and can settle it. `$50.25 NZD`, or
   `1,212.50` under a title of USD that isn't a table's, settles `$45.000` as 45.
@@ -191,10 +205,16 @@ sign or name, the amount is unreadable, in the home currency.
 - A row such as `Descuento;N/A` just after a gap is taken for titles. So is prose that looks like
   titles, and the old table's rows after it are then plain text if they lack its separator.
 - Titles after a gap are taken for a row if one like `Ventas 2027` or `€` falls in an old money
-  column, and the number of columns is the same.
-- A title's words can mislead. `Peso` is money, `Total pedidos` is codes, and `Ventas (millones)`
-  scales nothing. So can prose that looks like titles: `Hola, este es el total` starts a table, and
-  the lines with a comma that follow it are then rows.
+  column, and the number of columns is the same. The rows below keep the old currency and scale.
+- A title's words can mislead. `Peso` is money, and `Total pedidos` is codes. So can prose that looks
+  like titles: `Hola, este es el total` starts a table, and the lines with a comma that follow it are
+  then rows.
+- Only the words above scale a column: not "mil" alone, "million", "k" or "M", and not a caption such
+  as `Cifras en miles` above the titles. A phrase needs one plain space or `_` between its words, so
+  `mil-millones` is taken for millions.
+- The English "miles" is taken for thousands, as in `Fee for extra miles`.
+- A title like `Ventas 2027 millones` is an amount as plain text, so its line starts no table.
+  `Ventas 2027 (millones)` does.
 - A report's name can still start a table if it's in the last cell, or if a second cell has text, as
   in `Ventas;enero;`. So can `Ventas | enero,,`, whose separator is `|`.
 - In a table, a line of over 65,536 bytes is a broken row even without the separator.
@@ -222,8 +242,9 @@ These hold of each number that's found to be an amount (src/written.stet and `Gr
   decimals, or has no label and either `has_sign` or is in a money cell. If it shows a style, and has
   groups and decimals or a sign just before it that isn't alone in brackets, it's either evidence or
   unreadable.
-- Its power of ten is that of the scale words that were found after it, plus its currency's
-  decimals, less its own.
+- Its power of ten is that of the scale that it was given from its title, or else of the scale words
+  that were found after it, plus its currency's decimals, less its own. It's unreadable if those two
+  scales differ, or the title's was found to be unclear.
 - However many digits it has, its value is exact, or is flagged as too large or as having a fraction
   exactly when it is.
 - It's negative if a minus was found before it. It isn't if there's no such minus, no opening bracket
@@ -238,6 +259,11 @@ digit, within that cell and with its column's number, and none for a money cell 
 money cell with a digit is always read as a row, even after a gap. Starting a line keeps the titles,
 drops them, or replaces all of them and the separator with what that line alone gives. Splitting
 lines into cells, and finding the broken rows, the gaps and the titles, is only tested.
+
+Only a money title has a scale. Changing it changes nothing that's read from a row's other cells, and
+a money cell's amount has the same positions, currency and `has_sign` under any scale
+(src/proofs/table.stet and src/scaling.stet). Finding a title's scale, and passing it to its own
+cells and to no plain text, is only tested.
 
 `stet add` lists three calls of `panic`. One is that limit on a document, one is in `Scanner.new`
 for gigabytes of `words`, and one is for an unknown currency, which is proved not to happen.
