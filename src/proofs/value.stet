@@ -33,6 +33,7 @@ proof fn dropping_is_harmless(
   shift = exponent + dropped
   if dropped == 0 { return }
   if shift > 0 {
+    // The 19 digits that were kept are too large by themselves.
     prove leading * ten_to(shift) >= 10 * full
     if exponent < 0 { powers_multiply(shift, -exponent) }
   } else {
