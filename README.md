@@ -260,10 +260,10 @@ money cell with a digit is always read as a row, even after a gap. Starting a li
 drops them, or replaces all of them and the separator with what that line alone gives. Splitting
 lines into cells, and finding the broken rows, the gaps and the titles, is only tested.
 
-Only a money title has a scale. Changing it changes nothing that's read from a row's other cells, and
-a money cell's amount has the same positions, currency and `has_sign` under any scale
-(src/proofs/table.stet and src/scaling.stet). Finding a title's scale, and passing it to its own
-cells and to no plain text, is only tested.
+Only a money title has a scale. Once a row and its currency have been found, that scale changes nothing
+that's read from the row's other cells. A money cell's amount has the same positions, currency and
+`has_sign` under any scale (src/proofs/table.stet and src/scaling.stet). Finding a title's scale, and
+passing it to its own cells and to no plain text, is only tested.
 
 `stet add` lists three calls of `panic`. One is that limit on a document, one is in `Scanner.new`
 for gigabytes of `words`, and one is for an unknown currency, which is proved not to happen.

@@ -69,7 +69,7 @@ pub proof fn replaces_titles_entirely(grammar: Grammar, tables: Tables, ahead: [
     or (layout_of(grammar, line_in(ahead).1) == later.layout and later.stage is :text)
 }
 
-// Giving a title another scale changes no step through a row, but for those in its own money cell.
+// Giving a title another scale changes nothing that a row gives, except in its own money cell.
 pub proof fn scales_only_its_column(
   grammar: Grammar,
   tables: Tables,
@@ -79,12 +79,17 @@ pub proof fn scales_only_its_column(
   scaling: Scaling,
 ) {
   spec layout = tables.layout
+  spec changed = layout.with_scaling(column, scaling)
+
+  // Even that cell leaves the rest of the row as it would have.
+  claim if tables.stage is :row(row) and row.size == line.size {
+    row.read(grammar, changed, line, start).1 == row.read(grammar, layout, line, start).1
+  }
 
   claim if tables.stage is :row(row)
       and row.size == line.size
       and (row.column != column or layout.titles[column - 1].kind is not :money) {
-    row.read(grammar, layout.with_scaling(column, scaling), line, start)
-      == row.read(grammar, layout, line, start)
+    row.read(grammar, changed, line, start) == row.read(grammar, layout, line, start)
   }
 }
 
