@@ -234,36 +234,37 @@ These hold of the real `push` and `finish`, for any bytes and any `Config`, with
 - They never allocate, hang or crash, though your closure may. The one exception is a panic when a
   document passes 2^56 bytes (72 petabytes).
 
-These hold of each number that's found to be an amount (src/written.stet and `Grammar.amount`). An
-`oo` that was found after it counts as two zeros exactly when a configured convention reads that.
+These hold of reading a number that's found to be an amount (src/written.stet and `Grammar.amount`).
+They start from the signs, labels, scales and `oo` that were found beside it. Finding those is only
+tested, so an amount can still be missed, or have the wrong currency, sign or size.
 - Unless it's reported as unreadable, it has two values exactly when two configured conventions put
   its decimal point in different places, and it has the value of each convention that accepts it.
-- It's only evidence for a style if the other style can't read it, and it either has both groups and
-  decimals, or has no label and either `has_sign` or is in a money cell. If it shows a style, and has
-  groups and decimals or a sign just before it that isn't alone in brackets, it's either evidence or
-  unreadable.
-- Its power of ten is that of the scale that it was given from its title, or else of the scale words
-  that were found after it, plus its currency's decimals, less its own. It's unreadable if those two
-  scales differ, or the title's was found to be unclear.
+  An `oo` counts as two zeros exactly when a configured convention reads that.
+- It's only evidence for a style if the other style can't read it.
+- Unless it has both groups and decimals, evidence needs `has_sign` or a money cell, and can't be
+  covered by a label. A label after "por" or "per" is the exception, so `por hora 12.50 COP` can be
+  evidence.
+- If its dots and commas show a style, it's evidence or unreadable whenever it has both groups and
+  decimals, or a sign before it that isn't alone in brackets. `0.500` shows no style.
+- It's scaled once, by its title's scale or else its own, and is given in its currency's smallest
+  unit. It's unreadable if those scales differ, or if the title's is unclear.
 - However many digits it has, its value is exact, or is flagged as too large or as having a fraction
   exactly when it is.
-- It's negative if a minus was found before it. It isn't if there's no such minus, no opening bracket
-  and no dash later on its line.
+- A minus before it, as in `-$500`, makes it negative. It's never negative without such a minus, an
+  opening bracket or a dash later on its line. That `($500)` and `500,00-` are negative is only tested.
+- In plain text, a number is always reported if a sign was found touching its first digit, as in
+  `$500`. That doesn't cover `$ 500`, `500 COP` or a sign that's alone in brackets.
 
-In plain text, a number is also proved to be reported once a sign has been found touching its first
-digit, unless that sign is alone in brackets.
-
-Reading a row that wasn't found to be broken gives exactly one amount for each money cell with a
-digit, within that cell and with its column's number, and none for a money cell without
-(src/proofs/table.stet). A table's line that has the separator, isn't found to be broken and has a
-money cell with a digit is always read as a row, even after a gap. Starting a line keeps the titles,
-drops them, or replaces all of them and the separator with what that line alone gives. Splitting
-lines into cells, and finding the broken rows, the gaps and the titles, is only tested.
-
-Only a money title has a scale. Once a row and its currency have been found, that scale changes nothing
-that's read from the row's other cells. A money cell's amount has the same positions, currency and
-`has_sign` under any scale (src/proofs/table.stet and src/scaling.stet). Finding a title's scale, and
-passing it to its own cells and to no plain text, is only tested.
+These hold of the separate steps that read a table (src/proofs/table.stet and src/scaling.stet).
+Joining the steps is only tested: that `push` reads every cell of every row, gives each its own
+title's scale and plain text none, and passes on each amount as it was read. So is finding the
+cells, the broken rows, the gaps and the titles, with their scales.
+- In an unbroken row, a money cell gives exactly one amount if it has a digit, and otherwise none.
+  The amount is within that cell, and has its column's number.
+- An unbroken row with a digit in a money cell is never taken for titles, even after a gap.
+- New titles replace all of the old ones and the separator, and depend only on their own line.
+- Only a money title has a scale. It changes nothing in the row's other cells, and in its own it
+  leaves the amount's positions, currency and `has_sign` alone.
 
 `stet add` lists three calls of `panic`. One is that limit on a document, one is in `Scanner.new`
 for gigabytes of `words`, and one is for an unknown currency, which is proved not to happen.
@@ -276,9 +277,9 @@ number for money, would pass them all. So these are only tested:
   bank marks, finding `oo`, and the shortcut that skips whole numbers with no sign nearby.
 - When a sign in brackets cancels a label, and that it otherwise makes no amount and no evidence.
 - Which lines are titles, gaps or broken rows, how they're split, and what a title means. That
-  includes when titles are replaced. Also which money cells are readable, that a cell's amount keeps
-  the value that its number was read to have, and that a title's or a row's currency makes no amount
-  and no evidence in a text or a code cell.
+  includes when titles are replaced. Also which money cells are readable, that a broken row with a
+  digit is reported, and that a title's or a row's currency makes no amount and no evidence in a
+  text or a code cell.
 - Finding a word, what each default word means, which currency an amount is in, and which dashes
   and brackets make it negative.
 - Whether the text beside a number makes it unreadable, and whether a sign after it makes it
