@@ -94,3 +94,100 @@ With tables on:
 - Should these titles be over money? `Ventas 2027 USD` and `Ventas ($000)` start no table, and are
   amounts themselves. Whole numbers vanish under them, and under `IVA 19%` and `Saldo a la fecha`.
 - Should a lone CR end a line? An export with such line ends starts no table, and its amounts vanish.
+
+## 2027-01-08, second review, at a273488
+The code is as the review above saw it, so its bugs stand, and aren't repeated here. I tried some
+750 short documents: what comes before a sign or a label, scales outside brackets, wrapped, wide and
+joined exports, and, through a caller of my own, other conventions, home currencies and `words`.
+I also put 18 forms of a known amount beside 73 kinds of dates, references and descriptions, in
+3,942 lines. These found nothing:
+- Those lines with tables on and off, which give the same answers.
+- Rows of 4,096 and 4,097 bytes, and titles of 64 and 65 columns, which do as README.md says.
+- Ten kinds of awkward text of 5 MB, with tables and every convention on, in large chunks and a byte
+  at a time. The answers are the same, and each run took at most 1.1 s.
+
+As above, each text in backticks is one line. Settings are the defaults, and tables are off, unless
+it says otherwise. No wrong answer came with a warning, except where it says unreadable.
+
+### Bugs, worst first
+1. **A currency at the end of a description overrules the amount's own.**
+   - Input: `Compra de USD    $4.850.000,00 COP`.
+   - Right: COP 4,850,000, as `Compra de USD    COP 4.850.000,00` gives. The amount names its own
+     currency, and USD is another column's text.
+   - Got: a certain USD 4,850,000. So it goes with a tab and `4.850.000,00 pesos`. The other way
+     round, `Traslado desde cuenta COP    1,212.50 USD` is pesos, and settles a line `Ventas $45.000`
+     as 45. This is the side before the amount, and bug 1 above is the side after it.
+2. **A scale after a negative's closing bracket is dropped.**
+   - Input: `Net loss US$(1.2) million`, or `Pérdida ($1.250,5) millones`.
+   - Right: USD -1,200,000 and COP -1,250,500,000, as with the scale inside the brackets, or at least
+     unreadable, as `$(1.2) million` is in a money cell. It's a usual way to report a loss.
+   - Got: a certain USD -1.20 and COP -1,250.50. `Pérdida (45) millones de pesos` gives nothing.
+3. **A space before a sign's colon loses the sign, so dollars settle pesos.**
+   - Input: `Total USD : 1,212.50`, `Ventas $45.000`.
+   - Right: USD 1,212.50, and both values of `$45.000`, by rule 1 of NOTES.md. That's what
+     `Total USD: 1,212.50` and `Total (USD)    : 1,212.50` give.
+   - Got: a certain COP 1,212.50, which settles `$45.000` as 45. So it goes with a lined-up colon,
+     `Total USD - 1,212.50`, `Total USD = 1,212.50`, `USD. 1,212.50` and a check's `US$*****1,212.50`.
+     `Total COP : 45000` and `$*****45000` give nothing.
+4. **"Saldo" or "total" in the column before makes money of an account or a tax number.**
+   - Input: `Certificado de saldo        Cuenta: 123.456.789`.
+   - Right: nothing, as after `Certificado de retenciones`. By README.md, `Cuenta:` after two spaces
+     is a heading of its own, and rule 6 of NOTES.md says that such numbers aren't money.
+   - Got: a certain COP 123,456,789. A tab and `NIT: 900.123.456` give 900,123,456.
+5. **A label doesn't cover its number across a dash or a bracket.**
+   - Input: `Cuenta - 123.456.789`. Or `Factura (12.345)`, `Total $8.190,00`.
+   - Right: only the total. NOTES.md says that a label covers a number up to three characters away,
+     and these are three and two.
+   - Got: a certain COP 123,456,789, and an invoice number settled as COP -12,345. `Pedido - 12.345`,
+     `NIT = 900.123.456` and `Fecha - 15.03` are money too.
+6. **With the French convention on, the end of a labeled number is money.**
+   - Input: `NIT: 900 123 456`, or `Cuenta 123 456 789 012`, with
+     `conventions: [:colombian, :english, :french]`.
+   - Right: nothing, as for `NIT 900.123.456`, by rule 6 of NOTES.md.
+   - Got: a certain COP 123,456 and COP 456,789,012. So it goes with `Pedido 1 234 567` and
+     `Tel 310 123 456`.
+7. **A trailing minus is lost before most brackets and punctuation.**
+   - Input: `Reverso 45.000,00-*`, `Reverso $45.000,00-(ver nota)`, `Reverso [$45.000,00-]` or
+     `Reverso $45.000,00-: ver nota`.
+   - Right: COP -45,000, as with `-;`. NOTES.md says that the dash is a minus if a space, a bracket
+     or punctuation follows.
+   - Got: a certain +45,000.
+8. **An amount vanishes before a merchant whose first letter is a unit.**
+   - Input: `07/01/2027 45.000,00 H&M BOGOTA`, or `07/01/2027 -45.000,00 L'OCCITANE`.
+   - Right: COP 45,000 and -45,000, as before `ZARA BOGOTA`. They aren't hours or liters.
+   - Got: nothing.
+
+When bug 3 of the review above is mended, also try `Date: Jan 7 USD    1,245.50`, whose day is USD 7,
+and `Fecha: 07–01–2027 USD    1,245.50`, with en dashes, whose year is USD 2,027.
+
+### For the owner to decide
+Each of these follows a written rule, a limit or a test, but can cost you money.
+
+Plain text:
+- Should a sign stay with the amount that it's one space after? `1,212.50 USD ($4.850.000,00)`, a
+  payment and its value in pesos, is a certain COP 1,212.50 and USD -4,850,000.
+  `Pago 45000 COP 3 cuotas` is 3 pesos and nothing else.
+- Should an amount that's read only in part be unreadable? `$45.ooo` is a certain 45, and
+  `$1 234.567,00` is 1 and 234,567. `$1½ millones` and `$1 millón doscientos mil pesos` are a certain
+  1 and 1,000,000, and `$2 a $3 millones` starts with 2 pesos.
+- Should a label or a unit hide what's plainly money? `Pago factura 45000 COP`,
+  `Saldo a la fecha: 450000 COP`, `Total (USD): 1212` and `Recaudo 1.250.000,00 de pedidos` give
+  nothing. So does `Total (USD): 1,212.50` with `finds_unsigned` off.
+- Should a currency's name count before a number? `Total en dólares: 1,212.50` and
+  `Total (dólares): 1,212.50` are pesos, and settle `$45.000` as 45.
+- With the French convention on, should a day join the amount after it? `Jan 17 450,00 €` is a
+  certain EUR 17,450, though `17 Jan 450,00 €` is 450.
+
+With tables on:
+- Should an export that starts no table be flagged? With 65 columns, the cells `4471,450.50` are a
+  certain 4,471,450.50, which is evidence, and `4472,45000` gives nothing. Whole numbers also vanish
+  under `Ciudad;2026;2027;Total`, and under a quoted title that wraps onto a second line.
+- Should a blank line inside a quoted note end the table? That row is unreadable, but the whole
+  numbers of every later row vanish with no warning.
+- Should prose with a comma start a table? After `Pago en USD, gracias`, the line `Total 1,212.50` is
+  an unreadable `Total 1` and a certain COP 212.50.
+- Should these titles be read as they are? `3000` vanishes under `Comisión pedido`, `Order fee` and
+  `totalAmount`. A card's number under `Tarjeta de crédito` is a certain amount, `1250` under
+  `amount_cents` is 1,250 pesos, and `45000` under `VALOR S/ IVA` is in soles.
+- Should text that isn't UTF-8 be flagged? In an export saved as Windows-1252, `12.50` under
+  `Valor (dólares)` is pesos, and settles `$45.000` as 45. `3000` under `Comisión` vanishes.
