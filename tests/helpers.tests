@@ -1,5 +1,5 @@
-import random
-import spotter { Amount, Config, Document, Scanner }
+import random { Rng }
+import spotter { Amount, Config, Document, Meaning, Scanner }
 
 // Each amount as it was written, and as it was read.
 pub fn found_with(text: Str, config: Config) -> Text {
@@ -12,6 +12,18 @@ pub fn scan_in_chunks(edit scanner: Scanner, text: [u8], size: Size) -> Document
   for chunk in text.chunks(size) { scanner.push(chunk, amount => amounts.push(amount)) }
   verdict = scanner.finish(amount => amounts.push(amount))
   Document { amounts, verdict }
+}
+
+// One of the choices, which are parted by "|".
+pub fn pick(edit rng: Rng, choices: Str) -> Text {
+  parts = choices.split('|').list()
+  parts[rng.below(parts.size)]
+}
+
+pub const column_breaks = "  |\t|      | \t|\u{a0}\u{202f}"
+
+pub fn spellings_where(has_meaning: fn(Meaning) -> Bool) -> List<Text> {
+  Config {}.words.filter(word => has_meaning(word.meaning)).map(word => "{word.text}")
 }
 
 const pieces: List<Text> = (
