@@ -78,6 +78,8 @@
   would be lost, as in `(USD) (5 EUR)`.
 - A sign in brackets between a label and its colon cancels the label, so `Invoice (USD): 250.00`
   reads like `Total (USD): 250.00`. `Pedido (COP) 88.213` and `Pedido: (COP) 88.213` give nothing.
+- The word that makes a currency's name ordinary text starts with a letter, and the hyphen is a plain
+  one, so `12.50    dólares 4471` is dollars.
 - `US $` and `U.S. $` need capitals, with any kind of space. `us$` doesn't.
 - `S/` isn't a sign before a letter, as in `S/N` and `S/IVA`. `S/.50` is fifty soles.
 - A scale has to be at most one space from its number. A "billón" is 10^12, and a "billion" 10^9.

@@ -94,6 +94,11 @@ the label, as in `Invoice (USD): 250.00`. Otherwise it never makes an amount, or
 number that wouldn't be one without it, so `Ventas 2027 (COP)` gives nothing. A sign other than `$`
 that ends a column stays in it, as in `500 USD    45.000`.
 
+A column break is a tab, or two or more spaces. After one, a currency's name is ordinary text if one
+space or a hyphen joins it to a word that's neither a currency nor a bank mark. So
+`$45.000,00    DOLLAR CITY` is pesos, while `7.25    dólares CR` and `30.25    USD wire fee` are
+dollars. "Dólares americanos" and "dólares estadounidenses" are names of USD.
+
 `,oo` and `.oo` are read as `,00` and `.00`. If no configured convention reads that, as with
 `$45.000.oo`, the number is read without them. Its byte positions include them either way.
 

@@ -17,11 +17,15 @@ pub inline fn is_word_before(text: [u8], at: Size) -> Bool {
   byte.is_digit() or byte.is_letter() or is_accented(byte_at(text, at - 2), byte)
 }
 
+pub inline fn is_letter_at(text: [u8], at: Size) -> Bool {
+  is_word_at(text, at) and not byte_at(text, at).is_digit()
+}
+
 pub fn has_digit(text: [u8]) -> Bool { text.any(byte => byte.is_digit()) }
 
 pub fn has_letter(text: [u8]) -> Bool {
-  for at, byte in text {
-    if is_word_at(text, at) and not byte.is_digit() { return true }
+  for at in 0..text.size {
+    if is_letter_at(text, at) { return true }
   }
 
   false
@@ -99,6 +103,12 @@ pub inline fn skip_blanks_back(text: [u8], from: Size) -> Size {
   }
 
   at
+}
+
+// Whether the blanks that end here have a tab, or two or more spaces.
+pub inline fn follows_column_break(text: [u8], at: Size) -> Bool {
+  start = at - space_before(text, at)
+  byte_at(text, start - 1) == '\t' or space_before(text, start) > 0
 }
 
 // Returns the size of the hyphen, minus sign or en dash that starts here, or 0.

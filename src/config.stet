@@ -122,7 +122,8 @@ pub fn default_words() -> List<Word> {
     + words(["US\u{202f}$", "U.S. $", "U.S.\u{a0}$"], :sign(usd), needs_capitals: true)
     + words(["U.S.\u{2007}$", "U.S.\u{2009}$", "U.S.\u{202f}$"], :sign(usd), needs_capitals: true)
     + words(["dólar", "dólares", "dolar", "dolares", "dollar", "dollars"], :name(usd))
-    + words(["US dollar", "US dollars"], :name(usd))
+    + words(["US dollar", "US dollars", "dólares americanos", "dolares americanos"], :name(usd))
+    + words(["dólares estadounidenses", "dolares estadounidenses"], :name(usd))
     + words(["EUR", "€"], :sign(eur))
     + words(["euro", "euros"], :name(eur))
     + words(["GBP", "£"], :sign(Currency.new("GBP", 2)))

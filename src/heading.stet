@@ -71,7 +71,7 @@ fn starts_column(text: [u8], at: Size) -> Bool {
   require at <= text.size
 
   start = skip_blanks_back(text, at)
-  start < at - space_before(text, at)
+  follows_column_break(text, at)
     or byte_at(text, start - 1) is '\n' | '\r' | 0x0c
     or text[..start].ends_with("\u{feff}")
 }

@@ -6,8 +6,8 @@
 part prefix, suffix, between, codes, heading, tags, skim, naming, scaling, title, cell
 
 import ./chars {
-  byte_at, dash_at, dash_before, is_word_at, is_word_before, skip_blanks, skip_blanks_back,
-  skip_word, space_at, space_before,
+  byte_at, dash_at, dash_before, follows_column_break, is_letter_at, is_word_at, is_word_before,
+  skip_blanks, skip_blanks_back, skip_word, space_at, space_before,
 }
 import ./config { Config, Meaning, Spelling, Zeros }
 import ./currency { Currency }

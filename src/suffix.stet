@@ -156,7 +156,7 @@ inline fn Grammar.with_sign(self, phrase: Phrase, text: [u8]) -> Phrase {
   start = skip_blanks(text, from)
 
   // A scale may be linked to its currency, as in "2 millones de pesos".
-  found = if phrase.has_scale { @word_after(text, start) } else { @after.starting_at(text, start) }
+  found = if phrase.has_scale { @word_after(text, start) } else { @word_at(text, start) }
   tag = @tag_at(text, start)
   word = tag else found else return phrase
   if word.edge > sign_reach { return phrase }
@@ -194,6 +194,28 @@ fn Grammar.skip_second_name(self, sign: Sign, text: [u8], from: Size) -> Size {
 
 // Returns the word that starts here, or the next one if that's a word such as "de".
 inline fn Grammar.word_after(self, text: [u8], at: Size) -> Found<Meaning>? {
+  word = try @word_at(text, at)
+  if word.meaning is :link { @word_at(text, skip_blanks(text, word.edge)) } else { word }
+}
+
+// Returns the known word that starts here. A currency's name isn't one if it starts a column of
+// other words, as in "DOLLAR CITY".
+inline fn Grammar.word_at(self, text: [u8], at: Size) -> Found<Meaning>? {
   word = try @after.starting_at(text, at)
-  if word.meaning is :link { @after.starting_at(text, skip_blanks(text, word.edge)) } else { word }
+  is_merchant = word.meaning is :name(_)
+    and follows_column_break(text, at)
+    and @is_joined_to_other_word(text, word.edge)
+
+  if is_merchant { none } else { word }
+}
+
+// Whether one space or a hyphen leads on to a word that's neither a currency nor a bank's mark.
+fn Grammar.is_joined_to_other_word(self, text: [u8], end: Size) -> Bool {
+  require end <= text.size
+
+  next = end + if byte_at(text, end) == '-' { 1 } else { space_at(text, end) }
+  next > end
+    and is_letter_at(text, next)
+    and not is_bank_mark_at(text, next)
+    and @after.starting_at(text, next)?.meaning is not some(:sign(_) | :home_sign | :name(_))
 }

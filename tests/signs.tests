@@ -72,7 +72,8 @@ test "each default sign and name has its currency, and that currency's smallest 
   (spellings, code, units) = each(
     ("$|COP|COP$|COL$|peso|pesos|pesos colombianos|m/cte|m.cte|m/l|m.l", "COP", 700),
     ("USD|US$|U$|U$S|USD$|dólar|dólares|dolar|dolares|dollar|dollars", "USD", 700),
-    ("US dollar|US dollars", "USD", 700),
+    ("US dollar|US dollars|dólares americanos|dolares americanos", "USD", 700),
+    ("dólares estadounidenses|dolares estadounidenses", "USD", 700),
     ("EUR|€|euro|euros", "EUR", 700),
     ("GBP|£", "GBP", 700),
     ("BRL|R$", "BRL", 700),
