@@ -14,6 +14,22 @@ pub fn scan_in_chunks(edit scanner: Scanner, text: [u8], size: Size) -> Document
   Document { amounts, verdict }
 }
 
+// All that a document says but its byte positions. An amount's index stands for its evidence.
+pub fn readings(edit scanner: Scanner, text: Str) -> List<Text> {
+  Document { amounts, verdict } = scan_in_chunks(edit scanner, text, 7)
+  shown = amounts.map(amount => {
+    :settled(_, evidence) = amount.outcome else return "{amount}"
+    index = amounts.find_where(other => other.span == evidence.span) else panic("it's an amount")
+    "{"{amount}".cut_text(" at ").0} {index})"
+  })
+
+  shown + [match verdict {
+    :no_evidence => "no evidence"
+    :agreed(evidence) => "{evidence.style.name}"
+    :conflict(_, _) => "conflict"
+  }]
+}
+
 // One of the choices, which are parted by "|".
 pub fn pick(edit rng: Rng, choices: Str) -> Text {
   parts = choices.split('|').list()
