@@ -24,6 +24,8 @@
    reported unreadable.
 9. Titles that have been replaced say nothing about any later cell.
 10. A title's scale multiplies no amount outside its own column, and none in it twice.
+11. Padding between a sign and its colon never changes an amount's currency or value, or what it
+    settles, while the sign is within reach.
 
 ## Other rules
 - Currencies with the same code share their evidence, even if they're given different decimals.
@@ -73,9 +75,11 @@
   a word, or that makes a range. A dash that touches an amount's end is a minus if a space, a
   bracket or punctuation follows.
 - `($)` is a sign in brackets too, and so is a name such as `(dólares)` after a number. Blanks may
-  be inside the brackets, or between them and a colon. Such a sign gives way to another after the
-  amount if it follows a number that's no amount, as in `100 (USD) 400.000 (COP)`, or if a negative
-  would be lost, as in `(USD) (5 EUR)`.
+  be inside the brackets. Such a sign gives way to another after the amount if it follows a number
+  that's no amount, as in `100 (USD) 400.000 (COP)`, or if a negative would be lost, as in
+  `(USD) (5 EUR)`.
+- A leader may be padded like the colon that it stands for, so `USD. .... 5` is dollars. The dot of
+  `S/.` counts as one of its four.
 - A sign in brackets between a label and its colon cancels the label, so `Invoice (USD): 250.00`
   reads like `Total (USD): 250.00`. `Pedido (COP) 88.213` and `Pedido: (COP) 88.213` give nothing.
 - The word that makes a currency's name ordinary text starts with a letter, and the hyphen is a plain

@@ -99,6 +99,10 @@ space or a hyphen joins it to a word that's neither a currency nor a bank mark. 
 `$45.000,00    DOLLAR CITY` is pesos, while `7.25    dólares CR` and `30.25    USD wire fee` are
 dollars. "Dólares americanos" and "dólares estadounidenses" are names of USD.
 
+Dots, spaces or tabs between a sign and its colon change nothing but byte positions, as in
+`Total USD   : 1,212.50`. With no colon, a leader of four or more dots in a row stands for it, as in
+`Total USD ........ 30.25`.
+
 `,oo` and `.oo` are read as `,00` and `.00`. If no configured convention reads that, as with
 `$45.000.oo`, the number is read without them. Its byte positions include them either way.
 

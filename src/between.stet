@@ -5,10 +5,12 @@ part of phrase
 // How many more numbers stand for the rest of a row whose end is out of reach.
 const row_lookahead = 8
 
-// A number that could take the sign before it. `start` includes a bracket, a minus or a $.
+// A number that could take the sign before it. `start` includes a bracket, a minus or a $, and a
+// colon or a leader with its padding.
 type Rival {
   start: Size,
   end: Size,
+  has_colon: Bool,
   is_money: Bool,
 
   // It isn't written like money and has a unit, as in "3 pedidos".
@@ -47,7 +49,7 @@ fn Grammar.owner(self, sign: Found<Meaning>, phrase: Phrase, text: [u8], start: 
   if row_end is :same_sign { return :earlier }
 
   // A colon or a plus ends the amount in "100 USD: 400.000" and "100 USD +12.50".
-  if is_beside and byte_at(text, rival.start) is ':' | '+' { return :earlier }
+  if is_beside and (rival.has_colon or byte_at(text, rival.start) == '+') { return :earlier }
   if ends_field or (is_beside and rival.is_count) { return :probably_earlier }
 
   // A wide gap ends the column in "500 USD    45.000".
@@ -93,10 +95,17 @@ fn leads_column(text: [u8], from: Size, start: Size, end: Size, next: Rival) -> 
 // Whether at most one space lies between two positions that have only blanks between them.
 fn is_adjacent(text: [u8], from: Size, to: Size) -> Bool { to <= from + space_at(text, from) }
 
-// Whether blanks follow the sign that ends here, or its bracket.
+// Whether blanks follow the sign that ends here, or its bracket, and aren't a colon's padding.
 fn is_gap_after_sign(text: [u8], end: Size) -> Bool {
   at = if byte_at(text, end) == ')' { end + 1 } else { end }
-  skip_blanks(text, at) > at
+  skip_blanks(text, at) > at and not has_colon_after_sign(text, at)
+}
+
+// The next number takes the sign that ends here, so a dot that isn't its own is padding or a
+// leader.
+fn has_colon_after_sign(text: [u8], end: Size) -> Bool {
+  at = skip_blanks(text, end)
+  byte_at(text, at) == ':' or (byte_at(text, at) == '.' and not byte_at(text, at + 1).is_digit())
 }
 
 // Returns the next number, if it would take the sign that ends at `from`.
@@ -130,5 +139,14 @@ fn Grammar.rival(self, text: [u8], from: Size) -> Rival? {
   has_own_sign = home_sign is some(at) and is_gap_after_sign(text, start + at + 1)
   is_money = number.looks_like_money() or scale.size > 0 or home_sign is not none
   is_count = not is_money and @has_unit(scale, after)
-  Rival { start, end: text.size - after.size + size, is_money, is_count, has_own_sign }
+  has_colon = has_colon_after_sign(text, from)
+  end = text.size - after.size + size
+  Rival {
+    start: if has_colon { from } else { start },
+    end,
+    has_colon,
+    is_money,
+    is_count,
+    has_own_sign,
+  }
 }

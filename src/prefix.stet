@@ -75,7 +75,7 @@ pub fn Grammar.prefix(self, history: [u8], first: Size, last_end: Int) -> Prefix
   role: Role = if longest.size == 0 {
     @role(history, first, last_end)
   } else if lead.size_after_tag == 0 and not lead.has_minus and bracketed is none {
-    @role_without_tag(history, history.size - lead.size, skip_gap_back(history, history.size))
+    @role_without_tag(history, history.size - lead.size)
   } else {
     :free
   }
@@ -88,8 +88,8 @@ pub fn Grammar.prefix(self, history: [u8], first: Size, last_end: Int) -> Prefix
       and is_country_before(text, text.size - longest.size),
     has_touching_sign: lead.has_own_sign()
       and @tag_before(text, 0, text.size) is none
-      and byte_at(text, text.size - 1) is not '-' | '+' | ':'
-      and skip_blanks_back(text, text.size) == text.size,
+      and byte_at(text, text.size - 1) != '-'
+      and @gap_before(text, text.size).start == text.size,
     follows_group: ends_with_group(text, floor),
     tag_follows_number: longest.size_after_tag is not none
       and follows_number(text, floor, text.size - longest.size),
@@ -117,7 +117,7 @@ inline fn Grammar.extend_lead(self, inner: Lead, text: [u8], floor: Int) -> Lead
     }
 
     if lead.sign is :named(_) { return lead }
-    end = skip_gap_back(text, start)
+    end = @gap_before(text, start).start
     tag = @tag_before(text, max(floor, 0), end)
     word = tag else @before.ending_at(text, max(floor, 0), end) else return lead
     if text.size - word.edge > sign_reach { return lead }
@@ -175,13 +175,23 @@ fn follows_number(text: [u8], floor: Int, at: Size) -> Bool {
   end > floor and byte_at(text, end - 1).is_digit()
 }
 
-// A colon or a plus may follow a sign, as in "Total USD: +12.50".
-fn skip_gap_back(text: [u8], from: Size) -> Size {
+// What may lie between a sign and the rest of its amount. A leader's last dot stands for a colon.
+type Gap { start: Size, colon: Size? }
+
+const shortest_leader = "...."
+
+// A colon or a plus may follow a sign, as in "Total USD: +12.50". Dots and blanks may line up the
+// colon.
+inline fn Grammar.gap_before(self, text: [u8], from: Size) -> Gap {
   require from <= text.size
-  claim result <= from
+  claim result.start <= from and (result.colon else 0) <= from
 
   at = skip_blanks_back(text, from - Int(from == text.size and byte_at(text, from - 1) == '+'))
-  if byte_at(text, at - 1) == ':' { at - 1 } else { at }
+  if byte_at(text, at - 1) != ':' and not text[..at].ends_with(shortest_leader) {
+    return Gap { start: at, colon: none }
+  }
+
+  Gap { start: @skip_leader_back(text, 0, at - 1), colon: at - 1 }
 }
 
 // Whether a word of one or two capitals ends here.

@@ -87,9 +87,8 @@ inline fn Grammar.may_have_sign_after(self, text: [u8], from: Size) -> Bool {
 inline fn Grammar.may_have_sign_before(self, text: [u8], from: Size) -> Bool {
   for gap in 0..widest_gap {
     if @money_before.ending_at(text, 0, from - gap) is not none { return true }
-    if byte_at(text, from - gap - 1) is not ' ' | '\t' | '(' | ')' | '-' | '+' | ':' | 0x80..=0xff {
-      return false
-    }
+    byte = byte_at(text, from - gap - 1)
+    if byte is not ' ' | '\t' | '(' | ')' | '-' | '+' | ':' | '.' | 0x80..=0xff { return false }
   }
 
   true

@@ -14,11 +14,10 @@ inline fn Grammar.tag_at(self, text: [u8], at: Size) -> Found<Meaning>? {
   if is_tag { Found { meaning: word.meaning, edge: end + 1 } } else { none }
 }
 
-// The tag starts at `floor` or later. Blanks may follow it, to line up a colon.
-inline fn Grammar.tag_before(self, text: [u8], floor: Size, at: Size) -> Found<Meaning>? {
-  require at <= text.size
+// The tag starts at `floor` or later.
+inline fn Grammar.tag_before(self, text: [u8], floor: Size, end: Size) -> Found<Meaning>? {
+  require end <= text.size
 
-  end = if byte_at(text, at) == ':' { skip_blanks_back(text, at) } else { at }
   if byte_at(text, end - 1) != ')' { return none }
   word = try @before.ending_at(text, floor, skip_blanks_back(text, end - 1))
   start = skip_blanks_back(text, word.edge)
@@ -54,15 +53,16 @@ fn Grammar.read_after_tag(self, prefix: Prefix, scale: Scale, look: Look, text: 
   Phrase { ..tagged, has_own_sign: own.has_own_sign, is_in_doubt: own.is_in_doubt }
 }
 
-// A label covers a number as it would without the tag at start..end, and a space before that,
-// unless the label's colon comes after the tag.
-fn Grammar.role_without_tag(self, history: [u8], start: Size, end: Size) -> Role {
-  require start <= history.size and end <= history.size
+// A label covers a number as it would without the tag at `start`, its padding, and a space before
+// that, unless the label's colon comes after the tag.
+fn Grammar.role_without_tag(self, history: [u8], start: Size) -> Role {
+  require start <= history.size
   claim never panics
   claim terminates
 
   var text = [u8(0); 2 * reach]
-  after = history[end..].last_items(reach)
+  gap = @gap_before(history, history.size)
+  after = history[(gap.colon else gap.start)..].last_items(reach)
   cut = if after.is_empty() { start } else { start - space_before(history, start) }
   before = history[..cut].last_items(text.size - after.size)
   size = before.size + after.size
@@ -70,8 +70,8 @@ fn Grammar.role_without_tag(self, history: [u8], start: Size, end: Size) -> Role
   text[before.size..size].copy_from(after)
 
   role = @role(text[..size], max(size - reach, 0), -1)
-  is_before_colon =
-    history[start..].has(':') and byte_at(history, skip_blanks_back(history, start) - 1) != ':'
+  is_before_colon = (history[start..].has(':') or history[start..].contains(shortest_leader))
+    and byte_at(history, skip_blanks_back(history, start) - 1) != ':'
 
   match role {
     :labeled | :fee_or_labeled if not is_before_colon => role

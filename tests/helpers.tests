@@ -23,11 +23,13 @@ pub fn readings(edit scanner: Scanner, text: Str) -> List<Text> {
     "{"{amount}".cut_text(" at ").0} {index})"
   })
 
-  shown + [match verdict {
-    :no_evidence => "no evidence"
-    :agreed(evidence) => "{evidence.style.name}"
-    :conflict(_, _) => "conflict"
-  }]
+  shown + [
+    match verdict {
+      :no_evidence => "no evidence"
+      :agreed(evidence) => "{evidence.style.name}"
+      :conflict(_, _) => "conflict"
+    },
+  ]
 }
 
 // One of the choices, which are parted by "|".
