@@ -1,7 +1,8 @@
 // A spreadsheet writes a zero as "$ -", whose dash is no minus.
-import spotter { Config }
+import random
+import spotter { Config, Scanner }
 
-import ./helpers { found_with }
+import ./helpers { found_with, pick, readings }
 
 fn found(text: Str) -> Text { found_with(text, Config {}) }
 
@@ -35,4 +36,34 @@ test found {
   "12 $ - $ - ($500)"  => "($500) = COP -500.00"
   "12$ - $ 500"        => "12$ = COP 12.00; $ 500 = COP 500.00"
   "12 $ - 500 $"       => "$ - 500 = COP -500.00"
+}
+
+test "empty cells in a row of amounts that start with signs change nothing but positions" (
+  seed: u64,
+) {
+  credits = "$ #|$#|$    #|USD #|US$#|€ #|S/ #|$ +#|$: #|$# pesos|$ # CR|$ # mil"
+  debits = "$ (#)|($#)|( US$ # )|(USD #)|-$ #|− $#|$ -#|$ - #|$ -$ #|$#-"
+  var rng = random.new(seed), scanner = Scanner.new()
+  for _ in 0..200 {
+    var plain = "Propinas", filled = copy plain, are_debits = List<Bool>()
+    for _ in 0..=rng.below(6) {
+      for _ in 0..rng.below(3) {
+        filled.add(" $" + pick(edit rng, "| | |\u{a0}|     ") + pick(edit rng, "-|-|−|–"))
+      }
+
+      is_debit = rng.below(2) == 0
+      amount = pick(edit rng, " | |\u{a0}|   |\t")
+        + pick(edit rng, if is_debit { debits } else { credits })
+          .replace("#", pick(edit rng, "45.000,00|12.50|45.000|1,212.50"))
+
+      plain.add(amount)
+      filled.add(amount)
+      are_debits.push(is_debit)
+    }
+
+    filled.add(" $ -".repeat(rng.below(3)))
+    shown = readings(edit scanner, filled)
+    expect (filled, shown) == (filled, readings(edit scanner, plain))
+    expect (filled, shown[..shown.size - 1].map(amount => amount.has('-'))) == (filled, are_debits)
+  }
 }
