@@ -1,6 +1,10 @@
 # Notes
 
 ## Open questions about the spec
+- **Should rule 12 also hold of a row that's misread without its empty cells?** `$45.000,00 USD 12`
+  is USD 45,000 alone, which the first review asks about, and which has to stay for now. With a `$ -`
+  before "USD" it's read rightly, as pesos and dollars. Likewise `(USD) 12 $ -` is an amount, since
+  a last `$ -` is no empty cell, while `(USD) 12` isn't.
 - **Should `45 miles` under `Ventas (miles)` be 45,000?** It's unreadable, as "miles" after a number
   is everywhere else. The word is only a scale in a title.
 - **Should `mil millones` in a title allow two spaces, a no-break space or a hyphen?** Like any
@@ -26,6 +30,8 @@
 10. A title's scale multiplies no amount outside its own column, and none in it twice.
 11. Padding between a sign and its colon never changes an amount's currency or value, or what it
     settles, while the sign is within reach.
+12. Adding empty `$ -` cells to a row of amounts that each start with a sign changes nothing but byte
+    positions. The open question above gives the exception.
 
 ## Other rules
 - Currencies with the same code share their evidence, even if they're given different decimals.
@@ -74,6 +80,9 @@
 - A hyphen with a space after it is punctuation, unless it follows a `$`. So is one that's joined to
   a word, or that makes a range. A dash that touches an amount's end is a minus if a space, a
   bracket or punctuation follows.
+- An empty cell may have any blanks between its `$` and its dash, and its `$` may end a longer sign,
+  as in `US$ - US$ 5`. A bare one makes no amount of the number before it unless they touch, so
+  `Local 12 $ - $ 500` is only 500. A money cell that holds an empty one too is unreadable.
 - `($)` is a sign in brackets too, and so is a name such as `(dólares)` after a number. Blanks may
   be inside the brackets. Such a sign gives way to another after the amount if it follows a number
   that's no amount, as in `100 (USD) 400.000 (COP)`, or if a negative would be lost, as in

@@ -103,6 +103,10 @@ Dots, spaces or tabs between a sign and its colon change nothing but byte positi
 `Total USD   : 1,212.50`. With no colon, a leader of four or more dots in a row stands for it, as in
 `Total USD ........ 30.25`.
 
+A `$` and a dash are an empty cell if a space follows, and then another sign or a bracketed amount
+with its own sign. It gives no amount and is no part of the next, so `$ - $ 45.000,00` is positive.
+`$ - 45.000,00` and `$ -$ 45.000,00` are negative.
+
 `,oo` and `.oo` are read as `,00` and `.00`. If no configured convention reads that, as with
 `$45.000.oo`, the number is read without them. Its byte positions include them either way.
 

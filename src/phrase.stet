@@ -3,7 +3,7 @@
 // The text after a number stops at the end of its line, so the scanner needn't wait for the next
 // one.
 
-part prefix, suffix, between, codes, heading, tags, skim, naming, scaling, title, cell
+part prefix, suffix, between, codes, heading, tags, empty_cell, skim, naming, scaling, title, cell
 
 import ./chars {
   byte_at, dash_at, dash_before, follows_column_break, is_letter_at, is_word_at, is_word_before,
@@ -93,6 +93,9 @@ type Phrase {
   is_negative: Bool,
   has_scale: Bool,
   look: Look,
+
+  // Where the bracket that makes it negative ends.
+  bracket_end: Size? = none,
 
   // Its only sign might belong to the next number.
   is_in_doubt: Bool = false,
@@ -220,12 +223,7 @@ pub fn Grammar.amount(
   if @is_date_or_code(prefix, number, scale, rest) { return none }
 
   look = look_of(number, prefix.role, scale)
-  phrase = if prefix.lead.size_after_tag is none and prefix.bracketed?.size_after_tag is none {
-    @read_suffix(prefix, scale, look, text)
-  } else {
-    @read_after_tag(prefix, scale, look, text)
-  }
-
+  phrase = @read_phrase(prefix, scale, look, text)
   has_own_sign = phrase.has_own_sign or context.kind is :money
   if not has_own_sign
       and (context.kind is :codes or not @is_unsigned_money(prefix, number, scale, rest)) {
@@ -262,6 +260,28 @@ pub fn Grammar.amount(
   span = Span { start: digits.start - phrase.before, end: digits.end + phrase.after }
   has_sign = phrase.sign is not :missing or naming is :named(_)
   Candidate { span, currency, has_sign, reading }
+}
+
+// Which of the signs before a number are its own can depend on what follows it.
+inline fn Grammar.read_phrase(
+  self,
+  prefix: Prefix,
+  scale: Scale,
+  look: Look,
+  text: [u8],
+) -> Phrase {
+  require zero_cents_size(text) + scale.size <= text.size
+
+  if prefix.size_after_empty_cell is not none
+      and @read_after_empty_cell(prefix, scale, look, text) is some(phrase) {
+    return phrase
+  }
+
+  if prefix.lead.size_after_tag is none and prefix.bracketed?.size_after_tag is none {
+    @read_suffix(prefix, scale, look, text)
+  } else {
+    @read_after_tag(prefix, scale, look, text)
+  }
 }
 
 inline fn look_of(number: Number, role: Role, scale: Scale) -> Look {

@@ -19,6 +19,9 @@ pub type Prefix {
   // The longer lead that counts if an opening bracket turns out to be closed.
   bracketed: Lead?,
 
+  // If that has no sign but a "$ -" before the bracket, how many of its bytes follow those.
+  size_after_empty_cell: Size?,
+
   // The lead starts with the $ of some currency that isn't known, as in HK$.
   is_garbled: Bool,
 
@@ -31,7 +34,7 @@ pub type Prefix {
   // Its only sign is a tag, which comes after a number that's no amount.
   tag_follows_number: Bool,
   role: Role,
-}
+} where (size_after_empty_cell else 0) <= (bracketed?.size else 0)
 
 // The most bytes that an amount can take of it.
 pub spec fn Prefix.size(self) -> Int { max(@lead.size, @bracketed?.size else 0) }
@@ -65,10 +68,13 @@ pub fn Grammar.prefix(self, history: [u8], first: Size, last_end: Int) -> Prefix
   floor = last_end - first
   lead = @extend_lead(Lead {}, text, floor)
   gap = skip_blanks_back(text, text.size - lead.size)
-  bracketed = if byte_at(text, gap - 1) == '(' and gap > floor {
-    some(@extend_lead(Lead { ..lead, size: text.size - gap + 1 }, text, floor))
-  } else {
-    none
+  var bracketed: Lead? = none, size_after_empty_cell: Size? = none
+  if byte_at(text, gap - 1) == '(' and gap > floor {
+    size = text.size - gap + 1
+    bracketed = @extend_lead(Lead { ..lead, size }, text, floor)
+    if lead.sign is :missing and ends_like_empty_cell(text, gap - 1) {
+      size_after_empty_cell = size
+    }
   }
 
   longest = bracketed else lead
@@ -83,6 +89,7 @@ pub fn Grammar.prefix(self, history: [u8], first: Size, last_end: Int) -> Prefix
   Prefix {
     lead,
     bracketed,
+    size_after_empty_cell,
     is_garbled: longest.sign is :home
       and longest.has_own_sign()
       and is_country_before(text, text.size - longest.size),
@@ -111,6 +118,7 @@ inline fn Grammar.extend_lead(self, inner: Lead, text: [u8], floor: Int) -> Lead
 
     start = text.size - lead.size
     if not lead.has_minus and @minus_before(text, floor, start) is some(at) {
+      if lead.sign is not :missing and ends_like_empty_cell(text, start) { return lead }
       lead.has_minus = true
       lead.size = text.size - at
       continue

@@ -136,7 +136,7 @@ inline fn Grammar.read_suffix(
     (before, sign, has_own_sign) = (lead.size, lead.sign, lead.has_own_sign())
     inside = @with_sign(Phrase { ..phrase, before, after, sign, has_own_sign }, text)
     if closing_bracket(text, inside.after) is some(end) {
-      phrase = Phrase { ..inside, after: end, is_negative: true }
+      phrase = Phrase { ..inside, after: end, is_negative: true, bracket_end: end }
     }
   }
 
@@ -167,6 +167,7 @@ inline fn Grammar.with_sign(self, phrase: Phrase, text: [u8]) -> Phrase {
   }
 
   if phrase.sign is :named(_) and phrase.sign != sign { return phrase }
+  if sign is :home and start > from and @starts_empty_cell(text, word.edge) { return phrase }
   owner: Owner = if word.meaning.goes_before() {
     @owner(word, phrase, text, start)
   } else {

@@ -40,6 +40,7 @@ fn Grammar.read_after_tag(self, prefix: Prefix, scale: Scale, look: Look, text: 
     ..prefix,
     lead: prefix.lead.without_tag(),
     bracketed: prefix.bracketed.map(lead => lead.without_tag()),
+    size_after_empty_cell: none,
   }
 
   own = @read_suffix(untagged, scale, look, text)
