@@ -1,7 +1,8 @@
 // A description in the column before an amount may end in a sign.
-import spotter { Config }
+import random
+import spotter { Config, Scanner }
 
-import ./helpers { found_with }
+import ./helpers { column_breaks, found_with, pick, scan_in_chunks, spellings_where }
 
 fn found(text: Str) -> Text { found_with(text, Config {}) }
 
@@ -51,4 +52,44 @@ test "a sign inside a minus or brackets is no description, so a debit stays one"
   text = each("-$    45,00 COP", "($    45,00 COP)", "(COP\t45,00 COP)", "-COP    45,00 COP")
   expect found(text) == "{text} = COP -45.00"
   expect found("Compra de USD    {text}").ends_with(" = COP -45.00")
+}
+
+const signs = spellings_where(meaning => meaning is :sign(_) | :home_sign) + ["(USD)", "HK$"]
+
+test "a row of amounts that end in their signs reads the same after any description" (seed: u64) {
+  forms = "# @|$# @|$ # @|#@|-# @|-$# @|+# @|#- @|# @-|(#) @|(# @)|($# @)|(#= @)|# mil @"
+  var rng = random.new(seed), scanner = Scanner.new()
+  for _ in 0..200 {
+    var row = ""
+    for _ in 0..=rng.below(4) {
+      form = pick(edit rng, forms)
+      number = pick(edit rng, "4471|45.000|1,212.50|4.850.000,00")
+      row.add(pick(edit rng, column_breaks))
+      row.add(form.replace("#", number).replace("@", pick(edit rng, "COP|COP|USD|€|US$")))
+    }
+
+    row.add(pick(edit rng, "|    Bogotá|    07/01/2027") + "\nVentas $45.000")
+    sign = signs[rng.below(signs.size)]
+    text = "Compra de {sign}{row}"
+    expect (text, scan_in_chunks(edit scanner, text, 7))
+      == (text, scan_in_chunks(edit scanner, "Compra de {"x".repeat(sign.size)}{row}", 64))
+  }
+}
+
+test "a row of padded amounts that start with their signs keeps them, however long" (seed: u64) {
+  var rng = random.new(seed), codes = ["USD", "COP", "EUR"]
+  rng.shuffle(edit codes)
+  kinds = 1 + rng.below(3)
+  amounts = List.filled_by(1 + rng.below(40), i => {
+    gap = pick(edit rng, "  |    |            ")
+    (codes[i % kinds], codes[i % kinds] + gap + pick(edit rng, "50|45.000|1,212.50|(7,25)"))
+  })
+
+  expect taken(amounts.map(amount => amount.1).join(" "))
+    == amounts.map(((code, text)) => "{text} = {code}").join("; ")
+}
+
+test "eight of the same sign stand for the end of a row that's out of reach" {
+  text = "Compra de USD" + "    $4.850.000,00 COP".repeat(each(1..30)) + each("", " ".repeat(300))
+  expect spotter.scan(text).amounts.all(amount => amount.currency == spotter.cop)
 }
