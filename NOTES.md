@@ -75,6 +75,10 @@
      a date or an order number with no sign, like `07.01` and `Pedido 1.234`. The 4471 in
      `por pedido 4471 COP    45.000` keeps its sign, and is money.
   5. It goes with the number that looks like money, or the nearer, or the later.
+- The sign that a column break makes ordinary text may be a `$` or in brackets, so the positions of
+  `$    500 COP` leave out the `$`. It's never one that's inside the amount's minus or brackets, as in
+  `-$    500 COP` and `($    500 COP)`. A row that ends in a name or a bare `$` doesn't end in a
+  sign. Where its end is out of reach, eight of the same sign will do, if the earlier one is another.
 - Brackets only make a negative if they hold nothing but the amount and the marks that README.md
   gives. A sign may follow a closing mark, as in `($5.000= M/CTE)`, but not a bank's mark.
 - A hyphen with a space after it is punctuation, unless it follows a `$`. So is one that's joined to

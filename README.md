@@ -99,6 +99,12 @@ space or a hyphen joins it to a word that's neither a currency nor a bank mark. 
 `$45.000,00    DOLLAR CITY` is pesos, while `7.25    dólares CR` and `30.25    USD wire fee` are
 dollars. "Dólares americanos" and "dólares estadounidenses" are names of USD.
 
+A sign with a column break after it, and no colon or leader, is ordinary text if the amount has its
+own code or symbol at most one space after it. So `Compra de USD    $4.850.000,00 COP` is pesos. A
+bare `$`, a sign in brackets or a name after the amount won't do, so `MXN    1,500.50 pesos` is
+Mexican. Nor will a sign that the next amount takes, as in `USD    1,212.50 COP    45.000,00`, unless
+the row ends in a sign.
+
 Dots, spaces or tabs between a sign and its colon change nothing but byte positions, as in
 `Total USD   : 1,212.50`. With no colon, a leader of four or more dots in a row stands for it, as in
 `Total USD ........ 30.25`.

@@ -69,8 +69,7 @@ fn Grammar.row_end(self, currency: Currency, text: [u8], first: Rival) -> RowEnd
   lookahead = if text.size < reach { text.size } else { row_lookahead }
   for _ in 0..lookahead {
     start = skip_blanks(text, rival.end)
-    tag = if rival.is_money { @tag_at(text, start) } else { none }
-    word = tag else @word_after(text, start) else return :number
+    word = @word_in_row(text, rival, start) else return :number
     if word.meaning is :name(named) and named != last and is_adjacent(text, rival.end, start) {
       return :mixed_signs
     }
@@ -85,6 +84,12 @@ fn Grammar.row_end(self, currency: Currency, text: [u8], first: Rival) -> RowEnd
 
   // The row's end wasn't seen, so it only counts if its signs are all alike.
   if end is :same_sign { end } else { :number }
+}
+
+// The word that starts here, after a number in a row. A tag only counts after one that's money.
+inline fn Grammar.word_in_row(self, text: [u8], number: Rival, at: Size) -> Found<Meaning>? {
+  tag = if number.is_money { @tag_at(text, at) } else { none }
+  tag else @word_after(text, at)
 }
 
 // Whether the sign at start..end is beside the next number, with a wider gap back to `from`.

@@ -3,11 +3,23 @@
 // The text after a number stops at the end of its line, so the scanner needn't wait for the next
 // one.
 
-part prefix, suffix, between, codes, heading, tags, empty_cell, skim, naming, scaling, title, cell
+part prefix
+part suffix
+part between
+part codes
+part heading
+part tags
+part empty_cell
+part description
+part skim
+part naming
+part scaling
+part title
+part cell
 
 import ./chars {
-  byte_at, dash_at, dash_before, follows_column_break, is_letter_at, is_word_at, is_word_before,
-  skip_blanks, skip_blanks_back, skip_word, space_at, space_before,
+  byte_at, dash_at, dash_before, follows_column_break, has_letter, is_letter_at, is_word_at,
+  is_word_before, skip_blanks, skip_blanks_back, skip_word, space_at, space_before,
 }
 import ./config { Config, Meaning, Spelling, Zeros }
 import ./currency { Currency }
@@ -93,6 +105,12 @@ type Phrase {
   is_negative: Bool,
   has_scale: Bool,
   look: Look,
+
+  // It starts with the $ of some currency that isn't known.
+  is_garbled: Bool,
+
+  // Where it ended before it took a sign or a name after the number.
+  before_sign: Size? = none,
 
   // Where the bracket that makes it negative ends.
   bracket_end: Size? = none,
@@ -240,7 +258,7 @@ pub fn Grammar.amount(
 
   // Letters that touch the number may change its value, as in $5M.
   has_touching_letters = phrase.after == 0 and is_word_at(rest, 0) and not is_bank_mark_at(rest, 0)
-  is_unclear = prefix.is_garbled or scale.is_unclear or has_touching_letters
+  is_unclear = phrase.is_garbled or scale.is_unclear or has_touching_letters
   is_spaced = is_money_with_spaces(prefix, number)
   if is_unclear or ((has_own_sign or is_spaced) and may_be_cut_at_a_space(prefix, number, rest)) {
     reading = :unreadable
@@ -276,6 +294,23 @@ inline fn Grammar.read_phrase(
       and @read_after_empty_cell(prefix, scale, look, text) is some(phrase) {
     return phrase
   }
+
+  wide = @read_with_lead(prefix, scale, look, text)
+  if prefix.lead.size_after_break is none and prefix.bracketed?.size_after_break is none {
+    return wide
+  }
+
+  @read_after_description(prefix, wide, scale, look, text) else wide
+}
+
+inline fn Grammar.read_with_lead(
+  self,
+  prefix: Prefix,
+  scale: Scale,
+  look: Look,
+  text: [u8],
+) -> Phrase {
+  require zero_cents_size(text) + scale.size <= text.size
 
   if prefix.lead.size_after_tag is none and prefix.bracketed?.size_after_tag is none {
     @read_suffix(prefix, scale, look, text)

@@ -10,7 +10,11 @@ type Lead {
 
   // If it has no sign but a tag, how many of its bytes follow that.
   size_after_tag: u8? = none,
-} where (size_after_tag else 0) <= size
+
+  // If a column break follows a sign that's outside its minus and its bracket, how many of its
+  // bytes follow that.
+  size_after_break: u8? = none,
+} where (size_after_tag else 0) <= size and (size_after_break else 0) <= size
 
 // What comes before a number.
 pub type Prefix {
@@ -71,7 +75,7 @@ pub fn Grammar.prefix(self, history: [u8], first: Size, last_end: Int) -> Prefix
   var bracketed: Lead? = none, size_after_empty_cell: Size? = none
   if byte_at(text, gap - 1) == '(' and gap > floor {
     size = text.size - gap + 1
-    bracketed = @extend_lead(Lead { ..lead, size }, text, floor)
+    bracketed = @extend_lead(Lead { ..lead, size, size_after_break: none }, text, floor)
     if lead.sign is :missing and ends_like_empty_cell(text, gap - 1) {
       size_after_empty_cell = size
     }
@@ -119,15 +123,14 @@ inline fn Grammar.extend_lead(self, inner: Lead, text: [u8], floor: Int) -> Lead
     start = text.size - lead.size
     if not lead.has_minus and @minus_before(text, floor, start) is some(at) {
       if lead.sign is not :missing and ends_like_empty_cell(text, start) { return lead }
-      lead.has_minus = true
-      lead.size = text.size - at
+      lead = Lead { ..lead, size: text.size - at, has_minus: true, size_after_break: none }
       continue
     }
 
     if lead.sign is :named(_) { return lead }
-    end = @gap_before(text, start).start
-    tag = @tag_before(text, max(floor, 0), end)
-    word = tag else @before.ending_at(text, max(floor, 0), end) else return lead
+    gap = @gap_before(text, start)
+    tag = @tag_before(text, max(floor, 0), gap.start)
+    word = tag else @before.ending_at(text, max(floor, 0), gap.start) else return lead
     if text.size - word.edge > sign_reach { return lead }
     sign: Sign = match word.meaning {
       :sign(currency) => :named(currency)
@@ -137,6 +140,10 @@ inline fn Grammar.extend_lead(self, inner: Lead, text: [u8], floor: Int) -> Lead
 
     is_own = tag is none or lead.has_own_sign()
     size_after_tag = if is_own { none } else { some(lead.size_after_tag else u8(lead.size)) }
+    if gap.is_column_break and lead.size_after_break is none {
+      lead.size_after_break = u8(lead.size)
+    }
+
     lead = Lead { ..lead, size: text.size - word.edge, sign, size_after_tag }
   }
 }
@@ -184,7 +191,7 @@ fn follows_number(text: [u8], floor: Int, at: Size) -> Bool {
 }
 
 // What may lie between a sign and the rest of its amount. A leader's last dot stands for a colon.
-type Gap { start: Size, colon: Size? }
+type Gap { start: Size, colon: Size? = none, is_column_break: Bool = false }
 
 const shortest_leader = "...."
 
@@ -194,9 +201,10 @@ inline fn Grammar.gap_before(self, text: [u8], from: Size) -> Gap {
   require from <= text.size
   claim result.start <= from and (result.colon else 0) <= from
 
-  at = skip_blanks_back(text, from - Int(from == text.size and byte_at(text, from - 1) == '+'))
+  end = from - Int(from == text.size and byte_at(text, from - 1) == '+')
+  at = skip_blanks_back(text, end)
   if byte_at(text, at - 1) != ':' and not text[..at].ends_with(shortest_leader) {
-    return Gap { start: at, colon: none }
+    return Gap { start: at, is_column_break: follows_column_break(text, end) }
   }
 
   Gap { start: @skip_leader_back(text, 0, at - 1), colon: at - 1 }

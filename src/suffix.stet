@@ -127,6 +127,7 @@ inline fn Grammar.read_suffix(
     has_own_sign: prefix.lead.has_own_sign(),
     is_negative: prefix.lead.has_minus,
     has_scale: scale.size > 0,
+    is_garbled: prefix.is_garbled,
     look,
   }
 
@@ -178,7 +179,8 @@ inline fn Grammar.with_sign(self, phrase: Phrase, text: [u8]) -> Phrase {
   has_own_sign = phrase.has_own_sign or tag is none
   is_in_doubt = not phrase.has_own_sign and owner is :probably_earlier
   after = @skip_second_name(sign, text, word.edge)
-  Phrase { ..phrase, after, sign, has_own_sign, is_in_doubt }.with_minus(text)
+  before_sign = phrase.before_sign else from
+  Phrase { ..phrase, after, sign, has_own_sign, is_in_doubt, before_sign }.with_minus(text)
 }
 
 // A currency may be named again, as in "500 pesos M/CTE".

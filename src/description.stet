@@ -1,0 +1,62 @@
+// Recognizes a sign that only ends a description, as USD does in "Compra de USD    $4.850 COP". It
+// has a column break after it, and the amount has a code or a symbol of its own.
+
+part of phrase
+
+fn Lead.after_break(self) -> Lead {
+  if @size_after_break is some(size) { Lead { size, has_minus: @has_minus } } else { self }
+}
+
+// Reads a phrase without the signs before its column break, if it then has its own code or symbol
+// at most one space on. `wide` is the phrase that has those signs.
+fn Grammar.read_after_description(
+  self,
+  prefix: Prefix,
+  wide: Phrase,
+  scale: Scale,
+  look: Look,
+  text: [u8],
+) -> Phrase? {
+  require zero_cents_size(text) + scale.size <= text.size
+
+  near = Prefix {
+    ..prefix,
+    lead: prefix.lead.after_break(),
+    bracketed: prefix.bracketed.map(lead => lead.after_break()),
+    size_after_empty_cell: none,
+    is_garbled: false,
+  }
+
+  phrase = @read_with_lead(near, scale, look, text)
+  from = try phrase.before_sign
+  word = try @after.starting_at(text, from + space_at(text, from))
+  :sign(currency) = word.meaning else return none
+
+  // The next number keeps a sign that `wide` leaves to it, as in "USD    5 COP    6".
+  if wide.after < word.edge and @rival(text, word.edge) is some(rival) {
+    // Where the row's end is out of reach, a run of the earlier sign would look just the same.
+    is_long_run = text.size >= reach
+      and wide.sign != :named(currency)
+      and @row_end(currency, text, rival) is :same_sign
+
+    if not is_long_run and not @is_seen_to_end_in_sign(text, rival) { return none }
+  }
+
+  Phrase { ..phrase, is_in_doubt: phrase.is_in_doubt and wide.is_in_doubt }
+}
+
+// Whether the last number of the row that starts at `first` has a sign after it, within reach.
+// Unlike in `row_end`, a name won't do, since "MXN    1,500.50 pesos" has its sign before it.
+fn Grammar.is_seen_to_end_in_sign(self, text: [u8], first: Rival) -> Bool {
+  var rival = first
+  for _ in 0..text.size {
+    start = skip_blanks(text, rival.end)
+    word = @word_in_row(text, rival, start) else return false
+    if word.meaning is not :sign(_) { return false }
+    later = @rival(text, word.edge) else return text.size < reach or has_letter(text[word.edge..])
+    if leads_column(text, rival.end, start, word.edge, later) { return false }
+    rival = later
+  }
+
+  false
+}
