@@ -1,7 +1,8 @@
 // A loss may have its scale after its closing bracket.
-import spotter { Config }
+import random { Rng }
+import spotter { Config, Scanner }
 
-import ./helpers { found_with }
+import ./helpers { found_with, pick, scan_in_chunks, spellings_where }
 
 fn found(text: Str) -> Text { found_with(text, Config {}) }
 
@@ -38,4 +39,57 @@ test in_cell {
   "Neto", "(45) millones de pesos"               => "(45) millones de pesos = COP -45000000.00"
   "Nota;Neto", "(45) millones de pesos;"         => ""
   "Pedido;Neto", "(1.250,50) millones de pesos;" => ""
+}
+
+const large_scales = spellings_where(meaning => meaning is :scale(6..=18)) + ["mil millones"]
+
+const other_scales =
+  spellings_where(meaning => meaning is :scale(0..=5) | :unclear_scale) + ["millones MM"]
+
+// A line with @ for a closing bracket and a scale, and a number that's an amount without that
+// scale.
+fn some_loss(edit rng: Rng) -> Text {
+  (start, numbers) = if rng.below(3) == 0 {
+    ("(|( |(USD) (", "1.250,5|12.50|45.000")
+  } else {
+    ("($|US$(|$ ( |(-€|USD: (|USD    ($|$ - ($", "45|1.2|1.250,5|45.000|9,oo|1.23.4|92233720369")
+  }
+
+  end = "||.| de pesos| dollars| EUR| (USD)|    DOLLAR CITY|    $8.190,00| USD    45.000"
+  ["Pérdida ", start, numbers, "@", end].map(choices => pick(edit rng, choices)).join("")
+}
+
+test "a scale of a million or more reads the same on either side of the bracket" (seed: u64) {
+  var rng = random.new(seed), scanner = Scanner.new(Config { reads_tables: true })
+  for _ in 0..200 {
+    scale = pick(edit rng, "| |\u{a0}") + large_scales[rng.below(large_scales.size)]
+    text = some_loss(edit rng) + "\nVentas $45.000 y US$1.500\nNeto;Neto (millones)\n(45@;$(1,5@"
+    outside = text.replace("@", "){scale}")
+    expect (outside, scan_in_chunks(edit scanner, outside, 7))
+      == (outside, scan_in_chunks(edit scanner, text.replace("@", "{scale})"), 64))
+  }
+}
+
+test "any other scale after the bracket is part of an unreadable amount" (seed: u64) {
+  var rng = random.new(seed), scanner = Scanner.new()
+  for _ in 0..200 {
+    scale = pick(edit rng, "| |\u{a0}") + other_scales[rng.below(other_scales.size)]
+    text = some_loss(edit rng).replace("@", "){scale}")
+    loss = scan_in_chunks(edit scanner, text, 7).amounts[0]
+    expect (text, loss.outcome) == (text, :unreadable)
+    expect text[loss.span.start..loss.span.end].contains("){scale}")
+  }
+}
+
+test "no scale after the bracket makes an amount, or unmakes one" {
+  var scanner = Scanner.new(Config { finds_unsigned: each(true, false) })
+  for number in "2027|45|1.2|12.50|1.250,5|1.23.4|45 000,00|$45|5 mil|5 M".split('|') {
+    for before in ["", "(USD) ", "(USD)    "] {
+      count = scan_in_chunks(edit scanner, "{before}({number})", 64).amounts.size
+      for scale in ["millones", "mil", "M", "millones de pesos", "million USD", "k €"] {
+        text = "{before}({number}) {scale}"
+        expect (text, scan_in_chunks(edit scanner, text, 7).amounts.size) == (text, count)
+      }
+    }
+  }
 }
