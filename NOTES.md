@@ -101,6 +101,9 @@
 - `S/` isn't a sign before a letter, as in `S/N` and `S/IVA`. `S/.50` is fifty soles.
 - A scale has to be at most one space from its number. A "billón" is 10^12, and a "billion" 10^9.
   `M`, `MM` and "miles" make an amount unreadable, as writers don't agree on them.
+- Scales on both sides of a closing bracket make the amount unreadable, unless each is one word and
+  the later is larger, as in `($5 mil) millones`. A sign between two numbers goes where it would if
+  the later had no scale after its bracket.
 - Numbers that are spelled out aren't found.
 - An unknown sign of one or two capitals and a `$`, as in `HK$50`, makes an amount unreadable.
 - An amount never spans lines, and its signs are within 253 bytes of its digits. It's scanned once

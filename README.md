@@ -53,7 +53,7 @@ is printed in square brackets. An amount from a table's cell also has a `column`
 | `:certain(value)` | It can only be read one way. |
 | `:settled(value, evidence)` | It had two values. The evidence has the decisive amount's span and style. |
 | `:unsettled(both, reason)` | It has `both.decimal_comma` and `both.decimal_dot`. The reason is `:no_evidence`, `:queue_full` or `:conflict`. |
-| `:unreadable` | It has a currency sign, but no sure reading, like `$1.23.456`, `$45 500` or `$5M`. Or it has no sign, but two decimals and spaces that no configured convention reads, like `1 234 567,89` or `2 450,00`. A table has more reasons, given below. |
+| `:unreadable` | It has a currency sign, but no sure reading, like `$1.23.456`, `$45 500` or `$5M`. Or it has no sign, but two decimals and spaces that no configured convention reads, like `1 234 567,89` or `2 450,00`. Or it has a small or unclear scale after its bracket, like `(45.000,00) Mil`. A table has more reasons, given below. |
 
 | Value | Meaning |
 |-|-|
@@ -112,6 +112,12 @@ Dots, spaces or tabs between a sign and its colon change nothing but byte positi
 A `$` and a dash are an empty cell if a space follows, and then another sign or a bracketed amount
 with its own sign. It gives no amount and is no part of the next, so `$ - $ 45.000,00` is positive.
 `$ - 45.000,00` and `$ -$ 45.000,00` are negative.
+
+A scale of a million or more, at most one space after a negative's closing bracket, reads as it would
+inside, so `US$(1.2) million` is USD -1,200,000. Any other scale there makes the amount unreadable,
+as in `($45.000,00) Mil Sabores`. The amount's positions include the scale. Outside a money cell it
+makes no amount of a number that wouldn't be one without it, so `Ventas (2027) millones` gives
+nothing.
 
 `,oo` and `.oo` are read as `,00` and `.00`. If no configured convention reads that, as with
 `$45.000.oo`, the number is read without them. Its byte positions include them either way.

@@ -42,7 +42,12 @@ fn Grammar.read_after_description(
     if not is_long_run and not @is_seen_to_end_in_sign(text, rival) { return none }
   }
 
-  Phrase { ..phrase, is_in_doubt: phrase.is_in_doubt and wide.is_in_doubt }
+  // The sign that's left out still shows that the number is money.
+  Phrase {
+    ..phrase,
+    is_unsigned_up_to_scale: phrase.is_unsigned_up_to_scale and wide.is_unsigned_up_to_scale,
+    is_in_doubt: phrase.is_in_doubt and wide.is_in_doubt,
+  }
 }
 
 // Whether the last number of the row that starts at `first` has a sign after it, within reach.
@@ -50,11 +55,13 @@ fn Grammar.read_after_description(
 fn Grammar.is_seen_to_end_in_sign(self, text: [u8], first: Rival) -> Bool {
   var rival = first
   for _ in 0..text.size {
-    start = skip_blanks(text, rival.end)
+    // A scale may follow its closing bracket.
+    end = rival.end + if rival.is_money { @scale(text[rival.end..]).size } else { 0 }
+    start = skip_blanks(text, end)
     word = @word_in_row(text, rival, start) else return false
     if word.meaning is not :sign(_) { return false }
     later = @rival(text, word.edge) else return text.size < reach or has_letter(text[word.edge..])
-    if leads_column(text, rival.end, start, word.edge, later) { return false }
+    if leads_column(text, end, start, word.edge, later) { return false }
     rival = later
   }
 

@@ -115,6 +115,9 @@ type Phrase {
   // Where the bracket that makes it negative ends.
   bracket_end: Size? = none,
 
+  // A scale follows that bracket, and any sign of its own comes later, which makes no amount of it.
+  is_unsigned_up_to_scale: Bool = false,
+
   // Its only sign might belong to the next number.
   is_in_doubt: Bool = false,
 }
@@ -164,9 +167,11 @@ pub fn Grammar.amount(
   require 0 <= digits.start <= digits.end <= 1 << 56
   require bare.largest_count() + text.size <= 1 << 56
 
-  // The number with any ",oo", and the text after that.
+  // The number with any ",oo", the text after that, and the text after a negative's closing
+  // bracket.
   spec meant = bare.with_zero_cents(text)
   spec beyond = text[zero_cents_size(text)..]
+  spec outside = @after_brackets(prefix, meant, text, context)
 
   claim never panics
   claim terminates
@@ -181,25 +186,28 @@ pub fn Grammar.amount(
   }
 
   // An ambiguous number keeps both values. Each is scaled once, by its title or else the words that
-  // follow the number, and is in the smallest unit of the currency that's reported.
+  // follow the number and its bracket, and is in the smallest unit of the currency that's reported.
   claim if result is some(found) and found.reading is not :unreadable {
-    zeros = @zeros_under(context.scaling, beyond) + found.currency.decimals
+    zeros = @zeros_under(context.scaling, beyond, outside) + found.currency.decimals
     (found.reading is :two(_)) == meant.written.is_ambiguous()
       and (meant.has_every_value(found.reading, zeros, is_negative: false)
         or meant.has_every_value(found.reading, zeros, is_negative: true))
   }
 
   // It has no value if its title's scale is unclear, or differs from its own.
-  claim if result is some(found) and @has_doubtful_scale(context.scaling, beyond) {
+  claim if result is some(found) and @has_doubtful_scale(context.scaling, beyond, outside) {
     found.reading is :unreadable
   }
+
+  // Nor has it with a scale after its bracket that's unclear, or less than a million.
+  claim if result is some(found) and @has_weak_scale(outside) { found.reading is :unreadable }
 
   // A number that a sign touches is never passed over.
   claim if prefix.has_touching_sign and prefix.has_sure_sign() { result is not none }
 
   // A minus before it is never lost, and it isn't negative without a dash or a bracket.
   claim if result is some(found) and found.reading is not :unreadable {
-    zeros = @zeros_under(context.scaling, beyond) + found.currency.decimals
+    zeros = @zeros_under(context.scaling, beyond, outside) + found.currency.decimals
     if prefix.lead.has_minus or (prefix.bracketed is none and not has_dash(text)) {
       meant.has_every_value(found.reading, zeros, prefix.lead.has_minus)
     }
@@ -227,30 +235,30 @@ pub fn Grammar.amount(
     not meant.written.is_readable()
       or prefix.is_garbled
       or @scale(beyond).is_unclear
+      or (@scale(outside).size > 0 and not @scale(outside).is_sure_after(@scale(beyond)))
       or is_word_at(beyond, 0)
       or may_be_cut_at_a_space(prefix, meant, beyond)
       or context.naming is :unclear
-      or @has_doubtful_scale(context.scaling, beyond)
+      or @has_doubtful_scale(context.scaling, beyond, outside)
   }
 
   (number, rest) = (bare.with_zero_cents(text), text[zero_cents_size(text)..])
-  has_sign_before =
-    (prefix.bracketed else prefix.lead).sign is not :missing or context.kind is :money
-  is_cut = has_sign_before and could_be_first_group(number, rest)
-  scale = if is_cut { @rest_of_number(rest) } else { @scale(rest) }
+  scale = @scale_or_groups(prefix, number, rest, context)
   if @is_date_or_code(prefix, number, scale, rest) { return none }
 
   look = look_of(number, prefix.role, scale)
   phrase = @read_phrase(prefix, scale, look, text)
   has_own_sign = phrase.has_own_sign or context.kind is :money
-  if not has_own_sign
+  is_signed = (phrase.has_own_sign and not phrase.is_unsigned_up_to_scale) or context.kind is :money
+  if not is_signed
       and (context.kind is :codes or not @is_unsigned_money(prefix, number, scale, rest)) {
     return none
   }
 
   naming: Naming = if phrase.sign is :named(named) { :named(named) } else { context.naming }
   currency = @currency_of(naming)
-  var reading = if context.scaling.zeros_with(scale) is some(zeros) {
+  outer = if phrase.bracket_end is some(end) { @scale(text[end..]) } else { Scale {} }
+  var reading = if context.scaling.zeros_with(scale, outer) is some(zeros) {
     number.reading(zeros + currency.decimals, phrase.is_negative)
   } else {
     :unreadable
@@ -260,14 +268,16 @@ pub fn Grammar.amount(
   has_touching_letters = phrase.after == 0 and is_word_at(rest, 0) and not is_bank_mark_at(rest, 0)
   is_unclear = phrase.is_garbled or scale.is_unclear or has_touching_letters
   is_spaced = is_money_with_spaces(prefix, number)
-  if is_unclear or ((has_own_sign or is_spaced) and may_be_cut_at_a_space(prefix, number, rest)) {
+  if is_unclear or ((is_signed or is_spaced) and may_be_cut_at_a_space(prefix, number, rest)) {
     reading = :unreadable
   }
 
   // With no sign, it's only reported as unreadable for its spaces.
   is_only_split = scale.has_two_decimals or (is_spaced and not is_unclear)
-  if not has_own_sign and reading is :unreadable and not is_only_split { return none }
-  if naming is :unclear { reading = :unreadable }
+  if not is_signed and reading is :unreadable and not is_only_split { return none }
+  if naming is :unclear or (outer.size > 0 and not outer.is_sure_after(scale)) {
+    reading = :unreadable
+  }
 
   // 10.30 may be a time, and 900.123.456 a tax number, so they need a sure sign to be evidence.
   is_surely_money = number.has_groups_and_decimals()
@@ -278,6 +288,39 @@ pub fn Grammar.amount(
   span = Span { start: digits.start - phrase.before, end: digits.end + phrase.after }
   has_sign = phrase.sign is not :missing or naming is :named(_)
   Candidate { span, currency, has_sign, reading }
+}
+
+// What follows a number's digits: its scale, or the rest of it if it has a sign and spaces split
+// it.
+inline fn Grammar.scale_or_groups(
+  self,
+  prefix: Prefix,
+  number: Number,
+  rest: [u8],
+  context: Context,
+) -> Scale {
+  has_sign_before =
+    (prefix.bracketed else prefix.lead).sign is not :missing or context.kind is :money
+  is_cut = has_sign_before and could_be_first_group(number, rest)
+  if is_cut { @rest_of_number(rest) } else { @scale(rest) }
+}
+
+// The text after the bracket that makes a number negative, or nothing if there's none.
+spec fn Grammar.after_brackets(
+  self,
+  prefix: Prefix,
+  number: Number,
+  text: [u8],
+  context: Context,
+) -> [u8] {
+  scale = @scale_or_groups(prefix, number, text[zero_cents_size(text)..], context)
+  phrase = @read_phrase(prefix, scale, look_of(number, prefix.role, scale), text)
+  text[(phrase.bracket_end else text.size)..]
+}
+
+// Whether a text starts with a scale that's unclear, or less than a million.
+spec fn Grammar.has_weak_scale(self, text: [u8]) -> Bool {
+  @scale(text).is_unclear or (@scale_word(text, 0) is not none and @scale_zeros(text) < 6)
 }
 
 // Which of the signs before a number are its own can depend on what follows it.

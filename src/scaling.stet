@@ -23,24 +23,28 @@ fn Scaling.followed_by(self, word: Scaling) -> Scaling {
   if self is :missing or self == word { word } else { :unclear }
 }
 
-// The power of ten of a number with this scale of its own, or none if its title leaves that unsure.
-inline fn Scaling.zeros_with(self, own: Scale) -> u8? {
+// The power of ten of a number with these scales of its own, after its digits and after its
+// bracket, or none if its title leaves that unsure.
+inline fn Scaling.zeros_with(self, inner: Scale, outer: Scale) -> u8? {
+  own = inner.zeros + outer.zeros
   match self {
-    :missing => own.zeros
-    :zeros(zeros) if own.size == 0 or own.zeros == zeros => zeros
+    :missing => own
+    :zeros(zeros) if (inner.size == 0 and outer.size == 0) or own == zeros => zeros
     :zeros(_) | :unclear => none
   }
 }
 
-// The power of ten of the number that `text` follows. It's the title's if there is one.
-spec fn Grammar.zeros_under(self, title: Scaling, text: [u8]) -> u8 {
-  if title is :zeros(zeros) { zeros } else { @scale_zeros(text) }
+// The power of ten of the number that `text` follows, with `outside` after its bracket. It's the
+// title's if there is one.
+spec fn Grammar.zeros_under(self, title: Scaling, text: [u8], outside: [u8]) -> u8 {
+  if title is :zeros(zeros) { zeros } else { @scale_zeros(text) + @scale_zeros(outside) }
 }
 
-// Whether the title's scale is unclear, or the number that `text` follows has another.
-spec fn Grammar.has_doubtful_scale(self, title: Scaling, text: [u8]) -> Bool {
+// Whether the title's scale is unclear, or that number has another.
+spec fn Grammar.has_doubtful_scale(self, title: Scaling, text: [u8], outside: [u8]) -> Bool {
+  has_own = @scale_word(text, 0) is not none or @scale_word(outside, 0) is not none
   title is :unclear
-    or (title is :zeros(zeros) and @scale_word(text, 0) is not none and @scale_zeros(text) != zeros)
+    or (title is :zeros(zeros) and has_own and @zeros_under(:missing, text, outside) != zeros)
 }
 
 // A title's scale leaves an amount's positions and currency alone, and whether it has a sign.

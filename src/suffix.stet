@@ -8,6 +8,7 @@ type Scale {
   size: Size = 0,
   zeros: u8 = 0,
   is_unclear: Bool = false,
+  has_two_words: Bool = false,
 
   // It stands for the rest of a number that spaces split, which ends in two decimals.
   has_two_decimals: Bool = false,
@@ -24,7 +25,7 @@ inline fn Grammar.scale(self, text: [u8]) -> Scale {
 
   second = @after.starting_at(text, first.edge + space_at(text, first.edge))
   if second is some(Found { meaning: :scale(more), edge }) and more > zeros {
-    return Scale { size: edge, zeros: zeros + more }
+    return Scale { size: edge, zeros: zeros + more, has_two_words: true }
   }
 
   if second is some(Found { meaning: :unclear_scale, edge }) {
@@ -32,6 +33,16 @@ inline fn Grammar.scale(self, text: [u8]) -> Scale {
   }
 
   Scale { size: first.edge, zeros }
+}
+
+// The zeros of the smallest scale that's trusted after a closing bracket. Merchants' names start
+// like the others, as "Mil Sabores" does.
+const million_zeros = 6
+
+// Whether the scale after a number's closing bracket has a sure meaning, given the one inside.
+inline fn Scale.is_sure_after(self, inner: Scale) -> Bool {
+  makes_pair = not @has_two_words and not inner.has_two_words and @zeros > inner.zeros
+  not @is_unclear and @zeros >= million_zeros and (inner.size == 0 or makes_pair)
 }
 
 // The zeros of the scale that follows a number, and of a larger one straight after that.
@@ -137,11 +148,27 @@ inline fn Grammar.read_suffix(
     (before, sign, has_own_sign) = (lead.size, lead.sign, lead.has_own_sign())
     inside = @with_sign(Phrase { ..phrase, before, after, sign, has_own_sign }, text)
     if closing_bracket(text, inside.after) is some(end) {
-      phrase = Phrase { ..inside, after: end, is_negative: true, bracket_end: end }
+      phrase = @with_bracket(inside, text, end)
     }
   }
 
   @with_sign(phrase, text)
+}
+
+// Adds the closing bracket that ends here, and any scale after that.
+inline fn Grammar.with_bracket(self, inside: Phrase, text: [u8], end: Size) -> Phrase {
+  require end <= text.size
+
+  closed = Phrase { ..inside, after: end, is_negative: true, bracket_end: end }
+  size = @scale(text[end..]).size
+  if size == 0 { return closed }
+  Phrase {
+    ..closed,
+    after: end + size,
+    has_scale: true,
+    look: :money,
+    is_unsigned_up_to_scale: not inside.has_own_sign,
+  }
 }
 
 // Adds the sign or the name that follows a phrase, if it agrees with any that the phrase has, and a

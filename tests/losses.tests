@@ -2,7 +2,7 @@
 import random { Rng }
 import spotter { Config, Scanner }
 
-import ./helpers { found_with, pick, scan_in_chunks, spellings_where }
+import ./helpers { found_with, pick, readings, scan_in_chunks, spellings_where }
 
 fn found(text: Str) -> Text { found_with(text, Config {}) }
 
@@ -65,6 +65,14 @@ test "a scale of a million or more reads the same on either side of the bracket"
     scale = pick(edit rng, "| |\u{a0}") + large_scales[rng.below(large_scales.size)]
     text = some_loss(edit rng) + "\nVentas $45.000 y US$1.500\nNeto;Neto (millones)\n(45@;$(1,5@"
     outside = text.replace("@", "){scale}")
+
+    // ",oo" only stands for cents if no letter touches it.
+    if text.contains(",oo@") and scale[0].is_letter() {
+      expect readings(edit scanner, outside)
+        == readings(edit scanner, text.replace("@", " {scale})"))
+      continue
+    }
+
     expect (outside, scan_in_chunks(edit scanner, outside, 7))
       == (outside, scan_in_chunks(edit scanner, text.replace("@", "{scale})"), 64))
   }
