@@ -89,3 +89,13 @@ test "a scale in a title changes nothing about an amount but its outcome" (seed:
     expect amount == Amount { ..unscaled[i], outcome: amount.outcome }
   }
 }
+
+test "thousands of millions may be written with a hyphen or a wide space" {
+  titles = "Ciudad;Ventas (mil{each("  ", "\u{a0}")}millones);Valor (miles-de-millones);Neto USD (millones)"
+  amounts = spotter.scan("{titles}\nCali;45;2;(1.2) million", Config { reads_tables: true }).amounts
+  expect amounts.map(amount => (amount.currency.code(), amount.outcome, amount.column else 0)) == [
+    ("COP", :certain(:exact(4_500_000_000_000)), 2),
+    ("COP", :certain(:exact(200_000_000_000)), 3),
+    ("USD", :certain(:exact(-120_000_000)), 4),
+  ]
+}
