@@ -86,6 +86,28 @@ test "a money title's whole words give its scale" {
   }
 }
 
+test "a scale's phrase is the same with one hyphen, or any spaces, between its words" {
+  grammar = Grammar.new(tables)
+  joints = ["-", " ", "_", "     ", "\u{a0}", " \u{202f}\u{2009}", "\u{2007} "]
+  titles = "Valor (mil@millones)|US$MIL@MILLONES|Valor en Miles@de#millones de pesos|"
+    + "IVA por miles@de#millones|Valor mil@millones (miles)|Valor mil@millonesx|Nota mil@millones"
+
+  for title in titles.split('|') {
+    plain = grammar.title(title.replace("@", " ").replace("#", " "))
+    for first in joints {
+      for second in joints {
+        text = title.replace("@", first).replace("#", second)
+        expect (text, grammar.title(text)) == (text, plain)
+      }
+    }
+  }
+}
+
+test "nothing else joins a scale's phrase" {
+  joint = each("--", " - ", "- ", "/", ", ", "\t")
+  expect Grammar.new(tables).title("Valor mil{joint}millones").scaling == :zeros(6)
+}
+
 test "a scale's phrase hides none of a caller's title words" {
   var config = copy tables
   config.money_titles.push("millones")
