@@ -5,11 +5,6 @@
   is USD 45,000 alone, which the first review asks about, and which has to stay for now. With a `$ -`
   before "USD" it's read rightly, as pesos and dollars. Likewise `(USD) 12 $ -` is an amount, since
   a last `$ -` is no empty cell, while `(USD) 12` isn't.
-- **Should `45 miles` under `Ventas (miles)` be 45,000?** It's unreadable, as "miles" after a number
-  is everywhere else. The word is only a scale in a title.
-- **Should `mil millones` in a title allow two spaces, a no-break space or a hyphen?** Like any
-  title's phrase, it takes one plain space or `_`. Otherwise only "millones" counts, and the column
-  is a thousand times too small, with no warning. `miles de millones` is then two scales.
 
 ## Rules that must always hold
 1. An amount with two possible values is never guessed. It's settled by a decisive amount of the
@@ -132,4 +127,5 @@
 - A cell is unreadable if its own scale isn't its title's, or if its title has two different scales
   or "MM", in any case. It keeps the positions, currency and sign that it would have had, and is no
   evidence.
+- "Miles" is only a scale in a title, so `45 miles` is unreadable even under `Ventas (miles)`.
 - A scale that a title repeats counts once, and all of `por miles de millones` is ignored.

@@ -199,7 +199,8 @@ the source that decides names two currencies, or is a currency cell with anythin
 sign or name, the amount is unreadable, in the home currency.
 
 A money title with one of these words has a scale, so `45` under `Ventas (millones)` is 45 million.
-A phrase counts as one word. They don't change a column's kind, and `Config` doesn't change them.
+A phrase counts as one word, and one hyphen or any number of spaces of any kind may part its words.
+They don't change a column's kind, and `Config` doesn't change them.
 
 | Words | Scale |
 |-|-|
@@ -235,8 +236,8 @@ a money title has two different scales, or "MM", each of its cells with a digit 
   like titles: `Hola, este es el total` starts a table, and the lines with a comma that follow it are
   then rows.
 - Only the words above scale a column: not "mil" alone, "million", "k" or "M", and not a caption such
-  as `Cifras en miles` above the titles. A phrase needs one plain space or `_` between its words, so
-  `mil-millones` is taken for millions.
+  as `Cifras en miles` above the titles. A phrase can't have both a hyphen and spaces between two
+  words, so `mil - millones` is taken for millions.
 - The English "miles" is taken for thousands, as in `Fee for extra miles`.
 - A title like `Ventas 2027 millones` is an amount as plain text, so its line starts no table.
   `Ventas 2027 (millones)` does.

@@ -65,6 +65,15 @@ pub inline fn space_before(text: [u8], at: Size) -> Size {
   }
 }
 
+// Returns where the spaces that start here end.
+pub fn skip_spaces(text: [u8], from: Size) -> Size {
+  claim from <= result <= max(from, text.size)
+
+  var at = from
+  while space_at(text, at) > 0 { at += space_at(text, at) }
+  at
+}
+
 // Returns where the spaces and tabs that start here end.
 pub fn skip_blanks(text: [u8], from: Size) -> Size {
   claim from <= result <= max(from, text.size)

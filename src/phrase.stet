@@ -19,7 +19,7 @@ part cell
 
 import ./chars {
   byte_at, dash_at, dash_before, follows_column_break, has_letter, is_letter_at, is_word_at,
-  is_word_before, skip_blanks, skip_blanks_back, skip_word, space_at, space_before,
+  is_word_before, skip_blanks, skip_blanks_back, skip_spaces, skip_word, space_at, space_before,
 }
 import ./config { Config, Meaning, Spelling, Zeros }
 import ./currency { Currency }

@@ -11,12 +11,39 @@ const title_scales: List<Entry<Scaling>> = [
   Entry { text: "thousands", meaning: :zeros(3) },
   Entry { text: "millones", meaning: :zeros(6) },
   Entry { text: "millions", meaning: :zeros(6) },
-  Entry { text: "miles de millones", meaning: :zeros(9) },
-  Entry { text: "mil millones", meaning: :zeros(9) },
   Entry { text: "billions", meaning: :zeros(9) },
   Entry { text: "billones", meaning: :zeros(12) },
   Entry { text: "MM", meaning: :unclear },
 ]
+
+const billion_phrases: List<Text> = ["miles de millones", "mil millones"]
+
+// The scale's word or phrase that starts here in a title.
+fn Grammar.title_scale_at(self, text: [u8], at: Size) -> Found<Scaling>? {
+  for phrase in billion_phrases {
+    if skip_phrase(text, at, phrase) is some(edge) { return Found { meaning: :zeros(9), edge } }
+  }
+
+  @titles.scales.starting_at(text, at)
+}
+
+// Returns where a phrase ends, if it starts here in any case. One hyphen or any number of spaces
+// may stand for each of its spaces.
+fn skip_phrase(text: [u8], from: Size, phrase: [u8]) -> Size? {
+  var at = from
+  for byte in phrase {
+    if at >= text.size { return none }
+    if byte == ' ' and space_at(text, at) > 0 {
+      at = skip_spaces(text, at)
+    } else if text[at].lower_ascii() == byte or (byte == ' ' and text[at] == '-') {
+      at += 1
+    } else {
+      return none
+    }
+  }
+
+  if is_word_at(text, at) { none } else { at }
+}
 
 // What a title gives once it has this word too.
 fn Scaling.followed_by(self, word: Scaling) -> Scaling {

@@ -69,7 +69,7 @@ pub fn Grammar.title(self, cell: [u8]) -> Title {
     }
 
     // A scale's phrase is one word here, but not above, so that it can't change the column's kind.
-    if at >= scale_end and @titles.scales.starting_at(text, at) is some(scale) {
+    if at >= scale_end and @title_scale_at(text, at) is some(scale) {
       if not is_ignored { scaling = scaling.followed_by(scale.meaning) }
       scale_end = scale.edge
     }
