@@ -18,6 +18,8 @@ fn Grammar.read_after_description(
   text: [u8],
 ) -> Phrase? {
   require zero_cents_size(text) + scale.size <= text.size
+  proved require wide.is_true_to(prefix, text, @config)
+  claim if result is some(phrase) { phrase.is_true_to(prefix, text, @config) }
 
   near = Prefix {
     ..prefix,
@@ -27,7 +29,8 @@ fn Grammar.read_after_description(
     is_garbled: false,
   }
 
-  phrase = @read_with_lead(near, scale, look, text)
+  phrase = @read_suffix(near, scale, look, text)
+  if not phrase.has_own_sign { return none }
   from = try phrase.before_sign
   word = try @after.starting_at(text, from + space_at(text, from))
   :sign(currency) = word.meaning else return none

@@ -35,6 +35,7 @@ fn Grammar.read_after_empty_cell(
   text: [u8],
 ) -> Phrase? {
   require zero_cents_size(text) + scale.size <= text.size
+  claim if result is some(phrase) { phrase.is_true_to(prefix, text, @config) }
 
   size = try prefix.size_after_empty_cell
   bracketed = Lead { size, has_minus: prefix.lead.has_minus }

@@ -24,7 +24,7 @@ import ./chars {
 import ./config { Config, Meaning, Spelling, Zeros }
 import ./currency { Currency }
 import ./lexicon { Entry, Found, Lexicon }
-import ./number { Number, Style, Written, is_group_at, zero_cents_size }
+import ./number { Number, Reading, Style, Written, is_group_at, zero_cents_size }
 import ./row { longest_row }
 import ./settler { Candidate, Span }
 
@@ -122,6 +122,23 @@ type Phrase {
   is_in_doubt: Bool = false,
 }
 
+// What holds of each reading of a phrase, whichever of the prefix's signs it takes.
+spec fn Phrase.is_true_to(self, prefix: Prefix, text: [u8], config: Config) -> Bool {
+  @before <= prefix.size()
+    and @after <= text.size
+    and (@bracket_end else 0) <= text.size
+    and (if prefix.is_in(config) { @sign.is_in(config) })
+    and (if prefix.has_sure_sign() {
+      @has_own_sign and not @is_in_doubt and not @is_unsigned_up_to_scale
+    })
+    and (if @has_own_sign { @sign is not :missing })
+    and (if @is_garbled { prefix.is_garbled })
+    and (if prefix.lead.has_minus { @is_negative })
+    and (if @is_negative {
+      prefix.lead.has_minus or prefix.bracketed is not none or has_dash(text)
+    })
+}
+
 // A number that's being read. `start` is its position in the document.
 pub data Open { start: Size, prefix: Prefix, number: Number }
 
@@ -167,11 +184,13 @@ pub fn Grammar.amount(
   require 0 <= digits.start <= digits.end <= 1 << 56
   require bare.largest_count() + text.size <= 1 << 56
 
-  // The number with any ",oo", the text after that, and the text after a negative's closing
-  // bracket.
+  // The number with any ",oo", and the text after that.
   spec meant = bare.with_zero_cents(text)
   spec beyond = text[zero_cents_size(text)..]
-  spec outside = @after_brackets(prefix, meant, text, context)
+
+  // What surrounds it, and the text after a negative's closing bracket.
+  spec around = @phrase_of(prefix, meant, text, context.kind)
+  spec outside = text[(around?.bracket_end else text.size)..]
 
   claim never panics
   claim terminates
@@ -179,6 +198,13 @@ pub fn Grammar.amount(
   // It covers the digits, and takes nothing but the prefix and the text.
   claim if result is some(found) { 0 <= digits.start - found.span.start <= prefix.size() }
   claim if result is some(found) { digits.end <= found.span.end <= digits.end + text.size }
+
+  // A title's scale has no say in whether a money cell has an amount, or in anything but its
+  // reading.
+  claim if context.kind is :money { (result is none) == (around is none) }
+  claim if result is some(found) and around is some(phrase) {
+    found == @candidate(phrase, digits, phrase.naming(context.naming), found.reading)
+  }
 
   // Its currency is a configured one, and with no sign it's the home currency.
   claim if result is some(found) and prefix.is_in(@config) and context.naming.is_in(@config) {
@@ -243,7 +269,7 @@ pub fn Grammar.amount(
   }
 
   (number, rest) = (bare.with_zero_cents(text), text[zero_cents_size(text)..])
-  scale = @scale_or_groups(prefix, number, rest, context)
+  scale = @scale_or_groups(prefix, number, rest, context.kind)
   if @is_date_or_code(prefix, number, scale, rest) { return none }
 
   look = look_of(number, prefix.role, scale)
@@ -255,7 +281,7 @@ pub fn Grammar.amount(
     return none
   }
 
-  naming: Naming = if phrase.sign is :named(named) { :named(named) } else { context.naming }
+  naming = phrase.naming(context.naming)
   currency = @currency_of(naming)
   outer = if phrase.bracket_end is some(end) { @scale(text[end..]) } else { Scale {} }
   var reading = if context.scaling.zeros_with(scale, outer) is some(zeros) {
@@ -284,10 +310,24 @@ pub fn Grammar.amount(
     or (has_own_sign and not phrase.is_in_doubt and not prefix.role.suggests_code())
 
   if reading is :decisive(only, _) and not is_surely_money { reading = :one(only) }
+  @candidate(phrase, digits, naming, reading)
+}
 
+// Its own currency comes before the one that's given by its title or its row.
+inline fn Phrase.naming(self, given: Naming) -> Naming {
+  if @sign is :named(currency) { :named(currency) } else { given }
+}
+
+inline fn Grammar.candidate(
+  self,
+  phrase: Phrase,
+  digits: Span,
+  naming: Naming,
+  reading: Reading,
+) -> Candidate {
   span = Span { start: digits.start - phrase.before, end: digits.end + phrase.after }
   has_sign = phrase.sign is not :missing or naming is :named(_)
-  Candidate { span, currency, has_sign, reading }
+  Candidate { span, currency: @currency_of(naming), has_sign, reading }
 }
 
 // What follows a number's digits: its scale, or the rest of it if it has a sign and spaces split
@@ -297,25 +337,19 @@ inline fn Grammar.scale_or_groups(
   prefix: Prefix,
   number: Number,
   rest: [u8],
-  context: Context,
+  kind: Kind,
 ) -> Scale {
-  has_sign_before =
-    (prefix.bracketed else prefix.lead).sign is not :missing or context.kind is :money
+  has_sign_before = (prefix.bracketed else prefix.lead).sign is not :missing or kind is :money
   is_cut = has_sign_before and could_be_first_group(number, rest)
   if is_cut { @rest_of_number(rest) } else { @scale(rest) }
 }
 
-// The text after the bracket that makes a number negative, or nothing if there's none.
-spec fn Grammar.after_brackets(
-  self,
-  prefix: Prefix,
-  number: Number,
-  text: [u8],
-  context: Context,
-) -> [u8] {
-  scale = @scale_or_groups(prefix, number, text[zero_cents_size(text)..], context)
-  phrase = @read_phrase(prefix, scale, look_of(number, prefix.role, scale), text)
-  text[(phrase.bracket_end else text.size)..]
+// What surrounds a number, unless it's a date or a code.
+spec fn Grammar.phrase_of(self, prefix: Prefix, number: Number, text: [u8], kind: Kind) -> Phrase? {
+  rest = text[zero_cents_size(text)..]
+  scale = @scale_or_groups(prefix, number, rest, kind)
+  if @is_date_or_code(prefix, number, scale, rest) { return none }
+  @read_phrase(prefix, scale, look_of(number, prefix.role, scale), text)
 }
 
 // Whether a text starts with a scale that's unclear, or less than a million.
@@ -332,34 +366,24 @@ inline fn Grammar.read_phrase(
   text: [u8],
 ) -> Phrase {
   require zero_cents_size(text) + scale.size <= text.size
+  claim result.is_true_to(prefix, text, @config)
 
   if prefix.size_after_empty_cell is not none
       and @read_after_empty_cell(prefix, scale, look, text) is some(phrase) {
     return phrase
   }
 
-  wide = @read_with_lead(prefix, scale, look, text)
+  wide = if prefix.lead.size_after_tag is none and prefix.bracketed?.size_after_tag is none {
+    @read_suffix(prefix, scale, look, text)
+  } else {
+    @read_after_tag(prefix, scale, look, text)
+  }
+
   if prefix.lead.size_after_break is none and prefix.bracketed?.size_after_break is none {
     return wide
   }
 
   @read_after_description(prefix, wide, scale, look, text) else wide
-}
-
-inline fn Grammar.read_with_lead(
-  self,
-  prefix: Prefix,
-  scale: Scale,
-  look: Look,
-  text: [u8],
-) -> Phrase {
-  require zero_cents_size(text) + scale.size <= text.size
-
-  if prefix.lead.size_after_tag is none and prefix.bracketed?.size_after_tag is none {
-    @read_suffix(prefix, scale, look, text)
-  } else {
-    @read_after_tag(prefix, scale, look, text)
-  }
 }
 
 inline fn look_of(number: Number, role: Role, scale: Scale) -> Look {

@@ -38,7 +38,10 @@ pub type Prefix {
   // Its only sign is a tag, which comes after a number that's no amount.
   tag_follows_number: Bool,
   role: Role,
-} where (size_after_empty_cell else 0) <= (bracketed?.size else 0)
+}
+  where if size_after_empty_cell is some(size) {
+    lead.sign is :missing and bracketed is some(longer) and size <= longer.size
+  }
 
 // The most bytes that an amount can take of it.
 pub spec fn Prefix.size(self) -> Int { max(@lead.size, @bracketed?.size else 0) }

@@ -120,15 +120,7 @@ inline fn Grammar.read_suffix(
   text: [u8],
 ) -> Phrase {
   require zero_cents_size(text) + scale.size <= text.size
-  claim result.before <= prefix.size()
-  claim result.after <= text.size
-  claim if prefix.is_in(@config) { result.sign.is_in(@config) }
-  claim if prefix.has_sure_sign() { result.has_own_sign and not result.is_in_doubt }
-  claim if result.has_own_sign { result.sign is not :missing }
-  claim if prefix.lead.has_minus { result.is_negative }
-  claim if result.is_negative {
-    prefix.lead.has_minus or prefix.bracketed is not none or has_dash(text)
-  }
+  claim result.is_true_to(prefix, text, @config)
 
   ending = zero_cents_size(text)
   bare = Phrase {

@@ -34,7 +34,7 @@ fn Lead.without_tag(self) -> Lead {
 // Reads the phrase of a number that has no sign before it but a tag.
 fn Grammar.read_after_tag(self, prefix: Prefix, scale: Scale, look: Look, text: [u8]) -> Phrase {
   require zero_cents_size(text) + scale.size <= text.size
-  claim if result.has_own_sign { result.sign is not :missing }
+  claim result.is_true_to(prefix, text, @config)
 
   untagged = Prefix {
     ..prefix,
