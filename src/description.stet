@@ -7,6 +7,15 @@ fn Lead.after_break(self) -> Lead {
   if @size_after_break is some(size) { Lead { size, has_minus: @has_minus } } else { self }
 }
 
+// Most padded amounts, like "$    500", have no word after them, and needn't be read again. A sign
+// that `wide` refuses can keep it from its closing bracket.
+inline fn Grammar.may_follow_description(self, prefix: Prefix, wide: Phrase, text: [u8]) -> Bool {
+  (prefix.lead.size_after_break is not none or prefix.bracketed?.size_after_break is not none)
+    and (wide.before_sign is not none
+      or (prefix.bracketed is not none and wide.bracket_end is none)
+      or @after.starting_at(text, wide.after + space_at(text, wide.after)) is not none)
+}
+
 // Reads a phrase without the signs before its column break, if it then has its own code or symbol
 // at most one space on. `wide` is the phrase that has those signs.
 fn Grammar.read_after_description(

@@ -379,10 +379,7 @@ inline fn Grammar.read_phrase(
     @read_after_tag(prefix, scale, look, text)
   }
 
-  if prefix.lead.size_after_break is none and prefix.bracketed?.size_after_break is none {
-    return wide
-  }
-
+  if not @may_follow_description(prefix, wide, text) { return wide }
   @read_after_description(prefix, wide, scale, look, text) else wide
 }
 
