@@ -2,9 +2,9 @@
 
 ## Open questions about the spec
 - **Should rule 12 also hold of a row that's misread without its empty cells?** `$45.000,00 USD 12`
-  is USD 45,000 alone, which the first review asks about, and which has to stay for now. With a `$ -`
-  before "USD" it's read rightly, as pesos and dollars. Likewise `(USD) 12 $ -` is an amount, since
-  a last `$ -` is no empty cell, while `(USD) 12` isn't.
+  is USD 45,000 alone, which the first review asks about, and which has to stay for now. With a
+  `$ -` before "USD" it's read rightly, as pesos and dollars. Likewise `(USD) 12 $ -` is an amount,
+  since a last `$ -` is no empty cell, while `(USD) 12` isn't.
 
 ## Rules that must always hold
 1. An amount with two possible values is never guessed. It's settled by a decisive amount of the
@@ -17,7 +17,7 @@
 5. Where the chunks are cut changes nothing, and no input crashes the scanner, hangs it or makes it
    grow. README.md gives the limit on a document's size.
 6. Dates and order numbers aren't reported as money, and never settle an amount. README.md gives
-   the limit.
+   the limits.
 7. Padding on either side of a heading's colon changes nothing but byte positions.
 8. Each money cell with a digit gives exactly one amount, within that cell, unless its whole row is
    reported unreadable.
@@ -25,8 +25,8 @@
 10. A title's scale multiplies no amount outside its own column, and none in it twice.
 11. Padding between a sign and its colon never changes an amount's currency or value, or what it
     settles, while the sign is within reach.
-12. Adding empty `$ -` cells to a row of amounts that each start with a sign changes nothing but byte
-    positions. The open question above gives the exception.
+12. Adding empty `$ -` cells to a row of amounts that each start with a sign changes nothing but
+    byte positions. The open question above gives the exception.
 
 ## Other rules
 - Currencies with the same code share their evidence, even if they're given different decimals.
@@ -42,20 +42,23 @@
 - The first group may be long, or padded with zeros, so `$1500.000` and `$045.000` are ambiguous.
 - An apostrophe, or an accent or a quote that's typed for one, may mark millions. `$1'500` is
   unreadable unless the Swiss convention is on.
-- With the French convention on, one space before three digits joins them to the number. With it off,
-  `$45 000` is one unreadable amount. Either way, so is the end of `Pedido 123 450,00 €`. No-break,
-  thin and figure spaces count as spaces.
+- With the French convention on, one space before three digits joins them to the number, but not to
+  one that a label covers, so `NIT: 900 123 456` gives 123,456. With it off, `$45 000` is one
+  unreadable amount. Either way, so is the end of `Pedido 123 450,00 €`. No-break, thin and figure
+  spaces count as spaces.
 - If plain spaces make an amount unreadable and it has no sign before it, its bytes start at its
   last group. With no sign at all, a unit or an unclear scale after it makes it no amount.
 - `,oo` and `.oo` don't end a number if a dot or a comma and more digits follow, or a letter does, so
   `($45.000,ooCR)` is a positive `$45.000`.
 - A number from 1900 to 2099 is a year after `7 de enero`, `enero 7 de` or `January 7,`, even with a
-  sign after it. No scale makes money of the end of a date, a time or a fraction, as in `1/2 millón`.
-- A label such as "Pedido" covers a number up to three characters away, and a heading's padding
-  counts as one after its colon and none before it. That number is still money if it has a sign
-  before it, a scale, a name such as "pesos", both groups and decimals, or marks and a sign after
-  it. "Total" or "Valor" before the label cancels it, as in "Total pedido 45.000". "Por" only acts
-  on the label beside it, so `por pedido No. 4471 COP` gives nothing.
+  sign after it, but not after `7 de ene. de` or `January 7th,`. No scale makes money of the end of
+  a date, a time or a fraction, as in `1/2 millón`.
+- A label such as "Pedido" covers a number across up to three spaces, dots or colons, and a
+  heading's padding counts as one after its colon and none before it. That number is still money if
+  it has a sign before it, a scale, a name such as "pesos", both groups and decimals, or marks and a
+  sign after it. "Total" or "Valor" before the label cancels it, as in "Total pedido 45.000", even
+  from the column before. "Por" only acts on the label beside it, so `por pedido No. 4471 COP` gives
+  nothing.
 - A heading starts with a label, within 256 bytes of the digits. An indent, a form feed or a byte
   order mark may come before it on its line. A no-break space counts as a space, and a tab with a
   space after it is as good as a tab.
@@ -65,20 +68,22 @@
   2. After a tab or two spaces, it goes with a number that's one space on.
   3. It goes with the earlier one if the later has a `$` and a space, or names another currency, or
      if the row ends in a sign. Where that end is over 256 bytes away, eight of the same sign will do.
-  4. One space after a number, it stays there if a tab, a colon, a plus or a count such as
+  4. One space after a number, it stays there if a tab, a colon, a leader, a plus or a count such as
      "3 pedidos" follows. So it does before two spaces, unless that number would be passed over as
      a date or an order number with no sign, like `07.01` and `Pedido 1.234`. The 4471 in
      `por pedido 4471 COP    45.000` keeps its sign, and is money.
   5. It goes with the number that looks like money, or the nearer, or the later.
 - The sign that a column break makes ordinary text may be a `$` or in brackets, so the positions of
-  `$    500 COP` leave out the `$`. It's never one that's inside the amount's minus or brackets, as in
-  `-$    500 COP` and `($    500 COP)`. A row that ends in a name or a bare `$` doesn't end in a
-  sign. Where its end is out of reach, eight of the same sign will do, if the earlier one is another.
+  `$    500 COP` leave out the `$`. It's never one that's inside the amount's minus or brackets, as
+  in `-$    500 COP` and `($    500 COP)`. A row that ends in a name or a bare `$` doesn't end in a
+  sign. Where its end is out of reach, eight of the same sign will do, if the earlier one is
+  another.
 - Brackets only make a negative if they hold nothing but the amount and the marks that README.md
-  gives. A sign may follow a closing mark, as in `($5.000= M/CTE)`, but not a bank's mark.
+  gives, so not a name's last dot. Inside them a sign may follow a closing mark, as in
+  `($5.000= M/CTE)`, but not a bank's mark. Outside them, in plain text, it may follow neither.
 - A hyphen with a space after it is punctuation, unless it follows a `$`. So is one that's joined to
-  a word, or that makes a range. A dash that touches an amount's end is a minus if a space, a
-  bracket or punctuation follows.
+  a word, or that makes a range. A dash that touches an amount's end is a minus before a blank,
+  a line's end, `)`, `;`, `|` or `"`, or a dot or a comma with no digit after it.
 - An empty cell may have any blanks between its `$` and its dash, and its `$` may end a longer sign,
   as in `US$ - US$ 5`. A bare one makes no amount of the number before it unless they touch, so
   `Local 12 $ - $ 500` is only 500. A money cell that holds an empty one too is unreadable.
@@ -90,12 +95,13 @@
   `S/.` counts as one of its four.
 - A sign in brackets between a label and its colon cancels the label, so `Invoice (USD): 250.00`
   reads like `Total (USD): 250.00`. `Pedido (COP) 88.213` and `Pedido: (COP) 88.213` give nothing.
-- The word that makes a currency's name ordinary text starts with a letter, and the hyphen is a plain
-  one, so `12.50    dólares 4471` is dollars.
+- The word that makes a currency's name ordinary text starts with a letter, and the hyphen is a
+  plain one, so `12.50    dólares 4471` is dollars.
 - `US $` and `U.S. $` need capitals, with any kind of space. `us$` doesn't.
 - `S/` isn't a sign before a letter, as in `S/N` and `S/IVA`. `S/.50` is fifty soles.
-- A scale has to be at most one space from its number. A "billón" is 10^12, and a "billion" 10^9.
-  `M`, `MM` and "miles" make an amount unreadable, as writers don't agree on them.
+- A scale has to be at most one space from its number or its closing bracket. A "billón" is 10^12,
+  and a "billion" 10^9. `M`, `MM` and "miles" make an amount unreadable, as writers don't agree on
+  them.
 - Scales on both sides of a closing bracket make the amount unreadable, unless each is one word and
   the later is larger, as in `($5 mil) millones`. A sign between two numbers goes where it would if
   the later had no scale after its bracket.

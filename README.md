@@ -102,8 +102,8 @@ dollars. "Dólares americanos" and "dólares estadounidenses" are names of USD.
 A sign with a column break after it, and no colon or leader, is ordinary text if the amount has its
 own code or symbol at most one space after it. So `Compra de USD    $4.850.000,00 COP` is pesos. A
 bare `$`, a sign in brackets or a name after the amount won't do, so `MXN    1,500.50 pesos` is
-Mexican. Nor will a sign that the next amount takes, as in `USD    1,212.50 COP    45.000,00`, unless
-the row ends in a sign.
+Mexican. Nor will a sign that the next amount takes, as in `USD    1,212.50 COP    45.000,00`,
+unless the row ends in a sign.
 
 Dots, spaces or tabs between a sign and its colon change nothing but byte positions, as in
 `Total USD   : 1,212.50`. With no colon, a leader of four or more dots in a row stands for it, as in
@@ -113,11 +113,11 @@ A `$` and a dash are an empty cell if a space follows, and then another sign or 
 with its own sign. It gives no amount and is no part of the next, so `$ - $ 45.000,00` is positive.
 `$ - 45.000,00` and `$ -$ 45.000,00` are negative.
 
-A scale of a million or more, at most one space after a negative's closing bracket, reads as it would
-inside, so `US$(1.2) million` is USD -1,200,000. Any other scale there makes the amount unreadable,
-as in `($45.000,00) Mil Sabores`. The amount's positions include the scale. Outside a money cell it
-makes no amount of a number that wouldn't be one without it, so `Ventas (2027) millones` gives
-nothing.
+A scale of a million or more, at most one space after a negative's closing bracket, reads as it
+would inside, so `US$(1.2) million` is USD -1,200,000. Any other scale there makes the amount
+unreadable, as in `($45.000,00) Mil Sabores`. The amount's positions include the scale. Outside a
+money cell it makes no amount of a number that wouldn't be one without it, so
+`Ventas (2027) millones` gives nothing.
 
 `,oo` and `.oo` are read as `,00` and `.00`. If no configured convention reads that, as with
 `$45.000.oo`, the number is read without them. Its byte positions include them either way.
@@ -217,6 +217,14 @@ a money title has two different scales, or "MM", each of its cells with a digit 
 - An unknown or distant currency counts as the home currency, and can settle it. `$50.25 NZD`, or
   `1,212.50` under a title of USD that isn't a table's, settles `$45.000` as 45.
 - `12.50 USD $45.000` gives USD to the later number.
+- A merchant one space after an amount still names its currency, so `$45.000,00 DOLLAR CITY` is
+  dollars. And a real name is lost if it starts a column of words, as in `99.50    dólares netos`.
+- A description still names the currency of an amount with no code or symbol of its own, so
+  `Compra de USD    $4.850.000,00` is dollars. So it is if "pesos" follows, or if a later number
+  takes the code, as in `Compra de USD    $4.850.000,00 COP    4471`.
+- A sign is lost before `=`, a hyphen with spaces, asterisks, a few dots, or dots after its colon.
+  So `Total USD = 1,212.50`, `US$*****1,212.50` and `Total USD: ........ 1,212.50` are pesos.
+- `Pérdida (45) millones de pesos` gives nothing, since `(45)` alone is no amount.
 - A label in a sentence can hide an unsigned amount, as in `Comisión por pedido 4.500`, or miss an
   account number, as in `Saldo cuenta 123.456.789`.
 - A date or an order number that no label covers, as in a column of plain text, can still be taken
@@ -235,15 +243,35 @@ a money title has two different scales, or "MM", each of its cells with a digit 
 - A title's words can mislead. `Peso` is money, and `Total pedidos` is codes. So can prose that looks
   like titles: `Hola, este es el total` starts a table, and the lines with a comma that follow it are
   then rows.
-- Only the words above scale a column: not "mil" alone, "million", "k" or "M", and not a caption such
-  as `Cifras en miles` above the titles. A phrase can't have both a hyphen and spaces between two
-  words, so `mil - millones` is taken for millions.
+- Only the words above scale a column: not "mil" alone, "million", "k" or "M", and not a caption
+  such as `Cifras en miles` above the titles. A phrase can't have both a hyphen and spaces between
+  two words, so `mil - millones` is taken for millions.
 - The English "miles" is taken for thousands, as in `Fee for extra miles`.
 - A title like `Ventas 2027 millones` is an amount as plain text, so its line starts no table.
   `Ventas 2027 (millones)` does.
 - A report's name can still start a table if it's in the last cell, or if a second cell has text, as
   in `Ventas;enero;`. So can `Ventas | enero,,`, whose separator is `|`.
 - In a table, a line of over 65,536 bytes is a broken row even without the separator.
+
+These are known bugs, and none comes with a warning. REVIEWS.md has more examples.
+- A sign after a mark or a `$` is lost. `Abono 1,212.50 CR USD` and `12.50 $ USD` are pesos, and can
+  settle them. `Total 500,- €` gives nothing.
+- Part of a date can take the next amount's sign, even after a label.
+  `Fecha: 7 de ene. de 2027 USD    1,245.50` is USD 2,027 and COP 1,245.50.
+- An abbreviation's last dot cancels a negative, so `($45.000,00 M/CTE.)` is positive.
+- The last dot of a spaced leader is a decimal point, and evidence. `Total . . . . .45000 COP` is
+  0.45.
+- A whole amount vanishes before a month, a slash or a range if a space follows its sign, as in
+  `Hosting US$ 20 enero`.
+- "Saldo" or "total" in the column before cancels a heading, so
+  `Certificado de saldo        Cuenta: 123.456.789` is money.
+- A label doesn't reach across a dash, a bracket or `=`, so `Cuenta - 123.456.789` and
+  `Factura (12.345)` are money.
+- With the French convention on, the end of a labeled number is money. `NIT: 900 123 456` is
+  123,456.
+- A trailing minus is lost before most brackets and punctuation, so `45.000,00-*` is positive.
+- An unsigned amount vanishes before a merchant whose first letter is a unit, as in
+  `45.000,00 H&M BOGOTA`.
 
 ## What's proved
 These hold of the real `push` and `finish`, for any bytes and any `Config`, with tables on or off
@@ -261,8 +289,8 @@ These hold of the real `push` and `finish`, for any bytes and any `Config`, with
   document passes 2^56 bytes (72 petabytes).
 
 These hold of reading a number that's found to be an amount (src/written.stet and `Grammar.amount`).
-They start from the signs, labels, scales and `oo` that were found beside it. Finding those is only
-tested, so an amount can still be missed, or have the wrong currency, sign or size.
+They start from the signs, labels, brackets, scales and `oo` that were found beside it. Finding
+those is only tested, so an amount can still be missed, or have the wrong currency, sign or size.
 - Unless it's reported as unreadable, it has two values exactly when two configured conventions put
   its decimal point in different places, and it has the value of each convention that accepts it.
   An `oo` counts as two zeros exactly when a configured convention reads that.
@@ -273,7 +301,8 @@ tested, so an amount can still be missed, or have the wrong currency, sign or si
 - If its dots and commas show a style, it's evidence or unreadable whenever it has both groups and
   decimals, or a sign before it that isn't alone in brackets. `0.500` shows no style.
 - It's scaled once, by its title's scale or else its own, and is given in its currency's smallest
-  unit. It's unreadable if those scales differ, or if the title's is unclear.
+  unit. It's unreadable if those scales differ, or if the title's is unclear. Its own includes one
+  after a negative's closing bracket, and it's unreadable if that's unclear or less than a million.
 - However many digits it has, its value is exact, or is flagged as too large or as having a fraction
   exactly when it is.
 - A minus before it, as in `-$500`, makes it negative. It's never negative without such a minus, an
@@ -301,6 +330,9 @@ number for money, would pass them all. So these are only tested:
 - Which numbers are amounts, and how much of the text beside them their positions cover. That
   includes passing over dates and order numbers, headings and their padding, labels after "por",
   bank marks, finding `oo`, and the shortcut that skips whole numbers with no sign nearby.
+- That padding a sign's colon, or adding empty cells, changes only byte positions. Also when a
+  merchant's name or a description's sign is ordinary text, and that a scale after a bracket makes
+  no new amount.
 - When a sign in brackets cancels a label, and that it otherwise makes no amount and no evidence.
 - Which lines are titles, gaps or broken rows, how they're split, and what a title means. That
   includes when titles are replaced. Also which money cells are readable, that a broken row with a
@@ -318,7 +350,8 @@ text, two documents of over 4 GiB, and a new program that adds the package and r
 ## Speed
 On one core, bench/main.stet scans a dense statement at about 100 MB/s, or 1.5 million lines a
 second, and prose at over 10 GB/s. The slowest text that it tries, `5 USD 5 USD …` with no line
-breaks, goes at 4 MB/s. Cut into lines of some 40 amounts, that text goes at 2 MB/s.
+breaks, goes at 4 MB/s. Cut into lines of some 40 amounts, that text goes at 2 MB/s, and a line of
+`USD  5 COP  5 …` at 1.5 MB/s.
 
 With tables on, an export goes at about 50 MB/s. Each line outside a table or after a gap is tried as
 titles, so the dense statement, or prose with a comma on each line, goes at about 75 MB/s.
