@@ -346,6 +346,7 @@ number for money, would pass them all. So these are only tested:
 
 The tests use examples, plain versions, made-up statements and exports with known amounts, random
 text, two documents of over 4 GiB, and a new program that adds the package and runs the first example.
+That last one takes over a minute, so run it by hand from this folder, as `slow/importer.sh`.
 
 ## Speed
 On one core, bench/main.stet scans a dense statement at about 100 MB/s, or 1.5 million lines a
