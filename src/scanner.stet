@@ -117,7 +117,7 @@ fn Scanner.next(edit self, chunk: [u8], edit done: Size) -> Amount? {
 }
 
 // This falls as bytes move into the finder, and as amounts move into the settler and out of it.
-// It's ordinary code so that the loops are proved to end without the claims (see test/importer.sh).
+// It's ordinary code so that the loops are proved to end without the claims (see slow/importer.sh).
 fn Scanner.work_left(self, chunk: [u8], done: Size) -> Int {
   5 * max(chunk.size - done, 0) + 2 * @finder.work_left() + @settler.size
 }
