@@ -253,7 +253,7 @@ a money title has two different scales, or "MM", each of its cells with a digit 
   in `Ventas;enero;`. So can `Ventas | enero,,`, whose separator is `|`.
 - In a table, a line of over 65,536 bytes is a broken row even without the separator.
 
-These are known bugs, and none comes with a warning. REVIEWS.md has more examples.
+These are known bugs, and none comes with a warning.
 - A sign after a mark or a `$` is lost. `Abono 1,212.50 CR USD` and `12.50 $ USD` are pesos, and can
   settle them. `Total 500,- €` gives nothing.
 - Part of a date can take the next amount's sign, even after a label.
