@@ -1,9 +1,7 @@
 import random
 import spotter { Config, Scanner, Span }
 
-import ./helpers { found_with, scan_in_chunks }
-
-fn found(text: Str) -> Text { found_with(text, Config {}) }
+import ./helpers { found, scan_in_chunks }
 
 test "a bank's rows are found when CR or DB touches them" {
   text = "Abono 45.000,00CR\nCargo $12.000db\nLote 1.234,56CRX\n"

@@ -1,8 +1,6 @@
 import spotter { Config }
 
-import ./helpers { found_with }
-
-fn found(text: Str) -> Text { found_with(text, Config {}) }
+import ./helpers { found }
 
 test "a date or a time isn't money, even beside a currency" {
   date = each(
@@ -54,8 +52,7 @@ test found {
 }
 
 test "a year doesn't become the thousands of the next amount" {
-  expect found_with("07/01/27 450,00 €", Config { conventions: [:french] })
-    == "450,00 € = EUR 450.00"
+  expect found("07/01/27 450,00 €", Config { conventions: [:french] }) == "450,00 € = EUR 450.00"
 }
 
 test "the end of a code settles nothing, even before a currency" {
@@ -133,8 +130,8 @@ test "after por or per, a label is an ordinary word to a number that has its own
     "3 USD    45.000",
   ]
   for fee in fees {
-    expect found_with(with_each_label(start + fee), config)
-      == found_with(with_each_label(start + fee, is_hidden: true), config)
+    expect found(with_each_label(start + fee), config)
+      == found(with_each_label(start + fee, is_hidden: true), config)
   }
 }
 
@@ -149,8 +146,8 @@ test "por or per changes nothing for any other number" {
     "4471\u{a0}450.000",
     "88.213 COP 45.000",
   )
-  expect found_with(with_each_label("por @ {rest}"), config)
-    == found_with(with_each_label("con @ {rest}"), config)
+  expect found(with_each_label("por @ {rest}"), config)
+    == found(with_each_label("con @ {rest}"), config)
 }
 
 test "a label that isn't one space after por or per still covers a signed number" {

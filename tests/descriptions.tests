@@ -1,10 +1,8 @@
 // A description in the column before an amount may end in a sign.
 import random
-import spotter { Config, Scanner }
+import spotter { Scanner }
 
-import ./helpers { column_breaks, found_with, pick, scan_in_chunks, spellings_where }
-
-fn found(text: Str) -> Text { found_with(text, Config {}) }
+import ./helpers { column_breaks, found, pick, scan_in_chunks, spellings_where }
 
 test "a description doesn't overrule an amount's own currency" {
   text = """

@@ -1,10 +1,8 @@
 // A spreadsheet writes a zero as "$ -", whose dash is no minus.
 import random
-import spotter { Config, Scanner }
+import spotter { Scanner }
 
-import ./helpers { found_with, pick, readings }
-
-fn found(text: Str) -> Text { found_with(text, Config {}) }
+import ./helpers { found, pick, readings }
 
 test "an empty cell doesn't make a debit of the next amount" {
   text = """

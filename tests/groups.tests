@@ -1,15 +1,13 @@
 import spotter { Config }
 
-import ./helpers { found_with }
-
-fn found(text: Str) -> Text { found_with(text, Config {}) }
+import ./helpers { found }
 
 test "part of a number doesn't pass for an amount" {
   expect found("$45 500 COP") == "$45 500 COP = COP unreadable"
   expect found("$45\u{2009}500") == "$45\u{2009}500 = COP unreadable"
   expect found("$1`500.000") == "$1`500.000 = COP 1500000.00"
   expect found("Factura: 1\u{a0}234,56 €") == "234,56 € = EUR unreadable"
-  expect found_with("Factura: 1 234 567,89 €", Config { conventions: [:french] })
+  expect found("Factura: 1 234 567,89 €", Config { conventions: [:french] })
     == "234 567,89 € = EUR unreadable"
 }
 
@@ -59,7 +57,7 @@ test "most of an unsigned amount doesn't vanish" {
   expect found(text)
     == "567,89 = [COP] unreadable; 000,00 = [COP] unreadable; 450,00 = [COP] unreadable; {whole}"
 
-  expect found_with(text, Config { conventions: [:colombian, :english, :french] })
+  expect found(text, Config { conventions: [:colombian, :english, :french] })
     == "1 234 567,89 = [COP] 1234567.89; 45 000,00 = [COP] 45000.00; 2 450,00 = [COP] 2450.00; "
       + whole
 }
@@ -86,7 +84,7 @@ test "a number with spaces and two decimals is read the same with no sign as wit
   expect amounts.map(amount => amount.outcome)
     == spotter.scan(signed, config).amounts.map(amount => amount.outcome)
 
-  expect found_with(unsigned, Config { ..config, finds_unsigned: false }) == ""
+  expect found(unsigned, Config { ..config, finds_unsigned: false }) == ""
 }
 
 test "spaces make no money of a phone number, a rate or a measure" {

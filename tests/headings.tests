@@ -1,9 +1,7 @@
 import random { Rng }
 import spotter { Config, Meaning, Scanner }
 
-import ./helpers { found_with, scan_in_chunks }
-
-fn found(text: Str) -> Text { found_with(text, Config {}) }
+import ./helpers { found, scan_in_chunks }
 
 test "a lined-up header isn't money" {
   header = """

@@ -2,7 +2,7 @@ import random { Rng }
 import spotter { Amount, Config, Document, Meaning, Scanner }
 
 // Each amount as it was written, and as it was read.
-pub fn found_with(text: Str, config: Config) -> Text {
+pub fn found(text: Str, config: Config = Config {}) -> Text {
   amounts = spotter.scan(text, config).amounts
   amounts.map(amount => "{text[amount.span.start..amount.span.end]} = {amount}").join("; ")
 }

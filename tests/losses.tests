@@ -2,9 +2,7 @@
 import random { Rng }
 import spotter { Config, Scanner }
 
-import ./helpers { found_with, pick, readings, scan_in_chunks, spellings_where }
-
-fn found(text: Str) -> Text { found_with(text, Config {}) }
+import ./helpers { found, pick, readings, scan_in_chunks, spellings_where }
 
 test found {
   "Net loss US$(1.2) million"            => "US$(1.2) million = USD -1200000.00"
@@ -28,7 +26,7 @@ test found {
 }
 
 fn in_cell(title: Str, cell: Str) -> Text {
-  found_with("Ciudad;{title}\nCali;{cell}", Config { reads_tables: true })
+  found("Ciudad;{title}\nCali;{cell}", Config { reads_tables: true })
 }
 
 test in_cell {

@@ -1,10 +1,8 @@
 // A merchant's name in the next column may start with a currency's.
 import random
-import spotter { Config, Scanner }
+import spotter { Scanner }
 
-import ./helpers { column_breaks, found_with, pick, scan_in_chunks, spellings_where }
-
-fn found(text: Str) -> Text { found_with(text, Config {}) }
+import ./helpers { column_breaks, found, pick, scan_in_chunks, spellings_where }
 
 test "a merchant doesn't change the currency, or make money of an order number" {
   rows = """

@@ -1,8 +1,6 @@
-import spotter { Config }
+import spotter
 
-import ./helpers { found_with }
-
-fn found(text: Str) -> Text { found_with(text, Config {}) }
+import ./helpers { found }
 
 test found {
   "($1.234,56)"          => "($1.234,56) = COP -1234.56"

@@ -1,8 +1,6 @@
 import spotter { Config, Word }
 
-import ./helpers { found_with }
-
-fn found(text: Str) -> Text { found_with(text, Config {}) }
+import ./helpers { found }
 
 test found {
   "$50 mil"                 => "$50 mil = COP 50000.00"
@@ -34,7 +32,7 @@ test "an amount is too large only in the reading that makes it so" {
 test "a caller can say what M means" {
   var config = Config {}
   config.words.push(Word { text: "M", meaning: :scale(6) })
-  expect found_with("$1,5M", config) == "$1,5M = COP 1500000.00"
+  expect found("$1,5M", config) == "$1,5M = COP 1500000.00"
 }
 
 // The proofs take the words' meanings as given, so this repeats them.
@@ -58,7 +56,7 @@ test "a caller's word is known with a capital, though its letters aren't ASCII" 
   var config = Config {}
   config.words.push(Word { text: "þúsund", meaning: :scale(3) })
   word = each("þúsund", "ÞÚSUND", "Þúsund")
-  expect found_with("€5 {word}", config) == "€5 {word} = EUR 5000.00"
+  expect found("€5 {word}", config) == "€5 {word} = EUR 5000.00"
 }
 
 test "half of a scale isn't taken for all of it" {

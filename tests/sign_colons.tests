@@ -2,9 +2,7 @@
 import random { Rng }
 import spotter { Config, Scanner, Word }
 
-import ./helpers { found_with, pick, readings }
-
-fn found(text: Str) -> Text { found_with(text, Config {}) }
+import ./helpers { found, pick, readings }
 
 test "lined-up dollars are dollars, and settle no pesos" {
   text = """

@@ -1,8 +1,6 @@
 import spotter { Config, Currency, Word }
 
-import ./helpers { found_with }
-
-fn found(text: Str) -> Text { found_with(text, Config {}) }
+import ./helpers { found }
 
 test found {
   ""                   => ""
@@ -45,16 +43,16 @@ test "a plain space only makes groups if that convention is configured" {
   expect found("$5 120.000,50") == "$5 = COP 5.00; 120.000,50 = [COP] 120000.50"
   expect found("2 120.000,50 COP") == "120.000,50 COP = COP 120000.50"
   expect found("{each("07/01/27", "x2", "#12", "2027")} 450 COP") == "450 COP = COP 450.00"
-  expect found_with("1 234 567,89 €", config) == "1 234 567,89 € = EUR 1234567.89"
-  expect found_with("$1 2345 $1234 567", config) == "$1 = COP 1.00; $1234 = COP 1234.00"
-  expect found_with("$1,50 234", config) == "$1,50 = COP 1.50"
+  expect found("1 234 567,89 €", config) == "1 234 567,89 € = EUR 1234567.89"
+  expect found("$1 2345 $1234 567", config) == "$1 = COP 1.00; $1234 = COP 1234.00"
+  expect found("$1,50 234", config) == "$1,50 = COP 1.50"
 }
 
 test "a caller can choose the home currency, and add or redefine words" {
   var config = Config { home: Currency.new("CLP", 0), conventions: [:colombian] }
   config.words.push(Word { text: "pesos", meaning: :name(config.home) })
   config.words.push(Word { text: "S/", meaning: :sign(Currency.new("PEN", 2)) })
-  expect found_with("$1.500, 9 pesos, S/ 4", config)
+  expect found("$1.500, 9 pesos, S/ 4", config)
     == "$1.500 = CLP 1500; 9 pesos = CLP 9; S/ 4 = PEN 4.00"
 }
 
@@ -64,7 +62,7 @@ test "a number is only unreadable beside a space if it could be grouped by it" {
   expect found("$5 120,000.50") == "$5 = COP 5.00; 120,000.50 = [COP] 120000.50"
   expect found("2 12,50 COP") == "12,50 COP = COP 12.50"
   expect found("4,5 450 COP") == "450 COP = COP 450.00"
-  expect found_with("$07 450", Config { conventions: [:french] }) == "$07 450 = COP unreadable"
+  expect found("$07 450", Config { conventions: [:french] }) == "$07 450 = COP unreadable"
 }
 
 // The proofs take the words' meanings as given, so this repeats them.
@@ -116,7 +114,7 @@ test "a caller who gives a word again decides whether it needs capitals" {
   var config = Config {}
   config.words.push(Word { text: "PEN", meaning: :sign(Currency.new("PEN", 2)) })
   config.words.push(Word { text: "COP", meaning: :sign(spotter.cop), needs_capitals: true })
-  expect found_with("pen 4\n5 Pen\ncop 6\n7 Cop\nCOP 8", config)
+  expect found("pen 4\n5 Pen\ncop 6\n7 Cop\nCOP 8", config)
     == "pen 4 = PEN 4.00; 5 Pen = PEN 5.00; COP 8 = COP 8.00"
 }
 

@@ -1,5 +1,5 @@
 import random
-import spotter { Amount, Config, Scanner, Span }
+import spotter { Amount, Config, Scanner }
 
 import ./helpers { jumble, scan_in_chunks }
 

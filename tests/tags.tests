@@ -1,8 +1,6 @@
 import spotter { Config, Scanner }
 
-import ./helpers { found_with, scan_in_chunks }
-
-fn found(text: Str) -> Text { found_with(text, Config {}) }
+import ./helpers { found, scan_in_chunks }
 
 test "a sign in brackets keeps dollars from shrinking the pesos" {
   expect found("Total (USD): 1,212.50\n$9.99 (USD)\nVentas $45.000")

@@ -1,8 +1,6 @@
 import spotter { Config }
 
-import ./helpers { found_with }
-
-fn found(text: Str) -> Text { found_with(text, Config {}) }
+import ./helpers { found }
 
 test found {
   "Ventas\t1.234,56"    => "1.234,56 = [COP] 1234.56"
@@ -52,6 +50,6 @@ test "a number that only might be money settles nothing" {
 }
 
 test "unsigned amounts can be turned off" {
-  expect found_with("1.234,56 50 mil $1.500", Config { finds_unsigned: false })
+  expect found("1.234,56 50 mil $1.500", Config { finds_unsigned: false })
     == "$1.500 = COP 1500.00 or 1.50 (no_evidence)"
 }

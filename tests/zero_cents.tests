@@ -1,9 +1,7 @@
 import random
 import spotter { Amount, Config, Convention, Evidence, Scanner, Span }
 
-import ./helpers { found_with, scan_in_chunks }
-
-fn found(text: Str) -> Text { found_with(text, Config {}) }
+import ./helpers { found, scan_in_chunks }
 
 test "oo for zero cents hides no bracket, currency or evidence" {
   text = "Ventas $12.500\nComisión ($45.000,oo)\n$1,500.oo USD\n45000,OO pesos\n($6.500.oo)"
