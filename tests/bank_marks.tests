@@ -1,7 +1,7 @@
 import random
 import spotter { Config, Scanner, Span }
 
-import ./helpers { found, scan_in_chunks }
+import ./helpers { found, one_of, scan_in_chunks }
 
 test "a bank's rows are found when CR or DB touches them" {
   text = "Abono 45.000,00CR\nCargo $12.000db\nLote 1.234,56CRX\n"
@@ -25,7 +25,7 @@ test "a number that a mark touches is read as if a space came between" (seed: u6
   config = Config { conventions: each([:colombian, :english], [:french, :swiss]) }
   var rng = random.new(seed), scanner = Scanner.new(config), touching = "", spaced = ""
   for _ in 0..2000 {
-    piece = pieces[rng.below(pieces.size)]
+    piece = one_of(edit rng, pieces)
     touching.add(piece)
     spaced.add(piece)
     if piece[piece.size - 1].is_digit() and rng.below(2) == 0 {

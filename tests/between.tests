@@ -1,12 +1,7 @@
 import random
 import spotter { Scanner }
 
-import ./helpers { scan_in_chunks }
-
-// Shows only which text each amount took.
-fn taken(text: Str) -> Text {
-  spotter.scan(text).amounts.map(amount => text[amount.span.start..amount.span.end]).join("|")
-}
+import ./helpers { one_of, scan_in_chunks, spellings_where, taken }
 
 test taken {
   "2 $5.000"                   => "$5.000"
@@ -64,7 +59,7 @@ const pieces: List<Text> =
 test "a sign after a number is part of some amount, whatever follows it" (seed: u64) {
   var rng = random.new(seed), scanner = Scanner.new()
   for _ in 0..500 {
-    text = "50 USD " + List.filled_by(rng.below(7), _ => pieces[rng.below(pieces.size)]).join("")
+    text = "50 USD " + List.filled_by(rng.below(7), _ => one_of(edit rng, pieces)).join("")
     amounts = scan_in_chunks(edit scanner, text, 64).amounts
     expect (text, amounts.any(amount => amount.span.start <= 3 < amount.span.end)) == (text, true)
   }
@@ -120,8 +115,8 @@ test "a field with its own sign is read as it would be alone, whatever the field
 }
 
 test "a count of any unit leaves a sign to the amount before it" {
-  for word in spotter.Config {}.words.filter(word => word.meaning is :unit) {
-    expect taken("500 USD 3 {word.text}") == "500 USD"
+  for unit in spellings_where(meaning => meaning is :unit) {
+    expect taken("500 USD 3 {unit}") == "500 USD"
   }
 }
 
@@ -137,7 +132,7 @@ test "columns whose signs lead are read as they would be alone" (seed: u64) {
     "4471", "45.000", "3 mil", "$45.000", "$ 500", "USD 12", "€ (1,50)", "USD $12", "COP $ 500",
   ]
   var rng = random.new(seed)
-  row = List.filled_by(2 + rng.below(10), _ => fields[rng.below(fields.size)])
+  row = List.filled_by(2 + rng.below(10), _ => one_of(edit rng, fields))
   expect taken(row.join(each("  ", "      ", "\t"))) == taken(row.join("\n"))
 }
 

@@ -1,6 +1,6 @@
 import spotter { Config }
 
-import ./helpers { found }
+import ./helpers { found, spellings_where, taken }
 
 test "a date or a time isn't money, even beside a currency" {
   date = each(
@@ -86,7 +86,7 @@ test "a date's last part isn't money, and money after a day isn't a year" {
 test "a year, and no other number, is passed over after a day and a month" {
   day = each("7 de enero", "07 ENE", "Enero 7 de", "January 7,", "Ene. 17,")
   text = List.filled_by(9000, i => "{day} {1000 + i} COP\n").join("")
-  kept = spotter.scan(text).amounts.map(amount => text[amount.span.start..amount.span.end])
+  kept = taken(text).split('|').list()
   expect kept.size == 8800 and kept[899] == "1899 COP" and kept[900] == "2100 COP"
 }
 
@@ -109,11 +109,8 @@ test "a fee for each hour or order doesn't vanish" {
 
 // A line for each default label, or for an ordinary word of its size.
 fn with_each_label(form: Str, is_hidden: Bool = false) -> Text {
-  labels = Config {}.words.filter(word => word.meaning is :label)
-  labels
-    .map(label => {
-      form.replace("@", if is_hidden { "x".repeat(label.text.size) } else { "{label.text}" })
-    })
+  spellings_where(meaning => meaning is :label)
+    .map(label => form.replace("@", if is_hidden { "x".repeat(label.size) } else { label }))
     .join("\n")
 }
 

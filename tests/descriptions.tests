@@ -2,7 +2,7 @@
 import random
 import spotter { Scanner }
 
-import ./helpers { column_breaks, found, pick, scan_in_chunks, spellings_where }
+import ./helpers { column_breaks, found, one_of, pick, scan_in_chunks, spellings_where, text_of }
 
 test "a description doesn't overrule an amount's own currency" {
   text = """
@@ -22,14 +22,14 @@ test "a description doesn't overrule an amount's own currency" {
 }
 
 // Each amount's text, and its currency.
-fn taken(text: Str) -> Text {
+fn currencies_in(text: Str) -> Text {
   spotter.scan(text).amounts
-    .map(amount => "{text[amount.span.start..amount.span.end]} = {amount.currency.code()}")
+    .map(amount => "{text_of(amount, text)} = {amount.currency.code()}")
     .join("; ")
 }
 
 // These signs are the amount's, though a column break follows them.
-test taken {
+test currencies_in {
   "USD    1,212.50 COP    45.000,00" => "USD    1,212.50 = USD; COP    45.000,00 = COP"
   "MXN    1,500.50 pesos"            => "MXN    1,500.50 = MXN"
   "Total USD    $30.25"              => "USD    $30.25 = USD"
@@ -67,7 +67,7 @@ test "a row of amounts that end in their signs reads the same after any descript
     }
 
     row.add(pick(edit rng, "|    Bogotá|    07/01/2027") + "\nVentas $45.000")
-    sign = signs[rng.below(signs.size)]
+    sign = one_of(edit rng, signs)
     text = "Compra de {sign}{row}"
     expect (text, scan_in_chunks(edit scanner, text, 7))
       == (text, scan_in_chunks(edit scanner, "Compra de {"x".repeat(sign.size)}{row}", 64))
@@ -83,7 +83,7 @@ test "a row of padded amounts that start with their signs keeps them, however lo
     (codes[i % kinds], codes[i % kinds] + gap + pick(edit rng, "50|45.000|1,212.50|(7,25)"))
   })
 
-  expect taken(amounts.map(amount => amount.1).join(" "))
+  expect currencies_in(amounts.map(amount => amount.1).join(" "))
     == amounts.map(((code, text)) => "{text} = {code}").join("; ")
 }
 

@@ -2,6 +2,7 @@ import random { Rng }
 import spotter { Config, Span }
 
 import ../bench/exports { Export, export_width, spreadsheet }
+import ./helpers { one_of }
 
 const separators: List<Text> = ["\t", ";", "|", ","]
 
@@ -28,8 +29,6 @@ fn expect_as_meant(made: Export) {
   }
 }
 
-fn pick(edit rng: Rng, choices: [Text]) -> Text { choices[rng.below(choices.size)] }
-
 // Adds text, and moves the amounts that follow it.
 fn insert(edit made: Export, at: Size, text: Str) {
   made.text.insert(at, text)
@@ -51,7 +50,7 @@ const captions: List<Text> = [
 
 // A line as a spreadsheet writes it, with this text in any cell but the last.
 fn padded(edit rng: Rng, text: Str, width: Size, separator: Str) -> Text {
-  var cells = List.filled_by(width, _ => pick(edit rng, ["", "", "", " ", "\u{a0}", `""`, `" "`]))
+  var cells = List.filled_by(width, _ => one_of(edit rng, ["", "", "", " ", "\u{a0}", `""`, `" "`]))
   cells[rng.below(width - 1)] = text
   cells.join(separator)
 }
@@ -64,7 +63,7 @@ test "the captions above an export change none of its amounts" (seed: u64) {
   separator = each(separators)
   var rng = random.new(seed), made = spreadsheet(seed, separator, 3)
   for _ in 0..=rng.below(3) {
-    (caption, width) = (pick(edit rng, captions), 2 + rng.below(8))
+    (caption, width) = (one_of(edit rng, captions), 2 + rng.below(8))
     insert(edit made, 0, "{padded(edit rng, caption, width, separator)}\r\n")
   }
 
@@ -89,7 +88,7 @@ test "each section of an export is read by its own titles, whatever came before"
   undated = captions.filter(caption => not caption.contains("2027"))
   var rng = random.new(seed), made = Export {}
   for section in 0..4 {
-    separator = pick(edit rng, separators)
+    separator = one_of(edit rng, separators)
     var next = spreadsheet(seed +% u64(section), separator, rng.below(3))
     insert(edit next, 0, made.text)
     made = Export { text: next.text, amounts: made.amounts + next.amounts }
@@ -97,7 +96,7 @@ test "each section of an export is read by its own titles, whatever came before"
       gap = match rng.below(3) {
         0 => "Propinas del mes"
         1 => padded(edit rng, "", export_width, separator)
-        else => padded(edit rng, pick(edit rng, undated), export_width, separator)
+        else => padded(edit rng, one_of(edit rng, undated), export_width, separator)
       }
 
       made.text.add("{gap}\r\n")

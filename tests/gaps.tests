@@ -2,7 +2,7 @@
 import random
 import spotter { Amount, Config, Scanner }
 
-import ./helpers { scan_in_chunks }
+import ./helpers { one_of, scan_in_chunks }
 
 // No number in these has two values, so a line's amounts need no evidence from another line.
 const empties: List<Text> = ["", "", " ", `""`]
@@ -53,7 +53,7 @@ test "each line reads as it would just under the titles that are in force" (seed
   var document = "", expected = List<Text>(), in_force: Line? = none, follows_gap = false
   separators = List.filled_by(2, _ => ["\t", ";", "|", ","][rng.below(4)])
   for _ in 0..100 {
-    cells = List.filled_by(1 + rng.below(3), _ => copy choices[rng.below(choices.size)])
+    cells = List.filled_by(1 + rng.below(3), _ => one_of(edit rng, choices))
     line = Line { separator: separators[rng.below(2)], cells }
     text = line.text()
     may_start = if in_force is some(titles) {

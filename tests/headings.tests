@@ -1,7 +1,7 @@
 import random { Rng }
-import spotter { Config, Meaning, Scanner }
+import spotter { Config, Scanner }
 
-import ./helpers { found, scan_in_chunks }
+import ./helpers { found, one_of, run_of, scan_in_chunks, spellings_where }
 
 test "a lined-up header isn't money" {
   header = """
@@ -65,29 +65,23 @@ test "what follows a heading needn't be a plain number" {
   expect found("Pedido:{gap}(4.500,00)") == "(4.500,00) = [COP] -4500.00"
 }
 
-fn spellings(meaning: Meaning) -> List<Text> {
-  Config {}.words.filter(word => word.meaning == meaning).map(word => "{word.text}")
-}
+const labels = spellings_where(meaning => meaning is :label)
+const links = spellings_where(meaning => meaning is :link)
 
-const labels = spellings(:label)
-const links = spellings(:link)
-
-fn pick(edit rng: Rng, choices: [Text]) -> Text { choices[rng.below(choices.size)] }
+// What may line up a heading, after its colon and before it.
+const blanks = " | |\t|\u{a0}"
+const dots_and_blanks = " | |.|.|\t|\u{a0}"
 
 // One to three labels, without the colon.
 fn some_labels(edit rng: Rng) -> Text {
-  var text = pick(edit rng, labels)
+  var text = one_of(edit rng, labels)
   for _ in 0..rng.below(3) {
-    link = pick(edit rng, links)
-    text.add(pick(edit rng, [" ", ".", ". ", " {link} "]))
-    text.add(pick(edit rng, labels))
+    link = one_of(edit rng, links)
+    text.add(one_of(edit rng, [" ", ".", ". ", " {link} "]))
+    text.add(one_of(edit rng, labels))
   }
 
   if rng.below(2) == 0 { text.upper_ascii() } else { text }
-}
-
-fn some_blanks(edit rng: Rng) -> Text {
-  List.filled_by(1 + rng.below(20), _ => pick(edit rng, [" ", " ", "\t", "\u{a0}"])).join("")
 }
 
 // What a heading can follow.
@@ -96,11 +90,11 @@ const starts: List<Text> = ["", " ", "\u{feff}", "x\n", "x\r", "x\n\u{c}", "x\t"
 test "no heading's number is money, however it's lined up" (seed: u64) {
   var rng = random.new(seed), scanner = Scanner.new()
   for _ in 0..50 {
-    heading = pick(edit rng, starts)
+    heading = one_of(edit rng, starts)
       + some_labels(edit rng)
-      + pick(edit rng, [":", ".:", " :", "  :", "\t:", ".....:"])
-    number = pick(edit rng, ["88.213", "15.03", "900.123.456", "1,020,304", "4471 USD"])
-    text = heading + some_blanks(edit rng) + number
+      + one_of(edit rng, [":", ".:", " :", "  :", "\t:", ".....:"])
+    number = one_of(edit rng, ["88.213", "15.03", "900.123.456", "1,020,304", "4471 USD"])
+    text = heading + run_of(edit rng, blanks, 1, 20) + number
     expect scan_in_chunks(edit scanner, text, 7).amounts.is_empty()
   }
 }
@@ -125,13 +119,13 @@ test "padding after a heading changes nothing but byte positions" (seed: u64) {
   config = Config { conventions: each([:colombian, :english], [:french, :english]) }
   var rng = random.new(seed), scanner = Scanner.new(config)
   for _ in 0..200 {
-    heading = pick(edit rng, starts + ["Total  ", "7 de enero\t", "$5  "])
+    heading = one_of(edit rng, starts + ["Total  ", "7 de enero\t", "$5  "])
       + some_labels(edit rng)
-      + pick(edit rng, [":", ".:", " :", ". :", "....:", " de:"])
+      + one_of(edit rng, [":", ".:", " :", ". :", "....:", " de:"])
 
-    parts = List.filled_by(1 + rng.below(4), _ => pick(edit rng, pieces)).join("")
+    parts = List.filled_by(1 + rng.below(4), _ => one_of(edit rng, pieces)).join("")
     rest = parts.trim_start()
-    padded = heading + some_blanks(edit rng) + rest
+    padded = heading + run_of(edit rng, blanks, 1, 20) + rest
     expect without_positions(edit scanner, padded)
       == without_positions(edit scanner, "{heading} {rest}")
   }
@@ -141,7 +135,7 @@ test "labels that aren't a heading leave the next column alone" (seed: u64) {
   var rng = random.new(seed), scanner = Scanner.new()
   for _ in 0..50 {
     words = some_labels(edit rng)
-    other = pick(edit rng, [
+    other = one_of(edit rng, [
       "Comisión por {words}:",
       "Total {words}:",
       "de {words}:",
@@ -156,7 +150,7 @@ test "labels that aren't a heading leave the next column alone" (seed: u64) {
       ":",
     ])
 
-    text = pick(edit rng, starts) + other + "    " + some_blanks(edit rng) + "4.500"
+    text = one_of(edit rng, starts) + other + "    " + run_of(edit rng, blanks, 1, 20) + "4.500"
     expect scan_in_chunks(edit scanner, text, 7).amounts.size == 1
   }
 }
@@ -180,23 +174,19 @@ test "lined-up colons don't make money of a header" {
       + "45.000 = [COP] 45000.00 or 45.00 (no_evidence)"
 }
 
-fn some_leader(edit rng: Rng) -> Text {
-  List.filled_by(rng.below(20), _ => pick(edit rng, [" ", " ", ".", ".", "\t", "\u{a0}"])).join("")
-}
-
 test "padding before a heading's colon changes nothing but byte positions" (seed: u64) {
   config = Config { conventions: each([:colombian, :english], [:french, :english]) }
   var rng = random.new(seed), scanner = Scanner.new(config)
   for _ in 0..200 {
-    var plain = pick(edit rng, starts + ["Total  ", "7 de enero\t", "$5  "]), padded = copy plain
+    var plain = one_of(edit rng, starts + ["Total  ", "7 de enero\t", "$5  "]), padded = copy plain
     for i in 0..1 + rng.below(2) {
       words = " ".repeat(i) + some_labels(edit rng)
       plain.add("{words}:")
-      padded.add("{words}{some_leader(edit rng)}:")
+      padded.add("{words}{run_of(edit rng, dots_and_blanks, 0, 19)}:")
     }
 
-    gap = pick(edit rng, ["", " ", "\t", "      "])
-    rest = gap + List.filled_by(1 + rng.below(4), _ => pick(edit rng, pieces)).join("")
+    gap = one_of(edit rng, ["", " ", "\t", "      "])
+    rest = gap + List.filled_by(1 + rng.below(4), _ => one_of(edit rng, pieces)).join("")
     expect without_positions(edit scanner, padded + rest)
       == without_positions(edit scanner, plain + rest)
   }

@@ -1,10 +1,17 @@
 import random { Rng }
 import spotter { Amount, Config, Document, Meaning, Scanner }
 
+// The part of a text that an amount covers.
+pub fn text_of(amount: Amount, text: Str) -> Text { text[amount.span.start..amount.span.end] }
+
+// Each amount as it was written.
+pub fn taken(text: Str) -> Text {
+  spotter.scan(text).amounts.map(amount => text_of(amount, text)).join("|")
+}
+
 // Each amount as it was written, and as it was read.
 pub fn found(text: Str, config: Config = Config {}) -> Text {
-  amounts = spotter.scan(text, config).amounts
-  amounts.map(amount => "{text[amount.span.start..amount.span.end]} = {amount}").join("; ")
+  spotter.scan(text, config).amounts.map(amount => "{text_of(amount, text)} = {amount}").join("; ")
 }
 
 pub fn scan_in_chunks(edit scanner: Scanner, text: [u8], size: Size) -> Document {
@@ -32,10 +39,14 @@ pub fn readings(edit scanner: Scanner, text: Str) -> List<Text> {
   ]
 }
 
+pub fn one_of<T: Copy>(edit rng: Rng, choices: [T]) -> T { choices[rng.below(choices.size)] }
+
 // One of the choices, which are parted by "|".
-pub fn pick(edit rng: Rng, choices: Str) -> Text {
-  parts = choices.split('|').list()
-  parts[rng.below(parts.size)]
+pub fn pick(edit rng: Rng, choices: Str) -> Text { one_of(edit rng, choices.split('|').list()) }
+
+// From `least` to `most` picks, one after another.
+pub fn run_of(edit rng: Rng, choices: Str, least: Size, most: Size) -> Text {
+  List.filled_by(least + rng.below(most - least + 1), _ => pick(edit rng, choices)).join("")
 }
 
 pub const column_breaks = "  |\t|      | \t|\u{a0}\u{202f}"
@@ -56,7 +67,7 @@ pub fn jumble(seed: u64, size: Size) -> Text {
     match rng.below(400) {
       0 => text.add(" ".repeat(240 + rng.below(32)))
       1..=3 => text.add("\n")
-      else => text.add(pieces[rng.below(pieces.size)])
+      else => text.add(one_of(edit rng, pieces))
     }
   }
 

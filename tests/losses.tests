@@ -2,7 +2,7 @@
 import random { Rng }
 import spotter { Config, Scanner }
 
-import ./helpers { found, pick, readings, scan_in_chunks, spellings_where }
+import ./helpers { found, one_of, pick, readings, scan_in_chunks, spellings_where, text_of }
 
 test found {
   "Net loss US$(1.2) million"            => "US$(1.2) million = USD -1200000.00"
@@ -60,7 +60,7 @@ fn some_loss(edit rng: Rng) -> Text {
 test "a scale of a million or more reads the same on either side of the bracket" (seed: u64) {
   var rng = random.new(seed), scanner = Scanner.new(Config { reads_tables: true })
   for _ in 0..200 {
-    scale = pick(edit rng, "| |\u{a0}") + large_scales[rng.below(large_scales.size)]
+    scale = pick(edit rng, "| |\u{a0}") + one_of(edit rng, large_scales)
     text = some_loss(edit rng) + "\nVentas $45.000 y US$1.500\nNeto;Neto (millones)\n(45@;$(1,5@"
     outside = text.replace("@", "){scale}")
 
@@ -79,11 +79,11 @@ test "a scale of a million or more reads the same on either side of the bracket"
 test "any other scale after the bracket is part of an unreadable amount" (seed: u64) {
   var rng = random.new(seed), scanner = Scanner.new()
   for _ in 0..200 {
-    scale = pick(edit rng, "| |\u{a0}") + other_scales[rng.below(other_scales.size)]
+    scale = pick(edit rng, "| |\u{a0}") + one_of(edit rng, other_scales)
     text = some_loss(edit rng).replace("@", "){scale}")
     loss = scan_in_chunks(edit scanner, text, 7).amounts[0]
     expect (text, loss.outcome) == (text, :unreadable)
-    expect text[loss.span.start..loss.span.end].contains("){scale}")
+    expect text_of(loss, text).contains("){scale}")
   }
 }
 

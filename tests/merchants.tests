@@ -2,7 +2,7 @@
 import random
 import spotter { Scanner }
 
-import ./helpers { column_breaks, found, pick, scan_in_chunks, spellings_where }
+import ./helpers { column_breaks, found, one_of, pick, scan_in_chunks, spellings_where }
 
 test "a merchant doesn't change the currency, or make money of an order number" {
   rows = """
@@ -32,7 +32,7 @@ test "a column of words reads like any other, whichever currency's name starts i
 
   var rng = random.new(seed), scanner = Scanner.new()
   for _ in 0..200 {
-    name = names[rng.below(names.size)]
+    name = one_of(edit rng, names)
     before = pick(edit rng, numbers) + pick(edit rng, column_breaks)
     after = pick(edit rng, " |\u{a0}|\u{202f}|-")
       + pick(edit rng, "City|CRISTAL|Ñapa|de la 80|pen|Eurocentro|mil")

@@ -1,6 +1,6 @@
 import spotter { Config, Word }
 
-import ./helpers { found }
+import ./helpers { found, spellings_where }
 
 test found {
   "$50 mil"                 => "$50 mil = COP 50000.00"
@@ -65,10 +65,9 @@ test "half of a scale isn't taken for all of it" {
 }
 
 test "an unclear scale is unreadable after any other" {
-  words = Config {}.words
-  for first in words.filter(word => word.meaning is :scale(_)) {
-    for second in words.filter(word => word.meaning is :unclear_scale) {
-      text = "$2 {first.text} {second.text} de pesos"
+  for first in spellings_where(meaning => meaning is :scale(_)) {
+    for second in spellings_where(meaning => meaning is :unclear_scale) {
+      text = "$2 {first} {second} de pesos"
       expect found(text) == "{text} = COP unreadable"
     }
   }

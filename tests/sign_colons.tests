@@ -2,7 +2,7 @@
 import random { Rng }
 import spotter { Config, Scanner, Word }
 
-import ./helpers { found, pick, readings }
+import ./helpers { found, pick, readings, run_of }
 
 test "lined-up dollars are dollars, and settle no pesos" {
   text = """
@@ -28,10 +28,6 @@ test "no other marks stand for a sign's colon" {
   expect found("Total USD{marks}1,212.50") == "1,212.50 = [COP] 1212.50"
 }
 
-fn run_of(edit rng: Rng, choices: Str, most: Size) -> Text {
-  List.filled_by(rng.below(most + 1), _ => pick(edit rng, choices)).join("")
-}
-
 // A line with @ where a sign's colon goes, and amounts that it could settle.
 fn some_document(edit rng: Rng) -> Text {
   start = "|Total |Invoice |Pedido: |por hora |7 de enero |-|(|HK|USD |$ - |2027 |100 USD |"
@@ -55,7 +51,7 @@ test "padding between a sign and its colon changes nothing but byte positions" (
   var rng = random.new(seed), scanner = scanner_with_bolivars()
   for _ in 0..300 {
     text = some_document(edit rng)
-    padded = text.replace("@", run_of(edit rng, " | |.|.|\t|\u{a0}", 40) + ":")
+    padded = text.replace("@", run_of(edit rng, " | |.|.|\t|\u{a0}", 0, 40) + ":")
     expect (padded, readings(edit scanner, padded))
       == (padded, readings(edit scanner, text.replace("@", ":")))
   }
@@ -65,7 +61,7 @@ test "a leader of four or more dots reads as a colon" (seed: u64) {
   var rng = random.new(seed), scanner = scanner_with_bolivars()
   for _ in 0..300 {
     text = some_document(edit rng)
-    leader = run_of(edit rng, " |\t|\u{a0}", 3) + "...." + run_of(edit rng, ".", 40)
+    leader = run_of(edit rng, " |\t|\u{a0}", 0, 3) + "...." + run_of(edit rng, ".", 0, 40)
     padded = text.replace("@", leader)
     expect (padded, readings(edit scanner, padded))
       == (padded, readings(edit scanner, text.replace("@", ":")))

@@ -1,6 +1,6 @@
 import spotter { Config, Currency, Word }
 
-import ./helpers { found }
+import ./helpers { found, spellings_where }
 
 test found {
   ""                   => ""
@@ -98,8 +98,8 @@ test "a plus doesn't cut an amount off from its sign" {
 
 test "a credit with a plus is read like a debit with a minus, after any sign" {
   (gap, digits) = (each("", " ", "\t", ": ", "\u{a0}"), each("5", "12.50", ".50", "1.500", "5 mil"))
-  signs = Config {}.words.filter(word => word.meaning is :sign(_) | :home_sign)
-  debits = signs.map(sign => "{sign.text}{gap}-{digits}\n").join("")
+  signs = spellings_where(meaning => meaning is :sign(_) | :home_sign)
+  debits = signs.map(sign => "{sign}{gap}-{digits}\n").join("")
   expect found(debits.replace("-", "+")).replace("+", "") == found(debits).replace("-", "")
 }
 

@@ -1,7 +1,7 @@
 import random
 import spotter { Amount, Config, Scanner, Span }
 
-import ./helpers { jumble, scan_in_chunks }
+import ./helpers { jumble, one_of, scan_in_chunks }
 
 test "where the chunks are cut changes nothing, and nor does an earlier document" (seed: u64) {
   config = Config { conventions: [:colombian, :english, :french], queue_capacity: 2 }
@@ -62,7 +62,7 @@ test "evidence, digits and signs don't carry into the next document" {
 test "broken UTF-8 beside numbers is scanned the same in any chunks" (seed: u64) {
   bytes = concat(["0159.,' $(-)k\n\u{a0}\u{202f}−–´’ó€", [u8(0), 0xff]])
   var rng = random.new(seed), scanner = Scanner.new()
-  text = List.filled_by(5000, _ => bytes[rng.below(bytes.size)])
+  text = List.filled_by(5000, _ => one_of(edit rng, bytes))
   expect scan_in_chunks(edit scanner, text, 3) == spotter.scan(text)
 }
 

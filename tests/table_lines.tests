@@ -1,7 +1,7 @@
 import random
 import spotter { Amount, Config, Scanner }
 
-import ./helpers { jumble, scan_in_chunks }
+import ./helpers { jumble, one_of, scan_in_chunks }
 
 const tables = Config { reads_tables: true }
 
@@ -97,7 +97,7 @@ test "a jumble of titles, quotes and numbers reads the same in any chunks, and i
   pieces = "valor~moneda~id~USD~x~$~5~1.500~2,50~mil~(~)~-~ ~\u{a0}~\u{feff}~\"~,~,~;~|~\t~\r~\n~\n"
   var rng = random.new(seed), scanner = Scanner.new(Config { ..tables, queue_capacity: 2 })
   parts = pieces.split('~').list()
-  text = List.filled_by(10_000, _ => parts[rng.below(parts.size)]).join("")
+  text = List.filled_by(10_000, _ => one_of(edit rng, parts)).join("")
   whole = scan_in_chunks(edit scanner, text, text.size)
   for size in [1, 7, 300] { expect scan_in_chunks(edit scanner, text, size) == whole }
 

@@ -1,6 +1,6 @@
 import spotter { Config, Scanner, Span }
 
-import ./helpers { scan_in_chunks }
+import ./helpers { scan_in_chunks, text_of }
 
 const tables = Config { reads_tables: true }
 
@@ -11,7 +11,7 @@ fn read(text: Str, config: Config = tables) -> List<Text> {
   expect document == spotter.scan(text, config)
   document.amounts.map(amount => {
     column = if amount.column is some(number) { "{number}: " } else { "" }
-    "{column}{text[amount.span.start..amount.span.end]} = {amount}"
+    "{column}{text_of(amount, text)} = {amount}"
   })
 }
 

@@ -2,6 +2,8 @@
 import random { Rng }
 import spotter { Amount, Config }
 
+import ./helpers { one_of }
+
 // A title's words, and what a cell would say to mean the same. A cell with "MM" is unreadable.
 const scales: List<(Text, Text)> = [
   ("", ""),
@@ -34,15 +36,13 @@ const width = 40
 // One column's lines: with the scale in its title, in each of its cells, and left out.
 data Versions { in_title: List<Text>, in_cells: List<Text>, unscaled: List<Text> }
 
-fn pick(edit rng: Rng, choices: [Text]) -> Text { choices[rng.below(choices.size)] }
-
 fn column_under(edit rng: Rng, title: Str) -> Versions {
-  (words, meant) = scales[rng.below(scales.size)]
+  (words, meant) = one_of(edit rng, scales)
   is_scaled = money_titles.has(title) and meant != ""
   var column = Versions { in_title: ["{title} {words}"], in_cells: [title], unscaled: [title] }
   for _ in 0..8 {
-    (form, number) = (pick(edit rng, forms), pick(edit rng, numbers))
-    own = pick(edit rng, own_scales)
+    (form, number) = (one_of(edit rng, forms), one_of(edit rng, numbers))
+    own = one_of(edit rng, own_scales)
     spelled_out = if not is_scaled {
       own
     } else if own == "" or own == meant {

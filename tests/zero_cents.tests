@@ -1,7 +1,7 @@
 import random
 import spotter { Amount, Config, Convention, Evidence, Scanner, Span }
 
-import ./helpers { found, scan_in_chunks }
+import ./helpers { found, one_of, scan_in_chunks }
 
 test "oo for zero cents hides no bracket, currency or evidence" {
   text = "Ventas $12.500\nComisión ($45.000,oo)\n$1,500.oo USD\n45000,OO pesos\n($6.500.oo)"
@@ -28,8 +28,8 @@ test "oo is read as 00 where a convention reads that, and otherwise isn't there"
   config = Config { conventions: Convention.all.filter(one => (choice >> Int(one)) & 1 == 1) }
   var scanner = Scanner.new(config)
   for _ in 0..200 {
-    (start, end) = (before[rng.below(before.size)], after[rng.below(after.size)])
-    (digits, mark) = (numbers[rng.below(numbers.size)], [",", "."][rng.below(2)])
+    (start, end) = (one_of(edit rng, before), one_of(edit rng, after))
+    (digits, mark) = (one_of(edit rng, numbers), [",", "."][rng.below(2)])
     text = "{start}{digits}{mark}{["oo", "OO", "Oo", "oO"][rng.below(4)]}{end}"
     document = scan_in_chunks(edit scanner, text, 2)
 
