@@ -2,7 +2,7 @@
 import random
 import spotter { Scanner }
 
-import ./helpers { found, pick, readings }
+import ./helpers { found, pick, without_positions }
 
 test "an empty cell doesn't make a debit of the next amount" {
   text = """
@@ -60,8 +60,8 @@ test "empty cells in a row of amounts that start with signs change nothing but p
     }
 
     filled.add(" $ -".repeat(rng.below(3)))
-    shown = readings(edit scanner, filled)
-    expect (filled, shown) == (filled, readings(edit scanner, plain))
-    expect (filled, shown[..shown.size - 1].map(amount => amount.has('-'))) == (filled, are_debits)
+    document = without_positions(edit scanner, filled)
+    expect (filled, document) == (filled, without_positions(edit scanner, plain))
+    expect (filled, document.amounts.map(amount => "{amount}".has('-'))) == (filled, are_debits)
   }
 }

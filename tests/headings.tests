@@ -1,7 +1,9 @@
 import random { Rng }
 import spotter { Config, Scanner }
 
-import ./helpers { found, one_of, run_of, scan_in_chunks, spellings_where }
+import ./helpers {
+  found, one_of, run_of, scan_in_chunks, spellings_where, text_of, without_positions,
+}
 
 test "a lined-up header isn't money" {
   header = """
@@ -99,15 +101,14 @@ test "no heading's number is money, however it's lined up" (seed: u64) {
   }
 }
 
-// Everything but byte positions. An amount's text stands in for its span.
-fn without_positions(edit scanner: Scanner, text: Str) -> List<Text> {
-  document = scan_in_chunks(edit scanner, text, 7)
-  amounts = document.amounts.map(amount => {
-    shown = "{amount}"
-    "{text[amount.span.start..amount.span.end]} = {shown.cut_text(" at ").0}"
+// The texts differ only in padding, which is outside every amount.
+fn expect_alike(edit scanner: Scanner, padded: Str, plain: Str) {
+  expect without_positions(edit scanner, padded) == without_positions(edit scanner, plain)
+  texts = [padded, plain].map(text => {
+    scan_in_chunks(edit scanner, text, 7).amounts.map(amount => text_of(amount, text))
   })
 
-  amounts + ["has evidence: {document.verdict is not :no_evidence}"]
+  expect texts[0] == texts[1]
 }
 
 const pieces: List<Text> = (
@@ -126,8 +127,7 @@ test "padding after a heading changes nothing but byte positions" (seed: u64) {
     parts = List.filled_by(1 + rng.below(4), _ => one_of(edit rng, pieces)).join("")
     rest = parts.trim_start()
     padded = heading + run_of(edit rng, blanks, 1, 20) + rest
-    expect without_positions(edit scanner, padded)
-      == without_positions(edit scanner, "{heading} {rest}")
+    expect_alike(edit scanner, padded, "{heading} {rest}")
   }
 }
 
@@ -187,8 +187,7 @@ test "padding before a heading's colon changes nothing but byte positions" (seed
 
     gap = one_of(edit rng, ["", " ", "\t", "      "])
     rest = gap + List.filled_by(1 + rng.below(4), _ => one_of(edit rng, pieces)).join("")
-    expect without_positions(edit scanner, padded + rest)
-      == without_positions(edit scanner, plain + rest)
+    expect_alike(edit scanner, padded + rest, plain + rest)
   }
 }
 

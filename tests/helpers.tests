@@ -1,5 +1,5 @@
 import random { Rng }
-import spotter { Amount, Config, Document, Meaning, Scanner }
+import spotter { Amount, Config, Document, Evidence, Meaning, Scanner, Span, Verdict }
 
 // The part of a text that an amount covers.
 pub fn text_of(amount: Amount, text: Str) -> Text { text[amount.span.start..amount.span.end] }
@@ -21,22 +21,34 @@ pub fn scan_in_chunks(edit scanner: Scanner, text: [u8], size: Size) -> Document
   Document { amounts, verdict }
 }
 
-// All that a document says but its byte positions. An amount's index stands for its evidence.
-pub fn readings(edit scanner: Scanner, text: Str) -> List<Text> {
+// All that a text says but its byte positions. Each span, even in evidence, is replaced by its
+// amount's index.
+pub fn without_positions(edit scanner: Scanner, text: Str) -> Document {
   Document { amounts, verdict } = scan_in_chunks(edit scanner, text, 7)
-  shown = amounts.map(amount => {
-    :settled(_, evidence) = amount.outcome else return "{amount}"
-    index = amounts.find_where(other => other.span == evidence.span) else panic("it's an amount")
-    "{"{amount}".cut_text(" at ").0} {index})"
-  })
+  var indexed = copy amounts
+  for edit amount in indexed {
+    amount.span = index_for(amount.span, amounts)
+    if amount.outcome is :settled(value, evidence) {
+      amount.outcome = :settled(value, by_index(evidence, amounts))
+    }
+  }
 
-  shown + [
-    match verdict {
-      :no_evidence => "no evidence"
-      :agreed(evidence) => "{evidence.style.name}"
-      :conflict(_, _) => "conflict"
-    },
-  ]
+  overall: Verdict = match verdict {
+    :no_evidence => :no_evidence
+    :agreed(evidence) => :agreed(by_index(evidence, amounts))
+    :conflict(first, later) => :conflict(by_index(first, amounts), by_index(later, amounts))
+  }
+
+  Document { amounts: indexed, verdict: overall }
+}
+
+fn by_index(evidence: Evidence, amounts: [Amount]) -> Evidence {
+  Evidence { ..evidence, span: index_for(evidence.span, amounts) }
+}
+
+fn index_for(span: Span, amounts: [Amount]) -> Span {
+  index = amounts.find_where(amount => amount.span == span) else panic("it's an amount's span")
+  Span { start: index, end: index }
 }
 
 pub fn one_of<T: Copy>(edit rng: Rng, choices: [T]) -> T { choices[rng.below(choices.size)] }

@@ -2,7 +2,9 @@
 import random { Rng }
 import spotter { Config, Scanner }
 
-import ./helpers { found, one_of, pick, readings, scan_in_chunks, spellings_where, text_of }
+import ./helpers {
+  found, one_of, pick, scan_in_chunks, spellings_where, text_of, without_positions,
+}
 
 test found {
   "Net loss US$(1.2) million"            => "US$(1.2) million = USD -1200000.00"
@@ -66,8 +68,8 @@ test "a scale of a million or more reads the same on either side of the bracket"
 
     // ",oo" only stands for cents if no letter touches it.
     if text.contains(",oo@") and scale[0].is_letter() {
-      expect readings(edit scanner, outside)
-        == readings(edit scanner, text.replace("@", " {scale})"))
+      expect without_positions(edit scanner, outside)
+        == without_positions(edit scanner, text.replace("@", " {scale})"))
       continue
     }
 

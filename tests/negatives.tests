@@ -1,6 +1,6 @@
-import spotter
+import spotter { Scanner }
 
-import ./helpers { found }
+import ./helpers { found, taken, without_positions }
 
 test found {
   "($1.234,56)"          => "($1.234,56) = COP -1234.56"
@@ -83,19 +83,13 @@ test "an amount in brackets is read the same with any mark that closes it" {
     }
   }
 
-  expect without_positions(marked, [closer, mark]) == without_positions(plain, [])
-}
+  var scanner = Scanner.new(), unmarked = taken(marked)
+  expect without_positions(edit scanner, marked) == without_positions(edit scanner, plain)
+  for added in [closer, mark] {
+    if not added.is_empty() { unmarked = unmarked.replace(added, "") }
+  }
 
-// Each amount as it was written, less the marks, and as it was read.
-fn without_positions(text: Str, marks: [Str]) -> List<Text> {
-  spotter.scan(text).amounts.map(amount => {
-    var shown = "{text[amount.span.start..amount.span.end]}: {amount}"
-    for mark in marks {
-      if not mark.is_empty() { shown = shown.replace(mark, "") }
-    }
-
-    "{shown.cut_text(" at ").0}"
-  })
+  expect unmarked == taken(plain)
 }
 
 test "brackets that hold anything else make no negative" {

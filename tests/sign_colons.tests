@@ -1,8 +1,8 @@
 // Dots and blanks may line up a sign's colon, or a leader of dots may stand for it.
 import random { Rng }
-import spotter { Config, Scanner, Word }
+import spotter { Config, Document, Scanner, Word }
 
-import ./helpers { found, pick, readings, run_of }
+import ./helpers { found, pick, run_of, scan_in_chunks, without_positions }
 
 test "lined-up dollars are dollars, and settle no pesos" {
   text = """
@@ -52,8 +52,8 @@ test "padding between a sign and its colon changes nothing but byte positions" (
   for _ in 0..300 {
     text = some_document(edit rng)
     padded = text.replace("@", run_of(edit rng, " | |.|.|\t|\u{a0}", 0, 40) + ":")
-    expect (padded, readings(edit scanner, padded))
-      == (padded, readings(edit scanner, text.replace("@", ":")))
+    expect (padded, without_positions(edit scanner, padded))
+      == (padded, without_positions(edit scanner, text.replace("@", ":")))
   }
 }
 
@@ -63,8 +63,8 @@ test "a leader of four or more dots reads as a colon" (seed: u64) {
     text = some_document(edit rng)
     leader = run_of(edit rng, " |\t|\u{a0}", 0, 3) + "...." + run_of(edit rng, ".", 0, 40)
     padded = text.replace("@", leader)
-    expect (padded, readings(edit scanner, padded))
-      == (padded, readings(edit scanner, text.replace("@", ":")))
+    expect (padded, without_positions(edit scanner, padded))
+      == (padded, without_positions(edit scanner, text.replace("@", ":")))
   }
 }
 
@@ -74,6 +74,7 @@ test "a sign counts within 253 bytes of the digits, however it's padded" {
   for size in 10..300 {
     text = "Total USD{fill.repeat(size - 3 - end.size)}{end}45000"
     expected: List<Text> = if size <= 253 { ["USD 45000.00"] } else { [] }
-    expect readings(edit scanner, text) == expected + ["no evidence"]
+    Document { amounts, verdict } = scan_in_chunks(edit scanner, text, 7)
+    expect amounts.map(amount => "{amount}") == expected and verdict == :no_evidence
   }
 }

@@ -1,8 +1,10 @@
 // Compares tables whose titles have scales with the same tables written without them.
 import random { Rng }
-import spotter { Amount, Config }
+import spotter { Amount, Config, Scanner }
 
-import ./helpers { one_of }
+import ./helpers { one_of, without_positions }
+
+const tables = Config { reads_tables: true }
 
 // A title's words, and what a cell would say to mean the same. A cell with "MM" is unreadable.
 const scales: List<(Text, Text)> = [
@@ -65,25 +67,30 @@ fn random_columns(seed: u64) -> List<Versions> {
   titles.map(title => column_under(edit rng, title))
 }
 
-fn amounts_in(columns: [List<Text>]) -> List<Amount> {
-  lines =
-    List.filled_by(columns[0].size, i => columns.map(cells => cells[i].pad_end(width)).join(";"))
-  spotter.scan(lines.join("\n"), Config { reads_tables: true }).amounts
+fn table_of(columns: [List<Text>]) -> Text {
+  List
+    .filled_by(columns[0].size, i => columns.map(cells => cells[i].pad_end(width)).join(";"))
+    .join("\n")
 }
 
-// How it was read. That leaves out where its evidence ends, since a scale in a cell moves that.
-fn reading_of(amount: Amount) -> Text { "{amount}".cut_text("..").0 }
+fn amounts_in(text: Str) -> List<Amount> { spotter.scan(text, tables).amounts }
 
 test "a scale in a money title reads as it would in each cell of that column alone" (seed: u64) {
   columns = random_columns(seed)
-  expect amounts_in(columns.map(column => column.in_title)).map(reading_of)
-    == amounts_in(columns.map(column => column.in_cells)).map(reading_of)
+  in_title = table_of(columns.map(column => column.in_title))
+  in_cells = table_of(columns.map(column => column.in_cells))
+  var scanner = Scanner.new(tables)
+  expect without_positions(edit scanner, in_title) == without_positions(edit scanner, in_cells)
+
+  // A scale in a cell only moves its amount's end.
+  expect amounts_in(in_title).map(amount => amount.span.start)
+    == amounts_in(in_cells).map(amount => amount.span.start)
 }
 
 test "a scale in a title changes nothing about an amount but its outcome" (seed: u64) {
   columns = random_columns(seed)
-  scaled = amounts_in(columns.map(column => column.in_title))
-  unscaled = amounts_in(columns.map(column => column.unscaled))
+  scaled = amounts_in(table_of(columns.map(column => column.in_title)))
+  unscaled = amounts_in(table_of(columns.map(column => column.unscaled)))
   expect scaled.size == unscaled.size
   for i, amount in scaled {
     expect amount == Amount { ..unscaled[i], outcome: amount.outcome }
