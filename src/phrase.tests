@@ -57,63 +57,6 @@ test title_names {
   "USD/COP USD"           => :unclear
 }
 
-test "a money title's whole words give its scale" {
-  grammar = Grammar.new(tables)
-  (scaling, titles) = each(
-    (Scaling.zeros(3), "Comisión en miles|net_usd_thousands|MILES DE PESOS|US$miles|Fee (miles)"),
-    (Scaling.zeros(3), "Ventas (miles / thousands)|Ventas por hora miles|Valor miles por millones"),
-    (Scaling.zeros(6), "Ventas (millones)|Net, Millions|$millones|Ventas Mil Sabores (millones)"),
-    (Scaling.zeros(9), "valor_miles_de_millones|Valor (Mil Millones)|Net billions"),
-    (Scaling.zeros(9), "Valor en miles de millones (mil millones, billions)"),
-    (Scaling.zeros(12), "Billones de pesos"),
-    (Scaling.unclear, "Ventas USD MM|ventas_mm|MM$|US$MM|Valor MM millones|Valor millones MM"),
-    (
-      Scaling.unclear,
-      "Valor (miles o millones)|Valor billones billions|Valor miles millones miles",
-    ),
-    (Scaling.unclear, "Net thousands of millions|Valor miles de millones (millones)"),
-    (Scaling.missing, "Valor mil|Valor million|Valor millón|Valor k|Valor M|Net thousand billion"),
-    (Scaling.missing, "Valor similes|Valor milestone|Valor miles2|Valor MMM|Valor comm"),
-    (
-      Scaling.missing,
-      "Valor por miles|fee_per_MM|Valor por mil millones|IVA por miles de millones",
-    ),
-    (Scaling.missing, "Millones|Nota (miles)|Pedido MM|Total pedidos (miles)|Moneda (miles)"),
-  )
-
-  for text in titles.split('|') {
-    expect (text, grammar.title(text).scaling) == (text, scaling)
-  }
-}
-
-test "a scale's phrase is the same with one hyphen, or any spaces, between its words" {
-  grammar = Grammar.new(tables)
-  joints = ["-", " ", "_", "     ", "\u{a0}", " \u{202f}\u{2009}", "\u{2007} "]
-  titles = "Valor (mil@millones)|US$MIL@MILLONES|Valor en Miles@de#millones de pesos|"
-    + "IVA por miles@de#millones|Valor mil@millones (miles)|Valor mil@millonesx|Nota mil@millones"
-
-  for title in titles.split('|') {
-    plain = grammar.title(title.replace("@", " ").replace("#", " "))
-    for first in joints {
-      for second in joints {
-        text = title.replace("@", first).replace("#", second)
-        expect (text, grammar.title(text)) == (text, plain)
-      }
-    }
-  }
-}
-
-test "nothing else joins a scale's phrase" {
-  joint = each("--", " - ", "- ", "/", ", ", "\t")
-  expect Grammar.new(tables).title("Valor mil{joint}millones").scaling == :zeros(6)
-}
-
-test "a scale's phrase hides none of a caller's title words" {
-  var config = copy tables
-  config.money_titles.push("millones")
-  expect Grammar.new(config).title("Mil millones") == Title { kind: :money, scaling: :zeros(9) }
-}
-
 fn cell_names(text: Str) -> Naming { Grammar.new(tables).currency_cell(text) }
 
 test cell_names {

@@ -1,13 +1,13 @@
 import random { Rng }
-import spotter { Config, Span }
+import spotter { Span }
 
 import ../bench/exports { Export, export_width, spreadsheet }
-import ./helpers { one_of }
+import ./helpers { one_of, tables }
 
 const separators: List<Text> = ["\t", ";", "|", ","]
 
 fn expect_as_meant(made: Export) {
-  found = spotter.scan(made.text, Config { reads_tables: true }).amounts
+  found = spotter.scan(made.text, tables).amounts
   expect found.map(amount => amount.span) == made.amounts.map(written => written.cell)
   for i, amount in found {
     meant = made.amounts[i]

@@ -1,8 +1,8 @@
 // Compares the scanner with a plain version of the rules for which titles each line is read by.
 import random
-import spotter { Amount, Config, Scanner }
+import spotter { Amount, Scanner }
 
-import ./helpers { one_of, scan_in_chunks }
+import ./helpers { one_of, scan_in_chunks, tables }
 
 // No number in these has two values, so a line's amounts need no evidence from another line.
 const empties: List<Text> = ["", "", " ", `""`]
@@ -49,7 +49,7 @@ fn shown(amount: Amount, offset: Int) -> Text {
 
 test "each line reads as it would just under the titles that are in force" (seed: u64) {
   choices = empties + figures + words + words
-  var rng = random.new(seed), scanner = Scanner.new(Config { reads_tables: true })
+  var rng = random.new(seed), scanner = Scanner.new(tables)
   var document = "", expected = List<Text>(), in_force: Line? = none, follows_gap = false
   separators = List.filled_by(2, _ => ["\t", ";", "|", ","][rng.below(4)])
   for _ in 0..100 {

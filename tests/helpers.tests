@@ -14,6 +14,19 @@ pub fn found(text: Str, config: Config = Config {}) -> Text {
   spotter.scan(text, config).amounts.map(amount => "{text_of(amount, text)} = {amount}").join("; ")
 }
 
+pub const tables = Config { reads_tables: true }
+
+// Each amount's column, its text and its reading.
+pub fn read_tables(text: Str, config: Config = tables) -> List<Text> {
+  var scanner = Scanner.new(config)
+  document = scan_in_chunks(edit scanner, text, 1)
+  expect document == spotter.scan(text, config)
+  document.amounts.map(amount => {
+    column = if amount.column is some(number) { "{number}: " } else { "" }
+    "{column}{text_of(amount, text)} = {amount}"
+  })
+}
+
 pub fn scan_in_chunks(edit scanner: Scanner, text: [u8], size: Size) -> Document {
   var amounts = List<Amount>()
   for chunk in text.chunks(size) { scanner.push(chunk, amount => amounts.push(amount)) }

@@ -3,7 +3,7 @@ import random { Rng }
 import spotter { Config, Scanner }
 
 import ./helpers {
-  found, one_of, pick, scan_in_chunks, spellings_where, text_of, without_positions,
+  found, one_of, pick, scan_in_chunks, spellings_where, tables, text_of, without_positions,
 }
 
 test found {
@@ -27,9 +27,7 @@ test found {
   "USD    $5 COP    ($1,2) millones COP" => "$5 COP = COP 5.00; ($1,2) millones COP = COP -1200000.00"
 }
 
-fn in_cell(title: Str, cell: Str) -> Text {
-  found("Ciudad;{title}\nCali;{cell}", Config { reads_tables: true })
-}
+fn in_cell(title: Str, cell: Str) -> Text { found("Ciudad;{title}\nCali;{cell}", tables) }
 
 test in_cell {
   "Neto USD", "(1.2) million"                    => "(1.2) million = USD -1200000.00"
@@ -60,7 +58,7 @@ fn some_loss(edit rng: Rng) -> Text {
 }
 
 test "a scale of a million or more reads the same on either side of the bracket" (seed: u64) {
-  var rng = random.new(seed), scanner = Scanner.new(Config { reads_tables: true })
+  var rng = random.new(seed), scanner = Scanner.new(tables)
   for _ in 0..200 {
     scale = pick(edit rng, "| |\u{a0}") + one_of(edit rng, large_scales)
     text = some_loss(edit rng) + "\nVentas $45.000 y US$1.500\nNeto;Neto (millones)\n(45@;$(1,5@"

@@ -1,9 +1,7 @@
 import random
 import spotter { Amount, Config, Scanner }
 
-import ./helpers { jumble, one_of, scan_in_chunks }
-
-const tables = Config { reads_tables: true }
+import ./helpers { jumble, one_of, scan_in_chunks, tables }
 
 // Each amount's column, or 0, its size and its reading.
 fn read(text: Str) -> List<Text> {

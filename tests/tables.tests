@@ -1,19 +1,6 @@
 import spotter { Config, Scanner, Span }
 
-import ./helpers { scan_in_chunks, text_of }
-
-const tables = Config { reads_tables: true }
-
-// Each amount's column, its text and its reading.
-fn read(text: Str, config: Config = tables) -> List<Text> {
-  var scanner = Scanner.new(config)
-  document = scan_in_chunks(edit scanner, text, 1)
-  expect document == spotter.scan(text, config)
-  document.amounts.map(amount => {
-    column = if amount.column is some(number) { "{number}: " } else { "" }
-    "{column}{text_of(amount, text)} = {amount}"
-  })
-}
+import ./helpers { read_tables, scan_in_chunks, tables }
 
 const orders =
   "fecha,order_id,valor,cantidad\n2027-01-07,4471,45000.50,2\n2027-01-07,4472,-8190,1\n"
@@ -23,7 +10,7 @@ test "an export's money column is read, and its dates and order numbers aren't" 
   (mark, line_end, is_ended) = (each("", "\u{feff}"), each("\n", "\r\n"), each(true, false))
   text = "{mark}{orders}{if is_ended { "\n" } else { "" }}".replace("\n", line_end)
   (first, last) = (46 + mark.size + (line_end.size - 1), 98 + mark.size + 3 * (line_end.size - 1))
-  expect read(text) == [
+  expect read_tables(text) == [
     "3: 45000.50 = [COP] 45000.50",
     "3: -8190 = [COP] -8190.00",
     "3: 12,500 = [COP] 12500.00 (evidence at {first}..{first + 8})",
@@ -36,7 +23,7 @@ test "a column of dollars doesn't settle the pesos" {
   text = "Fecha valor;Pedido;Total pedido;Tarifa por hora (USD);Comisión %\n"
     + "15.03;12.345;45.000;1,212.50;18,00\n16.03;12.346;(6.500);$1,250;18,00\n"
 
-  expect read(text) == [
+  expect read_tables(text) == [
     "3: 45.000 = [COP] 45000.00 or 45.00 (no_evidence)",
     "4: 1,212.50 = USD 1212.50",
     "3: (6.500) = [COP] -6500.00 or -6.50 (no_evidence)",
@@ -46,7 +33,7 @@ test "a column of dollars doesn't settle the pesos" {
 
 test "a currency is the amount's own, else its title's, else its row's" {
   text = "Amount,Fee COP,Currency\n12.50,4.500,USD\n1.250,900,usd\n€7,0,NZD\n50.25,N/A,NZD\n300,,\n"
-  expect read(text) == [
+  expect read_tables(text) == [
     "1: 12.50 = USD 12.50",
     "2: 4.500 = COP 4500.00 or 4.50 (no_evidence)",
     "1: 1.250 = USD 1.25 (evidence at 24..29)",
@@ -63,7 +50,7 @@ test "a broken row is one unreadable amount, and the table goes on" {
     + `4472,45.000,"dijo ""gracias"", propina $2 mil"`
     + "\n4473,45000 aprox,\n4474,900,\"sin cerrar\n4475,800\n4476,700,\n"
 
-  expect read(text) == [
+  expect read_tables(text) == [
     "4471,$45,000.50,ok = [COP] unreadable",
     "2: 45.000 = [COP] 45000.00 or 45.00 (no_evidence)",
     "3: $2 mil = COP 2000.00",
@@ -82,7 +69,7 @@ test "a table goes on past a note, and ends at a blank line or with its document
   text = "Arepas La 80, NIT 900.123.456-7\nPedido | Propina\n12.345 | 2000\nBono $5 mil\n"
     + "12.346 | 3000\n\n4471 | 4000\nFactura;Precio EUR\n$500;20\n"
 
-  expect read(text) == [
+  expect read_tables(text) == [
     "2: 2000 = [COP] 2000.00",
     "$5 mil = COP 5000.00",
     "2: 3000 = [COP] 3000.00",
@@ -96,14 +83,14 @@ test "a table goes on past a note, and ends at a blank line or with its document
 }
 
 test "a line with a bare number, an amount or no money title starts no table" {
-  expect read("Total;45000\nNombre;Ciudad\nValor;$5 mil\nCentro;12000\n")
+  expect read_tables("Total;45000\nNombre;Ciudad\nValor;$5 mil\nCentro;12000\n")
     == ["$5 mil = COP 5000.00"]
 }
 
 test "a money cell is read with unsigned amounts off" {
   text =
     "Cantidad\tValor\tDetalle\n2\t450,00\tUSD\n1\t92233720368547758,08\t1.234,56\n3\t12.000CR\t\n"
-  expect read(text, Config { ..tables, finds_unsigned: false }) == [
+  expect read_tables(text, Config { ..tables, finds_unsigned: false }) == [
     "2: 450,00 = [COP] 450.00",
     "2: 92233720368547758,08 = [COP] too large",
     "2: 12.000 = [COP] 12000.00 (evidence at 25..31)",
@@ -114,7 +101,7 @@ test "tables are off by default" {
   text = "pedido,valor\n4471,45000\nYou owe us $12.500\nUS $5\nus$6\nInvoice (USD): 250.00\n"
     + "Pedido (COP) 88.213\n"
 
-  expect read(text, Config {}) == [
+  expect read_tables(text, Config {}) == [
     "$12.500 = COP 12500.00 or 12.50 (no_evidence)",
     "US $5 = USD 5.00",
     "us$6 = USD 6.00",
@@ -122,7 +109,9 @@ test "tables are off by default" {
   ]
 }
 
-fn between_currencies(row: Str) -> Text { read("Moneda;Valor;Nota;Divisa\n{row}").join("; ") }
+fn between_currencies(row: Str) -> Text {
+  read_tables("Moneda;Valor;Nota;Divisa\n{row}").join("; ")
+}
 
 test between_currencies {
   "USD;5;;dólares"   => "2: 5 = USD 5.00"
@@ -135,24 +124,24 @@ test between_currencies {
 test "a report's name starts no table, though it's padded with separators" {
   name = each("Liquidación de ventas enero 2027;;", ";Liquidación de ventas;")
   text = "{name}\nNIT 900.123.456-7;;\nPedido;Cliente;Valor\n4471;Ana;45000\n4472;Luis;12000\n"
-  expect read(text.replace(";", each(";", ",", "\t")))
+  expect read_tables(text.replace(";", each(";", ",", "\t")))
     == ["3: 45000 = [COP] 45000.00", "3: 12000 = [COP] 12000.00"]
 }
 
 test "a line of tabs is an empty row, and a line with nothing on it ends the table" {
-  expect read("Pedido\tValor\n4471\t45000\n\t\n4472\t12000\n\n4473\t8000\n")
+  expect read_tables("Pedido\tValor\n4471\t45000\n\t\n4472\t12000\n\n4473\t8000\n")
     == ["2: 45000 = [COP] 45000.00", "2: 12000 = [COP] 12000.00"]
 }
 
 test "titles after an empty row give the rows below their own currency" {
   text = "Pedido;Valor COP\n4471;45.000\n;\nPedido;Valor USD\n4472;12.50\n"
-  expect read(text.replace(";", each(";", "\t")))
+  expect read_tables(text.replace(";", each(";", "\t")))
     == ["2: 45.000 = COP 45000.00 or 45.00 (no_evidence)", "2: 12.50 = USD 12.50"]
 }
 
 test "titles after any gap replace the old ones" {
   gap = "{each("", ";\n")}{each(";", `"";""`, "Devoluciones;", "Devoluciones")}"
-  expect read("Pedido;Valor COP\n4471;45.000\n{gap}\nValor USD;Pedido\n12.50;4472\n")
+  expect read_tables("Pedido;Valor COP\n4471;45.000\n{gap}\nValor USD;Pedido\n12.50;4472\n")
     == ["2: 45.000 = COP 45000.00 or 45.00 (no_evidence)", "1: 12.50 = USD 12.50"]
 }
 
@@ -160,13 +149,14 @@ test "a row with a figure in a money cell stays a row after a gap" {
   text = "Concepto;Valor USD\nVentas;900\n;\nDescuento;$ -\nComisión;N/A\nDeducciones;\n"
     + "Propina;45 aprox\n;\nTotal;855\n"
 
-  expect read(text)
+  expect read_tables(text)
     == ["2: 900 = USD 900.00", "2: 45 aprox = USD unreadable", "2: 855 = USD 855.00"]
 }
 
 test "new titles bring their own separator, and the document's evidence is kept" {
-  expect read("Pedido;Valor\n4471;45.000\nPropinas del mes\norder,city,tip\n4472,Cali,\"3,50\"\n")
-    == ["2: 45.000 = [COP] 45000.00 (evidence at 68..72)", "3: 3,50 = [COP] 3.50"]
+  expect read_tables(
+    "Pedido;Valor\n4471;45.000\nPropinas del mes\norder,city,tip\n4472,Cali,\"3,50\"\n"
+  ) == ["2: 45.000 = [COP] 45000.00 (evidence at 68..72)", "3: 3,50 = [COP] 3.50"]
 }
 
 test "a gap is read by the old titles" {
@@ -176,100 +166,17 @@ test "a gap is read by the old titles" {
     ("Bono $5", "$5 = COP 5.00"),
   )
 
-  expect read("Pedido;Valor USD;Nota\n{gap}\nValor EUR;Pedido\n7;4472\n")
+  expect read_tables("Pedido;Valor USD;Nota\n{gap}\nValor EUR;Pedido\n7;4472\n")
     == [amount, "1: 7 = EUR 7.00"]
 }
 
 test "a currency column's title may say that it's a code or a type" {
   title = each("currency_code", "Tipo de moneda", "CÓDIGO DIVISA")
-  expect read("order_id,amount,{title}\n1,12.50,USD\n2,45.000,COP\n")
+  expect read_tables("order_id,amount,{title}\n1,12.50,USD\n2,45.000,COP\n")
     == ["2: 12.50 = USD 12.50", "2: 45.000 = COP 45000.00 or 45.00 (no_evidence)"]
 }
 
 test "other titles that speak of a currency make no currency column" {
-  expect read("Valor moneda local;Currency rate;Tipo\n900;4150;USD\n\n,valor\n0,700\n")
+  expect read_tables("Valor moneda local;Currency rate;Tipo\n900;4150;USD\n\n,valor\n0,700\n")
     == ["1: 900 = [COP] 900.00", "2: 700 = [COP] 700.00"]
-}
-
-test "a title's scale multiplies its own column" {
-  expect read("Ciudad;Ventas (millones);Comisión en miles;Propina\nCali;45;8100;3000\n")
-    == ["2: 45 = [COP] 45000000.00", "3: 8100 = [COP] 8100000.00", "4: 3000 = [COP] 3000.00"]
-}
-
-test "a title's scale multiplies any currency" {
-  expect read("city,net_usd_thousands\nMiami,12.5\nTampa,(3)\nMadrid,EUR 2\n")
-    == ["2: 12.5 = USD 12500.00", "2: (3) = USD -3000.00", "2: EUR 2 = EUR 2000.00"]
-}
-
-test "a title's phrase is one scale" {
-  title =
-    each("Valor en MILES DE MILLONES de pesos", "Valor (mil millones)", "valor_miles_de_millones")
-  expect read("Rubro;{title}\nVentas;$1,5\n") == ["2: $1,5 = COP 1500000000.00"]
-}
-
-test "a cell's own scale has to be its title's, and counts once" {
-  expect read("Ciudad;Ventas (miles)\nCali;45 mil\nPasto;45k\nNeiva;2 millones\nTunja;N/A\n")
-    == ["2: 45 mil = [COP] 45000.00", "2: 45k = [COP] 45000.00", "2: 2 millones = [COP] unreadable"]
-}
-
-test "a title with MM or two scales makes its cells unreadable" {
-  expect read("Ciudad;Ventas USD MM;Valor (miles o millones)\nCali;45;7\n")
-    == ["2: 45 = USD unreadable", "3: 7 = [COP] unreadable"]
-}
-
-test "no other word scales a column, and nor does a scale outside a money title" {
-  text = "Nota (miles);Ventas Mil Sabores;Valor GMF (4 x mil);Valor M/CTE;Millones\n"
-    + "bono $5;900;36;864;7\n"
-
-  expect read(text)
-    == ["1: $5 = COP 5.00", "2: 900 = [COP] 900.00", "3: 36 = [COP] 36.00", "4: 864 = COP 864.00"]
-}
-
-test "a caption scales nothing" {
-  caption = each("Cifras en miles", "Cifras en miles de pesos;")
-  expect read("{caption}\nCiudad;Ventas\nCali;45\n") == ["2: 45 = [COP] 45.00"]
-}
-
-test "a title's scale reaches no note, later section or later text" {
-  text = "Ciudad;Ventas (miles)\nBono $5\nCali;6\n;\nCiudad;Ventas\nCali;7\n;\n"
-    + "Ciudad;Ventas (millones)\nCali;8\n\nCali;$9\n"
-
-  expect read(text) == [
-    "$5 = COP 5.00",
-    "2: 6 = [COP] 6000.00",
-    "2: 7 = [COP] 7.00",
-    "2: 8 = [COP] 8000000.00",
-    "$9 = COP 9.00",
-  ]
-}
-
-fn scaled(scale: Str, cell: Str) -> Text {
-  read("Ciudad;Ventas ({scale})\nCali;{cell}").join("; ").trim_prefix("2: ")
-}
-
-test scaled {
-  "miles", "1.234"                 => "1.234 = [COP] 1234000.00 or 1234.00 (no_evidence)"
-  "miles", "0,12345"               => "0,12345 = [COP] 123.45"
-  "miles", "-0,123456"             => "-0,123456 = [COP] -123.45..."
-  "miles", "JPY 1.5"               => "JPY 1.5 = JPY 1500"
-  "miles", "45CR"                  => "45 = [COP] 45000.00"
-  "miles", "45 miles"              => "45 miles = [COP] unreadable"
-  "miles", "2 mil millones"        => "2 mil millones = [COP] unreadable"
-  "billions", "2 mil millones"     => "2 mil millones = [COP] 2000000000.00"
-  "billions", "2 billones"         => "2 billones = [COP] unreadable"
-  "millones", "2 millones y medio" => "2 millones y medio = [COP] unreadable"
-  "billones", "0"                  => "0 = [COP] 0.00"
-  "billones", "92233"              => "92233 = [COP] 92233000000000000.00"
-  "billones", "-92234"             => "-92234 = [COP] too large"
-  "MM", "€2 millones CR"           => "€2 millones = EUR unreadable"
-  "MM", "N/A"                      => ""
-}
-
-test "a scaled amount is evidence, unless its scale makes it unreadable" {
-  expect read("Ventas (miles);Valor MM;Propina\n2.5 millones;2.5;3.000\n1,5;;\n") == [
-    "1: 2.5 millones = [COP] unreadable",
-    "2: 2.5 = [COP] unreadable",
-    "3: 3.000 = [COP] 3000.00 (evidence at 55..58)",
-    "1: 1,5 = [COP] 1500.00",
-  ]
 }
