@@ -36,6 +36,13 @@ test found {
   "12 $ - 500 $"       => "$ - 500 = COP -500.00"
 }
 
+test "there are two exceptions to the rule that empty cells change nothing" {
+  expect found("$45.000,00 USD 12") == "$45.000,00 USD = USD 45000.00"
+  expect found("$45.000,00 $ - USD 12") == "$45.000,00 = COP 45000.00; USD 12 = USD 12.00"
+  expect found("(USD) 12") == ""
+  expect found("(USD) 12 $ -") == "(USD) 12 = USD 12.00"
+}
+
 test "empty cells in a row of amounts that start with signs change nothing but positions" (
   seed: u64,
 ) {

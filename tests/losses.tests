@@ -99,3 +99,20 @@ test "no scale after the bracket makes an amount, or unmakes one" {
     }
   }
 }
+
+test "a loss with two values keeps its scale in each, and waits for evidence" {
+  loss = "Pérdida ($1.250) millones"
+  expect found(loss) == "($1.250) millones = COP -1250000000.00 or -1250000.00 (no_evidence)"
+  expect found("{loss}\nTotal COP ........ 8.190,00")
+    == "($1.250) millones = COP -1250000000.00 (evidence at 33..54); "
+      + "COP ........ 8.190,00 = COP 8190.00"
+}
+
+test "a loss is exact in its currency's smallest unit, until it's too large" {
+  text = "($92.233.720.368) millones\n($92.233.720.369) millones\nCLP (1,5) millones"
+  expect spotter.scan(text).amounts.map(amount => (amount.currency.code(), amount.outcome)) == [
+    ("COP", :certain(:exact(-9_223_372_036_800_000_000))),
+    ("COP", :certain(:too_large)),
+    ("CLP", :certain(:exact(-1_500_000))),
+  ]
+}
