@@ -1,4 +1,4 @@
-// Says which currency a cell, a title or a row names.
+// Says which currency an amount's signs, a cell, a title or a row names.
 
 part of phrase
 

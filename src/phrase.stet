@@ -85,12 +85,6 @@ pub fn Grammar.new(config: Config) -> Grammar {
   }
 }
 
-type Sign = missing | home | named(Currency)
-
-spec fn Sign.is_in(self, config: Config) -> Bool {
-  if self is :named(currency) { config.has_currency(currency) } else { true }
-}
-
 // What a number would be taken for if it had no sign. A code is a date or an order number.
 type Look = money | code | other
 
@@ -98,7 +92,7 @@ type Look = money | code | other
 type Phrase {
   before: Size,
   after: Size,
-  sign: Sign,
+  sign: Naming,
 
   // It has a sign that isn't just a tag.
   has_own_sign: Bool,
@@ -120,7 +114,7 @@ type Phrase {
 
   // Its only sign might belong to the next number.
   is_in_doubt: Bool = false,
-}
+} where sign is not :unclear
 
 // What holds of each reading of a phrase, whichever of the prefix's signs it takes.
 spec fn Phrase.is_true_to(self, prefix: Prefix, text: [u8], config: Config) -> Bool {
@@ -203,7 +197,7 @@ pub fn Grammar.amount(
   // reading.
   claim if context.kind is :money { (result is none) == (around is none) }
   claim if result is some(found) and around is some(phrase) {
-    found == @candidate(phrase, digits, phrase.naming(context.naming), found.reading)
+    found == @candidate(phrase, digits, phrase.sign.or_else(context.naming), found.reading)
   }
 
   // Its currency is a configured one, and with no sign it's the home currency.
@@ -281,7 +275,7 @@ pub fn Grammar.amount(
     return none
   }
 
-  naming = phrase.naming(context.naming)
+  naming = phrase.sign.or_else(context.naming)
   currency = @currency_of(naming)
   outer = if phrase.bracket_end is some(end) { @scale(text[end..]) } else { Scale {} }
   var reading = if context.scaling.zeros_with(scale, outer) is some(zeros) {
@@ -311,11 +305,6 @@ pub fn Grammar.amount(
 
   if reading is :decisive(only, _) and not is_surely_money { reading = :one(only) }
   @candidate(phrase, digits, naming, reading)
-}
-
-// Its own currency comes before the one that's given by its title or its row.
-inline fn Phrase.naming(self, given: Naming) -> Naming {
-  if @sign is :named(currency) { :named(currency) } else { given }
 }
 
 inline fn Grammar.candidate(

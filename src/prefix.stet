@@ -5,7 +5,7 @@ part of phrase
 // The signs before a number, and how many bytes they take.
 type Lead {
   size: Size = 0,
-  sign: Sign = :missing,
+  sign: Naming = :missing,
   has_minus: Bool = false,
 
   // If it has no sign but a tag, how many of its bytes follow that.
@@ -14,7 +14,10 @@ type Lead {
   // If a column break follows a sign that's outside its minus and its bracket, how many of its
   // bytes follow that.
   size_after_break: u8? = none,
-} where (size_after_tag else 0) <= size and (size_after_break else 0) <= size
+}
+  where sign is not :unclear
+    and (size_after_tag else 0) <= size
+    and (size_after_break else 0) <= size
 
 // What comes before a number.
 pub type Prefix {
@@ -135,11 +138,8 @@ inline fn Grammar.extend_lead(self, inner: Lead, text: [u8], floor: Int) -> Lead
     tag = @tag_before(text, max(floor, 0), gap.start)
     word = tag else @before.ending_at(text, max(floor, 0), gap.start) else return lead
     if text.size - word.edge > sign_reach { return lead }
-    sign: Sign = match word.meaning {
-      :sign(currency) => :named(currency)
-      :home_sign if lead.sign is :missing => :home
-      else => return lead
-    }
+    sign = naming_of(word.meaning)
+    if sign is :missing or sign == lead.sign { return lead }
 
     is_own = tag is none or lead.has_own_sign()
     size_after_tag = if is_own { none } else { some(lead.size_after_tag else u8(lead.size)) }

@@ -180,10 +180,10 @@ inline fn Grammar.with_sign(self, phrase: Phrase, text: [u8]) -> Phrase {
   tag = @tag_at(text, start)
   word = tag else found else return phrase
   if word.edge > sign_reach { return phrase }
-  sign: Sign = match word.meaning {
-    :sign(currency) | :name(currency) => :named(currency)
-    :home_sign if phrase.sign is :missing and is_adjacent(text, from, start) => :home
-    else => return phrase
+  sign = naming_of(word.meaning)
+  if sign is :missing { return phrase }
+  if sign is :home and (phrase.sign is not :missing or not is_adjacent(text, from, start)) {
+    return phrase
   }
 
   if phrase.sign is :named(_) and phrase.sign != sign { return phrase }
@@ -203,14 +203,13 @@ inline fn Grammar.with_sign(self, phrase: Phrase, text: [u8]) -> Phrase {
 }
 
 // A currency may be named again, as in "500 pesos M/CTE".
-fn Grammar.skip_second_name(self, sign: Sign, text: [u8], from: Size) -> Size {
+fn Grammar.skip_second_name(self, sign: Naming, text: [u8], from: Size) -> Size {
   require from <= text.size
   claim result <= text.size
 
   start = from + space_at(text, from)
   word = @tag_at(text, start) else @after.starting_at(text, start) else return from
-  :sign(currency) | :name(currency) = word.meaning else return from
-  if sign != :named(currency) { return from }
+  if sign is not :named(_) or naming_of(word.meaning) != sign { return from }
   if word.meaning.goes_before() and @rival(text, word.edge) is not none { from } else { word.edge }
 }
 
