@@ -2,9 +2,6 @@
 
 part of phrase
 
-// How many more numbers stand for the rest of a row whose end is out of reach.
-const row_lookahead = 8
-
 // A number that could take the sign before it. `start` includes a bracket, a minus or a $, and a
 // colon or a leader with its padding.
 type Rival {
@@ -17,13 +14,10 @@ type Rival {
   is_count: Bool,
 
   // It has a $ and then a space, as the second number does in "100 USD $ 400.000".
-  has_own_sign: Bool,
+  has_spaced_home_sign: Bool,
 }
 
 type Owner = earlier | probably_earlier | later
-
-// What a row of numbers and signs ends with. With `mixed_signs` it has more than one currency.
-type RowEnd = number | same_sign | mixed_signs
 
 // Which number the sign at `start` goes with. `phrase` is the earlier one.
 fn Grammar.owner(self, sign: Found<Meaning>, phrase: Phrase, text: [u8], start: Size) -> Owner {
@@ -36,7 +30,7 @@ fn Grammar.owner(self, sign: Found<Meaning>, phrase: Phrase, text: [u8], start: 
   // A $ nearly always leads.
   :sign(currency) = sign.meaning else return :later
   if leads_column(text, phrase.after, start, sign.edge, rival) { return :later }
-  if rival.has_own_sign { return :earlier }
+  if rival.has_spaced_home_sign { return :earlier }
 
   row_end = @row_end(currency, text, rival)
   if row_end is :mixed_signs { return :earlier }
@@ -63,35 +57,6 @@ fn Grammar.owner(self, sign: Found<Meaning>, phrase: Phrase, text: [u8], start: 
   if wins { :probably_earlier } else { :later }
 }
 
-// Follows a row from `first`, which comes after a sign of this currency.
-fn Grammar.row_end(self, currency: Currency, text: [u8], first: Rival) -> RowEnd {
-  var rival = first, last = currency, end = RowEnd.same_sign
-  lookahead = if text.size < reach { text.size } else { row_lookahead }
-  for _ in 0..lookahead {
-    start = skip_blanks(text, rival.end)
-    word = @word_in_row(text, rival, start) else return :number
-    if word.meaning is :name(named) and named != last and is_adjacent(text, rival.end, start) {
-      return :mixed_signs
-    }
-
-    :sign(next) = word.meaning else return :number
-    if next != last { (last, end) = (next, :mixed_signs) }
-    later = @rival(text, word.edge) else return end
-    if leads_column(text, rival.end, start, word.edge, later) { return :number }
-    if later.has_own_sign { break }
-    rival = later
-  }
-
-  // The row's end wasn't seen, so it only counts if its signs are all alike.
-  if end is :same_sign { end } else { :number }
-}
-
-// The word that starts here, after a number in a row. A tag only counts after one that's money.
-inline fn Grammar.word_in_row(self, text: [u8], number: Rival, at: Size) -> Found<Meaning>? {
-  tag = if number.is_money { @tag_at(text, at) } else { none }
-  tag else @word_after(text, at)
-}
-
 // Whether the sign at start..end is beside the next number, with a wider gap back to `from`.
 fn leads_column(text: [u8], from: Size, start: Size, end: Size, next: Rival) -> Bool {
   not is_adjacent(text, from, start) and is_adjacent(text, end, next.start)
@@ -116,6 +81,7 @@ fn has_colon_after_sign(text: [u8], end: Size) -> Bool {
 // Returns the next number, if it would take the sign that ends at `from`.
 fn Grammar.rival(self, text: [u8], from: Size) -> Rival? {
   require from <= text.size
+  claim if result is some(rival) { rival.end <= text.size }
 
   start = skip_blanks(text, from)
   first_digit = next_digit(text, start)
@@ -141,7 +107,7 @@ fn Grammar.rival(self, text: [u8], from: Size) -> Rival? {
   }
 
   home_sign = text[start..first_digit].find('$')
-  has_own_sign = home_sign is some(at) and is_gap_after_sign(text, start + at + 1)
+  has_spaced_home_sign = home_sign is some(at) and is_gap_after_sign(text, start + at + 1)
   is_money = number.looks_like_money() or scale.size > 0 or home_sign is not none
   is_count = not is_money and @has_unit(scale, after)
   has_colon = has_colon_after_sign(text, from)
@@ -152,6 +118,6 @@ fn Grammar.rival(self, text: [u8], from: Size) -> Rival? {
     has_colon,
     is_money,
     is_count,
-    has_own_sign,
+    has_spaced_home_sign,
   }
 }

@@ -51,7 +51,7 @@ fn Grammar.read_after_description(
       and wide.sign != :named(currency)
       and @row_end(currency, text, rival) is :same_sign
 
-    if not is_long_run and not @is_seen_to_end_in_sign(text, rival) { return none }
+    if not is_long_run and not @is_seen_to_end_in_sign(currency, text, rival) { return none }
   }
 
   // The sign that's left out still shows that the number is money.
@@ -60,22 +60,4 @@ fn Grammar.read_after_description(
     is_unsigned_up_to_scale: phrase.is_unsigned_up_to_scale and wide.is_unsigned_up_to_scale,
     is_in_doubt: phrase.is_in_doubt and wide.is_in_doubt,
   }
-}
-
-// Whether the last number of the row that starts at `first` has a sign after it, within reach.
-// Unlike in `row_end`, a name won't do, since "MXN    1,500.50 pesos" has its sign before it.
-fn Grammar.is_seen_to_end_in_sign(self, text: [u8], first: Rival) -> Bool {
-  var rival = first
-  for _ in 0..text.size {
-    // A scale may follow its closing bracket.
-    end = rival.end + if rival.is_money { @scale(text[rival.end..]).size } else { 0 }
-    start = skip_blanks(text, end)
-    word = @word_in_row(text, rival, start) else return false
-    if word.meaning is not :sign(_) { return false }
-    later = @rival(text, word.edge) else return text.size < reach or has_letter(text[word.edge..])
-    if leads_column(text, end, start, word.edge, later) { return false }
-    rival = later
-  }
-
-  false
 }

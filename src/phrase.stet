@@ -6,6 +6,7 @@
 part prefix
 part suffix
 part between
+part row_end
 part codes
 part heading
 part tags
