@@ -109,7 +109,7 @@ fn Grammar.rival(self, text: [u8], from: Size) -> Rival? {
   home_sign = text[start..first_digit].find('$')
   has_spaced_home_sign = home_sign is some(at) and is_gap_after_sign(text, start + at + 1)
   is_money = number.looks_like_money() or scale.size > 0 or home_sign is not none
-  is_count = not is_money and @has_unit(scale, after)
+  is_count = not is_money and @has_unit(scale.size, after)
   has_colon = has_colon_after_sign(text, from)
   end = text.size - after.size + size
   Rival {

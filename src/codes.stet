@@ -98,9 +98,9 @@ fn Grammar.has_own_sign(self, prefix: Prefix, ahead: [u8]) -> Bool {
 
   var bare = @empty_number
   text = ahead[bare.read(ahead, 0, ahead.size)..]
-  scale = @scale(text[zero_cents_size(text)..])
-  look = look_of(bare.with_zero_cents(text), prefix.role, scale)
-  @read_suffix(prefix, scale, look, text).has_own_sign
+  tail_size = @scale(text[zero_cents_size(text)..]).size
+  look = look_of(bare.with_zero_cents(text), prefix.role, tail_size)
+  @read_suffix(prefix, tail_size, look, text).has_own_sign
 }
 
 // Whether the text ends like "January 7, " or "enero 7 de ".
@@ -161,10 +161,10 @@ inline fn Grammar.is_date_or_code(
   self,
   prefix: Prefix,
   number: Number,
-  scale: Scale,
+  tail_size: Size,
   text: [u8],
 ) -> Bool {
-  is_plain = number.plain_size() is not none and scale.size == 0
+  is_plain = number.plain_size() is not none and tail_size == 0
   is_claimed = match prefix.role {
     :free | :fee_or_labeled => false
     :labeled => is_plain and @word_after(text, space_at(text, 0))?.meaning is not some(:name(_))

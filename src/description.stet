@@ -22,11 +22,11 @@ fn Grammar.read_after_description(
   self,
   prefix: Prefix,
   wide: Phrase,
-  scale: Scale,
+  tail_size: Size,
   look: Look,
   text: [u8],
 ) -> Phrase? {
-  require zero_cents_size(text) + scale.size <= text.size
+  require zero_cents_size(text) + tail_size <= text.size
   proved require wide.is_true_to(prefix, text, @config)
   claim if result is some(phrase) { phrase.is_true_to(prefix, text, @config) }
 
@@ -38,7 +38,7 @@ fn Grammar.read_after_description(
     is_garbled: false,
   }
 
-  phrase = @read_suffix(near, scale, look, text)
+  phrase = @read_suffix(near, tail_size, look, text)
   if not phrase.has_own_sign { return none }
   from = try phrase.before_sign
   word = try @after.starting_at(text, from + space_at(text, from))

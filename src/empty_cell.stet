@@ -30,16 +30,16 @@ fn Grammar.starts_empty_cell(self, text: [u8], sign_end: Size) -> Bool {
 fn Grammar.read_after_empty_cell(
   self,
   prefix: Prefix,
-  scale: Scale,
+  tail_size: Size,
   look: Look,
   text: [u8],
 ) -> Phrase? {
-  require zero_cents_size(text) + scale.size <= text.size
+  require zero_cents_size(text) + tail_size <= text.size
   claim if result is some(phrase) { phrase.is_true_to(prefix, text, @config) }
 
   size = try prefix.size_after_empty_cell
   bracketed = Lead { size, has_minus: prefix.lead.has_minus }
-  phrase = @read_suffix(Prefix { ..prefix, bracketed }, scale, look, text)
+  phrase = @read_suffix(Prefix { ..prefix, bracketed }, tail_size, look, text)
   end = try phrase.bracket_end
   is_own = phrase.sign is :named(_) or phrase.after == end
   if phrase.has_own_sign and is_own {

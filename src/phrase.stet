@@ -5,6 +5,7 @@
 
 part prefix
 part suffix
+part tail
 part between
 part row_end
 part codes
@@ -98,7 +99,9 @@ type Phrase {
   // It has a sign that isn't just a tag.
   has_own_sign: Bool,
   is_negative: Bool,
-  has_scale: Bool,
+
+  // It has a tail, or a scale after its bracket.
+  has_tail: Bool,
   look: Look,
 
   // It starts with the $ of some currency that isn't known.
@@ -264,20 +267,22 @@ pub fn Grammar.amount(
   }
 
   (number, rest) = (bare.with_zero_cents(text), text[zero_cents_size(text)..])
-  scale = @scale_or_groups(prefix, number, rest, context.kind)
-  if @is_date_or_code(prefix, number, scale, rest) { return none }
+  tail = @tail(prefix, number, rest, context.kind)
+  tail_size = tail.size()
+  if @is_date_or_code(prefix, number, tail_size, rest) { return none }
 
-  look = look_of(number, prefix.role, scale)
-  phrase = @read_phrase(prefix, scale, look, text)
+  look = look_of(number, prefix.role, tail_size)
+  phrase = @read_phrase(prefix, tail_size, look, text)
   has_own_sign = phrase.has_own_sign or context.kind is :money
   is_signed = (phrase.has_own_sign and not phrase.is_unsigned_up_to_scale) or context.kind is :money
   if not is_signed
-      and (context.kind is :codes or not @is_unsigned_money(prefix, number, scale, rest)) {
+      and (context.kind is :codes or not @is_unsigned_money(prefix, number, tail_size, rest)) {
     return none
   }
 
   naming = phrase.sign.or_else(context.naming)
   currency = @currency_of(naming)
+  scale = if tail is :scale(own) { own } else { Scale {} }
   outer = if phrase.bracket_end is some(end) { @scale(text[end..]) } else { Scale {} }
   var reading = if context.scaling.zeros_with(scale, outer) is some(zeros) {
     number.reading(zeros + currency.decimals, phrase.is_negative)
@@ -287,14 +292,15 @@ pub fn Grammar.amount(
 
   // Letters that touch the number may change its value, as in $5M.
   has_touching_letters = phrase.after == 0 and is_word_at(rest, 0) and not is_bank_mark_at(rest, 0)
-  is_unclear = phrase.is_garbled or scale.is_unclear or has_touching_letters
+  is_unclear =
+    phrase.is_garbled or tail is :groups(_, _) or scale.is_unclear or has_touching_letters
   is_spaced = is_money_with_spaces(prefix, number)
   if is_unclear or ((is_signed or is_spaced) and may_be_cut_at_a_space(prefix, number, rest)) {
     reading = :unreadable
   }
 
   // With no sign, it's only reported as unreadable for its spaces.
-  is_only_split = scale.has_two_decimals or (is_spaced and not is_unclear)
+  is_only_split = tail is :groups(_, true) or (is_spaced and not is_unclear)
   if not is_signed and reading is :unreadable and not is_only_split { return none }
   if naming is :unclear or (outer.size > 0 and not outer.is_sure_after(scale)) {
     reading = :unreadable
@@ -320,26 +326,12 @@ inline fn Grammar.candidate(
   Candidate { span, currency: @currency_of(naming), has_sign, reading }
 }
 
-// What follows a number's digits: its scale, or the rest of it if it has a sign and spaces split
-// it.
-inline fn Grammar.scale_or_groups(
-  self,
-  prefix: Prefix,
-  number: Number,
-  rest: [u8],
-  kind: Kind,
-) -> Scale {
-  has_sign_before = (prefix.bracketed else prefix.lead).sign is not :missing or kind is :money
-  is_cut = has_sign_before and could_be_first_group(number, rest)
-  if is_cut { @rest_of_number(rest) } else { @scale(rest) }
-}
-
 // What surrounds a number, unless it's a date or a code.
 spec fn Grammar.phrase_of(self, prefix: Prefix, number: Number, text: [u8], kind: Kind) -> Phrase? {
   rest = text[zero_cents_size(text)..]
-  scale = @scale_or_groups(prefix, number, rest, kind)
-  if @is_date_or_code(prefix, number, scale, rest) { return none }
-  @read_phrase(prefix, scale, look_of(number, prefix.role, scale), text)
+  tail_size = @tail(prefix, number, rest, kind).size()
+  if @is_date_or_code(prefix, number, tail_size, rest) { return none }
+  @read_phrase(prefix, tail_size, look_of(number, prefix.role, tail_size), text)
 }
 
 // Whether a text starts with a scale that's unclear, or less than a million.
@@ -351,30 +343,30 @@ spec fn Grammar.has_weak_scale(self, text: [u8]) -> Bool {
 inline fn Grammar.read_phrase(
   self,
   prefix: Prefix,
-  scale: Scale,
+  tail_size: Size,
   look: Look,
   text: [u8],
 ) -> Phrase {
-  require zero_cents_size(text) + scale.size <= text.size
+  require zero_cents_size(text) + tail_size <= text.size
   claim result.is_true_to(prefix, text, @config)
 
   if prefix.size_after_empty_cell is not none
-      and @read_after_empty_cell(prefix, scale, look, text) is some(phrase) {
+      and @read_after_empty_cell(prefix, tail_size, look, text) is some(phrase) {
     return phrase
   }
 
   wide = if prefix.lead.size_after_tag is none and prefix.bracketed?.size_after_tag is none {
-    @read_suffix(prefix, scale, look, text)
+    @read_suffix(prefix, tail_size, look, text)
   } else {
-    @read_after_tag(prefix, scale, look, text)
+    @read_after_tag(prefix, tail_size, look, text)
   }
 
   if not @may_follow_description(prefix, wide, text) { return wide }
-  @read_after_description(prefix, wide, scale, look, text) else wide
+  @read_after_description(prefix, wide, tail_size, look, text) else wide
 }
 
-inline fn look_of(number: Number, role: Role, scale: Scale) -> Look {
-  if scale.size > 0 { return :money }
+inline fn look_of(number: Number, role: Role, tail_size: Size) -> Look {
+  if tail_size > 0 { return :money }
   if role.suggests_code() {
     return if number.has_groups_and_decimals() { :money } else { :code }
   }
@@ -382,59 +374,21 @@ inline fn look_of(number: Number, role: Role, scale: Scale) -> Look {
   if number.looks_like_money() { :money } else if number.is_padded_date() { :code } else { :other }
 }
 
-// Where a space isn't read as a mark, "$45 000" still mustn't pass for 45 pesos, or "45 000 COP"
-// for none.
-inline fn may_be_cut_at_a_space(prefix: Prefix, number: Number, text: [u8]) -> Bool {
-  (prefix.follows_group and number.could_be_last_groups()) or could_be_first_group(number, text)
-}
-
-// Whether it's all or the end of a number like 45 000,00, which looks like money with no sign.
-inline fn is_money_with_spaces(prefix: Prefix, number: Number) -> Bool {
-  number.has_two_decimals()
-    and (number.has_space or (prefix.follows_group and number.could_be_last_groups()))
-}
-
-inline fn could_be_first_group(number: Number, text: [u8]) -> Bool {
-  number.plain_size() is some(1..=3) and is_spaced_group_at(text, 0)
-}
-
-// In "$45 120.000" the second number plainly stands alone.
-fn is_spaced_group_at(text: [u8], at: Size) -> Bool {
-  claim if result { at + 4 <= text.size }
-
-  byte_at(text, at) == ' '
-    and is_group_at(text, at + 1)
-    and not (byte_at(text, at + 4) is '.' | ',' and is_group_at(text, at + 5))
-}
-
-// The groups that follow a first one, with their decimals and scale. They count as an unclear
-// scale, so that they're part of the same unreadable amount.
-fn Grammar.rest_of_number(self, text: [u8]) -> Scale {
-  claim result.size <= text.size and result.is_unclear and result.zeros == 0
-
-  var end: Size = 0, last_group = @empty_number
-  while is_spaced_group_at(text, end) { end += 4 }
-  end = last_group.read(text, max(end - 3, 0), text.size)
-  has_two_decimals = last_group.with_zero_cents(text[end..]).has_two_decimals()
-  end += zero_cents_size(text[end..])
-  Scale { size: end + @scale(text[end..]).size, is_unclear: true, has_two_decimals }
-}
-
 // A number with no sign has to be written like money, and can't go on like a code or have a unit.
 fn Grammar.is_unsigned_money(
   self,
   prefix: Prefix,
   number: Number,
-  scale: Scale,
+  tail_size: Size,
   text: [u8],
 ) -> Bool {
   role: Role = if prefix.role is :fee_or_labeled { :labeled } else { prefix.role }
   @finds_unsigned
-    and (look_of(number, role, scale) is :money or is_money_with_spaces(prefix, number))
+    and (look_of(number, role, tail_size) is :money or is_money_with_spaces(prefix, number))
     and not is_joined_after(text)
-    and not @has_unit(scale, text)
+    and not @has_unit(tail_size, text)
 }
 
-fn Grammar.has_unit(self, scale: Scale, text: [u8]) -> Bool {
-  @word_after(text, scale.size + space_at(text, scale.size))?.meaning == :unit
+fn Grammar.has_unit(self, tail_size: Size, text: [u8]) -> Bool {
+  @word_after(text, tail_size + space_at(text, tail_size))?.meaning == :unit
 }

@@ -4,15 +4,7 @@
 part of phrase
 
 // The words that multiply a number, and how many bytes they take.
-type Scale {
-  size: Size = 0,
-  zeros: u8 = 0,
-  is_unclear: Bool = false,
-  has_two_words: Bool = false,
-
-  // It stands for the rest of a number that spaces split, which ends in two decimals.
-  has_two_decimals: Bool = false,
-}
+type Scale { size: Size = 0, zeros: u8 = 0, is_unclear: Bool = false, has_two_words: Bool = false }
 
 // There may be two words, as in "mil millones". Each is at most one space away, since a wider gap
 // starts another column.
@@ -110,26 +102,26 @@ fn closing_bracket(text: [u8], from: Size) -> Size? {
   if byte_at(text, at) == ')' { at + 1 } else { none }
 }
 
-// Reads what follows the scale. A bracket may close before a sign, as in (5) COP, or after it.
+// Reads what follows the tail. A bracket may close before a sign, as in (5) COP, or after it.
 // The text includes any ",oo", since the reach is measured from the last digit.
 inline fn Grammar.read_suffix(
   self,
   prefix: Prefix,
-  scale: Scale,
+  tail_size: Size,
   look: Look,
   text: [u8],
 ) -> Phrase {
-  require zero_cents_size(text) + scale.size <= text.size
+  require zero_cents_size(text) + tail_size <= text.size
   claim result.is_true_to(prefix, text, @config)
 
   ending = zero_cents_size(text)
   bare = Phrase {
     before: prefix.lead.size,
-    after: ending + scale.size,
+    after: ending + tail_size,
     sign: prefix.lead.sign,
     has_own_sign: prefix.lead.has_own_sign(),
     is_negative: prefix.lead.has_minus,
-    has_scale: scale.size > 0,
+    has_tail: tail_size > 0,
     is_garbled: prefix.is_garbled,
     look,
   }
@@ -157,7 +149,7 @@ inline fn Grammar.with_bracket(self, inside: Phrase, text: [u8], end: Size) -> P
   Phrase {
     ..closed,
     after: end + size,
-    has_scale: true,
+    has_tail: true,
     look: :money,
     is_unsigned_up_to_scale: not inside.has_own_sign,
   }
@@ -176,7 +168,7 @@ inline fn Grammar.with_sign(self, phrase: Phrase, text: [u8]) -> Phrase {
   start = skip_blanks(text, from)
 
   // A scale may be linked to its currency, as in "2 millones de pesos".
-  found = if phrase.has_scale { @word_after(text, start) } else { @word_at(text, start) }
+  found = if phrase.has_tail { @word_after(text, start) } else { @word_at(text, start) }
   tag = @tag_at(text, start)
   word = tag else found else return phrase
   if word.edge > sign_reach { return phrase }

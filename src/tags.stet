@@ -32,8 +32,8 @@ fn Lead.without_tag(self) -> Lead {
 }
 
 // Reads the phrase of a number that has no sign before it but a tag.
-fn Grammar.read_after_tag(self, prefix: Prefix, scale: Scale, look: Look, text: [u8]) -> Phrase {
-  require zero_cents_size(text) + scale.size <= text.size
+fn Grammar.read_after_tag(self, prefix: Prefix, tail_size: Size, look: Look, text: [u8]) -> Phrase {
+  require zero_cents_size(text) + tail_size <= text.size
   claim result.is_true_to(prefix, text, @config)
 
   untagged = Prefix {
@@ -43,8 +43,8 @@ fn Grammar.read_after_tag(self, prefix: Prefix, scale: Scale, look: Look, text: 
     size_after_empty_cell: none,
   }
 
-  own = @read_suffix(untagged, scale, look, text)
-  tagged = @read_suffix(prefix, scale, look, text)
+  own = @read_suffix(untagged, tail_size, look, text)
+  tagged = @read_suffix(prefix, tail_size, look, text)
 
   // The first tag in "100 (USD) 400.000 (COP)" is the 100's, though that's no amount.
   if prefix.tag_follows_number and own.sign is :named(_) and own.sign != tagged.sign { return own }
