@@ -100,7 +100,7 @@ fn Grammar.has_own_sign(self, prefix: Prefix, ahead: [u8]) -> Bool {
   text = ahead[bare.read(ahead, 0, ahead.size)..]
   tail_size = @scale(text[zero_cents_size(text)..]).size
   look = look_of(bare.with_zero_cents(text), prefix.role, tail_size)
-  @read_suffix(prefix, tail_size, look, text).has_own_sign
+  @read_suffix(prefix, tail_size, look, text).support.has_own_sign
 }
 
 // Whether the text ends like "January 7, " or "enero 7 de ".

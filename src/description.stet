@@ -39,7 +39,7 @@ fn Grammar.read_after_description(
   }
 
   phrase = @read_suffix(near, tail_size, look, text)
-  if not phrase.has_own_sign { return none }
+  if not phrase.support.has_own_sign { return none }
   from = try phrase.before_sign
   word = try @after.starting_at(text, from + space_at(text, from))
   :sign(currency) = word.meaning else return none
@@ -54,10 +54,5 @@ fn Grammar.read_after_description(
     if not is_long_run and not @is_seen_to_end_in_sign(currency, text, rival) { return none }
   }
 
-  // The sign that's left out still shows that the number is money.
-  Phrase {
-    ..phrase,
-    is_unsigned_up_to_scale: phrase.is_unsigned_up_to_scale and wide.is_unsigned_up_to_scale,
-    is_in_doubt: phrase.is_in_doubt and wide.is_in_doubt,
-  }
+  Phrase { ..phrase, support: phrase.support.after_description(wide.support) }
 }

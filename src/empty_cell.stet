@@ -42,8 +42,8 @@ fn Grammar.read_after_empty_cell(
   phrase = @read_suffix(Prefix { ..prefix, bracketed }, tail_size, look, text)
   end = try phrase.bracket_end
   is_own = phrase.sign is :named(_) or phrase.after == end
-  if phrase.has_own_sign and is_own {
-    Phrase { ..phrase, is_unsigned_up_to_scale: false }
+  if phrase.support.has_own_sign and is_own {
+    Phrase { ..phrase, support: phrase.support.after_empty_cell() }
   } else {
     none
   }

@@ -29,6 +29,7 @@ import ./lexicon { Entry, Found, Lexicon }
 import ./number { Number, Reading, Style, Written, is_group_at, zero_cents_size }
 import ./row { longest_row }
 import ./settler { Candidate, Span }
+import ./support { Support }
 
 must only panic explicitly
 
@@ -95,9 +96,7 @@ type Phrase {
   before: Size,
   after: Size,
   sign: Naming,
-
-  // It has a sign that isn't just a tag.
-  has_own_sign: Bool,
+  support: Support,
   is_negative: Bool,
 
   // It has a tail, or a scale after its bracket.
@@ -112,12 +111,6 @@ type Phrase {
 
   // Where the bracket that makes it negative ends.
   bracket_end: Size? = none,
-
-  // A scale follows that bracket, and any sign of its own comes later, which makes no amount of it.
-  is_unsigned_up_to_scale: Bool = false,
-
-  // Its only sign might belong to the next number.
-  is_in_doubt: Bool = false,
 } where sign is not :unclear
 
 // What holds of each reading of a phrase, whichever of the prefix's signs it takes.
@@ -126,10 +119,8 @@ spec fn Phrase.is_true_to(self, prefix: Prefix, text: [u8], config: Config) -> B
     and @after <= text.size
     and (@bracket_end else 0) <= text.size
     and (if prefix.is_in(config) { @sign.is_in(config) })
-    and (if prefix.has_sure_sign() {
-      @has_own_sign and not @is_in_doubt and not @is_unsigned_up_to_scale
-    })
-    and (if @has_own_sign { @sign is not :missing })
+    and (if prefix.has_sure_sign() { @support.makes_amount() and @support.allows_evidence() })
+    and (if @support.has_own_sign { @sign is not :missing })
     and (if @is_garbled { prefix.is_garbled })
     and (if prefix.lead.has_minus { @is_negative })
     and (if @is_negative {
@@ -273,8 +264,8 @@ pub fn Grammar.amount(
 
   look = look_of(number, prefix.role, tail_size)
   phrase = @read_phrase(prefix, tail_size, look, text)
-  has_own_sign = phrase.has_own_sign or context.kind is :money
-  is_signed = (phrase.has_own_sign and not phrase.is_unsigned_up_to_scale) or context.kind is :money
+  support = if context.kind is :money { phrase.support.in_money_cell() } else { phrase.support }
+  is_signed = support.makes_amount()
   if not is_signed
       and (context.kind is :codes or not @is_unsigned_money(prefix, number, tail_size, rest)) {
     return none
@@ -308,7 +299,7 @@ pub fn Grammar.amount(
 
   // 10.30 may be a time, and 900.123.456 a tax number, so they need a sure sign to be evidence.
   is_surely_money = number.has_groups_and_decimals()
-    or (has_own_sign and not phrase.is_in_doubt and not prefix.role.suggests_code())
+    or (support.allows_evidence() and not prefix.role.suggests_code())
 
   if reading is :decisive(only, _) and not is_surely_money { reading = :one(only) }
   @candidate(phrase, digits, naming, reading)

@@ -119,7 +119,7 @@ inline fn Grammar.read_suffix(
     before: prefix.lead.size,
     after: ending + tail_size,
     sign: prefix.lead.sign,
-    has_own_sign: prefix.lead.has_own_sign(),
+    support: Support.new(prefix.lead.has_own_sign()),
     is_negative: prefix.lead.has_minus,
     has_tail: tail_size > 0,
     is_garbled: prefix.is_garbled,
@@ -129,8 +129,8 @@ inline fn Grammar.read_suffix(
   var phrase = bare.with_minus(text)
   if prefix.bracketed is some(lead) {
     after = max(phrase.after, skip_closing_mark(text, ending))
-    (before, sign, has_own_sign) = (lead.size, lead.sign, lead.has_own_sign())
-    inside = @with_sign(Phrase { ..phrase, before, after, sign, has_own_sign }, text)
+    (before, sign, support) = (lead.size, lead.sign, Support.new(lead.has_own_sign()))
+    inside = @with_sign(Phrase { ..phrase, before, after, sign, support }, text)
     if closing_bracket(text, inside.after) is some(end) {
       phrase = @with_bracket(inside, text, end)
     }
@@ -146,13 +146,8 @@ inline fn Grammar.with_bracket(self, inside: Phrase, text: [u8], end: Size) -> P
   closed = Phrase { ..inside, after: end, is_negative: true, bracket_end: end }
   size = @scale(text[end..]).size
   if size == 0 { return closed }
-  Phrase {
-    ..closed,
-    after: end + size,
-    has_tail: true,
-    look: :money,
-    is_unsigned_up_to_scale: not inside.has_own_sign,
-  }
+  support = inside.support.with_scale_after_bracket()
+  Phrase { ..closed, after: end + size, has_tail: true, look: :money, support }
 }
 
 // Adds the sign or the name that follows a phrase, if it agrees with any that the phrase has, and a
@@ -160,8 +155,8 @@ inline fn Grammar.with_bracket(self, inside: Phrase, text: [u8], end: Size) -> P
 inline fn Grammar.with_sign(self, phrase: Phrase, text: [u8]) -> Phrase {
   claim result.before == phrase.before and result.after <= max(phrase.after, text.size)
   claim result == phrase or (result.sign is not :missing and result.sign.is_in(@config))
-  claim if result.is_in_doubt { phrase.is_in_doubt or not phrase.has_own_sign }
-  claim if phrase.has_own_sign { result.has_own_sign }
+  claim if phrase.support.makes_amount() { result.support.makes_amount() }
+  claim if phrase.support.allows_evidence() { result.support.allows_evidence() }
   claim result.is_negative == phrase.is_negative or (result.is_negative and has_dash(text))
 
   from = phrase.after
@@ -187,11 +182,10 @@ inline fn Grammar.with_sign(self, phrase: Phrase, text: [u8]) -> Phrase {
   }
 
   if owner is :later { return phrase }
-  has_own_sign = phrase.has_own_sign or tag is none
-  is_in_doubt = not phrase.has_own_sign and owner is :probably_earlier
+  support = phrase.support.with_sign_after(tag is not none, owner is :probably_earlier)
   after = @skip_second_name(sign, text, word.edge)
   before_sign = phrase.before_sign else from
-  Phrase { ..phrase, after, sign, has_own_sign, is_in_doubt, before_sign }.with_minus(text)
+  Phrase { ..phrase, after, sign, support, before_sign }.with_minus(text)
 }
 
 // A currency may be named again, as in "500 pesos M/CTE".

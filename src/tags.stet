@@ -51,12 +51,7 @@ fn Grammar.read_after_tag(self, prefix: Prefix, tail_size: Size, look: Look, tex
 
   // The one in "(USD) (5 EUR)" would cut the amount off from its closing bracket.
   if tagged.sign is :missing or (own.is_negative and not tagged.is_negative) { return own }
-  Phrase {
-    ..tagged,
-    has_own_sign: own.has_own_sign,
-    is_unsigned_up_to_scale: own.is_unsigned_up_to_scale,
-    is_in_doubt: own.is_in_doubt,
-  }
+  Phrase { ..tagged, support: own.support }
 }
 
 // A label covers a number as it would without the tag at `start`, its padding, and a space before
