@@ -3,56 +3,38 @@
 
 part of phrase
 
-fn Lead.after_break(self) -> Lead {
-  if @size_after_break is some(size) { Lead { size, has_minus: @has_minus } } else { self }
-}
-
 // Most padded amounts, like "$    500", have no word after them, and needn't be read again. A sign
-// that `wide` refuses can keep it from its closing bracket.
-inline fn Grammar.may_follow_description(self, prefix: Prefix, wide: Phrase, text: [u8]) -> Bool {
-  (prefix.lead.size_after_break is not none or prefix.bracketed?.size_after_break is not none)
-    and (wide.before_sign is not none
-      or (prefix.bracketed is not none and wide.bracket_end is none)
-      or @after.starting_at(text, wide.after + space_at(text, wide.after)) is not none)
-}
-
-// Reads a phrase without the signs before its column break, if it then has its own code or symbol
-// at most one space on. `wide` is the phrase that has those signs.
-fn Grammar.read_after_description(
+// that `whole` refuses can keep it from its closing bracket.
+inline fn Grammar.may_overrule_description(
   self,
   prefix: Prefix,
-  wide: Phrase,
-  tail_size: Size,
-  look: Look,
+  whole: Phrase,
   text: [u8],
-) -> Phrase? {
-  require zero_cents_size(text) + tail_size <= text.size
-  proved require wide.is_true_to(prefix, text, @config)
-  claim if result is some(phrase) { phrase.is_true_to(prefix, text, @config) }
+) -> Bool {
+  whole.before_sign is not none
+    or (prefix.bracketed is not none and whole.bracket_end is none)
+    or @after.starting_at(text, whole.after + space_at(text, whole.after)) is not none
+}
 
-  near = Prefix {
-    ..prefix,
-    lead: prefix.lead.after_break(),
-    bracketed: prefix.bracketed.map(lead => lead.after_break()),
-    size_after_empty_cell: none,
-    is_garbled: false,
-  }
+// Whether a phrase has its own code or symbol at most one space on, once it's read without the
+// signs before its column break. `whole` is the phrase that has those signs.
+fn Grammar.overrules_description(self, whole: Phrase, short: Phrase, text: [u8]) -> Bool {
+  claim if result { short.support.has_own_sign }
 
-  phrase = @read_suffix(near, tail_size, look, text)
-  if not phrase.support.has_own_sign { return none }
-  from = try phrase.before_sign
-  word = try @after.starting_at(text, from + space_at(text, from))
-  :sign(currency) = word.meaning else return none
+  if not short.support.has_own_sign { return false }
+  from = short.before_sign else return false
+  word = @after.starting_at(text, from + space_at(text, from)) else return false
+  :sign(currency) = word.meaning else return false
+  if whole.after >= word.edge { return true }
 
-  // The next number keeps a sign that `wide` leaves to it, as in "USD    5 COP    6".
-  if wide.after < word.edge and @rival(text, word.edge) is some(rival) {
-    // Where the row's end is out of reach, a run of the earlier sign would look just the same.
-    is_long_run = text.size >= reach
-      and wide.sign != :named(currency)
-      and @row_end(currency, text, rival) is :same_sign
+  // The next number keeps a sign that `whole` leaves to it, as in "USD    5 COP    6", unless the
+  // row ends in a sign.
+  rival = @rival(text, word.edge) else return true
 
-    if not is_long_run and not @is_seen_to_end_in_sign(currency, text, rival) { return none }
-  }
+  // Where the row's end is out of reach, a run of the earlier sign would look just the same.
+  is_long_run = text.size >= reach
+    and whole.sign != :named(currency)
+    and @row_end(currency, text, rival) is :same_sign
 
-  Phrase { ..phrase, support: phrase.support.after_description(wide.support) }
+  is_long_run or @is_seen_to_end_in_sign(currency, text, rival)
 }

@@ -25,26 +25,9 @@ fn Grammar.starts_empty_cell(self, text: [u8], sign_end: Size) -> Bool {
     and @after.starting_at(text, sign)?.meaning is some(:sign(_) | :home_sign)
 }
 
-// Reads the brackets that follow a "$ -" without it, if they turn out to have their own sign, as in
+// Whether the brackets that follow a "$ -" have their own sign once they're read without it, as in
 // "$ - (12,50 €)". A $ beyond them may start another empty cell, so it doesn't count.
-fn Grammar.read_after_empty_cell(
-  self,
-  prefix: Prefix,
-  tail_size: Size,
-  look: Look,
-  text: [u8],
-) -> Phrase? {
-  require zero_cents_size(text) + tail_size <= text.size
-  claim if result is some(phrase) { phrase.is_true_to(prefix, text, @config) }
-
-  size = try prefix.size_after_empty_cell
-  bracketed = Lead { size, has_minus: prefix.lead.has_minus }
-  phrase = @read_suffix(Prefix { ..prefix, bracketed }, tail_size, look, text)
-  end = try phrase.bracket_end
-  is_own = phrase.sign is :named(_) or phrase.after == end
-  if phrase.support.has_own_sign and is_own {
-    Phrase { ..phrase, support: phrase.support.after_empty_cell() }
-  } else {
-    none
-  }
+inline fn can_follow_empty_cell(short: Phrase) -> Bool {
+  end = short.bracket_end else return false
+  short.support.has_own_sign and (short.sign is :named(_) or short.after == end)
 }

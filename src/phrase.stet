@@ -10,6 +10,7 @@ part between
 part row_end
 part codes
 part heading
+part strays
 part tags
 part empty_cell
 part description
@@ -328,32 +329,6 @@ spec fn Grammar.phrase_of(self, prefix: Prefix, number: Number, text: [u8], kind
 // Whether a text starts with a scale that's unclear, or less than a million.
 spec fn Grammar.has_weak_scale(self, text: [u8]) -> Bool {
   @scale(text).is_unclear or (@scale_word(text, 0) is not none and @scale_zeros(text) < 6)
-}
-
-// Which of the signs before a number are its own can depend on what follows it.
-inline fn Grammar.read_phrase(
-  self,
-  prefix: Prefix,
-  tail_size: Size,
-  look: Look,
-  text: [u8],
-) -> Phrase {
-  require zero_cents_size(text) + tail_size <= text.size
-  claim result.is_true_to(prefix, text, @config)
-
-  if prefix.size_after_empty_cell is not none
-      and @read_after_empty_cell(prefix, tail_size, look, text) is some(phrase) {
-    return phrase
-  }
-
-  wide = if prefix.lead.size_after_tag is none and prefix.bracketed?.size_after_tag is none {
-    @read_suffix(prefix, tail_size, look, text)
-  } else {
-    @read_after_tag(prefix, tail_size, look, text)
-  }
-
-  if not @may_follow_description(prefix, wide, text) { return wide }
-  @read_after_description(prefix, wide, tail_size, look, text) else wide
 }
 
 inline fn look_of(number: Number, role: Role, tail_size: Size) -> Look {

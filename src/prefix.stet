@@ -7,17 +7,8 @@ type Lead {
   size: Size = 0,
   sign: Naming = :missing,
   has_minus: Bool = false,
-
-  // If it has no sign but a tag, how many of its bytes follow that.
-  size_after_tag: u8? = none,
-
-  // If a column break follows a sign that's outside its minus and its bracket, how many of its
-  // bytes follow that.
-  size_after_break: u8? = none,
-}
-  where sign is not :unclear
-    and (size_after_tag else 0) <= size
-    and (size_after_break else 0) <= size
+  cuts: Cuts = [none; Stray.all.size],
+} where sign is not :unclear and every cut in cuts { (cut else 0) <= size }
 
 // What comes before a number.
 pub type Prefix {
@@ -25,9 +16,6 @@ pub type Prefix {
 
   // The longer lead that counts if an opening bracket turns out to be closed.
   bracketed: Lead?,
-
-  // If that has no sign but a "$ -" before the bracket, how many of its bytes follow those.
-  size_after_empty_cell: Size?,
 
   // The lead starts with the $ of some currency that isn't known, as in HK$.
   is_garbled: Bool,
@@ -42,9 +30,8 @@ pub type Prefix {
   tag_follows_number: Bool,
   role: Role,
 }
-  where if size_after_empty_cell is some(size) {
-    lead.sign is :missing and bracketed is some(longer) and size <= longer.size
-  }
+  where lead.sign is :missing
+    or (lead.cut(:empty_cell) is none and bracketed?.cut(:empty_cell) is none)
 
 // The most bytes that an amount can take of it.
 pub spec fn Prefix.size(self) -> Int { max(@lead.size, @bracketed?.size else 0) }
@@ -78,19 +65,22 @@ pub fn Grammar.prefix(self, history: [u8], first: Size, last_end: Int) -> Prefix
   floor = last_end - first
   lead = @extend_lead(Lead {}, text, floor)
   gap = skip_blanks_back(text, text.size - lead.size)
-  var bracketed: Lead? = none, size_after_empty_cell: Size? = none
+  var bracketed: Lead? = none
   if byte_at(text, gap - 1) == '(' and gap > floor {
-    size = text.size - gap + 1
-    bracketed = @extend_lead(Lead { ..lead, size, size_after_break: none }, text, floor)
-    if lead.sign is :missing and ends_like_empty_cell(text, gap - 1) {
-      size_after_empty_cell = size
+    // A sign inside the bracket ends no description.
+    var inner = Lead { ..lead, size: text.size - gap + 1 }
+    inner.forbid_cut(:description)
+    if lead.sign is :missing and inner.size <= sign_reach and ends_like_empty_cell(text, gap - 1) {
+      inner.allow_cut(:empty_cell)
     }
+
+    bracketed = @extend_lead(inner, text, floor)
   }
 
   longest = bracketed else lead
   role: Role = if longest.size == 0 {
     @role(history, first, last_end)
-  } else if lead.size_after_tag == 0 and not lead.has_minus and bracketed is none {
+  } else if lead.cut(:tag) == 0 and not lead.has_minus and bracketed is none {
     @role_without_tag(history, history.size - lead.size)
   } else {
     :free
@@ -99,7 +89,6 @@ pub fn Grammar.prefix(self, history: [u8], first: Size, last_end: Int) -> Prefix
   Prefix {
     lead,
     bracketed,
-    size_after_empty_cell,
     is_garbled: longest.sign is :home
       and longest.has_own_sign()
       and is_country_before(text, text.size - longest.size),
@@ -108,7 +97,7 @@ pub fn Grammar.prefix(self, history: [u8], first: Size, last_end: Int) -> Prefix
       and byte_at(text, text.size - 1) != '-'
       and @gap_before(text, text.size).start == text.size,
     follows_group: ends_with_group(text, floor),
-    tag_follows_number: longest.size_after_tag is not none
+    tag_follows_number: longest.cut(:tag) is not none
       and follows_number(text, floor, text.size - longest.size),
     role,
   }
@@ -129,7 +118,10 @@ inline fn Grammar.extend_lead(self, inner: Lead, text: [u8], floor: Int) -> Lead
     start = text.size - lead.size
     if not lead.has_minus and @minus_before(text, floor, start) is some(at) {
       if lead.sign is not :missing and ends_like_empty_cell(text, start) { return lead }
-      lead = Lead { ..lead, size: text.size - at, has_minus: true, size_after_break: none }
+      lead = Lead { ..lead, size: text.size - at, has_minus: true }
+
+      // Leaving out a sign inside the minus would turn a debit into a credit.
+      lead.forbid_cut(:description)
       continue
     }
 
@@ -141,13 +133,9 @@ inline fn Grammar.extend_lead(self, inner: Lead, text: [u8], floor: Int) -> Lead
     sign = naming_of(word.meaning)
     if sign is :missing or sign == lead.sign { return lead }
 
-    is_own = tag is none or lead.has_own_sign()
-    size_after_tag = if is_own { none } else { some(lead.size_after_tag else u8(lead.size)) }
-    if gap.is_column_break and lead.size_after_break is none {
-      lead.size_after_break = u8(lead.size)
-    }
-
-    lead = Lead { ..lead, size: text.size - word.edge, sign, size_after_tag }
+    if tag is none or lead.has_own_sign() { lead.forbid_cut(:tag) } else { lead.allow_cut(:tag) }
+    if gap.is_column_break { lead.allow_cut(:description) }
+    lead = Lead { ..lead, size: text.size - word.edge, sign }
   }
 }
 

@@ -25,33 +25,18 @@ inline fn Grammar.tag_before(self, text: [u8], floor: Size, end: Size) -> Found<
   if is_tag { Found { meaning: word.meaning, edge: start - 1 } } else { none }
 }
 
-fn Lead.has_own_sign(self) -> Bool { @sign is not :missing and @size_after_tag is none }
+// A lead can only be cut after a tag if it has no other sign.
+fn Lead.has_own_sign(self) -> Bool { @sign is not :missing and @cut(:tag) is none }
 
-fn Lead.without_tag(self) -> Lead {
-  if @size_after_tag is some(size) { Lead { size, has_minus: @has_minus } } else { self }
-}
-
-// Reads the phrase of a number that has no sign before it but a tag.
-fn Grammar.read_after_tag(self, prefix: Prefix, tail_size: Size, look: Look, text: [u8]) -> Phrase {
-  require zero_cents_size(text) + tail_size <= text.size
-  claim result.is_true_to(prefix, text, @config)
-
-  untagged = Prefix {
-    ..prefix,
-    lead: prefix.lead.without_tag(),
-    bracketed: prefix.bracketed.map(lead => lead.without_tag()),
-    size_after_empty_cell: none,
+// Whether a number that has no sign before it but a tag is better read without that.
+inline fn overrules_tag(prefix: Prefix, tagged: Phrase, short: Phrase) -> Bool {
+  // The first tag in "100 (USD) 400.000 (COP)" is the 100's, though that's no amount.
+  if prefix.tag_follows_number and short.sign is :named(_) and short.sign != tagged.sign {
+    return true
   }
 
-  own = @read_suffix(untagged, tail_size, look, text)
-  tagged = @read_suffix(prefix, tail_size, look, text)
-
-  // The first tag in "100 (USD) 400.000 (COP)" is the 100's, though that's no amount.
-  if prefix.tag_follows_number and own.sign is :named(_) and own.sign != tagged.sign { return own }
-
   // The one in "(USD) (5 EUR)" would cut the amount off from its closing bracket.
-  if tagged.sign is :missing or (own.is_negative and not tagged.is_negative) { return own }
-  Phrase { ..tagged, support: own.support }
+  tagged.sign is :missing or (short.is_negative and not tagged.is_negative)
 }
 
 // A label covers a number as it would without the tag at `start`, its padding, and a space before
