@@ -200,7 +200,7 @@ pub inline fn Number.with_zero_cents(self, after: [u8]) -> Number {
   var longer = copy self
   longer.push_mark(if after[0] == '.' { :dot } else { :comma })
   _ = longer.read("00", 0, 2)
-  if longer.reading(0, is_negative: false) is :unreadable { self } else { longer }
+  if longer.is_readable() { longer } else { self }
 }
 
 // Returns the mark that starts here, and its size. People type `, ´, ‘, ’ and ′ for an apostrophe.
@@ -314,6 +314,13 @@ pub fn Number.could_be_last_groups(self) -> Bool {
   if @marks == 0 { return @run_size == 3 }
   is_french = @stages[Int(Convention.french)] != :rejected
   @first_size == 3 and (is_french or (@marks == 1 and @run_size != 3))
+}
+
+// Whether a configured convention accepts the finished number.
+pub inline fn Number.is_readable(self) -> Bool {
+  claim result == @written.is_readable()
+
+  @places(:decimal_comma) is not none or @places(:decimal_dot) is not none
 }
 
 // Reads the finished number. `zeros` is the power of ten that turns 1 into the smallest unit.
