@@ -46,11 +46,25 @@ fn Grammar.read_number(
     @config.has_currency(found.currency)
   }
 
+  // This is too long for a proof to look inside, so it says which call of `amount` it makes.
+  spec read = @number_at(text, at, last_end)
+  spec after = text[read.1..].first_items(reach)
+  spec span = Span { start: read.0.start, end: read.1 }
+  claim result == (@amount(read.0.prefix, read.0.number, span, after, context), read.1)
+
+  (open, end) = @number_at(text, at, last_end)
+  digits = Span { start: open.start, end }
+  (@amount(open.prefix, open.number, digits, text[end..].first_items(reach), context), end)
+}
+
+// Reads the number at this digit, and returns it with where it ends.
+inline fn Grammar.number_at(self, text: [u8], at: Size, last_end: Int) -> (Open, Size) {
+  require -1 <= last_end <= at < text.size <= longest_row
+
   (history, rest) = (text[..at].last_items(lookbehind), text[at..].first_items(reach))
   var open = open_number(self, history, rest, at, last_end)
   end = open.number.read(text, at, text.size)
-  digits = Span { start: open.start, end }
-  (@amount(open.prefix, open.number, digits, text[end..].first_items(reach), context), end)
+  (open, end)
 }
 
 // Returns a money cell's one amount. `given` is what its title or its row names.

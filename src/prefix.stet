@@ -8,7 +8,7 @@ type Lead {
   sign: Naming = :missing,
   has_minus: Bool = false,
   cuts: Cuts = [none; Stray.all.size],
-} where sign is not :unclear and every cut in cuts { (cut else 0) <= size }
+} where sign is not :unclear and longest_cut(cuts) <= size
 
 // What comes before a number.
 pub type Prefix {

@@ -15,6 +15,12 @@ type Stray =
 // For each kind of stray that a lead may start with, how many of its bytes follow that.
 type Cuts = [u8?; Stray.all.size]
 
+// This is spelled out, since an `every` in Lead's `where` stops the finder's proofs.
+inline fn longest_cut(cuts: Cuts) -> u8 {
+  [empty_cell, tag, description] = cuts
+  max(empty_cell else 0, max(tag else 0, description else 0))
+}
+
 inline fn Lead.cut(self, stray: Stray) -> u8? { @cuts[Int(stray)] }
 
 // Notes that what comes before this lead may be a stray, unless a nearer one may be.
