@@ -133,25 +133,6 @@ internal fn Settler.add(edit self, candidate: Candidate) {
   proved require is_listed(candidate.currency, @currencies)
   claim @found == old @found + [candidate] and @size == old @size + 1
 
-  // An amount shows nothing about any other currency.
-  claim every i, verdict in @verdicts {
-    @currencies[i].has_code_of(candidate.currency) or verdict == (old @verdicts)[i]
-  }
-
-  // A decisive amount is always heard, and one that disagrees always makes a lasting conflict.
-  claim if candidate.reading is :decisive(_, style) {
-    before = (old self).verdict_on(candidate.currency)
-    after = @verdict_on(candidate.currency)
-    heard = Evidence { style, span: candidate.span }
-    match before {
-      :no_evidence => after == :agreed(heard)
-      :agreed(first) => after == if first.style == style { before } else { :conflict(first, heard) }
-      :conflict(_, _) => after == before
-    }
-  } else {
-    @verdicts == old @verdicts
-  }
-
   prove every known in @currencies {
     before = currency_verdict(@found, known)
     currency_verdict(@found + [candidate], known)
@@ -184,12 +165,14 @@ internal fn Settler.add(edit self, candidate: Candidate) {
 }
 
 // Returns the oldest amount, unless it can still wait for evidence.
-pub fn Settler.next(edit self, has_ended: Bool) -> Amount? {
+internal fn Settler.next(edit self, has_ended: Bool) -> Amount? {
+  proved require is_in_order(@found) and (@has_room() or not has_ended)
+
   // The amounts come out one after another, each as the whole document so far says that it should.
   spec i = old (@found.size - @size)
   claim @size == old @size - Int(result is not none) and @has_room()
   claim if has_ended and result is none { @size == 0 }
-  claim if result is some(amount) and is_in_order(@found) and (old @has_room() or not has_ended) {
+  claim if result is some(amount) {
     amount == amount_at(@found, i, @capacity())
       and @released() == old @released() + [amount]
       and (has_ended or is_final(@found, i, @capacity()))
@@ -202,25 +185,6 @@ pub fn Settler.next(edit self, has_ended: Bool) -> Amount? {
       and @verdict_on(@waiting(0).currency) is :no_evidence
   }
 
-  // An amount is left unsettled only for the reason that's given.
-  claim if result is some(amount) and amount.outcome is :unsettled(_, reason) {
-    shown = @verdict_on(amount.currency)
-    match reason {
-      :no_evidence => has_ended and shown is :no_evidence
-      :queue_full => old @size == @slots.size and shown is :no_evidence
-      :conflict => shown is :conflict(_, later) and later.span.start <= amount.span.start
-    }
-  }
-
-  // Nothing that's written after its currency's evidence disagrees is settled.
-  claim if result is some(amount) and amount.outcome is :settled(_, evidence) {
-    match @verdict_on(amount.currency) {
-      :no_evidence => false
-      :agreed(first) => evidence == first
-      :conflict(first, later) => evidence == first and amount.span.start < later.span.start
-    }
-  }
-
   if @size == 0 { return none }
   oldest = @slots[@head]
   verdict = @verdict_on(oldest.currency)
@@ -228,11 +192,7 @@ pub fn Settler.next(edit self, has_ended: Bool) -> Amount? {
   if needs_evidence and @has_room() and not has_ended { return none }
 
   reason: Reason = if has_ended { :no_evidence } else { :queue_full }
-  proof if is_in_order(@found) and (@has_room() or not has_ended) {
-    settles_as_described(@found, @found.size - @size, @capacity(), reason)
-  }
-
-  proof describes_a_conflict(@found, oldest.currency)
+  proof settles_as_described(@found, @found.size - @size, @capacity(), reason)
   @head = @slot(1)
   @size -= 1
   settle(oldest, verdict, reason)

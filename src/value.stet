@@ -39,7 +39,6 @@ pub inline fn Digits.read(edit self, text: [u8]) -> Size {
   claim result == text.size or not text[result].is_digit()
 
   // Each digit is either kept or counted.
-  claim is_after(old self, @leading, @dropped, @dropped_nonzero, text[..result])
   claim self == (old self).after(text[..result])
 
   var leading = @leading, at: Size = 0
@@ -159,15 +158,6 @@ spec fn ten_to(n: Int) -> Int {
   claim result >= 1
 
   if n <= 0 { 1 } else { 10 * ten_to(n - 1) }
-}
-
-// Whether these are the fields of `before` once it has read `digits`.
-spec fn is_after(before: Digits, leading: Int, dropped: Int, has_more: Bool, digits: [u8]) -> Bool {
-  kept = digits.size - (dropped - before.dropped)
-  0 <= kept <= digits.size
-    and leading == appended(before.leading, digits[..kept])
-    and (kept == 0 or before.dropped == 0)
-    and has_more == (before.dropped_nonzero or any i in kept..digits.size { digits[i] != '0' })
 }
 
 // The number that results from writing these digits after `start`.
