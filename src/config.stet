@@ -21,8 +21,8 @@ pub data Config {
   // The currency of an amount that doesn't name one.
   home: Currency = cop,
 
-  // Whether to report a number that has no currency sign but is written like money, as it is in a
-  // table's column.
+  // Whether to report a number that has no currency sign but is written like money, such as
+  // 1.234,56. A table's money cells are reported either way.
   finds_unsigned: Bool = true,
 
   // If a word is given twice for the same side of a number, the later one counts.
@@ -118,6 +118,8 @@ pub fn default_words() -> List<Word> {
     + words(["COP", "COP$", "COL$"], :sign(cop))
     + words(["peso", "pesos", "pesos colombianos", "m/cte", "m.cte", "m/l", "m.l"], :name(cop))
     + words(["USD", "US$", "U$", "U$S", "USD$", "U.S.$"], :sign(usd))
+    // A word's spaces match only themselves, so these two are given with each of the five kinds
+    // that `space_at` knows. They need capitals, since "pay us $5" is in the home currency.
     + words(["US $", "US\u{a0}$", "US\u{2007}$", "US\u{2009}$"], :sign(usd), needs_capitals: true)
     + words(["US\u{202f}$", "U.S. $", "U.S.\u{a0}$"], :sign(usd), needs_capitals: true)
     + words(["U.S.\u{2007}$", "U.S.\u{2009}$", "U.S.\u{202f}$"], :sign(usd), needs_capitals: true)

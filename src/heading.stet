@@ -21,19 +21,6 @@ fn Grammar.leader_before(self, text: [u8], first: Size, colon: Size) -> Size {
   if start < colon and @is_heading(text, first, colon) { colon - start } else { 0 }
 }
 
-// Goes back over dots and blanks, but not over a dot that ends a word.
-fn Grammar.skip_leader_back(self, text: [u8], first: Size, colon: Size) -> Size {
-  require colon <= text.size
-  claim result <= colon
-
-  var at = skip_blanks_back(text, colon)
-  while byte_at(text, at - 1) == '.' and @before.ending_at(text, first, at) is none {
-    at = skip_blanks_back(text, at - 1)
-  }
-
-  at
-}
-
 // Reads backward from a colon over its leader, and then over labels, linking words, dots and single
 // spaces, until a label starts a line or a column.
 fn Grammar.is_heading(self, text: [u8], first: Size, colon: Size) -> Bool {

@@ -201,6 +201,20 @@ inline fn Grammar.gap_before(self, text: [u8], from: Size) -> Gap {
   Gap { start: @skip_leader_back(text, 0, at - 1), colon: at - 1 }
 }
 
+// Goes back over the dots and blanks that line up a sign's or a heading's colon, but not over a dot
+// that ends a word.
+fn Grammar.skip_leader_back(self, text: [u8], first: Size, colon: Size) -> Size {
+  require colon <= text.size
+  claim result <= colon
+
+  var at = skip_blanks_back(text, colon)
+  while byte_at(text, at - 1) == '.' and @before.ending_at(text, first, at) is none {
+    at = skip_blanks_back(text, at - 1)
+  }
+
+  at
+}
+
 // Whether a word of one or two capitals ends here.
 fn is_country_before(text: [u8], at: Size) -> Bool {
   if byte_at(text, at - 1) is not 'A'..='Z' { return false }

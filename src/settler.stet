@@ -24,8 +24,9 @@ pub type Outcome =
   | certain(Value)  // It has only one value, so it needs no evidence.
   | settled(Value, Evidence)
   | unsettled(Both, Reason)
-  // It has a currency sign, or spaces and two decimals, but no sure reading. Or it's a broken row,
-  // or a cell whose value or currency isn't clear.
+  // It has a currency sign, or spaces and two decimals, but no sure reading. Or it has a small or
+  // unclear scale after its closing bracket. Or it's a broken row, or a cell whose value or
+  // currency isn't clear.
   | unreadable
 
 pub const most_columns = 64

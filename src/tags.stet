@@ -1,8 +1,7 @@
 // Recognizes a tag, which is a sign that's alone in brackets, as in "Total (USD): 12.50".
 //
-// A tag names an amount's currency. It may also stand beside a year or a date, so whether a number
-// is an amount, or evidence, is decided without it. But one before a label's colon cancels the
-// label.
+// A tag names an amount's currency, but doesn't make an amount or evidence (see support.stet). One
+// before a label's colon cancels the label.
 
 part of phrase
 
@@ -46,6 +45,8 @@ fn Grammar.role_without_tag(self, history: [u8], start: Size) -> Role {
   claim never panics
   claim terminates
 
+  // `role` reads backward through one piece of text, so the two sides of the tag are joined in a
+  // copy. That's an array, since a scanner never allocates.
   var text = [u8(0); 2 * reach]
   gap = @gap_before(history, history.size)
   after = history[(gap.colon else gap.start)..].last_items(reach)
