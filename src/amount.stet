@@ -145,11 +145,12 @@ inline fn Grammar.is_money(self, figure: Figure, kind: Kind) -> Bool {
 // It also has to have a sure reading, unless only spaces keep it from that, as in "1 234 567,89".
 inline fn Figure.is_written_like_money(self) -> Bool {
   if @tail is :groups(_, has_two_decimals) { return has_two_decimals }
-  if @has_unclear_words() { return false }
 
   role: Role = if @prefix.role is :fee_or_labeled { :labeled } else { @prefix.role }
-  is_money_with_spaces(@prefix, @number)
-    or (look_of(@number, role, @tail.size()) is :money and @number.is_readable())
+  has_shape = (look_of(@number, role, @tail.size()) is :money and @number.is_readable())
+    or is_money_with_spaces(@prefix, @number)
+
+  has_shape and not @has_unclear_words()
 }
 
 // Whether an unknown sign, an unclear scale or letters that touch it may change its value, as in
