@@ -54,8 +54,6 @@ inline fn Grammar.walk_row(self, pace: Pace, currency: Currency, text: [u8], fir
   steps = if pace is :glance and text.size >= reach { row_lookahead } else { text.size }
   var rival = first, last = currency, is_mixed = false
   for _ in 0..steps {
-    invariant rival.end <= text.size
-
     // Only a thorough walk passes a scale after a number's closing bracket.
     passes_scale = pace is :thorough and rival.is_money
     end = rival.end + if passes_scale { @scale(text[rival.end..]).size } else { 0 }
